@@ -1,0 +1,124 @@
+// What the specialist types about one vessel. Nothing here is known to be drawable yet.
+import json { Json }
+import ./geometry { Point }
+
+pub type Mm = Decimal(1)
+
+// The limits leave room for a dolium, the largest Roman pot. Heights can be measured from any
+// level, so a rim sherd may have its rim at 0 and the rest below that.
+pub type Height = Mm where -2000 <= it <= 2000, "must be from -2000 to 2000 mm"
+pub type Radius = Mm where 0 <= it <= 1000, "must be from 0 to 1000 mm"
+pub type Thickness = Mm where 0.1 <= it <= 200, "must be from 0.1 to 200 mm"
+pub type Percent = Int where 1 <= it <= 100, "must be from 1 to 100"
+
+pub fn micrometers(length: Mm) -> Int { length.units * 100 }
+
+// A point on the outside of the vessel.
+pub data Reading {
+  height: Height,
+  radius: Radius,
+  // This is measured square to the surface, as calipers do. It's none on a flange, a cordon or a
+  // foot, where the inside doesn't follow the outside.
+  wall: Thickness?,
+  // Whether the profile turns sharply here, as at a carination.
+  is_angle: Bool = false,
+}
+
+pub fn Reading.point(self) -> Point { Point { x: micrometers(@radius), y: micrometers(@height) } }
+
+pub table Rim | label: Str {
+  rounded     | "Rounded"
+  beaded      | "Beaded"
+  flat        | "Flat"
+  tapered     | "Tapered"
+  missing     | "Missing"
+}
+
+pub table BaseKind | label: Str {
+  flat             | "Flat"
+  domed            | "Domed"
+  foot_ring        | "Foot-ring"
+  missing          | "Missing"
+}
+
+// Each size is kept while the kind doesn't use it, so that trying another kind loses nothing.
+pub data Base {
+  kind: BaseKind = :missing,
+  floor: Thickness = 6,
+  // How far the middle of the underside is above the lowest reading.
+  recess: Thickness = 4,
+  ring_width: Thickness = 5,
+}
+
+// A groove round the outside, which runs from `top` down by `width`.
+pub data Groove { top: Height, width: Thickness = 2, depth: Thickness = 1 }
+
+pub fn Groove.upper_edge(self) -> Int { micrometers(@top) }
+pub fn Groove.lower_edge(self) -> Int { micrometers(@top) - micrometers(@width) }
+
+// The heights between `from` and `to`, which can be in either order.
+pub data Span { from: Height, to: Height }
+
+pub fn Span.low(self) -> Int { micrometers(min(@from, @to)) }
+pub fn Span.high(self) -> Int { micrometers(max(@from, @to)) }
+
+pub fn Span.has(self, level: Int) -> Bool {
+  spec from = @from.units * 100
+  spec to = @to.units * 100
+  claim result == (from <= level <= to or to <= level <= from)
+
+  @low() <= level <= @high()
+}
+
+// How much of the profile survives. The rest is the specialist's guess.
+pub type Extent = whole | parts(List<Span>)
+
+// Whether one surviving part reaches from one of these levels to the other.
+pub fn Extent.covers(self, first: Int, second: Int) -> Bool {
+  match self {
+    :whole => true
+    :parts(spans) => spans.any(span => span.has(first) and span.has(second))
+  }
+}
+
+// The levels at which what survives may give way to what's guessed.
+pub fn Extent.edges(self) -> List<Int> {
+  match self {
+    :whole => []
+    :parts(spans) => spans.map(span => span.low()) + spans.map(span => span.high())
+  }
+}
+
+pub data Vessel {
+  key id: Int,
+  form: Text = "",
+  fabric: Text = "",
+  context: Text = "",
+  notes: Text = "",
+  // These follow the outside from the top to the bottom, and climb again under an overhang.
+  readings: List<Reading> = [],
+  rim: Rim = :rounded,
+  // How much of the rim's circle survives.
+  rim_percent: Percent? = none,
+  base: Base = Base {},
+  grooves: List<Groove> = [],
+  extent: Extent = :whole,
+}
+
+pub Vessel is Json
+
+pub fn Vessel.name(self) -> Text {
+  if @form.is_blank() { "Unnamed vessel" } else { @form.trim() }
+}
+
+pub fn Vessel.is_guessed(self, reading: Reading) -> Bool {
+  level = micrometers(reading.height)
+  not @extent.covers(level, level)
+}
+
+// Puts the reading after the last one that's at least as high, and returns its position.
+pub fn Vessel.add_reading(edit self, reading: Reading) -> Int {
+  position = (@readings.find_last_where(other => other.height >= reading.height) else -1) + 1
+  @readings.insert(position, reading)
+  position
+}
