@@ -1,0 +1,102 @@
+// A smooth line through given points, which never swings wider or higher than they do. So the
+// widest reading is the vessel's girth, as someone with calipers would expect.
+import ./geometry { Point, micrometers_per_mm }
+import ./outline { Vertex }
+import ./vector { Vector }
+
+// A point for the line to pass through. At a corner it may turn sharply.
+pub data Knot { vertex: Vertex, is_corner: Bool }
+
+fn Knot.point(self) -> Point { @vertex.point }
+
+const step_length = 2 * micrometers_per_mm
+const most_steps = 12
+
+pub fn through(knots: [Knot]) -> List<Vertex> {
+  claim every knot in knots { result.has(knot.vertex) }
+
+  var line = List<Vertex>()
+  for index, knot in knots {
+    line.push(knot.vertex)
+    if index + 1 < knots.size { line.append(steps_after(knots, index)) }
+  }
+
+  line
+}
+
+// The way that the line runs at a knot, as a vector of length 1. The nearer neighbor has more say,
+// which makes this exact for points on a circle.
+pub fn heading(knots: [Knot], index: Int) -> Vector {
+  here = knots[index].point()
+  arriving = Vector.between(knots[max(index - 1, 0)].point(), here)
+  leaving = Vector.between(here, knots[min(index + 1, knots.size - 1)].point())
+  if knots[index].is_corner or arriving.length() == 0.0 or leaving.length() == 0.0 {
+    return arriving.with_length(1.0).plus(leaving.with_length(1.0)).with_length(1.0)
+  }
+
+  arriving.with_length(leaving.length())
+    .plus(leaving.with_length(arriving.length()))
+    .with_length(1.0)
+}
+
+// The way that a smooth line has to run at this knot, or none if it's free to choose.
+fn tangent(knots: [Knot], index: Int) -> Vector? {
+  here = knots[index].point()
+  if knots[index].is_corner or index == 0 { return none }
+  if index == knots.size - 1 {
+    // A line that ends on the axis joins its mirror image there.
+    return if here.x == 0 { Vector { x: -1.0, y: 0.0 } } else { none }
+  }
+
+  (before, after) = (knots[index - 1].point(), knots[index + 1].point())
+  along = heading(knots, index)
+  Vector {
+    x: if is_between(before.x, here.x, after.x) { along.x } else { 0.0 },
+    y: if is_between(before.y, here.y, after.y) { along.y } else { 0.0 },
+  }.with_length(1.0)
+}
+
+fn is_between(first: Int, middle: Int, last: Int) -> Bool {
+  first < middle < last or last < middle < first
+}
+
+// A Bezier handle along the tangent, which is cut short where it would leave the chord's box.
+fn handle(along: Vector, chord: Vector) -> Vector {
+  var length = chord.length() * 0.35
+  if along.x != 0.0 { length = min(length, (chord.x / along.x).abs()) }
+  if along.y != 0.0 { length = min(length, (chord.y / along.y).abs()) }
+  along.times(length)
+}
+
+// The two Bezier control points between this knot and the next, as offsets from this one. A free
+// end aims at the other's control point, which carries the bend on without reversing it.
+fn controls(knots: [Knot], index: Int, chord: Vector) -> (Vector, Vector) {
+  first = tangent(knots, index).map(along => handle(along, chord))
+  second = tangent(knots, index + 1).map(along => chord.plus(handle(along, chord).times(-1.0)))
+  middle = chord.times(0.5)
+  (
+    first else (second else middle).times(0.5),
+    second else (first else middle).plus(chord).times(0.5),
+  )
+}
+
+// The vertices between this knot and the next. Each has the source of the nearer knot.
+fn steps_after(knots: [Knot], index: Int) -> List<Vertex> {
+  (from, to) = (knots[index].vertex, knots[index + 1].vertex)
+  chord = Vector.between(from.point, to.point)
+  (first, second) = controls(knots, index, chord)
+  count = (chord.length() / F64(step_length)).to_int_clamped(6, most_steps)
+
+  var steps = List<Vertex>()
+  for step in 1..count {
+    done = F64(step) / F64(count)
+    left = 1.0 - done
+    offset = first.times(3.0 * left * left * done)
+      .plus(second.times(3.0 * left * done * done))
+      .plus(chord.times(done * done * done))
+    nearer = if done < 0.5 { from } else { to }
+    steps.push(Vertex { point: offset.from(from.point), source: nearer.source })
+  }
+
+  steps
+}

@@ -1,0 +1,57 @@
+// An outline is a list of vertices that are joined by straight lines.
+import ./geometry { Point }
+
+// The measurement that a part of a drawing comes from. Readings and grooves go by their positions.
+pub type Source = reading(Int) | groove(Int) | base
+
+pub data Vertex { point: Point, source: Source }
+
+pub fn Vertex.mirrored(self) -> Vertex { Vertex { point: @point.mirrored(), source: @source } }
+
+pub fn passes_through(line: [Vertex], point: Point) -> Bool {
+  line.any(vertex => vertex.point == point)
+}
+
+// Adds a vertex wherever the line crosses one of these levels.
+pub fn split_at(line: [Vertex], levels: [Int]) -> List<Vertex> {
+  claim every vertex in line { result.has(vertex) }
+  claim result.size >= line.size
+
+  var split: List<Vertex> = line
+  for level in levels { split = split_at_level(split, level) }
+  split
+}
+
+fn split_at_level(line: [Vertex], level: Int) -> List<Vertex> {
+  claim every vertex in line { result.has(vertex) }
+  claim result.size >= line.size
+
+  var split = List<Vertex>()
+  for index, vertex in line {
+    if index > 0 and crossing(line[index - 1], vertex, level) is some(found) { split.push(found) }
+    split.push(vertex)
+  }
+
+  split
+}
+
+// Where a segment crosses the level, if it does so between its ends.
+pub fn crossing(from: Vertex, to: Vertex, level: Int) -> Vertex? {
+  (start, end) = (from.point, to.point)
+  if not (min(start.y, end.y) < level < max(start.y, end.y)) { return none }
+  x = start.x + (end.x - start.x) * (level - start.y) / (end.y - start.y)
+  nearer = if (level - start.y).abs() <= (level - end.y).abs() { from } else { to }
+  Vertex { point: Point { x, y: level }, source: nearer.source }
+}
+
+// Leaves out each vertex that's at the same point as the one before it.
+pub fn without_repeats(line: [Vertex]) -> List<Vertex> {
+  claim every vertex in line { passes_through(result, vertex.point) }
+
+  var kept = List<Vertex>()
+  for vertex in line {
+    if kept.last()?.point != vertex.point { kept.push(vertex) }
+  }
+
+  kept
+}
