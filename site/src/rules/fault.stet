@@ -1,0 +1,21 @@
+// Why a vessel's measurements can't be drawn.
+import ./geometry { Point }
+import ./outline { Vertex }
+
+pub table Problem  | title: Str                                    | advice: Str {
+  too_few_readings | "Not enough readings yet"                     | "A drawing needs two readings at different heights."
+  out_of_order     | "The readings are out of order"               | "The highest has to come first, and the lowest last."
+  repeated         | "A point is measured twice"                   | "Two readings have the same height and radius. Remove one."
+  wall_needed      | "A wall thickness is missing"                 | "The top reading needs one, and so does the lowest part of the wall."
+  past_axis        | "The wall is thicker than the vessel is wide" | "Its inside reaches the center line. Check the radius and the thickness."
+  crossed          | "The inside crosses the outside"              | "Check the radius here, or give this part of the wall a thickness."
+  tangled          | "The outline runs into itself"                | "Check the order of the readings here, and that the wall isn't too thick for the bend."
+}
+
+pub data Fault {
+  problem: Problem,
+  // Where it went wrong, and the measurement to look at first.
+  at: Vertex? = none,
+  // The outline that was turned down, if things got that far.
+  attempt: List<Point> = [],
+}

@@ -1,0 +1,115 @@
+// A cut through one side of a vessel, which has been checked to be a wall that could exist.
+import ./fault { Fault, Problem }
+import ./geometry { Point, segments_meet, turn }
+import ./outline { Vertex, passes_through, split_at, without_repeats }
+import ./vessel { Vessel }
+import ./wall
+
+// Both faces run from the top down, and have a vertex wherever the surviving extent ends.
+pub type Section { pub readonly outside: List<Vertex>, pub readonly inside: List<Vertex> }
+  // The inside never crosses the outside, or even touches it.
+  claim are_apart(@outside, @inside)
+
+spec fn are_apart(first: [Vertex], second: [Vertex]) -> Bool {
+  every i in 1..first.size {
+    every j in 1..second.size {
+      not segments_meet(first[i - 1].point, first[i].point, second[j - 1].point, second[j].point)
+    }
+  }
+}
+
+// Fails with a Fault if the measurements don't make a wall.
+pub fn Section.new(vessel: Vessel) -> Section {
+  claim if succeeds {
+    every reading in vessel.readings { passes_through(result.outside, reading.point()) }
+  }
+
+  check_readings(vessel)
+  faces = wall.faces(vessel)
+  edges = vessel.extent.edges()
+  outside = without_repeats(split_at(faces.outside, edges))
+  inside = without_repeats(split_at(faces.inside, edges))
+  if flaw(outside, inside) is some((problem, at)) {
+    fail Fault { problem, at, attempt: ring_of(outside, inside) }
+  }
+
+  Section { outside, inside }
+}
+
+// The whole way round the cut: down the outside and back up the inside.
+pub fn Section.ring(self) -> List<Point> { ring_of(@outside, @inside) }
+
+fn ring_of(outside: [Vertex], inside: [Vertex]) -> List<Point> {
+  outside.map(vertex => vertex.point) + inside.reversed().map(vertex => vertex.point)
+}
+
+fn check_readings(vessel: Vessel) {
+  readings = vessel.readings
+  if readings.all(reading => reading.height == readings[0].height) {
+    fail Fault { problem: :too_few_readings }
+  }
+
+  for index in 0..readings.size {
+    if reading_problem(vessel, index) is some(problem) {
+      fail Fault { problem, at: wall.vertex_of(vessel, index) }
+    }
+  }
+}
+
+fn reading_problem(vessel: Vessel, index: Int) -> Problem? {
+  readings = vessel.readings
+  (reading, last) = (readings[index], readings.size - 1)
+  if not (readings[last].height <= reading.height <= readings[0].height) { return :out_of_order }
+  if readings[..index].any(earlier => earlier.point() == reading.point()) { return :repeated }
+  if reading.wall is none and (index == 0 or index == last) { return :wall_needed }
+  none
+}
+
+fn flaw(outside: [Vertex], inside: [Vertex]) -> (Problem, Vertex)? {
+  claim if result is none { are_apart(outside, inside) }
+
+  if meeting(outside, inside) is some(at) { return (:crossed, at) }
+  if inside.first_where(vertex => vertex.point.x < 0) is some(at) { return (:past_axis, at) }
+  if (tangle(capped(outside, inside)) else tangle(capped(inside, outside))) is some(at) {
+    return (:tangled, at)
+  }
+
+  // Two faces can change places without ever meeting.
+  if not is_clockwise(ring_of(outside, inside)) { return (:crossed, outside[0]) }
+  none
+}
+
+// A vertex of the first line that's beside a place where the two meet.
+fn meeting(first: [Vertex], second: [Vertex]) -> Vertex? {
+  claim (result is none) == are_apart(first, second)
+
+  for i in 1..first.size {
+    for j in 1..second.size {
+      if segments_meet(first[i - 1].point, first[i].point, second[j - 1].point, second[j].point) {
+        return first[i]
+      }
+    }
+  }
+
+  none
+}
+
+// One face, with the edges that join it to the other at the top and the bottom.
+fn capped(face: [Vertex], other: [Vertex]) -> List<Vertex> {
+  [other[0]] + face + [other[other.size - 1]]
+}
+
+// A vertex that's beside a place where the line meets itself.
+fn tangle(line: [Vertex]) -> Vertex? {
+  for index in 2..line.size {
+    if meeting(line[index - 2..index], line[index..]) is some(at) { return at }
+  }
+
+  none
+}
+
+fn is_clockwise(ring: [Point]) -> Bool {
+  var twice_area = 0
+  for index in 2..ring.size { twice_area += turn(ring[0], ring[index - 1], ring[index]) }
+  twice_area < 0
+}
