@@ -10,7 +10,8 @@ pub data Knot { vertex: Vertex, is_corner: Bool }
 fn Knot.point(self) -> Point { @vertex.point }
 
 const step_length = 2 * micrometers_per_mm
-const most_steps = 12
+const fewest_steps = 6
+const most_steps = 16
 
 pub fn through(knots: [Knot]) -> List<Vertex> {
   claim every knot in knots { result.has(knot.vertex) }
@@ -18,15 +19,35 @@ pub fn through(knots: [Knot]) -> List<Vertex> {
   var line = List<Vertex>()
   for index, knot in knots {
     line.push(knot.vertex)
-    if index + 1 < knots.size { line.append(steps_after(knots, index)) }
+    if index + 1 < knots.size {
+      steps = span(knots, index)
+      line.append(steps[1..steps.size - 1].map(step => step.vertex))
+    }
   }
 
   line
 }
 
+// A vertex on the line, and the way that the line runs there.
+pub data Step { vertex: Vertex, direction: Vector }
+
+// The part of the line from one knot to the next, with both of them. Each vertex has the source of
+// the nearer knot.
+pub fn span(knots: [Knot], index: Int) -> List<Step> {
+  (from, to) = (knots[index].vertex, knots[index + 1].vertex)
+  bezier = bezier_after(knots, index)
+  count = (bezier.end.length() / F64(step_length)).to_int_clamped(fewest_steps, most_steps)
+  List.filled_by(count + 1, step => {
+    done = F64(step) / F64(count)
+    nearer = if done < 0.5 { from } else { to }
+    vertex = Vertex { point: bezier.offset(done).from(from.point), source: nearer.source }
+    Step { vertex, direction: bezier.direction(done) }
+  })
+}
+
 // The way that the line runs at a knot, as a vector of length 1. The nearer neighbor has more say,
 // which makes this exact for points on a circle.
-pub fn heading(knots: [Knot], index: Int) -> Vector {
+fn heading(knots: [Knot], index: Int) -> Vector {
   here = knots[index].point()
   arriving = Vector.between(knots[max(index - 1, 0)].point(), here)
   leaving = Vector.between(here, knots[min(index + 1, knots.size - 1)].point())
@@ -68,35 +89,33 @@ fn handle(along: Vector, chord: Vector) -> Vector {
   along.times(length)
 }
 
-// The two Bezier control points between this knot and the next, as offsets from this one. A free
-// end aims at the other's control point, which carries the bend on without reversing it.
-fn controls(knots: [Knot], index: Int, chord: Vector) -> (Vector, Vector) {
-  first = tangent(knots, index).map(along => handle(along, chord))
-  second = tangent(knots, index + 1).map(along => chord.plus(handle(along, chord).times(-1.0)))
-  middle = chord.times(0.5)
-  (
-    first else (second else middle).times(0.5),
-    second else (first else middle).plus(chord).times(0.5),
-  )
+// A cubic curve's two control points and its end, as offsets from its start.
+data Bezier { first: Vector, second: Vector, end: Vector }
+
+// A free end aims at the other's control point, which carries the bend on without reversing it.
+fn bezier_after(knots: [Knot], index: Int) -> Bezier {
+  end = Vector.between(knots[index].point(), knots[index + 1].point())
+  first = tangent(knots, index).map(along => handle(along, end))
+  second = tangent(knots, index + 1).map(along => end.minus(handle(along, end)))
+  middle = end.times(0.5)
+  Bezier {
+    first: first else (second else middle).times(0.5),
+    second: second else (first else middle).plus(end).times(0.5),
+    end,
+  }
 }
 
-// The vertices between this knot and the next. Each has the source of the nearer knot.
-fn steps_after(knots: [Knot], index: Int) -> List<Vertex> {
-  (from, to) = (knots[index].vertex, knots[index + 1].vertex)
-  chord = Vector.between(from.point, to.point)
-  (first, second) = controls(knots, index, chord)
-  count = (chord.length() / F64(step_length)).to_int_clamped(6, most_steps)
+fn Bezier.offset(self, done: F64) -> Vector {
+  left = 1.0 - done
+  @first.times(3.0 * left * left * done)
+    .plus(@second.times(3.0 * left * done * done))
+    .plus(@end.times(done * done * done))
+}
 
-  var steps = List<Vertex>()
-  for step in 1..count {
-    done = F64(step) / F64(count)
-    left = 1.0 - done
-    offset = first.times(3.0 * left * left * done)
-      .plus(second.times(3.0 * left * done * done))
-      .plus(chord.times(done * done * done))
-    nearer = if done < 0.5 { from } else { to }
-    steps.push(Vertex { point: offset.from(from.point), source: nearer.source })
-  }
-
-  steps
+fn Bezier.direction(self, done: F64) -> Vector {
+  left = 1.0 - done
+  @first.times(left * left)
+    .plus(@second.minus(@first).times(2.0 * left * done))
+    .plus(@end.minus(@second).times(done * done))
+    .with_length(1.0)
 }

@@ -33,9 +33,9 @@ test "the line never swings beyond the two points that it's between" (
   knots = knots_at(places.map(((x, y, is_corner)) => (Int(x) * 700, Int(y) * 700, is_corner)))
   for index in 1..knots.size {
     (from, to) = (knots[index - 1].point(), knots[index].point())
-    for step in steps_after(knots, index - 1) {
-      expect min(from.x, to.x) <= step.point.x <= max(from.x, to.x)
-      expect min(from.y, to.y) <= step.point.y <= max(from.y, to.y)
+    for step in span(knots, index - 1) {
+      expect min(from.x, to.x) <= step.vertex.point.x <= max(from.x, to.x)
+      expect min(from.y, to.y) <= step.vertex.point.y <= max(from.y, to.y)
     }
   }
 }

@@ -8,6 +8,8 @@ pub table Problem  | title: Str                                    | advice: Str
   repeated         | "A point is measured twice"                   | "Two readings have the same height and radius. Remove one."
   wall_needed      | "A wall thickness is missing"                 | "The top reading needs one, and so does the lowest part of the wall."
   past_axis        | "The wall is thicker than the vessel is wide" | "Its inside reaches the center line. Check the radius and the thickness."
+  above_rim        | "The wall stands higher than the rim"         | "Check the thickness of the reading just under the rim."
+  base_too_large   | "The base doesn't fit"                        | "Its floor has to be below the rim, and its foot narrower than the lowest radius."
   crossed          | "The inside crosses the outside"              | "Check the radius here, or give this part of the wall a thickness."
   tangled          | "The outline runs into itself"                | "Check the order of the readings here, and that the wall isn't too thick for the bend."
 }

@@ -1,6 +1,6 @@
 // Vessels for the other tests, with sizes that make the answers easy to work out by hand.
 import ./geometry { Point }
-import ./vessel { Height, Mm, Radius, Reading, Thickness, Vessel, micrometers }
+import ./vessel { Base, Height, Mm, Radius, Reading, Thickness, Vessel, micrometers }
 
 pub fn reading(height: Height, radius: Radius, wall: Thickness?) -> Reading {
   Reading { height, radius, wall }
@@ -14,3 +14,14 @@ pub fn mm(x: Mm, y: Mm) -> Point { Point { x: micrometers(x), y: micrometers(y) 
 
 // A body sherd, which has neither a rim nor a base.
 pub fn sherd(readings: [Reading]) -> Vessel { Vessel { id: 1, readings, rim: :missing } }
+
+// A cylinder that's 100 mm wide and 100 mm deep inside, with a wall of 5 mm and a floor of 10 mm.
+pub fn tankard() -> Vessel {
+  Vessel {
+    id: 1,
+    form: "Tankard",
+    readings: [reading(110, 55, 5), reading(60, 55, 5), reading(0, 55, 5)],
+    rim: :flat,
+    base: Base { kind: :flat, floor: 10 },
+  }
+}

@@ -1,5 +1,6 @@
 // A cut through one side of a vessel, which has been checked to be a wall that could exist.
 import ./fault { Fault, Problem }
+import ./foot
 import ./geometry { Point, segments_meet, turn }
 import ./outline { Vertex, passes_through, split_at, without_repeats }
 import ./vessel { Vessel }
@@ -25,11 +26,12 @@ pub fn Section.new(vessel: Vessel) -> Section {
   }
 
   check_readings(vessel)
+  check_base(vessel)
   faces = wall.faces(vessel)
   edges = vessel.extent.edges()
   outside = without_repeats(split_at(faces.outside, edges))
   inside = without_repeats(split_at(faces.inside, edges))
-  if flaw(outside, inside) is some((problem, at)) {
+  if (flaw(outside, inside) else bulge(vessel, inside)) is some((problem, at)) {
     fail Fault { problem, at, attempt: ring_of(outside, inside) }
   }
 
@@ -61,8 +63,24 @@ fn reading_problem(vessel: Vessel, index: Int) -> Problem? {
   (reading, last) = (readings[index], readings.size - 1)
   if not (readings[last].height <= reading.height <= readings[0].height) { return :out_of_order }
   if readings[..index].any(earlier => earlier.point() == reading.point()) { return :repeated }
-  if reading.wall is none and (index == 0 or index == last) { return :wall_needed }
+  if reading.wall is none and needs_wall(vessel, index) { return :wall_needed }
+  if reading.radius == 0 and index < last { return :past_axis }
   none
+}
+
+// The lowest reading can do without a thickness if the inside has a floor to run down to.
+fn needs_wall(vessel: Vessel, index: Int) -> Bool {
+  if index < vessel.readings.size - 1 { return index == 0 }
+  vessel.base.kind == :missing or vessel.readings[1..].all(reading => reading.wall is none)
+}
+
+fn check_base(vessel: Vessel) {
+  lowest = vessel.readings[vessel.readings.size - 1]
+  center = foot.floor_center(vessel.base, lowest) else return
+  if not foot.has_room(vessel.base, lowest.point())
+      or center.point.y >= vessel.readings[0].point().y {
+    fail Fault { problem: :base_too_large, at: center }
+  }
 }
 
 fn flaw(outside: [Vertex], inside: [Vertex]) -> (Problem, Vertex)? {
@@ -77,6 +95,12 @@ fn flaw(outside: [Vertex], inside: [Vertex]) -> (Problem, Vertex)? {
   // Two faces can change places without ever meeting.
   if not is_clockwise(ring_of(outside, inside)) { return (:crossed, outside[0]) }
   none
+}
+
+// Nothing can stand higher than the crown of the rim.
+fn bulge(vessel: Vessel, inside: [Vertex]) -> (Problem, Vertex)? {
+  if vessel.rim == :missing { return none }
+  (:above_rim, try inside.first_where(vertex => vertex.point.y > vessel.readings[0].point().y))
 }
 
 // A vertex of the first line that's beside a place where the two meet.

@@ -1,5 +1,7 @@
 import ./outline { Source }
-import ./pots { angle, mm, reading, sherd }
+import ./pots { angle, mm, reading, sherd, tankard }
+import ./vector { Vector }
+import ./vessel { Base, Rim }
 
 fn refusal(vessel: Vessel) -> (Problem, Source?)? {
   _ = Section(vessel) catch fault { return (fault.problem, fault.at?.source) }
@@ -42,4 +44,66 @@ test "mistakes in the readings are traced to the reading" {
   expect refusal(sherd([reading(40, 50, none), reading(0, 50, 5)])) == (:wall_needed, :reading(0))
   expect refusal(sherd([reading(40, 50, 5), reading(0, 50, none)])) == (:wall_needed, :reading(1))
   expect refusal(sherd([reading(40, 10, 5), reading(0, 10, 11)])) == (:past_axis, :reading(1))
+}
+
+test "every kind of rim has its top at the top reading" {
+  var vessel = tankard()
+  vessel.rim = each(Rim.rounded, Rim.beaded, Rim.flat, Rim.beveled)
+  vessel.readings[0].radius = each(30, 55, 120)
+  expect Section(vessel).ring().map(point => point.y).max() == 110_000
+}
+
+test "a lip is as wide as the top reading's thickness" {
+  var vessel = tankard()
+  expect Section(vessel).inside[0].point == mm(50, 110)
+  vessel.rim = :beveled
+  expect Section(vessel).inside[0].point == Point { x: 50_000, y: 106_667 }
+  vessel.rim = :rounded
+  vessel.readings[0] = reading(110, 52.5, 5)
+  expect Section(vessel).ring().has(mm(55, 107.5)) and Section(vessel).ring().has(mm(50, 107.5))
+}
+
+test "a bead is flush inside and stands out from the wall" {
+  var vessel = Vessel { ..tankard(), rim: :beaded }
+  vessel.readings[0] = reading(110, 55, 10)
+  section = Section(vessel)
+  expect passes_through(section.inside, mm(50, 105))
+  expect section.outside.map(vertex => vertex.point.x).max() is some(59_950..=60_000)
+}
+
+test "each kind of base closes both faces at the axis" {
+  var vessel = tankard()
+  expect Section(vessel).ring().filter(point => point.x < 50_000) == [mm(0, 0), mm(0, 10)]
+  expect passes_through(Section(vessel).inside, mm(50, 10))
+  vessel.base = Base { kind: :foot_ring, floor: 10, recess: 3, ring_width: 8 }
+  expect Section(vessel).ring().filter(point => point.x < 50_000)
+    == [mm(47, 0), mm(46, 3), mm(0, 3), mm(0, 13)]
+  vessel.base.kind = :domed
+  expect Section(vessel).ring().filter(point => point.x == 0) == [mm(0, 3), mm(0, 13)]
+}
+
+test "a thickness that's read at the tip of a round base is that of the floor" {
+  var vessel = tankard()
+  vessel.readings[2] = reading(0, 0, 14)
+  expect Section(vessel).ring().filter(point => point.x == 0) == [mm(0, 0), mm(0, 14)]
+}
+
+test "a base that doesn't fit is rejected" {
+  base = each(Base { kind: :flat, floor: 110 }, Base { kind: :foot_ring, ring_width: 55 })
+  expect refusal(Vessel { ..tankard(), base }) == (:base_too_large, :base)
+}
+
+test "a wall that would stand above the rim is rejected" {
+  vessel = Vessel { ..sherd([reading(10, 100, 4), reading(6, 60, 12)]), rim: :rounded }
+  expect refusal(vessel) is some((:above_rim, _))
+}
+
+test "a thin wall keeps its thickness round a shoulder, between readings that are far apart" {
+  section = Section(sherd([
+    reading(200, 20, 2), reading(150, 20, 2), reading(90, 90, 2), reading(0, 40, 2),
+  ]))
+  for inner in section.inside {
+    gap = section.outside.map(outer => Vector.between(inner.point, outer.point).length()).min()
+    expect gap is some(width) and width.is_near(2000.0, 50.0)
+  }
 }

@@ -13,7 +13,9 @@ pub fn Vector.at_angle(degrees: F64) -> Vector {
 }
 
 pub fn Vector.plus(self, other: Vector) -> Vector { Vector { x: @x + other.x, y: @y + other.y } }
+pub fn Vector.minus(self, other: Vector) -> Vector { Vector { x: @x - other.x, y: @y - other.y } }
 pub fn Vector.times(self, factor: F64) -> Vector { Vector { x: @x * factor, y: @y * factor } }
+pub fn Vector.dot(self, other: Vector) -> F64 { @x * other.x + @y * other.y }
 pub fn Vector.length(self) -> F64 { (@x * @x + @y * @y).sqrt() }
 
 // A vector with no length has no direction, and stays as it is.

@@ -30,7 +30,7 @@ pub table Rim | label: Str {
   rounded     | "Rounded"
   beaded      | "Beaded"
   flat        | "Flat"
-  tapered     | "Tapered"
+  beveled     | "Beveled"
   missing     | "Missing"
 }
 

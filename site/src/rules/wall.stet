@@ -1,7 +1,10 @@
 // Proposes the two faces of a vessel's wall. It's section.stet that accepts or rejects them.
 import ./curve { Knot }
+import ./foot
+import ./geometry { Point }
+import ./lining
+import ./lip { Lip }
 import ./outline { Vertex, passes_through }
-import ./vector { Vector }
 import ./vessel { Vessel, micrometers }
 
 // Both faces run from the top down.
@@ -11,20 +14,38 @@ pub fn vertex_of(vessel: Vessel, index: Int) -> Vertex {
   Vertex { point: vessel.readings[index].point(), source: :reading(index) }
 }
 
+// The top reading and one other must have a thickness.
 pub fn faces(vessel: Vessel) -> Faces {
   claim every reading in vessel.readings { passes_through(result.outside, reading.point()) }
 
-  knots = List.filled_by(vessel.readings.size, index => knot_of(vessel, index))
-  Faces { outside: curve.through(knots), inside: curve.through(inside_knots(vessel)) }
+  below = vessel.readings[1..].first_where(reading => reading.wall is not none)
+    else panic("two readings have a thickness")
+  rim = lip.shape(vessel.rim, vessel.readings[0], below)
+  Faces { outside: outside(vessel, rim), inside: inside(vessel, rim) }
 }
 
 fn knot_of(vessel: Vessel, index: Int) -> Knot {
   Knot { vertex: vertex_of(vessel, index), is_corner: vessel.readings[index].is_angle }
 }
 
-// Each reading that has a thickness is moved that far inward, square to the wall. The others are
-// moldings, which have no say in the wall's direction.
-fn inside_knots(vessel: Vessel) -> List<Knot> {
+fn on_lip(point: Point) -> Vertex { Vertex { point, source: :reading(0) } }
+
+fn outside(vessel: Vessel, rim: Lip?) -> List<Vertex> {
+  claim every index in 0..vessel.readings.size { result.has(vertex_of(vessel, index)) }
+
+  knots = List.filled_by(vessel.readings.size, index => knot_of(vessel, index))
+  var top: List<Vertex> = [knots[0].vertex]
+  if rim is some(shape) {
+    // The lip gives way to the next reading, if that was taken on the lip itself.
+    top.append(shape.outside.filter(point => point.y > knots[1].vertex.point.y).map(on_lip))
+  }
+
+  body = curve.through([Knot { vertex: top[top.size - 1], is_corner: true }] + knots[1..])
+  top + body + foot.underside(vessel.base, knots[knots.size - 1].vertex.point)
+}
+
+// The inside follows the readings that have a thickness, and runs past the others.
+fn inside(vessel: Vessel, rim: Lip?) -> List<Vertex> {
   var body = List<Knot>(), thicknesses = List<F64>()
   for index, reading in vessel.readings {
     thickness = reading.wall else continue
@@ -32,12 +53,13 @@ fn inside_knots(vessel: Vessel) -> List<Knot> {
     thicknesses.push(F64(micrometers(thickness)))
   }
 
-  List.filled_by(body.size, index => moved_inward(body, index, thicknesses[index]))
-}
+  var line = List<Vertex>()
+  if rim is some(shape) {
+    body[0].vertex.point = shape.wall_top
+    line = shape.inside.map(on_lip)
+  }
 
-fn moved_inward(body: [Knot], index: Int, thickness: F64) -> Knot {
-  var knot = body[index]
-  along = curve.heading(body, index)
-  knot.vertex.point = Vector { x: along.y, y: -along.x }.times(thickness).from(knot.vertex.point)
-  knot
+  line.append(lining.inside_of(body, thicknesses, line.last()?.point))
+  lowest = vessel.readings[vessel.readings.size - 1]
+  foot.floored(line, foot.floor_center(vessel.base, lowest) else return line)
 }

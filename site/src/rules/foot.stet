@@ -1,0 +1,65 @@
+// The shape of a base, which carries both faces from the lowest reading in to the axis.
+import ./curve { Knot }
+import ./geometry { Point }
+import ./outline { Vertex, crossing }
+import ./vessel { Base, Reading, micrometers }
+
+fn vertex_at(x: Int, y: Int) -> Vertex { Vertex { point: Point { x, y }, source: :base } }
+
+// The inside of a foot-ring slopes in by a third of its height.
+fn ring_top(base: Base, lowest: Point) -> Int {
+  lowest.x - micrometers(base.ring_width) - micrometers(base.recess) / 3
+}
+
+pub fn has_room(base: Base, lowest: Point) -> Bool {
+  match base.kind {
+    :flat | :missing => true
+    :domed => lowest.x > 0
+    :foot_ring => ring_top(base, lowest) > 0
+  }
+}
+
+pub fn underside(base: Base, lowest: Point) -> List<Vertex> {
+  ceiling = lowest.y + micrometers(base.recess)
+  match base.kind {
+    :flat => [vertex_at(0, lowest.y)]
+    :domed => curve.through([
+      Knot { vertex: vertex_at(lowest.x, lowest.y), is_corner: true },
+      Knot { vertex: vertex_at(0, ceiling), is_corner: false },
+    ])
+    :foot_ring => [
+      vertex_at(lowest.x - micrometers(base.ring_width), lowest.y),
+      vertex_at(ring_top(base, lowest), ceiling),
+      vertex_at(0, ceiling),
+    ]
+    :missing => []
+  }
+}
+
+// The middle of the floor, or none if the base is missing.
+pub fn floor_center(base: Base, lowest: Reading) -> Vertex? {
+  // A thickness that was read on the axis is that of the floor.
+  thickness = if lowest.radius == 0 { lowest.wall else base.floor } else { base.floor }
+  level = micrometers(lowest.height) + micrometers(thickness)
+  match base.kind {
+    :flat => vertex_at(0, level)
+    :domed | :foot_ring => vertex_at(0, level + micrometers(base.recess))
+    :missing => none
+  }
+}
+
+// Follows the inside down to the level of the floor, and then crosses to its center. An inside that
+// ends above that level curves on down to it.
+pub fn floored(inside: [Vertex], center: Vertex) -> List<Vertex> {
+  level = center.point.y
+  end = inside.find_where(vertex => vertex.point.y < level) else {
+    last_steps = inside[inside.size - 2..] + [center]
+    knots = last_steps.map(vertex => Knot { vertex, is_corner: false })
+    return inside + curve.span(knots, 1).map(step => step.vertex)
+  }
+
+  var kept: List<Vertex> = inside[..end]
+  if end > 0 and crossing(inside[end - 1], inside[end], level) is some(edge) { kept.push(edge) }
+  kept.push(center)
+  kept
+}
