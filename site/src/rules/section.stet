@@ -2,6 +2,7 @@
 import ./fault { Fault, Problem }
 import ./foot
 import ./geometry { Point, segments_meet, turn }
+import ./grooves
 import ./outline { Vertex, passes_through, split_at, without_repeats }
 import ./vessel { Vessel }
 import ./wall
@@ -27,12 +28,13 @@ pub fn Section.new(vessel: Vessel) -> Section {
 
   check_readings(vessel)
   check_base(vessel)
+  grooves.check(vessel)
   faces = wall.faces(vessel)
   edges = vessel.extent.edges()
-  outside = without_repeats(split_at(faces.outside, edges))
+  outside = without_repeats(split_at(grooves.cut_all(faces.outside, vessel.grooves), edges))
   inside = without_repeats(split_at(faces.inside, edges))
   if (flaw(outside, inside) else bulge(vessel, inside)) is some((problem, at)) {
-    fail Fault { problem, at, attempt: ring_of(outside, inside) }
+    fail Fault { problem, source: at.source, at: at.point, attempt: ring_of(outside, inside) }
   }
 
   Section { outside, inside }
@@ -53,7 +55,7 @@ fn check_readings(vessel: Vessel) {
 
   for index in 0..readings.size {
     if reading_problem(vessel, index) is some(problem) {
-      fail Fault { problem, at: wall.vertex_of(vessel, index) }
+      fail Fault { problem, source: :reading(index) }
     }
   }
 }
@@ -79,7 +81,7 @@ fn check_base(vessel: Vessel) {
   center = foot.floor_center(vessel.base, lowest) else return
   if not foot.has_room(vessel.base, lowest.point())
       or center.point.y >= vessel.readings[0].point().y {
-    fail Fault { problem: :base_too_large, at: center }
+    fail Fault { problem: :base_too_large, source: :base }
   }
 }
 
@@ -87,7 +89,10 @@ fn flaw(outside: [Vertex], inside: [Vertex]) -> (Problem, Vertex)? {
   claim if result is none { are_apart(outside, inside) }
 
   if meeting(outside, inside) is some(at) { return (:crossed, at) }
-  if inside.first_where(vertex => vertex.point.x < 0) is some(at) { return (:past_axis, at) }
+  if (outside + inside).first_where(vertex => vertex.point.x < 0) is some(at) {
+    return (:past_axis, at)
+  }
+
   if (tangle(capped(outside, inside)) else tangle(capped(inside, outside))) is some(at) {
     return (:tangled, at)
   }

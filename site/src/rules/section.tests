@@ -1,10 +1,10 @@
 import ./outline { Source }
 import ./pots { angle, mm, reading, sherd, tankard }
 import ./vector { Vector }
-import ./vessel { Base, Rim }
+import ./vessel { Base, Groove, Rim }
 
 fn refusal(vessel: Vessel) -> (Problem, Source?)? {
-  _ = Section(vessel) catch fault { return (fault.problem, fault.at?.source) }
+  _ = Section(vessel) catch fault { return (fault.problem, fault.source) }
   none
 }
 
@@ -106,4 +106,29 @@ test "a thin wall keeps its thickness round a shoulder, between readings that ar
     gap = section.outside.map(outer => Vector.between(inner.point, outer.point).length()).min()
     expect gap is some(width) and width.is_near(2000.0, 50.0)
   }
+}
+
+test "a groove is as wide and as deep as it was measured, and may begin at a reading" {
+  outside =
+    Section(Vessel { ..tankard(), grooves: [Groove { top: 60, width: 4, depth: 2 }] }).outside
+  expect [mm(55, 60), mm(53, 58), mm(55, 56)].all(point => passes_through(outside, point))
+  expect outside.all(vertex => vertex.point.x >= 53_000 or vertex.point.y == 0)
+}
+
+test "a groove that's as deep as the wall is rejected" {
+  expect refusal(Vessel { ..tankard(), grooves: [Groove { top: 80, depth: 4.9 }] }) is none
+  expect refusal(Vessel { ..tankard(), grooves: [Groove { top: 80, depth: 5 }] })
+    == (:crossed, :groove(0))
+}
+
+test "a groove has to be on the wall, and clear of readings and other grooves" {
+  (second, problem) = each(
+    (Groove { top: 111 }, Problem.groove_off_wall),
+    (Groove { top: 1 }, Problem.groove_off_wall),
+    (Groove { top: 61 }, Problem.groove_on_reading),
+    (Groove { top: 81 }, Problem.grooves_overlap),
+  )
+  expect refusal(Vessel { ..tankard(), grooves: [Groove { top: 80 }, second] })
+    == (problem, :groove(1))
+  expect refusal(Vessel { ..tankard(), grooves: [Groove { top: 80 }, Groove { top: 82 }] }) is none
 }
