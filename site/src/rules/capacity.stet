@@ -1,0 +1,54 @@
+import math
+import ./geometry { Point }
+import ./section { Section }
+import ./vessel { Vessel }
+
+const cubic_micrometers_per_ml = 1e12
+
+// Why there's no estimate.
+pub table Lack | reason: Str {
+  rim          | "The rim is missing"
+  base         | "The base is missing"
+  wall         | "Part of the profile is guessed"
+}
+
+pub type Capacity = milliliters(F64) | unknown(Lack)
+
+// What the vessel holds when it's full to the brim.
+pub fn estimate(vessel: Vessel, section: Section) -> Capacity {
+  spec survives = every index in 1..section.outside.size {
+    vessel.extent.covers(section.outside[index - 1].point.y, section.outside[index].point.y)
+  }
+
+  claim (result is :milliliters(_))
+    == (survives and vessel.rim != :missing and vessel.base.kind != :missing)
+
+  if vessel.rim == :missing { return :unknown(:rim) }
+  if vessel.base.kind == :missing { return :unknown(:base) }
+  outside = section.outside
+  for index in 1..outside.size {
+    if not vessel.extent.covers(outside[index - 1].point.y, outside[index].point.y) {
+      return :unknown(:wall)
+    }
+  }
+
+  var volume = 0.0, above = outside[0].point
+  for vertex in section.inside {
+    volume += frustum(above, vertex.point)
+    above = vertex.point
+  }
+
+  :milliliters(volume / cubic_micrometers_per_ml)
+}
+
+fn frustum(top: Point, bottom: Point) -> F64 {
+  (upper, lower) = (F64(top.x), F64(bottom.x))
+  math.pi / 3.0 * F64(top.y - bottom.y) * (upper * upper + upper * lower + lower * lower)
+}
+
+// This gives about two figures, since a hand-made pot isn't round enough to deserve more.
+pub fn describe(milliliters: F64) -> Text {
+  if milliliters < 100.0 { return "{milliliters.to_fixed(0)} ml" }
+  if milliliters < 995.0 { return "{(milliliters / 10.0).to_fixed(0)}0 ml" }
+  "{(milliliters / 1000.0).to_fixed(if milliliters < 9950.0 { 1 } else { 0 })} L"
+}
