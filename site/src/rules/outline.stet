@@ -8,6 +8,20 @@ pub data Vertex { point: Point, source: Source }
 
 pub fn Vertex.mirrored(self) -> Vertex { Vertex { point: @point.mirrored(), source: @source } }
 
+pub data Segment { from: Vertex, to: Vertex }
+
+pub fn Segment.mirrored(self) -> Segment { Segment { from: @from.mirrored(), to: @to.mirrored() } }
+
+pub fn segments(line: [Vertex]) -> List<Segment> {
+  claim if line.size >= 2 {
+    every vertex in line {
+      result.any(segment => segment.from == vertex or segment.to == vertex)
+    }
+  }
+
+  List.filled_by(max(line.size - 1, 0), index => Segment { from: line[index], to: line[index + 1] })
+}
+
 pub fn passes_through(line: [Vertex], point: Point) -> Bool {
   line.any(vertex => vertex.point == point)
 }

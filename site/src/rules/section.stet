@@ -11,6 +11,7 @@ import ./wall
 pub type Section { pub readonly outside: List<Vertex>, pub readonly inside: List<Vertex> }
   // The inside never crosses the outside, or even touches it.
   claim are_apart(@outside, @inside)
+  claim @outside.size >= 2 and @inside.size >= 2
 
 spec fn are_apart(first: [Vertex], second: [Vertex]) -> Bool {
   every i in 1..first.size {
@@ -88,6 +89,7 @@ fn check_base(vessel: Vessel) {
 fn flaw(outside: [Vertex], inside: [Vertex]) -> (Problem, Vertex)? {
   claim if result is none { are_apart(outside, inside) }
 
+  if outside.size < 2 or inside.size < 2 { return (:base_too_large, inside[0]) }
   if meeting(outside, inside) is some(at) { return (:crossed, at) }
   if (outside + inside).first_where(vertex => vertex.point.x < 0) is some(at) {
     return (:past_axis, at)

@@ -1,0 +1,72 @@
+// What can be seen of a vessel from outside, which is the right half of its drawing.
+import ./geometry { Point }
+import ./outline { Segment, Vertex, segments, split_at }
+import ./vector { Vector }
+import ./vessel { Vessel }
+
+// The cosine of 35 degrees. A sharper bend than that shows as a line round the pot.
+const sharp_bend = 0.82
+
+// The parts of the outside that no overhang hides.
+pub fn silhouette(outside: [Vertex]) -> List<Segment> {
+  var turning_levels = List<Int>()
+  for index in 1..outside.size - 1 {
+    if turns_back(outside, index) { turning_levels.push(outside[index].point.y) }
+  }
+
+  if turning_levels.is_empty() { return segments(outside) }
+  segments(split_at(outside, turning_levels))
+    .filter(segment => is_in_sight(outside, segment.from.point, segment.to.point))
+}
+
+// The level lines that the rim, the base, and each angle and groove make across the pot.
+pub fn bands(vessel: Vessel, outside: [Vertex]) -> List<Segment> {
+  var lines = List<Segment>()
+  for index, vertex in outside {
+    if is_edge(vessel, outside, index) and is_in_sight(outside, vertex.point, vertex.point) {
+      to = Vertex { ..vertex, source: source_of_band(outside, index) }
+      lines.push(Segment { from: Vertex { ..to, point: Point { x: 0, y: to.point.y } }, to })
+    }
+  }
+
+  lines
+}
+
+// The edges of a groove belong to the wall, but the lines that they make belong to the groove.
+fn source_of_band(outside: [Vertex], index: Int) -> outline.Source {
+  neighbors = outside[max(index - 1, 0)..min(index + 2, outside.size)]
+  (neighbors.first_where(vertex => vertex.source is :groove(_)) else outside[index]).source
+}
+
+fn is_edge(vessel: Vessel, outside: [Vertex], index: Int) -> Bool {
+  if index == 0 { return vessel.rim != :missing }
+  if index == outside.size - 1 or outside[index].source is :groove(_) { return false }
+  point = outside[index].point
+  arriving = Vector.between(outside[index - 1].point, point).with_length(1.0)
+  leaving = Vector.between(point, outside[index + 1].point).with_length(1.0)
+  arriving.dot(leaving) < sharp_bend
+    or turns_back(outside, index)
+    or vessel.readings.any(reading => reading.is_angle and reading.point() == point)
+}
+
+// Whether the outside begins or stops climbing here.
+fn turns_back(outside: [Vertex], index: Int) -> Bool {
+  level = outside[index].point.y
+  (outside[index - 1].point.y < level) != (level < outside[index + 1].point.y)
+}
+
+// Whether nothing is further from the axis than the spot that's halfway between two points.
+fn is_in_sight(outside: [Vertex], first: Point, second: Point) -> Bool {
+  (twice_x, twice_y) = (first.x + second.x, first.y + second.y)
+  for index in 1..outside.size {
+    (from, to) = (outside[index - 1].point, outside[index].point)
+    if from.y > to.y and 2 * to.y <= twice_y <= 2 * from.y {
+      twice_reach = 2 * to.x + (from.x - to.x) * (twice_y - 2 * to.y) / (from.y - to.y)
+
+      // A vertex that was added at a level may have been rounded by a micrometer.
+      if twice_reach > twice_x + 4 { return false }
+    }
+  }
+
+  true
+}

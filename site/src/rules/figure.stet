@@ -1,0 +1,123 @@
+// The conventional drawing of a vessel: its cut wall on the left, and its outside on the right.
+import ./elevation
+import ./geometry { Point, micrometers_per_mm }
+import ./outline { Segment, Vertex, passes_through, segments, split_at }
+import ./section { Section }
+import ./vector { Vector }
+import ./vessel { Extent, Vessel }
+
+pub table Pen  | is_dashed: Bool {
+  contour      | false
+  detail       | false
+  guess        | true
+  // This shows that the wall went on beyond a break.
+  continuation | true
+}
+
+const continuation_length = 10 * micrometers_per_mm
+
+pub data Stroke { from: Vertex, to: Vertex, pen: Pen }
+
+pub data Figure {
+  strokes: List<Stroke>,
+  // The shapes that are filled with black.
+  clay: List<List<Point>>,
+}
+
+pub spec fn touches(strokes: [Stroke], point: Point) -> Bool {
+  strokes.any(stroke => stroke.from.point == point or stroke.to.point == point)
+}
+
+// Each solid line, and each black shape, lies within the heights of one part that survives.
+pub spec fn is_honest(figure: Figure, extent: Extent) -> Bool {
+  (every stroke in figure.strokes {
+    stroke.pen.is_dashed or extent.covers(stroke.from.point.y, stroke.to.point.y)
+  })
+    and (every shape in figure.clay {
+      every first in shape {
+        every second in shape { extent.covers(first.y, second.y) }
+      }
+    })
+}
+
+pub fn draw(vessel: Vessel, section: Section) -> Figure {
+  claim is_honest(result, vessel.extent)
+  claim every vertex in section.outside { touches(result.strokes, vertex.point.mirrored()) }
+
+  extent = vessel.extent
+  edge = cut_edge(vessel, section)
+  cut = inked(segments(edge), :contour, extent)
+  prove every vertex in edge { touches(cut, vertex.point) }
+  rest = inked(elevation.silhouette(section.outside), :contour, extent)
+    + inked(
+      elevation.bands(vessel, section.outside) + center_line(section, extent),
+      :detail,
+      extent,
+    )
+    + breaks(vessel, section)
+  Figure { strokes: cut + rest, clay: clay_within(edge.map(vertex => vertex.point), extent) }
+}
+
+// What survives is drawn with the pen, and all else as a guess.
+fn inked(lines: [Segment], pen: Pen, extent: Extent) -> List<Stroke> {
+  claim every line in lines {
+    touches(result, line.from.point) and touches(result, line.to.point)
+  }
+
+  lines.map(line => {
+    survives = extent.covers(line.from.point.y, line.to.point.y)
+    Stroke { from: line.from, to: line.to, pen: if survives { pen } else { :guess } }
+  })
+}
+
+// This goes up the inside and down the outside. It's open at the axis, but closed across a break.
+fn cut_edge(vessel: Vessel, section: Section) -> List<Vertex> {
+  claim every vertex in section.outside { result.has(vertex.mirrored()) }
+  claim result.size >= 2
+
+  var edge = section.inside.reversed() + section.outside
+  if vessel.base.kind == :missing { edge.push(edge[0]) }
+  split_at(edge, vessel.extent.edges()).map(vertex => vertex.mirrored())
+}
+
+fn center_line(section: Section, extent: Extent) -> List<Segment> {
+  top = section.outside[0]
+  bottom = section.outside.min_by(vertex => vertex.point.y) else top
+  ends = [top, bottom].map(end => Vertex { ..end, point: Point { x: 0, y: end.point.y } })
+  segments(split_at(ends, extent.edges()))
+}
+
+// The edge has a vertex wherever it leaves a span, so dropping those beyond it trims the shape.
+fn clay_within(edge: [Point], extent: Extent) -> List<List<Point>> {
+  match extent {
+    :whole => [edge]
+    :parts(spans) => spans.map(span => edge.filter(point => span.has(point.y)))
+  }
+}
+
+fn breaks(vessel: Vessel, section: Section) -> List<Stroke> {
+  claim every stroke in result { stroke.pen == :continuation }
+
+  outer = carried_on(vessel, section.outside)
+  left = (outer + carried_on(vessel, section.inside)).map(line => line.mirrored())
+  (left + outer).map(line => Stroke { from: line.from, to: line.to, pen: :continuation })
+}
+
+// A short line beyond each end of a face that's broken off.
+fn carried_on(vessel: Vessel, face: [Vertex]) -> List<Segment> {
+  var lines = List<Segment>()
+  if vessel.rim == :missing { lines.push(beyond(face[1], face[0])) }
+  if vessel.base.kind == :missing { lines.push(beyond(face[face.size - 2], face[face.size - 1])) }
+  lines
+}
+
+fn beyond(before: Vertex, end: Vertex) -> Segment {
+  tip = Vector.between(before.point, end.point)
+    .with_length(F64(continuation_length))
+    .from(end.point)
+  Segment { from: end, to: Vertex { ..end, point: Point { x: max(tip.x, 0), y: tip.y } } }
+}
+
+pub fn Figure.points(self) -> List<Point> {
+  @strokes.map(stroke => stroke.from.point) + @strokes.map(stroke => stroke.to.point)
+}

@@ -1,0 +1,54 @@
+import ./pots { angle, mm, reading, sherd, tankard }
+import ./vessel { Groove, Span }
+
+fn figure_of(vessel: Vessel) -> Figure { draw(vessel, Section(vessel)) }
+
+fn band_levels(figure: Figure, pen: Pen) -> List<Int> {
+  figure.strokes
+    .filter(stroke => stroke.pen == pen and stroke.from.point.x == 0 and stroke.to.point.x > 0)
+    .map(stroke => stroke.from.point.y / 1000)
+}
+
+test "the cut wall is on the left, and only the outside is on the right" {
+  figure = figure_of(tankard())
+  expect figure.clay.size == 1 and figure.clay[0].all(point => point.x <= 0)
+  expect [mm(-55, 60), mm(-50, 60), mm(55, 60)].all(point => figure.points().has(point))
+  expect not figure.points().has(mm(50, 60))
+  expect figure.strokes.all(stroke => not stroke.pen.is_dashed)
+}
+
+test "the rim, each groove's edges, each angle and the base make a line across the outside" {
+  var vessel = Vessel { ..tankard(), grooves: [Groove { top: 90, width: 3 }] }
+  expect band_levels(figure_of(vessel), :detail) == [110, 90, 87, 0]
+  vessel.readings[1].is_angle = true
+  expect band_levels(figure_of(vessel), :detail) == [110, 90, 87, 60, 0]
+}
+
+test "just the gap between two sherds is dashed, and it has no black" {
+  spans: List<Span> = [Span { from: 0, to: 25 }, Span { from: 95, to: 110 }]
+  figure = figure_of(Vessel { ..tankard(), grooves: [Groove { top: 90 }], extent: :parts(spans) })
+  for stroke in figure.strokes {
+    expect stroke.pen.is_dashed == (50_000 < stroke.from.point.y + stroke.to.point.y < 190_000)
+  }
+
+  heights = figure.clay.map(shape => shape.map(point => point.y))
+  expect heights.map(levels => (levels.min() else -1, levels.max() else -1))
+    == [(0, 25_000), (95_000, 110_000)]
+  expect band_levels(figure, :guess) == [90, 88]
+}
+
+test "a body sherd has no rim line or base line, and is carried on by dashes" {
+  figure = figure_of(sherd([reading(40, 50, 5), reading(0, 50, 5)]))
+  expect band_levels(figure, :detail) == []
+  tips = figure.strokes.filter(stroke => stroke.pen.is_dashed).map(stroke => stroke.to.point)
+  expect tips == [mm(-50, 50), mm(-50, -10), mm(-45, 50), mm(-45, -10), mm(50, 50), mm(50, -10)]
+}
+
+test "a drooping flange hides the wall behind it, on the right alone" {
+  figure =
+    figure_of(sherd([angle(60, 50, 5), angle(30, 80, none), angle(45, 50, 5), angle(0, 50, 5)]))
+  wall = figure.strokes.filter(stroke => stroke.pen == :contour and stroke.to.point.x == 50_000)
+  expect wall.map(stroke => stroke.from.point.y).max() == 30_000
+  expect band_levels(figure, :detail) == [30]
+  expect figure.points().has(mm(-50, 45))
+}
