@@ -7,6 +7,7 @@ import ./vector { Vector }
 import ./vessel { Extent, Vessel }
 
 pub table Pen  | is_dashed: Bool {
+  cut          | false
   contour      | false
   detail       | false
   guess        | true
@@ -46,7 +47,7 @@ pub fn draw(vessel: Vessel, section: Section) -> Figure {
 
   extent = vessel.extent
   edge = cut_edge(vessel, section)
-  cut = inked(segments(edge), :contour, extent)
+  cut = inked(segments(edge), :cut, extent)
   prove every vertex in edge { touches(cut, vertex.point) }
   rest = inked(elevation.silhouette(section.outside), :contour, extent)
     + inked(

@@ -8,6 +8,25 @@ pub data Point { x: Int, y: Int }
 // The same point on the other side of the axis.
 pub fn Point.mirrored(self) -> Point { Point { x: -@x, y: @y } }
 
+// The box round a drawing, which reaches equally far on each side of the axis.
+pub data Bounds { radius: Int, low: Int, high: Int }
+
+pub fn Bounds.around(points: [Point]) -> Bounds {
+  claim every point in points {
+    point.x.abs() <= result.radius and result.low <= point.y <= result.high
+  }
+
+  heights = points.map(point => point.y)
+  Bounds {
+    radius: points.map(point => point.x.abs()).max() else 0,
+    low: heights.min() else 0,
+    high: heights.max() else 0,
+  }
+}
+
+pub fn Bounds.width(self) -> Int { 2 * @radius }
+pub fn Bounds.height(self) -> Int { @high - @low }
+
 // This is positive if `point` is to the left of the line from `from` to `to`, and zero if it's on
 // that line.
 pub fn turn(from: Point, to: Point, point: Point) -> Int {

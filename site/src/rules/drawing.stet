@@ -1,0 +1,29 @@
+// From what was typed to what's drawn. The rules that a drawing keeps come together here.
+import ./capacity { Capacity }
+import ./fault { Fault }
+import ./figure { Figure, is_honest, touches }
+import ./geometry { Bounds }
+import ./section { Section }
+import ./vessel { Vessel }
+
+pub data Drawing { figure: Figure, bounds: Bounds, capacity: Capacity }
+
+pub type Outcome = drawn(Drawing) | rejected(Fault)
+
+pub fn of(vessel: Vessel) -> Outcome {
+  // The cut wall's outline passes through every reading.
+  claim if result is :drawn(drawn) {
+    every reading in vessel.readings { touches(drawn.figure.strokes, reading.point().mirrored()) }
+  }
+
+  // Nothing that's guessed is drawn solid.
+  claim if result is :drawn(drawn) { is_honest(drawn.figure, vessel.extent) }
+
+  cut = Section(vessel) catch fault { return :rejected(fault) }
+  drawn = figure.draw(vessel, cut)
+  :drawn(Drawing {
+    figure: drawn,
+    bounds: Bounds.around(drawn.points()),
+    capacity: capacity.estimate(vessel, cut),
+  })
+}
