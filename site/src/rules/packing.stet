@@ -1,0 +1,94 @@
+// Sets boxes out on plates as words are set on pages, so that their numbers read in order.
+
+pub data Area { width: Size, height: Size }
+
+pub fn Area.fits_in(self, room: Area) -> Bool { @width <= room.width and @height <= room.height }
+
+// Plates count from 0, and lengths from the top left corner of the room on a plate.
+pub data Slot { plate: Int, left: Int, top: Int, size: Area }
+
+pub fn Slot.right(self) -> Int { @left + @size.width }
+pub fn Slot.bottom(self) -> Int { @top + @size.height }
+
+// The first is on an earlier plate, or wholly above the second, or beside it on its left.
+pub spec fn comes_before(first: Slot, second: Slot) -> Bool {
+  first.plate < second.plate
+    or (first.plate == second.plate and first.bottom() <= second.top)
+    or (first.plate == second.plate and first.top == second.top and first.right() <= second.left)
+}
+
+pub spec fn is_inside(slot: Slot, room: Area) -> Bool {
+  slot.plate >= 0
+    and slot.left >= 0
+    and slot.top >= 0
+    and slot.right() <= room.width
+    and slot.bottom() <= room.height
+}
+
+pub fn pack(boxes: [Area], room: Area) -> List<Slot> {
+  require boxes.all(box => box.fits_in(room))
+  claim result.size == boxes.size
+  claim every index, slot in result { slot.size == boxes[index] and is_inside(slot, room) }
+  claim every later in 0..result.size {
+    every earlier in 0..later { comes_before(result[earlier], result[later]) }
+  }
+
+  var slots = List<Slot>(), plate = 0, top = 0
+  while slots.size < boxes.size {
+    invariant every slot in slots {
+      slot.plate < plate or (slot.plate == plate and slot.bottom() <= top)
+    }
+
+    rest = boxes[slots.size..]
+    row = rest[..row_length(rest, room.width)]
+    height = row.map(box => box.height).max() else panic("a row has a box")
+    if top + height > room.height { (plate, top) = (plate + 1, 0) }
+    slots.append(spread(row, room.width, plate, top))
+    top += height
+  }
+
+  slots
+}
+
+// How many of the boxes fit side by side.
+fn row_length(boxes: [Area], width: Size) -> Size {
+  claim result <= boxes.size and boxes[..result].sum(box => box.width) <= width
+
+  var used = 0
+  for index, box in boxes {
+    if used + box.width > width { return index }
+    used += box.width
+  }
+
+  boxes.size
+}
+
+// The boxes hang from one line, so that rims are level, and share out the spare width.
+fn spread(row: [Area], width: Size, plate: Int, top: Int) -> List<Slot> {
+  proved require row.sum(box => box.width) <= width
+  claim result.size == row.size
+  claim every index, slot in result {
+    slot == Slot { plate, top, left: slot.left, size: row[index] }
+      and slot.left >= 0
+      and slot.right() <= width
+  }
+
+  claim every later in 0..result.size {
+    every earlier in 0..later { result[earlier].right() <= result[later].left }
+  }
+
+  var slots = List<Slot>(), edge = 0, spare = width - row.sum(box => box.width)
+  for index, size in row {
+    invariant edge >= 0
+      and spare >= 0
+      and edge + spare + row[index..].sum(box => box.width) == width
+    invariant every slot in slots { slot.right() <= edge }
+
+    gap = spare / (row.size - index + 1)
+    slots.push(Slot { plate, left: edge + gap, top, size })
+    edge += gap + size.width
+    spare -= gap
+  }
+
+  slots
+}
