@@ -1,4 +1,5 @@
 // Vessels for the other tests, with sizes that make the answers easy to work out by hand.
+import ./assemblage { Assemblage }
 import ./geometry { Point }
 import ./vessel { Base, Height, Mm, Radius, Reading, Thickness, Vessel, micrometers }
 
@@ -24,4 +25,10 @@ pub fn tankard() -> Vessel {
     rim: :flat,
     base: Base { kind: :flat, floor: 10 },
   }
+}
+
+pub fn gathered(vessels: [Vessel]) -> Assemblage {
+  var assemblage = Assemblage()
+  for vessel in vessels { _ = assemblage.add(vessel) }
+  assemblage
 }

@@ -1,0 +1,113 @@
+// Numbers the vessels and gives each a place on a plate. The plates and the catalog are both read
+// from these entries, so they have no numbers of their own to disagree about.
+import ./assemblage { Assemblage, Paper, Scale, Settings }
+import ./drawing { Outcome }
+import ./geometry { micrometers_per_mm }
+import ./packing { Area, Slot, comes_before, is_inside }
+import ./vessel { Vessel }
+
+// These are millimeters on the paper.
+pub const margin = 15
+pub const footer_height = 20
+pub const padding = 3
+pub const number_height = 8
+pub const placeholder_size = 24
+
+pub data Entry { key number: Int, vessel: Vessel, outcome: Outcome, plate: Int, slot: Slot }
+
+pub data Report {
+  settings: Settings,
+  // This is smaller than the settings ask for, if a vessel wouldn't fit on a plate at theirs.
+  scale: Scale,
+  entries: List<Entry>,
+}
+
+pub fn Report.new(assemblage: Assemblage) -> Report {
+  // Each vessel has one entry, and they're numbered in order.
+  claim result.entries.size == assemblage.vessels.size
+  claim every index, entry in result.entries {
+    entry.vessel == assemblage.vessels[index] and entry.number == index + 1
+  }
+
+  // Each has room for its drawing at the shared scale, within the margins of the plate it names.
+  claim every entry in result.entries {
+    entry.slot.size == box_for(entry.outcome, result.scale)
+      and is_inside(entry.slot, room_on(assemblage.settings.paper))
+      and entry.plate == assemblage.settings.first_plate + entry.slot.plate
+  }
+
+  // No two overlap.
+  claim every later in 0..result.entries.size {
+    every earlier in 0..later {
+      comes_before(result.entries[earlier].slot, result.entries[later].slot)
+    }
+  }
+
+  (settings, vessels) = (assemblage.settings, assemblage.vessels)
+  outcomes = vessels.map(drawing.of)
+  scale = shared_scale(outcomes, settings)
+  slots = packing.pack(outcomes.map(outcome => box_for(outcome, scale)), room_on(settings.paper))
+  entries = List.filled_by(vessels.size, index => Entry {
+    number: index + 1,
+    vessel: vessels[index],
+    outcome: outcomes[index],
+    plate: settings.first_plate + slots[index].plate,
+    slot: slots[index],
+  })
+
+  Report { settings, scale, entries }
+}
+
+fn room_on(paper: Paper) -> Area {
+  Area { width: paper.width - 2 * margin, height: paper.height - 2 * margin - footer_height }
+}
+
+// A rejected vessel keeps a marked place, so that it's missed before the plate goes to press.
+fn box_for(outcome: Outcome, scale: Scale) -> Area {
+  per_mm = micrometers_per_mm * scale.reduction
+  (width, height) = match outcome {
+    :drawn(drawn) => (drawn.bounds.width().ceil_div(per_mm), drawn.bounds.height().ceil_div(per_mm))
+    :rejected(_) => (placeholder_size, placeholder_size)
+  }
+
+  Area { width: width + 2 * padding, height: height + number_height + 2 * padding }
+}
+
+fn fits(outcome: Outcome, scale: Scale, paper: Paper) -> Bool {
+  box_for(outcome, scale).fits_in(room_on(paper))
+}
+
+fn shared_scale(outcomes: [Outcome], settings: Settings) -> Scale {
+  Scale.all[Int(settings.scale)..].first_where(
+    scale => outcomes.all(outcome => fits(outcome, scale, settings.paper))
+  ) else panic("the largest vessel that can be typed fits at the smallest scale")
+}
+
+// The entries that are too large for the scale that was asked for.
+pub fn Report.oversized(self) -> List<Entry> {
+  @entries.filter(entry => not fits(entry.outcome, @settings.scale, @settings.paper))
+}
+
+pub fn Report.plates(self) -> List<Int> {
+  claim every entry in @entries { result.has(entry.plate) }
+  claim every later in 0..result.size {
+    every earlier in 0..later { result[earlier] != result[later] }
+  }
+
+  var plates = List<Int>()
+  for entry in @entries {
+    if not plates.has(entry.plate) { plates.push(entry.plate) }
+  }
+
+  plates
+}
+
+pub fn Report.on_plate(self, plate: Int) -> List<Entry> {
+  claim every entry in @entries {
+    result.any(listed => identical(listed, entry)) == (entry.plate == plate)
+  }
+
+  claim result.size == @entries.count(entry => entry.plate == plate)
+
+  @entries.filter(entry => entry.plate == plate)
+}
