@@ -1,22 +1,56 @@
-import ./rules/artwork { Projection }
-import ./rules/drawing
-import ./rules/samples
-import ./views/ink { Ink }
+import icons { Icon }
+import widgets/shortcuts { Command }
+import widgets/toasts
+import widgets/tooltips
+import ./views/measuring { Measuring }
+import ./workspace
+
+type Shortcut = undo | redo
+
+const commands: List<Command<Shortcut>> = [
+  Command { id: :undo, label: "Undo", keys: "mod+z" },
+  Command { id: :redo, label: "Redo", keys: "mod+shift+z" },
+]
 
 view Page() {
-  <main>
-    for vessel in samples.vessels {
-      :drawn(drawn) = drawing.of(vessel) else continue
-      middle = F64(vessel.readings[0].height.units) / 60.0
-      <svg viewBox="0 0 120 120" width="400" role="img" aria-label={vessel.name()}>
-        <Ink
-          shapes={artwork.shapes(drawn.figure, Projection {
-            x: 60.0,
-            y: 60.0 + middle,
-            reduction: 3.0,
-          })}
-        />
-      </svg>
-    }
-  </main>
+  var listener = shortcuts.Listener()
+
+  <div
+    class="app"
+    on.keydown={match @listener.press(event, commands) else return {
+      :undo => workspace.undo_change()
+      :redo => workspace.redo_change()
+    }}
+  >
+    <header>
+      <h1><Icon name={icons.amphora}/>"Half Section"</h1>
+      <Tools/>
+    </header>
+    <main><Measuring/></main>
+    <toasts.ToastList/>
+    <tooltips.Tooltips/>
+  </div>
+}
+
+view Tools() {
+  <div class="tools">
+    <button
+      class="ghost icon"
+      aria-label="Undo"
+      data-tip="Undo"
+      disabled={not workspace.can_undo}
+      on.click={workspace.undo_change()}
+    >
+      <Icon name={icons.undo_2}/>
+    </button>
+    <button
+      class="ghost icon"
+      aria-label="Redo"
+      data-tip="Redo"
+      disabled={not workspace.can_redo}
+      on.click={workspace.redo_change()}
+    >
+      <Icon name={icons.redo_2}/>
+    </button>
+  </div>
 }

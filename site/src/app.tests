@@ -1,3 +1,44 @@
 import test_tabs { css, open_tab }
+import ./rules/pots { tankard }
+import ./rules/vessel { Vessel }
+import ./visits { figures, listed, open_with }
 
-test "the page draws each sample" with test_tabs { expect open_tab("/").count(css(".ink")) == 12 }
+with test_tabs
+
+test "the page draws each sample" { expect open_tab("/").count(css(".vessel .ink")) == 12 }
+
+test "each vessel's figures are shown, with brackets round what's restored" {
+  tab = open_tab("/")
+  expect figures(tab) == ["136 mm", "82 mm", "[190] mm", "Part of the profile is guessed"]
+  tab.click("Open 7, Mortarium")
+  expect figures(tab) == ["256 mm", "–", "–", "The base is missing"]
+  tab.click("Open 8, Carinated bowl")
+  expect figures(tab) == ["204 mm", "[76] mm", "[96] mm", "Part of the profile is guessed"]
+  tab.click("Open 10, Jar base")
+  expect figures(tab) == ["–", "84 mm", "–", "The rim is missing"]
+}
+
+test "a complete profile has a capacity" {
+  expect figures(open_with([tankard()])) == ["110 mm", "110 mm", "110 mm", "about 790 ml"]
+}
+
+test "deleting renumbers the rest, and can be undone and redone" {
+  tab = open_with([tankard(), Vessel { ..tankard(), form: "Mug" }])
+  tab.click("Delete vessel")
+  expect listed(tab) == ["1. Mug"]
+  tab.press("control+z")
+  expect listed(tab) == ["1. Tankard", "2. Mug"]
+  tab.click("Redo")
+  tab.reload()
+  expect listed(tab) == ["1. Mug"]
+}
+
+test "two tabs share the work, and neither undoes the other's" {
+  first = open_with([tankard()])
+  second = open_tab("/")
+  first.click("Duplicate vessel")
+  expect not first.is_disabled("Undo")
+  second.click("New vessel")
+  expect listed(first) == ["1. Tankard", "2. Tankard", "3. Unnamed vessel"]
+  expect first.is_disabled("Undo")
+}

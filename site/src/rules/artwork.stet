@@ -1,10 +1,20 @@
 // Turns a figure into SVG paths on paper, where lengths are millimeters and y runs down.
 import ./figure { Figure, Pen, Stroke }
-import ./geometry { Point, micrometers_per_mm }
+import ./geometry { Bounds, Point, micrometers_per_mm }
 import ./vector { rounded }
 
 // Where a vessel's origin is on the paper, and how many times smaller than life it's drawn.
 pub data Projection { x: F64, y: F64, reduction: F64 }
+
+// Centers a drawing on a sheet, as large as leaves a border round it.
+pub fn Projection.fitted(bounds: Bounds, width: F64, height: F64, border: F64) -> Projection {
+  life_size = Projection { x: 0.0, y: 0.0, reduction: 1.0 }
+  across = life_size.length(bounds.width()) / (width - 2.0 * border)
+  down = life_size.length(max(bounds.height(), micrometers_per_mm)) / (height - 2.0 * border)
+  reduction = max(across, down)
+  middle = life_size.length(bounds.low + bounds.high) / 2.0
+  Projection { x: width / 2.0, y: height / 2.0 + middle / reduction, reduction }
+}
 
 pub fn Projection.length(self, micrometers: Int) -> F64 {
   F64(micrometers) / F64(micrometers_per_mm) / @reduction

@@ -1,4 +1,5 @@
 // Common forms from Roman Britain, to show on a first visit. The measurements are invented.
+import ./assemblage { Assemblage, Settings }
 import ./vessel { Base, Groove, Height, Radius, Reading, Span, Thickness, Vessel }
 
 fn at(height: Height, radius: Radius, wall: Thickness?) -> Reading {
@@ -9,7 +10,14 @@ fn angle(height: Height, radius: Radius, wall: Thickness?) -> Reading {
   Reading { height, radius, wall, is_angle: true }
 }
 
-pub const vessels: List<Vessel> = [
+pub fn gathered() -> Assemblage {
+  var assemblage = Assemblage()
+  assemblage.settings = Settings { title: "Roman pottery from Mill Lane (sample)", scale: :third }
+  for vessel in vessels { _ = assemblage.add(vessel) }
+  assemblage
+}
+
+const vessels: List<Vessel> = [
   Vessel {
     id: 1,
     form: "Necked jar",

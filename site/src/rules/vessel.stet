@@ -13,6 +13,9 @@ pub type Percent = Int where 1 <= it <= 100, "must be from 1 to 100"
 
 pub fn micrometers(length: Mm) -> Int { length.units * 100 }
 
+// A whole number is written without its ".0".
+pub fn plain(length: Mm) -> Text { "{length}".replace(".0", "") }
+
 // A point on the outside of the vessel.
 pub data Reading {
   height: Height,

@@ -1,0 +1,39 @@
+// The screen where vessels are typed: the list, the open vessel's drawing, and its measurements.
+import extra/panes { Pane, Panes }
+import ../workspace
+import ./preview { Preview }
+import ./vessel_list { VesselList }
+
+const wide_screen = "(min-width: 1000px)"
+
+const layout = [
+  Pane { label: "Vessels", size: 260, least: 200 },
+  Pane { label: "Drawing", least: 320 },
+]
+
+pub view Measuring() {
+  var is_wide = Window.matches_media(wide_screen)
+
+  task follow_width {
+    loop {
+      await Window.wait_for(["resize"])
+      @is_wide = Window.matches_media(wide_screen)
+    }
+  }
+
+  if @is_wide {
+    <Panes panes={layout}>
+      view pane(index) { <Part index={index}/> }
+    </Panes>
+  } else {
+    for index in 0..layout.size { <Part index={index}/> }
+  }
+}
+
+view Part(index: Int) {
+  if index == 0 {
+    <VesselList/>
+  } else if workspace.open_entry is some(entry) {
+    <Preview key={entry.vessel.id} entry={entry}/>
+  }
+}

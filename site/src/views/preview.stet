@@ -1,0 +1,67 @@
+// The open vessel's drawing, with the figures that come from it.
+import icons { Icon }
+import widgets/toasts
+import ../rules/capacity
+import ../rules/report { Entry }
+import ../rules/summary { Dimension, Summary }
+import ../workspace
+import ./drawing_board { DrawingBoard }
+
+pub view Preview(entry: Entry) {
+  fn delete() {
+    toasts.show("{entry.vessel.name()} was deleted. Undo brings it back.")
+    workspace.remove_vessel(entry.vessel.id)
+  }
+
+  <section class="preview" aria-label="Drawing">
+    <header>
+      <h2>"{entry.number}. {entry.vessel.name()}"</h2>
+      <span class="badge">"Plate {entry.plate}"</span>
+      <button
+        class="ghost icon end"
+        aria-label="Duplicate vessel"
+        data-tip="Duplicate vessel"
+        on.click={workspace.add_vessel(entry.vessel)}
+      >
+        <Icon name={icons.copy_plus}/>
+      </button>
+      <button
+        class="ghost icon"
+        aria-label="Delete vessel"
+        data-tip="Delete vessel"
+        on.click={delete()}
+      >
+        <Icon name={icons.trash}/>
+      </button>
+    </header>
+    <DrawingBoard vessel={entry.vessel} outcome={entry.outcome}/>
+    <Figures entry={entry}/>
+  </section>
+}
+
+view Figures(entry: Entry) {
+  :drawn(drawn) = entry.outcome else return
+  sizes = Summary(entry.vessel, entry.outcome)
+
+  <dl class="figures">
+    <Length name="Rim diameter" dimension={sizes.rim_diameter}/>
+    <Length name="Base diameter" dimension={sizes.base_diameter}/>
+    <Length name="Height" dimension={sizes.height}/>
+    <div>
+      <dt>"Capacity to the brim"</dt>
+      match drawn.capacity {
+        :milliliters(amount) => <dd>"about {capacity.describe(amount)}"</dd>
+        :unknown(lack) => <dd class="lack">{lack.reason}</dd>
+      }
+    </div>
+  </dl>
+}
+
+view Length(name: Str, dimension: Dimension?) {
+  <div>
+    <dt>{name}</dt>
+    <dd>
+      if dimension is some(known) { "{known.text()} mm" } else { "–" }
+    </dd>
+  </div>
+}

@@ -1,0 +1,14 @@
+// Ways for the page's tests to begin, and to read what it shows.
+import json
+import test_tabs { BrowserTab, css, open_tab }
+import ./rules/pots { gathered }
+import ./rules/vessel { Vessel }
+
+pub fn open_with(vessels: [Vessel]) -> BrowserTab {
+  tab = open_tab("/")
+  tab.store(:unsent, "assemblage", json.encode(gathered(vessels)))
+  tab
+}
+
+pub fn listed(tab: BrowserTab) -> List<Text> { tab.texts(css(".vessel .name")) }
+pub fn figures(tab: BrowserTab) -> List<Text> { tab.texts(css(".figures dd")) }
