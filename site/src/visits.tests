@@ -12,3 +12,14 @@ pub fn open_with(vessels: [Vessel]) -> BrowserTab {
 
 pub fn listed(tab: BrowserTab) -> List<Text> { tab.texts(css(".vessel .name")) }
 pub fn figures(tab: BrowserTab) -> List<Text> { tab.texts(css(".figures dd")) }
+
+pub fn enter(tab: BrowserTab, field: Str, text: Str) {
+  tab.type(field, text)
+  tab.press("enter")
+}
+
+pub fn add_reading(tab: BrowserTab, height: Str, radius: Str, wall: Str) {
+  tab.type("Next height", height)
+  tab.type("Next radius", radius)
+  enter(tab, "Next wall", wall)
+}

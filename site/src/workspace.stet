@@ -28,6 +28,12 @@ pub fn change(make_change: fn(edit Assemblage)) {
   @saved.set(changed)
 }
 
+pub fn change_vessel(make_change: fn(edit Vessel)) {
+  var changed = copy (@open_entry else return).vessel
+  make_change(edit changed)
+  change(it => it.update(changed))
+}
+
 pub fn undo_change() {
   var earlier = copy @saved.value
   if @history.undo(edit earlier) { @saved.set(earlier) }

@@ -2,6 +2,7 @@
 import extra/panes { Pane, Panes }
 import ../workspace
 import ./preview { Preview }
+import ./vessel_form { VesselForm }
 import ./vessel_list { VesselList }
 
 const wide_screen = "(min-width: 1000px)"
@@ -9,6 +10,7 @@ const wide_screen = "(min-width: 1000px)"
 const layout = [
   Pane { label: "Vessels", size: 260, least: 200 },
   Pane { label: "Drawing", least: 320 },
+  Pane { label: "Measurements", size: 440, least: 420 },
 ]
 
 pub view Measuring() {
@@ -34,6 +36,12 @@ view Part(index: Int) {
   if index == 0 {
     <VesselList/>
   } else if workspace.open_entry is some(entry) {
-    <Preview key={entry.vessel.id} entry={entry}/>
+    if index == 1 {
+      <Preview key={entry.vessel.id} entry={entry}/>
+    } else {
+      <VesselForm key={entry.vessel.id} vessel={entry.vessel}/>
+    }
+  } else if index == 1 {
+    <p class="empty">"There are no vessels yet. Choose New vessel, and type its first readings."</p>
   }
 }

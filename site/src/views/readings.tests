@@ -1,0 +1,51 @@
+import test_tabs { css }
+import ../rules/pots { tankard }
+import ../visits { add_reading, enter, figures, open_with }
+
+with test_tabs
+
+test "readings can be typed in any order, with the keys alone" {
+  tab = open_with([])
+  tab.click("New vessel")
+  add_reading(tab, "0", "30", "5")
+  add_reading(tab, "80", "45.5", "4")
+  add_reading(tab, "40", "50", "")
+  expect [1, 2, 3].map(number => tab.value("Radius {number}")) == ["45.5", "50.0", "30.0"]
+  expect tab.value("Wall 2") == ""
+  expect tab.is_focused("Next height") and tab.value("Next radius") == ""
+  expect figures(tab)[0] == "91 mm"
+}
+
+test "a corrected reading changes the figures, and is one step to undo" {
+  tab = open_with([tankard()])
+  enter(tab, "Height 1", "210")
+  expect figures(tab) == ["110 mm", "110 mm", "210 mm", "about 1.6 L"]
+  tab.click("Undo")
+  expect tab.value("Height 1") == "110.0" and tab.is_disabled("Undo")
+}
+
+test "text that isn't a possible radius changes nothing" {
+  tab = open_with([tankard()])
+  for typed in ["wide", "-4", "1000.1", ""] { enter(tab, "Radius 1", typed) }
+  expect figures(tab)[0] == "110 mm" and tab.is_disabled("Undo")
+}
+
+test "a half-typed reading isn't added, and doesn't follow her to another vessel" {
+  tab = open_with([tankard(), tankard()])
+  enter(tab, "Next height", "30")
+  expect tab.count(css("input[aria-label^=Height]")) == 3
+  tab.click("Open 2, Tankard")
+  expect tab.value("Next height") == ""
+}
+
+test "a reading can be moved and removed" {
+  tab = open_with([tankard()])
+  tab.click("Move or remove reading 2")
+  tab.click("Move up")
+  expect [1, 2, 3].map(number => tab.value("Height {number}")) == ["60.0", "110.0", "0.0"]
+  tab.click("Move or remove reading 1")
+  tab.click("Move down")
+  tab.click("Move or remove reading 2")
+  tab.click("Remove")
+  expect [1, 2].map(number => tab.value("Height {number}")) == ["110.0", "0.0"]
+}
