@@ -23,3 +23,12 @@ pub fn add_reading(tab: BrowserTab, height: Str, radius: Str, wall: Str) {
   tab.type("Next radius", radius)
   enter(tab, "Next wall", wall)
 }
+
+// The corners of the one path that the selector finds.
+pub fn corners(tab: BrowserTab, selector: Str) -> List<(F64, F64)> {
+  path = tab.attribute(css(selector), "d") else panic("that isn't a path")
+  path.replace("M", "L").split('L').list().filter_map(pair => {
+    (x, y) = pair.cut(' ')
+    (try x.to_float(), try (try y).to_float())
+  })
+}

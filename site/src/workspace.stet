@@ -6,11 +6,14 @@ import ./rules/report { Entry, Report }
 import ./rules/samples
 import ./rules/vessel { Vessel }
 
+pub type TextField = title | form | fabric | context | notes
+
 var history = undo.History<Assemblage>.new(200)
+var last_typed_in: TextField? = none
 
 // Undoing after another tab has saved would erase that tab's work.
 live saved =
-  storage.slot("assemblage", samples.gathered(), area: :unsent, on.outside_change: @history.clear())
+  storage.slot("assemblage", samples.gathered(), area: :unsent, on.outside_change: forget_history())
 
 var open_id: Int? = none
 
@@ -22,26 +25,36 @@ pub live open_entry: Entry? =
 pub live can_undo = @history.can_undo()
 pub live can_redo = @history.can_redo()
 
-pub fn change(make_change: fn(edit Assemblage)) {
+// Words are saved at every key, but a run of keys in one field is a single step to undo.
+pub fn change(make_change: fn(edit Assemblage), typing_in: TextField? = none) {
   var changed = copy @saved.value
-  @history.change(edit changed, make_change)
+  make_change(edit changed)
+  if changed == @saved.value { return }
+  if typing_in is none or typing_in != @last_typed_in { @history.record(@saved.value) }
   @saved.set(changed)
+  @last_typed_in = typing_in
 }
 
-pub fn change_vessel(make_change: fn(edit Vessel)) {
+pub fn change_vessel(make_change: fn(edit Vessel), typing_in: TextField? = none) {
   var changed = copy (@open_entry else return).vessel
   make_change(edit changed)
-  change(it => it.update(changed))
+  change(it => it.update(changed), typing_in: typing_in)
 }
 
 pub fn undo_change() {
   var earlier = copy @saved.value
   if @history.undo(edit earlier) { @saved.set(earlier) }
+  @last_typed_in = none
 }
 
 pub fn redo_change() {
   var later = copy @saved.value
   if @history.redo(edit later) { @saved.set(later) }
+}
+
+fn forget_history() {
+  @history.clear()
+  @last_typed_in = none
 }
 
 pub fn open_vessel(id: Int) { @open_id = id }
@@ -50,6 +63,7 @@ pub fn add_vessel(vessel: Vessel) {
   var id = 0
   change(it => id = it.add(vessel))
   open_vessel(id)
+  Window.focus("form")
 }
 
 // Its neighbor is opened in its place.

@@ -125,3 +125,9 @@ pub fn Vessel.add_reading(edit self, reading: Reading) -> Int {
   @readings.insert(position, reading)
   position
 }
+
+// Where a surviving extent starts out, since most drawn sherds are rims.
+pub fn Vessel.upper_half(self) -> Span {
+  (top, bottom) = (@readings.first()?.height else 0, @readings.last()?.height else 0)
+  Span { from: Mm.units((top.units + bottom.units) / 2), to: top }
+}

@@ -32,7 +32,10 @@ fn lines_of(vessel: Vessel) -> List<Line> {
 }
 
 pub view Readings(vessel: Vessel) {
-  live table = data_table.table(lines_of(vessel), line => "{line.index}", columns, is_paged: false)
+  // An unpaged table draws only the rows in view, and each of these has to be there to take the
+  // focus.
+  live one_page = data_table.Query { page_size: max(vessel.readings.size, 1) }
+  live table = data_table.table(lines_of(vessel), line => "{line.index}", columns, @one_page)
 
   <section>
     <header><h3>"Readings"</h3></header>

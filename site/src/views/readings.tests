@@ -1,5 +1,6 @@
 import test_tabs { css }
-import ../rules/pots { tankard }
+import ../rules/pots { reading, sherd, tankard }
+import ../rules/vessel { Mm }
 import ../visits { add_reading, enter, figures, open_with }
 
 with test_tabs
@@ -48,4 +49,9 @@ test "a reading can be moved and removed" {
   tab.click("Move or remove reading 2")
   tab.click("Remove")
   expect [1, 2].map(number => tab.value("Height {number}")) == ["110.0", "0.0"]
+}
+
+test "a long profile has a row for every reading" {
+  tab = open_with([sherd(List.filled_by(60, index => reading(Mm.units(-20 * index), 50, 5)))])
+  expect tab.value("Height 60") == "-118.0"
 }

@@ -25,3 +25,6 @@
   text-align: end;
   font-variant-numeric: tabular-nums;
 }
+
+div.fields { align-items: start }
+.context { max-width: 6.5rem }

@@ -1,0 +1,161 @@
+// The parts of the form for a vessel's rim, base, grooves and surviving extent.
+import icons { Icon }
+import ../rules/vessel { Base, BaseKind, Groove, Height, Rim, Span, Thickness, Vessel }
+import ../workspace { change_vessel }
+
+pub view RimFields(vessel: Vessel) {
+  <div class="fields">
+    <label>
+      "Rim"
+      <select value={vessel.rim} on.change={change_vessel(it => it.rim = value)}>
+        for rim in Rim.all { <option value={rim.name}>{rim.label}</option> }
+      </select>
+    </label>
+    if vessel.rim != :missing {
+      <label>
+        "Rim surviving (%)"
+        <input
+          inputmode="numeric"
+          value={vessel.rim_percent}
+          on.change={change_vessel(it => it.rim_percent = value)}
+        />
+      </label>
+    }
+  </div>
+}
+
+pub view BaseFields(base: Base) {
+  <div class="fields">
+    <label>
+      "Base"
+      <select id="base" value={base.kind} on.change={change_vessel(it => it.base.kind = value)}>
+        for kind in BaseKind.all { <option value={kind.name}>{kind.label}</option> }
+      </select>
+    </label>
+    if base.kind != :missing {
+      <Length
+        name="Floor"
+        size={base.floor}
+        on.change={change_vessel(it => it.base.floor = value)}
+      />
+    }
+    if base.kind is :domed | :foot_ring {
+      <Length
+        name="Raised by"
+        size={base.recess}
+        on.change={change_vessel(it => it.base.recess = value)}
+      />
+    }
+    if base.kind == :foot_ring {
+      <Length
+        name="Ring width"
+        size={base.ring_width}
+        on.change={change_vessel(it => it.base.ring_width = value)}
+      />
+    }
+  </div>
+}
+
+view Length(name: Str, size: Thickness, on.change: Thickness) {
+  <label>{name} <input inputmode="decimal" value={size} on.change={on.change(value)}/></label>
+}
+
+view Level(name: Str, height: Height, on.change: Height, ...input) {
+  <label>{name} <input ... value={height} on.change={on.change(value)}/></label>
+}
+
+view Remove(name: Str, on.click) {
+  <button class="ghost icon" aria-label="Remove {name}" on.click={on.click()}>
+    <Icon name={icons.x}/>
+  </button>
+}
+
+pub view Grooves(grooves: List<Groove>) {
+  var top: Height? = none
+
+  // Grooves on one pot were usually made with one tool, so a new one is the size of the last.
+  fn add() {
+    level = @top else return
+    change_vessel(it => it.grooves.push(Groove {
+      ..(grooves.last() else Groove { top: level }),
+      top: level,
+    }))
+
+    @top = none
+  }
+
+  for index, groove in grooves key index {
+    <div class="fields">
+      <Level
+        id="groove-{index}"
+        name="Top of groove {index + 1}"
+        height={groove.top}
+        on.change={change_vessel(it => it.grooves[index].top = value)}
+      />
+      <Length
+        name="Width {index + 1}"
+        size={groove.width}
+        on.change={change_vessel(it => it.grooves[index].width = value)}
+      />
+      <Length
+        name="Depth {index + 1}"
+        size={groove.depth}
+        on.change={change_vessel(it => it.grooves[index].depth = value)}
+      />
+      <Remove
+        name="groove {index + 1}"
+        on.click={change_vessel(it => _ = it.grooves.remove(index))}
+      />
+    </div>
+  }
+  <form class="fields" on.submit={add()}>
+    <input
+      aria-label="Next groove's height"
+      placeholder="Height of its top edge"
+      required
+      value={edit @top}
+    />
+    <button>"Add groove"</button>
+  </form>
+}
+
+pub view Survival(vessel: Vessel) {
+  <label>
+    <input
+      type="checkbox"
+      role="switch"
+      checked={vessel.extent != :whole}
+      on.change={change_vessel(
+        it => it.extent = if checked { :parts([it.upper_half()]) } else { :whole }
+      )}
+    />
+    "Part of this profile is reconstructed"
+  </label>
+  if vessel.extent is :parts(spans) {
+    <p class="hint">"Give the heights that each sherd covers. All the rest is dashed."</p>
+    for index, span in spans key index {
+      <div class="fields">
+        <Level
+          name="Sherd {index + 1} from"
+          height={span.from}
+          on.change={change_spans(it => it[index].from = value)}
+        />
+        <Level
+          name="Sherd {index + 1} to"
+          height={span.to}
+          on.change={change_spans(it => it[index].to = value)}
+        />
+        <Remove name="sherd {index + 1}" on.click={change_spans(it => _ = it.remove(index))}/>
+      </div>
+    }
+    // A new sherd covers nothing until she says so.
+    lowest = vessel.readings.last()?.height else 0
+    <button on.click={change_spans(it => it.push(Span { from: lowest, to: lowest }))}>
+      "Add a sherd"
+    </button>
+  }
+}
+
+fn change_spans(make_change: fn(edit List<Span>)) {
+  change_vessel(it => if edit it.extent is :parts(spans) { make_change(edit spans) })
+}

@@ -1,0 +1,71 @@
+import test_tabs { BrowserTab, css }
+import ../rules/pots { tankard }
+import ../rules/vessel { Vessel }
+import ../visits { corners, enter, figures, listed, open_with }
+
+with test_tabs
+
+// The tankard's 110 mm run from 126 on the board up to 14. These are the heights that a path spans.
+fn heights_of(tab: BrowserTab, selector: Str) -> Text {
+  heights = corners(tab, ".board .ink {selector}").map(((_, y)) => (126.0 - y) * 110.0 / 112.0)
+  "{(heights.min() else 0.0).to_fixed(0)} to {(heights.max() else 0.0).to_fixed(0)}"
+}
+
+const black = `path[fill="#000"]`
+const dashed = `path:not([stroke-dasharray="none"])`
+
+test "what's outside the surviving extent is dashed, and isn't black" {
+  tab = open_with([tankard()])
+  expect heights_of(tab, black) == "0 to 110" and tab.count(css(".board .ink {dashed}")) == 0
+  tab.click("Part of this profile is reconstructed")
+  enter(tab, "Sherd 1 from", "70")
+  expect heights_of(tab, black) == "70 to 110" and heights_of(tab, dashed) == "0 to 70"
+  tab.click("Add a sherd")
+  enter(tab, "Sherd 2 to", "25")
+  expect heights_of(tab, dashed) == "25 to 70"
+  expect figures(tab) == ["110 mm", "110 mm", "[110] mm", "Part of the profile is guessed"]
+  tab.click("Remove sherd 1")
+  expect heights_of(tab, black) == "0 to 25" and figures(tab)[0] == "[110] mm"
+}
+
+test "the floor and the recess both take from the capacity" {
+  tab = open_with([tankard()])
+  enter(tab, "Floor", "30")
+  expect figures(tab)[3] == "about 630 ml"
+  tab.type("Base", "Foot-ring")
+  enter(tab, "Raised by", "20")
+  expect figures(tab)[3] == "about 470 ml"
+  tab.type("Rim", "Missing")
+  expect figures(tab)[3] == "The rim is missing"
+}
+
+test "a new groove takes the last one's size, and the right one is removed" {
+  tab = open_with([tankard()])
+  enter(tab, "Next groove's height", "90")
+  enter(tab, "Width 1", "3.5")
+  enter(tab, "Depth 1", "1.5")
+  enter(tab, "Next groove's height", "80")
+  tab.click("Remove groove 1")
+  expect ["Top of groove 1", "Width 1", "Depth 1"].map(field => tab.value(field))
+    == ["80.0", "3.5", "1.5"]
+}
+
+test "words are saved as they're typed, and each field's are one step to undo" {
+  tab = open_with([tankard()])
+  for typed in ["M", "Mu", "Mug"] { tab.type("Form", typed) }
+  for typed in ["Pit", "Pit 9"] { tab.type("Context", typed) }
+  tab.click("Undo")
+  expect listed(tab) == ["1. Mug"] and tab.value("Context") == ""
+  tab.click("Undo")
+  expect listed(tab) == ["1. Tankard"]
+  tab.type("Notes", "Burnt")
+  tab.reload()
+  expect tab.value("Notes") == "Burnt"
+}
+
+test "the other vessels' fabrics are offered" {
+  tab = open_with([tankard(), Vessel { ..tankard(), fabric: "Severn Valley ware" }])
+  tab.type("Fabric", "sev")
+  tab.click("Severn Valley ware")
+  expect tab.value("Fabric") == "Severn Valley ware"
+}
