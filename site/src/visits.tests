@@ -1,6 +1,6 @@
 // Ways for the page's tests to begin, and to read what it shows.
 import json
-import test_tabs { BrowserTab, css, open_tab }
+import test_tabs { BrowserTab, css, open_tab, wait }
 import ./rules/pots { gathered }
 import ./rules/vessel { Vessel }
 
@@ -31,4 +31,12 @@ pub fn corners(tab: BrowserTab, selector: Str) -> List<(F64, F64)> {
     (x, y) = pair.cut(' ')
     (try x.to_float(), try (try y).to_float())
   })
+}
+
+// The place is in the SVG's own coordinates. The wait keeps two clicks from making a double click.
+pub fn click_at(tab: BrowserTab, selector: Str, x: F64, y: F64) {
+  wait(1s)
+  tab.point_at(css(selector), x, y)
+  tab.pointer_down()
+  tab.pointer_up()
 }

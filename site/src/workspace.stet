@@ -2,6 +2,7 @@
 import storage
 import extra/undo
 import ./rules/assemblage { Assemblage }
+import ./rules/outline { Source }
 import ./rules/report { Entry, Report }
 import ./rules/samples
 import ./rules/vessel { Vessel }
@@ -16,6 +17,9 @@ live saved =
   storage.slot("assemblage", samples.gathered(), area: :unsent, on.outside_change: forget_history())
 
 var open_id: Int? = none
+
+// The measurement that's picked out, both on the drawing and in the form.
+pub var found: Source? = none
 
 pub live current = Report(@saved.value)
 
@@ -57,7 +61,11 @@ fn forget_history() {
   @last_typed_in = none
 }
 
-pub fn open_vessel(id: Int) { @open_id = id }
+pub fn open_vessel(id: Int) {
+  @open_id = id
+  @found = none
+  @last_typed_in = none
+}
 
 pub fn add_vessel(vessel: Vessel) {
   var id = 0
@@ -70,5 +78,18 @@ pub fn add_vessel(vessel: Vessel) {
 pub fn remove_vessel(id: Int) {
   position = @saved.value.position_of(id) else return
   change(it => it.remove(id))
+  @found = none
   @open_id = (@saved.value.vessels.get(position) else @saved.value.vessels.last())?.id
+}
+
+pub fn pick_out(source: Source?) { @found = source }
+
+// Picks out a measurement, and takes the focus to its field.
+pub fn find(source: Source?) {
+  @found = source
+  match source else return {
+    :reading(index) => Window.focus("reading-{index}")
+    :groove(index) => Window.focus("groove-{index}")
+    :base => Window.focus("base")
+  }
 }

@@ -70,7 +70,7 @@ pub fn path_through(points: [Point], projection: Projection) -> Text {
 
 // Strokes that follow on are joined. Otherwise the dashes would begin again at each, and a run of
 // short strokes would look solid.
-fn path_along(strokes: [Stroke], projection: Projection) -> Text {
+pub fn path_along(strokes: [Stroke], projection: Projection) -> Text {
   var path = "", end: Point? = none
   for stroke in strokes {
     if end != stroke.from.point { path.add("M{coordinates(stroke.from.point, projection)}") }

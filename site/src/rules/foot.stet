@@ -2,7 +2,7 @@
 import ./curve { Knot }
 import ./geometry { Point }
 import ./outline { Vertex, crossing }
-import ./vessel { Base, Reading, micrometers }
+import ./vessel { Base, Reading, Thickness, micrometers }
 
 fn vertex_at(x: Int, y: Int) -> Vertex { Vertex { point: Point { x, y }, source: :base } }
 
@@ -36,11 +36,14 @@ pub fn underside(base: Base, lowest: Point) -> List<Vertex> {
   }
 }
 
+// A thickness that was read on the axis is that of the floor.
+pub fn floor_thickness(base: Base, lowest: Reading) -> Thickness {
+  if lowest.radius == 0 { lowest.wall else base.floor } else { base.floor }
+}
+
 // The middle of the floor, or none if the base is missing.
 pub fn floor_center(base: Base, lowest: Reading) -> Vertex? {
-  // A thickness that was read on the axis is that of the floor.
-  thickness = if lowest.radius == 0 { lowest.wall else base.floor } else { base.floor }
-  level = micrometers(lowest.height) + micrometers(thickness)
+  level = micrometers(lowest.height) + micrometers(floor_thickness(base, lowest))
   match base.kind {
     :flat => vertex_at(0, level)
     :domed | :foot_ring => vertex_at(0, level + micrometers(base.recess))

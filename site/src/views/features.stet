@@ -25,7 +25,7 @@ pub view RimFields(vessel: Vessel) {
 }
 
 pub view BaseFields(base: Base) {
-  <div class="fields">
+  <div class="fields" class.found={workspace.found == :base} on.focusin={workspace.pick_out(:base)}>
     <label>
       "Base"
       <select id="base" value={base.kind} on.change={change_vessel(it => it.base.kind = value)}>
@@ -85,7 +85,11 @@ pub view Grooves(grooves: List<Groove>) {
   }
 
   for index, groove in grooves key index {
-    <div class="fields">
+    <div
+      class="fields"
+      class.found={workspace.found == :groove(index)}
+      on.focusin={workspace.pick_out(:groove(index))}
+    >
       <Level
         id="groove-{index}"
         name="Top of groove {index + 1}"

@@ -69,3 +69,12 @@ test "the other vessels' fabrics are offered" {
   tab.click("Severn Valley ware")
   expect tab.value("Fabric") == "Severn Valley ware"
 }
+
+test "renaming two vessels in a row is two steps to undo" {
+  tab = open_with([tankard(), tankard()])
+  tab.type("Form", "Mug")
+  tab.click("Open 2, Tankard")
+  tab.type("Form", "Cup")
+  tab.click("Undo")
+  expect listed(tab) == ["1. Mug", "2. Tankard"]
+}

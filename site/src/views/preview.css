@@ -18,3 +18,6 @@ h2 { font-size: 1.4rem; overflow-wrap: anywhere }
 dt { font-size: 0.8rem; color: var(--muted-foreground) }
 dd { margin: 0; font: 1.35rem / 1.9rem var(--font-heading) }
 .lack { font-size: 1rem; font-style: italic }
+
+.rejection { display: flex; flex-wrap: wrap; align-items: center; justify-content: space-between }
+.rejection p { margin: 0 }

@@ -2,6 +2,8 @@
 import icons { Icon }
 import widgets/toasts
 import ../rules/capacity
+import ../rules/fault { Fault }
+import ../rules/finding
 import ../rules/report { Entry }
 import ../rules/summary { Dimension, Summary }
 import ../workspace
@@ -35,8 +37,20 @@ pub view Preview(entry: Entry) {
       </button>
     </header>
     <DrawingBoard vessel={entry.vessel} outcome={entry.outcome}/>
+    if entry.outcome is :rejected(reason) { <Rejection reason={reason}/> }
     <Figures entry={entry}/>
   </section>
+}
+
+view Rejection(reason: Fault) {
+  <div class="alert rejection" class.danger={reason.problem != :too_few_readings} role="status">
+    <div><strong>{reason.problem.title}</strong><p>{reason.problem.advice}</p></div>
+    if reason.source is some(source) {
+      <button on.click={workspace.find(source)}>
+        "Go to {finding.name(source).lower_ascii()}"
+      </button>
+    }
+  </div>
 }
 
 view Figures(entry: Entry) {

@@ -43,13 +43,18 @@ pub view Readings(vessel: Vessel) {
       "In millimeters, down the outside from the top of the lip. Leave the wall blank on a flange, cordon or foot, and tick Angle at a sharp turn."
     </p>
     if not vessel.readings.is_empty() {
-      <data_table.Table
-        table={@table}
-        label="Readings"
-        cards={false}
-        class="entry-table"
-        cell={Cell}
-      />
+      <data_table.Table table={@table} label="Readings" cards={false} class="entry-table">
+        view row(index, row) {
+          <data_table.TableRow
+            table={@table}
+            index={index}
+            row={row}
+            cell={Cell}
+            class.found={workspace.found == :reading(index)}
+            on.focusin={workspace.pick_out(:reading(index))}
+          />
+        }
+      </data_table.Table>
     }
     <NextReading/>
   </section>
@@ -129,7 +134,7 @@ view NextReading() {
     Window.focus("next-reading")
   }
 
-  <form class="fields" on.submit={add()}>
+  <form class="fields" on.submit={add()} on.focusin={workspace.pick_out(none)}>
     <input
       id="next-reading"
       aria-label="Next height"

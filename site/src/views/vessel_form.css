@@ -28,3 +28,10 @@
 
 div.fields { align-items: start }
 .context { max-width: 6.5rem }
+
+.vessel-form :global(.found) { --row-background: light-dark(#fde6d8, #4a2a1e) }
+.vessel-form :global(div.found) {
+  border-radius: 2px;
+  background: var(--row-background);
+  box-shadow: 0 0 0 4px var(--row-background);
+}

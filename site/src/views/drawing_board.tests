@@ -1,0 +1,56 @@
+import test_tabs { css }
+import ../rules/pots { reading, tankard }
+import ../rules/vessel { Groove, Vessel }
+import ../visits { click_at, corners, enter, figures, open_with }
+
+with test_tabs
+
+// On the board, the tankard reaches from 24 to 136 across, and from 14 to 126 down.
+test "clicking a contour goes to its measurement" {
+  tab = open_with([Vessel { ..tankard(), grooves: [Groove { top: 90 }] }])
+  click_at(tab, ".board", 135.0, 70.0)
+  expect tab.is_focused("Height 2")
+  expect tab.texts(css(".measurement")) == ["Reading 2: height 60, radius 55, wall 5"]
+  click_at(tab, ".board", 100.0, 35.0)
+  expect tab.is_focused("Top of groove 1")
+  expect tab.texts(css(".measurement")) == ["Groove 1: top 90, width 2, depth 1"]
+  click_at(tab, ".board", 70.0, 125.0)
+  expect tab.is_focused("Base") and tab.texts(css(".measurement")) == ["Base: flat, floor 10"]
+  click_at(tab, ".board", 60.0, 70.0)
+  expect tab.count(css(".measurement")) == 0
+}
+
+test "a contour is still found when the drawing is zoomed" {
+  tab = open_with([Vessel { ..tankard(), grooves: [Groove { top: 80 }] }])
+  tab.click("Zoom in")
+  click_at(tab, ".board", 100.0, 45.0)
+  expect tab.is_focused("Top of groove 1")
+}
+
+test "going to a field shows its measurement on the drawing" {
+  tab = open_with([tankard(), tankard()])
+  tab.focus("Wall 3")
+  expect tab.texts(css(".board text")) == ["h 0", "r 55"]
+  tab.click("Open 2, Tankard")
+  expect tab.count(css(".board text")) == 0
+}
+
+test "the black wall passes through a reading that's been moved" {
+  tab = open_with([tankard()])
+  enter(tab, "Height 2", "55")
+  enter(tab, "Radius 2", "27.5")
+  expect corners(tab, `.board .ink path[fill="#000"]`).has((52.0, 70.0))
+}
+
+test "a crossed wall isn't drawn until it's mended, and the page says where to look" {
+  var pot = tankard()
+  pot.readings[1] = reading(60, 55, none)
+  tab = open_with([pot])
+  enter(tab, "Radius 2", "49.9")
+  expect tab.is_visible("The inside crosses the outside") and tab.is_visible("Not drawn")
+  expect tab.count(css(".ink")) == 0 and figures(tab) == []
+  tab.click("Go to reading 2")
+  expect tab.is_focused("Height 2")
+  enter(tab, "Wall 2", "5")
+  expect not tab.is_visible("The inside crosses the outside") and tab.count(css(".board .ink")) == 1
+}
