@@ -16,3 +16,6 @@
 
 h1, h2, h3 { margin: 0; font-family: var(--font-heading) }
 h3 { font-size: 1.1rem }
+
+@page a4 { size: A4; margin: 0 }
+@page letter { size: letter; margin: 0 }

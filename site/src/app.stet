@@ -1,9 +1,11 @@
 import icons { Icon }
 import widgets/shortcuts { Command }
+import widgets/tabs
 import widgets/toasts
 import widgets/tooltips
 import ./views/measuring { Measuring }
-import ./workspace
+import ./views/plates { Plates }
+import ./workspace { Screen }
 
 type Shortcut = undo | redo
 
@@ -24,9 +26,25 @@ view Page() {
   >
     <header>
       <h1><Icon name={icons.amphora}/>"Half Section"</h1>
+      <tabs.Tabs
+        id="screens"
+        aria-label="Screens"
+        items={Screen.all}
+        selected={workspace.screen}
+        on.select={workspace.show(value)}
+      >
+        view label(screen) { {screen.label} }
+      </tabs.Tabs>
       <Tools/>
     </header>
-    <main><Measuring/></main>
+    <main>
+      <tabs.Panel id="screens" class="screen">
+        match workspace.screen {
+          :measure => <Measuring/>
+          :plates => <Plates/>
+        }
+      </tabs.Panel>
+    </main>
     <toasts.ToastList/>
     <tooltips.Tooltips/>
   </div>

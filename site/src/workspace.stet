@@ -7,6 +7,11 @@ import ./rules/report { Entry, Report }
 import ./rules/samples
 import ./rules/vessel { Vessel }
 
+pub table Screen | label: Str {
+  measure        | "Measure"
+  plates         | "Plates"
+}
+
 pub type TextField = title | form | fabric | context | notes
 
 var history = undo.History<Assemblage>.new(200)
@@ -16,6 +21,7 @@ var last_typed_in: TextField? = none
 live saved =
   storage.slot("assemblage", samples.gathered(), area: :unsent, on.outside_change: forget_history())
 
+pub var screen = Screen.measure
 var open_id: Int? = none
 
 // The measurement that's picked out, both on the drawing and in the form.
@@ -61,7 +67,10 @@ fn forget_history() {
   @last_typed_in = none
 }
 
+pub fn show(chosen: Screen) { @screen = chosen }
+
 pub fn open_vessel(id: Int) {
+  @screen = :measure
   @open_id = id
   @found = none
   @last_typed_in = none

@@ -1,0 +1,81 @@
+import test_tabs { BrowserTab, css }
+import ../rules/pots { reading, sherd, tankard }
+import ../rules/vessel { Span, Vessel }
+import ../visits { click_at, corners, enter, open_with }
+
+with test_tabs
+
+fn open_plates(vessels: [Vessel]) -> BrowserTab {
+  tab = open_with(vessels)
+  tab.click("Plates")
+  tab
+}
+
+// The left, top, right and bottom of a path on the first plate.
+fn box_of(tab: BrowserTab, path: Str) -> List<F64> {
+  points = corners(tab, "#plate-1 {path}")
+  (xs, ys) = (points.map(point => point.0), points.map(point => point.1))
+  [xs.min(), ys.min(), xs.max(), ys.max()].filter_map(edge => edge)
+}
+
+test "the drawing and the scale bar are both at the scale in the caption" {
+  tab = open_plates([tankard()])
+  expect tab.texts(css(".plate text")) == ["1", "Plate 1. No. 1. Scale 1:4.", "0", "10 cm"]
+  expect box_of(tab, "path:first-child") == [91.25, 18.0, 105.0, 45.5]
+  expect box_of(tab, "path:nth-last-child(5)")[0] == 165.0
+    and box_of(tab, "path:last-child")[2] == 190.0
+  tab.type("Scale", "1:2")
+
+  // Its slot is now 61 mm wide and begins on a whole millimeter, so it's just off center.
+  expect box_of(tab, "path:first-child") == [77.0, 18.0, 104.5, 73.0]
+  expect box_of(tab, "path:nth-last-child(5)")[0] == 140.0
+}
+
+test "vessels run on to the next plate, which takes the next number" {
+  tab = open_plates(List.filled(8, tankard()))
+  tab.type("Scale", "1:2")
+  tab.type("Caption", "Kiln 2")
+  enter(tab, "First plate's number", "14")
+  expect tab.texts(css("#plate-15 text"))
+    == ["7", "8", "Plate 15. Nos. 7–8. Scale 1:2.", "Kiln 2", "0", "10 cm"]
+}
+
+test "the page names a vessel that's too large, and one that isn't drawn" {
+  dolium = Vessel { ..sherd([reading(90, 500, 30), reading(0, 500, 30)]), form: "Dolium" }
+  tab = open_plates([dolium, sherd([])])
+  expect tab.is_visible("All are drawn at 1:6, since these don't fit on a plate at 1:4:")
+  expect tab.texts(css(".warning button")) == ["1. Dolium", "2. Unnamed vessel"]
+  expect tab.texts(css(".plate text"))
+    == ["1", "2", "not drawn", "Plate 1. Nos. 1–2. Scale 1:6.", "0", "25 cm"]
+  wall = box_of(tab, "path:first-child")
+  expect (wall[3] - wall[1]).is_near(15.0, 0.01)
+}
+
+test "clicking a contour on a plate opens that vessel at its measurement" {
+  tab = open_plates([tankard(), Vessel { ..tankard(), form: "Mug" }])
+  tab.type("Scale", "1:1")
+  click_at(tab, "#plate-2", 160.0, 70.0)
+  expect tab.value("Form") == "Mug" and tab.is_focused("Height 2")
+}
+
+test "a saved plate has its true size, and the same lines as on the screen" {
+  tab = open_plates([Vessel { ..tankard(), extent: :parts([Span { from: 50, to: 110 }]) }])
+  tab.type("Caption", "Pits <1> & 2")
+  tab.click("Save plate 1 as SVG")
+  saved = tab.downloads()[0].text()
+  expect saved.contains(`width="210mm" height="297mm"`) and saved.contains("Pits &lt;1&gt; &amp; 2")
+  guess =
+    tab.attribute(css(`.plate path:not([stroke-dasharray="none"])`), "d") else panic("it's dashed")
+  expect saved.split('<')
+    .any(tag => tag.contains(guess) and tag.contains(`stroke-dasharray="1 0.8"`))
+}
+
+test "a plate is printed alone, at the size of its paper" {
+  tab = open_plates([tankard()])
+  (paper, millimeters) = each(("A4", 210.0), ("US Letter", 215.0))
+  tab.type("Paper", paper)
+  tab.set_printing(true)
+  printed = tab.bounding_box(css(".plate"))
+  expect printed.y == 0.0 and (printed.width / 96.0 * 25.4).is_near(millimeters, 0.05)
+  expect not tab.is_visible("Caption")
+}
