@@ -3,6 +3,7 @@ import widgets/shortcuts { Command }
 import widgets/tabs
 import widgets/toasts
 import widgets/tooltips
+import ./views/catalog_table { Catalog }
 import ./views/measuring { Measuring }
 import ./views/plates { Plates }
 import ./workspace { Screen }
@@ -42,6 +43,7 @@ view Page() {
         match workspace.screen {
           :measure => <Measuring/>
           :plates => <Plates/>
+          :catalog => <Catalog/>
         }
       </tabs.Panel>
     </main>

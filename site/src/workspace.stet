@@ -10,6 +10,7 @@ import ./rules/vessel { Vessel }
 pub table Screen | label: Str {
   measure        | "Measure"
   plates         | "Plates"
+  catalog        | "Catalog"
 }
 
 pub type TextField = title | form | fabric | context | notes

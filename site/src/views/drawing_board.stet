@@ -44,37 +44,39 @@ pub view DrawingBoard(vessel: Vessel, outcome: Outcome) {
   }
 
   <Zoomable label="Zoomable drawing" class="frame">
-    <svg
-      class="board"
-      class.pointing={@hovered is not none}
-      viewBox="0 0 {width} {height}"
-      role="img"
-      aria-label="Half section of {vessel.name()}"
-      on.pointermove={@hovered = source_under(event)}
-      on.pointerleave={@hovered = none}
-      on.click={workspace.find(source_under(event))}
-    >
-      match outcome {
-        :drawn(drawn) => {
-          if @shown is some(source) {
-            <path
-              class="stretch"
-              d={artwork.path_along(finding.stretch_of(drawn.figure, source), @projection)}
-            />
+    // A click is only a shortcut, to fields that the keys can reach directly.
+    <div role="presentation" on.click={workspace.find(source_under(event))}>
+      <svg
+        class="board"
+        class.pointing={@hovered is not none}
+        viewBox="0 0 {width} {height}"
+        role="img"
+        aria-label="Half section of {vessel.name()}"
+        on.pointermove={@hovered = source_under(event)}
+        on.pointerleave={@hovered = none}
+      >
+        match outcome {
+          :drawn(drawn) => {
+            if @shown is some(source) {
+              <path
+                class="stretch"
+                d={artwork.path_along(finding.stretch_of(drawn.figure, source), @projection)}
+              />
+            }
+            <Ink shapes={artwork.shapes(drawn.figure, @projection)}/>
           }
-          <Ink shapes={artwork.shapes(drawn.figure, @projection)}/>
+          :rejected(problem) => <Attempt problem={problem} projection={@projection}/>
         }
-        :rejected(problem) => <Attempt problem={problem} projection={@projection}/>
-      }
-      for index, reading in vessel.readings key index {
-        <Marker
-          reading={reading}
-          projection={@projection}
-          is_guessed={vessel.is_guessed(reading)}
-          is_shown={@shown == :reading(index)}
-        />
-      }
-    </svg>
+        for index, reading in vessel.readings key index {
+          <Marker
+            reading={reading}
+            projection={@projection}
+            is_guessed={vessel.is_guessed(reading)}
+            is_shown={@shown == :reading(index)}
+          />
+        }
+      </svg>
+    </div>
   </Zoomable>
   if outcome is :drawn(_) {
     if @shown is some(source) and finding.describe(vessel, source) is some(words) {

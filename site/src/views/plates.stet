@@ -115,21 +115,23 @@ view Sheet(sheet: Plate) {
         <Icon name={icons.download}/>"SVG"
       </button>
     </figcaption>
-    <svg
-      id="plate-{sheet.number}"
-      class="plate"
-      viewBox="0 0 {sheet.paper.width} {sheet.paper.height}"
-      role="img"
-      aria-label="Drawings of plate {sheet.number}"
-      font-family={plate.font}
-      on.click={open_clicked(event)}
-    >
-      <Ink shapes={sheet.shapes}/>
-      for index, label in sheet.labels key index {
-        <text x={label.x} y={label.y} font-size={label.size} text-anchor={label.anchor.word}>
-          {label.text}
-        </text>
-      }
-    </svg>
+    // A click is only a shortcut, to fields that the keys can reach directly.
+    <div role="presentation" on.click={open_clicked(event)}>
+      <svg
+        id="plate-{sheet.number}"
+        class="plate"
+        viewBox="0 0 {sheet.paper.width} {sheet.paper.height}"
+        role="img"
+        aria-label="Drawings of plate {sheet.number}"
+        font-family={plate.font}
+      >
+        <Ink shapes={sheet.shapes}/>
+        for index, label in sheet.labels key index {
+          <text x={label.x} y={label.y} font-size={label.size} text-anchor={label.anchor.word}>
+            {label.text}
+          </text>
+        }
+      </svg>
+    </div>
   </figure>
 }

@@ -1,0 +1,69 @@
+import test_tabs { BrowserTab, css, open_tab }
+import ../rules/pots { reading, sherd, tankard }
+import ../rules/vessel { Vessel }
+import ../visits { enter, open_with }
+
+with test_tabs
+
+fn column_of(tab: BrowserTab, position: Int) -> List<Text> {
+  tab.texts(css("tbody tr > :nth-child({position})"))
+}
+
+fn three_vessels() -> List<Vessel> {
+  // Its foot makes the base wider than the rim, and leaves the inside a cylinder.
+  var mug = Vessel { ..tankard(), form: "Mug", fabric: "Gray", context: "Pit 3", rim_percent: 40 }
+  mug.readings = [reading(120, 55, 5), reading(5, 55, 5), reading(0, 58, none)]
+  [
+    mug,
+    Vessel { ..tankard(), rim: :missing, rim_percent: 90 },
+    Vessel { ..sherd([]), rim: :flat, rim_percent: 5, notes: "Lost, sadly" },
+  ]
+}
+
+test "each vessel is on just the plate that the catalog gives, after it's been moved" {
+  set_time_limit(2m)
+  tab = open_tab("/")
+  tab.press_in("Move Storage jar", "space")
+  for _ in 0..3 { tab.press("up") }
+  tab.press("space")
+  tab.click("Plates")
+  tab.type("Scale", "1:2")
+  enter(tab, "First plate's number", "1001")
+
+  var numbers = List<Text>(), plates = List<Text>()
+  for plate in 1001..1001 + tab.count(css(".plate")) {
+    for number in tab.texts(css("#plate-{plate} text[font-size='4']")) {
+      numbers.push(number)
+      plates.push("{plate}")
+    }
+  }
+
+  tab.click("Catalog")
+  expect numbers == List.filled_by(12, index => "{index + 1}") and plates[11] != "1001"
+  expect column_of(tab, 1) == numbers and column_of(tab, 2) == plates
+  expect tab.texts(css("tbody .link"))[8] == "Storage jar"
+}
+
+test "an entry has its vessel's figures, and only rims that survive are added up" {
+  tab = open_with(three_vessels())
+  tab.click("Catalog")
+  expect tab.texts(css("tbody tr:first-child > *"))
+    == ["1", "1", "Mug", "Gray", "Pit 3", "110", "40", "116", "120", "860 ml"]
+  expect tab.texts(css(".totals")) == ["3 vessels, 0.45 rim EVEs"]
+  expect tab.is_visible("Not drawn. Not enough readings yet.")
+  enter(tab, css("input[type=search]"), "sadly")
+  expect column_of(tab, 1) == ["3"] and tab.texts(css(".totals")) == ["1 vessel, 0.05 rim EVEs"]
+  tab.click("Unnamed vessel")
+  expect tab.value("Notes") == "Lost, sadly"
+}
+
+test "the spreadsheet has every entry" {
+  tab = open_with(three_vessels())
+  tab.click("Catalog")
+  tab.click("Save all as CSV")
+  expect tab.downloads()[0].text().lines()[1..] == [
+    "1,1,Mug,Gray,Pit 3,110,40,116,120,860 ml,,",
+    "2,1,Tankard,,,,,110,,,,",
+    `3,1,Unnamed vessel,,,,5,,,,"Lost, sadly",Not enough readings yet`,
+  ]
+}
