@@ -5,6 +5,7 @@ import extra/data_table
 import widgets/menus
 import ../rules/vessel { Height, Radius, Reading, Thickness, Vessel }
 import ../workspace { change_vessel }
+import ./paste_dialog { PasteDialog }
 
 data Line { index: Int, reading: Reading, is_guessed: Bool, is_last: Bool }
 Line is fields.Fields
@@ -32,13 +33,21 @@ fn lines_of(vessel: Vessel) -> List<Line> {
 }
 
 pub view Readings(vessel: Vessel) {
+  var is_pasting = false
+
   // An unpaged table draws only the rows in view, and each of these has to be there to take the
   // focus.
   live one_page = data_table.Query { page_size: max(vessel.readings.size, 1) }
   live table = data_table.table(lines_of(vessel), line => "{line.index}", columns, @one_page)
 
   <section>
-    <header><h3>"Readings"</h3></header>
+    <header>
+      <h3>"Readings"</h3>
+      <button class="ghost small" on.click={@is_pasting = true}>
+        <Icon name={icons.clipboard_paste}/>"Paste…"
+      </button>
+    </header>
+    if @is_pasting { <PasteDialog on.close={@is_pasting = false}/> }
     <p class="hint">
       "In millimeters, down the outside from the top of the lip. Leave the wall blank on a flange, cordon or foot, and tick Angle at a sharp turn."
     </p>

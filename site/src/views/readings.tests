@@ -55,3 +55,14 @@ test "a long profile has a row for every reading" {
   tab = open_with([sherd(List.filled_by(60, index => reading(Mm.units(-20 * index), 50, 5)))])
   expect tab.value("Height 60") == "-118.0"
 }
+
+test "pasted readings replace the vessel's, but only if every line can be read" {
+  tab = open_with([tankard()])
+  tab.click("Paste…")
+  tab.type(css("textarea"), "0 30 5\n70 4o 5")
+  expect tab.is_visible("Line 2 isn't a possible height, radius and wall.")
+  expect tab.is_disabled("Use these readings")
+  tab.type(css("textarea"), "0 30 5\n70 40 5")
+  tab.click("Use these readings")
+  expect figures(tab)[..3] == ["80 mm", "60 mm", "70 mm"]
+}

@@ -1,0 +1,55 @@
+// Reads readings that were copied from a spreadsheet or a notebook.
+import ./vessel { Height, Mm, Radius, Reading, Thickness }
+
+type Precise = Decimal(6)
+
+pub type Pasted = readings(List<Reading>) | unreadable(line_number: Int)
+
+// Each line has a height and a radius, and then perhaps a thickness and the word "angle". They may
+// run from the top down or from the bottom up, and may have a line of headings.
+pub fn parse(text: Str) -> Pasted {
+  var readings = List<Reading>()
+  for index, line in text.lines() {
+    is_heading = readings.is_empty() and not line.bytes.any(byte => byte.is_digit())
+    if line.is_blank() or is_heading { continue }
+    readings.push(reading_from(cells_of(line)) else return :unreadable(index + 1))
+  }
+
+  if readings.size > 1 and readings[0].height < readings[readings.size - 1].height {
+    readings.reverse()
+  }
+
+  :readings(readings)
+}
+
+// Where tabs or semicolons divide the cells, a comma is a decimal mark.
+fn cells_of(line: Str) -> List<Text> {
+  if line.has('\t') or line.has(';') {
+    return trimmed(line.replace(",", ".").replace("\t", ";").split(';').list())
+  }
+
+  trimmed(if line.has(',') { line.split(',').list() } else { line.words().list() })
+}
+
+fn trimmed(cells: [Str]) -> List<Text> { cells.map(cell => "{cell.trim()}") }
+
+fn reading_from(cells: [Text]) -> Reading? {
+  var rest = cells[min(cells.size, 2)..].filter(cell => not cell.is_empty())
+  is_angle = rest.last()?.lower_ascii() == "angle"
+  if is_angle { _ = rest.pop() }
+  wall: Thickness? = match rest {
+    [] => none
+    [cell] if cell == cells[2] => try Thickness.of(try length(cell))
+    else => return none
+  }
+
+  Reading {
+    height: try Height.of(try length(try cells.get(0))),
+    radius: try Radius.of(try length(try cells.get(1))),
+    wall,
+    is_angle,
+  }
+}
+
+// Digital calipers give hundredths, which is finer than a pot is made.
+fn length(cell: Str) -> Mm? { Mm.from_decimal(try Precise.read(cell), :half_up) }

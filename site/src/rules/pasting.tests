@@ -1,0 +1,16 @@
+import ./pots { angle, reading }
+
+test "cells may be divided by spaces, commas, tabs or semicolons" {
+  text = each(
+    "90 50.5 4\n-10  30 angle",
+    "Height,Radius,Wall\n90, 50.46, 4\n\n-10,30,,Angle\n",
+    "90\t50,5\t4\t\r\n-10\t30\t\tangle\r\n",
+    "-10;30;;angle\n90;50,5;4",
+  )
+  expect parse(text) == :readings([reading(90, 50.5, 4), angle(-10, 30, none)])
+}
+
+test "a line that can't be read is named, and not skipped or guessed at" {
+  line = each("80", "80 -5 4", "80 50 0", "80 50 4 4", "80\t\t4", "80\t50\t\t4", "80,5 50 4", "rim")
+  expect parse("90 50 4\n{line}\n0 30 5") == :unreadable(2)
+}
