@@ -1,9 +1,12 @@
 import icons { Icon }
+import widgets/dialog
 import widgets/shortcuts { Command }
 import widgets/tabs
 import widgets/toasts
 import widgets/tooltips
 import ./views/catalog_table { Catalog }
+import ./views/file_buttons { FileButtons }
+import ./views/guide { GuideButton }
 import ./views/measuring { Measuring }
 import ./views/plates { Plates }
 import ./workspace { Screen }
@@ -38,6 +41,11 @@ view Page() {
       </tabs.Tabs>
       <Tools/>
     </header>
+    if workspace.is_unreadable {
+      <p class="alert danger unreadable" role="alert">
+        "The work that's kept in this browser can't be read, so these are the samples. Open a saved copy if you have one."
+      </p>
+    }
     <main>
       <tabs.Panel id="screens" class="screen">
         match workspace.screen {
@@ -47,6 +55,7 @@ view Page() {
         }
       </tabs.Panel>
     </main>
+    <dialog.ConfirmDialog/>
     <toasts.ToastList/>
     <tooltips.Tooltips/>
   </div>
@@ -54,6 +63,8 @@ view Page() {
 
 view Tools() {
   <div class="tools">
+    <FileButtons/>
+    <GuideButton/>
     <button
       class="ghost icon"
       aria-label="Undo"

@@ -42,3 +42,26 @@ test "two tabs share the work, and neither undoes the other's" {
   expect listed(first) == ["1. Tankard", "2. Tankard", "3. Unnamed vessel"]
   expect first.is_disabled("Undo")
 }
+
+test "each screen says so when there are no vessels" {
+  tab = open_with([])
+  for screen in ["Measure", "Plates", "Catalog"] {
+    tab.click(screen)
+    expect tab.screen().contains("There are no vessels")
+  }
+}
+
+test "the samples aren't passed off as her work when that can't be read" {
+  tab = open_tab("/")
+  expect tab.count(css(".unreadable")) == 0
+  tab.store(:unsent, "assemblage", "damaged")
+  expect tab.count(css(".unreadable")) == 1
+}
+
+test "the guide opens and closes" {
+  tab = open_with([])
+  tab.click("How to measure")
+  expect tab.is_visible("Rim sherds")
+  tab.click("Close")
+  expect not tab.is_visible("Rim sherds")
+}

@@ -28,6 +28,8 @@ var open_id: Int? = none
 // The measurement that's picked out, both on the drawing and in the form.
 pub var found: Source? = none
 
+pub live work = @saved.value
+pub live is_unreadable = @saved.is_unreadable
 pub live current = Report(@saved.value)
 
 pub live open_entry: Entry? =
@@ -75,6 +77,11 @@ pub fn open_vessel(id: Int) {
   @open_id = id
   @found = none
   @last_typed_in = none
+}
+
+pub fn start_over(other: Assemblage) {
+  change(it => it = other)
+  (@screen, @open_id, @found) = (:measure, none, none)
 }
 
 pub fn add_vessel(vessel: Vessel) {

@@ -1,0 +1,27 @@
+import test_tabs { css }
+import ../rules/pots { tankard }
+import ../visits { figures, listed, open_with }
+
+with test_tabs
+
+test "a saved copy brings back the vessels after starting afresh" {
+  tab = open_with([tankard()])
+  tab.click("Save a copy")
+  tab.click("New")
+  tab.click("Cancel")
+  expect listed(tab) == ["1. Tankard"]
+  tab.click("New")
+  tab.click("Replace")
+  expect listed(tab) == []
+  tab.add_file("copy.json", "application/json", tab.downloads()[0].text().bytes)
+  tab.type(css("input[type=file]"), "copy.json")
+  expect listed(tab) == ["1. Tankard"] and figures(tab)[3] == "about 790 ml"
+}
+
+test "some other file is turned down, and nothing is lost" {
+  tab = open_with([tankard()])
+  tab.add_file("other.json", "application/json", `{}`.bytes)
+  tab.type(css("input[type=file]"), "other.json")
+  expect tab.is_visible("other.json isn't an assemblage that this page saved.")
+  expect listed(tab) == ["1. Tankard"]
+}

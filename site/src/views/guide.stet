@@ -1,0 +1,36 @@
+import icons { Icon }
+import widgets/dialog { Dialog }
+
+table Topic | title: Str       | advice: Str {
+  readings  | "Readings"       | "Each is a point on the outside: its height, and its radius from the center line. The line between readings is a smooth curve that never swings wider than they do, so take one at the girth and one at the neck."
+  rim       | "The rim"        | "The top reading is the crown of the lip, where it touches a rim chart, and its wall is the width of the lip. On a flat or beveled rim, take it at the outer edge."
+  sherds    | "Rim sherds"     | "Heights can start from any level. Put the rim at 0, give the depths below it as negative heights, and leave the base as Missing."
+  wall      | "The wall"       | "Measure it square to the surface. Where it's blank, the inside runs straight past, which is how to draw a cordon or a flange. List an overhang's readings in the order that a finger would meet them."
+  base      | "The base"       | "The lowest reading is the outer edge of what the pot stands on. For a round or pointed base, give it a radius of 0 and choose Flat."
+  guesses   | "Reconstruction" | "Type guessed readings like any others, and then give the heights that survive. Everything outside them is dashed, and the vessel gets no capacity."
+  saving    | "Your work"      | "It's kept in this browser as you type, and is sent nowhere. Save a copy to back it up, or to move it to another computer."
+}
+
+pub view GuideButton() {
+  var is_open = false
+
+  <button
+    class="ghost icon"
+    aria-label="How to measure"
+    data-tip="How to measure"
+    on.click={@is_open = true}
+  >
+    <Icon name={icons.circle_question_mark}/>
+  </button>
+  if @is_open {
+    <Dialog aria-label="Guide" on.close={@is_open = false}>
+      <header>
+        <h2>"How to measure"</h2>
+        <button on.click={@is_open = false}>"Close"</button>
+      </header>
+      <dl>
+        for topic in Topic.all { <dt>{topic.title}</dt> <dd>{topic.advice}</dd> }
+      </dl>
+    </Dialog>
+  }
+}
