@@ -14,7 +14,7 @@ pub table Problem   | title: Str                                    | advice: St
   groove_on_reading | "A groove would cut away a reading"           | "Move it so that the reading is at its edge, or clear of it."
   grooves_overlap   | "Two grooves overlap"                         | "Move one of them, or make it narrower."
   crossed           | "The inside crosses the outside"              | "Check the radius and the thickness here, and the depth of any groove."
-  tangled           | "The outline runs into itself"                | "Check the order of the readings here, and that the wall isn't too thick for the bend."
+  tangled           | "The outline runs into itself"                | "Check the order of the readings here. Right beside an angle, leave the wall blank."
 }
 
 pub data Fault {

@@ -1,7 +1,7 @@
 // The shape of a base, which carries both faces from the lowest reading in to the axis.
 import ./curve { Knot }
 import ./geometry { Point }
-import ./outline { Vertex, crossing }
+import ./outline { Vertex, crossing, split_at }
 import ./vessel { Base, Reading, Thickness, micrometers }
 
 fn vertex_at(x: Int, y: Int) -> Vertex { Vertex { point: Point { x, y }, source: :base } }
@@ -19,7 +19,21 @@ pub fn has_room(base: Base, lowest: Point) -> Bool {
   }
 }
 
-pub fn underside(base: Base, lowest: Point) -> List<Vertex> {
+// On a splayed foot it slopes further, so that the ring keeps its width.
+fn splayed_ring_top(base: Base, outside: [Vertex], ceiling: Int) -> Int {
+  var top = ring_top(base, outside[outside.size - 1].point)
+  for vertex in split_at(outside, [ceiling]) {
+    if vertex.point.y <= ceiling {
+      top = min(top, vertex.point.x - micrometers(base.ring_width))
+    }
+  }
+
+  max(top, 0)
+}
+
+// `outside` ends at the lowest reading, and this goes on from there.
+pub fn underside(base: Base, outside: [Vertex]) -> List<Vertex> {
+  lowest = outside[outside.size - 1].point
   ceiling = lowest.y + micrometers(base.recess)
   match base.kind {
     :flat => [vertex_at(0, lowest.y)]
@@ -29,7 +43,7 @@ pub fn underside(base: Base, lowest: Point) -> List<Vertex> {
     ])
     :foot_ring => [
       vertex_at(lowest.x - micrometers(base.ring_width), lowest.y),
-      vertex_at(ring_top(base, lowest), ceiling),
+      vertex_at(splayed_ring_top(base, outside, ceiling), ceiling),
       vertex_at(0, ceiling),
     ]
     :missing => []

@@ -32,6 +32,12 @@ pub fn shape(rim: Rim, top: Reading, below: Reading) -> Lip? {
   }
 }
 
+// Whether a point is on the round part of a lip.
+pub fn reaches(rim: Rim, top: Reading, point: Point) -> Bool {
+  width = F64(micrometers(top.wall else return false))
+  (rim is :rounded | :beaded) and Vector.between(top.point(), point).length() <= width
+}
+
 // A straight top, whose inner edge is `drop` further down the wall than the crown.
 fn cut(crown: Point, width: Int, below: Point, drop: Int) -> Lip {
   level_edge = Point { x: crown.x - width, y: crown.y }

@@ -132,3 +132,29 @@ test "a groove has to be on the wall, and clear of readings and other grooves" {
     == (problem, :groove(1))
   expect refusal(Vessel { ..tankard(), grooves: [Groove { top: 80 }, Groove { top: 82 }] }) is none
 }
+
+test "a splayed foot-ring keeps its width" {
+  var vessel = tankard()
+  vessel.readings = [reading(80, 50, 4), angle(10, 20, 4), reading(0, 40, none)]
+  vessel.base = Base { kind: :foot_ring, floor: 8, recess: 5, ring_width: 4 }
+  expect [mm(36, 0), mm(26, 5)].all(point => passes_through(Section(vessel).outside, point))
+}
+
+test "a thickness may be read on the lip, or just under it" {
+  var vessel = Vessel { ..tankard(), rim: each(Rim.rounded, Rim.beaded) }
+  vessel.readings[0] = reading(110, 51, 8)
+  _ = vessel.add_reading(
+    each(reading(108, 54.5, 7), reading(106, 55, 8), reading(105, 55, 7), reading(103, 54, 6))
+  )
+  expect refusal(vessel) is none
+}
+
+test "a thickness may be read near an angle, but not so near that it would end in the clay" {
+  var carinated =
+    sherd([reading(100, 30, 8), reading(58, 72, 8), angle(50, 80, each(8, 11)), reading(0, 30, 8)])
+  expect refusal(carinated) is none
+  carinated.readings[1] = reading(52, 78, 8)
+  expect refusal(carinated) is some((:tangled, _))
+  carinated.readings[1].wall = none
+  expect refusal(carinated) is none
+}

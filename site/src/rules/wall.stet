@@ -18,10 +18,24 @@ fn vertex_of(vessel: Vessel, index: Int) -> Vertex {
 pub fn faces(vessel: Vessel) -> Faces {
   claim every reading in vessel.readings { passes_through(result.outside, reading.point()) }
 
-  below = vessel.readings[1..].first_where(reading => reading.wall is not none)
-    else panic("two readings have a thickness")
-  rim = lip.shape(vessel.rim, vessel.readings[0], below)
-  Faces { outside: outside(vessel, rim), inside: inside(vessel, rim) }
+  gauged = gauged_readings(vessel)
+  rim = lip.shape(vessel.rim, vessel.readings[0], vessel.readings[gauged[1]])
+  Faces { outside: outside(vessel, rim), inside: inside(vessel, gauged, rim) }
+}
+
+// The positions of the readings that the inside follows, which are those that have a thickness. One
+// that's on the lip itself is left out, if others can stand in, since the lip has its own width.
+fn gauged_readings(vessel: Vessel) -> List<Int> {
+  readings = vessel.readings
+  last = readings.find_last_where(reading => reading.wall is not none)
+  var gauged = List<Int>()
+  for index, reading in readings {
+    is_on_lip =
+      index > 0 and index != last and lip.reaches(vessel.rim, readings[0], reading.point())
+    if reading.wall is not none and not is_on_lip { gauged.push(index) }
+  }
+
+  gauged
 }
 
 fn knot_of(vessel: Vessel, index: Int) -> Knot {
@@ -41,17 +55,13 @@ fn outside(vessel: Vessel, rim: Lip?) -> List<Vertex> {
   }
 
   body = curve.through([Knot { vertex: top[top.size - 1], is_corner: true }] + knots[1..])
-  top + body + foot.underside(vessel.base, knots[knots.size - 1].vertex.point)
+  top + body + foot.underside(vessel.base, body)
 }
 
-// The inside follows the readings that have a thickness, and runs past the others.
-fn inside(vessel: Vessel, rim: Lip?) -> List<Vertex> {
-  var body = List<Knot>(), thicknesses = List<F64>()
-  for index, reading in vessel.readings {
-    thickness = reading.wall else continue
-    body.push(knot_of(vessel, index))
-    thicknesses.push(F64(micrometers(thickness)))
-  }
+fn inside(vessel: Vessel, gauged: [Int], rim: Lip?) -> List<Vertex> {
+  var body = gauged.map(index => knot_of(vessel, index))
+  thicknesses =
+    gauged.filter_map(index => vessel.readings[index].wall).map(wall => F64(micrometers(wall)))
 
   var line = List<Vertex>()
   if rim is some(shape) {
