@@ -3,6 +3,7 @@ import storage
 import extra/undo
 import ./rules/assemblage { Assemblage }
 import ./rules/outline { Source }
+import ./rules/portfolio { Portfolio }
 import ./rules/report { Entry, Report }
 import ./rules/samples
 import ./rules/vessel { Vessel }
@@ -16,6 +17,7 @@ pub table Screen | label: Str {
 pub type TextField = title | form | fabric | context | notes
 
 var history = undo.History<Assemblage>.new(200)
+var drawings = Portfolio()
 var last_typed_in: TextField? = none
 
 // Undoing after another tab has saved would erase that tab's work.
@@ -30,7 +32,7 @@ pub var found: Source? = none
 
 pub live work = @saved.value
 pub live is_unreadable = @saved.is_unreadable
-pub live current = Report(@saved.value)
+pub live current = Report(@work, portfolio: @drawings)
 
 pub live open_entry: Entry? =
   @current.entries.first_where(entry => entry.vessel.id == @open_id) else @current.entries.first()
@@ -40,11 +42,11 @@ pub live can_redo = @history.can_redo()
 
 // Words are saved at every key, but a run of keys in one field is a single step to undo.
 pub fn change(make_change: fn(edit Assemblage), typing_in: TextField? = none) {
-  var changed = copy @saved.value
+  var changed = copy @work
   make_change(edit changed)
-  if changed == @saved.value { return }
-  if typing_in is none or typing_in != @last_typed_in { @history.record(@saved.value) }
-  @saved.set(changed)
+  if changed == @work { return }
+  if typing_in is none or typing_in != @last_typed_in { @history.record(@work) }
+  save(changed)
   @last_typed_in = typing_in
 }
 
@@ -55,14 +57,19 @@ pub fn change_vessel(make_change: fn(edit Vessel), typing_in: TextField? = none)
 }
 
 pub fn undo_change() {
-  var earlier = copy @saved.value
-  if @history.undo(edit earlier) { @saved.set(earlier) }
+  var earlier = copy @work
+  if @history.undo(edit earlier) { save(earlier) }
   @last_typed_in = none
 }
 
 pub fn redo_change() {
-  var later = copy @saved.value
-  if @history.redo(edit later) { @saved.set(later) }
+  var later = copy @work
+  if @history.redo(edit later) { save(later) }
+}
+
+fn save(changed: Assemblage) {
+  @drawings = @drawings.refreshed(changed.vessels)
+  @saved.set(changed)
 }
 
 fn forget_history() {
@@ -93,10 +100,10 @@ pub fn add_vessel(vessel: Vessel) {
 
 // Its neighbor is opened in its place.
 pub fn remove_vessel(id: Int) {
-  position = @saved.value.position_of(id) else return
+  position = @work.position_of(id) else return
   change(it => it.remove(id))
   @found = none
-  @open_id = (@saved.value.vessels.get(position) else @saved.value.vessels.last())?.id
+  @open_id = (@work.vessels.get(position) else @work.vessels.last())?.id
 }
 
 pub fn pick_out(source: Source?) { @found = source }

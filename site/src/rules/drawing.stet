@@ -8,7 +8,8 @@ import ./vessel { Vessel }
 
 pub data Drawing { figure: Figure, bounds: Bounds, capacity: Capacity }
 
-pub type Outcome = drawn(Drawing) | rejected(Fault)
+// A drawing has hundreds of strokes, so it's shared and not copied.
+pub type Outcome = drawn(Frozen<Drawing>) | rejected(Fault)
 
 pub fn of(vessel: Vessel) -> Outcome {
   // The cut wall's outline passes through every reading.
@@ -21,9 +22,9 @@ pub fn of(vessel: Vessel) -> Outcome {
 
   cut = Section(vessel) catch fault { return :rejected(fault) }
   drawn = figure.draw(vessel, cut)
-  :drawn(Drawing {
+  :drawn(Frozen.of(Drawing {
     figure: drawn,
     bounds: Bounds.around(drawn.points()),
     capacity: capacity.estimate(vessel, cut),
-  })
+  }))
 }

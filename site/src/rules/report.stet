@@ -4,6 +4,7 @@ import ./assemblage { Assemblage, Paper, Scale, Settings }
 import ./drawing { Outcome }
 import ./geometry { micrometers_per_mm }
 import ./packing { Area, Slot, comes_before, is_inside }
+import ./portfolio { Portfolio }
 import ./vessel { Vessel }
 
 // These are millimeters on the paper.
@@ -22,12 +23,14 @@ pub data Report {
   entries: List<Entry>,
 }
 
-pub fn Report.new(assemblage: Assemblage) -> Report {
+pub fn Report.new(assemblage: Assemblage, portfolio: Portfolio = Portfolio()) -> Report {
   // Each vessel has one entry, and they're numbered in order.
   claim result.entries.size == assemblage.vessels.size
   claim every index, entry in result.entries {
     entry.vessel == assemblage.vessels[index] and entry.number == index + 1
   }
+
+  claim every entry in result.entries { identical(entry.outcome, drawing.of(entry.vessel)) }
 
   // Each has room for its drawing at the shared scale, within the margins of the plate it names.
   claim every entry in result.entries {
@@ -44,7 +47,7 @@ pub fn Report.new(assemblage: Assemblage) -> Report {
   }
 
   (settings, vessels) = (assemblage.settings, assemblage.vessels)
-  outcomes = vessels.map(drawing.of)
+  outcomes = vessels.map(vessel => portfolio.outcome_for(vessel))
   scale = shared_scale(outcomes, settings)
   slots = packing.pack(outcomes.map(outcome => box_for(outcome, scale)), room_on(settings.paper))
   entries = List.filled_by(vessels.size, index => Entry {
