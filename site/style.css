@@ -7,7 +7,7 @@
   --radius: 6px;
   --spacing: 3.5px;
   --font-heading: "Iowan Old Style", "Palatino Linotype", Palatino, Georgia, "Liberation Serif", serif;
-  --desk: light-dark(#ece5da, #191614);
+  --desk: light-dark(#ece5da, #2b2622);
   /* Drawings are black on white in dark mode too, as they'll be printed. */
   --paper: #fff;
   --marker: #d2491f;

@@ -27,3 +27,10 @@ header :global([role="tablist"]) { border: 0; box-shadow: none }
 @media print {
   header { display: none }
 }
+
+@media (max-width: 600px) {
+  header { justify-content: space-between; gap: 0.25rem 0.5rem }
+  h1 { font-size: 1.2rem }
+  .tools { flex: 1 0 100%; justify-content: space-between; gap: 0 }
+  .tools > :global(button:not(.icon)) { padding-inline: 0.25rem }
+}

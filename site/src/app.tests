@@ -65,3 +65,27 @@ test "the guide opens and closes" {
   tab.click("Close")
   expect not tab.is_visible("Rim sherds")
 }
+
+test "undo goes back to the vessel that it changes" {
+  tab = open_with([tankard(), Vessel { ..tankard(), form: "Mug" }])
+  tab.click("Angle 2")
+  tab.click("Open 2, Mug")
+  tab.click("Undo")
+  expect tab.value("Form") == "Tankard" and not tab.is_checked("Angle 2")
+}
+
+test "the drawing fills its frame, and no screen is too wide for its window" {
+  tab = open_with([tankard()])
+  tab.resize(each(390, 1280), 800)
+  expect tab.bounding_box(css(".board")).width.is_near(tab.bounding_box(css(".frame")).width, 2.0)
+  for screen in ["Measure", "Plates", "Catalog"] {
+    tab.click(screen)
+    expect not tab.overflows_horizontally(css("html"))
+  }
+}
+
+test "clicking and typing at random never stops the page" {
+  set_time_limit(2m)
+  tab = open_with([tankard(), tankard()])
+  expect tab.run_random_steps(60) succeeds
+}

@@ -58,13 +58,22 @@ pub fn change_vessel(make_change: fn(edit Vessel), typing_in: TextField? = none)
 
 pub fn undo_change() {
   var earlier = copy @work
-  if @history.undo(edit earlier) { save(earlier) }
-  @last_typed_in = none
+  if @history.undo(edit earlier) { restore(earlier) }
 }
 
 pub fn redo_change() {
   var later = copy @work
-  if @history.redo(edit later) { save(later) }
+  if @history.redo(edit later) { restore(later) }
+}
+
+// This opens the vessel that it changes, so that nothing is undone out of sight.
+fn restore(version: Assemblage) {
+  if version.vessels.first_where(vessel => not @work.vessels.has(vessel)) is some(changed) {
+    @open_id = changed.id
+  }
+
+  (@found, @last_typed_in) = (none, none)
+  save(version)
 }
 
 fn save(changed: Assemblage) {
@@ -95,6 +104,7 @@ pub fn add_vessel(vessel: Vessel) {
   var id = 0
   change(it => id = it.add(vessel))
   open_vessel(id)
+  Window.scroll_into_view("vessel-{id}")
   Window.focus("form")
 }
 

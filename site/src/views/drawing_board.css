@@ -1,5 +1,6 @@
-.frame { background: var(--paper); box-shadow: var(--paper-shadow) }
-.board { display: block; width: 100%; background: var(--paper) }
+.frame { container-type: inline-size; background: var(--paper); box-shadow: var(--paper-shadow) }
+/* What's inside the frame shrinks to fit, so the board takes its width from the frame itself. */
+.board { display: block; width: 100cqw; background: var(--paper) }
 .pointing { cursor: pointer }
 
 .stretch { fill: none; stroke: #f9cdb4; stroke-width: 2.6; stroke-linecap: round; stroke-linejoin: round }

@@ -32,6 +32,13 @@ pub view DrawingBoard(vessel: Vessel, outcome: Outcome) {
   live projection = projection_of(vessel, outcome)
   live shown = @hovered else workspace.found
 
+  // A pointer that's resting on the drawing gives way when the keys move to another field.
+  task follow_focus {
+    restart on workspace.found
+
+    @hovered = none
+  }
+
   fn source_under(pointer: PointerEvent) -> Source? {
     :drawn(drawn) = outcome else return none
     point =

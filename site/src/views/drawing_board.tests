@@ -54,3 +54,10 @@ test "a crossed wall isn't drawn until it's mended, and the page says where to l
   enter(tab, "Wall 2", "5")
   expect not tab.is_visible("The inside crosses the outside") and tab.count(css(".board .ink")) == 1
 }
+
+test "the keys take over from a pointer that's left on a contour" {
+  tab = open_with([tankard()])
+  click_at(tab, ".board", 135.0, 70.0)
+  tab.focus("Wall 3")
+  expect tab.texts(css(".board text")) == ["h 0", "r 55"]
+}

@@ -66,3 +66,12 @@ test "pasted readings replace the vessel's, but only if every line can be read" 
   tab.click("Use these readings")
   expect figures(tab)[..3] == ["80 mm", "60 mm", "70 mm"]
 }
+
+test "a correction that's left without Enter goes to its own vessel" {
+  tab = open_with([tankard(), tankard()])
+  tab.type("Radius 1", "60")
+  tab.click("Open 2, Tankard")
+  expect figures(tab)[0] == "110 mm"
+  tab.click("Open 1, Tankard")
+  expect figures(tab)[0] == "120 mm"
+}

@@ -26,7 +26,7 @@
   font-variant-numeric: tabular-nums;
 }
 
-div.fields { align-items: start }
+label { align-self: start }
 .context { max-width: 6.5rem }
 
 .vessel-form :global(.found) { --row-background: light-dark(#fde6d8, #4a2a1e) }

@@ -32,6 +32,7 @@ pub view VesselList() {
 
 view Row(entry: Entry) {
   <button
+    id="vessel-{entry.vessel.id}"
     class="plain vessel"
     aria-label="Open {entry.number}, {entry.vessel.name()}"
     aria-current={entry.number == workspace.open_entry?.number}
