@@ -56,7 +56,7 @@ pub fn draw(vessel: Vessel, section: Section) -> Figure {
       extent,
     )
     + breaks(vessel, section)
-  Figure { strokes: cut + rest, clay: clay_within(edge.map(vertex => vertex.point), extent) }
+  Figure { strokes: cut + rest, clay: clay_within(edge, extent) }
 }
 
 // What survives is drawn with the pen, and all else as a guess.
@@ -88,11 +88,12 @@ fn center_line(section: Section, extent: Extent) -> List<Segment> {
   segments(split_at(ends, extent.edges()))
 }
 
-// The edge has a vertex wherever it leaves a span, so dropping those beyond it trims the shape.
-fn clay_within(edge: [Point], extent: Extent) -> List<List<Point>> {
+// The ring gets a vertex wherever it leaves a span, so dropping those beyond it trims the shape.
+fn clay_within(edge: [Vertex], extent: Extent) -> List<List<Point>> {
+  ring = split_at(edge + edge[..1], extent.edges()).map(vertex => vertex.point)
   match extent {
-    :whole => [edge]
-    :parts(spans) => spans.map(span => edge.filter(point => span.has(point.y)))
+    :whole => [ring]
+    :parts(spans) => spans.map(span => ring.filter(point => span.has(point.y)))
   }
 }
 

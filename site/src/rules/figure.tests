@@ -52,3 +52,8 @@ test "a drooping flange hides the wall behind it, on the right alone" {
   expect band_levels(figure, :detail) == [30]
   expect figure.points().has(mm(-50, 45))
 }
+
+test "a floor whose underside has flaked away is black right across to the axis" {
+  figure = figure_of(Vessel { ..tankard(), extent: :parts([Span { from: 4, to: 110 }]) })
+  expect [mm(-55, 4), mm(0, 4), mm(0, 10)].all(point => figure.clay[0].has(point))
+}
