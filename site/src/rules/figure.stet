@@ -43,6 +43,7 @@ pub spec fn is_honest(figure: Figure, extent: Extent) -> Bool {
 
 pub fn draw(vessel: Vessel, section: Section) -> Figure {
   claim is_honest(result, vessel.extent)
+  claim every vertex in section.inside { touches(result.strokes, vertex.point.mirrored()) }
   claim every vertex in section.outside { touches(result.strokes, vertex.point.mirrored()) }
 
   extent = vessel.extent
@@ -73,6 +74,7 @@ fn inked(lines: [Segment], pen: Pen, extent: Extent) -> List<Stroke> {
 
 // This goes up the inside and down the outside. It's open at the axis, but closed across a break.
 fn cut_edge(vessel: Vessel, section: Section) -> List<Vertex> {
+  claim every vertex in section.inside { result.has(vertex.mirrored()) }
   claim every vertex in section.outside { result.has(vertex.mirrored()) }
   claim result.size >= 2
 

@@ -42,8 +42,6 @@ pub fn Section.new(vessel: Vessel) -> Section {
 }
 
 // The whole way round the cut: down the outside and back up the inside.
-pub fn Section.ring(self) -> List<Point> { ring_of(@outside, @inside) }
-
 fn ring_of(outside: [Vertex], inside: [Vertex]) -> List<Point> {
   outside.map(vertex => vertex.point) + inside.reversed().map(vertex => vertex.point)
 }

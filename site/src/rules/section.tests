@@ -3,6 +3,8 @@ import ./pots { angle, mm, reading, sherd, tankard }
 import ./vector { Vector }
 import ./vessel { Base, Groove, Rim }
 
+fn Section.ring(self) -> List<Point> { ring_of(@outside, @inside) }
+
 fn refusal(vessel: Vessel) -> (Problem, Source?)? {
   _ = Section(vessel) catch fault { return (fault.problem, fault.source) }
   none

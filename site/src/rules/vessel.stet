@@ -78,6 +78,11 @@ pub type Extent = whole | parts(List<Span>)
 
 // Whether one surviving part reaches from one of these levels to the other.
 pub fn Extent.covers(self, first: Int, second: Int) -> Bool {
+  // It never bridges a gap between sherds.
+  claim if result and self is :parts(spans) {
+    every level in min(first, second)..=max(first, second) { spans.any(span => span.has(level)) }
+  }
+
   match self {
     :whole => true
     :parts(spans) => spans.any(span => span.has(first) and span.has(second))
