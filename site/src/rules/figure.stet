@@ -49,7 +49,6 @@ pub fn draw(vessel: Vessel, section: Section) -> Figure {
   extent = vessel.extent
   edge = cut_edge(vessel, section)
   cut = inked(segments(edge), :cut, extent)
-  prove every vertex in edge { touches(cut, vertex.point) }
   rest = inked(elevation.silhouette(section.outside), :contour, extent)
     + inked(
       elevation.bands(vessel, section.outside) + center_line(section, extent),

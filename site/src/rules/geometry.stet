@@ -79,12 +79,6 @@ proof fn ends_straddle(a: Point, b: Point, c: Point, d: Point, s: Int, t: Int, n
   require is_shared(a, b, c, d, s, t, n)
   claim not are_on_one_side(turn(a, b, c), turn(a, b, d))
 
-  across = (n - t) * (c.x - a.x) + t * (d.x - a.x)
-  up = (n - t) * (c.y - a.y) + t * (d.y - a.y)
-  prove across == s * (b.x - a.x) and up == s * (b.y - a.y)
-  prove (b.x - a.x) * up == (b.y - a.y) * across
-  prove (n - t) * turn(a, b, c) + t * turn(a, b, d) == (b.x - a.x) * up - (b.y - a.y) * across
-
   // The shared point is on the line, and its turn is a weighted mean of those of c and d.
   prove (n - t) * turn(a, b, c) + t * turn(a, b, d) == 0
 }
