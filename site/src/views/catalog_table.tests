@@ -42,6 +42,9 @@ test "each vessel is on just the plate that the catalog gives, after it's been m
   expect numbers == List.filled_by(12, index => "{index + 1}") and plates[11] != "1001"
   expect column_of(tab, 1) == numbers and column_of(tab, 2) == plates
   expect tab.texts(css("tbody .link"))[8] == "Storage jar"
+  tab.click("Storage jar")
+  expect tab.texts(css(".vessel small")) == plates.map(plate => "Plate {plate}")
+  expect tab.texts(css(".preview .badge")) == ["Plate {plates[8]}"]
 }
 
 test "an entry has its vessel's figures, and only rims that survive are added up" {

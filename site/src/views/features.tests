@@ -78,3 +78,10 @@ test "renaming two vessels in a row is two steps to undo" {
   tab.click("Undo")
   expect listed(tab) == ["1. Mug", "2. Tankard"]
 }
+
+test "a foot-ring is drawn as wide as it's typed" {
+  tab = open_with([tankard()])
+  tab.type("Base", "Foot-ring")
+  enter(tab, "Ring width", "27.5")
+  expect corners(tab, ".board .ink {black}").has((52.0, 126.0))
+}

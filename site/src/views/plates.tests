@@ -79,3 +79,14 @@ test "a plate is printed alone, at the size of its paper" {
   expect printed.y == 0.0 and (printed.width / 96.0 * 25.4).is_near(millimeters, 0.05)
   expect not tab.is_visible("Caption")
 }
+
+test "a drawing in a later row and column is drawn there, and is found there" {
+  tab = open_plates(List.filled(3, tankard()) + [Vessel { ..tankard(), form: "Mug" }])
+  tab.type("Scale", "1:2")
+
+  // Each slot is 61 by 69 mm, and the gaps in a row are 19 mm.
+  expect box_of(tab, `path:nth-child(4 of [fill="#000"])`) == [117.0, 87.0, 144.5, 142.0]
+  expect tab.attribute(css(".plate text:nth-of-type(4)"), "x") == "144.5"
+  click_at(tab, ".plate", 118.0, 112.0)
+  expect tab.value("Form") == "Mug" and tab.is_focused("Height 2")
+}
