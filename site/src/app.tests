@@ -1,5 +1,6 @@
+import json
 import test_tabs { css, open_tab }
-import ./rules/pots { tankard }
+import ./rules/pots { gathered, tankard }
 import ./rules/vessel { Vessel }
 import ./visits { figures, listed, open_with }
 
@@ -88,4 +89,11 @@ test "clicking and typing at random never stops the page" {
   set_time_limit(2m)
   tab = open_with([tankard(), tankard()])
   expect tab.run_random_steps(60) succeeds
+}
+
+test "a tab that slept through another's save doesn't erase it" {
+  tab = open_with([tankard()])
+  tab.store(:unsent, "assemblage", json.encode(gathered([tankard(), tankard()])), is_heard: false)
+  tab.type("Form", "Mug")
+  expect listed(tab) == ["1. Mug", "2. Tankard"]
 }

@@ -42,6 +42,8 @@ pub live can_redo = @history.can_redo()
 
 // Words are saved at every key, but a run of keys in one field is a single step to undo.
 pub fn change(make_change: fn(edit Assemblage), typing_in: TextField? = none) {
+  // A tab that was asleep may have missed another's save.
+  @saved.read_again()
   var changed = copy @work
   make_change(edit changed)
   if changed == @work { return }
@@ -51,17 +53,20 @@ pub fn change(make_change: fn(edit Assemblage), typing_in: TextField? = none) {
 }
 
 pub fn change_vessel(make_change: fn(edit Vessel), typing_in: TextField? = none) {
+  @saved.read_again()
   var changed = copy (@open_entry else return).vessel
   make_change(edit changed)
   change(it => it.update(changed), typing_in: typing_in)
 }
 
 pub fn undo_change() {
+  @saved.read_again()
   var earlier = copy @work
   if @history.undo(edit earlier) { restore(earlier) }
 }
 
 pub fn redo_change() {
+  @saved.read_again()
   var later = copy @work
   if @history.redo(edit later) { restore(later) }
 }
