@@ -65,12 +65,17 @@ fn odd_pot(seed: u64) -> Vessel {
   pot
 }
 
-test "an ordinary pot is never rejected" {
+test "two thousand ordinary pots are all drawn" {
   for seed in 0..2000 { expect of(ordinary_pot(u64(seed))) is :drawn(_) }
+}
+
+test "pots that a wider search once found to be rejected are drawn" {
+  expect of(ordinary_pot(each(143913, 163004, 168786, 172226, 195273, 196205))) is :drawn(_)
 }
 
 test "each thickness between the rim and the floor is drawn as it was measured" (seed: u64) {
   pot = ordinary_pot(seed)
+  if pot.readings.size == 2 { return }  // There's nothing between its rim and its floor.
   inside = Section(pot).inside
   for index in 1..pot.readings.size - 1 {
     reading = pot.readings[index]

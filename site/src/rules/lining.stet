@@ -1,6 +1,6 @@
 // The inside of a wall, which follows the outside at the measured thickness. A curve of its own
 // through the inner points won't do, since on a thin wall that strays across the outside.
-import ./curve { Knot, Step }
+import ./curve { Step }
 import ./geometry { Point }
 import ./outline { Vertex }
 import ./vector { Vector }
@@ -8,11 +8,12 @@ import ./vector { Vector }
 // A thickness, and the point on the inside that it reaches to.
 data Gauge { thickness: F64, inner: Point }
 
-// There's a thickness for each knot of the outside. The line begins at `start`, if that's given.
-pub fn inside_of(outside: [Knot], thicknesses: [F64], start: Point?) -> List<Vertex> {
-  spans = List.filled_by(outside.size - 1, index => curve.span(outside, index))
-  var gauges = List.filled_by(outside.size, index => {
-    (point, thickness) = (outside[index].vertex.point, thicknesses[index])
+// The spans join end to end, and there's a thickness for each knot where one begins or ends. The
+// line begins at `start`, if that's given.
+pub fn inside_of(spans: [List<Step>], thicknesses: [F64], start: Point?) -> List<Vertex> {
+  knots = [spans[0][0].vertex] + spans.map(span => span[span.size - 1].vertex)
+  var gauges = List.filled_by(knots.size, index => {
+    (point, thickness) = (knots[index].point, thicknesses[index])
 
     // The tip of a round or pointed base faces straight down.
     direction = if point.x == 0 { Vector { x: 0.0, y: 1.0 } } else { inward_at_knot(spans, index) }
@@ -21,7 +22,7 @@ pub fn inside_of(outside: [Knot], thicknesses: [F64], start: Point?) -> List<Ver
 
   if start is some(point) { gauges[0].inner = point }
 
-  var line: List<Vertex> = [Vertex { ..outside[0].vertex, point: gauges[0].inner }]
+  var line: List<Vertex> = [Vertex { ..knots[0], point: gauges[0].inner }]
   for index, span in spans {
     line.append(alongside(span, gauges[index], gauges[index + 1]))
   }

@@ -160,3 +160,11 @@ test "a thickness may be read near an angle, but not so near that it would end i
   carinated.readings[1].wall = none
   expect refusal(carinated) is none
 }
+
+test "a thin wall under a heavy rim isn't pinched" {
+  readings = [reading(73.5, 91.3, 7.8), reading(58.2, 87.1, 2), reading(0, 69.8, 2.3)]
+  section = Section(Vessel { ..sherd(readings), rim: each(Rim.rounded, Rim.beaded) })
+  for inner in section.inside.filter(vertex => vertex.point.y < 58_000) {
+    expect section.outside.all(outer => Vector.between(inner.point, outer.point).length() > 1950.0)
+  }
+}

@@ -1,5 +1,5 @@
 // Proposes the two faces of a vessel's wall. It's section.stet that accepts or rejects them.
-import ./curve { Knot }
+import ./curve { Knot, Step }
 import ./foot
 import ./geometry { Point }
 import ./lining
@@ -44,32 +44,52 @@ fn knot_of(vessel: Vessel, index: Int) -> Knot {
 
 fn on_lip(point: Point) -> Vertex { Vertex { point, source: :reading(0) } }
 
+// The outside of the lip, from its crown. It gives way to a reading that was taken on the lip.
+fn outer_lip(vessel: Vessel, rim: Lip?) -> List<Vertex> {
+  var top: List<Vertex> = [vertex_of(vessel, 0)]
+  if rim is some(shape) {
+    top.append(shape.outside.filter(point => point.y > vessel.readings[1].point().y).map(on_lip))
+  }
+
+  top
+}
+
+// There's a knot for each reading, but the first is moved to where the lip ends.
+fn outer_knots(vessel: Vessel, rim: Lip?) -> List<Knot> {
+  top = outer_lip(vessel, rim)
+  List.filled_by(vessel.readings.size, index => {
+    if index == 0 {
+      Knot { vertex: top[top.size - 1], is_corner: true }
+    } else {
+      knot_of(vessel, index)
+    }
+  })
+}
+
 fn outside(vessel: Vessel, rim: Lip?) -> List<Vertex> {
   claim every index in 0..vessel.readings.size { result.has(vertex_of(vessel, index)) }
 
-  knots = List.filled_by(vessel.readings.size, index => knot_of(vessel, index))
-  var top: List<Vertex> = [knots[0].vertex]
-  if rim is some(shape) {
-    // The lip gives way to the next reading, if that was taken on the lip itself.
-    top.append(shape.outside.filter(point => point.y > knots[1].vertex.point.y).map(on_lip))
-  }
+  body = curve.through(outer_knots(vessel, rim))
+  outer_lip(vessel, rim) + body + foot.underside(vessel.base, body)
+}
 
-  body = curve.through([Knot { vertex: top[top.size - 1], is_corner: true }] + knots[1..])
-  top + body + foot.underside(vessel.base, body)
+// What the inside follows from each gauged reading to the next. That's the outside itself, except
+// under a lip or a molding, where it's the line that the wall would have without them.
+fn guides(vessel: Vessel, gauged: [Int], rim: Lip?) -> List<List<Step>> {
+  outer = outer_knots(vessel, rim)
+  var bare = gauged.map(index => knot_of(vessel, index))
+  if rim is some(shape) { bare[0].vertex.point = shape.wall_top }
+  List.filled_by(gauged.size - 1, index => {
+    (from, to) = (gauged[index], gauged[index + 1])
+    if from > 0 and to == from + 1 { curve.span(outer, from) } else { curve.span(bare, index) }
+  })
 }
 
 fn inside(vessel: Vessel, gauged: [Int], rim: Lip?) -> List<Vertex> {
-  var body = gauged.map(index => knot_of(vessel, index))
   thicknesses =
     gauged.filter_map(index => vessel.readings[index].wall).map(wall => F64(micrometers(wall)))
-
-  var line = List<Vertex>()
-  if rim is some(shape) {
-    body[0].vertex.point = shape.wall_top
-    line = shape.inside.map(on_lip)
-  }
-
-  line.append(lining.inside_of(body, thicknesses, line.last()?.point))
+  var line: List<Vertex> = if rim is some(shape) { shape.inside.map(on_lip) } else { [] }
+  line.append(lining.inside_of(guides(vessel, gauged, rim), thicknesses, line.last()?.point))
   lowest = vessel.readings[vessel.readings.size - 1]
   foot.floored(line, foot.floor_center(vessel.base, lowest) else return line)
 }
