@@ -23,17 +23,6 @@ It opens with twelve sample vessels, whose measurements are invented. **New** cl
 
 **Save a copy** writes everything to a file that **Open** reads back.
 
-## Open questions
-
-The brief leaves these open, and this is what the page does for now.
-
-- *What becomes of a rejected vessel?* Its numbers are kept so that they can be mended. It keeps its
-  catalog number too, and its place on the plate is marked "not drawn".
-- *Is a reconstructed profile complete?* No. It gets no capacity, and its restored sizes are in
-  [brackets].
-- *What if a vessel is too large for the scale?* All the plates drop to the next scale at which it
-  fits, and the page names the vessel.
-
 ## The rules, and what's proved
 
 The claims are in site/src/rules, and are about calls that return. They stop at the lists of strokes
@@ -48,8 +37,14 @@ and entries. Turning those into SVG, and all that the page itself does, is only 
 | Drawings don't collide. | The places that they're given are in reading order, don't overlap, and are within the room on the plate (packing.stet). | That a drawing sits in its place, at the scale that the caption and the bar give. |
 | Only a complete profile has a capacity. | A drawn vessel has an estimate exactly when its rim, its base and all of its outside survive (capacity.stet). | The amount, against a cylinder and a hemisphere. |
 
-## Other things that it does
+## Other rules
 
+- A rejected vessel's measurements are kept so that they can be mended. It keeps its catalog number
+  too, and its place on the plate is marked "not drawn".
+- A reconstructed profile isn't complete. It gets no capacity, and its restored sizes are in
+  [brackets].
+- If a vessel is too large for the scale, all the plates drop to the next scale at which it fits,
+  and the page names the vessel.
 - Lengths are to a tenth of a millimeter. A radius can be up to 1000, a height from -2000 to 2000,
   and a thickness from 0.1 to 200.
 - The rim's diameter is taken at the top reading, and capacity is to the brim.
