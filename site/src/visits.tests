@@ -2,6 +2,7 @@
 import json
 import test_tabs { BrowserTab, css, open_tab, wait }
 import ./rules/pots { gathered }
+import ./rules/printing { Mark, marks_along }
 import ./rules/vessel { Vessel }
 
 pub fn open_with(vessels: [Vessel]) -> BrowserTab {
@@ -31,6 +32,20 @@ pub fn corners(tab: BrowserTab, selector: Str) -> List<(F64, F64)> {
     (x, y) = pair.cut(' ')
     (try x.to_float(), try (try y).to_float())
   })
+}
+
+// The ink of the lines in the one drawing or plate that the selector finds.
+pub fn marks_on(tab: BrowserTab, selector: Str) -> List<Mark> {
+  var marks = List<Mark>()
+  for number in 1..=tab.count(css("{selector} .ink path")) {
+    [path, dashes, width] = ["d", "stroke-dasharray", "stroke-width"].map(name => {
+      tab.attribute(css("{selector} .ink path:nth-child({number})"), name) else panic("it's set")
+    }) else panic("there are three")
+
+    marks.append(marks_along(path, dashes, width.to_float() else panic("a width is a number")))
+  }
+
+  marks
 }
 
 // The place is in the SVG's own coordinates. The wait keeps two clicks from making a double click.

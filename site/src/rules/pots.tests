@@ -1,7 +1,7 @@
 // Vessels for the other tests, with sizes that make the answers easy to work out by hand.
 import ./assemblage { Assemblage }
 import ./geometry { Point }
-import ./vessel { Base, Height, Mm, Radius, Reading, Thickness, Vessel, micrometers }
+import ./vessel { Base, Height, Mm, Radius, Reading, Span, Thickness, Vessel, micrometers }
 
 pub fn reading(height: Height, radius: Radius, wall: Thickness?) -> Reading {
   Reading { height, radius, wall }
@@ -25,6 +25,16 @@ pub fn tankard() -> Vessel {
     rim: :flat,
     base: Base { kind: :flat, floor: 10 },
   }
+}
+
+// A vessel with a flat base, of which only the heights between `from` and `to` survive.
+pub fn restored(readings: [Reading], from: Height, to: Height) -> Vessel {
+  Vessel { id: 1, readings, base: Base { kind: :flat }, extent: :parts([Span { from, to }]) }
+}
+
+// A jar whose lower half is guessed.
+pub fn restored_jar(base_radius: Radius) -> Vessel {
+  restored([reading(150, 70, 7), reading(100, 95, 6), reading(0, base_radius, 7)], 80, 150)
 }
 
 pub fn gathered(vessels: [Vessel]) -> Assemblage {

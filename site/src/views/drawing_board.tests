@@ -1,7 +1,8 @@
 import test_tabs { css }
-import ../rules/pots { reading, tankard }
+import ../rules/pots { reading, restored_jar, tankard }
+import ../rules/printing { pattern_across }
 import ../rules/vessel { Groove, Vessel }
-import ../visits { click_at, corners, enter, figures, open_with }
+import ../visits { click_at, corners, enter, figures, marks_on, open_with }
 
 with test_tabs
 
@@ -60,4 +61,12 @@ test "the keys take over from a pointer that's left on a contour" {
   click_at(tab, ".board", 135.0, 70.0)
   tab.focus("Wall 3")
   expect tab.texts(css(".board text")) == ["h 0", "r 55"]
+}
+
+// On the board, the right half of the jar's base reaches from 80 to 113.3 across.
+test "a guessed base is dashed, and a click in one of its gaps still finds it" {
+  tab = open_with([restored_jar(48)])
+  expect pattern_across(marks_on(tab, ".board"), 80.5, 113.0, 122.1).is_dashed()
+  click_at(tab, ".board", 90.4, 122.1)
+  expect tab.is_focused("Base")
 }

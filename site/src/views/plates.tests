@@ -1,7 +1,8 @@
 import test_tabs { BrowserTab, css }
-import ../rules/pots { reading, sherd, tankard }
+import ../rules/pots { reading, restored_jar, sherd, tankard }
+import ../rules/printing { pattern_across }
 import ../rules/vessel { Span, Vessel }
-import ../visits { click_at, corners, enter, open_with }
+import ../visits { click_at, corners, enter, marks_on, open_with }
 
 with test_tabs
 
@@ -89,4 +90,12 @@ test "a drawing in a later row and column is drawn there, and is found there" {
   expect tab.attribute(css(".plate text:nth-of-type(4)"), "x") == "144.5"
   click_at(tab, ".plate", 118.0, 112.0)
   expect tab.value("Form") == "Mug" and tab.is_focused("Height 2")
+}
+
+// The right half of the jar's base reaches from 105 to 117 across.
+test "a guessed base is dashed on a plate, and a click in one of its gaps still finds it" {
+  tab = open_plates([restored_jar(48)])
+  expect pattern_across(marks_on(tab, ".plate"), 105.2, 116.8, 55.5).is_dashed()
+  click_at(tab, ".plate", 108.2, 55.5)
+  expect tab.is_focused("Base")
 }
