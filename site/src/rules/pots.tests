@@ -1,7 +1,10 @@
 // Vessels for the other tests, with sizes that make the answers easy to work out by hand.
+import random
 import ./assemblage { Assemblage }
 import ./geometry { Point }
-import ./vessel { Base, Height, Mm, Radius, Reading, Span, Thickness, Vessel, micrometers }
+import ./vessel {
+  Base, BaseKind, Groove, Height, Mm, Radius, Reading, Rim, Span, Thickness, Vessel, micrometers,
+}
 
 pub fn reading(height: Height, radius: Radius, wall: Thickness?) -> Reading {
   Reading { height, radius, wall }
@@ -35,6 +38,43 @@ pub fn restored(readings: [Reading], from: Height, to: Height) -> Vessel {
 // A jar whose lower half is guessed.
 pub fn restored_jar(base_radius: Radius) -> Vessel {
   restored([reading(150, 70, 7), reading(100, 95, 6), reading(0, base_radius, 7)], 80, 150)
+}
+
+// Its sizes are in tenths of a millimeter.
+fn fine_reading(height: Int, radius: Int, wall: Int?, is_angle: Bool) -> Reading {
+  Reading {
+    height: Mm.units(height),
+    radius: Mm.units(radius),
+    wall: if wall is some(tenths) { Mm.units(tenths) } else { none },
+    is_angle,
+  }
+}
+
+// A bowl whose lines often run together: its wall and floor may be thin, its flange may be thin and
+// level or nearly so, and it may have a row of grooves.
+pub fn crowded_bowl(seed: u64) -> Vessel {
+  var dice = random.new(seed)
+  (radius, wall) = (400 + dice.below(500), 8 + dice.below(50))
+  (tip, depth) = (radius + 80 + dice.below(250), 5 + dice.below(60))
+  (droop, taper) = (dice.below(2) * (dice.below(61) - 30), dice.below(2) * dice.below(30))
+  spacing = 20 + dice.below(30)
+  Vessel {
+    id: 1,
+    readings: [
+      fine_reading(800, radius, wall, false),
+      fine_reading(680, radius, wall, true),
+      fine_reading(680 - droop, tip, none, dice.below(3) > 0),
+      fine_reading(680 - droop - depth, tip, none, dice.below(3) > 0),
+      fine_reading(680 - depth - taper, radius, none, true),
+      fine_reading(500, radius, wall, dice.below(2) == 0),
+      fine_reading(0, 150 + dice.below(250), wall, false),
+    ],
+    rim: Rim.all[dice.below(5)],
+    base: Base { kind: BaseKind.all[dice.below(4)], floor: Mm.units(8 + dice.below(60)) },
+    grooves: List.filled_by(dice.below(2) * dice.below(8), index => {
+      Groove { top: Mm.units(450 - index * spacing), depth: Mm.units(wall / 3) }
+    }),
+  }
 }
 
 pub fn gathered(vessels: [Vessel]) -> Assemblage {

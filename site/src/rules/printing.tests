@@ -2,12 +2,25 @@
 import ./vector { Vector }
 
 // A straight bit of ink with square ends, in millimeters on the paper.
-pub data Mark { from: Vector, direction: Vector, length: F64, width: F64 }
+pub data Mark {
+  from: Vector,
+  direction: Vector,
+  length: F64,
+  width: F64,
+  // If it carries on from another mark, this is that one's direction, and the corner is rounded.
+  arriving: Vector?,
+}
 
 pub fn Mark.covers(self, spot: Vector) -> Bool {
   offset = spot.minus(@from)
-  0.0 <= offset.dot(@direction) <= @length
-    and (offset.x * @direction.y - offset.y * @direction.x).abs() <= @width / 2.0
+  along = offset.dot(@direction)
+  is_in_corner = @arriving is some(before) and offset.dot(before) >= 0.0
+  (along >= 0.0 or is_in_corner) and along <= @length and @distance_to(spot) <= @width / 2.0
+}
+
+pub fn Mark.distance_to(self, spot: Vector) -> F64 {
+  offset = spot.minus(@from)
+  offset.minus(@direction.times(offset.dot(@direction).clamp(0.0, @length))).length()
 }
 
 fn pair_in(text: Str) -> Vector? {
@@ -21,14 +34,15 @@ pub fn marks_along(path: Str, dashes: Str, width: F64) -> List<Mark> {
   var marks = List<Mark>()
   for line in path.split('M') {
     corners = line.split('L').list().filter_map(pair_in)
-    var is_down = true, left = dash
+    var is_down = true, left = dash, arriving: Vector? = none
     for index in 1..corners.size {
       var from = corners[index - 1]
       direction = corners[index].minus(from).with_length(1.0)
       var remaining = corners[index].minus(from).length()
       while remaining > 0.0 {
         length = min(left, remaining)
-        if is_down { marks.push(Mark { from, direction, length, width }) }
+        if is_down { marks.push(Mark { from, direction, length, width, arriving }) }
+        arriving = if is_down { direction } else { none }
         from = from.plus(direction.times(length))
         (left, remaining) = (left - length, remaining - length)
         if left == 0.0 {
@@ -54,17 +68,20 @@ pub fn marks_in(svg: Str) -> List<Mark> {
 }
 
 // The lengths of the ink and of the clear paper along a line, in hundredths of a millimeter.
-pub data Pattern { dashes: List<Int> = [], gaps: List<Int> = [] }
+pub data Pattern { dashes: List<Int> = [], gaps: List<Int> = [], ends_inked: Bool? = none }
+
+pub fn Pattern.add(edit self, length: Int, is_inked: Bool) {
+  edit runs = if is_inked { @dashes } else { @gaps }
+  if @ends_inked == is_inked { runs[runs.size - 1] += length } else { runs.push(length) }
+  @ends_inked = is_inked
+}
 
 pub fn pattern_across(marks: [Mark], left: F64, right: F64, y: F64) -> Pattern {
   near = marks.filter(mark => (mark.from.y - y).abs() <= mark.length + mark.width)
-  var pattern = Pattern {}, was_inked: Bool? = none
+  var pattern = Pattern {}
   for step in 0..vector.rounded((right - left) * 100.0) {
     spot = Vector { x: left + (F64(step) + 0.5) / 100.0, y }
-    is_inked = near.any(mark => mark.covers(spot))
-    edit runs = if is_inked { pattern.dashes } else { pattern.gaps }
-    if was_inked == is_inked { runs[runs.size - 1] += 1 } else { runs.push(1) }
-    was_inked = is_inked
+    pattern.add(1, near.any(mark => mark.covers(spot)))
   }
 
   pattern
