@@ -31,7 +31,7 @@ and entries. Turning those into SVG, and all that the page itself does, is only 
 | Rule | Proved | Only tested |
 |-|-|-|
 | The outline passes through every measured point. | Each reading's height and radius is the end of a stroke on the cut side, whatever the rim, base and grooves (drawing.stet). | The curve between readings, the wall's thickness, and the right half. |
-| Guessed stretches are never solid. | Every solid stroke and black shape lies within the heights of one surviving part (figure.stet). | That what survives is solid, and that dashed strokes get their dashes. |
+| Guessed stretches are never solid. | Every solid stroke and black shape lies within the heights of one surviving part (figure.stet). | That what survives is solid, and the ink itself: that each guessed line shows its dashes and gaps, in a model of a printer, on generated bowls at every scale. |
 | A wall whose inside crosses its outside is rejected. | This is checked on every drawing, in whole micrometers. No wall is accepted without that check (section.stet), and it misses no crossing or touch (geometry.stet). | That ordinary pots are accepted, and the other reasons for rejecting one. |
 | Each vessel appears once, on the plate that the catalog gives. | Each has one entry, numbered in order. A plate's list has just the entries with its number, and the catalog's lines have the same numbers (report.stet, catalog.stet). | That a plate draws its list, and that no plate number is skipped. |
 | Drawings don't collide. | The places that they're given are in reading order, don't overlap, and are within the room on the plate (packing.stet). | That a drawing sits in its place, at the scale that the caption and the bar give. |
@@ -51,16 +51,19 @@ and entries. Turning those into SVG, and all that the page itself does, is only 
 - The lip's width and the floor take the place of a wall thickness that's read within them. At an
   angle, the thickness is the diagonal one.
 - A groove that would cut away a reading is rejected, as is an outline that runs into itself.
-- What survives is given by height, so a hole in the middle of a floor can't be shown. A gap that's
-  under a millimeter on the paper is shorter than one dash, and shows only as a break in the black.
+- What survives is given by height, so a hole in the middle of a floor can't be shown.
+- On a plate, a guessed line is 1 mm of ink and then 0.8 mm of clear paper, except where lines meet
+  or cross. Where two run together, one dash or gap is adjusted so that they fall into step. A guess
+  that's too short for a dash and a gap has a shorter dash, and a gap before the next solid line.
+- A solid line is never broken to show a guess, so it hides one that lies within its width.
 - Handles, spouts, decoration and grooves on the inside aren't drawn.
 - Undo goes back 200 steps. A reload or a change in another tab clears it.
 
 ## The code
 
 site/src/rules has plain functions, from vessel.stet (what's typed) through section.stet and
-figure.stet to report.stet and plate.stet. site/src/workspace.stet has the state, and site/src/views
-has the screens.
+figure.stet to report.stet and plate.stet. Every drawing gets its ink from artwork.stet, and its
+dashes from dashing.stet. site/src/workspace.stet has the state, and site/src/views has the screens.
 
 The page uses Stet's look, data_table, sortable, panes, zoomable, undo, uploads, icons, dialog,
 toasts, tabs, menus, tooltips, shortcuts and combobox. It leaves data_table's grid, because that

@@ -1,7 +1,8 @@
 // Turns a figure into SVG paths on paper, where lengths are millimeters and y runs down.
+import ./dashing { Piece }
 import ./figure { Figure, Pen, Stroke }
 import ./geometry { Bounds, Point, micrometers_per_mm }
-import ./vector { rounded }
+import ./vector { Vector, rounded }
 
 // Where a vessel's origin is on the paper, and how many times smaller than life it's drawn.
 pub data Projection { x: F64, y: F64, reduction: F64 }
@@ -41,47 +42,83 @@ pub fn Shape.fill(self) -> Literal {
 }
 
 pub fn Shape.dashes(self) -> Literal {
-  if @is_dashed { "1 0.8" } else { "none" }
+  if @is_dashed { dashing.pattern } else { "none" }
 }
 
 // The cut has a hairline, since a thicker edge would make its wall look thicker.
 table line_width(pen: Pen) -> F64 {
   :cut                    => 0.08
   :detail                 => 0.18
-  :guess or :continuation => 0.22
+  :guess or :continuation => dashing.line_width
   :contour                => 0.32
 }
 
 pub fn shapes(figure: Figure, projection: Projection) -> List<Shape> {
   var drawn =
     figure.clay.map(clay => Shape { path: path_through(clay, projection), is_filled: true })
+  var sheet = dashing.Sheet()
   for pen in Pen.all {
-    path = path_along(figure.strokes.filter(stroke => stroke.pen == pen), projection)
-    drawn.push(Shape { path, line_width: line_width(pen), is_dashed: pen.is_dashed })
+    strokes = figure.strokes.filter(stroke => stroke.pen == pen)
+    pieces = if pen.is_dashed {
+      sheet.add_dashed(pieces_of(bands_first(strokes), projection))
+    } else {
+      sheet.add_solid(pieces_of(strokes, projection))
+    }
+
+    drawn.push(Shape {
+      path: path_of(pieces),
+      line_width: line_width(pen),
+      is_dashed: pen.is_dashed,
+    })
   }
 
   drawn.filter(shape => not shape.path.is_empty())
 }
 
-pub fn path_through(points: [Point], projection: Projection) -> Text {
-  if points.is_empty() { return "" }
-  "M" + points.map(point => coordinates(point, projection)).join("L")
+// A line across the pot keeps even dashes, and a contour that runs into it gives way.
+fn bands_first(strokes: [Stroke]) -> List<Stroke> {
+  strokes.filter(is_band) + strokes.filter(stroke => not is_band(stroke))
 }
 
-// Strokes that follow on are joined. Otherwise the dashes would begin again at each, and a run of
-// short strokes would look solid.
+fn is_band(stroke: Stroke) -> Bool { stroke.from.point.x == 0 and stroke.to.point.x > 0 }
+
+pub fn path_through(points: [Point], projection: Projection) -> Text {
+  if points.is_empty() { return "" }
+  "M" + points.map(point => coordinates(spot_of(point, projection))).join("L")
+}
+
 pub fn path_along(strokes: [Stroke], projection: Projection) -> Text {
-  var path = "", end: Point? = none
-  for stroke in strokes {
-    if end != stroke.from.point { path.add("M{coordinates(stroke.from.point, projection)}") }
-    path.add("L{coordinates(stroke.to.point, projection)}")
-    end = stroke.to.point
+  path_of(pieces_of(strokes, projection))
+}
+
+// Pieces that follow on are joined. Otherwise the dashes would begin again at each, and a run of
+// short pieces would look solid.
+fn path_of(pieces: [Piece]) -> Text {
+  var path = "", end: Vector? = none
+  for piece in pieces {
+    if end != piece.from { path.add("M{coordinates(piece.from)}") }
+    path.add("L{coordinates(piece.to)}")
+    end = piece.to
   }
 
   path
 }
 
-fn coordinates(point: Point, projection: Projection) -> Text {
+fn pieces_of(strokes: [Stroke], projection: Projection) -> List<Piece> {
+  strokes.map(stroke => Piece {
+    from: spot_of(stroke.from.point, projection),
+    to: spot_of(stroke.to.point, projection),
+  })
+}
+
+// This is rounded as it will be written, so that dashes are measured along the line that's printed.
+fn spot_of(point: Point, projection: Projection) -> Vector {
   (x, y) = projection.on_paper(point)
-  "{x.to_fixed(2)} {y.to_fixed(2)}"
+  Vector { x: (x * 100.0).round() / 100.0, y: (y * 100.0).round() / 100.0 }
+}
+
+type Hundredths = Decimal(2)
+
+fn coordinates(spot: Vector) -> Text {
+  "{Hundredths.units(rounded(spot.x * 100.0))} {Hundredths.units(rounded(spot.y * 100.0))}"
 }

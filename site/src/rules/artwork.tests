@@ -3,7 +3,6 @@ import ./outline { Vertex }
 import ./pots { crowded_bowl, mm, tankard }
 import ./printing { Mark, Pattern, marks_along }
 import ./section { Section }
-import ./vector { Vector }
 import ./vessel { Mm, Span, Vessel }
 
 const half_size = Projection { x: 100.0, y: 50.0, reduction: 2.0 }

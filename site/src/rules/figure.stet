@@ -6,6 +6,7 @@ import ./section { Section }
 import ./vector { Vector }
 import ./vessel { Extent, Vessel }
 
+// They're used in this order, and the dashed ones have to come last.
 pub table Pen  | is_dashed: Bool {
   cut          | false
   contour      | false

@@ -41,7 +41,10 @@ pub fn marks_along(path: Str, dashes: Str, width: F64) -> List<Mark> {
       var remaining = corners[index].minus(from).length()
       while remaining > 0.0 {
         length = min(left, remaining)
-        if is_down { marks.push(Mark { from, direction, length, width, arriving }) }
+        if is_down {
+          marks.push(Mark { from, direction, length, width, arriving })
+        }
+
         arriving = if is_down { direction } else { none }
         from = from.plus(direction.times(length))
         (left, remaining) = (left - length, remaining - length)
