@@ -14,6 +14,8 @@ pub fn open_with(vessels: [Vessel]) -> BrowserTab {
 pub fn listed(tab: BrowserTab) -> List<Text> { tab.texts(css(".vessel .name")) }
 pub fn figures(tab: BrowserTab) -> List<Text> { tab.texts(css(".figures dd")) }
 
+pub fn red_fields(tab: BrowserTab) -> Int { tab.count(css(`:user-invalid, [aria-invalid="true"]`)) }
+
 pub fn enter(tab: BrowserTab, field: Str, text: Str) {
   tab.type(field, text)
   tab.press("enter")

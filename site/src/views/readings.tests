@@ -1,7 +1,7 @@
-import test_tabs { css }
+import test_tabs { BrowserTab, css }
 import ../rules/pots { reading, sherd, tankard }
 import ../rules/vessel { Mm }
-import ../visits { add_reading, enter, figures, open_with }
+import ../visits { add_reading, corners, enter, figures, open_with, red_fields }
 
 with test_tabs
 
@@ -74,4 +74,33 @@ test "a correction that's left without Enter goes to its own vessel" {
   expect figures(tab)[0] == "110 mm"
   tab.click("Open 1, Tankard")
   expect figures(tab)[0] == "120 mm"
+}
+
+fn heights(tab: BrowserTab) -> List<Text> {
+  count = tab.count(css("input[aria-label^=Height]"))
+  List.filled_by(count, index => tab.value("Height {index + 1}").replace(".0", ""))
+}
+
+const hooked_rim = [
+  ("0", "140", "10"), ("-4", "150", ""), ("-10", "168", ""), ("-26", "174", ""), ("-28", "168", ""),
+  ("-18", "158", ""), ("-22", "142", "13"), ("-60", "110", "12"),
+]
+
+test "a hooked rim that's typed in a finger's order is drawn as it is when pasted" {
+  tab = open_with([])
+  tab.click("New vessel")
+  for (height, radius, wall) in hooked_rim { add_reading(tab, height, radius, wall) }
+  expect heights(tab) == ["0", "-4", "-10", "-26", "-28", "-18", "-22", "-60"]
+  typed = corners(tab, `.board path[fill="#000"]`)
+  tab.click("New vessel")
+  tab.click("Paste…")
+  tab.type(css("textarea"), hooked_rim.map(row => "{row.0} {row.1} {row.2}").join("\n"))
+  tab.click("Use these readings")
+  expect corners(tab, `.board path[fill="#000"]`) == typed
+}
+
+test "no field is red after a good reading" {
+  tab = open_with([tankard()])
+  add_reading(tab, "-10", "50", "5")
+  expect red_fields(tab) == 0
 }
