@@ -2,7 +2,7 @@ import json
 import test_tabs { css, open_tab }
 import ./rules/pots { gathered, tankard }
 import ./rules/vessel { Vessel }
-import ./visits { figures, listed, open_with }
+import ./visits { figures, listed, open_with, red_fields }
 
 with test_tabs
 
@@ -96,4 +96,26 @@ test "a tab that slept through another's save doesn't erase it" {
   tab.store(:unsent, "assemblage", json.encode(gathered([tankard(), tankard()])), is_heard: false)
   tab.type("Form", "Mug")
   expect listed(tab) == ["1. Mug", "2. Tankard"]
+}
+
+test "a form is red after a bad entry and not after a good one, however that's sent" {
+  (fields, button): (List<Text>, Text) = each(
+    (["Next height", "Next radius", "Next wall"], "Add reading"),
+    (["Next height", "Next radius"], "Add reading"),
+    (["Next radius", "Next height"], "Add reading"),
+    (["Next groove's height"], "Add groove"),
+  )
+  is_clicked = each(false, true)
+  tab = open_with([tankard()])
+  for entry in ["20", "30"] {
+    tab.click(button)
+    expect red_fields(tab) > 0
+    rows = tab.count(css("input"))
+    for field in fields { tab.type(field, entry) }
+    if is_clicked { tab.click(button) } else { tab.press("enter") }
+    expect tab.count(css("input")) > rows and fields.all(field => tab.value(field) == "")
+    expect red_fields(tab) == 0
+    tab.focus("Form")
+    expect red_fields(tab) == 0
+  }
 }

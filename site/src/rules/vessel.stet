@@ -126,6 +126,15 @@ pub fn Vessel.is_guessed(self, reading: Reading) -> Bool {
 
 // Puts the reading after the last one that's at least as high, and returns its position.
 pub fn Vessel.add_reading(edit self, reading: Reading) -> Int {
+  spec is_highest = every other in old @readings { other.height < reading.height }
+  claim if is_highest { @readings == [reading] + old @readings }
+  claim if not is_highest { @readings == old @readings + [reading] }
+
+  // However a profile winds below its rim, typing it from the rim down gives that same profile.
+  claim if (old @readings).first() is some(rim) and reading.height <= rim.height {
+    @readings == old @readings + [reading]
+  }
+
   position = (@readings.find_last_where(other => other.height >= reading.height) else -1) + 1
   @readings.insert(position, reading)
   position
