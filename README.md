@@ -31,6 +31,7 @@ and entries. Turning those into SVG, and all that the page itself does, is only 
 | Rule | Proved | Only tested |
 |-|-|-|
 | The outline passes through every measured point. | Each reading's height and radius is the end of a stroke on the cut side, whatever the rim, base and grooves (drawing.stet). | The curve between readings, the wall's thickness, and the right half. |
+| Typing doesn't reorder a profile. | A reading goes first if it's higher than all the others, and otherwise last. Sorting keeps every reading, and puts them from the highest down (vessel.stet). | That sorting keeps ties in their order, and that the outline follows the table's order. |
 | Guessed stretches are never solid. | Every solid stroke and black shape lies within the heights of one surviving part (figure.stet). | That what survives is solid, and the ink itself: that each guessed line shows its dashes and gaps, in a model of a printer, on generated bowls at every scale. |
 | A wall whose inside crosses its outside is rejected. | This is checked on every drawing, in whole micrometers. No wall is accepted without that check (section.stet), and it misses no crossing or touch (geometry.stet). | That ordinary pots are accepted, and the other reasons for rejecting one. |
 | Each vessel appears once, on the plate that the catalog gives. | Each has one entry, numbered in order. A plate's list has just the entries with its number, and the catalog's lines have the same numbers (report.stet, catalog.stet). | That a plate draws its list, and that no plate number is skipped. |
@@ -45,6 +46,10 @@ and entries. Turning those into SVG, and all that the page itself does, is only 
   [brackets].
 - If a vessel is too large for the scale, all the plates drop to the next scale at which it fits,
   and the page names the vessel.
+- A typed reading goes last, unless it's higher than all the others, when it goes first. So an
+  overhang is typed from the rim down, in the order that a finger would meet it. For a forgotten
+  reading, **Sort by height** puts the highest first, keeps ties in their order, and is one step to
+  undo.
 - Lengths are to a tenth of a millimeter. A radius can be up to 1000, a height from -2000 to 2000,
   and a thickness from 0.1 to 200.
 - The rim's diameter is taken at the top reading, and capacity is to the brim.

@@ -18,7 +18,7 @@ test "a hemisphere that's measured at four points is right to a hundredth" {
 
 test "a flange adds nothing" {
   var vessel = tankard()
-  _ = vessel.add_reading(angle(80, 90, none))
+  vessel.readings.insert(1, angle(80, 90, none))
   expect capacity_of(vessel) == capacity_of(tankard())
 }
 

@@ -18,7 +18,7 @@ fn ordinary_pot(seed: u64) -> Vessel {
 
   var height = 0, radius = 300 + dice.below(500)
   for _ in 0..2 + dice.below(7) {
-    _ = pot.add_reading(Reading {
+    pot.add_reading(Reading {
       height: Mm.units(height),
       radius: Mm.units(radius),
       wall: Mm.units(20 + dice.below(61)),
@@ -47,7 +47,7 @@ fn odd_pot(seed: u64) -> Vessel {
   }
 
   for _ in 0..2 + dice.below(4) {
-    _ = pot.add_reading(Reading {
+    pot.add_reading(Reading {
       height: Mm.units(dice.below(6) * step),
       radius: Mm.units(dice.below(6) * step),
       wall: if dice.below(5) == 0 { none } else { Mm.units(1 + dice.below(step)) },
@@ -55,6 +55,7 @@ fn odd_pot(seed: u64) -> Vessel {
     })
   }
 
+  pot.sort_by_height()
   if pot.readings.size > 3 and dice.below(3) == 0 { pot.readings.swap(1, 2) }
   level = Mm.units(dice.below(6) * step)
   if dice.below(3) == 0 {

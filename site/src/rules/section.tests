@@ -145,8 +145,9 @@ test "a splayed foot-ring keeps its width" {
 test "a thickness may be read on the lip, or just under it" {
   var vessel = Vessel { ..tankard(), rim: each(Rim.rounded, Rim.beaded) }
   vessel.readings[0] = reading(110, 51, 8)
-  _ = vessel.add_reading(
-    each(reading(108, 54.5, 7), reading(106, 55, 8), reading(105, 55, 7), reading(103, 54, 6))
+  vessel.readings.insert(
+    1,
+    each(reading(108, 54.5, 7), reading(106, 55, 8), reading(105, 55, 7), reading(103, 54, 6)),
   )
   expect refusal(vessel) is none
 }

@@ -124,8 +124,8 @@ pub fn Vessel.is_guessed(self, reading: Reading) -> Bool {
   not @extent.covers(level, level)
 }
 
-// Puts the reading after the last one that's at least as high, and returns its position.
-pub fn Vessel.add_reading(edit self, reading: Reading) -> Int {
+// An overhang can't be told from a forgotten reading, so none is ever put between two others.
+pub fn Vessel.add_reading(edit self, reading: Reading) {
   spec is_highest = every other in old @readings { other.height < reading.height }
   claim if is_highest { @readings == [reading] + old @readings }
   claim if not is_highest { @readings == old @readings + [reading] }
@@ -135,9 +135,16 @@ pub fn Vessel.add_reading(edit self, reading: Reading) -> Int {
     @readings == old @readings + [reading]
   }
 
-  position = (@readings.find_last_where(other => other.height >= reading.height) else -1) + 1
-  @readings.insert(position, reading)
-  position
+  goes_last = @readings.any(other => other.height >= reading.height)
+  @readings.insert(if goes_last { @readings.size } else { 0 }, reading)
+}
+
+pub fn Vessel.sort_by_height(edit self) {
+  claim is_permutation(@readings, old @readings)
+  claim every index in 1..@readings.size { @readings[index - 1].height >= @readings[index].height }
+
+  // This keeps ties in their order.
+  @readings.sort_by(reading => -reading.height.units)
 }
 
 // Where a surviving extent starts out, since most drawn sherds are rims.

@@ -1,10 +1,20 @@
-test "readings are kept from the top down, in whatever order they're added" {
+import ./pots { reading }
+
+test "a reading goes last, unless it's higher than all the others" {
   var vessel = Vessel { id: 1 }
-  expect vessel.add_reading(Reading { height: 0, radius: 30, wall: 5 }) == 0
-  expect vessel.add_reading(Reading { height: 90, radius: 50, wall: 5 }) == 0
-  expect vessel.add_reading(Reading { height: 40, radius: 60, wall: 5 }) == 1
-  expect vessel.add_reading(Reading { height: 40, radius: 55, wall: none }) == 2
-  expect vessel.readings.map(reading => "{reading.radius}") == ["50.0", "60.0", "55.0", "30.0"]
+  typed = [reading(0, 30, 5), reading(90, 50, 5), reading(40, 60, 5), reading(90, 55, none)]
+  for next in typed { vessel.add_reading(next) }
+  expect vessel.readings == [typed[1], typed[0], typed[2], typed[3]]
+}
+
+test "sorting puts the highest first, and keeps ties in their order" {
+  typed = [
+    reading(40, 60, 5), reading(0, 30, 5), reading(40, 70, none), reading(90, 50, 5),
+    reading(40, 55, 5),
+  ]
+  var vessel = Vessel { id: 1, readings: typed }
+  vessel.sort_by_height()
+  expect vessel.readings == [typed[3], typed[0], typed[2], typed[4], typed[1]]
 }
 
 test "an extent doesn't cover the gap between two sherds" {

@@ -40,12 +40,23 @@ pub view Readings(vessel: Vessel) {
   live one_page = data_table.Query { page_size: max(vessel.readings.size, 1) }
   live table = data_table.table(lines_of(vessel), line => "{line.index}", columns, @one_page)
 
+  // A reading is picked out by its position, which may now be another's.
+  fn sort() {
+    change_vessel(it => it.sort_by_height())
+    workspace.pick_out(none)
+  }
+
   <section>
     <header>
       <h3>"Readings"</h3>
-      <button class="ghost small" on.click={@is_pasting = true}>
-        <Icon name={icons.clipboard_paste}/>"Paste…"
-      </button>
+      <div class="row">
+        <button class="ghost small" on.click={sort()}>
+          <Icon name={icons.arrow_down_wide_narrow}/>"Sort by height"
+        </button>
+        <button class="ghost small" on.click={@is_pasting = true}>
+          <Icon name={icons.clipboard_paste}/>"Paste…"
+        </button>
+      </div>
     </header>
     if @is_pasting { <PasteDialog on.close={@is_pasting = false}/> }
     <p class="hint">
@@ -138,7 +149,7 @@ view NextReading() {
 
   fn add() {
     reading = Reading { height: @height else return, radius: @radius else return, wall: @wall }
-    change_vessel(it => _ = it.add_reading(reading))
+    change_vessel(it => it.add_reading(reading))
     (@height, @radius, @wall) = (none, none, none)
     Window.focus("next-reading")
   }

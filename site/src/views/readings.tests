@@ -5,15 +5,17 @@ import ../visits { add_reading, corners, enter, figures, open_with, red_fields }
 
 with test_tabs
 
-test "readings can be typed in any order, with the keys alone" {
+test "readings can be typed with the keys alone" {
   tab = open_with([])
   tab.click("New vessel")
   add_reading(tab, "0", "30", "5")
   add_reading(tab, "80", "45.5", "4")
   add_reading(tab, "40", "50", "")
-  expect [1, 2, 3].map(number => tab.value("Radius {number}")) == ["45.5", "50.0", "30.0"]
-  expect tab.value("Wall 2") == ""
+  expect [1, 2, 3].map(number => tab.value("Radius {number}")) == ["45.5", "30.0", "50.0"]
+  expect tab.value("Wall 3") == ""
   expect tab.is_focused("Next height") and tab.value("Next radius") == ""
+  tab.press_in("Sort by height", "enter")
+  expect [1, 2, 3].map(number => tab.value("Radius {number}")) == ["45.5", "50.0", "30.0"]
   expect figures(tab)[0] == "91 mm"
 }
 
@@ -97,6 +99,30 @@ test "a hooked rim that's typed in a finger's order is drawn as it is when paste
   tab.type(css("textarea"), hooked_rim.map(row => "{row.0} {row.1} {row.2}").join("\n"))
   tab.click("Use these readings")
   expect corners(tab, `.board path[fill="#000"]`) == typed
+}
+
+test "a forgotten reading is refused until it's sorted, which is one step to undo" {
+  tab = open_with([])
+  tab.click("New vessel")
+  for (height, radius) in [("0", "60"), ("-50", "70"), ("-25", "68")] {
+    add_reading(tab, height, radius, "6")
+  }
+
+  expect heights(tab) == ["0", "-50", "-25"] and tab.is_visible("The readings are out of order")
+  tab.click("Sort by height")
+  expect heights(tab) == ["0", "-25", "-50"] and figures(tab)[0] == "120 mm"
+  tab.click("Undo")
+  expect heights(tab) == ["0", "-50", "-25"]
+}
+
+test "readings that are typed from the bottom up need no sorting" {
+  tab = open_with([])
+  tab.click("New vessel")
+  for (height, radius) in [("-50", "70"), ("-25", "68"), ("0", "60")] {
+    add_reading(tab, height, radius, "6")
+  }
+
+  expect heights(tab) == ["0", "-25", "-50"]
 }
 
 test "no field is red after a good reading" {
