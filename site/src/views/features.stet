@@ -74,14 +74,15 @@ pub view Grooves(grooves: List<Groove>) {
   var top: Height? = none
 
   // Grooves on one pot were usually made with one tool, so a new one is the size of the last.
-  fn add() {
-    level = @top else return
+  fn add() -> Bool {
+    level = @top else return false
     change_vessel(it => it.grooves.push(Groove {
       ..(grooves.last() else Groove { top: level }),
       top: level,
     }))
 
     @top = none
+    true
   }
 
   for index, groove in grooves key index {
@@ -112,7 +113,9 @@ pub view Grooves(grooves: List<Groove>) {
       />
     </div>
   }
-  <form class="fields" on.submit={add()}>
+
+  // Without a reset, the browser would mark the emptied field as a mistake.
+  <form class="fields" on.submit={if add() { form.reset() }}>
     <input
       aria-label="Next groove's height"
       placeholder="Height of its top edge"

@@ -147,14 +147,21 @@ view NextReading() {
   var radius: Radius? = none
   var wall: Thickness? = none
 
-  fn add() {
-    reading = Reading { height: @height else return, radius: @radius else return, wall: @wall }
+  fn add() -> Bool {
+    reading = Reading {
+      height: @height else return false,
+      radius: @radius else return false,
+      wall: @wall,
+    }
+
     change_vessel(it => it.add_reading(reading))
     (@height, @radius, @wall) = (none, none, none)
     Window.focus("next-reading")
+    true
   }
 
-  <form class="fields" on.submit={add()} on.focusin={workspace.pick_out(none)}>
+  // Without a reset, the browser would mark the emptied fields as mistakes.
+  <form class="fields" on.submit={if add() { form.reset() }} on.focusin={workspace.pick_out(none)}>
     <input
       id="next-reading"
       aria-label="Next height"

@@ -130,3 +130,18 @@ test "no field is red after a good reading" {
   add_reading(tab, "-10", "50", "5")
   expect red_fields(tab) == 0
 }
+
+test "a bad reading is marked, and is left there to be mended" {
+  tab = open_with([tankard()])
+  (radius, wall) = each(("wide", "5"), ("", "5"), ("-4", "5"), ("50", "thin"))
+  add_reading(tab, "-10", radius, wall)
+  expect red_fields(tab) == 1 and heights(tab).size == 3
+  expect tab.value("Next height").starts_with("-10") and tab.value("Next wall") == wall
+}
+
+test "a space for a radius adds nothing, and clears nothing" {
+  tab = open_with([tankard()])
+  add_reading(tab, "-10", " ", "5")
+  expect heights(tab).size == 3
+  expect tab.value("Next height").starts_with("-10") and tab.value("Next wall") == "5"
+}
