@@ -1,4 +1,4 @@
-import ./pots { angle, gathered, mm, reading, restored, restored_jar }
+import ./pots { angle, broken_mortarium, gathered, mm, reading, restored, restored_jar }
 import ./printing { Pattern, marks_in, pattern_across }
 import ./vessel { Mm, Vessel }
 
@@ -47,4 +47,15 @@ test "a guessed flat rim is dashed underneath, and what survives stays solid" {
   expect ink_at(bowl, :half, 83, -118, -96).is_dashed()
   expect ink_at(bowl, :half, 83, 96, 118).is_dashed()
   expect ink_at(bowl, :half, 0, -40, 40).gaps == [] and ink_at(bowl, :half, 45, 0, 90).gaps == []
+}
+
+test "a flange that hangs below the break is drawn whole, above the vessel's number" {
+  sheet = Plate(report_of(broken_mortarium(), :quarter), 1)
+
+  // The center line is at 105 across, and the rim line at 18 down.
+  for corner in ["M105.00 18.00L140.00 18.00", "L61.50 29.25", "L148.50 29.25"] {
+    expect sheet.shapes.any(shape => shape.path.contains(corner))
+  }
+
+  expect sheet.labels[0].text == "1" and sheet.labels[0].y - sheet.labels[0].size > 29.25
 }

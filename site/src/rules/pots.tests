@@ -40,6 +40,17 @@ pub fn restored_jar(base_radius: Radius) -> Vessel {
   restored([reading(150, 70, 7), reading(100, 95, 6), reading(0, base_radius, 7)], 80, 150)
 }
 
+// A mortarium's rim, whose flange hangs lower than its break.
+pub fn broken_mortarium() -> Vessel {
+  Vessel {
+    id: 1,
+    readings: [
+      reading(0, 140, 10), reading(-4, 150, none), reading(-10, 168, none), reading(-45, 174, none),
+      reading(-18, 158, none), angle(-20, 142, 13), reading(-28, 136, 12),
+    ],
+  }
+}
+
 // Its sizes are in tenths of a millimeter.
 fn fine_reading(height: Int, radius: Int, wall: Int?, is_angle: Bool) -> Reading {
   Reading {

@@ -1,5 +1,5 @@
 import test_tabs { BrowserTab, css }
-import ../rules/pots { tankard }
+import ../rules/pots { broken_mortarium, tankard }
 import ../rules/vessel { Vessel }
 import ../visits { corners, enter, figures, listed, open_with }
 
@@ -84,4 +84,11 @@ test "a foot-ring is drawn as wide as it's typed" {
   tab.type("Base", "Foot-ring")
   enter(tab, "Ring width", "27.5")
   expect corners(tab, ".board .ink {black}").has((52.0, 126.0))
+}
+
+test "a flange may hang below a break, but not below a base" {
+  tab = open_with([broken_mortarium()])
+  expect figures(tab) == ["280 mm", "–", "–", "The base is missing"]
+  tab.type("Base", "Flat")
+  expect tab.is_visible("The readings are out of order")
 }
