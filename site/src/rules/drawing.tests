@@ -1,7 +1,7 @@
 // The claims would all hold if every vessel were rejected, or if drawing one panicked. These tests
 // are there to show that neither happens.
 import random
-import ./pots { gathered }
+import ./pots { fine_reading, gathered }
 import ./report { Report }
 import ./vector { Vector }
 import ./vessel { Base, BaseKind, Groove, Mm, Reading, Rim, Span }
@@ -95,4 +95,46 @@ test "an odd pot is drawn or rejected, and never stops the page" {
 
 test "any vessel at all gets a place on a plate" (pot: Vessel) {
   expect Report(gathered([pot])).plates() == [1]
+}
+
+// Its flange ends 25 to 70 mm below its rim. The wall breaks off at the flange's root, or up to
+// 60 mm below that.
+fn hooked_sherd(seed: u64) -> Vessel {
+  var dice = random.new(seed)
+  (radius, wall, stump) = (800 + dice.below(900), 60 + dice.below(70), dice.below(11) * 60)
+  var readings: List<Reading> = [
+    fine_reading(0, radius, 100, false),
+    fine_reading(-40, radius + 100, none, false),
+    fine_reading(-100, radius + 280, none, false),
+    fine_reading(-250 - dice.below(451), radius + 320 + dice.below(60), none, dice.below(3) == 0),
+    fine_reading(-170 - dice.below(60), radius + 180, none, false),
+    fine_reading(-200, radius + 20, wall, true),
+  ]
+  if stump > 0 {
+    readings.push(fine_reading(-200 - stump, radius + 20 - dice.below(stump), wall, false))
+  }
+
+  Vessel { id: 1, readings }
+}
+
+test "a hooked rim is drawn through its readings in their order, wherever its wall breaks off" {
+  pot = hooked_sherd(u64(each(0..500)))
+  :drawn(drawn) = of(pot) else panic("a sound sherd was rejected")
+  measured = pot.readings.map(reading => reading.point().mirrored())
+  cut = drawn.figure.strokes.filter(stroke => stroke.pen == :cut).map(stroke => stroke.to.point)
+  expect cut.filter(point => measured.has(point)) == measured
+
+  // On the right, the flange shows to its tip, and nothing shows through it.
+  tip = pot.readings[3].point()
+  right = drawn.figure.strokes.filter(stroke => stroke.from.point.x > 0)
+  expect right.any(stroke => stroke.to.point == tip)
+  root = pot.readings[5].point()
+  for point in right.map(stroke => stroke.from.point) + right.map(stroke => stroke.to.point) {
+    expect not (point.x <= root.x and tip.y < point.y <= root.y)
+  }
+
+  // The wall is carried on downward from its break, and not up the underside of the flange.
+  for stroke in drawn.figure.strokes.filter(stroke => stroke.pen == :continuation) {
+    expect stroke.to.point.y <= stroke.from.point.y
+  }
 }

@@ -52,7 +52,7 @@ pub fn broken_mortarium() -> Vessel {
 }
 
 // Its sizes are in tenths of a millimeter.
-fn fine_reading(height: Int, radius: Int, wall: Int?, is_angle: Bool) -> Reading {
+pub fn fine_reading(height: Int, radius: Int, wall: Int?, is_angle: Bool) -> Reading {
   Reading {
     height: Mm.units(height),
     radius: Mm.units(radius),

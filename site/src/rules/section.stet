@@ -60,6 +60,13 @@ fn check_readings(vessel: Vessel) {
 }
 
 fn reading_problem(vessel: Vessel, index: Int) -> Problem? {
+  // Nothing is higher than the rim, and only a flange may hang below a break.
+  spec here = vessel.readings[index]
+  spec may_hang = vessel.base.kind == :missing and here.wall is none and index > 0
+  claim (result == :out_of_order)
+    == (here.height > vessel.readings[0].height
+      or (here.height < vessel.readings[vessel.readings.size - 1].height and not may_hang))
+
   readings = vessel.readings
   (reading, last) = (readings[index], readings.size - 1)
   if not (readings[last].height <= reading.height <= readings[0].height) { return :out_of_order }
