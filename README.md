@@ -34,6 +34,7 @@ and entries. Turning those into SVG, and all that the page itself does, is only 
 | Typing doesn't reorder a profile. | A reading goes first if it's higher than all the others, and otherwise last. Sorting keeps every reading, and puts them from the highest down (vessel.stet). | That sorting keeps ties in their order, and that the outline follows the table's order. |
 | Guessed stretches are never solid. | Every solid stroke and black shape lies within the heights of one surviving part (figure.stet). | That what survives is solid, and the ink itself: that each guessed line shows its dashes and gaps, in a model of a printer, on generated bowls at every scale. |
 | A wall whose inside crosses its outside is rejected. | This is checked on every drawing, in whole micrometers. No wall is accepted without that check (section.stet), and it misses no crossing or touch (geometry.stet). | That ordinary pots are accepted, and the other reasons for rejecting one. |
+| Only a flange may hang below a break. | The check on one reading calls it out of order exactly when it breaks the limits below (section.stet). | That every reading gets that check, and that sound hooked rims are drawn whole. |
 | Each vessel appears once, on the plate that the catalog gives. | Each has one entry, numbered in order. A plate's list has just the entries with its number, and the catalog's lines have the same numbers (report.stet, catalog.stet). | That a plate draws its list, and that no plate number is skipped. |
 | Drawings don't collide. | The places that they're given are in reading order, don't overlap, and are within the room on the plate (packing.stet). | That a drawing sits in its place, at the scale that the caption and the bar give. |
 | Only a complete profile has a capacity. | A drawn vessel has an estimate exactly when its rim, its base and all of its outside survive (capacity.stet). | The amount, against a cylinder and a hemisphere. |
@@ -50,6 +51,10 @@ and entries. Turning those into SVG, and all that the page itself does, is only 
   overhang is typed from the rim down, in the order that a finger would meet it. For a forgotten
   reading, **Sort by height** puts the highest first, keeps ties in their order, and is one step to
   undo.
+- Where the base is Missing, a reading with a blank wall may be lower than the last reading, which
+  is the break. On the right, such a flange hides the wall behind it. A reading that's lower than the
+  last is out of order if it has a wall, or if the vessel has a base. So is one that's higher than
+  the first.
 - Lengths are to a tenth of a millimeter. A radius can be up to 1000, a height from -2000 to 2000,
   and a thickness from 0.1 to 200.
 - The rim's diameter is taken at the top reading, and capacity is to the brim.

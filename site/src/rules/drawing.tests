@@ -1,6 +1,7 @@
 // The claims would all hold if every vessel were rejected, or if drawing one panicked. These tests
 // are there to show that neither happens.
 import random
+import ./artwork
 import ./pots { fine_reading, gathered }
 import ./report { Report }
 import ./vector { Vector }
@@ -137,4 +138,20 @@ test "a hooked rim is drawn through its readings in their order, wherever its wa
   for stroke in drawn.figure.strokes.filter(stroke => stroke.pen == :continuation) {
     expect stroke.to.point.y <= stroke.from.point.y
   }
+}
+
+test "an odd pot whose lowest reading isn't its last never stops the page" {
+  outcomes = List.filled_by(10_000, seed => {
+    var pot = Vessel { ..odd_pot(u64(seed)), base: Base {} }
+    last = pot.readings.size - 1
+    pot.readings[last].wall = none
+    pot.readings.swap(1, last)
+    of(pot) is :drawn(drawn)
+      and artwork.shapes(
+        drawn.figure,
+        artwork.Projection.fitted(drawn.bounds, 14.0, 14.0, 1.0),
+      ).size > 0
+  })
+
+  expect outcomes.count(is_drawn => is_drawn) > 100
 }

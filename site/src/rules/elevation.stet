@@ -1,8 +1,8 @@
 // What can be seen of a vessel from outside, which is the right half of its drawing.
 import ./geometry { Point }
-import ./outline { Segment, Vertex, segments, split_at }
+import ./outline { Segment, Vertex, crossing, segments, split_at }
 import ./vector { Vector }
-import ./vessel { Vessel }
+import ./vessel { Vessel, micrometers }
 
 // The cosine of 35 degrees. A sharper bend than that shows as a line round the pot.
 const sharp_bend = 0.82
@@ -17,6 +17,13 @@ pub fn silhouette(outside: [Vertex]) -> List<Segment> {
   if turning_levels.is_empty() { return segments(outside) }
   segments(split_at(outside, turning_levels))
     .filter(segment => is_in_sight(outside, segment.from.point, segment.to.point))
+}
+
+// The part of a line beyond the break that shows, if a flange hangs down in front of it.
+pub fn past_flange(vessel: Vessel, line: Segment) -> Segment? {
+  (end, hem) = ((try vessel.readings.last()).point(), micrometers(try vessel.lowest_height()))
+  if line.from.point != end or hem == end.y { return line }
+  Segment { from: try crossing(line.from, line.to, hem), to: line.to }
 }
 
 // The level lines that the rim, the base, and each angle and groove make across the pot.

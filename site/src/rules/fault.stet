@@ -4,7 +4,7 @@ import ./outline { Source }
 
 pub table Problem   | title: Str                                    | advice: Str {
   too_few_readings  | "Not enough readings yet"                     | "A drawing needs two readings at different heights."
-  out_of_order      | "The readings are out of order"               | "The highest has to come first, and the lowest last. If you forgot one, choose Sort by height."
+  out_of_order      | "The readings are out of order"               | "The highest has to come first, and the lowest last, except that a flange with a blank wall may hang lower if the base is Missing. For a forgotten reading, choose Sort by height."
   repeated          | "A point is measured twice"                   | "Two readings have the same height and radius. Remove one."
   wall_needed       | "A wall thickness is missing"                 | "The top reading needs one, and so does the lowest part of the wall."
   past_axis         | "The wall is thicker than the vessel is wide" | "Its inside reaches the center line. Check the radius and the thickness."

@@ -102,21 +102,30 @@ fn clay_within(edge: [Vertex], extent: Extent) -> List<List<Point>> {
 fn breaks(vessel: Vessel, section: Section) -> List<Stroke> {
   claim every stroke in result { stroke.pen == :continuation }
 
-  outer = carried_on(vessel, section.outside)
-  left = (outer + carried_on(vessel, section.inside)).map(line => line.mirrored())
-  (left + outer).map(line => Stroke { from: line.from, to: line.to, pen: :continuation })
+  (outside, inside, last) = (section.outside, section.inside, vessel.readings.size - 1)
+
+  // If the outside climbs to the break from under a flange, only the inside shows the wall's
+  // course.
+  ends_climbing = vessel.readings[last - 1].height < vessel.readings[last].height
+  outer = carried_on(vessel, outside, if ends_climbing { inside } else { outside })
+  left = (outer + carried_on(vessel, inside, inside)).map(line => line.mirrored())
+  right = outer.filter_map(line => elevation.past_flange(vessel, line))
+  (left + right).map(line => Stroke { from: line.from, to: line.to, pen: :continuation })
 }
 
-// A short line beyond each end of a face that's broken off.
-fn carried_on(vessel: Vessel, face: [Vertex]) -> List<Segment> {
+// A short line beyond each end of a face that's broken off. The lower one runs as `course` ends.
+fn carried_on(vessel: Vessel, face: [Vertex], course: [Vertex]) -> List<Segment> {
   var lines = List<Segment>()
-  if vessel.rim == :missing { lines.push(beyond(face[1], face[0])) }
-  if vessel.base.kind == :missing { lines.push(beyond(face[face.size - 2], face[face.size - 1])) }
+  if vessel.rim == :missing { lines.push(beyond(face[0], face[1], face[0])) }
+  if vessel.base.kind == :missing {
+    lines.push(beyond(face[face.size - 1], course[course.size - 2], course[course.size - 1]))
+  }
+
   lines
 }
 
-fn beyond(before: Vertex, end: Vertex) -> Segment {
-  tip = Vector.between(before.point, end.point)
+fn beyond(end: Vertex, behind: Vertex, ahead: Vertex) -> Segment {
+  tip = Vector.between(behind.point, ahead.point)
     .with_length(F64(continuation_length))
     .from(end.point)
   Segment { from: end, to: Vertex { ..end, point: Point { x: max(tip.x, 0), y: tip.y } } }

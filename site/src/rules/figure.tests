@@ -1,4 +1,4 @@
-import ./pots { angle, mm, reading, sherd, tankard }
+import ./pots { angle, broken_mortarium, mm, reading, sherd, tankard }
 import ./vessel { Groove, Span }
 
 fn figure_of(vessel: Vessel) -> Figure { draw(vessel, Section(vessel)) }
@@ -56,4 +56,14 @@ test "a drooping flange hides the wall behind it, on the right alone" {
 test "a floor whose underside has flaked away is black right across to the axis" {
   figure = figure_of(Vessel { ..tankard(), extent: :parts([Span { from: 4, to: 110 }]) })
   expect [mm(-55, 4), mm(0, 4), mm(0, 10)].all(point => figure.clay[0].has(point))
+}
+
+test "a break is at the last reading, and on the right its dashes show only below the flange" {
+  strokes = figure_of(broken_mortarium()).strokes.filter(stroke => stroke.pen == :continuation)
+  expect strokes.size == 2 and strokes[0].from.point == mm(-136, -28)
+  figure =
+    figure_of(sherd([angle(60, 50, 5), angle(30, 80, none), angle(45, 50, 5), angle(34, 50, 5)]))
+  dashes = figure.strokes.filter(stroke => stroke.pen == :continuation and stroke.to.point.x > 0)
+  expect dashes.map(stroke => stroke.from.point) == [mm(50, 60), mm(50, 30)]
+  expect dashes[1].to.point == mm(50, 24)
 }

@@ -28,7 +28,8 @@ pub fn check(vessel: Vessel) {
 
 fn problem_with(vessel: Vessel, index: Int) -> Problem? {
   (groove, readings) = (vessel.grooves[index], vessel.readings)
-  (top, bottom) = (readings[0].point().y, readings[readings.size - 1].point().y)
+  top = readings[0].point().y
+  bottom = micrometers(vessel.lowest_height() else panic("there are readings"))
   if groove.upper_edge() > top or groove.lower_edge() < bottom { return :groove_off_wall }
   if readings.any(reading => removes(groove, reading.point())) { return :groove_on_reading }
   if vessel.grooves[..index].any(other => overlap(groove, other)) { return :grooves_overlap }

@@ -52,8 +52,8 @@ test "a guessed flat rim is dashed underneath, and what survives stays solid" {
 test "a flange that hangs below the break is drawn whole, above the vessel's number" {
   sheet = Plate(report_of(broken_mortarium(), :quarter), 1)
 
-  // The center line is at 105 across, and the rim line at 18 down.
-  for corner in ["M105.00 18.00L140.00 18.00", "L61.50 29.25", "L148.50 29.25"] {
+  // The center line is at 104.5 across, and the rim line at 18 down.
+  for corner in ["M104.50 18.00L139.50 18.00", "L61.00 29.25", "L148.00 29.25"] {
     expect sheet.shapes.any(shape => shape.path.contains(corner))
   }
 

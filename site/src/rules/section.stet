@@ -69,14 +69,19 @@ fn reading_problem(vessel: Vessel, index: Int) -> Problem? {
 
   readings = vessel.readings
   (reading, last) = (readings[index], readings.size - 1)
-  if not (readings[last].height <= reading.height <= readings[0].height) { return :out_of_order }
+  if reading.height > readings[0].height { return :out_of_order }
+  if reading.height < readings[last].height {
+    is_flange = index > 0 and reading.wall is none
+    if not is_flange or vessel.base.kind != :missing { return :out_of_order }
+  }
+
   if readings[..index].any(earlier => earlier.point() == reading.point()) { return :repeated }
   if reading.wall is none and needs_wall(vessel, index) { return :wall_needed }
   if reading.radius == 0 and index < last { return :past_axis }
   none
 }
 
-// The lowest reading can do without a thickness if the inside has a floor to run down to.
+// The last reading can do without a thickness if the inside has a floor to run down to.
 fn needs_wall(vessel: Vessel, index: Int) -> Bool {
   if index < vessel.readings.size - 1 { return index == 0 }
   vessel.base.kind == :missing or vessel.readings[1..].all(reading => reading.wall is none)

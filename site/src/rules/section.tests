@@ -1,5 +1,5 @@
 import ./outline { Source }
-import ./pots { angle, mm, reading, sherd, tankard }
+import ./pots { angle, broken_mortarium, mm, reading, sherd, tankard }
 import ./vector { Vector }
 import ./vessel { Base, Groove, Rim }
 
@@ -168,4 +168,24 @@ test "a thin wall under a heavy rim isn't pinched" {
   for inner in section.inside.filter(vertex => vertex.point.y < 58_000) {
     expect section.outside.all(outer => Vector.between(inner.point, outer.point).length() > 1950.0)
   }
+}
+
+test "a reading below the break is out of order if it has a wall, as is one above the rim" {
+  var vessel = broken_mortarium()
+  expect refusal(vessel) is none
+  vessel.readings[3] = each(reading(-45, 174, 6), reading(0.1, 174, none))
+  expect refusal(vessel) == (:out_of_order, :reading(3))
+}
+
+test "a flange that hangs below the break is rejected if it curls through the inside" {
+  var vessel = broken_mortarium()
+  vessel.readings[4] = reading(-45, 110, none)
+  vessel.readings.insert(5, reading(-12, 110, none))
+  expect refusal(vessel) is some((:crossed, _))
+}
+
+test "a groove may be on the part of a flange that's below the break" {
+  expect refusal(Vessel { ..broken_mortarium(), grooves: [Groove { top: -32 }] }) is none
+  expect refusal(Vessel { ..broken_mortarium(), grooves: [Groove { top: -44 }] })
+    == (:groove_off_wall, :groove(0))
 }

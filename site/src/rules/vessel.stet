@@ -147,8 +147,13 @@ pub fn Vessel.sort_by_height(edit self) {
   @readings.sort_by(reading => -reading.height.units)
 }
 
+// This is below the last reading, if a flange hangs lower than the break.
+pub fn Vessel.lowest_height(self) -> Height? {
+  @readings.min_by(reading => reading.height.units)?.height
+}
+
 // Where a surviving extent starts out, since most drawn sherds are rims.
 pub fn Vessel.upper_half(self) -> Span {
-  (top, bottom) = (@readings.first()?.height else 0, @readings.last()?.height else 0)
+  (top, bottom) = (@readings.first()?.height else 0, @lowest_height() else 0)
   Span { from: Mm.units((top.units + bottom.units) / 2), to: top }
 }

@@ -1,4 +1,4 @@
-import ./pots { reading }
+import ./pots { broken_mortarium, reading }
 
 test "a reading goes last, unless it's higher than all the others" {
   var vessel = Vessel { id: 1 }
@@ -23,3 +23,5 @@ test "an extent doesn't cover the gap between two sherds" {
   expect not extent.covers(20_000, 60_000)
   expect not extent.covers(0, 20_001)
 }
+
+expect broken_mortarium().upper_half() == Span { from: -22.5, to: 0 }

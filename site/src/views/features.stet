@@ -156,7 +156,7 @@ pub view Survival(vessel: Vessel) {
       </div>
     }
     // A new sherd covers nothing until she says so.
-    lowest = vessel.readings.last()?.height else 0
+    lowest = vessel.lowest_height() else 0
     <button on.click={change_spans(it => it.push(Span { from: lowest, to: lowest }))}>
       "Add a sherd"
     </button>
