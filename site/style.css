@@ -7,6 +7,8 @@
   --radius: 6px;
   --spacing: 3.5px;
   --font-heading: "Iowan Old Style", "Palatino Linotype", Palatino, Georgia, "Liberation Serif", serif;
+  /* A focus ring in the page's own red would look like a mistake. */
+  --ring: light-dark(#3d6a8f, #8db6d9);
   --desk: light-dark(#ece5da, #2b2622);
   /* Drawings are black on white in dark mode too, as they'll be printed. */
   --paper: #fff;
