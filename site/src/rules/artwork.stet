@@ -75,9 +75,16 @@ pub fn shapes(figure: Figure, projection: Projection) -> List<Shape> {
   drawn.filter(shape => not shape.path.is_empty())
 }
 
-// A line across the pot keeps even dashes, and a contour that runs into it gives way.
+// A line across the pot keeps even dashes, and a contour that runs into it gives way. A flat base
+// is both, and is inked just once, since two coats look heavier on a screen.
 fn bands_first(strokes: [Stroke]) -> List<Stroke> {
-  strokes.filter(is_band) + strokes.filter(stroke => not is_band(stroke))
+  bands = strokes.filter(is_band)
+  bands + strokes.filter(stroke => not is_band(stroke) and not retraces(stroke, bands))
+}
+
+fn retraces(stroke: Stroke, bands: [Stroke]) -> Bool {
+  (from, to) = (stroke.from.point, stroke.to.point)
+  to.x == 0 and bands.any(band => band.from.point == to and band.to.point == from)
 }
 
 fn is_band(stroke: Stroke) -> Bool { stroke.from.point.x == 0 and stroke.to.point.x > 0 }

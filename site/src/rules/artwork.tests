@@ -32,6 +32,12 @@ test "guesses that follow on become one dashed line, apart from the solid ones" 
     ]
 }
 
+test "a guessed contour that retraces a line across the pot is inked once" {
+  strokes: List<Stroke> = [stroke(mm(20, 0), mm(0, 0), :guess), stroke(mm(0, 0), mm(20, 0), :guess)]
+  expect shapes(Figure { strokes, clay: [] }, half_size).map(shape => shape.path)
+    == ["M100.00 50.00L110.00 50.00"]
+}
+
 const step = 0.05
 
 // A place on a guessed line.
