@@ -8,7 +8,7 @@
   --spacing: 3.5px;
   --font-heading: "Iowan Old Style", "Palatino Linotype", Palatino, Georgia, "Liberation Serif", serif;
   /* A focus ring in the page's own red would look like a mistake. */
-  --ring: light-dark(#3d6a8f, #8db6d9);
+  --ring: light-dark(#3d6a8f, #5b8fba);
   --desk: light-dark(#ece5da, #2b2622);
   /* Drawings are black on white in dark mode too, as they'll be printed. */
   --paper: #fff;
