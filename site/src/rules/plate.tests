@@ -1,6 +1,11 @@
-import ./pots { angle, broken_mortarium, gathered, mm, reading, restored, restored_jar }
+import ./capacity
+import ./pots {
+  angle, broken_mortarium, carinated_bowl, gathered, mm, mortarium, reading, restored, restored_jar,
+  surviving, undercut_jar,
+}
 import ./printing { Pattern, marks_in, pattern_across }
-import ./vessel { Mm, Vessel }
+import ./summary { Summary }
+import ./vessel { BaseKind, Mm, Vessel }
 
 fn report_of(vessel: Vessel, scale: Scale) -> Report {
   var work = gathered([vessel])
@@ -58,4 +63,36 @@ test "a flange that hangs below the break is drawn whole, above the vessel's num
   }
 
   expect sheet.labels[0].text == "1" and sheet.labels[0].y - sheet.labels[0].size > 29.25
+}
+
+const bases: List<BaseKind> = [:flat, :domed, :foot_ring]
+
+fn summary_of(vessel: Vessel) -> Summary {
+  Summary(vessel, report_of(vessel, :half).entries[0].outcome)
+}
+
+fn capacity_of(vessel: Vessel) -> Text? { summary_of(vessel).milliliters.map(capacity.describe) }
+
+test "a bowl has a base line on any kind of base, which is dashed if it's guessed" {
+  bowl = carinated_bowl(each(bases))
+  expect ink_at(bowl, :half, 0, 0, 40).gaps == []
+  guessed = ink_at(surviving(bowl, 30, 90), :half, 0, 0, 40)
+  expect guessed.is_dashed() and guessed.gaps.size >= 10
+  expect guessed.dashes.sum() + guessed.gaps.sum() == 2000
+}
+
+test "the hollow in a foot-ring stays open on the left" {
+  bowl = carinated_bowl(:foot_ring)
+  expect ink_at(bowl, :half, 0, -34, -1).dashes == [] and capacity_of(bowl) == "1.7 L"
+}
+
+test "a mortarium has a base line, and its flange still hides what's behind it" {
+  expect ink_at(mortarium(), :quarter, -95, 0, 55).gaps == []
+  expect ink_at(mortarium(), :quarter, each(-18, -22), 1, 170).dashes == []
+  expect capacity_of(mortarium()) == "2.9 L"
+}
+
+test "a jar with an undercut rim has a base line, unless its base is round" {
+  expect ink_at(undercut_jar(38), :half, 0, 0, 38).gaps == []
+  expect ink_at(undercut_jar(0), :half, 0, 15, 38).dashes == []
 }

@@ -51,6 +51,39 @@ pub fn broken_mortarium() -> Vessel {
   }
 }
 
+pub fn standing_on(kind: BaseKind, readings: [Reading]) -> Vessel {
+  Vessel { id: 1, readings, base: Base { kind } }
+}
+
+pub fn surviving(vessel: Vessel, from: Height, to: Height) -> Vessel {
+  Vessel { ..vessel, extent: :parts([Span { from, to }]) }
+}
+
+// Its wall meets its base at too gentle a bend to count as an angle.
+pub fn carinated_bowl(kind: BaseKind) -> Vessel {
+  standing_on(kind, [reading(90, 98, 7), angle(48, 92, 7), reading(20, 75, 6), reading(0, 40, 7)])
+}
+
+pub fn mortarium() -> Vessel {
+  Vessel {
+    id: 1,
+    readings: [
+      reading(0, 140, 10), reading(-4, 150, none), reading(-10, 168, none), reading(-26, 174, none),
+      reading(-28, 168, none), reading(-18, 158, none), reading(-22, 142, 13),
+      reading(-60, 110, 12), reading(-95, 55, 14),
+    ],
+    base: Base { kind: :flat, floor: 12 },
+  }
+}
+
+pub fn undercut_jar(base_radius: Radius) -> Vessel {
+  standing_on(:flat, [
+    reading(220, 75, 8), reading(214, 86, none), reading(202, 89, none), reading(200, 84, none),
+    angle(204, 76, 7), reading(185, 74, 6), reading(140, 108, 6), reading(70, 104, 6),
+    reading(22, 70, 7), reading(0, base_radius, 8),
+  ])
+}
+
 // Its sizes are in tenths of a millimeter.
 pub fn fine_reading(height: Int, radius: Int, wall: Int?, is_angle: Bool) -> Reading {
   Reading {
