@@ -1,7 +1,7 @@
 // From what was typed to what's drawn. The rules that a drawing keeps come together here.
 import ./capacity { Capacity }
 import ./fault { Fault }
-import ./figure { Figure, is_honest, touches }
+import ./figure { Figure, has_level_line, is_honest, touches }
 import ./geometry { Bounds }
 import ./section { Section }
 import ./vessel { Vessel }
@@ -15,6 +15,12 @@ pub fn of(vessel: Vessel) -> Outcome {
   // The cut wall's outline passes through every reading.
   claim if result is :drawn(drawn) {
     every reading in vessel.readings { touches(drawn.figure.strokes, reading.point().mirrored()) }
+  }
+
+  // A base of any kind has a line from the last reading to the axis, unless it's round.
+  claim if result is :drawn(drawn) and vessel.base.kind != :missing {
+    vessel.readings.last() is some(last)
+      and (last.radius == 0 or has_level_line(drawn.figure, vessel.extent, last.point(), 0))
   }
 
   // Nothing that's guessed is drawn solid.

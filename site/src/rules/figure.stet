@@ -30,6 +30,16 @@ pub spec fn touches(strokes: [Stroke], point: Point) -> Bool {
   strokes.any(stroke => stroke.from.point == point or stroke.to.point == point)
 }
 
+// One level stroke runs from `start` to `end_x`, and it's solid exactly if its height survives.
+pub spec fn has_level_line(figure: Figure, extent: Extent, start: Point, end_x: Int) -> Bool {
+  figure.strokes.any(stroke => {
+    stroke.from.point == start
+      and stroke.to.point.x == end_x
+      and stroke.to.point.y == start.y
+      and stroke.pen.is_dashed != extent.covers(start.y, start.y)
+  })
+}
+
 // Each solid line, and each black shape, lies within the heights of one part that survives.
 pub spec fn is_honest(figure: Figure, extent: Extent) -> Bool {
   (every stroke in figure.strokes {
