@@ -31,6 +31,7 @@ and entries. Turning those into SVG, and all that the page itself does, is only 
 | Rule | Proved | Only tested |
 |-|-|-|
 | The outline passes through every measured point. | Each reading's height and radius is the end of a stroke on the cut side, whatever the rim, base and grooves (drawing.stet). | The curve between readings, the wall's thickness, and the right half. |
+| A base has a base line. | Whatever its kind, a level stroke runs from the last reading to the center line on the right, unless that reading's radius is 0. It's solid exactly if its height survives (drawing.stet). | That a Missing base has none. |
 | Typing doesn't reorder a profile. | A reading goes first if it's higher than all the others, and otherwise last. Sorting keeps every reading, and puts them from the highest down (vessel.stet). | That sorting keeps ties in their order, and that the outline follows the table's order. |
 | Guessed stretches are never solid. | Every solid stroke and black shape lies within the heights of one surviving part (figure.stet). | That what survives is solid, and the ink itself: that each guessed line shows its dashes and gaps, in a model of a printer, on generated bowls at every scale. |
 | A wall whose inside crosses its outside is rejected. | This is checked on every drawing, in whole micrometers. No wall is accepted without that check (section.stet), and it misses no crossing or touch (geometry.stet). | That ordinary pots are accepted, and the other reasons for rejecting one. |
@@ -55,6 +56,8 @@ and entries. Turning those into SVG, and all that the page itself does, is only 
   is the break. On the right, such a flange hides the wall behind it. A reading that's lower than the
   last is out of order if it has a wall, or if the vessel has a base. So is one that's higher than
   the first.
+- The base line is part of the outline, and is as heavy. A click on it finds the last reading, or on
+  the inner half of a Flat one, the base.
 - Lengths are to a tenth of a millimeter. A radius can be up to 1000, a height from -2000 to 2000,
   and a thickness from 0.1 to 200.
 - The rim's diameter is taken at the top reading, and capacity is to the brim.

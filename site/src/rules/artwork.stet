@@ -75,7 +75,7 @@ pub fn shapes(figure: Figure, projection: Projection) -> List<Shape> {
   drawn.filter(shape => not shape.path.is_empty())
 }
 
-// A line across the pot keeps even dashes, and a contour that runs into it gives way. A flat base
+// A line across the pot keeps even dashes, and a contour that runs into it gives way. A base line
 // is both, and is inked just once, since two coats look heavier on a screen.
 fn bands_first(strokes: [Stroke]) -> List<Stroke> {
   bands = strokes.filter(is_band)

@@ -3,9 +3,28 @@ import ./geometry { Point }
 import ./outline { Segment, Vertex, crossing, segments, split_at }
 import ./vector { Vector }
 import ./vessel { Vessel, micrometers }
+import ./wall { vertex_of }
 
 // The cosine of 35 degrees. A sharper bend than that shows as a line round the pot.
 const sharp_bend = 0.82
+
+// Whatever is beyond the last reading is under the pot, where it can't be seen from the side.
+pub fn without_underside(vessel: Vessel, outside: [Vertex]) -> List<Vertex> {
+  last = vessel.readings[vessel.readings.size - 1].point()
+  end = outside.find_where(vertex => vertex.point == last) else panic("it has every reading")
+  outside[..end + 1]
+}
+
+// From the side, every kind of base ends in a level line, unless it's round.
+pub fn base_line(vessel: Vessel) -> List<Segment> {
+  last = vessel.readings.size - 1
+  edge = vertex_of(vessel, last)
+  if vessel.base.kind == :missing or edge.point.x == 0 { return [] }
+
+  // Under a hollow base, all of the line is the edge that the last reading measures.
+  source: outline.Source = if vessel.base.kind == :flat { :base } else { edge.source }
+  [Segment { from: edge, to: Vertex { point: Point { x: 0, y: edge.point.y }, source } }]
+}
 
 // The parts of the outside that no overhang hides.
 pub fn silhouette(outside: [Vertex]) -> List<Segment> {
@@ -47,7 +66,8 @@ fn source_of_band(outside: [Vertex], index: Int) -> outline.Source {
 
 fn is_edge(vessel: Vessel, outside: [Vertex], index: Int) -> Bool {
   if index == 0 { return vessel.rim != :missing }
-  if index == outside.size - 1 or outside[index].source is :groove(_) { return false }
+  if index == outside.size - 1 { return not base_line(vessel).is_empty() }
+  if outside[index].source is :groove(_) { return false }
   point = outside[index].point
   arriving = Vector.between(outside[index - 1].point, point).with_length(1.0)
   leaving = Vector.between(point, outside[index + 1].point).with_length(1.0)

@@ -60,12 +60,9 @@ pub fn draw(vessel: Vessel, section: Section) -> Figure {
   extent = vessel.extent
   edge = cut_edge(vessel, section)
   cut = inked(segments(edge), :cut, extent)
-  rest = inked(elevation.silhouette(section.outside), :contour, extent)
-    + inked(
-      elevation.bands(vessel, section.outside) + center_line(section, extent),
-      :detail,
-      extent,
-    )
+  side = elevation.without_underside(vessel, section.outside)
+  rest = inked(elevation.silhouette(side) + elevation.base_line(vessel), :contour, extent)
+    + inked(elevation.bands(vessel, side) + center_line(section, extent), :detail, extent)
     + breaks(vessel, section)
   Figure { strokes: cut + rest, clay: clay_within(edge, extent) }
 }

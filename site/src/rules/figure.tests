@@ -40,6 +40,7 @@ test "just the gap between two sherds is dashed, and it has no black" {
 test "a body sherd has no rim line or base line, and is carried on by dashes" {
   figure = figure_of(sherd([reading(40, 50, 5), reading(0, 50, 5)]))
   expect band_levels(figure, :detail) == []
+  expect not figure.strokes.any(stroke => stroke.from.point.x > 0 and stroke.to.point.x == 0)
   tips = figure.strokes.filter(stroke => stroke.pen.is_dashed).map(stroke => stroke.to.point)
   expect tips == [mm(-50, 50), mm(-50, -10), mm(-45, 50), mm(-45, -10), mm(50, 50), mm(50, -10)]
 }

@@ -1,6 +1,6 @@
-import ./pots { mm, tankard }
+import ./pots { carinated_bowl, mm, mortarium, tankard }
 import ./section { Section }
-import ./vessel { Groove }
+import ./vessel { BaseKind, Groove }
 
 fn grooved() -> Figure {
   pot = Vessel { ..tankard(), grooves: [Groove { top: 90 }] }
@@ -25,4 +25,15 @@ test "blank paper and the center line lead nowhere" {
 test "a reading's stretch reaches halfway to the next" {
   expect stretch_of(grooved(), :reading(1)).map(stroke => stroke.to.point.y).min()
     is some(30_000..=32_000)
+}
+
+fn found_on(pot: Vessel, point: Point) -> Source? {
+  source_near(figure.draw(pot, Section(pot)), point, 1000.0)
+}
+
+test "a base line leads to the last reading, and the middle of a flat base to the base" {
+  hollow = carinated_bowl(each(BaseKind.domed, BaseKind.foot_ring))
+  expect found_on(hollow, each(mm(10, 0), mm(30, 0))) == :reading(3)
+  expect found_on(mortarium(), mm(40, -95)) == :reading(8)
+  expect found_on(mortarium(), mm(15, -95)) == :base
 }

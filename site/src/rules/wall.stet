@@ -10,7 +10,7 @@ import ./vessel { Vessel, micrometers }
 // Both faces run from the top down.
 pub data Faces { outside: List<Vertex>, inside: List<Vertex> }
 
-fn vertex_of(vessel: Vessel, index: Int) -> Vertex {
+pub fn vertex_of(vessel: Vessel, index: Int) -> Vertex {
   Vertex { point: vessel.readings[index].point(), source: :reading(index) }
 }
 
