@@ -1,7 +1,7 @@
 import ./capacity
 import ./pots {
   angle, broken_mortarium, carinated_bowl, gathered, mm, mortarium, reading, restored, restored_jar,
-  surviving, undercut_jar,
+  surviving, undercut_jar, wide_rimmed_bowl,
 }
 import ./printing { Pattern, marks_in, pattern_across }
 import ./summary { Summary }
@@ -95,4 +95,10 @@ test "a mortarium has a base line, and its flange still hides what's behind it" 
 test "a jar with an undercut rim has a base line, unless its base is round" {
   expect ink_at(undercut_jar(38), :half, 0, 0, 38).gaps == []
   expect ink_at(undercut_jar(0), :half, 0, 15, 38).dashes == []
+}
+
+test "a wide, flat rim is joined to the center line" {
+  bowl = wide_rimmed_bowl(each(bases))
+  expect ink_at(bowl, :half, 80, 0, 90).gaps == []
+  expect summary_of(bowl).rim_diameter?.size == 180
 }
