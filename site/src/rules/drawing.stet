@@ -17,6 +17,12 @@ pub fn of(vessel: Vessel) -> Outcome {
     every reading in vessel.readings { touches(drawn.figure.strokes, reading.point().mirrored()) }
   }
 
+  // A rim of any kind has a line from the top reading to the axis.
+  claim if result is :drawn(drawn) and vessel.rim != :missing {
+    vessel.readings.first() is some(top)
+      and has_level_line(drawn.figure, vessel.extent, top.point(), 0)
+  }
+
   // A base of any kind has a line from the last reading to the axis, unless it's round.
   claim if result is :drawn(drawn) and vessel.base.kind != :missing {
     vessel.readings.last() is some(last)

@@ -30,13 +30,13 @@ pub spec fn touches(strokes: [Stroke], point: Point) -> Bool {
   strokes.any(stroke => stroke.from.point == point or stroke.to.point == point)
 }
 
-// One level stroke runs from `start` to `end_x`, and it's solid exactly if its height survives.
-pub spec fn has_level_line(figure: Figure, extent: Extent, start: Point, end_x: Int) -> Bool {
+// One level stroke joins `end` to `other_x`, and it's solid exactly if its height survives.
+pub spec fn has_level_line(figure: Figure, extent: Extent, end: Point, other_x: Int) -> Bool {
   figure.strokes.any(stroke => {
-    stroke.from.point == start
-      and stroke.to.point.x == end_x
-      and stroke.to.point.y == start.y
-      and stroke.pen.is_dashed != extent.covers(start.y, start.y)
+    (from, to) = (stroke.from.point, stroke.to.point)
+    from.y == to.y
+      and ((from == end and to.x == other_x) or (to == end and from.x == other_x))
+      and stroke.pen.is_dashed != extent.covers(end.y, end.y)
   })
 }
 
