@@ -15,6 +15,12 @@ pub fn without_underside(vessel: Vessel, outside: [Vertex]) -> List<Vertex> {
   outside[..end + 1]
 }
 
+pub fn rim_line(vessel: Vessel) -> List<Segment> {
+  if vessel.rim == :missing { return [] }
+  crown = vertex_of(vessel, 0)
+  [Segment { from: Vertex { ..crown, point: Point { x: 0, y: crown.point.y } }, to: crown }]
+}
+
 // From the side, every kind of base ends in a level line, unless it's round.
 pub fn base_line(vessel: Vessel) -> List<Segment> {
   last = vessel.readings.size - 1
@@ -45,7 +51,7 @@ pub fn past_flange(vessel: Vessel, line: Segment) -> Segment? {
   Segment { from: try crossing(line.from, line.to, hem), to: line.to }
 }
 
-// The level lines that the rim, the base, and each angle and groove make across the pot.
+// The level lines that the base and each angle and groove make across the pot.
 pub fn bands(vessel: Vessel, outside: [Vertex]) -> List<Segment> {
   var lines = List<Segment>()
   for index, vertex in outside {
@@ -65,9 +71,8 @@ fn source_of_band(outside: [Vertex], index: Int) -> outline.Source {
 }
 
 fn is_edge(vessel: Vessel, outside: [Vertex], index: Int) -> Bool {
-  if index == 0 { return vessel.rim != :missing }
   if index == outside.size - 1 { return not base_line(vessel).is_empty() }
-  if outside[index].source is :groove(_) { return false }
+  if index == 0 or outside[index].source is :groove(_) { return false }
   point = outside[index].point
   arriving = Vector.between(outside[index - 1].point, point).with_length(1.0)
   leaving = Vector.between(point, outside[index + 1].point).with_length(1.0)

@@ -62,7 +62,11 @@ pub fn draw(vessel: Vessel, section: Section) -> Figure {
   cut = inked(segments(edge), :cut, extent)
   side = elevation.without_underside(vessel, section.outside)
   rest = inked(elevation.silhouette(side) + elevation.base_line(vessel), :contour, extent)
-    + inked(elevation.bands(vessel, side) + center_line(section, extent), :detail, extent)
+    + inked(
+      elevation.rim_line(vessel) + elevation.bands(vessel, side) + center_line(section, extent),
+      :detail,
+      extent,
+    )
     + breaks(vessel, section)
   Figure { strokes: cut + rest, clay: clay_within(edge, extent) }
 }
