@@ -1,7 +1,7 @@
 import ./capacity
 import ./pots {
-  angle, broken_mortarium, carinated_bowl, gathered, mm, mortarium, reading, restored, restored_jar,
-  surviving, undercut_jar, wide_rimmed_bowl,
+  angle, broken_mortarium, carinated_bowl, flanged_bowl, gathered, mm, mortarium, reading, restored,
+  restored_jar, standing_on, surviving, undercut_jar, wide_rimmed_bowl,
 }
 import ./printing { Pattern, marks_in, pattern_across }
 import ./summary { Summary }
@@ -101,4 +101,26 @@ test "a wide, flat rim is joined to the center line" {
   bowl = wide_rimmed_bowl(each(bases))
   expect ink_at(bowl, :half, 80, 0, 90).gaps == []
   expect summary_of(bowl).rim_diameter?.size == 180
+}
+
+test "a level flange has unbroken lines from the center line, above and below" {
+  expect ink_at(flanged_bowl(each(bases)), :half, each(70, 62), 0, 108).gaps == []
+}
+
+test "the lines of a guessed level flange are dashed all along" {
+  bowl = surviving(flanged_bowl(each(bases)), 0, 40)
+  expect ink_at(bowl, each(Scale.half, Scale.quarter), each(70, 62), 0, 108).is_dashed()
+}
+
+test "a level shoulder joins the neck to the body, even under an undercut rim" {
+  var bottle = standing_on(:domed, [
+    reading(200, 25, 6), reading(170, 22, 5), angle(150, 24, 5), reading(150, 60, 5),
+    reading(130, 80, 5), reading(60, 80, 5), reading(0, 70, 6),
+  ])
+  if each(true, false) {
+    bottle.readings.insert(1, reading(186, 38, none))
+    bottle.readings.insert(2, angle(190, 26, 6))
+  }
+
+  expect ink_at(bottle, :half, 150, 0, 60).gaps == []
 }

@@ -64,6 +64,13 @@ pub fn carinated_bowl(kind: BaseKind) -> Vessel {
   standing_on(kind, [reading(90, 98, 7), angle(48, 92, 7), reading(20, 75, 6), reading(0, 40, 7)])
 }
 
+pub fn flanged_bowl(kind: BaseKind) -> Vessel {
+  standing_on(kind, [
+    reading(80, 90, 6), angle(70, 92, 6), reading(70, 108, none), reading(66, 113, none),
+    reading(62, 108, none), angle(62, 90, 6), reading(0, 50, 7),
+  ])
+}
+
 pub fn wide_rimmed_bowl(kind: BaseKind) -> Vessel {
   standing_on(kind, [
     reading(80, 90, 6), reading(80, 108, none), reading(76, 113, none), reading(72, 108, none),
