@@ -135,6 +135,47 @@ pub fn crowded_bowl(seed: u64) -> Vessel {
   }
 }
 
+// A pot with up to three ledges, the first of which may be its rim. Each may be level, hang down or
+// turn up, and the wall may go on from further out or further in. Heights are often the same.
+pub fn ledged_pot(seed: u64) -> Vessel {
+  var dice = random.new(seed)
+  var height = 0, radius = 600 + dice.below(400)
+  var readings: List<Reading> = [fine_reading(height, radius, 50, false)]
+  for ledge in 0..1 + dice.below(3) {
+    is_rim = ledge == 0 and dice.below(3) == 0
+    if not is_rim {
+      height -= 300
+      readings.push(fine_reading(height, radius, 50, dice.below(3) > 0))
+    }
+
+    rise = if is_rim { -40 * dice.below(2) } else { 40 * [0, 0, 0, 1, -1, -2][dice.below(6)] }
+    (tip, hem) = (radius + 200 + dice.below(100), height + rise - 80)
+    readings.push(fine_reading(height + rise, tip, none, dice.below(2) == 0))
+    if dice.below(2) == 0 { readings.push(fine_reading(hem + 40, tip + 50, none, false)) }
+    readings.push(fine_reading(hem, tip, none, dice.below(2) == 0))
+    if dice.below(2) == 0 { readings.push(fine_reading(hem, tip - 60, none, dice.below(2) == 0)) }
+    (height, radius) = (height - 80, radius + 20 * (dice.below(3) - 1))
+    readings.push(fine_reading(height, radius, none, dice.below(3) > 0))
+    readings.push(fine_reading(height - 100, radius, 50, dice.below(4) == 0))
+  }
+
+  kind = BaseKind.all[dice.below(4)]
+  is_round = kind == :flat and dice.below(4) == 0
+  readings.push(fine_reading(height - 600, if is_round { 0 } else { 300 + dice.below(300) }, 50, false))
+  Vessel {
+    id: 1,
+    readings,
+    rim: Rim.all[dice.below(5)],
+    base: Base { kind },
+    grooves: List.filled(dice.below(2), Groove { top: Mm.units(height - 200 - dice.below(300)) }),
+    extent: if dice.below(2) == 0 {
+      :whole
+    } else {
+      :parts([Span { from: Mm.units(-40 * dice.below(45)), to: Mm.units(-20 * dice.below(25)) }])
+    },
+  }
+}
+
 pub fn gathered(vessels: [Vessel]) -> Assemblage {
   var assemblage = Assemblage()
   for vessel in vessels { _ = assemblage.add(vessel) }

@@ -1,0 +1,119 @@
+// The right half, against a plain model of what's seen from the side: at each height, that's
+// whatever is furthest from the axis.
+import ./figure { Stroke }
+import ./pots { crowded_bowl, ledged_pot }
+import ./section { Section }
+
+// In micrometers, since a vertex that's added at a level is rounded.
+const tolerance = 3.0
+
+// The height must be between two whole micrometers, so that no vertex is on it.
+fn reach(outside: [Vertex], height: F64) -> F64 {
+  var furthest = 0.0
+  for index in 1..outside.size {
+    (from, to) = (outside[index - 1].point, outside[index].point)
+    if (F64(from.y) < height) != (F64(to.y) < height) {
+      x = F64(from.x) + F64(to.x - from.x) * (height - F64(from.y)) / F64(to.y - from.y)
+      furthest = max(furthest, x)
+    }
+  }
+
+  furthest
+}
+
+const hair = 0.000001
+
+// How far the pot reaches just above a level and just below it, with the lesser first.
+fn step_at(outside: [Vertex], level: Int) -> (F64, F64) {
+  (above, below) = (reach(outside, F64(level) + hair), reach(outside, F64(level) - hair))
+  (min(above, below), max(above, below))
+}
+
+fn is_seen(outside: [Vertex], point: Point) -> Bool {
+  F64(point.x) >= step_at(outside, point.y).0 - tolerance
+}
+
+// Whether level strokes cover all the way from `left` to `right`.
+fn is_joined(strokes: [Stroke], level: Int, left: F64, right: F64) -> Bool {
+  spans = strokes.filter_map(stroke => {
+    (from, to) = (stroke.from.point, stroke.to.point)
+    if from.y == level and to.y == level { (min(from.x, to.x), max(from.x, to.x)) } else { none }
+  })
+
+  var reached = left
+  for (start, end) in spans.sorted() {
+    if F64(start) <= reached + tolerance { reached = max(reached, F64(end)) }
+  }
+
+  reached >= right - tolerance
+}
+
+fn crosses(stroke: Stroke, x: F64, height: F64) -> Bool {
+  reach([stroke.from, stroke.to], height).is_near(x, tolerance)
+}
+
+fn right_half(pot: Vessel, section: Section) -> List<Stroke> {
+  figure.draw(pot, section).strokes.filter(stroke => {
+    max(stroke.from.point.x, stroke.to.point.x) > 0 and stroke.pen != :continuation
+  })
+}
+
+fn generated_pot(seed: Int) -> Vessel {
+  if seed % 4 == 0 { crowded_bowl(u64(seed)) } else { ledged_pot(u64(seed)) }
+}
+
+const pot_count = 400
+
+test "the outline has no hole, from the axis at the rim to the axis at the base" {
+  pot = generated_pot(each(0..pot_count))
+  section = Section(pot)
+  (outside, drawn) = (section.outside, right_half(pot, section))
+  levels = outside.map(vertex => vertex.point.y).sorted()
+  (bottom, top) = (levels[0], levels[levels.size - 1])
+  for level in levels {
+    for height in [F64(level) - 0.5, F64(level) + 0.5] {
+      if F64(bottom) < height < F64(top) {
+        edge = reach(outside, height)
+        expect drawn.any(stroke => crosses(stroke, edge, height))
+      }
+    }
+
+    is_broken_off =
+      (level == top and pot.rim == :missing) or (level == bottom and pot.base.kind == :missing)
+    (inner, outer) = step_at(outside, level)
+    expect is_broken_off or is_joined(drawn, level, inner, outer)
+  }
+}
+
+test "each level stretch and ticked angle that can be seen has its line" {
+  pot = generated_pot(each(0..pot_count))
+  section = Section(pot)
+  (outside, drawn) = (section.outside, right_half(pot, section))
+  for stretch in segments(outside) {
+    (from, to) = (stretch.from.point, stretch.to.point)
+    if from.y == to.y and is_seen(outside, from) and is_seen(outside, to) {
+      expect is_joined(drawn, from.y, F64(min(from.x, to.x)), F64(max(from.x, to.x)))
+    }
+  }
+
+  for reading in pot.readings[1..pot.readings.size - 1] {
+    if reading.is_angle and is_seen(outside, reading.point()) {
+      expect is_joined(drawn, reading.point().y, 0.0, F64(reading.point().x))
+    }
+  }
+}
+
+test "nothing that's hidden is drawn, and a line is dashed just where it's guessed" {
+  pot = generated_pot(each(0..pot_count))
+  section = Section(pot)
+  for stroke in right_half(pot, section) {
+    (from, to) = (stroke.from.point, stroke.to.point)
+    expect [from, to].all(end => end.x <= 0 or is_seen(section.outside, end))
+    if from.y != to.y {
+      height = F64((from.y + to.y - 1).floor_div(2)) + 0.5
+      expect crosses(stroke, reach(section.outside, height), height)
+    }
+
+    expect stroke.pen.is_dashed != pot.extent.covers(from.y, to.y)
+  }
+}
