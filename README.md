@@ -30,7 +30,8 @@ and entries. Turning those into SVG, and all that the page itself does, is only 
 
 | Rule | Proved | Only tested |
 |-|-|-|
-| The outline passes through every measured point. | Each reading's height and radius is the end of a stroke on the cut side, whatever the rim, base and grooves (drawing.stet). | The curve between readings, the wall's thickness, and the right half. |
+| The outline passes through every measured point. | Each reading's height and radius is the end of a stroke on the cut side, whatever the rim, base and grooves (drawing.stet). | The curve between readings, and the wall's thickness. |
+| With a rim and a base, the outside half is closed. | Only its rim line and base line, as below. | That the outline between them has no hole, that each level stretch and ticked angle in sight has its line, and that nothing hidden is drawn. These are compared with a model of what's seen from the side, on generated pots. |
 | A rim has a rim line. | Whatever its kind, a level stroke joins the top reading to the center line. It's solid exactly if its height survives (drawing.stet). | That a Missing rim has none. |
 | A base has a base line. | Whatever its kind, a level stroke runs from the last reading to the center line on the right, unless that reading's radius is 0. It's solid exactly if its height survives (drawing.stet). | That a Missing base has none. |
 | Typing doesn't reorder a profile. | A reading goes first if it's higher than all the others, and otherwise last. Sorting keeps every reading, and puts them from the highest down (vessel.stet). | That sorting keeps ties in their order, and that the outline follows the table's order. |
@@ -57,6 +58,9 @@ and entries. Turning those into SVG, and all that the page itself does, is only 
   is the break. On the right, such a flange hides the wall behind it. A reading that's lower than the
   last is out of order if it has a wall, or if the vessel has a base. So is one that's higher than
   the first.
+- On the right, a place is hidden only if the pot is wider both just above it and just below it.
+  Each ticked angle in sight has a line from the center line, but a break has none, even if it's
+  ticked. Where such lines share a height, a click finds the innermost ticked angle.
 - The base line is part of the outline, and is as heavy. A click on it finds the last reading, or on
   the inner half of a Flat one, the base.
 - Lengths are to a tenth of a millimeter. A radius can be up to 1000, a height from -2000 to 2000,

@@ -78,16 +78,40 @@ pub fn shapes(figure: Figure, projection: Projection) -> List<Shape> {
 // A line across the pot keeps even dashes, and a contour that runs into it gives way. A base line
 // is both, and is inked just once, since two coats look heavier on a screen.
 fn bands_first(strokes: [Stroke]) -> List<Stroke> {
-  bands = strokes.filter(is_band)
-  bands + strokes.filter(stroke => not is_band(stroke) and not retraces(stroke, bands))
+  level_lines(strokes).filter(is_band) + strokes.filter(stroke => not is_band(stroke))
 }
 
-fn retraces(stroke: Stroke, bands: [Stroke]) -> Bool {
-  (from, to) = (stroke.from.point, stroke.to.point)
-  to.x == 0 and bands.any(band => band.from.point == to and band.to.point == from)
+// Level strokes that meet are one line to the eye, as an angle's is with the flange beyond it. The
+// two halves of a base are kept apart, so that the dashes on the right begin at the axis.
+fn level_lines(strokes: [Stroke]) -> List<Stroke> {
+  level = strokes.filter(is_level).map(rightward)
+  var lines = List<Stroke>()
+  for next in level.sorted_by(stroke => (-stroke.from.point.y, stroke.from.point.x)) {
+    start = next.from.point
+    if lines.last()?.to.point is some(end)
+        and end.y == start.y
+        and end.x >= start.x
+        and end.x != 0 {
+      if next.to.point.x > end.x { lines[lines.size - 1].to = next.to }
+    } else {
+      lines.push(next)
+    }
+  }
+
+  lines
 }
 
-fn is_band(stroke: Stroke) -> Bool { stroke.from.point.x == 0 and stroke.to.point.x > 0 }
+fn rightward(stroke: Stroke) -> Stroke {
+  if stroke.from.point.x <= stroke.to.point.x { return stroke }
+  Stroke { ..stroke, from: stroke.to, to: stroke.from }
+}
+
+fn is_level(stroke: Stroke) -> Bool { stroke.from.point.y == stroke.to.point.y }
+
+fn is_band(stroke: Stroke) -> Bool {
+  (from, to) = (stroke.from.point.x, stroke.to.point.x)
+  is_level(stroke) and min(from, to) <= 0 < max(from, to)
+}
 
 pub fn path_through(points: [Point], projection: Projection) -> Text {
   if points.is_empty() { return "" }

@@ -1,6 +1,6 @@
 import ./assemblage { Scale }
 import ./outline { Vertex }
-import ./pots { crowded_bowl, mm, tankard }
+import ./pots { crowded_bowl, ledged_pot, mm, tankard }
 import ./printing { Mark, Pattern, marks_along }
 import ./section { Section }
 import ./vessel { Mm, Span, Vessel }
@@ -20,15 +20,15 @@ expect half_size.on_vessel(90.0, 35.0) == mm(-20, 30)
 
 test "guesses that follow on become one dashed line, apart from the solid ones" {
   strokes: List<Stroke> = [
-    stroke(mm(0, 0), mm(2, 0), :guess),
-    stroke(mm(2, 0), mm(4, 0), :guess),
-    stroke(mm(4, 0), mm(6, 0), :contour),
-    stroke(mm(6, 0), mm(8, 0), :guess),
+    stroke(mm(20, 0), mm(22, 0), :guess),
+    stroke(mm(22, 0), mm(24, 0), :guess),
+    stroke(mm(24, 0), mm(26, 0), :contour),
+    stroke(mm(26, 0), mm(28, 0), :guess),
   ]
   expect shapes(Figure { strokes, clay: [] }, half_size).map(shape => (shape.is_dashed, shape.path))
     == [
-      (false, "M102.00 50.00L103.00 50.00"),
-      (true, "M100.00 50.00L101.00 50.00L102.00 50.00M103.00 50.00L104.00 50.00"),
+      (false, "M112.00 50.00L113.00 50.00"),
+      (true, "M110.00 50.00L111.00 50.00L112.00 50.00M113.00 50.00L114.00 50.00"),
     ]
 }
 
@@ -113,10 +113,9 @@ fn stretches_between(joints: [Vector], line: [Spot]) -> List<List<Spot>> {
   stretches
 }
 
-test "at any scale, each guessed line shows its dashes and its gaps, whatever runs beside it" {
-  set_time_limit(2m)
-  projection = Projection { ..half_size, reduction: F64(each(Scale.all).reduction) }
-  bowl = Vessel { ..crowded_bowl(u64(each(0..25))), extent: :parts([]) }
+fn expect_dashes(pot: Vessel, scale: Scale) {
+  projection = Projection { ..half_size, reduction: F64(scale.reduction) }
+  bowl = Vessel { ..pot, extent: :parts([]) }
   drawn = figure.draw(bowl, Section(bowl))
   (lines, marks) = (guessed_lines(drawn, projection), marks_of(shapes(drawn, projection)))
   joints = lines.flat_map(line => joints_of(line))
@@ -137,6 +136,16 @@ test "at any scale, each guessed line shows its dashes and its gaps, whatever ru
       expect marks.any(mark => mark.distance_to(spots[0].at) < 0.9)
     }
   }
+}
+
+test "at any scale, each guessed line shows its dashes and its gaps, whatever runs beside it" {
+  set_time_limit(2m)
+  expect_dashes(crowded_bowl(u64(each(0..25))), each(Scale.all))
+}
+
+test "a guessed ledge shows a gap where it curves into a line across the pot" {
+  set_time_limit(2m)
+  expect_dashes(ledged_pot(u64(each(0..12))), each(Scale.all))
 }
 
 test "a guess between two sherds shows a gap, even if it's shorter than a dash" {

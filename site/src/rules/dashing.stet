@@ -86,14 +86,22 @@ fn Line.between(self, from: F64, to: F64) -> List<Piece> {
   part
 }
 
+// The right end of a level line, and how much of the gap after its last dash is still to come.
+data OpenEnd { spot: Vector, gap: F64 }
+
+fn OpenEnd.runs_past(self, other: Vector) -> Bool {
+  @spot.x > other.x and (@spot.y - other.y).abs() <= reach
+}
+
 // The lines of one drawing so far.
 pub type Sheet {
   solid: List<Piece>,
   // Each is listed under every square from which a dash could reach it.
   gaps: Map<Int, List<Piece>>,
+  open_ends: List<OpenEnd>,
 }
 
-pub fn Sheet.new() -> Sheet { Sheet { solid: [], gaps: Map() } }
+pub fn Sheet.new() -> Sheet { Sheet { solid: [], gaps: Map(), open_ends: [] } }
 
 // Solid lines have to be added first. They're drawn as they are.
 pub fn Sheet.add_solid(edit self, take pieces: List<Piece>) -> List<Piece> {
@@ -105,8 +113,35 @@ pub fn Sheet.add_solid(edit self, take pieces: List<Piece>) -> List<Piece> {
 // A line is broken where it would fill a gap of an earlier one, and so falls into step with it.
 pub fn Sheet.add_dashed(edit self, pieces: [Piece]) -> List<Piece> {
   var drawn = List<Piece>()
-  for line in @lines_of(pieces) { drawn.append(line.parts_for(@place_dashes(line))) }
+  for line in @lines_of(pieces) {
+    @carry_gaps_into(line)
+    dashes = @place_dashes(line)
+    if line.open_end(dashes) is some(end) { @open_ends.push(end) }
+    drawn.append(line.parts_for(dashes))
+  }
+
   drawn
+}
+
+fn Line.open_end(self, dashes: [Stretch]) -> OpenEnd? {
+  last = try @pieces.last()
+  if last.from.y != last.to.y or last.from.x > last.to.x { return none }
+  OpenEnd { spot: last.to, gap: (try dashes.last()).to + gap_length - @length() }
+}
+
+// Where a contour curves smoothly into the end of a level line, as it does round a flange, the two
+// look like one line. So the last gap of the level one carries on along the contour, unless a
+// longer line runs beside them and sets the step.
+fn Sheet.carry_gaps_into(edit self, line: Line) {
+  for index, piece in line.pieces {
+    rightward = piece.offset().with_length(1.0).x
+    if rightward.abs() < parallel_cosine { continue }
+    left_end = if rightward > 0.0 { piece.from } else { piece.to }
+    gap = @open_ends.first_where(end => end.spot == left_end)?.gap else continue
+    if @open_ends.any(end => end.runs_past(left_end)) { continue }
+    start = line.ends[index] - (if rightward > 0.0 { piece.length() } else { gap })
+    @keep_clear(line.between(start, start + gap))
+  }
 }
 
 fn Sheet.lines_of(self, pieces: [Piece]) -> List<Line> {

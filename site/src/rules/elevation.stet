@@ -61,7 +61,8 @@ pub fn bands(vessel: Vessel, outside: [Vertex]) -> List<Segment> {
     }
   }
 
-  lines
+  // A click finds the first of the lines that share a level.
+  lines.sorted_by(line => (-line.to.point.y, not is_ticked(vessel, line.to.point), line.to.point.x))
 }
 
 // The edges of a groove belong to the wall, but the lines that they make belong to the groove.
@@ -76,9 +77,11 @@ fn is_edge(vessel: Vessel, outside: [Vertex], index: Int) -> Bool {
   point = outside[index].point
   arriving = Vector.between(outside[index - 1].point, point).with_length(1.0)
   leaving = Vector.between(point, outside[index + 1].point).with_length(1.0)
-  arriving.dot(leaving) < sharp_bend
-    or turns_back(outside, index)
-    or vessel.readings.any(reading => reading.is_angle and reading.point() == point)
+  arriving.dot(leaving) < sharp_bend or turns_back(outside, index) or is_ticked(vessel, point)
+}
+
+fn is_ticked(vessel: Vessel, point: Point) -> Bool {
+  vessel.readings.any(reading => reading.is_angle and reading.point() == point)
 }
 
 // Whether the outside begins or stops climbing here.
@@ -87,18 +90,23 @@ fn turns_back(outside: [Vertex], index: Int) -> Bool {
   (outside[index - 1].point.y < level) != (level < outside[index + 1].point.y)
 }
 
-// Whether nothing is further from the axis than the spot that's halfway between two points.
+// Whether the spot that's halfway between two points can be seen. It's hidden only if the pot is
+// wider both just above it and just below, so what's level with the edge of a flange still shows.
 fn is_in_sight(outside: [Vertex], first: Point, second: Point) -> Bool {
   (twice_x, twice_y) = (first.x + second.x, first.y + second.y)
+  var is_wider_above = false, is_wider_below = false
   for index in 1..outside.size {
     (from, to) = (outside[index - 1].point, outside[index].point)
     if from.y > to.y and 2 * to.y <= twice_y <= 2 * from.y {
       twice_reach = 2 * to.x + (from.x - to.x) * (twice_y - 2 * to.y) / (from.y - to.y)
 
       // A vertex that was added at a level may have been rounded by a micrometer.
-      if twice_reach > twice_x + 4 { return false }
+      if twice_reach > twice_x + 4 {
+        if 2 * from.y > twice_y { is_wider_above = true }
+        if 2 * to.y < twice_y { is_wider_below = true }
+      }
     }
   }
 
-  true
+  not (is_wider_above and is_wider_below)
 }

@@ -1,4 +1,4 @@
-import ./pots { carinated_bowl, mm, mortarium, tankard }
+import ./pots { carinated_bowl, flanged_bowl, mm, mortarium, tankard }
 import ./section { Section }
 import ./vessel { BaseKind, Groove }
 
@@ -36,4 +36,17 @@ test "a base line leads to the last reading, and the middle of a flat base to th
   expect found_on(hollow, each(mm(10, 0), mm(30, 0))) == :reading(3)
   expect found_on(mortarium(), mm(40, -95)) == :reading(8)
   expect found_on(mortarium(), mm(15, -95)) == :base
+}
+
+test "where lines share a level, the innermost ticked angle is found" {
+  var bowl = flanged_bowl(:foot_ring)
+  (bowl.readings[2].is_angle, bowl.readings[4].is_angle) = each((false, false), (true, true))
+  expect found_on(bowl, mm(45, 70)) == :reading(1) and found_on(bowl, mm(105, 70)) == :reading(2)
+  expect found_on(bowl, mm(45, 62)) == :reading(5) and found_on(bowl, mm(105, 62)) == :reading(4)
+}
+
+test "a ticked angle is found before a bend or a groove's edge at its level" {
+  var bowl = Vessel { ..flanged_bowl(:flat), grooves: [Groove { top: 72 }] }
+  (bowl.readings[1].is_angle, bowl.readings[2].is_angle) = (false, true)
+  expect found_on(bowl, mm(45, 70)) == :reading(2) and found_on(bowl, mm(45, 72)) == :groove(0)
 }

@@ -14,11 +14,21 @@ fn report_of(vessel: Vessel, scale: Scale) -> Report {
 }
 
 // The ink of a saved plate, along one of a vessel's heights between two distances from its axis.
-fn ink_at(vessel: Vessel, scale: Scale, height: Mm, from: Mm, to: Mm) -> Pattern {
+// Ink crosses that line if it's more than 25 degrees off level.
+fn ink_at(
+  vessel: Vessel,
+  scale: Scale,
+  height: Mm,
+  from: Mm,
+  to: Mm,
+  counts_crossings: Bool = true,
+) -> Pattern {
   whole = report_of(vessel, scale)
   projection = projection_of(whole.entries[0], scale) else panic("it's drawn")
   (left, y) = projection.on_paper(mm(from, height))
-  pattern_across(marks_in(Plate(whole, 1).svg()), left, projection.on_paper(mm(to, height)).0, y)
+  marks =
+    marks_in(Plate(whole, 1).svg()).filter(mark => counts_crossings or mark.direction.x.abs() > 0.9)
+  pattern_across(marks, left, projection.on_paper(mm(to, height)).0, y)
 }
 
 test "a guessed base shows its gaps on the right" {
@@ -107,9 +117,15 @@ test "a level flange has unbroken lines from the center line, above and below" {
   expect ink_at(flanged_bowl(each(bases)), :half, each(70, 62), 0, 108).gaps == []
 }
 
+// A line that meets this one may add its own width to a dash.
+fn is_dashed_all_along(vessel: Vessel, scale: Scale, height: Mm, from: Mm, to: Mm) -> Bool {
+  ink_at(vessel, scale, height, from, to, counts_crossings: false).is_dashed()
+    and ink_at(vessel, scale, height, from, to).dashes.all(dash => dash <= 122)
+}
+
 test "the lines of a guessed level flange are dashed all along" {
   bowl = surviving(flanged_bowl(each(bases)), 0, 40)
-  expect ink_at(bowl, each(Scale.half, Scale.quarter), each(70, 62), 0, 108).is_dashed()
+  expect is_dashed_all_along(bowl, each(Scale.half, Scale.quarter), each(70, 62), 0, 108)
 }
 
 test "a level shoulder joins the neck to the body, even under an undercut rim" {

@@ -153,7 +153,10 @@ pub fn ledged_pot(seed: u64) -> Vessel {
     readings.push(fine_reading(height + rise, tip, none, dice.below(2) == 0))
     if dice.below(2) == 0 { readings.push(fine_reading(hem + 40, tip + 50, none, false)) }
     readings.push(fine_reading(hem, tip, none, dice.below(2) == 0))
-    if dice.below(2) == 0 { readings.push(fine_reading(hem, tip - 60, none, dice.below(2) == 0)) }
+    if dice.below(2) == 0 {
+      readings.push(fine_reading(hem, tip - 60, none, dice.below(2) == 0))
+    }
+
     (height, radius) = (height - 80, radius + 20 * (dice.below(3) - 1))
     readings.push(fine_reading(height, radius, none, dice.below(3) > 0))
     readings.push(fine_reading(height - 100, radius, 50, dice.below(4) == 0))
@@ -161,7 +164,9 @@ pub fn ledged_pot(seed: u64) -> Vessel {
 
   kind = BaseKind.all[dice.below(4)]
   is_round = kind == :flat and dice.below(4) == 0
-  readings.push(fine_reading(height - 600, if is_round { 0 } else { 300 + dice.below(300) }, 50, false))
+  readings.push(
+    fine_reading(height - 600, if is_round { 0 } else { 300 + dice.below(300) }, 50, false)
+  )
   Vessel {
     id: 1,
     readings,
