@@ -32,7 +32,7 @@ and entries. Turning those into SVG, and all that the page itself does, is only 
 |-|-|-|
 | The outline passes through every measured point. | Each reading's height and radius is the end of a stroke on the cut side, whatever the rim, base and grooves (drawing.stet). | The curve between readings, and the wall's thickness. |
 | With a rim and a base, the outside half is closed. | Only its rim line and base line, as below. | That the outline between them has no hole, that each level stretch and ticked angle in sight has its line, and that nothing hidden is drawn. These are compared with a model of what's seen from the side, on generated pots. |
-| A rim has a rim line. | Whatever its kind, a level stroke joins the top reading to the center line. It's solid exactly if its height survives (drawing.stet). | That a Missing rim has none. |
+| A rim has a rim line. | Whatever its kind, a level stroke runs from the top reading on the left to the top reading on the right. It's solid exactly if its height survives (drawing.stet). | That a Missing rim has none, and that no other line crosses the center line. |
 | A base has a base line. | Whatever its kind, a level stroke runs from the last reading to the center line on the right, unless that reading's radius is 0. It's solid exactly if its height survives (drawing.stet). | That a Missing base has none. |
 | Typing doesn't reorder a profile. | A reading goes first if it's higher than all the others, and otherwise last. Sorting keeps every reading, and puts them from the highest down (vessel.stet). | That sorting keeps ties in their order, and that the outline follows the table's order. |
 | Guessed stretches are never solid. | Every solid stroke and black shape lies within the heights of one surviving part (figure.stet). | That what survives is solid, and the ink itself: that each guessed line shows its dashes and gaps, in a model of a printer, on generated bowls at every scale. |
