@@ -17,10 +17,10 @@ pub fn of(vessel: Vessel) -> Outcome {
     every reading in vessel.readings { touches(drawn.figure.strokes, reading.point().mirrored()) }
   }
 
-  // A rim of any kind has a line from the top reading to the axis.
+  // A rim of any kind has a line from the top reading on one side to that on the other.
   claim if result is :drawn(drawn) and vessel.rim != :missing {
     vessel.readings.first() is some(top)
-      and has_level_line(drawn.figure, vessel.extent, top.point(), 0)
+      and has_level_line(drawn.figure, vessel.extent, top.point(), top.point().mirrored().x)
   }
 
   // A base of any kind has a line from the last reading to the axis, unless it's round.

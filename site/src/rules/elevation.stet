@@ -15,10 +15,11 @@ pub fn without_underside(vessel: Vessel, outside: [Vertex]) -> List<Vertex> {
   outside[..end + 1]
 }
 
+// This alone crosses to the left, where it ties the section to the rest of the drawing.
 pub fn rim_line(vessel: Vessel) -> List<Segment> {
   if vessel.rim == :missing { return [] }
   crown = vertex_of(vessel, 0)
-  [Segment { from: Vertex { ..crown, point: Point { x: 0, y: crown.point.y } }, to: crown }]
+  [Segment { from: crown.mirrored(), to: crown }]
 }
 
 // From the side, every kind of base ends in a level line, unless it's round.

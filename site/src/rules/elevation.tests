@@ -117,3 +117,11 @@ test "nothing that's hidden is drawn, and a line is dashed just where it's guess
     expect stroke.pen.is_dashed != pot.extent.covers(from.y, to.y)
   }
 }
+
+test "only the rim line crosses the center line" {
+  pot = generated_pot(each(0..pot_count))
+  across =
+    right_half(pot, Section(pot)).filter(stroke => min(stroke.from.point.x, stroke.to.point.x) < 0)
+  expect across.size == if pot.rim == :missing { 0 } else { 1 }
+  expect across.all(stroke => stroke.to.point == pot.readings[0].point())
+}

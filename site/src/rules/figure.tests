@@ -1,11 +1,11 @@
-import ./pots { angle, broken_mortarium, mm, reading, sherd, tankard }
+import ./pots { angle, beaded_rim_sherd, broken_mortarium, mm, reading, sherd, tankard }
 import ./vessel { Groove, Span }
 
 fn figure_of(vessel: Vessel) -> Figure { draw(vessel, Section(vessel)) }
 
 fn band_levels(figure: Figure, pen: Pen) -> List<Int> {
   figure.strokes
-    .filter(stroke => stroke.pen == pen and stroke.from.point.x == 0 and stroke.to.point.x > 0)
+    .filter(stroke => stroke.pen == pen and stroke.from.point.x <= 0 and stroke.to.point.x > 0)
     .map(stroke => stroke.from.point.y / 1000)
 }
 
@@ -67,4 +67,10 @@ test "a break is at the last reading, and on the right its dashes show only belo
   dashes = figure.strokes.filter(stroke => stroke.pen == :continuation and stroke.to.point.x > 0)
   expect dashes.map(stroke => stroke.from.point) == [mm(50, 60), mm(50, 30)]
   expect dashes[1].to.point == mm(50, 24)
+}
+
+test "a sherd has lines at its rim and under its bead, and none if the rim is missing" {
+  expect band_levels(figure_of(beaded_rim_sherd()), :detail) == [0, -4]
+  figure = figure_of(Vessel { ..beaded_rim_sherd(), rim: :missing })
+  expect figure.strokes.all(stroke => stroke.from.point.y != stroke.to.point.y)
 }

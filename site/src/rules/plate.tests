@@ -1,7 +1,7 @@
 import ./capacity
 import ./pots {
-  angle, broken_mortarium, carinated_bowl, flanged_bowl, gathered, mm, mortarium, reading, restored,
-  restored_jar, standing_on, surviving, undercut_jar, wide_rimmed_bowl,
+  angle, beaded_rim_sherd, broken_mortarium, carinated_bowl, flanged_bowl, gathered, mm, mortarium,
+  reading, restored, restored_jar, standing_on, surviving, undercut_jar, wide_rimmed_bowl,
 }
 import ./printing { Pattern, marks_in, pattern_across }
 import ./summary { Summary }
@@ -68,7 +68,7 @@ test "a flange that hangs below the break is drawn whole, above the vessel's num
   sheet = Plate(report_of(broken_mortarium(), :quarter), 1)
 
   // The center line is at 104.5 across, and the rim line at 18 down.
-  for corner in ["M104.50 18.00L139.50 18.00", "L61.00 29.25", "L148.00 29.25"] {
+  for corner in ["M69.50 18.00L139.50 18.00", "L61.00 29.25", "L148.00 29.25"] {
     expect sheet.shapes.any(shape => shape.path.contains(corner))
   }
 
@@ -107,9 +107,10 @@ test "a jar with an undercut rim has a base line, unless its base is round" {
   expect ink_at(undercut_jar(0), :half, 0, 15, 38).dashes == []
 }
 
-test "a wide, flat rim is joined to the center line" {
+test "a wide, flat rim has a line right across, which is dashed if it's guessed" {
   bowl = wide_rimmed_bowl(each(bases))
-  expect ink_at(bowl, :half, 80, 0, 90).gaps == []
+  expect ink_at(bowl, :half, 80, -108, 108).gaps == []
+  expect is_dashed_all_along(surviving(bowl, 0, 40), each(Scale.half, Scale.quarter), 80, -108, 108)
   expect summary_of(bowl).rim_diameter?.size == 180
 }
 
@@ -139,4 +140,14 @@ test "a level shoulder joins the neck to the body, even under an undercut rim" {
   }
 
   expect ink_at(bottle, :half, 150, 0, 60).gaps == []
+}
+
+test "a rim sherd has a rim line across both halves, and no base line" {
+  expect ink_at(beaded_rim_sherd(), :quarter, 0, -60, 60).dashes == [3000]
+
+  // The center line is at 104.5 across.
+  expect Plate(report_of(beaded_rim_sherd(), :quarter), 1)
+    .svg()
+    .contains("M89.50 18.00L119.50 18.00M")
+  expect ink_at(beaded_rim_sherd(), :quarter, -55, 1, 96).dashes == []
 }

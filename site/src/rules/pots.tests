@@ -78,6 +78,14 @@ pub fn wide_rimmed_bowl(kind: BaseKind) -> Vessel {
   ])
 }
 
+pub fn beaded_rim_sherd() -> Vessel {
+  Vessel {
+    id: 1,
+    readings: [reading(0, 60, 8), reading(-10, 68, 6), reading(-30, 88, 6), reading(-55, 98, 6)],
+    rim: :beaded,
+  }
+}
+
 pub fn mortarium() -> Vessel {
   Vessel {
     id: 1,

@@ -1,5 +1,5 @@
 import test_tabs { css }
-import ../rules/pots { reading, restored_jar, tankard }
+import ../rules/pots { flanged_bowl, reading, restored_jar, tankard }
 import ../rules/printing { pattern_across }
 import ../rules/vessel { Groove, Vessel }
 import ../visits { click_at, corners, enter, figures, marks_on, open_with }
@@ -69,4 +69,20 @@ test "a guessed base is dashed, and a click in one of its gaps still finds it" {
   expect pattern_across(marks_on(tab, ".board"), 80.5, 113.0, 122.1).is_dashed()
   click_at(tab, ".board", 90.4, 122.1)
   expect tab.is_focused("Base")
+}
+
+// On the board, the bowl is 132 / 226 of life size, and its height of 40 is at 70 down.
+test "a flanged bowl on a foot-ring shows each level line, and a click on one finds its reading" {
+  tab = open_with([flanged_bowl(:foot_ring)])
+  marks = marks_on(tab, ".board")
+  for (y, left, right, field) in [
+    (46.64, 27.5, 132.5, "Height 1"),
+    (52.48, 80.0, 143.0, "Height 2"),
+    (57.15, 80.0, 143.0, "Height 6"),
+    (93.36, 80.0, 109.1, "Height 7"),
+  ] {
+    expect pattern_across(marks, left, right, y).gaps == []
+    click_at(tab, ".board", 100.0, y)
+    expect tab.is_focused(field)
+  }
 }

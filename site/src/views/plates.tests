@@ -1,5 +1,5 @@
 import test_tabs { BrowserTab, css }
-import ../rules/pots { reading, restored_jar, sherd, tankard }
+import ../rules/pots { beaded_rim_sherd, reading, restored_jar, sherd, tankard }
 import ../rules/printing { pattern_across }
 import ../rules/vessel { Span, Vessel }
 import ../visits { click_at, corners, enter, marks_on, open_with }
@@ -98,4 +98,12 @@ test "a guessed base is dashed on a plate, and a click in one of its gaps still 
   expect pattern_across(marks_on(tab, ".plate"), 105.2, 116.8, 55.5).is_dashed()
   click_at(tab, ".plate", 108.2, 55.5)
   expect tab.is_focused("Base")
+}
+
+// The rim line reaches from 89.5 to 119.5 across.
+test "a click on either half of a rim line finds the top reading" {
+  tab = open_plates([beaded_rim_sherd()])
+  expect pattern_across(marks_on(tab, ".plate"), 89.5, 119.5, 18.0).gaps == []
+  click_at(tab, ".plate", each(97.0, 112.0), 18.0)
+  expect tab.is_focused("Height 1")
 }
