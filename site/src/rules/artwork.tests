@@ -1,6 +1,6 @@
 import ./assemblage { Scale }
 import ./outline { Vertex }
-import ./pots { crowded_bowl, ledged_pot, mm, tankard }
+import ./pots { crowded_bowl, fine_reading, ledged_pot, mm, sherd, tankard }
 import ./printing { Mark, Pattern, marks_along }
 import ./section { Section }
 import ./vessel { Mm, Span, Vessel }
@@ -162,4 +162,17 @@ test "a guess between two sherds shows a gap, even if it's shorter than a dash" 
     pattern = pattern_along(line, marks)
     expect pattern.dashes.size > 0 and (pattern.gaps.max() else 0) >= min(75, 5 * (line.size / 2))
   }
+}
+
+test "a long row of sharp, guessed ribs is dashed without stopping the page" {
+  set_time_limit(1m)
+  (spacing, depth) = each((30, 300), (20, 120), (15, 100))
+  readings = List.filled_by(201, index => {
+    wall: Int? = if index % 200 == 0 { 50 } else { none }
+    fine_reading(-spacing * index, 1500 + depth * (index % 2), wall, true)
+  })
+
+  pot = Vessel { ..sherd(readings), extent: :parts([]) }
+  projection = Projection { ..half_size, reduction: each(4.0, 10.0, 20.0) }
+  expect marks_of(shapes(figure.draw(pot, Section(pot)), projection)).size > 200
 }
