@@ -169,8 +169,9 @@ fn Sheet.place_dashes(edit self, line: Line) -> List<Stretch> {
   while start < length {
     clash = @first_clash(line.between(start, start + dash_length))
     if clash is some(stretch) and stretch.from < speck_length {
-      @keep_clear(line.between(start, start + stretch.to))
-      start += stretch.to
+      next = @past_gaps(line, start + stretch.to)
+      @keep_clear(line.between(start, next))
+      start = next
     } else {
       end = start + (clash?.from else dash_length)
       dashes.push(Stretch { from: start, to: min(end, length) })
@@ -180,6 +181,17 @@ fn Sheet.place_dashes(edit self, line: Line) -> List<Stretch> {
   }
 
   dashes
+}
+
+// Where a dash can next begin. Gaps that follow on are passed as one, or each line that ran beside
+// another would cut them into more slivers for the next to step over.
+fn Sheet.past_gaps(self, line: Line, from: F64) -> F64 {
+  var start = from
+  while @first_clash(line.between(start, start + dash_length)) is some(clash) and clash.from < speck_length {
+    start += clash.to
+  }
+
+  start
 }
 
 // The parts of the line on which `pattern` makes these dashes. Dashes that keep to the pattern are
