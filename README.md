@@ -68,11 +68,13 @@ and entries. Turning those into SVG, and all that the page itself does, is only 
 - The rim's diameter is taken at the top reading, and capacity is to the brim.
 - The lip's width and the floor take the place of a wall thickness that's read within them. At an
   angle, the thickness is the diagonal one.
+- A groove may be anywhere down to the tip of a flange, even one that hangs below the break.
 - A groove that would cut away a reading is rejected, as is an outline that runs into itself.
 - What survives is given by height, so a hole in the middle of a floor can't be shown.
 - On a plate, a guessed line is 1 mm of ink and then 0.8 mm of clear paper, except where lines meet
   or cross. Where two run together, one dash or gap is adjusted so that they fall into step. A guess
   that's too short for a dash and a gap has a shorter dash, and a gap before the next solid line.
+- Where many guessed lines meet, their dashes may run together.
 - A solid line is never broken to show a guess, so it hides one that lies within its width.
 - Handles, spouts, decoration and grooves on the inside aren't drawn.
 - Undo goes back 200 steps. A reload or a change in another tab clears it.
