@@ -187,7 +187,8 @@ fn Sheet.place_dashes(edit self, line: Line) -> List<Stretch> {
 // another would cut them into more slivers for the next to step over.
 fn Sheet.past_gaps(self, line: Line, from: F64) -> F64 {
   var start = from
-  while @first_clash(line.between(start, start + dash_length)) is some(clash) and clash.from < speck_length {
+  while @first_clash(line.between(start, start + dash_length)) is some(clash)
+      and clash.from < speck_length {
     start += clash.to
   }
 
