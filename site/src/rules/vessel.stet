@@ -27,7 +27,11 @@ pub data Reading {
   is_angle: Bool = false,
 }
 
-pub fn Reading.point(self) -> Point { Point { x: micrometers(@radius), y: micrometers(@height) } }
+pub fn Reading.point(self) -> Point {
+  claim result.x == @radius.units * 100 and result.y == @height.units * 100
+
+  Point { x: micrometers(@radius), y: micrometers(@height) }
+}
 
 pub table Rim | label: Str {
   rounded     | "Rounded"
@@ -76,11 +80,59 @@ pub fn Span.has(self, level: Int) -> Bool {
 // How much of the profile survives. The rest is the specialist's guess.
 pub type Extent = whole | parts(List<Span>)
 
+// Whether any part survives at this level, in micrometers. It uses none of the code that it judges.
+pub spec fn Extent.survives_at(self, level: Int) -> Bool {
+  match self {
+    :whole => true
+    :parts(spans) => any span in spans {
+      span.from.units * 100 <= level <= span.to.units * 100
+        or span.to.units * 100 <= level <= span.from.units * 100
+    }
+  }
+}
+
+pub spec fn is_between(first: Int, level: Int, second: Int) -> Bool {
+  first < level < second or second < level < first
+}
+
+// No surviving part begins or ends between these levels, though one may do so at either.
+pub spec fn Extent.has_no_edge(self, first: Int, second: Int) -> Bool {
+  if self is :parts(spans) {
+    every span in spans {
+      not is_between(first, span.from.units * 100, second)
+        and not is_between(first, span.to.units * 100, second)
+    }
+  }
+}
+
+pub spec fn Extent.all_survives(self, first: Int, second: Int) -> Bool {
+  every level in min(first, second)..=max(first, second) { @survives_at(level) }
+}
+
+// A guess runs right up to the sherds on each side of it, so its two ends don't count.
+pub spec fn Extent.none_survives(self, first: Int, second: Int) -> Bool {
+  self != :whole
+    and (first != second or not @survives_at(first))
+    and (every level in min(first, second) + 1..max(first, second) { not @survives_at(level) })
+}
+
 // Whether one surviving part reaches from one of these levels to the other.
 pub fn Extent.covers(self, first: Int, second: Int) -> Bool {
   // It never bridges a gap between sherds.
   claim if result and self is :parts(spans) {
     every level in min(first, second)..=max(first, second) { spans.any(span => span.has(level)) }
+  }
+
+  claim if result { @all_survives(first, second) }
+
+  // Between one edge and the next, it only says no if nothing survives.
+  claim if @has_no_edge(first, second) { result == @all_survives(first, second) }
+  claim if @has_no_edge(first, second) and not result { @none_survives(first, second) }
+
+  // Two sherds that don't meet are at least a tenth of a millimeter apart.
+  spec low = min(first, second)
+  prove if first != second and @survives_at(low) and @survives_at(low + 1) {
+    if self is :parts(spans) { spans.any(span => span.has(low) and span.has(low + 1)) }
   }
 
   match self {
@@ -91,6 +143,12 @@ pub fn Extent.covers(self, first: Int, second: Int) -> Bool {
 
 // The levels at which what survives may give way to what's guessed.
 pub fn Extent.edges(self) -> List<Int> {
+  claim if self is :parts(spans) {
+    every span in spans {
+      result.has(span.from.units * 100) and result.has(span.to.units * 100)
+    }
+  }
+
   match self {
     :whole => []
     :parts(spans) => spans.map(span => span.low()) + spans.map(span => span.high())
@@ -120,6 +178,8 @@ pub fn Vessel.name(self) -> Text {
 }
 
 pub fn Vessel.is_guessed(self, reading: Reading) -> Bool {
+  claim result != @extent.survives_at(reading.height.units * 100)
+
   level = micrometers(reading.height)
   not @extent.covers(level, level)
 }
