@@ -1,7 +1,7 @@
 // From what was typed to what's drawn. The rules that a drawing keeps come together here.
 import ./capacity { Capacity }
 import ./fault { Fault }
-import ./figure { Figure, has_level_line, is_honest, touches }
+import ./figure { Figure, has_base_line, has_rim_line, has_true_pen, is_honest, touches }
 import ./geometry { Bounds }
 import ./section { Section }
 import ./vessel { Vessel }
@@ -19,18 +19,35 @@ pub fn of(vessel: Vessel) -> Outcome {
 
   // A rim of any kind has a line from the top reading on one side to that on the other.
   claim if result is :drawn(drawn) and vessel.rim != :missing {
-    vessel.readings.first() is some(top)
-      and has_level_line(drawn.figure, vessel.extent, top.point(), top.point().mirrored().x)
+    has_rim_line(drawn.figure.strokes, vessel)
   }
 
   // A base of any kind has a line from the last reading to the axis, unless it's round.
   claim if result is :drawn(drawn) and vessel.base.kind != :missing {
-    vessel.readings.last() is some(last)
-      and (last.radius == 0 or has_level_line(drawn.figure, vessel.extent, last.point(), 0))
+    has_base_line(drawn.figure.strokes, vessel)
   }
 
   // Nothing that's guessed is drawn solid.
   claim if result is :drawn(drawn) { is_honest(drawn.figure, vessel.extent) }
+
+  // And nothing that survives is drawn as a guess, or left out of the black.
+  claim if result is :drawn(drawn) {
+    every stroke in drawn.figure.strokes { has_true_pen(stroke, vessel.extent) }
+  }
+
+  claim if result is :drawn(drawn) {
+    every reading in vessel.readings {
+      drawn.figure.clay.any(shape => shape.has(reading.point().mirrored()))
+        == vessel.extent.survives_at(reading.point().y)
+    }
+  }
+
+  // A whole pot has no dashes at all.
+  spec is_whole =
+    vessel.extent == :whole and vessel.rim != :missing and vessel.base.kind != :missing
+  claim if result is :drawn(drawn) and is_whole {
+    every stroke in drawn.figure.strokes { not stroke.pen.is_dashed }
+  }
 
   cut = Section(vessel) catch fault { return :rejected(fault) }
   drawn = figure.draw(vessel, cut)

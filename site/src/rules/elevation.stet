@@ -1,8 +1,8 @@
 // What can be seen of a vessel from outside, which is the right half of its drawing.
 import ./geometry { Point }
-import ./outline { Segment, Vertex, crossing, segments, split_at }
+import ./outline { Segment, Vertex, crossing, is_split, segments, split_at }
 import ./vector { Vector }
-import ./vessel { Vessel, micrometers }
+import ./vessel { Vessel, is_between, micrometers }
 import ./wall { vertex_of }
 
 // The cosine of 35 degrees. A sharper bend than that shows as a line round the pot.
@@ -35,6 +35,14 @@ pub fn base_line(vessel: Vessel) -> List<Segment> {
 
 // The parts of the outside that no overhang hides.
 pub fn silhouette(outside: [Vertex]) -> List<Segment> {
+  claim every level: Int {
+    if is_split(outside, level) {
+      every segment in result {
+        not is_between(segment.from.point.y, level, segment.to.point.y)
+      }
+    }
+  }
+
   var turning_levels = List<Int>()
   for index in 1..outside.size - 1 {
     if turns_back(outside, index) { turning_levels.push(outside[index].point.y) }
@@ -54,6 +62,10 @@ pub fn past_flange(vessel: Vessel, line: Segment) -> Segment? {
 
 // The level lines that the base and each angle and groove make across the pot.
 pub fn bands(vessel: Vessel, outside: [Vertex]) -> List<Segment> {
+  claim every line in result {
+    line.from.point.y == line.to.point.y and line.from.point.x == 0
+  }
+
   var lines = List<Segment>()
   for index, vertex in outside {
     if is_edge(vessel, outside, index) and is_in_sight(outside, vertex.point, vertex.point) {

@@ -1,7 +1,7 @@
 // The conventional drawing of a vessel: its cut wall on the left, and its outside on the right.
 import ./elevation
 import ./geometry { Point, micrometers_per_mm }
-import ./outline { Segment, Vertex, passes_through, segments, split_at }
+import ./outline { Segment, Vertex, is_split, passes_through, segments, split_at }
 import ./section { Section }
 import ./vector { Vector }
 import ./vessel { Extent, Vessel }
@@ -15,6 +15,8 @@ pub table Pen  | is_dashed: Bool {
   // This shows that the wall went on beyond a break.
   continuation | true
 }
+
+claim every pen: Pen { pen.is_dashed == (pen is :guess | :continuation) }
 
 const continuation_length = 10 * micrometers_per_mm
 
@@ -31,8 +33,8 @@ pub spec fn touches(strokes: [Stroke], point: Point) -> Bool {
 }
 
 // One level stroke joins `end` to `other_x`, and it's solid exactly if its height survives.
-pub spec fn has_level_line(figure: Figure, extent: Extent, end: Point, other_x: Int) -> Bool {
-  figure.strokes.any(stroke => {
+pub spec fn has_level_line(strokes: [Stroke], extent: Extent, end: Point, other_x: Int) -> Bool {
+  strokes.any(stroke => {
     (from, to) = (stroke.from.point, stroke.to.point)
     from.y == to.y
       and ((from == end and to.x == other_x) or (to == end and from.x == other_x))
@@ -52,27 +54,100 @@ pub spec fn is_honest(figure: Figure, extent: Extent) -> Bool {
     })
 }
 
+// Apart from the lines beyond a break, a stroke is solid if all of its heights survive, and
+// otherwise it's a guess and none of them do.
+pub spec fn has_true_pen(stroke: Stroke, extent: Extent) -> Bool {
+  (from, to) = (stroke.from.point.y, stroke.to.point.y)
+  match stroke.pen {
+    :cut | :contour | :detail => extent.all_survives(from, to)
+    :guess => extent.none_survives(from, to)
+    :continuation => true
+  }
+}
+
+pub spec fn has_rim_line(strokes: [Stroke], vessel: Vessel) -> Bool {
+  vessel.readings.first() is some(top)
+    and has_level_line(strokes, vessel.extent, top.point(), -top.point().x)
+}
+
+pub spec fn has_base_line(strokes: [Stroke], vessel: Vessel) -> Bool {
+  vessel.readings.last() is some(last)
+    and (last.radius == 0 or has_level_line(strokes, vessel.extent, last.point(), 0))
+}
+
+pub spec fn is_split_at_edges(line: [Vertex], extent: Extent) -> Bool {
+  every edge in extent.edges() { is_split(line, edge) }
+}
+
+spec fn cross_no_edge(lines: [Segment], extent: Extent) -> Bool {
+  every line in lines { extent.has_no_edge(line.from.point.y, line.to.point.y) }
+}
+
 pub fn draw(vessel: Vessel, section: Section) -> Figure {
   claim is_honest(result, vessel.extent)
+  claim if is_split_at_edges(section.outside, vessel.extent) {
+    every stroke in result.strokes { has_true_pen(stroke, vessel.extent) }
+  }
+
+  claim if vessel.rim != :missing and vessel.base.kind != :missing {
+    every stroke in result.strokes { stroke.pen != :continuation }
+  }
+
+  claim every vertex in section.outside {
+    if vessel.extent.survives_at(vertex.point.y) {
+      result.clay.any(shape => shape.has(vertex.point.mirrored()))
+    }
+  }
+
   claim every vertex in section.inside { touches(result.strokes, vertex.point.mirrored()) }
   claim every vertex in section.outside { touches(result.strokes, vertex.point.mirrored()) }
+  claim if vessel.rim != :missing { has_rim_line(result.strokes, vessel) }
+  claim if vessel.base.kind != :missing { has_base_line(result.strokes, vessel) }
 
-  extent = vessel.extent
   edge = cut_edge(vessel, section)
-  cut = inked(segments(edge), :cut, extent)
+  cut = inked(segments(edge), :cut, vessel.extent)
+  prove every vertex in edge { touches(cut, vertex.point) }
   side = elevation.without_underside(vessel, section.outside)
-  rest = inked(elevation.silhouette(side) + elevation.base_line(vessel), :contour, extent)
-    + inked(
-      elevation.rim_line(vessel) + elevation.bands(vessel, side) + center_line(section, extent),
-      :detail,
-      extent,
-    )
-    + breaks(vessel, section)
-  Figure { strokes: cut + rest, clay: clay_within(edge, extent) }
+  rest = contours(vessel, side) + details(vessel, section, side) + breaks(vessel, section)
+  prove every vertex in edge { touches(cut + rest, vertex.point) }
+  Figure { strokes: cut + rest, clay: clay_within(edge, vessel.extent) }
+}
+
+fn contours(vessel: Vessel, side: [Vertex]) -> List<Stroke> {
+  claim is_inked(result, vessel.extent)
+  claim if is_split_at_edges(side, vessel.extent) {
+    every stroke in result { has_true_pen(stroke, vessel.extent) }
+  }
+
+  claim if vessel.base.kind != :missing { has_base_line(result, vessel) }
+
+  inked(elevation.silhouette(side) + elevation.base_line(vessel), :contour, vessel.extent)
+}
+
+fn details(vessel: Vessel, section: Section, side: [Vertex]) -> List<Stroke> {
+  claim is_inked(result, vessel.extent)
+  claim every stroke in result { has_true_pen(stroke, vessel.extent) }
+  claim if vessel.rim != :missing { has_rim_line(result, vessel) }
+
+  level = elevation.rim_line(vessel) + elevation.bands(vessel, side)
+  inked(level + center_line(section, vessel.extent), :detail, vessel.extent)
+}
+
+spec fn is_inked(strokes: [Stroke], extent: Extent) -> Bool {
+  every stroke in strokes {
+    stroke.pen == :guess
+      or (stroke.pen != :continuation and extent.covers(stroke.from.point.y, stroke.to.point.y))
+  }
 }
 
 // What survives is drawn with the pen, and all else as a guess.
 fn inked(lines: [Segment], pen: Pen, extent: Extent) -> List<Stroke> {
+  proved require pen is :cut | :contour | :detail
+  claim is_inked(result, extent)
+  claim if cross_no_edge(lines, extent) {
+    every stroke in result { has_true_pen(stroke, extent) }
+  }
+
   claim every line in lines {
     touches(result, line.from.point) and touches(result, line.to.point)
   }
@@ -88,6 +163,7 @@ fn cut_edge(vessel: Vessel, section: Section) -> List<Vertex> {
   claim every vertex in section.inside { result.has(vertex.mirrored()) }
   claim every vertex in section.outside { result.has(vertex.mirrored()) }
   claim result.size >= 2
+  claim is_split_at_edges(result, vessel.extent)
 
   var edge = section.inside.reversed() + section.outside
   if vessel.base.kind == :missing { edge.push(edge[0]) }
@@ -95,6 +171,8 @@ fn cut_edge(vessel: Vessel, section: Section) -> List<Vertex> {
 }
 
 fn center_line(section: Section, extent: Extent) -> List<Segment> {
+  claim cross_no_edge(result, extent)
+
   top = section.outside[0]
   bottom = section.outside.min_by(vertex => vertex.point.y) else top
   ends = [top, bottom].map(end => Vertex { ..end, point: Point { x: 0, y: end.point.y } })
@@ -103,6 +181,10 @@ fn center_line(section: Section, extent: Extent) -> List<Segment> {
 
 // The ring gets a vertex wherever it leaves a span, so dropping those beyond it trims the shape.
 fn clay_within(edge: [Vertex], extent: Extent) -> List<List<Point>> {
+  claim every vertex in edge {
+    if extent.survives_at(vertex.point.y) { result.any(shape => shape.has(vertex.point)) }
+  }
+
   ring = split_at(edge + edge[..1], extent.edges()).map(vertex => vertex.point)
   match extent {
     :whole => [ring]
@@ -112,6 +194,7 @@ fn clay_within(edge: [Vertex], extent: Extent) -> List<List<Point>> {
 
 fn breaks(vessel: Vessel, section: Section) -> List<Stroke> {
   claim every stroke in result { stroke.pen == :continuation }
+  claim if vessel.rim != :missing and vessel.base.kind != :missing { result.is_empty() }
 
   (outside, inside, last) = (section.outside, section.inside, vessel.readings.size - 1)
 

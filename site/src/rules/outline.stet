@@ -26,10 +26,22 @@ pub fn passes_through(line: [Vertex], point: Point) -> Bool {
   line.any(vertex => vertex.point == point)
 }
 
+// The line only gets from one side of this level to the other by way of a vertex that's on it.
+pub spec fn is_split(line: [Vertex], level: Int) -> Bool {
+  every index in 1..line.size {
+    (from, to) = (line[index - 1].point.y, line[index].point.y)
+    not (from < level < to or to < level < from)
+  }
+}
+
 // Adds a vertex wherever the line crosses one of these levels.
 pub fn split_at(line: [Vertex], levels: [Int]) -> List<Vertex> {
   claim every vertex in line { result.has(vertex) }
   claim result.size >= line.size
+  claim every level in levels { is_split(result, level) }
+  claim every level: Int {
+    if is_split(line, level) { is_split(result, level) }
+  }
 
   var split: List<Vertex> = line
   for level in levels { split = split_at_level(split, level) }
@@ -39,9 +51,19 @@ pub fn split_at(line: [Vertex], levels: [Int]) -> List<Vertex> {
 fn split_at_level(line: [Vertex], level: Int) -> List<Vertex> {
   claim every vertex in line { result.has(vertex) }
   claim result.size >= line.size
+  claim is_split(result, level)
+  claim every other: Int {
+    if is_split(line, other) { is_split(result, other) }
+  }
 
   var split = List<Vertex>()
   for index, vertex in line {
+    invariant split.last() == line[..index].last()
+    invariant is_split(split, level)
+    invariant every other: Int {
+      if is_split(line, other) { is_split(split, other) }
+    }
+
     if index > 0 and crossing(line[index - 1], vertex, level) is some(found) { split.push(found) }
     split.push(vertex)
   }
@@ -61,6 +83,9 @@ pub fn crossing(from: Vertex, to: Vertex, level: Int) -> Vertex? {
 // Leaves out each vertex that's at the same point as the one before it.
 pub fn without_repeats(line: [Vertex]) -> List<Vertex> {
   claim every vertex in line { passes_through(result, vertex.point) }
+  claim every level: Int {
+    if is_split(line, level) { is_split(result, level) }
+  }
 
   var kept = List<Vertex>()
   for vertex in line {

@@ -3,7 +3,7 @@ import ./fault { Fault, Problem }
 import ./foot
 import ./geometry { Point, segments_meet, turn }
 import ./grooves
-import ./outline { Vertex, passes_through, split_at, without_repeats }
+import ./outline { Vertex, is_split, passes_through, split_at, without_repeats }
 import ./vessel { Vessel }
 import ./wall
 
@@ -25,6 +25,10 @@ spec fn are_apart(first: [Vertex], second: [Vertex]) -> Bool {
 pub fn Section.new(vessel: Vessel) -> Section {
   claim if succeeds {
     every reading in vessel.readings { passes_through(result.outside, reading.point()) }
+  }
+
+  claim if succeeds {
+    every edge in vessel.extent.edges() { is_split(result.outside, edge) }
   }
 
   check_readings(vessel)
