@@ -2,6 +2,7 @@
 // widest reading is the vessel's girth, as someone with calipers would expect.
 import ./geometry { Point, micrometers_per_mm }
 import ./outline { Vertex }
+import ./route { visits }
 import ./vector { Vector }
 
 // A point for the line to pass through. At a corner it may turn sharply.
@@ -15,9 +16,12 @@ const most_steps = 16
 
 pub fn through(knots: [Knot]) -> List<Vertex> {
   claim every knot in knots { result.has(knot.vertex) }
+  claim visits(result, knots.map(knot => knot.vertex.point))
 
   var line = List<Vertex>()
   for index, knot in knots {
+    invariant visits(line, knots[..index].map(done => done.vertex.point))
+
     line.push(knot.vertex)
     if index + 1 < knots.size {
       steps = span(knots, index)

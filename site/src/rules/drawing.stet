@@ -1,7 +1,9 @@
 // From what was typed to what's drawn. The rules that a drawing keeps come together here.
 import ./capacity { Capacity }
 import ./fault { Fault }
-import ./figure { Figure, has_base_line, has_rim_line, has_true_pen, is_honest, touches }
+import ./figure {
+  Figure, has_base_line, has_rim_line, has_true_pen, is_honest, starts_with_line_through, touches,
+}
 import ./geometry { Bounds }
 import ./section { Section }
 import ./vessel { Vessel }
@@ -15,6 +17,11 @@ pub fn of(vessel: Vessel) -> Outcome {
   // The cut wall's outline passes through every reading.
   claim if result is :drawn(drawn) {
     every reading in vessel.readings { touches(drawn.figure.strokes, reading.point().mirrored()) }
+  }
+
+  // It does so as one unbroken line, in the table's order.
+  claim if result is :drawn(drawn) {
+    starts_with_line_through(drawn.figure.strokes, vessel.cut_profile())
   }
 
   // A rim of any kind has a line from the top reading on one side to that on the other.

@@ -2,6 +2,7 @@
 import ./elevation
 import ./geometry { Point, micrometers_per_mm }
 import ./outline { Segment, Vertex, is_split, passes_through, segments, split_at }
+import ./route { visits }
 import ./section { Section }
 import ./vector { Vector }
 import ./vessel { Extent, Vessel }
@@ -30,6 +31,19 @@ pub data Figure {
 
 pub spec fn touches(strokes: [Stroke], point: Point) -> Bool {
   strokes.any(stroke => stroke.from.point == point or stroke.to.point == point)
+}
+
+// The first strokes make one line, in which each begins where the last ended, and it goes through
+// the points in order. None of them is a line beyond a break.
+pub spec fn starts_with_line_through(strokes: [Stroke], points: [Point]) -> Bool {
+  any count in 1..=strokes.size { is_line_through(strokes[..count], points) }
+}
+
+pub spec fn is_line_through(strokes: [Stroke], points: [Point]) -> Bool {
+  strokes.first() is some(first)
+    and (every index in 1..strokes.size { strokes[index - 1].to == strokes[index].from })
+    and (every stroke in strokes { stroke.pen != :continuation })
+    and visits([first.from] + strokes.map(stroke => stroke.to), points)
 }
 
 // One level stroke joins `end` to `other_x`, and it's solid exactly if its height survives.
@@ -101,15 +115,22 @@ pub fn draw(vessel: Vessel, section: Section) -> Figure {
 
   claim every vertex in section.inside { touches(result.strokes, vertex.point.mirrored()) }
   claim every vertex in section.outside { touches(result.strokes, vertex.point.mirrored()) }
+  claim if visits(section.outside, vessel.profile()) {
+    starts_with_line_through(result.strokes, vessel.cut_profile())
+  }
+
   claim if vessel.rim != :missing { has_rim_line(result.strokes, vessel) }
   claim if vessel.base.kind != :missing { has_base_line(result.strokes, vessel) }
 
   edge = cut_edge(vessel, section)
   cut = inked(segments(edge), :cut, vessel.extent)
   prove every vertex in edge { touches(cut, vertex.point) }
+  prove [cut[0].from] + cut.map(stroke => stroke.to) == edge
+  prove if visits(edge, vessel.cut_profile()) { is_line_through(cut, vessel.cut_profile()) }
   side = elevation.without_underside(vessel, section.outside)
   rest = contours(vessel, side) + details(vessel, section, side) + breaks(vessel, section)
   prove every vertex in edge { touches(cut + rest, vertex.point) }
+  prove (cut + rest)[..cut.size] == cut
   Figure { strokes: cut + rest, clay: clay_within(edge, vessel.extent) }
 }
 
@@ -164,10 +185,19 @@ fn cut_edge(vessel: Vessel, section: Section) -> List<Vertex> {
   claim every vertex in section.outside { result.has(vertex.mirrored()) }
   claim result.size >= 2
   claim is_split_at_edges(result, vessel.extent)
+  claim if visits(section.outside, vessel.profile()) { visits(result, vessel.cut_profile()) }
 
   var edge = section.inside.reversed() + section.outside
   if vessel.base.kind == :missing { edge.push(edge[0]) }
-  split_at(edge, vessel.extent.edges()).map(vertex => vertex.mirrored())
+  right = split_at(edge, vessel.extent.edges())
+  left = right.map(vertex => vertex.mirrored())
+  prove if visits(section.outside, vessel.profile()) { visits(left, vessel.cut_profile()) } by {
+    closing = edge[section.inside.size + section.outside.size..]
+    route.visits_within(edge[..section.inside.size], section.outside, closing, vessel.profile())
+    route.visits_in_mirror(right, vessel.profile(), left, vessel.cut_profile())
+  }
+
+  left
 }
 
 fn center_line(section: Section, extent: Extent) -> List<Segment> {

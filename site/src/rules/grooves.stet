@@ -2,6 +2,7 @@
 import ./fault { Fault, Problem }
 import ./geometry { Point }
 import ./outline { Source, Vertex, split_at }
+import ./route { visits }
 import ./vector { Vector }
 import ./vessel { Groove, Vessel, micrometers }
 
@@ -9,6 +10,10 @@ const steps = 8
 
 pub fn removes(groove: Groove, point: Point) -> Bool {
   groove.lower_edge() < point.y < groove.upper_edge()
+}
+
+pub spec fn spares(groove: Groove, points: [Point]) -> Bool {
+  every point in points { not removes(groove, point) }
 }
 
 // Fails with a Fault if a groove can't be where it's said to be.
@@ -45,6 +50,12 @@ pub fn cut_all(outside: [Vertex], grooves: [Groove]) -> List<Vertex> {
     result.has(vertex) or grooves.any(groove => removes(groove, vertex.point))
   }
 
+  claim every points: List<Point> {
+    if visits(outside, points) and (every groove in grooves { spares(groove, points) }) {
+      visits(result, points)
+    }
+  }
+
   var line: List<Vertex> = outside
   for index, groove in grooves {
     line = cut(split_at(line, [groove.upper_edge(), groove.lower_edge()]), groove, :groove(index))
@@ -56,13 +67,24 @@ pub fn cut_all(outside: [Vertex], grooves: [Groove]) -> List<Vertex> {
 // Under an overhang the line passes the same height again, and only its first pass is cut.
 fn cut(line: [Vertex], groove: Groove, source: Source) -> List<Vertex> {
   claim every vertex in line { result.has(vertex) or removes(groove, vertex.point) }
+  claim every points: List<Point> {
+    if visits(line, points) and spares(groove, points) { visits(result, points) }
+  }
 
   end = line.find_where(vertex => vertex.point.y <= groove.lower_edge())
     else panic("the groove ends on the wall")
   start = line[..end].find_last_where(vertex => vertex.point.y >= groove.upper_edge())
     else panic("the groove begins on the wall")
   notch = hollow(line[start].point, line[end].point, F64(micrometers(groove.depth)))
-  line[..start + 1] + notch.map(point => Vertex { point, source }) + line[end..]
+    .map(point => Vertex { point, source })
+  (above, below) = (line[..start + 1], line[end..])
+  prove every points: List<Point> {
+    if visits(line, points) and spares(groove, points) { visits(above + notch + below, points) }
+  } by {
+    route.visits_by_detour(above, line[start + 1..end], notch, below, points)
+  }
+
+  above + notch + below
 }
 
 // Half an ellipse between two points, without them.

@@ -1,5 +1,6 @@
 // An outline is a list of vertices that are joined by straight lines.
 import ./geometry { Point }
+import ./route { visits }
 
 // The measurement that a part of a drawing comes from. Readings and grooves go by their positions.
 pub type Source = reading(Int) | groove(Int) | base
@@ -43,6 +44,10 @@ pub fn split_at(line: [Vertex], levels: [Int]) -> List<Vertex> {
     if is_split(line, level) { is_split(result, level) }
   }
 
+  claim every points: List<Point> {
+    if visits(line, points) { visits(result, points) }
+  }
+
   var split: List<Vertex> = line
   for level in levels { split = split_at_level(split, level) }
   split
@@ -56,12 +61,20 @@ fn split_at_level(line: [Vertex], level: Int) -> List<Vertex> {
     if is_split(line, other) { is_split(result, other) }
   }
 
+  claim every points: List<Point> {
+    if visits(line, points) { visits(result, points) }
+  }
+
   var split = List<Vertex>()
   for index, vertex in line {
     invariant split.last() == line[..index].last()
     invariant is_split(split, level)
     invariant every other: Int {
       if is_split(line, other) { is_split(split, other) }
+    }
+
+    invariant every points: List<Point> {
+      if visits(line[..index], points) { visits(split, points) }
     }
 
     if index > 0 and crossing(line[index - 1], vertex, level) is some(found) { split.push(found) }
@@ -80,6 +93,10 @@ pub fn crossing(from: Vertex, to: Vertex, level: Int) -> Vertex? {
   Vertex { point: Point { x, y: level }, source: nearer.source }
 }
 
+pub spec fn always_moves(points: [Point]) -> Bool {
+  every index in 1..points.size { points[index - 1] != points[index] }
+}
+
 // Leaves out each vertex that's at the same point as the one before it.
 pub fn without_repeats(line: [Vertex]) -> List<Vertex> {
   claim every vertex in line { passes_through(result, vertex.point) }
@@ -87,8 +104,17 @@ pub fn without_repeats(line: [Vertex]) -> List<Vertex> {
     if is_split(line, level) { is_split(result, level) }
   }
 
+  claim every points: List<Point> {
+    if visits(line, points) and always_moves(points) { visits(result, points) }
+  }
+
   var kept = List<Vertex>()
-  for vertex in line {
+  for index, vertex in line {
+    invariant kept.last()?.point == line[..index].last()?.point
+    invariant every points: List<Point> {
+      if visits(line[..index], points) and always_moves(points) { visits(kept, points) }
+    }
+
     if kept.last()?.point != vertex.point { kept.push(vertex) }
   }
 

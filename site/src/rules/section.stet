@@ -3,7 +3,8 @@ import ./fault { Fault, Problem }
 import ./foot
 import ./geometry { Point, segments_meet, turn }
 import ./grooves
-import ./outline { Vertex, is_split, passes_through, split_at, without_repeats }
+import ./outline { Vertex, always_moves, is_split, passes_through, split_at, without_repeats }
+import ./route { visits }
 import ./vessel { Vessel }
 import ./wall
 
@@ -31,6 +32,8 @@ pub fn Section.new(vessel: Vessel) -> Section {
     every edge in vessel.extent.edges() { is_split(result.outside, edge) }
   }
 
+  claim if succeeds { visits(result.outside, vessel.profile()) }
+
   check_readings(vessel)
   check_base(vessel)
   grooves.check(vessel)
@@ -51,6 +54,8 @@ fn ring_of(outside: [Vertex], inside: [Vertex]) -> List<Point> {
 }
 
 fn check_readings(vessel: Vessel) {
+  claim if succeeds { always_moves(vessel.profile()) }
+
   readings = vessel.readings
   if readings.all(reading => reading.height == readings[0].height) {
     fail Fault { problem: :too_few_readings }

@@ -177,6 +177,13 @@ pub fn Vessel.name(self) -> Text {
   if @form.is_blank() { "Unnamed vessel" } else { @form.trim() }
 }
 
+// The measured points in the table's order, as they are on the right and on the left.
+pub spec fn Vessel.profile(self) -> [Point] { @readings.map(reading => reading.point()) }
+
+pub spec fn Vessel.cut_profile(self) -> [Point] {
+  @readings.map(reading => Point { x: -reading.point().x, y: reading.point().y })
+}
+
 pub fn Vessel.is_guessed(self, reading: Reading) -> Bool {
   claim result != @extent.survives_at(reading.height.units * 100)
 

@@ -5,6 +5,7 @@ import ./geometry { Point }
 import ./lining
 import ./lip { Lip }
 import ./outline { Vertex, passes_through }
+import ./route { visits }
 import ./vessel { Vessel, micrometers }
 
 // Both faces run from the top down.
@@ -17,6 +18,7 @@ pub fn vertex_of(vessel: Vessel, index: Int) -> Vertex {
 // The top reading and one other must have a thickness.
 pub fn faces(vessel: Vessel) -> Faces {
   claim every reading in vessel.readings { passes_through(result.outside, reading.point()) }
+  claim visits(result.outside, vessel.profile())
 
   gauged = gauged_readings(vessel)
   rim = lip.shape(vessel.rim, vessel.readings[0], vessel.readings[gauged[1]])
@@ -68,9 +70,22 @@ fn outer_knots(vessel: Vessel, rim: Lip?) -> List<Knot> {
 
 fn outside(vessel: Vessel, rim: Lip?) -> List<Vertex> {
   claim every index in 0..vessel.readings.size { result.has(vertex_of(vessel, index)) }
+  claim visits(result, vessel.profile())
 
-  body = curve.through(outer_knots(vessel, rim))
-  outer_lip(vessel, rim) + body + foot.underside(vessel.base, body)
+  (top, knots) = (outer_lip(vessel, rim), outer_knots(vessel, rim))
+  body = curve.through(knots)
+  underside = foot.underside(vessel.base, body)
+
+  // The lip has the first reading, and the body has all the others.
+  spec points = vessel.profile()
+  spec knotted = knots.map(knot => knot.vertex.point)
+  prove knotted[1..] == points[1..]
+  proof route.visits_later(body, knotted)
+  proof route.visits_within([], top[..1], top[1..], points[..1])
+  proof route.visits_both(top, points[..1], body, points[1..])
+  proof route.visits_both(top + body, points, underside, [])
+
+  top + body + underside
 }
 
 // What the inside follows from each gauged reading to the next. That's the outside itself, except
