@@ -97,6 +97,12 @@ pub spec fn always_moves(points: [Point]) -> Bool {
   every index in 1..points.size { points[index - 1] != points[index] }
 }
 
+pub spec fn has_no_repeat(line: [Vertex]) -> Bool {
+  every later in 0..line.size {
+    every earlier in 0..later { line[earlier].point != line[later].point }
+  }
+}
+
 // Leaves out each vertex that's at the same point as the one before it.
 pub fn without_repeats(line: [Vertex]) -> List<Vertex> {
   claim every vertex in line { passes_through(result, vertex.point) }

@@ -3,7 +3,9 @@ import ./fault { Fault, Problem }
 import ./foot
 import ./geometry { Point, segments_meet, turn }
 import ./grooves
-import ./outline { Vertex, always_moves, is_split, passes_through, split_at, without_repeats }
+import ./outline {
+  Vertex, always_moves, has_no_repeat, is_split, passes_through, split_at, without_repeats,
+}
 import ./route { visits }
 import ./vessel { Vessel }
 import ./wall
@@ -13,6 +15,9 @@ pub type Section { pub readonly outside: List<Vertex>, pub readonly inside: List
   // The inside never crosses the outside, or even touches it.
   claim are_apart(@outside, @inside)
   claim @outside.size >= 2 and @inside.size >= 2
+  // Neither face runs into itself, or goes past the axis.
+  claim is_simple(@outside) and is_simple(@inside) and has_no_repeat(@outside)
+  claim every vertex in @outside + @inside { vertex.point.x >= 0 }
 
 spec fn are_apart(first: [Vertex], second: [Vertex]) -> Bool {
   every i in 1..first.size {
@@ -20,6 +25,25 @@ spec fn are_apart(first: [Vertex], second: [Vertex]) -> Bool {
       not segments_meet(first[i - 1].point, first[i].point, second[j - 1].point, second[j].point)
     }
   }
+}
+
+// Only segments that follow one another meet.
+spec fn is_simple(line: [Vertex]) -> Bool {
+  every i in 1..line.size {
+    every j in i + 2..line.size {
+      not segments_meet(line[i - 1].point, line[i].point, line[j - 1].point, line[j].point)
+    }
+  }
+}
+
+// Nothing is higher than the rim, and only a flange may hang below a break.
+spec fn is_in_order(vessel: Vessel, index: Int) -> Bool {
+  require 0 <= index < vessel.readings.size
+
+  here = vessel.readings[index]
+  may_hang = vessel.base.kind == :missing and here.wall is none and index > 0
+  here.height <= vessel.readings[0].height
+    and (here.height >= vessel.readings[vessel.readings.size - 1].height or may_hang)
 }
 
 // Fails with a Fault if the measurements don't make a wall.
@@ -33,6 +57,10 @@ pub fn Section.new(vessel: Vessel) -> Section {
   }
 
   claim if succeeds { visits(result.outside, vessel.profile()) }
+  claim if succeeds {
+    vessel.readings.size >= 2
+      and (every index in 0..vessel.readings.size { is_in_order(vessel, index) })
+  }
 
   check_readings(vessel)
   check_base(vessel)
@@ -55,6 +83,10 @@ fn ring_of(outside: [Vertex], inside: [Vertex]) -> List<Point> {
 
 fn check_readings(vessel: Vessel) {
   claim if succeeds { always_moves(vessel.profile()) }
+  claim if succeeds {
+    vessel.readings.size >= 2
+      and (every index in 0..vessel.readings.size { is_in_order(vessel, index) })
+  }
 
   readings = vessel.readings
   if readings.all(reading => reading.height == readings[0].height) {
@@ -69,12 +101,8 @@ fn check_readings(vessel: Vessel) {
 }
 
 fn reading_problem(vessel: Vessel, index: Int) -> Problem? {
-  // Nothing is higher than the rim, and only a flange may hang below a break.
-  spec here = vessel.readings[index]
-  spec may_hang = vessel.base.kind == :missing and here.wall is none and index > 0
-  claim (result == :out_of_order)
-    == (here.height > vessel.readings[0].height
-      or (here.height < vessel.readings[vessel.readings.size - 1].height and not may_hang))
+  proved require 0 <= index < vessel.readings.size
+  claim (result == :out_of_order) != is_in_order(vessel, index)
 
   readings = vessel.readings
   (reading, last) = (readings[index], readings.size - 1)
@@ -107,6 +135,13 @@ fn check_base(vessel: Vessel) {
 
 fn flaw(outside: [Vertex], inside: [Vertex]) -> (Problem, Vertex)? {
   claim if result is none { are_apart(outside, inside) }
+  claim if result is none {
+    is_simple(outside) and is_simple(inside) and has_no_repeat(outside)
+  }
+
+  claim if result is none {
+    every vertex in outside + inside { vertex.point.x >= 0 }
+  }
 
   if outside.size < 2 or inside.size < 2 { return (:base_too_large, inside[0]) }
   if meeting(outside, inside) is some(at) { return (:crossed, at) }
@@ -146,11 +181,15 @@ fn meeting(first: [Vertex], second: [Vertex]) -> Vertex? {
 
 // One face, with the edges that join it to the other at the top and the bottom.
 fn capped(face: [Vertex], other: [Vertex]) -> List<Vertex> {
+  claim if is_simple(result) { is_simple(face) and has_no_repeat(face) }
+
   [other[0]] + face + [other[other.size - 1]]
 }
 
 // A vertex that's beside a place where the line meets itself.
 fn tangle(line: [Vertex]) -> Vertex? {
+  claim (result is none) == is_simple(line)
+
   for index in 2..line.size {
     if meeting(line[index - 2..index], line[index..]) is some(at) { return at }
   }
