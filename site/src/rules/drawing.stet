@@ -2,7 +2,8 @@
 import ./capacity { Capacity }
 import ./fault { Fault }
 import ./figure {
-  Figure, has_base_line, has_rim_line, has_true_pen, is_honest, starts_with_line_through, touches,
+  Figure, has_base_line, has_rim_line, has_true_pen, is_honest, shows_side,
+  starts_with_line_through, touches,
 }
 import ./geometry { Bounds }
 import ./section { Section }
@@ -22,6 +23,11 @@ pub fn of(vessel: Vessel) -> Outcome {
   // It does so as one unbroken line, in the table's order.
   claim if result is :drawn(drawn) {
     starts_with_line_through(drawn.figure.strokes, vessel.cut_profile())
+  }
+
+  // So does the outline on the right, except where the pot itself hides it.
+  claim if result is :drawn(drawn) and Section(vessel) returns wall {
+    shows_side(drawn.figure.strokes, vessel, wall.outside)
   }
 
   // A rim of any kind has a line from the top reading on one side to that on the other.

@@ -1,6 +1,7 @@
 // What can be seen of a vessel from outside, which is the right half of its drawing.
 import ./geometry { Point }
-import ./outline { Segment, Vertex, crossing, is_split, segments, split_at }
+import ./outline { Segment, Vertex, crossing, has_no_repeat, is_split, segments, split_at }
+import ./route { visits }
 import ./vector { Vector }
 import ./vessel { Vessel, is_between, micrometers }
 import ./wall { vertex_of }
@@ -8,10 +9,43 @@ import ./wall { vertex_of }
 // The cosine of 35 degrees. A sharper bend than that shows as a line round the pot.
 const sharp_bend = 0.82
 
+// The stretch from `upper` down to `lower` passes further from the axis than the spot does. The
+// spot's coordinates are doubled, so that it can be halfway between two points.
+spec fn passes_outside(upper: Point, lower: Point, twice_x: Int, twice_y: Int) -> Bool {
+  upper.y > lower.y
+    and 2 * lower.y <= twice_y <= 2 * upper.y
+    and (upper.x - lower.x) * (twice_y - 2 * lower.y)
+      > (twice_x - 2 * lower.x) * (upper.y - lower.y)
+}
+
+// The pot is wider than the spot halfway between two points, both just above it and just below.
+pub spec fn is_hidden(outside: [Vertex], first: Point, second: Point) -> Bool {
+  (twice_x, twice_y) = (first.x + second.x, first.y + second.y)
+  (any index in 1..outside.size {
+    passes_outside(outside[index - 1].point, outside[index].point, twice_x, twice_y)
+      and 2 * outside[index - 1].point.y > twice_y
+  })
+    and (any index in 1..outside.size {
+      passes_outside(outside[index - 1].point, outside[index].point, twice_x, twice_y)
+        and 2 * outside[index].point.y < twice_y
+    })
+}
+
 // Whatever is beyond the last reading is under the pot, where it can't be seen from the side.
 pub fn without_underside(vessel: Vessel, outside: [Vertex]) -> List<Vertex> {
+  claim result.size <= outside.size and result == outside[..result.size]
+  claim if visits(outside, vessel.profile()) and has_no_repeat(outside) {
+    visits(result, vessel.profile())
+  }
+
   last = vessel.readings[vessel.readings.size - 1].point()
   end = outside.find_where(vertex => vertex.point == last) else panic("it has every reading")
+  prove if visits(outside, vessel.profile()) and has_no_repeat(outside) {
+    visits(outside[..end + 1], vessel.profile())
+  } by {
+    route.visits_without_tail(outside[..end + 1], outside[end + 1..], vessel.profile())
+  }
+
   outside[..end + 1]
 }
 
@@ -43,14 +77,26 @@ pub fn silhouette(outside: [Vertex]) -> List<Segment> {
     }
   }
 
-  var turning_levels = List<Int>()
-  for index in 1..outside.size - 1 {
-    if turns_back(outside, index) { turning_levels.push(outside[index].point.y) }
+  // A stretch is only left out if it's hidden.
+  spec line = split_at(outside, turning_levels(outside))
+  claim every index in 1..line.size {
+    (from, to) = (line[index - 1], line[index])
+    result.has(Segment { from, to }) or is_hidden(outside, from.point, to.point)
   }
 
-  if turning_levels.is_empty() { return segments(outside) }
-  segments(split_at(outside, turning_levels))
-    .filter(segment => is_in_sight(outside, segment.from.point, segment.to.point))
+  levels = turning_levels(outside)
+  stretches = segments(split_at(outside, levels))
+  if levels.is_empty() { return stretches }
+  stretches.filter(segment => is_in_sight(outside, segment.from.point, segment.to.point))
+}
+
+pub fn turning_levels(outside: [Vertex]) -> List<Int> {
+  var levels = List<Int>()
+  for index in 1..outside.size - 1 {
+    if turns_back(outside, index) { levels.push(outside[index].point.y) }
+  }
+
+  levels
 }
 
 // The part of a line beyond the break that shows, if a flange hangs down in front of it.
@@ -106,6 +152,8 @@ fn turns_back(outside: [Vertex], index: Int) -> Bool {
 // Whether the spot that's halfway between two points can be seen. It's hidden only if the pot is
 // wider both just above it and just below, so what's level with the edge of a flange still shows.
 fn is_in_sight(outside: [Vertex], first: Point, second: Point) -> Bool {
+  claim result or is_hidden(outside, first, second)
+
   (twice_x, twice_y) = (first.x + second.x, first.y + second.y)
   var is_wider_above = false, is_wider_below = false
   for index in 1..outside.size {

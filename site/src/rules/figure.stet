@@ -1,5 +1,5 @@
 // The conventional drawing of a vessel: its cut wall on the left, and its outside on the right.
-import ./elevation
+import ./elevation { is_hidden }
 import ./geometry { Point, micrometers_per_mm }
 import ./outline { Segment, Vertex, is_split, passes_through, segments, split_at }
 import ./route { visits }
@@ -44,6 +44,23 @@ pub spec fn is_line_through(strokes: [Stroke], points: [Point]) -> Bool {
     and (every index in 1..strokes.size { strokes[index - 1].to == strokes[index].from })
     and (every stroke in strokes { stroke.pen != :continuation })
     and visits([first.from] + strokes.map(stroke => stroke.to), points)
+}
+
+// The outside, as far as the last reading, goes through the readings in order and is drawn.
+pub spec fn shows_side(strokes: [Stroke], vessel: Vessel, outside: [Vertex]) -> Bool {
+  side = elevation.without_underside(vessel, outside)
+  line = split_at(side, elevation.turning_levels(side))
+  visits(line, vessel.profile()) and shows(strokes, line, side)
+}
+
+// Each stretch of the line has a stroke of the outline, unless the outside hides it.
+spec fn shows(strokes: [Stroke], line: [Vertex], outside: [Vertex]) -> Bool {
+  every index in 1..line.size {
+    (from, to) = (line[index - 1], line[index])
+    strokes.any(
+      stroke => stroke.from == from and stroke.to == to and stroke.pen is :contour | :guess
+    ) or is_hidden(outside, from.point, to.point)
+  }
 }
 
 // One level stroke joins `end` to `other_x`, and it's solid exactly if its height survives.
@@ -119,19 +136,51 @@ pub fn draw(vessel: Vessel, section: Section) -> Figure {
     starts_with_line_through(result.strokes, vessel.cut_profile())
   }
 
+  claim if visits(section.outside, vessel.profile()) {
+    shows_side(result.strokes, vessel, section.outside)
+  }
+
   claim if vessel.rim != :missing { has_rim_line(result.strokes, vessel) }
   claim if vessel.base.kind != :missing { has_base_line(result.strokes, vessel) }
 
-  edge = cut_edge(vessel, section)
-  cut = inked(segments(edge), :cut, vessel.extent)
-  prove every vertex in edge { touches(cut, vertex.point) }
-  prove [cut[0].from] + cut.map(stroke => stroke.to) == edge
-  prove if visits(edge, vessel.cut_profile()) { is_line_through(cut, vessel.cut_profile()) }
+  Figure { strokes: cut, clay } = cut_wall(vessel, section)
   side = elevation.without_underside(vessel, section.outside)
-  rest = contours(vessel, side) + details(vessel, section, side) + breaks(vessel, section)
-  prove every vertex in edge { touches(cut + rest, vertex.point) }
-  prove (cut + rest)[..cut.size] == cut
-  Figure { strokes: cut + rest, clay: clay_within(edge, vessel.extent) }
+  spec left = cut
+  strokes = cut + contours(vessel, side) + details(vessel, section, side) + breaks(vessel, section)
+  prove strokes[..left.size] == left
+  prove every vertex in section.inside + section.outside {
+    touches(strokes, vertex.point.mirrored())
+  }
+
+  spec line = split_at(side, elevation.turning_levels(side))
+  prove if visits(section.outside, vessel.profile()) { visits(side, vessel.profile()) }
+  prove if visits(side, vessel.profile()) { visits(line, vessel.profile()) }
+  prove shows(strokes, line, side)
+  Figure { strokes, clay }
+}
+
+fn cut_wall(vessel: Vessel, section: Section) -> Figure {
+  claim is_honest(result, vessel.extent) and is_inked(result.strokes, vessel.extent)
+  claim every stroke in result.strokes { has_true_pen(stroke, vessel.extent) }
+  claim every vertex in section.outside {
+    if vessel.extent.survives_at(vertex.point.y) {
+      result.clay.any(shape => shape.has(vertex.point.mirrored()))
+    }
+  }
+
+  claim every vertex in section.inside + section.outside {
+    touches(result.strokes, vertex.point.mirrored())
+  }
+
+  claim if visits(section.outside, vessel.profile()) {
+    is_line_through(result.strokes, vessel.cut_profile())
+  }
+
+  edge = cut_edge(vessel, section)
+  strokes = inked(segments(edge), :cut, vessel.extent)
+  prove every vertex in edge { touches(strokes, vertex.point) }
+  prove [strokes[0].from] + strokes.map(stroke => stroke.to) == edge
+  Figure { strokes, clay: clay_within(edge, vessel.extent) }
 }
 
 fn contours(vessel: Vessel, side: [Vertex]) -> List<Stroke> {
@@ -141,6 +190,7 @@ fn contours(vessel: Vessel, side: [Vertex]) -> List<Stroke> {
   }
 
   claim if vessel.base.kind != :missing { has_base_line(result, vessel) }
+  claim shows(result, split_at(side, elevation.turning_levels(side)), side)
 
   inked(elevation.silhouette(side) + elevation.base_line(vessel), :contour, vessel.extent)
 }

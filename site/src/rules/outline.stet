@@ -1,5 +1,5 @@
 // An outline is a list of vertices that are joined by straight lines.
-import ./geometry { Point }
+import ./geometry { Point, turn }
 import ./route { visits }
 
 // The measurement that a part of a drawing comes from. Readings and grooves go by their positions.
@@ -39,6 +39,7 @@ pub spec fn is_split(line: [Vertex], level: Int) -> Bool {
 pub fn split_at(line: [Vertex], levels: [Int]) -> List<Vertex> {
   claim every vertex in line { result.has(vertex) }
   claim result.size >= line.size
+  claim if levels.is_empty() { result == line }
   claim every level in levels { is_split(result, level) }
   claim every level: Int {
     if is_split(line, level) { is_split(result, level) }
@@ -86,6 +87,11 @@ fn split_at_level(line: [Vertex], level: Int) -> List<Vertex> {
 
 // Where a segment crosses the level, if it does so between its ends.
 pub fn crossing(from: Vertex, to: Vertex, level: Int) -> Vertex? {
+  // It's on the segment, to within a micrometer across.
+  claim if result is some(found) {
+    turn(from.point, to.point, found.point).abs() < (to.point.y - from.point.y).abs()
+  }
+
   (start, end) = (from.point, to.point)
   if not (min(start.y, end.y) < level < max(start.y, end.y)) { return none }
   x = start.x + (end.x - start.x) * (level - start.y) / (end.y - start.y)
