@@ -23,6 +23,17 @@ pub fn estimate(vessel: Vessel, section: Section) -> Capacity {
   claim (result is :milliliters(_))
     == (survives and vessel.rim != :missing and vessel.base.kind != :missing)
 
+  // There's never an estimate for a pot that has a gap at any height.
+  claim if result is :milliliters(_) {
+    every first in section.outside {
+      every second in section.outside { vessel.extent.all_survives(first.point.y, second.point.y) }
+    }
+  }
+
+  // The reason that's given is true.
+  claim (result == :unknown(:rim)) == (vessel.rim == :missing)
+  claim (result == :unknown(:base)) == (vessel.rim != :missing and vessel.base.kind == :missing)
+
   if vessel.rim == :missing { return :unknown(:rim) }
   if vessel.base.kind == :missing { return :unknown(:base) }
   outside = section.outside

@@ -62,11 +62,27 @@ pub fn of(vessel: Vessel) -> Outcome {
     every stroke in drawn.figure.strokes { not stroke.pen.is_dashed }
   }
 
+  // A capacity needs a rim, a base and every height between them. That's all that it needs.
+  spec has_ends = vessel.rim != :missing and vessel.base.kind != :missing
+  claim if result is :drawn(drawn) and drawn.capacity is :milliliters(_) { vessel.is_complete() }
+  claim if result is :drawn(drawn)
+      and has_ends
+      and vessel.extent.all_survives(drawn.bounds.low, drawn.bounds.high) {
+    drawn.capacity is :milliliters(_)
+  }
+
   cut = Section(vessel) catch fault { return :rejected(fault) }
   drawn = figure.draw(vessel, cut)
-  :drawn(Frozen.of(Drawing {
-    figure: drawn,
-    bounds: Bounds.around(drawn.points()),
-    capacity: capacity.estimate(vessel, cut),
-  }))
+  bounds = Bounds.around(drawn.points())
+  estimate = capacity.estimate(vessel, cut)
+  prove if has_ends and vessel.extent.all_survives(bounds.low, bounds.high) {
+    estimate is :milliliters(_)
+  } by {
+    prove every vertex in cut.outside { bounds.low <= vertex.point.y <= bounds.high }
+    prove every index in 1..cut.outside.size {
+      vessel.extent.has_no_edge(cut.outside[index - 1].point.y, cut.outside[index].point.y)
+    }
+  }
+
+  :drawn(Frozen.of(Drawing { figure: drawn, bounds, capacity: estimate }))
 }

@@ -2,70 +2,10 @@
 // are there to show that neither happens.
 import random
 import ./artwork
-import ./pots { fine_reading, gathered }
+import ./pots { fine_reading, gathered, odd_pot, ordinary_pot }
 import ./report { Report }
 import ./vector { Vector }
-import ./vessel { Base, BaseKind, Groove, Mm, Reading, Rim, Span }
-
-// Its readings are 15 to 60 mm apart, its wall is 2 to 8 mm thick, and it leans by up to 45
-// degrees.
-fn ordinary_pot(seed: u64) -> Vessel {
-  var dice = random.new(seed)
-  var pot = Vessel {
-    id: 1,
-    rim: Rim.all[dice.below(5)],
-    base: Base { kind: BaseKind.all[dice.below(4)] },
-  }
-
-  var height = 0, radius = 300 + dice.below(500)
-  for _ in 0..2 + dice.below(7) {
-    pot.add_reading(Reading {
-      height: Mm.units(height),
-      radius: Mm.units(radius),
-      wall: Mm.units(20 + dice.below(61)),
-      is_angle: dice.below(5) == 0,
-    })
-
-    rise = 150 + dice.below(451)
-    height += rise
-    radius = max(radius + dice.below(2 * rise + 1) - rise, 200)
-  }
-
-  pot
-}
-
-// Its sizes are a few multiples of one small length, so that ties, zeros and overlaps are common.
-fn odd_pot(seed: u64) -> Vessel {
-  var dice = random.new(seed)
-  step = [1, 20, 400][dice.below(3)]
-  sizes = List.filled_by(5, _ => Mm.units(1 + dice.below(step)))
-  var pot = Vessel { id: 1, rim: Rim.all[dice.below(5)] }
-  pot.base = Base {
-    kind: BaseKind.all[dice.below(4)],
-    floor: sizes[0],
-    recess: sizes[1],
-    ring_width: sizes[2],
-  }
-
-  for _ in 0..2 + dice.below(4) {
-    pot.add_reading(Reading {
-      height: Mm.units(dice.below(6) * step),
-      radius: Mm.units(dice.below(6) * step),
-      wall: if dice.below(5) == 0 { none } else { Mm.units(1 + dice.below(step)) },
-      is_angle: dice.below(3) == 0,
-    })
-  }
-
-  pot.sort_by_height()
-  if pot.readings.size > 3 and dice.below(3) == 0 { pot.readings.swap(1, 2) }
-  level = Mm.units(dice.below(6) * step)
-  if dice.below(3) == 0 {
-    pot.grooves.push(Groove { top: level, width: sizes[3], depth: sizes[4] })
-  }
-
-  if dice.below(3) == 0 { pot.extent = :parts([Span { from: sizes[3], to: level }]) }
-  pot
-}
+import ./vessel { Base, Reading }
 
 test "two thousand ordinary pots are all drawn" {
   for seed in 0..2000 { expect of(ordinary_pot(u64(seed))) is :drawn(_) }

@@ -116,6 +116,10 @@ spec fn cross_no_edge(lines: [Segment], extent: Extent) -> Bool {
 
 pub fn draw(vessel: Vessel, section: Section) -> Figure {
   claim is_honest(result, vessel.extent)
+  claim every shape in result.clay {
+    every point in shape { vessel.extent.survives_at(point.y) }
+  }
+
   claim if is_split_at_edges(section.outside, vessel.extent) {
     every stroke in result.strokes { has_true_pen(stroke, vessel.extent) }
   }

@@ -194,3 +194,88 @@ pub fn gathered(vessels: [Vessel]) -> Assemblage {
   for vessel in vessels { _ = assemblage.add(vessel) }
   assemblage
 }
+
+// Its readings are 15 to 60 mm apart, its wall is 2 to 8 mm thick, and it leans by up to 45
+// degrees.
+pub fn ordinary_pot(seed: u64) -> Vessel {
+  var dice = random.new(seed)
+  var pot = Vessel {
+    id: 1,
+    rim: Rim.all[dice.below(5)],
+    base: Base { kind: BaseKind.all[dice.below(4)] },
+  }
+
+  var height = 0, radius = 300 + dice.below(500)
+  for _ in 0..2 + dice.below(7) {
+    pot.add_reading(Reading {
+      height: Mm.units(height),
+      radius: Mm.units(radius),
+      wall: Mm.units(20 + dice.below(61)),
+      is_angle: dice.below(5) == 0,
+    })
+
+    rise = 150 + dice.below(451)
+    height += rise
+    radius = max(radius + dice.below(2 * rise + 1) - rise, 200)
+  }
+
+  pot
+}
+
+// Its sizes are a few multiples of one small length, so that ties, zeros and overlaps are common.
+pub fn odd_pot(seed: u64) -> Vessel {
+  var dice = random.new(seed)
+  step = [1, 20, 400][dice.below(3)]
+  sizes = List.filled_by(5, _ => Mm.units(1 + dice.below(step)))
+  var pot = Vessel { id: 1, rim: Rim.all[dice.below(5)] }
+  pot.base = Base {
+    kind: BaseKind.all[dice.below(4)],
+    floor: sizes[0],
+    recess: sizes[1],
+    ring_width: sizes[2],
+  }
+
+  for _ in 0..2 + dice.below(4) {
+    pot.add_reading(Reading {
+      height: Mm.units(dice.below(6) * step),
+      radius: Mm.units(dice.below(6) * step),
+      wall: if dice.below(5) == 0 { none } else { Mm.units(1 + dice.below(step)) },
+      is_angle: dice.below(3) == 0,
+    })
+  }
+
+  pot.sort_by_height()
+  if pot.readings.size > 3 and dice.below(3) == 0 { pot.readings.swap(1, 2) }
+  level = Mm.units(dice.below(6) * step)
+  if dice.below(3) == 0 {
+    pot.grooves.push(Groove { top: level, width: sizes[3], depth: sizes[4] })
+  }
+
+  if dice.below(3) == 0 { pot.extent = :parts([Span { from: sizes[3], to: level }]) }
+  pot
+}
+
+// Its readings may be 5 mm apart, its wall is up to 27 mm thick and may double from one to the
+// next, and it leans in or out by up to 70 degrees. About one in five is rejected.
+pub fn bold_pot(seed: u64) -> Vessel {
+  var dice = random.new(seed)
+  var pot = Vessel { id: 1, rim: Rim.all[dice.below(5)] }
+  pot.base = Base {
+    kind: BaseKind.all[dice.below(4)],
+    floor: Mm.units(20 + dice.below(130)),
+    recess: Mm.units(10 + dice.below(100)),
+  }
+
+  var height = 0, radius = 300 + dice.below(900)
+  thinnest = 15 + dice.below(120)
+  for _ in 0..3 + dice.below(7) {
+    pot.add_reading(
+      fine_reading(height, radius, thinnest + dice.below(thinnest), dice.below(4) == 0)
+    )
+    rise = 50 + dice.below(451)
+    height += rise
+    radius = (radius + dice.below(6 * rise + 1) - 3 * rise).clamp(300, 3000)
+  }
+
+  pot
+}

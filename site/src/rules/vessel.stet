@@ -184,6 +184,14 @@ pub spec fn Vessel.cut_profile(self) -> [Point] {
   @readings.map(reading => Point { x: -reading.point().x, y: reading.point().y })
 }
 
+pub spec fn Vessel.is_complete(self) -> Bool {
+  @rim != :missing
+    and @base.kind != :missing
+    and @readings.first() is some(top)
+    and @readings.last() is some(last)
+    and @extent.all_survives(top.height.units * 100, last.height.units * 100)
+}
+
 pub fn Vessel.is_guessed(self, reading: Reading) -> Bool {
   claim result != @extent.survives_at(reading.height.units * 100)
 
