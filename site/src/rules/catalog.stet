@@ -3,7 +3,7 @@ import csv
 import fields
 import ./capacity
 import ./report { Entry, Report }
-import ./summary { Dimension, Summary }
+import ./summary { Dimension, Summary, describes }
 
 pub data Line {
   id: Int,
@@ -26,6 +26,13 @@ pub fn lines(report: Report) -> List<Line> {
   claim every index, line in result {
     entry = report.entries[index]
     line.id == entry.vessel.id and line.number == entry.number and line.plate == entry.plate
+  }
+
+  // Each line has its own vessel's sizes, and says so if that isn't drawn.
+  claim every index, line in result {
+    entry = report.entries[index]
+    describes(line.sizes, entry.vessel, entry.outcome)
+      and (line.problem is none) == (entry.outcome is :drawn(_))
   }
 
   report.entries.map(line_for)
