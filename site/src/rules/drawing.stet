@@ -71,6 +71,9 @@ pub fn of(vessel: Vessel) -> Outcome {
     drawn.capacity is :milliliters(_)
   }
 
+  // Its place on a plate is sized by these bounds.
+  claim if result is :drawn(drawn) { drawn.bounds.just_holds(drawn.figure.points()) }
+
   cut = Section(vessel) catch fault { return :rejected(fault) }
   drawn = figure.draw(vessel, cut)
   bounds = Bounds.around(drawn.points())

@@ -310,5 +310,7 @@ fn beyond(end: Vertex, behind: Vertex, ahead: Vertex) -> Segment {
 }
 
 pub fn Figure.points(self) -> List<Point> {
+  claim every point: Point { result.has(point) == touches(@strokes, point) }
+
   @strokes.map(stroke => stroke.from.point) + @strokes.map(stroke => stroke.to.point)
 }

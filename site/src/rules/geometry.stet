@@ -11,10 +11,17 @@ pub fn Point.mirrored(self) -> Point { Point { x: -@x, y: @y } }
 // The box round a drawing, which reaches equally far on each side of the axis.
 pub data Bounds { radius: Int, low: Int, high: Int }
 
+// It holds all the points, and no smaller one would.
+pub spec fn Bounds.just_holds(self, points: [Point]) -> Bool {
+  if points.is_empty() { return true }
+  (every point in points { point.x.abs() <= @radius and @low <= point.y <= @high })
+    and (any point in points { point.x.abs() == @radius })
+    and (any point in points { point.y == @low })
+    and (any point in points { point.y == @high })
+}
+
 pub fn Bounds.around(points: [Point]) -> Bounds {
-  claim every point in points {
-    point.x.abs() <= result.radius and result.low <= point.y <= result.high
-  }
+  claim result.just_holds(points)
 
   heights = points.map(point => point.y)
   Bounds {

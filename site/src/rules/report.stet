@@ -23,6 +23,14 @@ pub data Report {
   entries: List<Entry>,
 }
 
+// The margins, the caption and the vessel's number leave 36 mm less than the paper's width, and 64
+// less than its height.
+spec fn is_too_large(outcome: Outcome, scale: Scale, paper: Paper) -> Bool {
+  :drawn(drawn) = outcome else return false
+  2 * drawn.bounds.radius > (paper.width - 36) * 1000 * scale.reduction
+    or drawn.bounds.high - drawn.bounds.low > (paper.height - 64) * 1000 * scale.reduction
+}
+
 pub fn Report.new(assemblage: Assemblage, portfolio: Portfolio = Portfolio()) -> Report {
   // Each vessel has one entry, and they're numbered in order.
   claim result.entries.size == assemblage.vessels.size
@@ -43,6 +51,16 @@ pub fn Report.new(assemblage: Assemblage, portfolio: Portfolio = Portfolio()) ->
   claim every later in 0..result.entries.size {
     every earlier in 0..later {
       comes_before(result.entries[earlier].slot, result.entries[later].slot)
+    }
+  }
+
+  // The scale is the one that was asked for, or else the largest one below it at which all fit.
+  spec asked = assemblage.settings
+  claim result.settings == asked and result.scale.reduction >= asked.scale.reduction
+  claim every entry in result.entries { not is_too_large(entry.outcome, result.scale, asked.paper) }
+  claim every larger: Scale {
+    if asked.scale.reduction <= larger.reduction < result.scale.reduction {
+      any entry in result.entries { is_too_large(entry.outcome, larger, asked.paper) }
     }
   }
 
@@ -77,10 +95,20 @@ fn box_for(outcome: Outcome, scale: Scale) -> Area {
 }
 
 fn fits(outcome: Outcome, scale: Scale, paper: Paper) -> Bool {
+  claim result != is_too_large(outcome, scale, paper)
+
   box_for(outcome, scale).fits_in(room_on(paper))
 }
 
 fn shared_scale(outcomes: [Outcome], settings: Settings) -> Scale {
+  claim result.reduction >= settings.scale.reduction
+  claim every outcome in outcomes { not is_too_large(outcome, result, settings.paper) }
+  claim every larger: Scale {
+    if settings.scale.reduction <= larger.reduction < result.reduction {
+      any outcome in outcomes { is_too_large(outcome, larger, settings.paper) }
+    }
+  }
+
   Scale.all[Int(settings.scale)..].first_where(
     scale => outcomes.all(outcome => fits(outcome, scale, settings.paper))
   ) else panic("the largest vessel that can be typed fits at the smallest scale")
@@ -88,6 +116,11 @@ fn shared_scale(outcomes: [Outcome], settings: Settings) -> Scale {
 
 // The entries that are too large for the scale that was asked for.
 pub fn Report.oversized(self) -> List<Entry> {
+  claim identical(
+    result,
+    @entries.filter(entry => is_too_large(entry.outcome, @settings.scale, @settings.paper)),
+  )
+
   @entries.filter(entry => not fits(entry.outcome, @settings.scale, @settings.paper))
 }
 

@@ -1,4 +1,4 @@
-import ./pots { gathered, reading, sherd, tankard }
+import ./pots { fine_reading, gathered, reading, sherd, tankard }
 
 test "tankards at half size go six to a plate, whose numbers follow on from the first" {
   // Each takes 61 by 69 mm, of a plate's 180 by 247.
@@ -15,6 +15,25 @@ test "a vessel that's too wide makes the scale smaller for all, and is named" {
   assemblage.settings.scale = :half
   expect Report(assemblage).scale == :quarter
   expect Report(assemblage).oversized().map(entry => entry.number) == [2]
+}
+
+fn scale_for(width: Int, height: Int, asked: Scale, paper: Paper) -> Scale {
+  readings = [fine_reading(height, width / 2, 50, false), fine_reading(0, width / 2, 50, false)]
+  var assemblage = gathered([Vessel { ..tankard(), readings }])
+  assemblage.settings = Settings { scale: asked, paper }
+  Report(assemblage).scale
+}
+
+// The sizes are in tenths of a millimeter. A drawing may be 174 by 233 mm on A4, and 179 by 215 on
+// US Letter.
+test scale_for {
+  1740, 2330, :full, :a4     => :full
+  1742, 2330, :full, :a4     => :half
+  1740, 2331, :full, :a4     => :half
+  1790, 2150, :full, :letter => :full
+  1790, 2151, :full, :letter => :half
+  10_442, 500, :half, :a4    => :eighth
+  500, 500, :tenth, :a4      => :tenth
 }
 
 test "the largest vessel that can be typed still fits" {
