@@ -33,11 +33,17 @@ pub fn pack(boxes: [Area], room: Area) -> List<Slot> {
     every earlier in 0..later { comes_before(result[earlier], result[later]) }
   }
 
+  // No plate is left empty.
+  claim if result.first() is some(first) { first.plate == 0 }
+  claim every index in 1..result.size { result[index].plate <= result[index - 1].plate + 1 }
+
   var slots = List<Slot>(), plate = 0, top = 0
   while slots.size < boxes.size {
     invariant every slot in slots {
       slot.plate < plate or (slot.plate == plate and slot.bottom() <= top)
     }
+
+    invariant if slots.last() is some(last) { last.plate == plate } else { plate == 0 and top == 0 }
 
     rest = boxes[slots.size..]
     row = rest[..row_length(rest, room.width)]

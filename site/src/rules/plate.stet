@@ -16,6 +16,20 @@ pub data Plate { number: Int, paper: Paper, shapes: List<Shape> = [], labels: Li
 pub const font: Literal = "Helvetica, Arial, sans-serif"
 
 pub fn Plate.new(whole: Report, number: Int) -> Plate {
+  // It draws each entry on its list once, in order and at the report's scale, and no other.
+  spec listed = whole.on_plate(number)
+  claim Plate.add_entry.calls.size == listed.size
+  claim before Plate.add_entry(entry: added, scale: used) {
+    listed.get(Plate.add_entry.calls.size) is some(next)
+      and identical(added, next)
+      and used == whole.scale
+  }
+
+  // The caption and the bar are given that same scale.
+  claim before Plate.add_caption(scale: named) { named == whole.scale }
+  claim before Plate.add_scale_bar(scale: shown) { shown == whole.scale }
+  claim result.number == number
+
   var plate = Plate { number, paper: whole.settings.paper }
   entries = whole.on_plate(number)
   for entry in entries { plate.add_entry(entry, whole.scale) }

@@ -1,9 +1,10 @@
 import ./capacity
 import ./pots {
   angle, beaded_rim_sherd, broken_mortarium, carinated_bowl, flanged_bowl, gathered, mm, mortarium,
-  reading, restored, restored_jar, standing_on, surviving, undercut_jar, wide_rimmed_bowl,
+  reading, restored, restored_jar, standing_on, surviving, tankard, undercut_jar, wide_rimmed_bowl,
 }
-import ./printing { Pattern, marks_in, pattern_across }
+import ./printing { Pattern, marks_along, marks_in, pattern_across }
+import ./samples
 import ./summary { Summary }
 import ./vessel { BaseKind, Mm, Vessel }
 
@@ -150,4 +151,47 @@ test "a rim sherd has a rim line across both halves, and no base line" {
     .svg()
     .contains("M89.50 18.00L119.50 18.00M")
   expect ink_at(beaded_rim_sherd(), :quarter, -55, 1, 96).dashes == []
+}
+
+// The left, top, right and bottom of all the lines in these shapes.
+fn box_round(shapes: [Shape]) -> (F64, F64, F64, F64) {
+  ends = shapes
+    .flat_map(shape => marks_along(shape.path, "none", 0.0))
+    .flat_map(mark => [mark.from, mark.from.plus(mark.direction.times(mark.length))])
+  (xs, ys) = (ends.map(end => end.x), ends.map(end => end.y))
+  (some(left), some(top), some(right), some(bottom)) =
+    (xs.min(), ys.min(), xs.max(), ys.max()) else panic("something is drawn")
+  (left, top, right, bottom)
+}
+
+test "at every scale, the bar is as long as it says, and so is a drawing" {
+  scale = each(Scale.all)
+  sheet = Plate(report_of(tankard(), scale), 1)
+  [_, caption, _, end] = sheet.labels else panic("it has a number, a caption and a bar")
+  reduction = caption.text.cut(':').1?.strip_suffix(".")?.to_float() else panic("it names a scale")
+  centimeters = end.text.strip_suffix(" cm")?.to_float() else panic("it names a length")
+  bar = sheet.shapes.size - 5
+  (start, _, finish, _) = box_round(sheet.shapes[bar..])
+  expect (finish - start).is_near(10.0 * centimeters / reduction, 0.011)
+  (left, top, right, bottom) = box_round(sheet.shapes[..bar])
+  expect [right - left, bottom - top].all(side => side.is_near(110.0 / reduction, 0.011))
+}
+
+test "each sample's black section is once on the plates, in the place that its entry gives" {
+  var work = samples.gathered()
+  work.settings.scale = each(Scale.half, Scale.third, Scale.tenth)
+  work.settings.paper = each(Paper.all)
+  for pot in copy work.vessels { work.update(Vessel { ..pot, extent: :whole }) }
+  whole = Report(work)
+  var found = List<Int?>()
+  for number in whole.plates() {
+    for shape in Plate(whole, number).shapes
+        .filter(one => one.is_filled and one.line_width == 0.0) {
+      (left, top, right, bottom) = box_round([shape])
+      found.push(entry_at(whole, number, left, top)?.number)
+      expect entry_at(whole, number, right, bottom)?.number == found.size
+    }
+  }
+
+  expect found == List.filled_by(12, index => some(index + 1))
 }

@@ -54,6 +54,12 @@ pub fn Report.new(assemblage: Assemblage, portfolio: Portfolio = Portfolio()) ->
     }
   }
 
+  // The plates begin at the number that was asked for, and skip none.
+  claim if result.entries.first() is some(first) { first.plate == assemblage.settings.first_plate }
+  claim every index in 1..result.entries.size {
+    0 <= result.entries[index].plate - result.entries[index - 1].plate <= 1
+  }
+
   // The scale is the one that was asked for, or else the largest one below it at which all fit.
   spec asked = assemblage.settings
   claim result.settings == asked and result.scale.reduction >= asked.scale.reduction
