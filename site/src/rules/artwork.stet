@@ -38,10 +38,14 @@ pub data Shape {
 }
 
 pub fn Shape.fill(self) -> Literal {
+  claim (result == "none") != @is_filled
+
   if @is_filled { "#000" } else { "none" }
 }
 
 pub fn Shape.dashes(self) -> Literal {
+  claim result == if @is_dashed { "1 0.8" } else { "none" }
+
   if @is_dashed { dashing.pattern } else { "none" }
 }
 
@@ -53,12 +57,44 @@ table line_width(pen: Pen) -> F64 {
   :contour                => 0.32
 }
 
+// It's one of the figure's black shapes, or just the strokes of one solid pen.
+spec fn may_be_solid(shape: Shape, figure: Figure, projection: Projection) -> Bool {
+  if shape.is_filled {
+    shape.line_width == 0.0
+      and (any clay in figure.clay { shape.path == path_through(clay, projection) })
+  } else {
+    any pen: Pen {
+      not pen.is_dashed and is_path_of(shape.path, figure, pen, projection)
+    }
+  }
+}
+
+spec fn is_path_of(path: Str, figure: Figure, pen: Pen, projection: Projection) -> Bool {
+  path == path_of(pieces_of(strokes_of(figure, pen), projection))
+}
+
 pub fn shapes(figure: Figure, projection: Projection) -> List<Shape> {
+  // No guess gets into a solid path, and a dashed one is never filled.
+  claim every shape in result {
+    if shape.is_dashed { not shape.is_filled } else { may_be_solid(shape, figure, projection) }
+  }
+
+  // Each solid pen has its path, unless there's nothing in that.
+  claim every pen: Pen {
+    pen.is_dashed
+      or is_path_of("", figure, pen, projection)
+      or (any shape in result {
+        not shape.is_dashed
+          and shape.line_width > 0.0
+          and is_path_of(shape.path, figure, pen, projection)
+      })
+  }
+
   var drawn =
     figure.clay.map(clay => Shape { path: path_through(clay, projection), is_filled: true })
   var sheet = dashing.Sheet()
   for pen in Pen.all {
-    strokes = figure.strokes.filter(stroke => stroke.pen == pen)
+    strokes = strokes_of(figure, pen)
     pieces = if pen.is_dashed {
       sheet.add_dashed(pieces_of(bands_first(strokes), projection))
     } else {
@@ -75,18 +111,65 @@ pub fn shapes(figure: Figure, projection: Projection) -> List<Shape> {
   drawn.filter(shape => not shape.path.is_empty())
 }
 
+fn strokes_of(figure: Figure, pen: Pen) -> List<Stroke> {
+  claim every stroke: Stroke {
+    result.has(stroke) == (figure.strokes.has(stroke) and stroke.pen == pen)
+  }
+
+  figure.strokes.filter(stroke => stroke.pen == pen)
+}
+
+// The stroke is level, and the point is on it.
+spec fn runs_through(stroke: Stroke, point: Point) -> Bool {
+  (from, to) = (stroke.from.point, stroke.to.point)
+  from.y == point.y and to.y == point.y and min(from.x, to.x) <= point.x <= max(from.x, to.x)
+}
+
+// Each level stroke lies wholly on one of the lines.
+spec fn lose_nothing(lines: [Stroke], strokes: [Stroke]) -> Bool {
+  every stroke in strokes {
+    (from, to) = (stroke.from.point, stroke.to.point)
+    from.y != to.y or (any line in lines { runs_through(line, from) and runs_through(line, to) })
+  }
+}
+
+// Each point of a level line is on one of the strokes, so no line bridges a space between two.
+spec fn add_nothing(lines: [Stroke], strokes: [Stroke]) -> Bool {
+  every line in lines {
+    every point: Point {
+      if runs_through(line, point) {
+        any stroke in strokes { runs_through(stroke, point) }
+      }
+    }
+  }
+}
+
 // A line across the pot keeps even dashes, and a contour that runs into it gives way. A base line
 // is both, and is inked just once, since two coats look heavier on a screen.
 fn bands_first(strokes: [Stroke]) -> List<Stroke> {
+  claim lose_nothing(result, strokes) and add_nothing(result, strokes)
+  claim every stroke: Stroke {
+    if stroke.from.point.y != stroke.to.point.y { result.has(stroke) == strokes.has(stroke) }
+  }
+
   level_lines(strokes).filter(is_band) + strokes.filter(stroke => not is_band(stroke))
 }
 
 // Level strokes that meet are one line to the eye, as an angle's is with the flange beyond it. The
 // two halves of a base are kept apart, so that the dashes on the right begin at the axis.
 fn level_lines(strokes: [Stroke]) -> List<Stroke> {
+  claim lose_nothing(result, strokes) and add_nothing(result, strokes)
+
   level = strokes.filter(is_level).map(rightward)
+  sorted = level.sorted_by(stroke => (-stroke.from.point.y, stroke.from.point.x))
+  prove lose_nothing(sorted, strokes) and add_nothing(sorted, strokes)
+  prove every line in sorted { is_level(line) and line.from.point.x <= line.to.point.x }
   var lines = List<Stroke>()
-  for next in level.sorted_by(stroke => (-stroke.from.point.y, stroke.from.point.x)) {
+  for index, next in sorted {
+    invariant every line in lines { is_level(line) and line.from.point.x <= line.to.point.x }
+    invariant if lines.last() is some(line) { sorted[..index].any(done => done.from == line.from) }
+    invariant lose_nothing(lines, sorted[..index]) and add_nothing(lines, strokes)
+
     start = next.from.point
     if lines.last()?.to.point is some(end)
         and end.y == start.y
