@@ -36,6 +36,10 @@ data Stretch { from: F64, to: F64 }
 
 // The part in which a measure is from `low` to `high`, if it's `start` at 0 and grows by `rate`.
 fn Stretch.keeping(self, start: F64, rate: F64, low: F64, high: F64) -> Stretch? {
+  claim if result is some(kept) and not (@from < 0.0 or @to < 0.0) {
+    not (kept.from < 0.0 or kept.to < 0.0)
+  }
+
   if rate == 0.0 {
     return if low <= start <= high { self } else { none }
   }
@@ -51,6 +55,8 @@ fn are_apart(a: F64, b: F64, c: F64, d: F64) -> Bool {
 
 // The part of this piece that runs together with the other.
 fn Piece.beside(self, other: Piece) -> Stretch? {
+  claim if result is some(part) { not (part.to < 0.0) }
+
   if are_apart(@from.y, @to.y, other.from.y, other.to.y) { return none }
   if are_apart(@from.x, @to.x, other.from.x, other.to.x) { return none }
   (heading, along) = (@offset().with_length(1.0), other.offset().with_length(1.0))
@@ -164,16 +170,26 @@ fn Sheet.is_solid_at(self, spot: Vector) -> Bool { @solid.any(piece => piece.end
 
 // Each dash stops where it would enter a gap, and a whole gap of its own follows it.
 fn Sheet.place_dashes(edit self, line: Line) -> List<Stretch> {
+  // Whatever else is on the sheet, a line has at most 1 mm of ink, and then at least 0.8 of none.
+  claim every dash in result { dash.to <= dash.from + 1.0 }
+  claim every index in 1..result.size { result[index - 1].to + 0.8 <= result[index].from }
+
   length = @length_to_draw(line)
   var dashes = List<Stretch>(), start = 0.0
   while start < length {
+    invariant every dash in dashes { dash.to <= dash.from + 1.0 }
+    invariant every index in 1..dashes.size { dashes[index - 1].to + 0.8 <= dashes[index].from }
+    invariant if dashes.last() is some(last) { start.is_nan() or last.to + 0.8 <= start }
+
     clash = @first_clash(line.between(start, start + dash_length))
     if clash is some(stretch) and stretch.from < speck_length {
       next = @past_gaps(line, start + stretch.to)
       @keep_clear(line.between(start, next))
       start = next
     } else {
-      end = start + (clash?.from else dash_length)
+      end = dash_end(start, clash)
+      prove min(end, length) <= end
+      prove min(end, length) + 0.8 <= end + gap_length
       dashes.push(Stretch { from: start, to: min(end, length) })
       @keep_clear(line.between(end, end + gap_length))
       start = end + gap_length
@@ -183,12 +199,23 @@ fn Sheet.place_dashes(edit self, line: Line) -> List<Stretch> {
   dashes
 }
 
+fn dash_end(start: F64, clash: Stretch?) -> F64 {
+  claim start.is_nan() or start > F64.max_value() or result <= start + 1.0
+
+  if clash is some(stretch) and stretch.from < dash_length { return start + stretch.from }
+  start + dash_length
+}
+
 // Where a dash can next begin. Gaps that follow on are passed as one, or each line that ran beside
 // another would cut them into more slivers for the next to step over.
 fn Sheet.past_gaps(self, line: Line, from: F64) -> F64 {
+  claim result.is_nan() or from <= result
+
   var start = from
   while @first_clash(line.between(start, start + dash_length)) is some(clash)
       and clash.from < speck_length {
+    invariant start.is_nan() or from <= start
+
     start += clash.to
   }
 
@@ -238,10 +265,14 @@ fn Sheet.keep_clear(edit self, gap: [Piece]) {
 
 // The first part of a dash that would be in a gap.
 fn Sheet.first_clash(self, dash: [Piece]) -> Stretch? {
+  claim if result is some(clash) { not (clash.to < 0.0) }
+
   origin = (try dash.first()).from
   near = try @gaps.get(square(strip(origin.x), strip(origin.y)))
   var passed = 0.0
   for piece in dash {
+    invariant not (passed < 0.0)
+
     if near.filter_map(gap => piece.beside(gap)).min_by(part => part.from.ordered_bits())
         is some(part) {
       return Stretch { from: passed + part.from, to: passed + part.to }
