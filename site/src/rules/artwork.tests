@@ -113,23 +113,85 @@ fn stretches_between(joints: [Vector], line: [Spot]) -> List<List<Spot>> {
   stretches
 }
 
-fn expect_dashes(pot: Vessel, scale: Scale) {
+// How many lines of the figure have this place within their width, whatever their dashes.
+fn lines_over(place: Vector, drawn: Figure, projection: Projection) -> Int {
+  var count = 0, was_over = false
+  for line in drawn.strokes {
+    from = projection.place_of(line.from)
+    along = projection.place_of(line.to).minus(from)
+    whole = Mark {
+      from,
+      direction: along.with_length(1.0),
+      length: along.length(),
+      width: 0.22,
+      arriving: none,
+    }
+
+    is_over = whole.distance_to(place) <= whole.width / 2.0
+    if is_over and not was_over { count += 1 }
+    was_over = is_over
+  }
+
+  count
+}
+
+// The places where another line crosses this one, runs into it or parts from it. Two lines that
+// stay together have none, so they still have to keep in step.
+fn meetings_on(line: [Spot], drawn: Figure, projection: Projection) -> List<Vector> {
+  counts = line.map(spot => lines_over(spot.at, drawn, projection))
+  var meetings = List<Vector>()
+  for index in 1..line.size {
+    if counts[index - 1] != counts[index] { meetings.push(line[index].at) }
+  }
+
+  meetings
+}
+
+// A line may go out along a thin flange and back under the same dash, which the eye sees just once.
+fn without_retracing(line: [Spot]) -> List<Spot> {
+  var kept = List<Spot>()
+  for spot in line {
+    is_retraced = kept.any(earlier => {
+      earlier.direction.dot(spot.direction) < -0.9 and earlier.at.minus(spot.at).length() < 0.22
+    })
+
+    if not is_retraced { kept.push(spot) }
+  }
+
+  kept
+}
+
+// These are 1 mm and 0.8 mm, to within a step and the corner of a dash that lies aslant beside one.
+fn keeps_the_pattern(stretch: [Spot], marks: [Mark]) -> Bool {
+  Pattern { dashes, gaps, .. } = pattern_along(stretch, marks)
+  dashes.all(dash => dash <= 110)
+    and (gaps.size < 3 or gaps[1..gaps.size - 1].all(gap => gap >= 75))
+}
+
+// Another line may fill a gap at a joint, but never two gaps in a row.
+fn never_looks_solid(line: [Spot], marks: [Mark]) -> Bool {
+  pattern_along(line, marks, counts_crossings: false).dashes.all(dash => dash <= 280)
+}
+
+// The pattern may be broken where lines meet. That's taken to be only at their ends and corners,
+// unless they `may_meet_midway`.
+fn expect_dashes(pot: Vessel, scale: Scale, may_meet_midway: Bool = false) {
   projection = Projection { ..half_size, reduction: F64(scale.reduction) }
   bowl = Vessel { ..pot, extent: :parts([]) }
   drawn = figure.draw(bowl, Section(bowl))
   (lines, marks) = (guessed_lines(drawn, projection), marks_of(shapes(drawn, projection)))
   joints = lines.flat_map(line => joints_of(line))
   for line in lines {
-    // These are 1 mm and 0.8 mm, to within a step and the corner of a dash that lies aslant beside
-    // one.
     for stretch in stretches_between(joints, line) {
-      Pattern { dashes, gaps, .. } = pattern_along(stretch, marks)
-      expect (dashes.max() else 0) <= 110
-      for index in 1..gaps.size - 1 { expect gaps[index] >= 75 }
+      if keeps_the_pattern(stretch, marks) { continue }
+      expect may_meet_midway
+      for part in stretches_between(meetings_on(stretch, drawn, projection), stretch) {
+        expect keeps_the_pattern(part, marks)
+      }
     }
 
-    // Another line may fill a gap at a joint, but never two gaps in a row.
-    expect (pattern_along(line, marks, counts_crossings: false).dashes.max() else 0) <= 280
+    expect never_looks_solid(line, marks)
+      or (may_meet_midway and never_looks_solid(without_retracing(line), marks))
 
     // No line is lost.
     for spots in line.chunks(10) {
@@ -146,6 +208,71 @@ test "at any scale, each guessed line shows its dashes and its gaps, whatever ru
 test "a guessed ledge shows a gap where it curves into a line across the pot" {
   set_time_limit(2m)
   expect_dashes(ledged_pot(u64(each(0..12))), each(Scale.all))
+}
+
+test "where a contour curves into a level line, or two lines cross, only the gap there is short" {
+  (pot, scale) = each(
+    (ledged_pot(62), Scale.tenth),
+    (ledged_pot(174), Scale.tenth),
+    (ledged_pot(214), Scale.eighth),
+    (ledged_pot(217), Scale.tenth),
+    (ledged_pot(297), Scale.full),
+    (crowded_bowl(758), Scale.full),
+  )
+  expect_dashes(pot, scale, may_meet_midway: true)
+}
+
+test "a flange that's thinner than the line is one dash, and doesn't look solid" {
+  expect_dashes(crowded_bowl(each(84, 357, 667)), :twentieth, may_meet_midway: true)
+}
+
+// The next four tests make 4,800 drawings. They're apart so that they can run side by side.
+const large_scales: List<Scale> = Scale.all[..2]
+const small_scales: List<Scale> = Scale.all[2..]
+
+test "many crowded bowls keep their dashes at 1:1 and 1:2, except where lines meet" {
+  set_time_limit(10m)
+  expect_dashes(crowded_bowl(u64(each(0..240))), each(large_scales), may_meet_midway: true)
+}
+
+test "many crowded bowls keep their dashes at smaller scales, except where lines meet" {
+  set_time_limit(10m)
+  expect_dashes(crowded_bowl(u64(each(0..240))), each(small_scales), may_meet_midway: true)
+}
+
+test "many ledged pots keep their dashes at 1:1 and 1:2, except where lines meet" {
+  set_time_limit(10m)
+  expect_dashes(ledged_pot(u64(each(0..240))), each(large_scales), may_meet_midway: true)
+}
+
+test "many ledged pots keep their dashes at smaller scales, except where lines meet" {
+  set_time_limit(10m)
+  expect_dashes(ledged_pot(u64(each(0..240))), each(small_scales), may_meet_midway: true)
+}
+
+// Of 100,000 drawings, just these miss the limits above, each at a place where lines meet.
+test "where dashes do run together, the ink stays within 2.8 mm of where it began" {
+  (pot, reduction) = each(
+    (crowded_bowl(1420), 20.0),  // A row of grooves lengthens the dash beside it to 1.2 mm.
+    (crowded_bowl(3787), 20.0),  // In these three, dashes meet at each corner of a flange.
+    (crowded_bowl(4617), 20.0),
+    (ledged_pot(3360), 20.0),
+    (ledged_pot(4411), 20.0),   // The tip of a flange is in a gap both above and below.
+    (crowded_bowl(3985), 4.0),  // A dash has a crack where one line takes over from another.
+  )
+  (bowl, projection) = (Vessel { ..pot, extent: :parts([]) }, Projection { ..half_size, reduction })
+  drawn = figure.draw(bowl, Section(bowl))
+  marks = marks_of(shapes(drawn, projection))
+  for line in guessed_lines(drawn, projection) {
+    var start: Vector? = none
+    for spot in line {
+      is_inked =
+        marks.any(mark => mark.covers(spot.at) and mark.direction.dot(spot.direction).abs() > 0.9)
+      start = if is_inked { start else spot.at } else { none }
+      expect spot.at.minus(start else spot.at).length() <= 2.8
+      expect marks.any(mark => mark.distance_to(spot.at) < 1.2)
+    }
+  }
 }
 
 test "a guess between two sherds shows a gap, even if it's shorter than a dash" {
