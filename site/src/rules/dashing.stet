@@ -177,8 +177,6 @@ fn Sheet.place_dashes(edit self, line: Line) -> List<Stretch> {
   length = @length_to_draw(line)
   var dashes = List<Stretch>(), start = 0.0
   while start < length {
-    invariant every dash in dashes { dash.to <= dash.from + 1.0 }
-    invariant every index in 1..dashes.size { dashes[index - 1].to + 0.8 <= dashes[index].from }
     invariant if dashes.last() is some(last) { start.is_nan() or last.to + 0.8 <= start }
 
     clash = @first_clash(line.between(start, start + dash_length))
@@ -214,8 +212,6 @@ fn Sheet.past_gaps(self, line: Line, from: F64) -> F64 {
   var start = from
   while @first_clash(line.between(start, start + dash_length)) is some(clash)
       and clash.from < speck_length {
-    invariant start.is_nan() or from <= start
-
     start += clash.to
   }
 

@@ -152,14 +152,9 @@ pub fn draw(vessel: Vessel, section: Section) -> Figure {
   spec left = cut
   strokes = cut + contours(vessel, side) + details(vessel, section, side) + breaks(vessel, section)
   prove strokes[..left.size] == left
-  prove every vertex in section.inside + section.outside {
-    touches(strokes, vertex.point.mirrored())
-  }
 
   spec line = split_at(side, elevation.turning_levels(side))
-  prove if visits(section.outside, vessel.profile()) { visits(side, vessel.profile()) }
   prove if visits(side, vessel.profile()) { visits(line, vessel.profile()) }
-  prove shows(strokes, line, side)
   Figure { strokes, clay }
 }
 

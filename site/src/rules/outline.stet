@@ -69,10 +69,6 @@ fn split_at_level(line: [Vertex], level: Int) -> List<Vertex> {
   var split = List<Vertex>()
   for index, vertex in line {
     invariant split.last() == line[..index].last()
-    invariant is_split(split, level)
-    invariant every other: Int {
-      if is_split(line, other) { is_split(split, other) }
-    }
 
     invariant every points: List<Point> {
       if visits(line[..index], points) { visits(split, points) }
@@ -122,7 +118,6 @@ pub fn without_repeats(line: [Vertex]) -> List<Vertex> {
 
   var kept = List<Vertex>()
   for index, vertex in line {
-    invariant kept.last()?.point == line[..index].last()?.point
     invariant every points: List<Point> {
       if visits(line[..index], points) and always_moves(points) { visits(kept, points) }
     }

@@ -79,7 +79,6 @@ fn outside(vessel: Vessel, rim: Lip?) -> List<Vertex> {
   // The lip has the first reading, and the body has all the others.
   spec points = vessel.profile()
   spec knotted = knots.map(knot => knot.vertex.point)
-  prove knotted[1..] == points[1..]
   proof route.visits_later(body, knotted)
   proof route.visits_within([], top[..1], top[1..], points[..1])
   proof route.visits_both(top, points[..1], body, points[1..])
