@@ -25,22 +25,42 @@ It opens with twelve sample vessels, whose measurements are invented. **New** cl
 
 ## The rules, and what's proved
 
-The claims are in site/src/rules, and are about calls that return. They stop at the lists of strokes
-and entries. Turning those into SVG, and all that the page itself does, is only tested.
+The claims are in site/src/rules, and are about calls that return. Those on a drawing are about
+vessels that aren't rejected. That ordinary pots are accepted, and that odd ones never stop the page,
+is only tested. So is putting points on the paper and writing them as SVG, and all that the page
+itself does.
 
 | Rule | Proved | Only tested |
 |-|-|-|
-| The outline passes through every measured point. | Each reading's height and radius is the end of a stroke on the cut side, whatever the rim, base and grooves (drawing.stet). | The curve between readings, and the wall's thickness. |
-| With a rim and a base, the outside half is closed. | Only its rim line and base line, as below. | That the outline between them has no hole, that each level stretch and ticked angle in sight has its line, and that nothing hidden is drawn. These are compared with a model of what's seen from the side, on generated pots. |
+| The outline passes through every measured point. | On the left, one unbroken line of strokes passes through all the readings in the table's order, whatever the rim, base and grooves. The outside does so on the right too, and a stretch of it is only left out if the pot is wider both just above and just below its middle (drawing.stet). | The curve between readings. |
+| The wall is as thick as it was measured. | Nothing. | Each thickness between the lip and the floor, and the floor's own, on the samples and on steep, thick and flanged generated pots. Between readings, that a smooth wall never swells, and that an ordinary one loses at most a tenth. |
+| With a rim and a base, the outside half is closed. | Its rim line, its base line and the stretches in sight are all drawn, as the rows above and below say. | That they leave no hole where one goes behind another, that each ticked angle in sight has its line, and that nothing hidden is drawn. These are compared with a model of what's seen from the side, on generated pots. |
 | A rim has a rim line. | Whatever its kind, a level stroke runs from the top reading on the left to the top reading on the right. It's solid exactly if its height survives (drawing.stet). | That a Missing rim has none, and that no other line crosses the center line. |
 | A base has a base line. | Whatever its kind, a level stroke runs from the last reading to the center line on the right, unless that reading's radius is 0. It's solid exactly if its height survives (drawing.stet). | That a Missing base has none. |
-| Typing doesn't reorder a profile. | A reading goes first if it's higher than all the others, and otherwise last. Sorting keeps every reading, and puts them from the highest down (vessel.stet). | That sorting keeps ties in their order, and that the outline follows the table's order. |
-| Guessed stretches are never solid. | Every solid stroke and black shape lies within the heights of one surviving part (figure.stet). | That what survives is solid, and the ink itself: that each guessed line shows its dashes and gaps, in a model of a printer, on generated bowls at every scale. |
-| A wall whose inside crosses its outside is rejected. | This is checked on every drawing, in whole micrometers. No wall is accepted without that check (section.stet), and it misses no crossing or touch (geometry.stet). | That ordinary pots are accepted, and the other reasons for rejecting one. |
-| Only a flange may hang below a break. | The check on one reading calls it out of order exactly when it breaks the limits below (section.stet). | That every reading gets that check, and that sound hooked rims are drawn whole. |
-| Each vessel appears once, on the plate that the catalog gives. | Each has one entry, numbered in order. A plate's list has just the entries with its number, and the catalog's lines have the same numbers (report.stet, catalog.stet). | That a plate draws its list, and that no plate number is skipped. |
-| Drawings don't collide. | The places that they're given are in reading order, don't overlap, and are within the room on the plate (packing.stet). | That a drawing sits in its place, at the scale that the caption and the bar give. |
-| Only a complete profile has a capacity. | A drawn vessel has an estimate exactly when its rim, its base and all of its outside survive (capacity.stet). | The amount, against a cylinder and a hemisphere. |
+| Typing doesn't reorder a profile. | A reading goes first if it's higher than all the others, and otherwise last. Sorting keeps every reading, and puts them from the highest down (vessel.stet). | That sorting keeps ties in their order. |
+| Guessed stretches are never solid. | Every solid stroke and black shape lies within the heights of one surviving part (drawing.stet). A solid path is made of just the solid strokes, and every other line has the dashed pattern. Joining level guesses loses none, and bridges no space between them (artwork.stet). Along each line, a planned dash is at most 1 mm, and the next is at least 0.8 mm further on (dashing.stet). | That SVG prints just the planned dashes, that other lines don't fill their gaps, and that no guessed line is lost. These use a model of a printer, on 480 generated pots at each of the ten scales. |
+| What survives is solid. | Apart from the lines beyond a break, a stroke is only dashed if no height between its ends survives. A reading is a corner of the black exactly if its height survives. A whole pot has no dashed stroke (drawing.stet). Each solid pen's strokes are made into a solid path (artwork.stet). | The shape of the black between the readings. |
+| A wall whose inside crosses its outside is rejected. | This is checked on every drawing, in whole micrometers, as is that neither face runs into itself or goes past the axis. No wall is accepted without those checks (section.stet), and they miss no crossing or touch (geometry.stet). | That a wall is rejected if its faces change places without meeting, and the other reasons for rejecting one. |
+| Only a flange may hang below a break. | A reading is called out of order exactly when it breaks the limits below, and no accepted wall has such a reading (section.stet). | That sound hooked rims are accepted. |
+| Each vessel appears once, on the plate that the catalog gives. | Each has one entry, numbered in order, and the catalog's lines have the same numbers. The plates begin at the number that was asked for, and skip none. A plate adds just the entries with its number, once each (report.stet, catalog.stet, plate.stet). | That adding an entry puts its drawing and its number on the paper. |
+| Drawings don't collide. | The places that they're given are in reading order, don't overlap, and are within the room on the plate (packing.stet). | That a drawing sits in its place. |
+| All the plates share one scale. | It's the one that was asked for, or else the largest below that at which every drawing fits. The vessels that are listed as too large are just those that don't fit at the one asked for (report.stet). Each drawing, caption and bar is given that same scale (plate.stet). | That a drawing and the bar measure what the caption says, at every scale, and that the largest vessel fits at the smallest. |
+| Only a complete profile has a capacity. | A vessel only has an estimate if it has a rim and a base, and every height between them survives. It always has one if it has both, and every height that's drawn survives (drawing.stet). | The amount. It's worked out by hand for cylinders, cones and round pots, with domed bases, foot-rings and incurved rims, and compared with a model that fills generated pots in slices. |
+| The catalog has each vessel's sizes, with the restored ones in [brackets]. | The diameters are twice the top and the last radius, and the height is from one to the other. A diameter is in brackets exactly if its reading doesn't survive, and the height exactly if there's no capacity. A size is left out just for a missing part, a round base's diameter or a rejected vessel (summary.stet, catalog.stet). | How the digits are written, and which column each size goes in. |
+
+### Known limits
+
+These came from wider runs than the tests make.
+
+- Of 100,000 wholly guessed drawings, six miss the ink test's limits, all where lines meet. Five are
+  at 1:20, where dashes run together round a flange or a row of grooves, or a flange's tip falls in
+  a gap. The sixth has a hairline crack in a dash. artwork.tests keeps all six, with looser limits.
+- Where the readings make a bend that's tighter than the wall is thick, the wall may be drawn much
+  thinner between them.
+- A wall that's exactly as thick as its radius touches the axis without passing it. It's accepted,
+  and the vessel may hold 0 ml.
+- At a Missing rim or base, a groove through the broken edge, or a break that curls outward, can
+  leave the right half's outline open at that edge.
 
 ## Other rules
 
@@ -49,7 +69,7 @@ and entries. Turning those into SVG, and all that the page itself does, is only 
 - A reconstructed profile isn't complete. It gets no capacity, and its restored sizes are in
   [brackets].
 - If a vessel is too large for the scale, all the plates drop to the next scale at which it fits,
-  and the page names the vessel.
+  and the page names the vessel. A drawing may be 174 by 233 mm on A4, and 179 by 215 on US Letter.
 - A typed reading goes last, unless it's higher than all the others, when it goes first. So an
   overhang is typed from the rim down, in the order that a finger would meet it. For a forgotten
   reading, **Sort by height** puts the highest first, keeps ties in their order, and is one step to
@@ -83,7 +103,8 @@ and entries. Turning those into SVG, and all that the page itself does, is only 
 
 site/src/rules has plain functions, from vessel.stet (what's typed) through section.stet and
 figure.stet to report.stet and plate.stet. Every drawing gets its ink from artwork.stet, and its
-dashes from dashing.stet. site/src/workspace.stet has the state, and site/src/views has the screens.
+dashes from dashing.stet. route.stet is only for the proofs, and says what it means to pass through
+points in order. site/src/workspace.stet has the state, and site/src/views has the screens.
 
 The page uses Stet's look, data_table, sortable, panes, zoomable, undo, uploads, icons, dialog,
 toasts, tabs, menus, tooltips, shortcuts and combobox. It leaves data_table's grid, because that

@@ -43,11 +43,12 @@ pub fn of(vessel: Vessel) -> Outcome {
   // Nothing that's guessed is drawn solid.
   claim if result is :drawn(drawn) { is_honest(drawn.figure, vessel.extent) }
 
-  // And nothing that survives is drawn as a guess, or left out of the black.
+  // And nothing that survives is drawn as a guess.
   claim if result is :drawn(drawn) {
     every stroke in drawn.figure.strokes { has_true_pen(stroke, vessel.extent) }
   }
 
+  // A reading is a corner of the black exactly if it survives.
   claim if result is :drawn(drawn) {
     every reading in vessel.readings {
       drawn.figure.clay.any(shape => shape.has(reading.point().mirrored()))
@@ -62,9 +63,11 @@ pub fn of(vessel: Vessel) -> Outcome {
     every stroke in drawn.figure.strokes { not stroke.pen.is_dashed }
   }
 
-  // A capacity needs a rim, a base and every height between them. That's all that it needs.
-  spec has_ends = vessel.rim != :missing and vessel.base.kind != :missing
+  // A capacity needs a rim, a base and every height between them.
   claim if result is :drawn(drawn) and drawn.capacity is :milliliters(_) { vessel.is_complete() }
+
+  // It's never withheld from a pot that has both, if every height that's drawn survives.
+  spec has_ends = vessel.rim != :missing and vessel.base.kind != :missing
   claim if result is :drawn(drawn)
       and has_ends
       and vessel.extent.all_survives(drawn.bounds.low, drawn.bounds.high) {
