@@ -1,7 +1,7 @@
 import test_tabs { BrowserTab, css }
-import ../rules/pots { broken_mortarium, tankard }
+import ../rules/pots { broken_mortarium, surviving, tankard }
 import ../rules/vessel { Vessel }
-import ../visits { corners, enter, figures, listed, open_with }
+import ../visits { add_reading, corners, enter, figures, listed, open_with }
 
 with test_tabs
 
@@ -26,6 +26,21 @@ test "what's outside the surviving extent is dashed, and isn't black" {
   expect figures(tab) == ["110 mm", "110 mm", "[110] mm", "Part of the profile is guessed"]
   tab.click("Remove sherd 1")
   expect heights_of(tab, black) == "0 to 25" and figures(tab)[0] == "[110] mm"
+}
+
+test "a new sherd leaves a guessed base dashed and in brackets, until it's given its heights" {
+  tab = open_with([surviving(tankard(), 70, 110)])
+  before = corners(tab, ".board .ink {dashed}")
+  tab.click("Add a sherd")
+  expect figures(tab)[1] == "[110] mm" and corners(tab, ".board .ink {dashed}") == before
+}
+
+test "nothing survives of a vessel that was marked as reconstructed before it was measured" {
+  tab = open_with([Vessel { ..tankard(), readings: [] }])
+  tab.click("Part of this profile is reconstructed")
+  add_reading(tab, "110", "55", "5")
+  add_reading(tab, "0", "55", "5")
+  expect figures(tab)[..3] == ["[110] mm", "[110] mm", "[110] mm"]
 }
 
 test "the floor and the recess both take from the capacity" {
