@@ -80,13 +80,14 @@ pub fn Span.has(self, level: Int) -> Bool {
 // How much of the profile survives. The rest is the specialist's guess.
 pub type Extent = whole | parts(List<Span>)
 
-// Whether any part survives at this level, in micrometers. It uses none of the code that it judges.
+// Whether any part survives at this level, in micrometers. A sherd with no height has no clay in
+// it. This uses none of the code that it judges.
 pub spec fn Extent.survives_at(self, level: Int) -> Bool {
   match self {
     :whole => true
     :parts(spans) => any span in spans {
-      span.from.units * 100 <= level <= span.to.units * 100
-        or span.to.units * 100 <= level <= span.from.units * 100
+      (from, to) = (span.from.units * 100, span.to.units * 100)
+      from != to and (from <= level <= to or to <= level <= from)
     }
   }
 }
@@ -124,6 +125,9 @@ pub fn Extent.covers(self, first: Int, second: Int) -> Bool {
   }
 
   claim if result { @all_survives(first, second) }
+
+  // A level line never survives by itself, with no clay just above or below it.
+  claim if result { @survives_at(first - 1) or @survives_at(first + 1) }
 
   // Between one edge and the next, it only says no if nothing survives.
   claim if @has_no_edge(first, second) { result == @all_survives(first, second) }
