@@ -90,7 +90,8 @@ These came from wider runs than the tests make.
   angle, the thickness is the diagonal one.
 - A groove may be anywhere down to the tip of a flange, even one that hangs below the break.
 - A groove that would cut away a reading is rejected, as is an outline that runs into itself.
-- What survives is given by height, so a hole in the middle of a floor can't be shown.
+- What survives is given by height, so a hole in the middle of a floor can't be shown. A sherd whose
+  two heights are the same covers nothing, and that's how a new one begins.
 - On a plate, a guessed line is 1 mm of ink and then 0.8 mm of clear paper, except where lines meet
   or cross. Where two run together, one dash or gap is adjusted so that they fall into step. A guess
   that's too short for a dash and a gap has a shorter dash, and a gap before the next solid line.

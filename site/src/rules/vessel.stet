@@ -63,7 +63,7 @@ pub data Groove { top: Height, width: Thickness = 2, depth: Thickness = 1 }
 pub fn Groove.upper_edge(self) -> Int { micrometers(@top) }
 pub fn Groove.lower_edge(self) -> Int { micrometers(@top) - micrometers(@width) }
 
-// The heights between `from` and `to`, which can be in either order.
+// The heights between `from` and `to`, which can be in either order. If they're equal it's empty.
 pub data Span { from: Height, to: Height }
 
 pub fn Span.low(self) -> Int { micrometers(min(@from, @to)) }
@@ -72,9 +72,9 @@ pub fn Span.high(self) -> Int { micrometers(max(@from, @to)) }
 pub fn Span.has(self, level: Int) -> Bool {
   spec from = @from.units * 100
   spec to = @to.units * 100
-  claim result == (from <= level <= to or to <= level <= from)
+  claim result == (from != to and (from <= level <= to or to <= level <= from))
 
-  @low() <= level <= @high()
+  @from != @to and @low() <= level <= @high()
 }
 
 // How much of the profile survives. The rest is the specialist's guess.
