@@ -48,6 +48,19 @@ test "mistakes in the readings are traced to the reading" {
   expect refusal(sherd([reading(40, 10, 5), reading(0, 10, 11)])) == (:past_axis, :reading(1))
 }
 
+test "a wall is rejected once its inside reaches the center line, and not before" {
+  var flagon = Vessel {
+    ..tankard(),
+    readings: [reading(200, 25, 5), reading(170, 8, 7.9), reading(100, 80, 5), reading(0, 40, 5)],
+  }
+
+  expect refusal(flagon) is none
+  flagon.readings[1].wall = 8
+  expect refusal(flagon) == (:past_axis, :reading(1))
+  expect refusal(Vessel { ..tankard(), readings: [reading(110, 5, 5), reading(0, 5, 5)] })
+    is some((:past_axis, _))
+}
+
 test "every kind of rim has its top at the top reading" {
   var vessel = tankard()
   vessel.rim = each(Rim.rounded, Rim.beaded, Rim.flat, Rim.beveled)
