@@ -18,6 +18,12 @@ pub type Section { pub readonly outside: List<Vertex>, pub readonly inside: List
   // Neither face runs into itself, or goes past the axis.
   claim is_simple(@outside) and is_simple(@inside) and has_no_repeat(@outside)
   claim every vertex in @outside + @inside { vertex.point.x >= 0 }
+  claim is_open(@inside)
+
+// There's a way down the middle of the pot, all the way to where its inside ends.
+spec fn is_open(inside: [Vertex]) -> Bool {
+  every index in 0..inside.size - 1 { inside[index].point.x > 0 }
+}
 
 spec fn are_apart(first: [Vertex], second: [Vertex]) -> Bool {
   every i in 1..first.size {
