@@ -40,7 +40,7 @@ itself does.
 | Typing doesn't reorder a profile. | A reading goes first if it's higher than all the others, and otherwise last. Sorting keeps every reading, and puts them from the highest down (vessel.stet). | That sorting keeps ties in their order. |
 | Guessed stretches are never solid. | Every solid stroke and black shape lies within the heights of one surviving part (drawing.stet). A solid path is made of just the solid strokes, and every other line has the dashed pattern. Joining level guesses loses none, and bridges no space between them (artwork.stet). Along each line, a planned dash is at most 1 mm, and the next is at least 0.8 mm further on (dashing.stet). | That SVG prints just the planned dashes, that other lines don't fill their gaps, and that no guessed line is lost. These use a model of a printer, on 480 generated pots at each of the ten scales. |
 | What survives is solid. | Apart from the lines beyond a break, a stroke is only dashed if no height between its ends survives. A reading is a corner of the black exactly if its height survives. A whole pot has no dashed stroke (drawing.stet). Each solid pen's strokes are made into a solid path (artwork.stet). | The shape of the black between the readings. |
-| A wall whose inside crosses its outside is rejected. | This is checked on every drawing, in whole micrometers, as is that neither face runs into itself or goes past the axis. No wall is accepted without those checks (section.stet), and they miss no crossing or touch (geometry.stet). | That a wall is rejected if its faces change places without meeting, and the other reasons for rejecting one. |
+| A wall whose inside crosses its outside is rejected. | This is checked on every drawing, in whole micrometers, as is that neither face runs into itself or goes past the axis, and that the inside only meets the axis where it ends. No wall is accepted without those checks (section.stet), and they miss no crossing or touch (geometry.stet). | That a wall is rejected if its faces change places without meeting, and the other reasons for rejecting one. |
 | Only a flange may hang below a break. | A reading is called out of order exactly when it breaks the limits below, and no accepted wall has such a reading (section.stet). | That sound hooked rims are accepted. |
 | Each vessel appears once, on the plate that the catalog gives. | Each has one entry, numbered in order, and the catalog's lines have the same numbers. The plates begin at the number that was asked for, and skip none. A plate adds just the entries with its number, once each (report.stet, catalog.stet, plate.stet). | That adding an entry puts its drawing and its number on the paper. |
 | Drawings don't collide. | The places that they're given are in reading order, don't overlap, and are within the room on the plate (packing.stet). | That a drawing sits in its place. |
@@ -57,8 +57,6 @@ These came from wider runs than the tests make.
   a gap. The sixth has a hairline crack in a dash. artwork.tests keeps all six, with looser limits.
 - Where the readings make a bend that's tighter than the wall is thick, the wall may be drawn much
   thinner between them.
-- A wall that's exactly as thick as its radius touches the axis without passing it. It's accepted,
-  and the vessel may hold 0 ml.
 - At a Missing rim or base, a groove through the broken edge, or a break that curls outward, can
   leave the right half's outline open at that edge.
 
@@ -89,7 +87,8 @@ These came from wider runs than the tests make.
 - The lip's width and the floor take the place of a wall thickness that's read within them. At an
   angle, the thickness is the diagonal one.
 - A groove may be anywhere down to the tip of a flange, even one that hangs below the break.
-- A groove that would cut away a reading is rejected, as is an outline that runs into itself.
+- A groove that would cut away a reading is rejected, as is an outline that runs into itself, or a
+  wall that's so thick that it closes the pot. A solid foot is given as a thick floor.
 - What survives is given by height, so a hole in the middle of a floor can't be shown. A sherd whose
   two heights are the same covers nothing, and that's how a new one begins.
 - On a plate, a guessed line is 1 mm of ink and then 0.8 mm of clear paper, except where lines meet

@@ -149,9 +149,15 @@ fn flaw(outside: [Vertex], inside: [Vertex]) -> (Problem, Vertex)? {
     every vertex in outside + inside { vertex.point.x >= 0 }
   }
 
+  claim if result is none { is_open(inside) }
+
   if outside.size < 2 or inside.size < 2 { return (:base_too_large, inside[0]) }
   if meeting(outside, inside) is some(at) { return (:crossed, at) }
   if (outside + inside).first_where(vertex => vertex.point.x < 0) is some(at) {
+    return (:past_axis, at)
+  }
+
+  if inside[..inside.size - 1].first_where(vertex => vertex.point.x == 0) is some(at) {
     return (:past_axis, at)
   }
 
