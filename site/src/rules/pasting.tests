@@ -18,3 +18,30 @@ test "a line that can't be read is named, and not skipped or guessed at" {
 test "a height of 1,200 isn't taken for 1.2" {
   expect parse("1,200\t300\t30\n0\t200\t30") is not :readings(_)
 }
+
+// The first reading's height and radius, if these cells can be read.
+fn pasted_as(height: Str, radius: Str, divider: Str) -> (Mm, Mm)? {
+  :readings([first]) = parse("{height}{divider}{radius}{divider}5") else return none
+  (first.height, first.radius)
+}
+
+test "however a spreadsheet writes a length, it's never read as another" {
+  divider = each("\t", ";")
+  for whole in -2000..=2000 {
+    (size, grouped) = (Mm.units(10 * whole), whole.with_commas())
+    for cell in ["{whole}", "{whole}.0", "{whole},0", "{whole},00", "{whole}.000"] {
+      expect pasted_as(cell, "50", divider) == (size, 50)
+    }
+
+    // These may be refused, but only where the same text could be two lengths.
+    for cell in [grouped, "{grouped}.0", "{whole},000"] {
+      may_refuse = whole.abs() is 1 | 2 | 1000..=2000
+      expect match pasted_as(cell, "50", divider) {
+        some((height, _)) => height == size
+        none => may_refuse
+      }
+
+      if pasted_as("50", cell, divider) is some((_, radius)) { expect radius == size }
+    }
+  }
+}
