@@ -83,6 +83,8 @@ These came from wider runs than the tests make.
   the inner half of a Flat one, the base.
 - Lengths are to a tenth of a millimeter. A radius can be up to 1000, a height from -2000 to 2000,
   and a thickness from 0.1 to 200.
+- In pasted cells that tabs or semicolons divide, a point or a comma marks decimals. A height or a
+  radius such as 1,200, which could be two lengths, is refused.
 - The rim's diameter is taken at the top reading, and capacity is to the brim.
 - The lip's width and the floor take the place of a wall thickness that's read within them. At an
   angle, the thickness is the diagonal one.

@@ -3,7 +3,7 @@ import ./vessel { Height, Mm, Radius, Reading, Thickness }
 
 type Precise = Decimal(6)
 
-pub type Pasted = readings(List<Reading>) | unreadable(line_number: Int)
+pub type Pasted = readings(List<Reading>) | unreadable(line_number: Int) | unclear(line_number: Int)
 
 // Each line has a height and a radius, and then perhaps a thickness and the word "angle". They may
 // run from the top down or from the bottom up, and may have a line of headings.
@@ -12,7 +12,9 @@ pub fn parse(text: Str) -> Pasted {
   for index, line in text.lines() {
     is_heading = readings.is_empty() and not line.bytes.any(byte => byte.is_digit())
     if line.is_blank() or is_heading { continue }
-    readings.push(reading_from(cells_of(line)) else return :unreadable(index + 1))
+    cells = cells_of(line)
+    readings.push(reading_from(cells) else return :unreadable(index + 1))
+    if cells[..2].any(cell => may_be_thousands(cell)) { return :unclear(index + 1) }
   }
 
   if readings.size > 1 and readings[0].height < readings[readings.size - 1].height {
@@ -22,11 +24,9 @@ pub fn parse(text: Str) -> Pasted {
   :readings(readings)
 }
 
-// Where tabs or semicolons divide the cells, a comma is a decimal mark.
+// Where tabs or semicolons divide the cells, a comma is part of a number.
 fn cells_of(line: Str) -> List<Text> {
-  if line.has('\t') or line.has(';') {
-    return trimmed(line.replace(",", ".").replace("\t", ";").split(';').list())
-  }
+  if line.has('\t') or line.has(';') { return trimmed(line.replace("\t", ";").split(';').list()) }
 
   trimmed(if line.has(',') { line.split(',').list() } else { line.words().list() })
 }
@@ -52,4 +52,12 @@ fn reading_from(cells: [Text]) -> Reading? {
 }
 
 // Digital calipers give hundredths, which is finer than a pot is made.
-fn length(cell: Str) -> Mm? { Mm.from_decimal(try Precise.read(cell), :half_up) }
+fn length(cell: Str) -> Mm? {
+  Mm.from_decimal(try Precise.read(cell.replace(",", ".")), :half_up)
+}
+
+// "1,200" is 1.2 in some countries' spreadsheets and 1200 in others, and a pot could have either.
+fn may_be_thousands(cell: Str) -> Bool {
+  (_, after_comma) = cell.cut(',')
+  after_comma?.size == 3 and cell.replace(",", "").to_int()?.abs() is some(1000..=2000)
+}

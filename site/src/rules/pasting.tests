@@ -16,7 +16,7 @@ test "a line that can't be read is named, and not skipped or guessed at" {
 }
 
 test "a height of 1,200 isn't taken for 1.2" {
-  expect parse("1,200\t300\t30\n0\t200\t30") is not :readings(_)
+  expect parse("1,200\t300\t30\n0\t200\t30") == :unclear(1)
 }
 
 // The first reading's height and radius, if these cells can be read.

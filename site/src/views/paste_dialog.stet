@@ -32,6 +32,10 @@ pub view PasteDialog(on.close) {
         <p class="danger" role="status">
           "Line {line_number} isn't a possible height, radius and wall."
         </p>
+      } else if @pasted is :unclear(line_number) {
+        <p class="danger" role="status">
+          "On line {line_number}, a comma could mark thousands or decimals. Write 1200 or 1.2, and not 1,200."
+        </p>
       }
       <footer>
         <button type="button" on.click={on.close()}>"Cancel"</button>

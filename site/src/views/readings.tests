@@ -64,6 +64,9 @@ test "pasted readings replace the vessel's, but only if every line can be read" 
   tab.type(css("textarea"), "0 30 5\n70 4o 5")
   expect tab.is_visible("Line 2 isn't a possible height, radius and wall.")
   expect tab.is_disabled("Use these readings")
+  tab.type(css("textarea"), "0;30;5\n1,070;40;5")
+  expect tab.screen().contains("On line 2, a comma could mark thousands or decimals.")
+  expect tab.is_disabled("Use these readings")
   tab.type(css("textarea"), "0 30 5\n70 40 5")
   tab.click("Use these readings")
   expect figures(tab)[..3] == ["80 mm", "60 mm", "70 mm"]
