@@ -45,3 +45,7 @@ test "however a spreadsheet writes a length, it's never read as another" {
     }
   }
 }
+
+test "a radius that a spreadsheet worked out from a girth is rounded" {
+  expect parse("90\t50.92958179\t4") == :readings([reading(90, 50.9, 4)])
+}
