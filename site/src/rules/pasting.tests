@@ -49,3 +49,15 @@ test "however a spreadsheet writes a length, it's never read as another" {
 test "a radius that a spreadsheet worked out from a girth is rounded" {
   expect parse("90\t50.92958179\t4") == :readings([reading(90, 50.9, 4)])
 }
+
+test "a length is rounded to the nearest tenth, however many decimals it has" {
+  (mark, sign) = (each(".", ","), each("", "-"))
+  for (tail, filler, tenths) in [("4", "9", 504), ("5", "0", 505), ("0", "1", 504)] {
+    for count in 0..30 {
+      cell = "50{mark}4{tail}{filler.repeat(count)}"
+      height = Mm.units(if sign == "" { tenths } else { -tenths })
+      expect pasted_as(sign + cell, cell, "\t") == (height, Mm.units(tenths))
+      expect pasted_as(cell + "x", "50", "\t") is none
+    }
+  }
+}
