@@ -1,7 +1,7 @@
 // Reads readings that were copied from a spreadsheet or a notebook.
 import ./vessel { Height, Mm, Radius, Reading, Thickness }
 
-type Precise = Decimal(6)
+type Hundredths = Decimal(2)
 
 pub type Pasted = readings(List<Reading>) | unreadable(line_number: Int) | unclear(line_number: Int)
 
@@ -51,9 +51,13 @@ fn reading_from(cells: [Text]) -> Reading? {
   }
 }
 
-// Digital calipers give hundredths, which is finer than a pot is made.
+// Calipers give hundredths, and a formula gives many more digits, which can't change the rounding.
 fn length(cell: Str) -> Mm? {
-  Mm.from_decimal(try Precise.read(cell.replace(",", ".")), :half_up)
+  number = cell.replace(",", ".")
+  (whole, after_point) = number.cut('.')
+  decimals = after_point else ""
+  if not decimals.bytes.all(byte => byte.is_digit()) { return none }
+  Mm.from_decimal(try Hundredths.read("{whole}.{decimals.first_bytes(2)}"), :half_up)
 }
 
 // "1,200" is 1.2 in some countries' spreadsheets and 1200 in others, and a pot could have either.

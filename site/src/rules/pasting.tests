@@ -11,7 +11,19 @@ test "cells may be divided by spaces, commas, tabs or semicolons" {
 }
 
 test "a line that can't be read is named, and not skipped or guessed at" {
-  line = each("80", "80 -5 4", "80 50 0", "80 50 4 4", "80\t\t4", "80\t50\t\t4", "80,5 50 4", "rim")
+  line = each(
+    "80",
+    "- 50 4",
+    "80 . 4",
+    "80 5.0.1 4",
+    "80 -5 4",
+    "80 50 0",
+    "80 50 4 4",
+    "80\t\t4",
+    "80\t50\t\t4",
+    "80,5 50 4",
+    "rim",
+  )
   expect parse("90 50 4\n{line}\n0 30 5") == :unreadable(2)
 }
 
