@@ -74,3 +74,20 @@ test "a sherd has lines at its rim and under its bead, and none if the rim is mi
   figure = figure_of(Vessel { ..beaded_rim_sherd(), rim: :missing })
   expect figure.strokes.all(stroke => stroke.from.point.y != stroke.to.point.y)
 }
+
+fn beyond_breaks(vessel: Vessel) -> List<Stroke> {
+  figure_of(vessel).strokes.filter(stroke => stroke.pen == :continuation)
+}
+
+test "an upright wall is carried straight on, even if it broke along a groove or a cordon" {
+  plain = sherd([reading(40, 50, 5), reading(20, 50, 5), reading(0, 50, 5)])
+  var broken = copy plain
+  if each(true, false) {
+    broken.grooves = [Groove { top: 40 }, Groove { top: 2 }]
+  } else {
+    broken.readings.insert(2, reading(3, 53, none))
+  }
+
+  expect beyond_breaks(broken).map(stroke => stroke.to.point)
+    == beyond_breaks(plain).map(stroke => stroke.to.point)
+}
