@@ -1,4 +1,8 @@
-import ./pots { angle, beaded_rim_sherd, broken_mortarium, mm, reading, sherd, tankard }
+import ./drawing
+import ./pots {
+  angle, beaded_rim_sherd, bold_pot, broken_mortarium, crowded_bowl, ledged_pot, mm, ordinary_pot,
+  reading, sherd, tankard,
+}
 import ./vessel { Groove, Span }
 
 fn figure_of(vessel: Vessel) -> Figure { draw(vessel, Section(vessel)) }
@@ -90,4 +94,54 @@ test "an upright wall is carried straight on, even if it broke along a groove or
 
   expect beyond_breaks(broken).map(stroke => stroke.to.point)
     == beyond_breaks(plain).map(stroke => stroke.to.point)
+}
+
+// Body sherds that are broken off at every reading that has a wall, some of them along grooves.
+fn broken_sherds(seed: u64) -> List<Vessel> {
+  var sherds = List<Vessel>()
+  for pot in [ordinary_pot(seed), bold_pot(seed), crowded_bowl(seed), ledged_pot(seed)] {
+    for count in 2..=pot.readings.size {
+      plain = sherd(pot.readings[..count])
+      (top, last) = (plain.readings[0].height, plain.readings[count - 1].height)
+      sherds.extend([
+        plain,
+        Vessel { ..plain, grooves: [Groove { top }, Groove { top: last + 2 }] },
+      ])
+    }
+  }
+
+  sherds.filter(piece => drawing.of(piece) is :drawn(_))
+}
+
+fn heading(stroke: Stroke) -> Vector {
+  Vector.between(stroke.from.point, stroke.to.point).with_length(1.0)
+}
+
+test "beyond a break, the two faces run side by side and away from the clay" {
+  sherds = broken_sherds(u64(each(0..60)))
+  expect sherds.count(piece => not piece.grooves.is_empty()) > 3
+  for piece in sherds {
+    [outer_top, outer_end, inner_top, inner_end, ..] =
+      beyond_breaks(piece) else panic("each face has two breaks")
+    for (outer, inner) in [(outer_top, inner_top), (outer_end, inner_end)] {
+      expect heading(outer).dot(heading(inner)) > 0.9
+      expect not geometry.segments_meet(
+        outer.from.point, outer.to.point, inner.from.point, inner.to.point,
+      )
+    }
+
+    // Each line leaves its broken edge on the side that has no clay.
+    expect geometry.turn(outer_top.from.point, outer_top.to.point, inner_top.from.point) < 0
+    expect geometry.turn(outer_end.from.point, outer_end.to.point, inner_end.from.point) > 0
+  }
+}
+
+test "the dashes beyond a break carry a plain wall's outside on without a kink" {
+  piece = sherd(ordinary_pot(u64(each(0..200))).readings)
+  outside = segments(Section(piece).outside.map(vertex => vertex.mirrored()))
+  (first, last, lines) = (outside[0], outside[outside.size - 1], beyond_breaks(piece))
+  expect heading(lines[0]).dot(Vector.between(first.to.point, first.from.point).with_length(1.0))
+    > 0.99
+  expect heading(lines[1]).dot(Vector.between(last.from.point, last.to.point).with_length(1.0))
+    > 0.99
 }
