@@ -76,6 +76,7 @@ These came from wider runs than the tests make.
   is the break. On the right, such a flange hides the wall behind it. A reading that's lower than the
   last is out of order if it has a wall, or if the vessel has a base. So is one that's higher than
   the first.
+- Beyond a break, both faces are carried on by dashes that are square to the broken edge.
 - On the right, a place is hidden only if the pot is wider both just above it and just below it.
   Each ticked angle in sight has a line from the center line, but a break has none, even if it's
   ticked. Where such lines share a height, a click finds the innermost ticked angle.

@@ -180,7 +180,9 @@ fn expect_dashes(pot: Vessel, scale: Scale, may_meet_midway: Bool = false) {
   bowl = Vessel { ..pot, extent: :parts([]) }
   drawn = figure.draw(bowl, Section(bowl))
   (lines, marks) = (guessed_lines(drawn, projection), marks_of(shapes(drawn, projection)))
-  joints = lines.flat_map(line => joints_of(line))
+  breaks = drawn.strokes.filter(stroke => stroke.pen == :continuation)
+  joints =
+    lines.flat_map(line => joints_of(line)) + breaks.map(line => projection.place_of(line.from))
   for line in lines {
     for stretch in stretches_between(joints, line) {
       if keeps_the_pattern(stretch, marks) { continue }

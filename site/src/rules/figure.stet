@@ -275,32 +275,29 @@ fn breaks(vessel: Vessel, section: Section) -> List<Stroke> {
   claim every stroke in result { stroke.pen == :continuation }
   claim if vessel.rim != :missing and vessel.base.kind != :missing { result.is_empty() }
 
-  (outside, inside, last) = (section.outside, section.inside, vessel.readings.size - 1)
-
-  // If the outside climbs to the break from under a flange, only the inside shows the wall's
-  // course.
-  ends_climbing = vessel.readings[last - 1].height < vessel.readings[last].height
-  outer = carried_on(vessel, outside, if ends_climbing { inside } else { outside })
-  left = (outer + carried_on(vessel, inside, inside)).map(line => line.mirrored())
+  outer = carried_on(vessel, section, section.outside)
+  left = (outer + carried_on(vessel, section, section.inside)).map(line => line.mirrored())
   right = outer.filter_map(line => elevation.past_flange(vessel, line))
   (left + right).map(line => Stroke { from: line.from, to: line.to, pen: :continuation })
 }
 
-// A short line beyond each end of a face that's broken off. The lower one runs as `course` ends.
-fn carried_on(vessel: Vessel, face: [Vertex], course: [Vertex]) -> List<Segment> {
+// A short line beyond each end of a face that's broken off. It's square to the broken edge, since
+// the face's own last step may be the side of a groove, a cordon or a flange.
+fn carried_on(vessel: Vessel, section: Section, face: [Vertex]) -> List<Segment> {
+  (outside, inside) = (section.outside, section.inside)
   var lines = List<Segment>()
-  if vessel.rim == :missing { lines.push(beyond(face[0], face[1], face[0])) }
+  if vessel.rim == :missing { lines.push(beyond(face[0], inside[0], outside[0])) }
   if vessel.base.kind == :missing {
-    lines.push(beyond(face[face.size - 1], course[course.size - 2], course[course.size - 1]))
+    lines.push(beyond(face[face.size - 1], outside[outside.size - 1], inside[inside.size - 1]))
   }
 
   lines
 }
 
-fn beyond(end: Vertex, behind: Vertex, ahead: Vertex) -> Segment {
-  tip = Vector.between(behind.point, ahead.point)
-    .with_length(F64(continuation_length))
-    .from(end.point)
+// The broken edge runs from one corner to the other with the clay on its right.
+fn beyond(end: Vertex, corner: Vertex, other_corner: Vertex) -> Segment {
+  edge = Vector.between(corner.point, other_corner.point)
+  tip = Vector { x: -edge.y, y: edge.x }.with_length(F64(continuation_length)).from(end.point)
   Segment { from: end, to: Vertex { ..end, point: Point { x: max(tip.x, 0), y: tip.y } } }
 }
 

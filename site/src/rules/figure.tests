@@ -101,6 +101,7 @@ fn broken_sherds(seed: u64) -> List<Vessel> {
   var sherds = List<Vessel>()
   for pot in [ordinary_pot(seed), bold_pot(seed), crowded_bowl(seed), ledged_pot(seed)] {
     for count in 2..=pot.readings.size {
+      if pot.readings[count - 1].radius == 0 { continue }  // The axis isn't a break.
       plain = sherd(pot.readings[..count])
       (top, last) = (plain.readings[0].height, plain.readings[count - 1].height)
       sherds.extend([
@@ -144,4 +145,9 @@ test "the dashes beyond a break carry a plain wall's outside on without a kink" 
     > 0.99
   expect heading(lines[1]).dot(Vector.between(last.from.point, last.to.point).with_length(1.0))
     > 0.99
+}
+
+test "a sherd that ends on the center line isn't carried on past it" {
+  lines = beyond_breaks(sherd([reading(40, 50, 5), reading(10, 35, 5), reading(0, 0, 5)]))
+  expect lines.all(line => line.from.point.x != 0 or line.to.point == line.from.point)
 }
