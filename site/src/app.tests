@@ -119,3 +119,20 @@ test "a form is red after a bad entry and not after a good one, however that's s
     expect red_fields(tab) == 0
   }
 }
+
+test "the open vessel stays open when it's renumbered" {
+  tab = open_with([tankard(), Vessel { ..tankard(), form: "Mug" }])
+  tab.press_in("Move Tankard", "space")
+  tab.press("down")
+  tab.press("space")
+  expect listed(tab) == ["1. Mug", "2. Tankard"] and tab.value("Form") == "Tankard"
+}
+
+test "a tab that slept through its vessel's deletion doesn't write over the next one" {
+  var both = gathered([tankard(), Vessel { ..tankard(), form: "Mug" }])
+  tab = open_with(both.vessels)
+  both.remove(1)
+  tab.store(:unsent, "assemblage", json.encode(both), is_heard: false)
+  tab.type("Form", "Tankards")
+  expect listed(tab) == ["1. Mug"]
+}
