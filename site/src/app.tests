@@ -1,8 +1,9 @@
 import json
 import test_tabs { css, open_tab }
-import ./rules/pots { gathered, tankard }
+import ./rules/assemblage { Assemblage }
+import ./rules/pots { gathered, reading, tankard }
 import ./rules/vessel { Vessel }
-import ./visits { figures, listed, open_with, red_fields }
+import ./visits { enter, figures, listed, open_with, red_fields }
 
 with test_tabs
 
@@ -135,4 +136,46 @@ test "a tab that slept through its vessel's deletion doesn't write over the next
   tab.store(:unsent, "assemblage", json.encode(both), is_heard: false)
   tab.type("Form", "Tankards")
   expect listed(tab) == ["1. Mug"]
+}
+
+type Elsewhere = moved | deleted | remeasured | replaced
+type Edit = rename | correct | remove_reading | delete
+
+test "in a tab that slept, a change is only ever made to the vessel as it was shown" {
+  (elsewhere, chosen) = (each(Elsewhere.all), each(Edit.all))
+  var newer = gathered([tankard(), Vessel { ..tankard(), form: "Mug" }])
+  tab = open_with(newer.vessels)
+  var shown = copy newer.vessels[0]
+  match elsewhere {
+    :moved => newer.move(1, 1)
+    :deleted => newer.remove(1)
+    :remeasured =>
+      newer.update(Vessel { ..shown, readings: [reading(120, 50, 5)] + shown.readings })
+    :replaced => newer = gathered([Vessel { ..tankard(), form: "Jar" }])
+  }
+
+  tab.store(:unsent, "assemblage", json.encode(newer), is_heard: false)
+  match chosen {
+    :rename => {
+      tab.type("Form", "C")  // After one key, the tab shows what's new.
+      shown.form = "C"
+    }
+    :correct => {
+      enter(tab, "Radius 2", "60")
+      shown.readings[1].radius = 60
+    }
+    :remove_reading => {
+      tab.click("Move or remove reading 2")
+      tab.click("Remove")
+      _ = shown.readings.remove(1)
+    }
+    :delete => tab.click("Delete vessel")
+  }
+
+  if elsewhere == :moved {
+    if chosen == :delete { newer.remove(1) } else { newer.update(shown) }
+  }
+
+  expect json.try_decode<Assemblage>(tab.stored(:unsent, "assemblage") else "") == newer
+  expect tab.screen().contains("changed in another tab") == (elsewhere != :moved)
 }
