@@ -100,6 +100,8 @@ These came from wider runs than the tests make.
 - Where many guessed lines meet, their dashes may run together.
 - A solid line is never broken to show a guess, so it hides one that lies within its width.
 - Handles, spouts, decoration and grooves on the inside aren't drawn.
+- If a tab has slept through another's change to the open vessel, its next edit is turned down with
+  a notice, and it shows the newer work.
 - Undo goes back 200 steps. A reload or a change in another tab clears it.
 
 ## The code

@@ -1,6 +1,7 @@
 // The page's state. Every change to the assemblage goes through `change`, which saves it.
 import storage
 import extra/undo
+import widgets/toasts
 import ./rules/assemblage { Assemblage }
 import ./rules/outline { Source }
 import ./rules/portfolio { Portfolio }
@@ -42,8 +43,7 @@ pub live can_redo = @history.can_redo()
 
 // Words are saved at every key, but a run of keys in one field is a single step to undo.
 pub fn change(make_change: fn(edit Assemblage), typing_in: TextField? = none) {
-  // A tab that was asleep may have missed another's save.
-  @saved.read_again()
+  catch_up()
   var changed = copy @work
   make_change(edit changed)
   if changed == @work { return }
@@ -53,20 +53,35 @@ pub fn change(make_change: fn(edit Assemblage), typing_in: TextField? = none) {
 }
 
 pub fn change_vessel(make_change: fn(edit Vessel), typing_in: TextField? = none) {
-  @saved.read_again()
-  var changed = copy (@open_entry else return).vessel
+  var changed = vessel_as_shown() else return
   make_change(edit changed)
   change(it => it.update(changed), typing_in: typing_in)
 }
 
-pub fn undo_change() {
+// A tab that was asleep may have missed another's save. The vessel that's open stays so, even if it
+// was only open for being first.
+fn catch_up() {
+  @open_id = @open_entry?.vessel.id
   @saved.read_again()
+}
+
+// The open vessel, unless what's on the screen is out of date, and an edit could go astray.
+fn vessel_as_shown() -> Vessel? {
+  shown = copy (try @open_entry).vessel
+  catch_up()
+  if @work.vessels.has(shown) { return shown }
+  toasts.show("That wasn't done, since this vessel was changed in another tab.", kind: :warning)
+  none
+}
+
+pub fn undo_change() {
+  catch_up()
   var earlier = copy @work
   if @history.undo(edit earlier) { restore(earlier) }
 }
 
 pub fn redo_change() {
-  @saved.read_again()
+  catch_up()
   var later = copy @work
   if @history.redo(edit later) { restore(later) }
 }
@@ -114,9 +129,11 @@ pub fn add_vessel(vessel: Vessel) {
 }
 
 // Its neighbor is opened in its place.
-pub fn remove_vessel(id: Int) {
-  position = @work.position_of(id) else return
-  change(it => it.remove(id))
+pub fn delete_open_vessel() {
+  vessel = vessel_as_shown() else return
+  position = @work.position_of(vessel.id) else panic("it was just found")
+  change(it => it.remove(vessel.id))
+  toasts.show("{vessel.name()} was deleted. Undo brings it back.")
   @found = none
   @open_id = (@work.vessels.get(position) else @work.vessels.last())?.id
 }

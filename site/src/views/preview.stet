@@ -1,6 +1,5 @@
 // The open vessel's drawing, with the figures that come from it.
 import icons { Icon }
-import widgets/toasts
 import ../rules/capacity
 import ../rules/fault { Fault }
 import ../rules/finding
@@ -10,11 +9,6 @@ import ../workspace
 import ./drawing_board { DrawingBoard }
 
 pub view Preview(entry: Entry) {
-  fn delete() {
-    toasts.show("{entry.vessel.name()} was deleted. Undo brings it back.")
-    workspace.remove_vessel(entry.vessel.id)
-  }
-
   <section class="preview" aria-label="Drawing">
     <header>
       <h2>"{entry.number}. {entry.vessel.name()}"</h2>
@@ -31,7 +25,7 @@ pub view Preview(entry: Entry) {
         class="ghost icon"
         aria-label="Delete vessel"
         data-tip="Delete vessel"
-        on.click={delete()}
+        on.click={workspace.delete_open_vessel()}
       >
         <Icon name={icons.trash}/>
       </button>
