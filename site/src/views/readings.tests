@@ -148,3 +148,12 @@ test "a space for a radius adds nothing, and clears nothing" {
   expect heights(tab).size == 3
   expect tab.value("Next height").starts_with("-10") and tab.value("Next wall") == "5"
 }
+
+test "readings in the paste dialog outlast turning a tablet round" {
+  tab = open_with([tankard()])
+  tab.resize(1024, 768)
+  tab.click("Paste…")
+  tab.type(css("textarea"), "70 40 5\n0 30 5")
+  tab.resize(768, 1024)
+  expect tab.count(css("textarea")) == 1 and tab.value(css("textarea")) == "70 40 5\n0 30 5"
+}
