@@ -179,3 +179,19 @@ test "in a tab that slept, a change is only ever made to the vessel as it was sh
   expect json.try_decode<Assemblage>(tab.stored(:unsent, "assemblage") else "") == newer
   expect tab.screen().contains("changed in another tab") == (elsewhere != :moved)
 }
+
+test "no field loses its entry or the focus when the window changes size" {
+  (screen, field) = each(
+    ("Measure", "Radius 2"),
+    ("Measure", "Next height"),
+    ("Measure", "Next groove's height"),
+    ("Plates", "First plate's number"),
+  )
+  tab = open_with([tankard()])
+  tab.click(screen)
+  tab.type(field, "57")
+  for width in [390, 1280, 999, 1000] {
+    tab.resize(width, 800)
+    expect tab.value(field) == "57" and tab.is_focused(field)
+  }
+}
