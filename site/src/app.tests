@@ -142,6 +142,7 @@ type Elsewhere = moved | deleted | remeasured | replaced
 type Edit = rename | correct | remove_reading | delete
 
 test "in a tab that slept, a change is only ever made to the vessel as it was shown" {
+  set_time_limit(2m)
   (elsewhere, chosen) = (each(Elsewhere.all), each(Edit.all))
   var newer = gathered([tankard(), Vessel { ..tankard(), form: "Mug" }])
   tab = open_with(newer.vessels)

@@ -5,8 +5,6 @@ import ./preview { Preview }
 import ./vessel_form { VesselForm }
 import ./vessel_list { VesselList }
 
-const wide_screen = "(min-width: 1000px)"
-
 const layout = [
   Pane { label: "Vessels", size: 260, least: 200 },
   Pane { label: "Drawing", least: 320 },
@@ -14,22 +12,9 @@ const layout = [
 ]
 
 pub view Measuring() {
-  var is_wide = Window.matches_media(wide_screen)
-
-  task follow_width {
-    loop {
-      await Window.wait_for(["resize"])
-      @is_wide = Window.matches_media(wide_screen)
-    }
-  }
-
-  if @is_wide {
-    <Panes panes={layout}>
-      view pane(index) { <Part index={index}/> }
-    </Panes>
-  } else {
-    for index in 0..layout.size { <Part index={index}/> }
-  }
+  <Panes class="measuring" panes={layout}>
+    view pane(index) { <Part index={index}/> }
+  </Panes>
 }
 
 view Part(index: Int) {
