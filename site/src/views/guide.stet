@@ -7,9 +7,9 @@ table Topic | title: Str       | advice: Str {
   rim       | "The rim"        | "The top reading is the crown of the lip, where it touches a rim chart, and its wall is the width of the lip. On a flat or beveled rim, take it at the outer edge."
   sherds    | "Rim sherds"     | "Heights can start from any level. Put the rim at 0, give the depths below it as negative heights, and leave the base as Missing. The last reading is the break, and a flange may hang lower than that if its wall is blank."
   wall      | "The wall"       | "Measure it square to the surface. Where it's blank, the inside runs straight past, which is how to draw a cordon or a flange. List an overhang's readings in the order that a finger would meet them."
-  base      | "The base"       | "The lowest reading is the outer edge of what the pot stands on. For a round or pointed base, give it a radius of 0 and choose Flat. Its wall is then the floor."
+  base      | "The base"       | "The lowest reading is the outer edge of what the pot stands on. For a round base, give it a radius of 0 and choose Flat, and for a pointed one tick Angle too. Its wall is then the floor."
   guesses   | "Reconstruction" | "Type guessed readings like any others, and then give the heights that survive. Everything outside them is dashed, and the vessel gets no capacity."
-  saving    | "Your work"      | "It's kept in this browser as you type, and is sent nowhere. Save a copy to back it up, or to move it to another computer."
+  saving    | "Your work"      | "It's kept in this browser, and is sent nowhere. Words are kept as you type, and a number once you press Enter or leave its field. Save a copy to back it up, or to move it to another computer."
 }
 
 pub view GuideButton() {
