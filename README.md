@@ -10,6 +10,26 @@ pages are experimental, and has been tried only in Chromium.
     stet prove          # proves the claims
     stet release        # writes the site to site/dist
 
+## Open questions
+
+The brief leaves these open. Each says what the page does for now, and the first three can put
+something wrong in a report without warning.
+
+1. *How should she say that a floor is guessed?* What survives is given by height alone. If a wall
+   sherd reaches down to the floor's level, that much of a guessed floor is **solid black** right
+   across. The sample dish shows it, with a sherd from 5 to 44. A switch for "the floor survives",
+   or a radius for each sherd, would settle it.
+2. *Should a body whose wall wasn't measured have a capacity?* The inside runs straight past blank
+   walls, as it should for a flange. A 2.2 L flagon whose wall could only be read at the rim and
+   neck is drawn nearly solid, and said to hold 110 ml. It could be rejected, or the last thickness
+   could be carried on as a guess.
+3. *Should pasted headings be read?* They're skipped, so a column that's headed Diameter is taken
+   for radii, and the pot comes out twice as wide. Such a heading could be refused or obeyed.
+4. *Should a pinched wall be rejected?* It's drawn, as the second known limit says.
+5. *Should a restored rim count in the EVEs?* Its percentage is counted if one was typed.
+6. *Should the sherds be kept when "Part of this profile is reconstructed" is turned off and on?*
+   They give way to the upper half, and only Undo brings them back.
+
 ## Using it
 
 It opens with twelve sample vessels, whose measurements are invented. **New** clears them.
@@ -27,12 +47,13 @@ It opens with twelve sample vessels, whose measurements are invented. **New** cl
 
 The claims are in site/src/rules, and are about calls that return. Those on a drawing are about
 vessels that aren't rejected. That ordinary pots are accepted, and that odd ones never stop the page,
-is only tested. So is putting points on the paper and writing them as SVG, and all that the page
-itself does.
+is only tested. So is reading pasted text, putting points on the paper and writing them as SVG, and
+all that the page itself does. "Survives" always means that a height does, so the proofs can't tell
+a guessed floor or flange from the sherd that's level with it.
 
 | Rule | Proved | Only tested |
 |-|-|-|
-| The outline passes through every measured point. | On the left, one unbroken line of strokes passes through all the readings in the table's order, whatever the rim, base and grooves. The outside does so on the right too, and a stretch of it is only left out if the pot is wider both just above and just below its middle (drawing.stet). | The curve between readings. |
+| The outline passes through every measured point. | On the left, one unbroken line of strokes passes through all the readings in the table's order, whatever the rim, base and grooves. The outside does so on the right too, and a stretch of it is only left out if the pot is wider both just above and just below its middle (drawing.stet). | The curve between readings, and the way that the dashes beyond a break point. |
 | The wall is as thick as it was measured. | Nothing. | Each thickness between the lip and the floor, and the floor's own, on the samples and on steep, thick and flanged generated pots. Between readings, that a smooth wall never swells, and that an ordinary one loses at most a tenth. |
 | With a rim and a base, the outside half is closed. | Its rim line, its base line and the stretches in sight are all drawn, as the rows above and below say. | That they leave no hole where one goes behind another, that each ticked angle in sight has its line, and that nothing hidden is drawn. These are compared with a model of what's seen from the side, on generated pots. |
 | A rim has a rim line. | Whatever its kind, a level stroke runs from the top reading on the left to the top reading on the right. It's solid exactly if its height survives (drawing.stet). | That a Missing rim has none, and that no other line crosses the center line. |
@@ -56,7 +77,8 @@ These came from wider runs than the tests make.
   at 1:20, where dashes run together round a flange or a row of grooves, or a flange's tip falls in
   a gap. The sixth has a hairline crack in a dash. artwork.tests keeps all six, with looser limits.
 - Where the readings make a bend that's tighter than the wall is thick, the wall may be drawn much
-  thinner between them.
+  thinner between them. Of 2,416 steep, thick sherds, 28 fell below half of their thinnest reading.
+  Beside a very sharp ticked angle it's thinner too, since the thickness there is the diagonal one.
 - At a Missing rim or base, a groove through the broken edge, or a break that curls outward, can
   leave the right half's outline open at that edge.
 
