@@ -18,13 +18,24 @@ test "pots that a wider search once found to be rejected are drawn" {
 test "each thickness between the rim and the floor is drawn as it was measured" (seed: u64) {
   pot = ordinary_pot(seed)
   if pot.readings.size == 2 { return }  // There's nothing between its rim and its floor.
+  expect_thicknesses(pot)
+}
+
+test "a thickness that slopes down into the floor ends there" {
+  expect_thicknesses(ordinary_pot(265704495468729280))
+}
+
+fn expect_thicknesses(pot: Vessel) {
   inside = Section(pot).inside
+  floor = inside[inside.size - 1].point.y
   for index in 1..pot.readings.size - 1 {
     reading = pot.readings[index]
     thickness = F64(vessel.micrometers(reading.wall else panic("each has a wall")))
+    may_end_in_floor = pot.base.kind != :missing and F64(reading.point().y - floor) < thickness
     expect inside.any(inner => {
+      is_in_full = Vector.between(reading.point(), inner.point).length().is_near(thickness, 1.0)
       inner.source == :reading(index)
-        and Vector.between(reading.point(), inner.point).length().is_near(thickness, 1.0)
+        and (is_in_full or (may_end_in_floor and inner.point.y == floor))
     })
   }
 }
