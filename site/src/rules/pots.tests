@@ -40,6 +40,15 @@ pub fn restored_jar(base_radius: Radius) -> Vessel {
   restored([reading(150, 70, 7), reading(100, 95, 6), reading(0, base_radius, 7)], 80, 150)
 }
 
+// The sample dish, whose floor is 7 thick.
+pub fn dish() -> Vessel {
+  Vessel {
+    id: 1,
+    readings: [reading(44, 98, 6), reading(22, 95, 7), reading(0, 84, 7)],
+    base: Base { kind: :flat, floor: 7 },
+  }
+}
+
 // A mortarium's rim, whose flange hangs lower than its break.
 pub fn broken_mortarium() -> Vessel {
   Vessel {
