@@ -2,7 +2,7 @@
 import ./capacity { Capacity }
 import ./fault { Fault }
 import ./figure {
-  Figure, has_base_line, has_rim_line, has_true_pen, is_honest, shows_side,
+  Figure, has_base_line, has_rim_line, has_true_pen, is_honest, is_solid_only_above, shows_side,
   starts_with_line_through, touches,
 }
 import ./geometry { Bounds }
@@ -42,6 +42,13 @@ pub fn of(vessel: Vessel) -> Outcome {
 
   // Nothing that's guessed is drawn solid.
   claim if result is :drawn(drawn) { is_honest(drawn.figure, vessel.extent) }
+
+  // A guessed floor isn't, even if a sherd of the wall is level with it.
+  claim if result is :drawn(drawn)
+      and vessel.has_guessed_floor()
+      and vessel.floor_level() is some(top) {
+    is_solid_only_above(drawn.figure, top)
+  }
 
   // And nothing that survives is drawn as a guess.
   claim if result is :drawn(drawn) {

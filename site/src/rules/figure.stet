@@ -85,6 +85,16 @@ pub spec fn is_honest(figure: Figure, extent: Extent) -> Bool {
     })
 }
 
+// Each solid line, and each black shape, is wholly above this level.
+pub spec fn is_solid_only_above(figure: Figure, level: Int) -> Bool {
+  (every stroke in figure.strokes {
+    stroke.pen.is_dashed or (stroke.from.point.y > level and stroke.to.point.y > level)
+  })
+    and (every shape in figure.clay {
+      every point in shape { point.y > level }
+    })
+}
+
 // Apart from the lines beyond a break, a stroke is solid if all of its heights survive, and
 // otherwise it's a guess and none of them do.
 pub spec fn has_true_pen(stroke: Stroke, extent: Extent) -> Bool {

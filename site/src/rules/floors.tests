@@ -2,7 +2,9 @@
 import ./drawing
 import ./figure { Figure, Pen }
 import ./geometry { Point }
-import ./pots { carinated_bowl, dish, mm, surviving }
+import ./pots { bold_pot, carinated_bowl, dish, ledged_pot, mm, ordinary_pot, surviving }
+import ./samples
+import ./section { Section }
 import ./vessel { Mm, Vessel, micrometers }
 
 fn figure_of(pot: Vessel) -> Figure {
@@ -42,4 +44,40 @@ test "a lost floor's top is above its foot-ring" {
   pot = surviving(carinated_bowl(:foot_ring), 8, 90)
   expect is_black_down_to(pot, 10)
   expect pens_at(pot, 20, 10) == [:guess] and pens_at(pot, 20, 4) == [:guess]
+}
+
+// Whole pots that stand on a base. A floor is dished where the wall's inside ends above its level.
+fn standing_pots(count: u64) -> List<Vessel> {
+  var pots = copy samples.gathered().vessels
+  for seed in 0..count {
+    pots.extend([ordinary_pot(seed), bold_pot(seed), ledged_pot(seed)])
+  }
+
+  pots
+    .map(pot => Vessel { ..pot, extent: :whole })
+    .filter(pot => pot.base.kind != :missing and drawing.of(pot) is :drawn(_))
+}
+
+fn solid_points(figure: Figure) -> List<Point> {
+  strokes = figure.strokes.filter(stroke => not stroke.pen.is_dashed)
+  figure.clay.flat_map(shape => shape) + Figure { strokes, clay: [] }.points()
+}
+
+test "however low a wall sherd reaches, the floor that it lacks isn't solid, even if it's dished" {
+  var dished = 0
+  for whole in standing_pots(200) {
+    (top, last) = (whole.readings[0], whole.readings[whole.readings.size - 1])
+    inside = Section(whole).inside
+    level = inside[inside.size - 1].point.y
+    floor = inside.filter(vertex => vertex.source == :base and vertex.point.x < last.point().x)
+    if floor.any(vertex => vertex.point.y > level) { dished += 1 }
+    for from in [last.height + 0.1, Mm.units(level / 100 - 1), Mm.units(level / 100)] {
+      solid = solid_points(figure_of(surviving(whole, from, top.height)))
+      expect solid.all(point => point.y > level)
+      expect floor.all(vertex => not solid.has(vertex.point.mirrored()))
+      expect solid.has(top.point().mirrored())
+    }
+  }
+
+  expect dished > 20
 }

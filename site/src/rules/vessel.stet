@@ -188,6 +188,25 @@ pub spec fn Vessel.cut_profile(self) -> [Point] {
   @readings.map(reading => Point { x: -reading.point().x, y: reading.point().y })
 }
 
+// The height of the floor's top at the center line, in micrometers. This uses none of the code that
+// it judges.
+pub spec fn Vessel.floor_level(self) -> Int? {
+  last = try @readings.last()
+  floor = if last.radius == 0 { last.wall else @base.floor } else { @base.floor }
+  match @base.kind {
+    :flat => 100 * (last.height.units + floor.units)
+    :domed | :foot_ring => 100 * (last.height.units + @base.recess.units + floor.units)
+    :missing => none
+  }
+}
+
+// A wall sherd that stops short of the last reading has no floor on it.
+pub spec fn Vessel.has_guessed_floor(self) -> Bool {
+  @base.kind != :missing
+    and @readings.last() is some(last)
+    and not @extent.survives_at(last.height.units * 100)
+}
+
 pub spec fn Vessel.is_complete(self) -> Bool {
   @rim != :missing
     and @base.kind != :missing
