@@ -15,10 +15,11 @@ pages are experimental, and has been tried only in Chromium.
 The brief leaves these open. Each says what the page does for now, and the first three can put
 something wrong in a report without warning.
 
-1. *How should she say that a floor is guessed?* What survives is given by height alone. If a wall
-   sherd reaches down to the floor's level, that much of a guessed floor is **solid black** right
-   across. The sample dish shows it, with a sherd from 5 to 44. A switch for "the floor survives",
-   or a radius for each sherd, would settle it.
+1. *How much of a dished floor is a guess?* Where the wall's inside ends above the floor's level,
+   the floor's top curves down to its center, and a sherd's heights alone would leave a black sliver
+   of it right to the center line. So when the floor is a guess, that curve is too, out to the last
+   reading's radius at most. A round base has no such radius, so there the black tapers to the
+   center line just above the floor's top.
 2. *Should a body whose wall wasn't measured have a capacity?* The inside runs straight past blank
    walls, as it should for a flange. A 2.2 L flagon whose wall could only be read at the rim and
    neck is drawn nearly solid, and said to hold 110 ml. It could be rejected, or the last thickness
@@ -114,8 +115,9 @@ These came from wider runs than the tests make.
 - A groove may be anywhere down to the tip of a flange, even one that hangs below the break.
 - A groove that would cut away a reading is rejected, as is an outline that runs into itself, or a
   wall that's so thick that it closes the pot. A solid foot is given as a thick floor.
-- What survives is given by height, so a hole in the middle of a floor can't be shown. A sherd whose
-  two heights are the same covers nothing, and that's how a new one begins.
+- A sherd whose two heights are the same covers nothing, and that's how a new one begins.
+- If the last reading's height doesn't survive, the floor is a guess. Nothing at or below the height
+  of its top, taken at the center line, then survives.
 - On a plate, a guessed line is 1 mm of ink and then 0.8 mm of clear paper, except where lines meet
   or cross. Where two run together, one dash or gap is adjusted so that they fall into step. A guess
   that's too short for a dash and a gap has a shorter dash, and a gap before the next solid line.

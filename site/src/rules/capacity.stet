@@ -17,7 +17,7 @@ pub type Capacity = milliliters(F64) | unknown(Lack)
 // What the vessel holds when it's full to the brim.
 pub fn estimate(vessel: Vessel, section: Section) -> Capacity {
   spec survives = every index in 1..section.outside.size {
-    vessel.extent.covers(section.outside[index - 1].point.y, section.outside[index].point.y)
+    vessel.remains().covers(section.outside[index - 1].point.y, section.outside[index].point.y)
   }
 
   claim (result is :milliliters(_))
@@ -26,7 +26,9 @@ pub fn estimate(vessel: Vessel, section: Section) -> Capacity {
   // There's never an estimate for a pot that has a gap at any height.
   claim if result is :milliliters(_) {
     every first in section.outside {
-      every second in section.outside { vessel.extent.all_survives(first.point.y, second.point.y) }
+      every second in section.outside {
+        vessel.remains().all_survives(first.point.y, second.point.y)
+      }
     }
   }
 
@@ -38,7 +40,7 @@ pub fn estimate(vessel: Vessel, section: Section) -> Capacity {
   if vessel.base.kind == :missing { return :unknown(:base) }
   outside = section.outside
   for index in 1..outside.size {
-    if not vessel.extent.covers(outside[index - 1].point.y, outside[index].point.y) {
+    if not vessel.remains().covers(outside[index - 1].point.y, outside[index].point.y) {
       return :unknown(:wall)
     }
   }

@@ -2,8 +2,8 @@
 import ./capacity { Capacity }
 import ./fault { Fault }
 import ./figure {
-  Figure, has_base_line, has_rim_line, has_true_pen, is_honest, is_solid_only_above, shows_side,
-  starts_with_line_through, touches,
+  Figure, has_base_line, has_rim_line, has_true_pen, is_guess_in, is_honest, keeps_out_of,
+  is_solid_only_above, shows_side, starts_with_line_through, touches,
 }
 import ./geometry { Bounds }
 import ./section { Section }
@@ -41,7 +41,7 @@ pub fn of(vessel: Vessel) -> Outcome {
   }
 
   // Nothing that's guessed is drawn solid.
-  claim if result is :drawn(drawn) { is_honest(drawn.figure, vessel.extent) }
+  claim if result is :drawn(drawn) { is_honest(drawn.figure, vessel.remains()) }
 
   // A guessed floor isn't, even if a sherd of the wall is level with it.
   claim if result is :drawn(drawn)
@@ -50,16 +50,22 @@ pub fn of(vessel: Vessel) -> Outcome {
     is_solid_only_above(drawn.figure, top)
   }
 
+  claim if result is :drawn(drawn) and Section(vessel) returns wall {
+    keeps_out_of(drawn.figure, wall.hole)
+  }
+
   // And nothing that survives is drawn as a guess.
-  claim if result is :drawn(drawn) {
-    every stroke in drawn.figure.strokes { has_true_pen(stroke, vessel.extent) }
+  claim if result is :drawn(drawn) and Section(vessel) returns wall {
+    every stroke in drawn.figure.strokes {
+      has_true_pen(stroke, vessel.remains()) or is_guess_in(stroke, wall.hole)
+    }
   }
 
   // A reading is a corner of the black exactly if it survives.
-  claim if result is :drawn(drawn) {
+  claim if result is :drawn(drawn) and Section(vessel) returns wall {
     every reading in vessel.readings {
       drawn.figure.clay.any(shape => shape.has(reading.point().mirrored()))
-        == vessel.extent.survives_at(reading.point().y)
+        == (vessel.remains().survives_at(reading.point().y) and not wall.hole.has(reading.point()))
     }
   }
 
@@ -77,7 +83,7 @@ pub fn of(vessel: Vessel) -> Outcome {
   spec has_ends = vessel.rim != :missing and vessel.base.kind != :missing
   claim if result is :drawn(drawn)
       and has_ends
-      and vessel.extent.all_survives(drawn.bounds.low, drawn.bounds.high) {
+      and vessel.remains().all_survives(drawn.bounds.low, drawn.bounds.high) {
     drawn.capacity is :milliliters(_)
   }
 
@@ -88,12 +94,12 @@ pub fn of(vessel: Vessel) -> Outcome {
   drawn = figure.draw(vessel, cut)
   bounds = Bounds.around(drawn.points())
   estimate = capacity.estimate(vessel, cut)
-  prove if has_ends and vessel.extent.all_survives(bounds.low, bounds.high) {
+  prove if has_ends and vessel.remains().all_survives(bounds.low, bounds.high) {
     estimate is :milliliters(_)
   } by {
     prove every vertex in cut.outside { bounds.low <= vertex.point.y <= bounds.high }
     prove every index in 1..cut.outside.size {
-      vessel.extent.has_no_edge(cut.outside[index - 1].point.y, cut.outside[index].point.y)
+      vessel.remains().has_no_edge(cut.outside[index - 1].point.y, cut.outside[index].point.y)
     }
   }
 

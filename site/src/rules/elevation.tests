@@ -114,7 +114,7 @@ test "nothing that's hidden is drawn, and a line is dashed just where it's guess
       expect crosses(stroke, reach(section.outside, height), height)
     }
 
-    expect stroke.pen.is_dashed != pot.extent.covers(from.y, to.y)
+    expect stroke.pen.is_dashed != pot.remains().covers(from.y, to.y)
   }
 }
 

@@ -1,11 +1,13 @@
 // The conventional drawing of a vessel: its cut wall on the left, and its outside on the right.
 import ./elevation { is_hidden }
 import ./geometry { Point, micrometers_per_mm }
+import ./hole { Hole }
 import ./outline { Segment, Vertex, is_split, passes_through, segments, split_at }
+import ./remains { Remains }
 import ./route { visits }
 import ./section { Section }
 import ./vector { Vector }
-import ./vessel { Extent, Vessel }
+import ./vessel { Vessel, micrometers }
 
 // They're used in this order, and the dashed ones have to come last.
 pub table Pen  | is_dashed: Bool {
@@ -64,23 +66,23 @@ spec fn shows(strokes: [Stroke], line: [Vertex], outside: [Vertex]) -> Bool {
 }
 
 // One level stroke joins `end` to `other_x`, and it's solid exactly if its height survives.
-pub spec fn has_level_line(strokes: [Stroke], extent: Extent, end: Point, other_x: Int) -> Bool {
+pub spec fn has_level_line(strokes: [Stroke], remains: Remains, end: Point, other_x: Int) -> Bool {
   strokes.any(stroke => {
     (from, to) = (stroke.from.point, stroke.to.point)
     from.y == to.y
       and ((from == end and to.x == other_x) or (to == end and from.x == other_x))
-      and stroke.pen.is_dashed != extent.covers(end.y, end.y)
+      and stroke.pen.is_dashed != remains.covers(end.y, end.y)
   })
 }
 
 // Each solid line, and each black shape, lies within the heights of one part that survives.
-pub spec fn is_honest(figure: Figure, extent: Extent) -> Bool {
+pub spec fn is_honest(figure: Figure, remains: Remains) -> Bool {
   (every stroke in figure.strokes {
-    stroke.pen.is_dashed or extent.covers(stroke.from.point.y, stroke.to.point.y)
+    stroke.pen.is_dashed or remains.covers(stroke.from.point.y, stroke.to.point.y)
   })
     and (every shape in figure.clay {
       every first in shape {
-        every second in shape { extent.covers(first.y, second.y) }
+        every second in shape { remains.covers(first.y, second.y) }
       }
     })
 }
@@ -97,41 +99,59 @@ pub spec fn is_solid_only_above(figure: Figure, level: Int) -> Bool {
 
 // Apart from the lines beyond a break, a stroke is solid if all of its heights survive, and
 // otherwise it's a guess and none of them do.
-pub spec fn has_true_pen(stroke: Stroke, extent: Extent) -> Bool {
+pub spec fn has_true_pen(stroke: Stroke, remains: Remains) -> Bool {
   (from, to) = (stroke.from.point.y, stroke.to.point.y)
   match stroke.pen {
-    :cut | :contour | :detail => extent.all_survives(from, to)
-    :guess => extent.none_survives(from, to)
+    :cut | :contour | :detail => remains.all_survives(from, to)
+    :guess => remains.none_survives(from, to)
     :continuation => true
   }
 }
 
+// It's a guess on the left, which goes no further than the edges of the hole.
+pub spec fn is_guess_in(stroke: Stroke, hole: Hole) -> Bool {
+  (from, to) = (stroke.from.point, stroke.to.point)
+  stroke.pen == :guess and from.x <= 0 and to.x <= 0 and hole.meets(from, to)
+}
+
+// No corner of the black is in the hole, and no solid line of the cut goes into it.
+pub spec fn keeps_out_of(figure: Figure, hole: Hole) -> Bool {
+  (every stroke in figure.strokes {
+    stroke.pen != :cut or not hole.meets(stroke.from.point, stroke.to.point)
+  })
+    and (every shape in figure.clay {
+      every point in shape { not hole.has(point) }
+    })
+}
+
 pub spec fn has_rim_line(strokes: [Stroke], vessel: Vessel) -> Bool {
   vessel.readings.first() is some(top)
-    and has_level_line(strokes, vessel.extent, top.point(), -top.point().x)
+    and has_level_line(strokes, vessel.remains(), top.point(), -top.point().x)
 }
 
 pub spec fn has_base_line(strokes: [Stroke], vessel: Vessel) -> Bool {
   vessel.readings.last() is some(last)
-    and (last.radius == 0 or has_level_line(strokes, vessel.extent, last.point(), 0))
+    and (last.radius == 0 or has_level_line(strokes, vessel.remains(), last.point(), 0))
 }
 
-pub spec fn is_split_at_edges(line: [Vertex], extent: Extent) -> Bool {
-  every edge in extent.edges() { is_split(line, edge) }
+pub spec fn is_split_at_edges(line: [Vertex], remains: Remains) -> Bool {
+  every edge in remains.edges() { is_split(line, edge) }
 }
 
-spec fn cross_no_edge(lines: [Segment], extent: Extent) -> Bool {
-  every line in lines { extent.has_no_edge(line.from.point.y, line.to.point.y) }
+spec fn cross_no_edge(lines: [Segment], remains: Remains) -> Bool {
+  every line in lines { remains.has_no_edge(line.from.point.y, line.to.point.y) }
 }
 
 pub fn draw(vessel: Vessel, section: Section) -> Figure {
-  claim is_honest(result, vessel.extent)
+  claim is_honest(result, vessel.remains()) and keeps_out_of(result, section.hole)
   claim every shape in result.clay {
-    every point in shape { vessel.extent.survives_at(point.y) }
+    every point in shape { vessel.remains().survives_at(point.y) }
   }
 
-  claim if is_split_at_edges(section.outside, vessel.extent) {
-    every stroke in result.strokes { has_true_pen(stroke, vessel.extent) }
+  claim if is_split_at_edges(section.outside, vessel.remains()) {
+    every stroke in result.strokes {
+      has_true_pen(stroke, vessel.remains()) or is_guess_in(stroke, section.hole)
+    }
   }
 
   claim if vessel.rim != :missing and vessel.base.kind != :missing {
@@ -139,7 +159,7 @@ pub fn draw(vessel: Vessel, section: Section) -> Figure {
   }
 
   claim every vertex in section.outside {
-    if vessel.extent.survives_at(vertex.point.y) {
+    if vessel.remains().survives_at(vertex.point.y) and not section.hole.has(vertex.point) {
       result.clay.any(shape => shape.has(vertex.point.mirrored()))
     }
   }
@@ -169,10 +189,14 @@ pub fn draw(vessel: Vessel, section: Section) -> Figure {
 }
 
 fn cut_wall(vessel: Vessel, section: Section) -> Figure {
-  claim is_honest(result, vessel.extent) and is_inked(result.strokes, vessel.extent)
-  claim every stroke in result.strokes { has_true_pen(stroke, vessel.extent) }
+  claim is_honest(result, vessel.remains()) and is_inked(result.strokes, vessel.remains())
+  claim keeps_out_of(result, section.hole)
+  claim every stroke in result.strokes {
+    has_true_pen(stroke, vessel.remains()) or is_guess_in(stroke, section.hole)
+  }
+
   claim every vertex in section.outside {
-    if vessel.extent.survives_at(vertex.point.y) {
+    if vessel.remains().survives_at(vertex.point.y) and not section.hole.has(vertex.point) {
       result.clay.any(shape => shape.has(vertex.point.mirrored()))
     }
   }
@@ -186,46 +210,56 @@ fn cut_wall(vessel: Vessel, section: Section) -> Figure {
   }
 
   edge = cut_edge(vessel, section)
-  strokes = inked(segments(edge), :cut, vessel.extent)
+  strokes = inked(segments(edge), :cut, vessel.remains()).map(stroke => {
+    if section.hole.meets(stroke.from.point, stroke.to.point) {
+      Stroke { ..stroke, pen: :guess }
+    } else {
+      stroke
+    }
+  })
+
   prove every vertex in edge { touches(strokes, vertex.point) }
   prove [strokes[0].from] + strokes.map(stroke => stroke.to) == edge
-  Figure { strokes, clay: clay_within(edge, vessel.extent) }
+  Figure { strokes, clay: clay_within(edge, vessel.remains(), section.hole) }
 }
 
 fn contours(vessel: Vessel, side: [Vertex]) -> List<Stroke> {
-  claim is_inked(result, vessel.extent)
-  claim if is_split_at_edges(side, vessel.extent) {
-    every stroke in result { has_true_pen(stroke, vessel.extent) }
+  claim is_inked(result, vessel.remains())
+  claim if is_split_at_edges(side, vessel.remains()) {
+    every stroke in result { has_true_pen(stroke, vessel.remains()) }
   }
 
   claim if vessel.base.kind != :missing { has_base_line(result, vessel) }
   claim shows(result, split_at(side, elevation.turning_levels(side)), side)
 
-  inked(elevation.silhouette(side) + elevation.base_line(vessel), :contour, vessel.extent)
+  inked(elevation.silhouette(side) + elevation.base_line(vessel), :contour, vessel.remains())
 }
 
 fn details(vessel: Vessel, section: Section, side: [Vertex]) -> List<Stroke> {
-  claim is_inked(result, vessel.extent)
-  claim every stroke in result { has_true_pen(stroke, vessel.extent) }
+  claim is_inked(result, vessel.remains())
+  claim every stroke in result { has_true_pen(stroke, vessel.remains()) }
   claim if vessel.rim != :missing { has_rim_line(result, vessel) }
 
-  level = elevation.rim_line(vessel) + elevation.bands(vessel, side)
-  inked(level + center_line(section, vessel.extent), :detail, vessel.extent)
+  // A step of a micrometer has no true direction, and would be taken for an angle.
+  floor = vessel.remains().guessed_floor.map(top => micrometers(top) + 1)
+  level = elevation.rim_line(vessel)
+    + elevation.bands(vessel, side.filter(vertex => vertex.point.y != floor))
+  inked(level + center_line(section, vessel.remains()), :detail, vessel.remains())
 }
 
-spec fn is_inked(strokes: [Stroke], extent: Extent) -> Bool {
+spec fn is_inked(strokes: [Stroke], remains: Remains) -> Bool {
   every stroke in strokes {
     stroke.pen == :guess
-      or (stroke.pen != :continuation and extent.covers(stroke.from.point.y, stroke.to.point.y))
+      or (stroke.pen != :continuation and remains.covers(stroke.from.point.y, stroke.to.point.y))
   }
 }
 
 // What survives is drawn with the pen, and all else as a guess.
-fn inked(lines: [Segment], pen: Pen, extent: Extent) -> List<Stroke> {
+fn inked(lines: [Segment], pen: Pen, remains: Remains) -> List<Stroke> {
   proved require pen is :cut | :contour | :detail
-  claim is_inked(result, extent)
-  claim if cross_no_edge(lines, extent) {
-    every stroke in result { has_true_pen(stroke, extent) }
+  claim is_inked(result, remains)
+  claim if cross_no_edge(lines, remains) {
+    every stroke in result { has_true_pen(stroke, remains) }
   }
 
   claim every line in lines {
@@ -233,23 +267,23 @@ fn inked(lines: [Segment], pen: Pen, extent: Extent) -> List<Stroke> {
   }
 
   lines.map(line => {
-    survives = extent.covers(line.from.point.y, line.to.point.y)
+    survives = remains.covers(line.from.point.y, line.to.point.y)
     Stroke { from: line.from, to: line.to, pen: if survives { pen } else { :guess } }
   })
 }
 
 // This goes up the inside and down the outside. It's open at the axis, but closed across a break.
 fn cut_edge(vessel: Vessel, section: Section) -> List<Vertex> {
-  claim every vertex in section.inside { result.has(vertex.mirrored()) }
-  claim every vertex in section.outside { result.has(vertex.mirrored()) }
+  claim every vertex in section.inside { passes_through(result, vertex.point.mirrored()) }
+  claim every vertex in section.outside { passes_through(result, vertex.point.mirrored()) }
   claim result.size >= 2
-  claim is_split_at_edges(result, vessel.extent)
+  claim is_split_at_edges(result, vessel.remains())
   claim if visits(section.outside, vessel.profile()) { visits(result, vessel.cut_profile()) }
 
   var edge = section.inside.reversed() + section.outside
   if vessel.base.kind == :missing { edge.push(edge[0]) }
-  right = split_at(edge, vessel.extent.edges())
-  left = right.map(vertex => vertex.mirrored())
+  right = section.hole.split(split_at(edge, vessel.remains().edges()))
+  left = right.map(vertex => section.hole.labeled(vertex).mirrored())
   prove if visits(section.outside, vessel.profile()) { visits(left, vessel.cut_profile()) } by {
     closing = edge[section.inside.size + section.outside.size..]
     route.visits_within(edge[..section.inside.size], section.outside, closing, vessel.profile())
@@ -259,25 +293,27 @@ fn cut_edge(vessel: Vessel, section: Section) -> List<Vertex> {
   left
 }
 
-fn center_line(section: Section, extent: Extent) -> List<Segment> {
-  claim cross_no_edge(result, extent)
+fn center_line(section: Section, remains: Remains) -> List<Segment> {
+  claim cross_no_edge(result, remains)
 
   top = section.outside[0]
   bottom = section.outside.min_by(vertex => vertex.point.y) else top
   ends = [top, bottom].map(end => Vertex { ..end, point: Point { x: 0, y: end.point.y } })
-  segments(split_at(ends, extent.edges()))
+  segments(split_at(ends, remains.edges()))
 }
 
 // The ring gets a vertex wherever it leaves a span, so dropping those beyond it trims the shape.
-fn clay_within(edge: [Vertex], extent: Extent) -> List<List<Point>> {
+fn clay_within(edge: [Vertex], remains: Remains, hole: Hole) -> List<List<Point>> {
   claim every vertex in edge {
-    if extent.survives_at(vertex.point.y) { result.any(shape => shape.has(vertex.point)) }
+    if remains.survives_at(vertex.point.y) and not hole.has(vertex.point) {
+      result.any(shape => shape.has(vertex.point))
+    }
   }
 
-  ring = split_at(edge + edge[..1], extent.edges()).map(vertex => vertex.point)
-  match extent {
+  ring = split_at(edge + edge[..1], remains.edges()).map(vertex => hole.pushed_out(vertex.point))
+  match remains.sherds {
     :whole => [ring]
-    :parts(spans) => spans.map(span => ring.filter(point => span.has(point.y)))
+    :parts(spans) => spans.map(span => ring.filter(point => remains.is_on(span, point.y)))
   }
 }
 

@@ -58,9 +58,9 @@ test "a drooping flange hides the wall behind it, on the right alone" {
   expect figure.points().has(mm(-50, 45))
 }
 
-test "a floor whose underside has flaked away is black right across to the axis" {
+test "a floor is a guess if its underside doesn't survive" {
   figure = figure_of(Vessel { ..tankard(), extent: :parts([Span { from: 4, to: 110 }]) })
-  expect [mm(-55, 4), mm(0, 4), mm(0, 10)].all(point => figure.clay[0].has(point))
+  expect figure.clay[0].all(point => point.x <= -50_000 and point.y > 10_000)
 }
 
 test "a break is at the last reading, and on the right its dashes show only below the flange" {

@@ -5,7 +5,7 @@ import ./geometry { Point }
 import ./pots { bold_pot, carinated_bowl, dish, ledged_pot, mm, ordinary_pot, surviving }
 import ./samples
 import ./section { Section }
-import ./vessel { Mm, Vessel, micrometers }
+import ./vessel { Mm, Reading, Vessel, micrometers }
 
 fn figure_of(pot: Vessel) -> Figure {
   :drawn(drawn) = drawing.of(pot) else panic("it was rejected")
@@ -80,4 +80,16 @@ test "however low a wall sherd reaches, the floor that it lacks isn't solid, eve
   }
 
   expect dished > 20
+}
+
+test "a reading that's level with a lost floor's top is a guess, and makes no line unless it's ticked" {
+  var pot = surviving(carinated_bowl(:foot_ring), 8, 90)
+  is_angle = each(false, true)
+  pot.readings.insert(3, Reading { height: 10, radius: 61, wall: 6, is_angle })
+  expect pot.is_guessed(pot.readings[3]) and not black_of(pot).has(mm(-61, 10))
+  lines = figure_of(pot).strokes.filter(stroke => {
+    stroke.from.point.x == 0 and stroke.to.point.x > 0 and 9000 < stroke.to.point.y < 11_000
+  })
+
+  expect lines.map(line => line.pen) == if is_angle { [Pen.guess] } else { [] }
 }

@@ -2,7 +2,7 @@
 import ./curve { Knot }
 import ./geometry { Point }
 import ./outline { Vertex, crossing, split_at }
-import ./vessel { Base, Reading, Thickness, micrometers }
+import ./vessel { Base, Mm, Reading, Thickness, micrometers }
 
 fn vertex_at(x: Int, y: Int) -> Vertex { Vertex { point: Point { x, y }, source: :base } }
 
@@ -55,14 +55,18 @@ pub fn floor_thickness(base: Base, lowest: Reading) -> Thickness {
   if lowest.radius == 0 { lowest.wall else base.floor } else { base.floor }
 }
 
-// The middle of the floor, or none if the base is missing.
-pub fn floor_center(base: Base, lowest: Reading) -> Vertex? {
-  level = micrometers(lowest.height) + micrometers(floor_thickness(base, lowest))
+// The height of the floor's top at the axis, or none if the base is missing.
+pub fn floor_top(base: Base, lowest: Reading) -> Mm? {
+  height = lowest.height + floor_thickness(base, lowest)
   match base.kind {
-    :flat => vertex_at(0, level)
-    :domed | :foot_ring => vertex_at(0, level + micrometers(base.recess))
+    :flat => height
+    :domed | :foot_ring => height + base.recess
     :missing => none
   }
+}
+
+pub fn floor_center(base: Base, lowest: Reading) -> Vertex? {
+  vertex_at(0, micrometers(try floor_top(base, lowest)))
 }
 
 // Follows the inside down to the level of the floor, and then crosses to its center. An inside that
@@ -79,4 +83,10 @@ pub fn floored(inside: [Vertex], center: Vertex) -> List<Vertex> {
   if end > 0 and crossing(inside[end - 1], inside[end], level) is some(edge) { kept.push(edge) }
   kept.push(center)
   kept
+}
+
+// How far from the axis that curve begins, or 0 if the floor is level.
+pub fn dish_radius(inside: [Vertex], center: Vertex) -> Int {
+  is_level = inside.any(vertex => vertex.point.y < center.point.y)
+  if is_level { 0 } else { inside[inside.size - 1].point.x }
 }

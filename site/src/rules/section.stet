@@ -3,15 +3,20 @@ import ./fault { Fault, Problem }
 import ./foot
 import ./geometry { Point, segments_meet, turn }
 import ./grooves
+import ./hole { Hole }
 import ./outline {
   Vertex, always_moves, has_no_repeat, is_split, passes_through, split_at, without_repeats,
 }
 import ./route { visits }
 import ./vessel { Vessel }
-import ./wall
+import ./wall { Faces }
 
 // Both faces run from the top down, and have a vertex wherever the surviving extent ends.
-pub type Section { pub readonly outside: List<Vertex>, pub readonly inside: List<Vertex> }
+pub type Section {
+  pub readonly outside: List<Vertex>,
+  pub readonly inside: List<Vertex>,
+  pub readonly hole: Hole,
+}
   // The inside never crosses the outside, or even touches it.
   claim are_apart(@outside, @inside)
   claim @outside.size >= 2 and @inside.size >= 2
@@ -59,9 +64,10 @@ pub fn Section.new(vessel: Vessel) -> Section {
   }
 
   claim if succeeds {
-    every edge in vessel.extent.edges() { is_split(result.outside, edge) }
+    every edge in vessel.remains().edges() { is_split(result.outside, edge) }
   }
 
+  claim if succeeds and not vessel.has_guessed_floor() { result.hole.radius == 0 }
   claim if succeeds { visits(result.outside, vessel.profile()) }
   claim if succeeds {
     vessel.readings.size >= 2
@@ -72,14 +78,20 @@ pub fn Section.new(vessel: Vessel) -> Section {
   check_base(vessel)
   grooves.check(vessel)
   faces = wall.faces(vessel)
-  edges = vessel.extent.edges()
+  edges = vessel.remains().edges()
   outside = without_repeats(split_at(grooves.cut_all(faces.outside, vessel.grooves), edges))
   inside = without_repeats(split_at(faces.inside, edges))
   if (flaw(outside, inside) else bulge(vessel, inside)) is some((problem, at)) {
     fail Fault { problem, source: at.source, at: at.point, attempt: ring_of(outside, inside) }
   }
 
-  Section { outside, inside }
+  Section { outside, inside, hole: Hole(hole_radius(vessel, faces), faces.inside) }
+}
+
+// A dished floor rises above its own center, so heights alone would leave a guessed one solid.
+fn hole_radius(vessel: Vessel, faces: Faces) -> Int {
+  if vessel.remains().guessed_floor is none { return 0 }
+  min(faces.dish_radius, vessel.readings[vessel.readings.size - 1].point().x)
 }
 
 // The whole way round the cut: down the outside and back up the inside.

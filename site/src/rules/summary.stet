@@ -27,7 +27,7 @@ pub data Summary {
 spec fn is_diameter_at(found: Dimension?, reading: Reading, pot: Vessel) -> Bool {
   found is some(diameter)
     and diameter.size.units == 2 * reading.radius.units
-    and diameter.is_guessed != pot.extent.survives_at(reading.height.units * 100)
+    and diameter.is_guessed != pot.remains().survives_at(reading.height.units * 100)
 }
 
 // The sizes are just those that the vessel has, as they were typed.

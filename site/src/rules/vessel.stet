@@ -1,6 +1,8 @@
 // What the specialist types about one vessel. Nothing here is known to be drawable yet.
 import json { Json }
+import ./foot
 import ./geometry { Point }
+import ./remains { Remains }
 
 pub type Mm = Decimal(1)
 
@@ -80,8 +82,8 @@ pub fn Span.has(self, level: Int) -> Bool {
 // How much of the profile survives. The rest is the specialist's guess.
 pub type Extent = whole | parts(List<Span>)
 
-// Whether any part survives at this level, in micrometers. A sherd with no height has no clay in
-// it. This uses none of the code that it judges.
+// Whether any sherd is at this level, in micrometers. A sherd with no height has no clay in it.
+// This uses none of the code that it judges.
 pub spec fn Extent.survives_at(self, level: Int) -> Bool {
   match self {
     :whole => true
@@ -94,69 +96,6 @@ pub spec fn Extent.survives_at(self, level: Int) -> Bool {
 
 pub spec fn is_between(first: Int, level: Int, second: Int) -> Bool {
   first < level < second or second < level < first
-}
-
-// No surviving part begins or ends between these levels, though one may do so at either.
-pub spec fn Extent.has_no_edge(self, first: Int, second: Int) -> Bool {
-  if self is :parts(spans) {
-    every span in spans {
-      not is_between(first, span.from.units * 100, second)
-        and not is_between(first, span.to.units * 100, second)
-    }
-  }
-}
-
-pub spec fn Extent.all_survives(self, first: Int, second: Int) -> Bool {
-  every level in min(first, second)..=max(first, second) { @survives_at(level) }
-}
-
-// A guess runs right up to the sherds on each side of it, so its two ends don't count.
-pub spec fn Extent.none_survives(self, first: Int, second: Int) -> Bool {
-  self != :whole
-    and (first != second or not @survives_at(first))
-    and (every level in min(first, second) + 1..max(first, second) { not @survives_at(level) })
-}
-
-// Whether one surviving part reaches from one of these levels to the other.
-pub fn Extent.covers(self, first: Int, second: Int) -> Bool {
-  // It never bridges a gap between sherds.
-  claim if result and self is :parts(spans) {
-    every level in min(first, second)..=max(first, second) { spans.any(span => span.has(level)) }
-  }
-
-  claim if result { @all_survives(first, second) }
-
-  // A level line never survives by itself, with no clay just above or below it.
-  claim if result { @survives_at(first - 1) or @survives_at(first + 1) }
-
-  // Between one edge and the next, it only says no if nothing survives.
-  claim if @has_no_edge(first, second) { result == @all_survives(first, second) }
-  claim if @has_no_edge(first, second) and not result { @none_survives(first, second) }
-
-  // Two sherds that don't meet are at least a tenth of a millimeter apart.
-  spec low = min(first, second)
-  prove if first != second and @survives_at(low) and @survives_at(low + 1) {
-    if self is :parts(spans) { spans.any(span => span.has(low) and span.has(low + 1)) }
-  }
-
-  match self {
-    :whole => true
-    :parts(spans) => spans.any(span => span.has(first) and span.has(second))
-  }
-}
-
-// The levels at which what survives may give way to what's guessed.
-pub fn Extent.edges(self) -> List<Int> {
-  claim if self is :parts(spans) {
-    every span in spans {
-      result.has(span.from.units * 100) and result.has(span.to.units * 100)
-    }
-  }
-
-  match self {
-    :whole => []
-    :parts(spans) => spans.map(span => span.low()) + spans.map(span => span.high())
-  }
 }
 
 pub data Vessel {
@@ -207,19 +146,34 @@ pub spec fn Vessel.has_guessed_floor(self) -> Bool {
     and not @extent.survives_at(last.height.units * 100)
 }
 
+pub fn Vessel.remains(self) -> Remains {
+  claim result.sherds == @extent
+  claim if @has_guessed_floor() {
+    result.guessed_floor is some(top) and @floor_level() == some(top.units * 100)
+  } else {
+    result.guessed_floor is none
+  }
+
+  typed = Remains { sherds: @extent }
+  last = @readings.last() else return typed
+  level = micrometers(last.height)
+  if typed.covers(level, level) { return typed }
+  Remains { ..typed, guessed_floor: foot.floor_top(@base, last) }
+}
+
 pub spec fn Vessel.is_complete(self) -> Bool {
   @rim != :missing
     and @base.kind != :missing
     and @readings.first() is some(top)
     and @readings.last() is some(last)
-    and @extent.all_survives(top.height.units * 100, last.height.units * 100)
+    and @remains().all_survives(top.height.units * 100, last.height.units * 100)
 }
 
 pub fn Vessel.is_guessed(self, reading: Reading) -> Bool {
-  claim result != @extent.survives_at(reading.height.units * 100)
+  claim result != @remains().survives_at(reading.height.units * 100)
 
   level = micrometers(reading.height)
-  not @extent.covers(level, level)
+  not @remains().covers(level, level)
 }
 
 // An overhang can't be told from a forgotten reading, so none is ever put between two others.

@@ -18,7 +18,7 @@ test "sorting puts the highest first, and keeps ties in their order" {
 }
 
 test "an extent doesn't cover the gap between two sherds" {
-  extent = Extent.parts([Span { from: 0, to: 20 }, Span { from: 90, to: 60 }])
+  extent = Remains { sherds: :parts([Span { from: 0, to: 20 }, Span { from: 90, to: 60 }]) }
   expect extent.covers(0, 20_000) and extent.covers(70_000, 60_000)
   expect not extent.covers(20_000, 60_000)
   expect not extent.covers(0, 20_001)
@@ -27,8 +27,9 @@ test "an extent doesn't cover the gap between two sherds" {
 expect broken_mortarium().upper_half() == Span { from: -22.5, to: 0 }
 
 test "an extent covers a sherd right up to its edges, but not one that has no height" {
-  extent = Extent.parts([Span { from: -5, to: -20.5 }, Span { from: 7, to: 7 }])
+  extent = Remains { sherds: :parts([Span { from: -5, to: -20.5 }, Span { from: 7, to: 7 }]) }
   expect extent.covers(-20_500, -5000) and not extent.covers(7000, 7000)
   expect not extent.covers(-20_501, -20_501) and not extent.covers(7000, 7001)
-  expect not Extent.parts([]).covers(0, 0) and Extent.whole.covers(-2_000_000, 2_000_000)
+  expect not Remains { sherds: :parts([]) }.covers(0, 0)
+  expect Remains { sherds: :whole }.covers(-2_000_000, 2_000_000)
 }

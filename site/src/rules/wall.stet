@@ -9,7 +9,12 @@ import ./route { visits }
 import ./vessel { Vessel, micrometers }
 
 // Both faces run from the top down.
-pub data Faces { outside: List<Vertex>, inside: List<Vertex> }
+pub data Faces {
+  outside: List<Vertex>,
+  inside: List<Vertex>,
+  // Within this radius, the floor's top curves down to its center.
+  dish_radius: Int = 0,
+}
 
 pub fn vertex_of(vessel: Vessel, index: Int) -> Vertex {
   Vertex { point: vessel.readings[index].point(), source: :reading(index) }
@@ -22,7 +27,15 @@ pub fn faces(vessel: Vessel) -> Faces {
 
   gauged = gauged_readings(vessel)
   rim = lip.shape(vessel.rim, vessel.readings[0], vessel.readings[gauged[1]])
-  Faces { outside: outside(vessel, rim), inside: inside(vessel, gauged, rim) }
+  (outer, inner) = (outside(vessel, rim), inside(vessel, gauged, rim))
+  lowest = vessel.readings[vessel.readings.size - 1]
+  center = foot.floor_center(vessel.base, lowest)
+    else return Faces { outside: outer, inside: inner }
+  Faces {
+    outside: outer,
+    inside: foot.floored(inner, center),
+    dish_radius: foot.dish_radius(inner, center),
+  }
 }
 
 // The positions of the readings that the inside follows, which are those that have a thickness. One
@@ -104,6 +117,5 @@ fn inside(vessel: Vessel, gauged: [Int], rim: Lip?) -> List<Vertex> {
     gauged.filter_map(index => vessel.readings[index].wall).map(wall => F64(micrometers(wall)))
   var line: List<Vertex> = if rim is some(shape) { shape.inside.map(on_lip) } else { [] }
   line.append(lining.inside_of(guides(vessel, gauged, rim), thicknesses, line.last()?.point))
-  lowest = vessel.readings[vessel.readings.size - 1]
-  foot.floored(line, foot.floor_center(vessel.base, lowest) else return line)
+  line
 }

@@ -1,0 +1,80 @@
+// The heights at which a vessel survives. Levels are in micrometers.
+import ./vessel { Extent, Mm, Span, is_between, micrometers }
+
+pub data Remains {
+  sherds: Extent,
+  // The height of a guessed floor's top. Nothing at or below it survives, whatever the sherds say.
+  guessed_floor: Mm? = none,
+} where sherds != :whole or guessed_floor is none
+
+// Whether any part survives at this level. This uses none of the code that it judges.
+pub spec fn Remains.survives_at(self, level: Int) -> Bool {
+  @sherds.survives_at(level) and (if @guessed_floor is some(top) { level > top.units * 100 })
+}
+
+// A sherd that reaches a guessed floor ends just above it.
+fn Remains.raised(self, level: Int) -> Int {
+  if @guessed_floor is some(top) { max(level, micrometers(top) + 1) } else { level }
+}
+
+// The sherds that reach above any guessed floor.
+fn Remains.spans(self) -> List<Span> {
+  :parts(spans) = @sherds else return []
+  spans.filter(span => @raised(span.high()) == span.high())
+}
+
+// No surviving part begins or ends between these levels, though one may do so at either.
+pub spec fn Remains.has_no_edge(self, first: Int, second: Int) -> Bool {
+  every span in @spans() {
+    not is_between(first, @raised(span.low()), second) and not is_between(first, span.high(), second)
+  }
+}
+
+pub spec fn Remains.all_survives(self, first: Int, second: Int) -> Bool {
+  every level in min(first, second)..=max(first, second) { @survives_at(level) }
+}
+
+// A guess runs right up to the sherds on each side of it, so its two ends don't count.
+pub spec fn Remains.none_survives(self, first: Int, second: Int) -> Bool {
+  @sherds != :whole
+    and (first != second or not @survives_at(first))
+    and (every level in min(first, second) + 1..max(first, second) { not @survives_at(level) })
+}
+
+// Whether one surviving part reaches from one of these levels to the other.
+pub fn Remains.covers(self, first: Int, second: Int) -> Bool {
+  // It never bridges a gap between sherds.
+  claim if result and @sherds is :parts(spans) {
+    every level in min(first, second)..=max(first, second) { spans.any(span => span.has(level)) }
+  }
+
+  claim if result { @all_survives(first, second) }
+
+  // A level line never survives by itself, with no clay just above or below it.
+  claim if result { @survives_at(first - 1) or @survives_at(first + 1) }
+
+  // Between one edge and the next, it only says no if nothing survives.
+  claim if @has_no_edge(first, second) { result == @all_survives(first, second) }
+  claim if @has_no_edge(first, second) and not result { @none_survives(first, second) }
+
+  // Two sherds that don't meet are at least a tenth of a millimeter apart.
+  spec low = min(first, second)
+  prove if first != second and @survives_at(low) and @survives_at(low + 1) {
+    if @sherds is :parts(spans) { spans.any(span => span.has(low) and span.has(low + 1)) }
+  }
+
+  :parts(spans) = @sherds else return true
+  spans.any(span => @is_on(span, first) and @is_on(span, second))
+}
+
+pub fn Remains.is_on(self, span: Span, level: Int) -> Bool {
+  span.has(level) and @raised(level) == level
+}
+
+// The levels at which what survives may give way to what's guessed.
+pub fn Remains.edges(self) -> List<Int> {
+  claim every span in @spans() { result.has(@raised(span.low())) and result.has(span.high()) }
+
+  spans = @spans()
+  spans.map(span => @raised(span.low())) + spans.map(span => span.high())
+}
