@@ -116,8 +116,15 @@ These came from wider runs than the tests make.
 - A groove that would cut away a reading is rejected, as is an outline that runs into itself, or a
   wall that's so thick that it closes the pot. A solid foot is given as a thick floor.
 - A sherd whose two heights are the same covers nothing, and that's how a new one begins.
-- If the last reading's height doesn't survive, the floor is a guess. Nothing at or below the height
-  of its top, taken at the center line, then survives.
+- **Floor lost within radius** is there while a vessel with a base is partly reconstructed, and has
+  no effect while it's hidden. On the left, the bottom is a guess from the center line out to that
+  radius, whatever heights survive, and a click on it finds the base. Further out, on the right and
+  on the center line itself, heights decide. A radius above 0 takes away the capacity, and adds no
+  brackets. One that's greater than the last reading's rejects the vessel.
+- That bottom includes a solid stem. It ends where the inside reaches the radius, or turns up more
+  steeply than 4 in 1, so it never takes in an upright wall or a neck.
+- A blank radius means 0 if the last reading's height survives. Otherwise the floor is a guess, and
+  nothing at or below the height of its top, taken at the center line, survives.
 - On a plate, a guessed line is 1 mm of ink and then 0.8 mm of clear paper, except where lines meet
   or cross. Where two run together, one dash or gap is adjusted so that they fall into step. A guess
   that's too short for a dash and a gap has a shorter dash, and a gap before the next solid line.

@@ -10,6 +10,7 @@ pub table Lack | reason: Str {
   rim          | "The rim is missing"
   base         | "The base is missing"
   wall         | "Part of the profile is guessed"
+  floor        | "The floor is guessed"
 }
 
 pub type Capacity = milliliters(F64) | unknown(Lack)
@@ -21,10 +22,13 @@ pub fn estimate(vessel: Vessel, section: Section) -> Capacity {
   }
 
   claim (result is :milliliters(_))
-    == (survives and vessel.rim != :missing and vessel.base.kind != :missing)
+    == (survives
+      and vessel.rim != :missing
+      and vessel.base.kind != :missing
+      and not vessel.has_lost_floor())
 
-  // There's never an estimate for a pot that has a gap at any height.
-  claim if result is :milliliters(_) {
+  // A pot that has a gap at any height never has an estimate, or just its floor to blame.
+  claim if result is :milliliters(_) | :unknown(:floor) {
     every first in section.outside {
       every second in section.outside {
         vessel.remains().all_survives(first.point.y, second.point.y)
@@ -35,6 +39,8 @@ pub fn estimate(vessel: Vessel, section: Section) -> Capacity {
   // The reason that's given is true.
   claim (result == :unknown(:rim)) == (vessel.rim == :missing)
   claim (result == :unknown(:base)) == (vessel.rim != :missing and vessel.base.kind == :missing)
+  claim (result == :unknown(:floor))
+    == (survives and vessel.rim != :missing and vessel.has_lost_floor())
 
   if vessel.rim == :missing { return :unknown(:rim) }
   if vessel.base.kind == :missing { return :unknown(:base) }
@@ -44,6 +50,8 @@ pub fn estimate(vessel: Vessel, section: Section) -> Capacity {
       return :unknown(:wall)
     }
   }
+
+  if vessel.lost_radius() is some(radius) and radius > 0 { return :unknown(:floor) }
 
   var volume = 0.0, above = outside[0].point
   for vertex in section.inside {

@@ -1,4 +1,4 @@
-import ./pots { gathered, reading, tankard }
+import ./pots { dish, flagon, gathered, holed, reading, surviving, tankard }
 import ./vessel { Base, Mm, Span, Vessel }
 
 // The rim's diameter, the base's, the height and whether there's a capacity, from the spreadsheet.
@@ -48,4 +48,12 @@ test "every size that a vessel can have is written with its own digits" {
     digits = if tenths % 10 == 0 { "{tenths / 10}" } else { "{tenths / 10}.{tenths % 10}" }
     expect cell(Dimension { size: Mm.units(tenths), is_guessed: false }) == digits
   }
+}
+
+test "a lost floor takes the capacity, and puts brackets only on what wasn't measured" {
+  expect sizes_of(surviving(dish(), each(5, 7), 44)) == ("196", "[168]", "[44]", false)
+  expect sizes_of(holed(dish(), each(0.1, 60, 84))) == ("196", "168", "44", false)
+  expect sizes_of(holed(dish(), each(none, some(0)))) == ("196", "168", "44", true)
+  expect sizes_of(surviving(holed(dish(), 60), 0, 30)) == ("[196]", "168", "[44]", false)
+  expect sizes_of(holed(flagon(), 30)) == ("56", "76", "240", false)
 }

@@ -6,8 +6,9 @@ import ./figure {
   is_solid_only_above, shows_side, starts_with_line_through, touches,
 }
 import ./geometry { Bounds }
+import ./hole { Hole }
 import ./section { Section }
-import ./vessel { Vessel }
+import ./vessel { Vessel, micrometers }
 
 pub data Drawing { figure: Figure, bounds: Bounds, capacity: Capacity }
 
@@ -50,6 +51,13 @@ pub fn of(vessel: Vessel) -> Outcome {
     is_solid_only_above(drawn.figure, top)
   }
 
+  // Nor is the floor within the radius that she says is lost, or any more of the section's hole.
+  claim if result is :drawn(drawn) and vessel.has_lost_floor() {
+    vessel.base.lost_within is some(radius)
+      and vessel.floor_level() is some(top)
+      and keeps_out_of(drawn.figure, Hole { radius: micrometers(radius), top })
+  }
+
   claim if result is :drawn(drawn) and Section(vessel) returns wall {
     keeps_out_of(drawn.figure, wall.hole)
   }
@@ -76,15 +84,25 @@ pub fn of(vessel: Vessel) -> Outcome {
     every stroke in drawn.figure.strokes { not stroke.pen.is_dashed }
   }
 
-  // A capacity needs a rim, a base and every height between them.
-  claim if result is :drawn(drawn) and drawn.capacity is :milliliters(_) { vessel.is_complete() }
+  // A capacity needs a rim, a base and every height between them. It needs the whole floor too.
+  claim if result is :drawn(drawn) and drawn.capacity is :milliliters(_) | :unknown(:floor) {
+    vessel.is_complete()
+  }
 
-  // It's never withheld from a pot that has both, if every height that's drawn survives.
+  claim if result is :drawn(drawn) and drawn.capacity is :milliliters(_) {
+    not vessel.has_lost_floor() and not vessel.has_guessed_floor()
+  }
+
+  // Only a lost floor keeps it from a pot that has both, if every height that's drawn survives.
   spec has_ends = vessel.rim != :missing and vessel.base.kind != :missing
   claim if result is :drawn(drawn)
       and has_ends
       and vessel.remains().all_survives(drawn.bounds.low, drawn.bounds.high) {
-    drawn.capacity is :milliliters(_)
+    if vessel.has_lost_floor() {
+      drawn.capacity == :unknown(:floor)
+    } else {
+      drawn.capacity is :milliliters(_)
+    }
   }
 
   // Its place on a plate is sized by these bounds.
@@ -95,7 +113,7 @@ pub fn of(vessel: Vessel) -> Outcome {
   bounds = Bounds.around(drawn.points())
   estimate = capacity.estimate(vessel, cut)
   prove if has_ends and vessel.remains().all_survives(bounds.low, bounds.high) {
-    estimate is :milliliters(_)
+    estimate is :milliliters(_) | :unknown(:floor)
   } by {
     prove every vertex in cut.outside { bounds.low <= vertex.point.y <= bounds.high }
     prove every index in 1..cut.outside.size {

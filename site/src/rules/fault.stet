@@ -10,6 +10,7 @@ pub table Problem   | title: Str                                    | advice: St
   past_axis         | "The wall is thicker than the vessel is wide" | "Its inside reaches the center line. Check the radius and the thickness."
   above_rim         | "The wall stands higher than the rim"         | "Check the thickness of the reading just under the rim."
   base_too_large    | "The base doesn't fit"                        | "Its floor has to be below the rim, and its foot narrower than the lowest radius."
+  lost_too_wide     | "The lost floor is wider than the base"       | "“Floor lost within radius” can't be greater than the last reading's radius."
   groove_off_wall   | "A groove is off the wall"                    | "It has to lie between the highest and the lowest reading."
   groove_on_reading | "A groove would cut away a reading"           | "Move it so that the reading is at its edge, or clear of it."
   grooves_overlap   | "Two grooves overlap"                         | "Move one of them, or make it narrower."

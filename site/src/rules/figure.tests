@@ -58,9 +58,11 @@ test "a drooping flange hides the wall behind it, on the right alone" {
   expect figure.points().has(mm(-50, 45))
 }
 
-test "a floor is a guess if its underside doesn't survive" {
-  figure = figure_of(Vessel { ..tankard(), extent: :parts([Span { from: 4, to: 110 }]) })
-  expect figure.clay[0].all(point => point.x <= -50_000 and point.y > 10_000)
+test "a floor whose underside has flaked away is only black if she says that none of it is lost" {
+  var pot = Vessel { ..tankard(), extent: :parts([Span { from: 4, to: 110 }]) }
+  expect figure_of(pot).clay[0].all(point => point.x <= -50_000 and point.y > 10_000)
+  pot.base.lost_within = 0
+  expect [mm(-55, 4), mm(0, 4), mm(0, 10)].all(point => figure_of(pot).clay[0].has(point))
 }
 
 test "a break is at the last reading, and on the right its dashes show only below the flange" {

@@ -1,8 +1,12 @@
 // How a floor is drawn when all or part of it is a guess.
 import ./drawing
+import ./finding
 import ./figure { Figure, Pen }
 import ./geometry { Point }
-import ./pots { bold_pot, carinated_bowl, dish, ledged_pot, mm, ordinary_pot, surviving }
+import ./pots {
+  bold_pot, carinated_bowl, dish, flagon, goblet, holed, ledged_pot, reading, standing_on, tankard,
+  mm, ordinary_pot, surviving,
+}
 import ./samples
 import ./section { Section }
 import ./vessel { Mm, Reading, Vessel, micrometers }
@@ -92,4 +96,111 @@ test "a reading that's level with a lost floor's top is a guess, and makes no li
   })
 
   expect lines.map(line => line.pen) == if is_angle { [Pen.guess] } else { [] }
+}
+
+// Whether the place on the left is inside a black shape. It's put between two whole micrometers, so
+// that it's level with no corner.
+fn is_black(figure: Figure, radius: Int, level: Int) -> Bool {
+  (x, y) = (-F64(radius), F64(level) + 0.5)
+  figure.clay.any(shape => {
+    var is_inside = false
+    for index, to in shape {
+      from = shape[(index + shape.size - 1) % shape.size]
+      if (F64(from.y) < y) != (F64(to.y) < y)
+          and F64(from.x) + F64(to.x - from.x) * (y - F64(from.y)) / F64(to.y - from.y) < x {
+        is_inside = not is_inside
+      }
+    }
+
+    is_inside
+  })
+}
+
+fn is_black_at(pot: Vessel, radius: Mm, height: Mm) -> Bool {
+  is_black(figure_of(pot), micrometers(radius), micrometers(height))
+}
+
+fn right_half(figure: Figure) -> List<figure.Stroke> {
+  figure.strokes.filter(
+    stroke => stroke.from.point.x >= 0 and stroke.to.point.x >= 0 or stroke.to.point.x > 0
+  )
+}
+
+test "with a radius of 0, heights alone decide" {
+  expect figure_of(holed(dish(), 0)) == figure_of(holed(dish(), none))
+  expect is_black_at(holed(dish(), 0), 0.1, 3)
+  worn = surviving(holed(carinated_bowl(:foot_ring), 0), 2, 90)
+  expect [mm(0, 4), mm(0, 10)].all(point => black_of(worn).has(point))
+}
+
+test "the black ends in an upright edge at the lost radius, and the floor goes on dashed" {
+  pot = holed(dish(), 60)
+  edge = black_of(pot).filter(point => point.x >= -60_000)
+  expect edge.all(point => point == mm(-60, 0) or point == mm(-60, 7))
+  expect is_black_at(pot, 60.1, 0) and is_black_at(pot, 60.1, 6.9)
+  height = Mm.units(each(0, 70))
+  expect pens_at(pot, 59.9, height) == [:guess] and pens_at(pot, 60.1, height) == [:cut]
+}
+
+test "a click anywhere on a lost floor finds the base" {
+  radius = Mm.units(each(600, 820, 840))
+  place = mm(-each(5, 35, 59, 79), each(0, 7))
+  if place.x > -micrometers(radius) {
+    expect finding.source_near(figure_of(holed(dish(), radius)), place, 1000.0) == :base
+  }
+}
+
+test "a floor may be lost right out to the last reading, and no further" {
+  expect black_of(holed(dish(), 84)).all(point => point.x <= -84_000)
+  expect drawing.of(holed(dish(), 84.1)) is :rejected(fault) and fault.problem == :lost_too_wide
+}
+
+test "the lost radius has no effect on a whole pot, or on one with no base" {
+  var pot = holed(dish(), each(60, 84.1))
+  if each(true, false) { pot.extent = :whole } else { pot.base.kind = :missing }
+  var blank = copy pot
+  blank.base.lost_within = none
+  expect drawing.of(pot) is :drawn(_) and drawing.of(pot) == drawing.of(blank)
+}
+
+test "a foot-ring stays black round a lost floor" {
+  pot = holed(carinated_bowl(:foot_ring), 25)
+  expect is_black_at(pot, 38, 1) and is_black_at(pot, 25.1, 7) and not is_black_at(pot, 24.9, 7)
+}
+
+test "a lost floor leaves a narrower neck, and a wall that's upright or leans in, as they were" {
+  cone = standing_on(:flat, [reading(120, 70, 5), reading(90, 20, 5), reading(0, 60, 5)])
+  (whole, radius): (Vessel, Mm) = each((flagon(), 30), (tankard(), 55), (cone, 58))
+  (before, after) = (figure_of(holed(whole, 0)), figure_of(holed(whole, radius)))
+  expect after.strokes.all(stroke => not stroke.pen.is_dashed or stroke.to.point.y <= 10_001)
+  expect before.clay[0].all(point => point.y <= 10_000 or after.clay[0].has(point))
+  expect not is_black(after, micrometers(radius) - 100, 1000)
+}
+
+test "a stem is part of the bottom" {
+  pot = holed(goblet(), 20)
+  expect black_of(pot).all(point => point.x <= -20_000)
+  expect is_black_at(pot, 21, 0) and is_black_at(pot, 23, 70) and not is_black_at(pot, 10, 30)
+}
+
+test "on generated pots, a lost floor takes just the black within its radius, and no line on the right" {
+  set_time_limit(2m)
+  for whole in standing_pots(60) {
+    last = whole.readings[whole.readings.size - 1]
+    (before, inside) = (figure_of(holed(whole, 0)), Section(whole).inside)
+    level = inside[inside.size - 1].point.y
+    for radius in [Mm.units(last.radius.units / 3), last.radius] {
+      (after, edge) = (figure_of(holed(whole, radius)), micrometers(radius))
+      expect right_half(after) == right_half(before)
+
+      // These miss the typed sizes, since an edge of the black is only placed to a micrometer.
+      for y in last.point().y + 50..level + 20_000 by 1700 {
+        for x in 50..edge + 20_000 by 2900 {
+          if x < edge and y < level { expect not is_black(after, x, y) }
+          if x > edge { expect is_black(after, x, y) == is_black(before, x, y) }
+          if is_black(after, x, y) { expect is_black(before, x, y) }
+        }
+      }
+    }
+  }
 }

@@ -53,7 +53,9 @@ pub fn Hole.split(self, line: [Vertex]) -> List<Vertex> {
   }
 
   if @radius == 0 { return line }
-  leveled = split_at(line, [@top + 1])
+
+  // With a vertex on each side of its top, the black can turn the hole's corner and not cut it.
+  leveled = split_at(line, [@top + 1, @top])
   var split = List<Vertex>()
   for index, vertex in leveled {
     invariant split.last() == leveled[..index].last()

@@ -68,6 +68,34 @@ pub fn surviving(vessel: Vessel, from: Height, to: Height) -> Vessel {
   Vessel { ..vessel, extent: :parts([Span { from, to }]) }
 }
 
+// All its heights survive, but its floor is lost within this radius.
+pub fn holed(vessel: Vessel, radius: Radius?) -> Vessel {
+  (top, last) = (vessel.readings[0], vessel.readings[vessel.readings.size - 1])
+  Vessel {
+    ..surviving(vessel, last.height, top.height),
+    base: Base { ..vessel.base, lost_within: radius },
+  }
+}
+
+pub fn flagon() -> Vessel {
+  standing_on(:flat, [
+    reading(240, 28, 7), reading(215, 18, 5), reading(175, 19, 5), reading(150, 55, 5),
+    reading(95, 85, 5), reading(30, 60, 5), reading(0, 38, 5),
+  ])
+}
+
+// It stands on a solid stem.
+pub fn goblet() -> Vessel {
+  Vessel {
+    id: 1,
+    readings: [
+      reading(150, 40, 3), reading(110, 50, 4), reading(70, 25, 5), reading(60, 16, 5),
+      reading(30, 14, none), reading(0, 22, none),
+    ],
+    base: Base { kind: :flat, floor: 55 },
+  }
+}
+
 // Its wall meets its base at too gentle a bend to count as an angle.
 pub fn carinated_bowl(kind: BaseKind) -> Vessel {
   standing_on(kind, [reading(90, 98, 7), angle(48, 92, 7), reading(20, 75, 6), reading(0, 40, 7)])

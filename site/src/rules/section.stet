@@ -8,7 +8,7 @@ import ./outline {
   Vertex, always_moves, has_no_repeat, is_split, passes_through, split_at, without_repeats,
 }
 import ./route { visits }
-import ./vessel { Vessel }
+import ./vessel { Vessel, micrometers }
 import ./wall { Faces }
 
 // Both faces run from the top down, and have a vertex wherever the surviving extent ends.
@@ -67,7 +67,19 @@ pub fn Section.new(vessel: Vessel) -> Section {
     every edge in vessel.remains().edges() { is_split(result.outside, edge) }
   }
 
-  claim if succeeds and not vessel.has_guessed_floor() { result.hole.radius == 0 }
+  // A hole is as wide as she says, is no wider than the base, and goes right through the floor.
+  claim if succeeds and vessel.has_lost_floor() {
+    vessel.base.lost_within is some(radius)
+      and result.hole.radius == radius.units * 100
+      and radius <= vessel.readings[vessel.readings.size - 1].radius
+      and vessel.floor_level() is some(top)
+      and result.hole.top >= top
+  }
+
+  claim if succeeds and not vessel.has_lost_floor() and not vessel.has_guessed_floor() {
+    result.hole.radius == 0
+  }
+
   claim if succeeds { visits(result.outside, vessel.profile()) }
   claim if succeeds {
     vessel.readings.size >= 2
@@ -88,9 +100,11 @@ pub fn Section.new(vessel: Vessel) -> Section {
   Section { outside, inside, hole: Hole(hole_radius(vessel, faces), faces.inside) }
 }
 
-// A dished floor rises above its own center, so heights alone would leave a guessed one solid.
 fn hole_radius(vessel: Vessel, faces: Faces) -> Int {
+  if vessel.lost_radius() is some(radius) { return micrometers(radius) }
   if vessel.remains().guessed_floor is none { return 0 }
+
+  // A dished floor rises above its own center, so heights alone would leave a guessed one solid.
   min(faces.dish_radius, vessel.readings[vessel.readings.size - 1].point().x)
 }
 
@@ -148,6 +162,10 @@ fn check_base(vessel: Vessel) {
   if not foot.has_room(vessel.base, lowest.point())
       or center.point.y >= vessel.readings[0].point().y {
     fail Fault { problem: :base_too_large, source: :base }
+  }
+
+  if vessel.lost_radius() is some(radius) and radius > lowest.radius {
+    fail Fault { problem: :lost_too_wide, source: :base }
   }
 }
 

@@ -52,7 +52,7 @@ pub spec fn describes(sizes: Summary, pot: Vessel, outcome: Outcome) -> Bool {
   } else {
     sizes.height is some(height)
       and height.size.units == top.height.units - last.height.units
-      and height.is_guessed == (sizes.milliliters is none)
+      and height.is_guessed == (sizes.milliliters is none and drawn.capacity != :unknown(:floor))
   }
 
   capacity_is_right = match drawn.capacity {
@@ -67,7 +67,7 @@ pub spec fn describes(sizes: Summary, pot: Vessel, outcome: Outcome) -> Bool {
 pub proof fn brackets_are_honest(sizes: Summary, pot: Vessel) {
   claim if drawing.of(pot) returns outcome and describes(sizes, pot, outcome) {
     (if sizes.height is some(height) and not height.is_guessed { pot.is_complete() })
-      and (if sizes.milliliters is not none { pot.is_complete() })
+      and (if sizes.milliliters is not none { pot.is_complete() and not pot.has_lost_floor() })
       and (if pot.extent == :whole {
         every size in [sizes.rim_diameter, sizes.base_diameter, sizes.height] {
           size?.is_guessed != true
@@ -96,8 +96,9 @@ pub fn Summary.new(pot: Vessel, outcome: Outcome) -> Summary {
   }
 
   if has_rim and has_base {
-    // If the rim and the base don't join, the distance between them is a guess too.
-    is_guessed = drawn.capacity is :unknown(_)
+    // If the rim and the base don't join, the distance between them is a guess too. A hole in the
+    // floor doesn't part them.
+    is_guessed = drawn.capacity is :unknown(lack) and lack != :floor
     summary.height = Dimension { size: top.height - bottom.height, is_guessed }
   }
 

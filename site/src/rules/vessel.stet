@@ -57,6 +57,9 @@ pub data Base {
   // How far the middle of the underside is above the lowest reading.
   recess: Thickness = 4,
   ring_width: Thickness = 5,
+  // The floor is a guess from the axis out to this radius. If it's none, that depends on whether
+  // the last reading's height survives.
+  lost_within: Radius? = none,
 }
 
 // A groove round the outside, which runs from `top` down by `width`.
@@ -139,9 +142,20 @@ pub spec fn Vessel.floor_level(self) -> Int? {
   }
 }
 
-// A wall sherd that stops short of the last reading has no floor on it.
+// This is none if it's blank, or if its field is hidden.
+pub fn Vessel.lost_radius(self) -> Radius? {
+  if @extent == :whole or @base.kind == :missing { none } else { @base.lost_within }
+}
+
+// A radius above 0 has been typed, and its field is showing.
+pub spec fn Vessel.has_lost_floor(self) -> Bool {
+  @extent != :whole and @base.kind != :missing and @base.lost_within is some(radius) and radius > 0
+}
+
+// Unless she says otherwise, a wall sherd that stops short of the last reading has no floor on it.
 pub spec fn Vessel.has_guessed_floor(self) -> Bool {
   @base.kind != :missing
+    and @base.lost_within is none
     and @readings.last() is some(last)
     and not @extent.survives_at(last.height.units * 100)
 }
@@ -157,7 +171,7 @@ pub fn Vessel.remains(self) -> Remains {
   typed = Remains { sherds: @extent }
   last = @readings.last() else return typed
   level = micrometers(last.height)
-  if typed.covers(level, level) { return typed }
+  if @base.lost_within is not none or typed.covers(level, level) { return typed }
   Remains { ..typed, guessed_floor: foot.floor_top(@base, last) }
 }
 
