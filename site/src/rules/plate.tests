@@ -1,7 +1,8 @@
 import ./capacity
 import ./pots {
-  angle, beaded_rim_sherd, broken_mortarium, carinated_bowl, flanged_bowl, gathered, mm, mortarium,
-  reading, restored, restored_jar, standing_on, surviving, tankard, undercut_jar, wide_rimmed_bowl,
+  angle, beaded_rim_sherd, broken_mortarium, carinated_bowl, dish, flanged_bowl, gathered, holed,
+  mm, mortarium, reading, restored, restored_jar, standing_on, surviving, tankard, undercut_jar,
+  wide_rimmed_bowl,
 }
 import ./printing { Pattern, marks_along, marks_in, pattern_across }
 import ./samples
@@ -41,6 +42,13 @@ test "a guessed base is dashed, whatever its radius" {
   scale = each(Scale.half, Scale.third, Scale.quarter)
   radius = Mm.units(10 * each(20..91))
   expect ink_at(restored_jar(radius), scale, 0, 1, radius - 1).is_dashed()
+}
+
+test "a lost floor is dashed above and below on the left, and its base line is still solid" {
+  pot = holed(dish(), 60)
+  pattern = ink_at(pot, :half, each(0, 7), -59.8, -0.3)
+  expect pattern.is_dashed() and pattern.gaps.size >= 15
+  expect ink_at(pot, :half, 0, 0, 84).gaps == []
 }
 
 test "a guessed flange is dashed above and below, on both sides" {

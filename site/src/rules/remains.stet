@@ -26,7 +26,8 @@ fn Remains.spans(self) -> List<Span> {
 // No surviving part begins or ends between these levels, though one may do so at either.
 pub spec fn Remains.has_no_edge(self, first: Int, second: Int) -> Bool {
   every span in @spans() {
-    not is_between(first, @raised(span.low()), second) and not is_between(first, span.high(), second)
+    not is_between(first, @raised(span.low()), second)
+      and not is_between(first, span.high(), second)
   }
 }
 

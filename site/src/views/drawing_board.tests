@@ -1,5 +1,5 @@
 import test_tabs { css }
-import ../rules/pots { flanged_bowl, reading, restored_jar, tankard }
+import ../rules/pots { dish, flanged_bowl, holed, reading, restored_jar, tankard }
 import ../rules/printing { pattern_across }
 import ../rules/vessel { Groove, Vessel }
 import ../visits { click_at, corners, enter, figures, marks_on, open_with }
@@ -85,4 +85,13 @@ test "a flanged bowl on a foot-ring shows each level line, and a click on one fi
     click_at(tab, ".board", 100.0, y)
     expect tab.is_focused(field)
   }
+}
+
+// On the board, the dish's radius of 60 is at 40.8 across, and its floor is from 79.8 to 84.4 down.
+test "a lost floor's top and underside are dashed, and a click on either finds the base" {
+  tab = open_with([holed(dish(), 60)])
+  y = each(79.8, 84.38)
+  expect pattern_across(marks_on(tab, ".board"), 41.0, 79.7, y).is_dashed()
+  click_at(tab, ".board", 45.0, y)
+  expect tab.is_focused("Base")
 }

@@ -1,6 +1,6 @@
 // The parts of the form for a vessel's rim, base, grooves and surviving extent.
 import icons { Icon }
-import ../rules/vessel { Base, BaseKind, Groove, Height, Rim, Span, Thickness, Vessel }
+import ../rules/vessel { Base, BaseKind, Groove, Height, Radius, Rim, Span, Thickness, Vessel }
 import ../workspace { change_vessel }
 
 pub view RimFields(vessel: Vessel) {
@@ -160,7 +160,25 @@ pub view Survival(vessel: Vessel) {
     <button on.click={change_spans(it => it.push(Span { from: lowest, to: lowest }))}>
       "Add a sherd"
     </button>
+    if vessel.base.kind != :missing { <LostFloor radius={vessel.base.lost_within}/> }
   }
+}
+
+view LostFloor(radius: Radius?) {
+  <div class="fields" class.found={workspace.found == :base} on.focusin={workspace.pick_out(:base)}>
+    <label>
+      "Floor lost within radius"
+      <input
+        inputmode="decimal"
+        aria-describedby="lost-floor-hint"
+        value={radius}
+        on.change={change_vessel(it => it.base.lost_within = value)}
+      />
+    </label>
+  </div>
+  <p id="lost-floor-hint" class="hint">
+    "In millimeters, with 0 for a whole floor. If it's blank, the floor is a guess unless a sherd reaches the last reading."
+  </p>
 }
 
 fn change_spans(make_change: fn(edit List<Span>)) {

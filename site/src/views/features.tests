@@ -1,5 +1,5 @@
 import test_tabs { BrowserTab, css }
-import ../rules/pots { broken_mortarium, surviving, tankard }
+import ../rules/pots { broken_mortarium, dish, holed, surviving, tankard }
 import ../rules/vessel { Vessel }
 import ../visits { add_reading, corners, enter, figures, listed, open_with }
 
@@ -106,4 +106,39 @@ test "a flange may hang below a break, but not below a base" {
   expect figures(tab) == ["280 mm", "–", "–", "The base is missing"]
   tab.type("Base", "Flat")
   expect tab.is_visible("The readings are out of order")
+}
+
+const lost = "Floor lost within radius"
+
+test "a lost floor's radius is only asked for, and only counts, while a base is reconstructed" {
+  tab = open_with([holed(dish(), none)])
+  expect tab.value(lost) == "" and figures(tab) == ["196 mm", "168 mm", "44 mm", "about 910 ml"]
+  enter(tab, lost, "0")
+  expect figures(tab)[3] == "about 910 ml"
+  enter(tab, lost, "84")
+  expect figures(tab) == ["196 mm", "168 mm", "44 mm", "The floor is guessed"]
+  enter(tab, lost, "84.1")
+  expect tab.is_visible("The lost floor is wider than the base") and figures(tab) == []
+  tab.type("Base", "Missing")
+  expect not tab.is_visible(lost) and figures(tab)[3] == "The base is missing"
+  tab.type("Base", "Flat")
+  tab.click("Part of this profile is reconstructed")
+  expect not tab.is_visible(lost) and figures(tab)[3] == "about 910 ml"
+  tab.click("Part of this profile is reconstructed")
+  expect tab.value(lost) == "84.1"
+}
+
+test "a lost floor's radius is saved, undone and duplicated, and can be made blank again" {
+  tab = open_with([holed(dish(), none)])
+  enter(tab, lost, "60")
+  drawn = corners(tab, ".board .ink {black}")
+  tab.click("Undo")
+  expect tab.value(lost) == "" and corners(tab, ".board .ink {black}") != drawn
+  tab.click("Redo")
+  tab.click("Duplicate vessel")
+  expect listed(tab).size == 2 and tab.value(lost) == "60.0"
+  tab.reload()
+  expect tab.value(lost) == "60.0" and corners(tab, ".board .ink {black}") == drawn
+  enter(tab, lost, "")
+  expect figures(tab)[3] == "about 910 ml"
 }

@@ -1,5 +1,5 @@
 import test_tabs { css }
-import ../rules/pots { tankard }
+import ../rules/pots { dish, holed, tankard }
 import ../visits { figures, listed, open_with }
 
 with test_tabs
@@ -24,4 +24,21 @@ test "some other file is turned down, and nothing is lost" {
   tab.type(css("input[type=file]"), "other.json")
   expect tab.is_visible("other.json isn't an assemblage that this page saved.")
   expect listed(tab) == ["1. Tankard"]
+}
+
+test "a saved copy keeps a lost floor's radius, which is blank in an older copy" {
+  tab = open_with([holed(dish(), 60)])
+  tab.click("Save a copy")
+  saved = tab.downloads()[0].text()
+  older = saved.replace(`,"lost_within":60.0`, "")
+  expect not older.contains("lost_within")
+  for (text, radius, capacity) in [
+    (older, "", "about 910 ml"),
+    (saved, "60.0", "The floor is guessed"),
+  ] {
+    tab.add_file("copy.json", "application/json", text.bytes)
+    tab.type(css("input[type=file]"), "copy.json")
+    tab.click("Replace")
+    expect tab.value("Floor lost within radius") == radius and figures(tab)[3] == capacity
+  }
 }

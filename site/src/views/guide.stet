@@ -9,6 +9,7 @@ table Topic | title: Str       | advice: Str {
   wall      | "The wall"       | "Measure it square to the surface. Where it's blank, the inside runs straight past, which is how to draw a cordon or a flange. List an overhang's readings in the order that a finger would meet them."
   base      | "The base"       | "The lowest reading is the outer edge of what the pot stands on. For a round base, give it a radius of 0 and choose Flat, and for a pointed one tick Angle too. Its wall is then the floor."
   guesses   | "Reconstruction" | "Type guessed readings like any others, and then give the heights that survive. Everything outside them is dashed, and the vessel gets no capacity."
+  floor     | "A lost floor"   | "If only the floor's edge survives, give the radius that it's lost within. The floor is dashed out to there, and the vessel gets no capacity. If that's blank and no sherd reaches the last reading, the whole floor is a guess, as is all that's level with it. For a worn foot under a sound floor, give 0."
   saving    | "Your work"      | "It's kept in this browser, and is sent nowhere. Words are kept as you type, and a number once you press Enter or leave its field. Save a copy to back it up, or to move it to another computer."
 }
 
