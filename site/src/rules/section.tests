@@ -1,5 +1,5 @@
 import ./outline { Source }
-import ./pots { angle, broken_mortarium, mm, reading, sherd, tankard }
+import ./pots { angle, broken_mortarium, flagon, mm, reading, sherd, standing_on, tankard }
 import ./vector { Vector }
 import ./vessel { Base, Groove, Rim }
 
@@ -201,4 +201,37 @@ test "a groove may be on the part of a flange that's below the break" {
   expect refusal(Vessel { ..broken_mortarium(), grooves: [Groove { top: -32 }] }) is none
   expect refusal(Vessel { ..broken_mortarium(), grooves: [Groove { top: -44 }] })
     == (:groove_off_wall, :groove(0))
+}
+
+// The title that the page gives a rejected vessel, and where it points.
+fn complaint(vessel: Vessel) -> (Text, Source?)? {
+  (problem, source) = try refusal(vessel)
+  (problem.title, source)
+}
+
+const wall_missing = "A wall thickness is missing"
+
+test "a flagon whose wall is blank below the neck is rejected, even if its last wall is given" {
+  var vessel = flagon()
+  for edit blank in vessel.readings[2..] { blank.wall = none }
+  vessel.readings[6].wall = each(none, some(7))
+  expect complaint(vessel) == (wall_missing, :reading(2))
+}
+
+test "so is a sherd whose body has blank walls" {
+  readings = [
+    reading(0, 80, 6), angle(-18, 64, 7), reading(-45, 90, none), reading(-70, 100, none),
+    reading(-120, 80, 6),
+  ]
+  expect complaint(standing_on(:missing, readings)) == (wall_missing, :reading(2))
+}
+
+test "walls may be blank for a drop of ten times the one before them, and no more" {
+  var vessel = standing_on(:flat, [
+    reading(80, 50, 4), reading(60, 50, 4), reading(40, 56, none), reading(20, 50, 6),
+    reading(0, 40, 5),
+  ])
+  expect complaint(vessel) is none
+  vessel.readings[1].wall = 3.9
+  expect complaint(vessel) == (wall_missing, :reading(2))
 }
