@@ -8,7 +8,7 @@ import ./outline {
   Vertex, always_moves, has_no_repeat, is_split, passes_through, split_at, without_repeats,
 }
 import ./route { visits }
-import ./vessel { Vessel, micrometers }
+import ./vessel { Reading, Vessel, micrometers }
 import ./wall { Faces }
 
 // Both faces run from the top down, and have a vertex wherever the surviving extent ends.
@@ -57,6 +57,31 @@ spec fn is_in_order(vessel: Vessel, index: Int) -> Bool {
     and (here.height >= vessel.readings[vessel.readings.size - 1].height or may_hang)
 }
 
+// The walls from `first` up to `end` are blank, and those on each side of them aren't.
+spec fn is_blank_run(readings: [Reading], first: Int, end: Int) -> Bool {
+  0 < first < end <= readings.size
+    and readings[first - 1].wall is not none
+    and (every index in first..end { readings[index].wall is none })
+    and (end == readings.size or readings[end].wall is not none)
+}
+
+// Within ten times the wall before the run, the inside comes down to another wall or to the floor.
+spec fn is_short_run(vessel: Vessel, first: Int, end: Int) -> Bool {
+  before = vessel.readings.get(first - 1) else return false
+  wall = before.wall else return false
+  lowest = before.height.units - 10 * wall.units
+  (vessel.readings.get(end) is some(next) and next.height.units >= lowest)
+    or (vessel.floor_level() is some(top) and top >= 100 * lowest)
+}
+
+spec fn has_only_short_runs(vessel: Vessel) -> Bool {
+  every first in 1..vessel.readings.size {
+    every end in first..=vessel.readings.size {
+      if is_blank_run(vessel.readings, first, end) { is_short_run(vessel, first, end) }
+    }
+  }
+}
+
 // Fails with a Fault if the measurements don't make a wall.
 pub fn Section.new(vessel: Vessel) -> Section {
   claim if succeeds {
@@ -79,6 +104,9 @@ pub fn Section.new(vessel: Vessel) -> Section {
   claim if succeeds and not vessel.has_lost_floor() and not vessel.has_guessed_floor() {
     result.hole.radius == 0
   }
+
+  // No long stretch of the inside is made up.
+  claim if succeeds { has_only_short_runs(vessel) }
 
   claim if succeeds { visits(result.outside, vessel.profile()) }
   claim if succeeds {

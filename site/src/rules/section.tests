@@ -1,5 +1,7 @@
 import ./outline { Source }
-import ./pots { angle, broken_mortarium, flagon, mm, reading, sherd, standing_on, tankard }
+import ./pots {
+  angle, broken_mortarium, flagon, mm, ordinary_pot, reading, sherd, standing_on, tankard,
+}
 import ./vector { Vector }
 import ./vessel { Base, Groove, Rim }
 
@@ -234,4 +236,33 @@ test "walls may be blank for a drop of ten times the one before them, and no mor
   expect complaint(vessel) is none
   vessel.readings[1].wall = 3.9
   expect complaint(vessel) == (wall_missing, :reading(2))
+}
+
+test "whichever walls are left blank, just a long run is refused, at its first reading" {
+  var refused = 0, allowed = 0
+  for seed in u64(0)..400 {
+    whole = ordinary_pot(seed)
+    (count, inside) = (whole.readings.size, Section(whole).inside)
+    floor = if whole.base.kind == :missing { -2_000_000 } else { inside[inside.size - 1].point.y }
+    for first in 1..count {
+      var pot = copy whole
+      before = pot.readings[first - 1]
+      limit = 10 * vessel.micrometers(before.wall else panic("each has a wall"))
+      for last in first..count {
+        pot.readings[last].wall = none
+        next = pot.readings.get(last + 1)?.point().y
+        if next is none and pot.base.kind == :missing {
+          expect complaint(pot) == (wall_missing, :reading(last))
+        } else if before.point().y - max(next else floor, floor) > limit {
+          expect complaint(pot) == (wall_missing, :reading(first))
+          refused += 1
+        } else if first > 1 or next is not none {
+          expect complaint(pot)?.0 != wall_missing
+          allowed += 1
+        }
+      }
+    }
+  }
+
+  expect refused > 1000 and allowed > 200
 }
