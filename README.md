@@ -20,15 +20,11 @@ something wrong in a report without warning.
    of it right to the center line. So when the floor is a guess, that curve is too, out to the last
    reading's radius at most. A round base has no such radius, so there the black tapers to the
    center line just above the floor's top.
-2. *Should a body whose wall wasn't measured have a capacity?* The inside runs straight past blank
-   walls, as it should for a flange. A 2.2 L flagon whose wall could only be read at the rim and
-   neck is drawn nearly solid, and said to hold 110 ml. It could be rejected, or the last thickness
-   could be carried on as a guess.
-3. *Should pasted headings be read?* They're skipped, so a column that's headed Diameter is taken
+2. *Should pasted headings be read?* They're skipped, so a column that's headed Diameter is taken
    for radii, and the pot comes out twice as wide. Such a heading could be refused or obeyed.
-4. *Should a pinched wall be rejected?* It's drawn, as the second known limit says.
-5. *Should a restored rim count in the EVEs?* Its percentage is counted if one was typed.
-6. *Should the sherds be kept when "Part of this profile is reconstructed" is turned off and on?*
+3. *Should a pinched wall be rejected?* It's drawn, as the second known limit says.
+4. *Should a restored rim count in the EVEs?* Its percentage is counted if one was typed.
+5. *Should the sherds be kept when "Part of this profile is reconstructed" is turned off and on?*
    They give way to the upper half, and only Undo brings them back.
 
 ## Using it
@@ -99,6 +95,9 @@ These came from wider runs than the tests make.
   is the break. On the right, such a flange hides the wall behind it. A reading that's lower than the
   last is out of order if it has a wall, or if the vessel has a base. So is one that's higher than
   the first.
+- Walls may be blank for a drop of ten times the wall just before them. The drop is from that reading
+  to the next one with a wall, or to the top of the floor if that's higher or there's no such
+  reading. A longer run rejects the vessel, which points to the run's first reading.
 - Beyond a break, both faces are carried on by dashes that are square to the broken edge.
 - On the right, a place is hidden only if the pot is wider both just above it and just below it.
   Each ticked angle in sight has a line from the center line, but a break has none, even if it's

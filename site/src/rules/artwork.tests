@@ -297,7 +297,7 @@ test "a long row of sharp, guessed ribs is dashed without stopping the page" {
   set_time_limit(1m)
   (spacing, depth) = each((30, 300), (20, 120), (15, 100))
   readings = List.filled_by(201, index => {
-    wall: Int? = if index % 200 == 0 { 50 } else { none }
+    wall: Int? = if index % 10 == 0 { 50 } else { none }
     fine_reading(-spacing * index, 1500 + depth * (index % 2), wall, true)
   })
 

@@ -1,5 +1,8 @@
 import ./figure
-import ./pots { angle, bold_pot, ledged_pot, odd_pot, ordinary_pot, reading, surviving, tankard }
+import ./pots {
+  angle, bold_pot, flagon, goblet, standing_on, ledged_pot, odd_pot, ordinary_pot, reading,
+  surviving, tankard,
+}
 import ./vessel { Base, BaseKind, Groove, Span }
 
 fn capacity_of(vessel: Vessel) -> Capacity { estimate(vessel, Section(vessel)) }
@@ -129,6 +132,15 @@ test "a generated pot holds what can be poured into its drawing, to a thousandth
 test "a groove takes nothing away" {
   expect capacity_of(Vessel { ..tankard(), grooves: [Groove { top: 90, depth: 4 }] })
     == capacity_of(tankard())
+}
+
+test "a short run of blank walls, or a solid stem, still has a capacity" {
+  cordoned = standing_on(:flat, [
+    reading(80, 50, 4), reading(60, 50, 4), reading(40, 56, none), reading(20, 50, 6),
+    reading(0, 40, 5),
+  ])
+  expect [cordoned, goblet(), flagon()].map(pot => describe(amount_in(pot)))
+    == ["470 ml", "410 ml", "2.1 L"]
 }
 
 test "a flange adds nothing" {

@@ -7,6 +7,7 @@ pub table Problem   | title: Str                                    | advice: St
   out_of_order      | "The readings are out of order"               | "The highest has to come first, and the lowest last, except that a flange with a blank wall may hang lower if the base is Missing. For a forgotten reading, choose Sort by height."
   repeated          | "A point is measured twice"                   | "Two readings have the same height and radius. Remove one."
   wall_needed       | "A wall thickness is missing"                 | "The top reading needs one, and so does the lowest part of the wall."
+  long_blank_run    | "A wall thickness is missing"                 | "A thickness is needed here. Walls can only be blank for a drop of ten times the wall just before them, as on a flange, a cordon or a foot."
   past_axis         | "The wall is thicker than the vessel is wide" | "Its inside reaches the center line. Check the radius and the thickness."
   above_rim         | "The wall stands higher than the rim"         | "Check the thickness of the reading just under the rim."
   base_too_large    | "The base doesn't fit"                        | "Its floor has to be below the rim, and its foot narrower than the lowest radius."

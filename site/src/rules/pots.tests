@@ -165,7 +165,7 @@ pub fn crowded_bowl(seed: u64) -> Vessel {
     id: 1,
     readings: [
       fine_reading(800, radius, wall, false),
-      fine_reading(680, radius, wall, true),
+      fine_reading(680, radius, max(wall, 18), true),  // The next wall is 18 mm further down.
       fine_reading(680 - droop, tip, none, dice.below(3) > 0),
       fine_reading(680 - droop - depth, tip, none, dice.below(3) > 0),
       fine_reading(680 - depth - taper, radius, none, true),

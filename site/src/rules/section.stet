@@ -8,8 +8,11 @@ import ./outline {
   Vertex, always_moves, has_no_repeat, is_split, passes_through, split_at, without_repeats,
 }
 import ./route { visits }
-import ./vessel { Reading, Vessel, micrometers }
+import ./vessel { Mm, Reading, Vessel, micrometers }
 import ./wall { Faces }
+
+// This is a multiple of the wall just before the run.
+const longest_blank_run = 10
 
 // Both faces run from the top down, and have a vertex wherever the surviving extent ends.
 pub type Section {
@@ -142,7 +145,10 @@ fn ring_of(outside: [Vertex], inside: [Vertex]) -> List<Point> {
 }
 
 fn check_readings(vessel: Vessel) {
-  claim if succeeds { always_moves(vessel.profile()) }
+  claim if succeeds {
+    always_moves(vessel.profile()) and has_only_short_runs(vessel)
+  }
+
   claim if succeeds {
     vessel.readings.size >= 2
       and (every index in 0..vessel.readings.size { is_in_order(vessel, index) })
@@ -157,6 +163,17 @@ fn check_readings(vessel: Vessel) {
     if reading_problem(vessel, index) is some(problem) {
       fail Fault { problem, source: :reading(index) }
     }
+  }
+
+  // A drop means nothing until the readings are known to be in order.
+  for index in 1..readings.size {
+    if begins_long_run(vessel, index) {
+      fail Fault { problem: :long_blank_run, source: :reading(index) }
+    }
+  }
+
+  if lacks_lower_wall(vessel) {
+    fail Fault { problem: :wall_needed, source: :reading(readings.size - 1) }
   }
 }
 
@@ -173,15 +190,35 @@ fn reading_problem(vessel: Vessel, index: Int) -> Problem? {
   }
 
   if readings[..index].any(earlier => earlier.point() == reading.point()) { return :repeated }
-  if reading.wall is none and needs_wall(vessel, index) { return :wall_needed }
+  if reading.wall is none and index == 0 { return :wall_needed }
   if reading.radius == 0 and index < last { return :past_axis }
   none
 }
 
+// Whether walls are blank from here for a greater drop than a flange, a cordon or a foot could
+// have.
+fn begins_long_run(vessel: Vessel, index: Int) -> Bool {
+  proved require 0 < index < vessel.readings.size
+
+  readings = vessel.readings
+  before = readings[index - 1]
+  wall = before.wall else return false
+  if readings[index].wall is not none { return false }
+  next = readings[index..].first_where(reading => reading.wall is not none)
+  floor = foot.floor_top(vessel.base, readings[readings.size - 1])
+  end: Mm = if next is some(walled) {
+    max(walled.height, floor else walled.height)
+  } else {
+    floor else return false
+  }
+
+  before.height - end > wall * longest_blank_run
+}
+
 // The last reading can do without a thickness if the inside has a floor to run down to.
-fn needs_wall(vessel: Vessel, index: Int) -> Bool {
-  if index < vessel.readings.size - 1 { return index == 0 }
-  vessel.base.kind == :missing or vessel.readings[1..].all(reading => reading.wall is none)
+fn lacks_lower_wall(vessel: Vessel) -> Bool {
+  if vessel.base.kind == :missing { return vessel.readings.last()?.wall is none }
+  vessel.readings[1..].all(reading => reading.wall is none)
 }
 
 fn check_base(vessel: Vessel) {

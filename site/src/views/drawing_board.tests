@@ -1,5 +1,5 @@
 import test_tabs { css }
-import ../rules/pots { dish, flanged_bowl, holed, reading, restored_jar, tankard }
+import ../rules/pots { dish, flagon, flanged_bowl, holed, reading, restored_jar, tankard }
 import ../rules/printing { pattern_across }
 import ../rules/vessel { Groove, Vessel }
 import ../visits { click_at, corners, enter, figures, marks_on, open_with }
@@ -45,7 +45,7 @@ test "the black wall passes through a reading that's been moved" {
 
 test "a crossed wall isn't drawn until it's mended, and the page says where to look" {
   var pot = tankard()
-  pot.readings[1] = reading(60, 55, none)
+  pot.readings = [reading(110, 55, 5), reading(85, 55, none), reading(60, 55, 5), reading(0, 55, 5)]
   tab = open_with([pot])
   enter(tab, "Radius 2", "49.9")
   expect tab.is_visible("The inside crosses the outside") and tab.is_visible("Not drawn")
@@ -94,4 +94,11 @@ test "a lost floor's top and underside are dashed, and a click on either finds t
   expect pattern_across(marks_on(tab, ".board"), 41.0, 79.7, y).is_dashed()
   click_at(tab, ".board", 45.0, y)
   expect tab.is_focused("Base")
+}
+
+test "a long run of blank walls isn't drawn, and the page says where a thickness is needed" {
+  tab = open_with([flagon()])
+  enter(tab, "Wall 4", "")
+  expect tab.is_visible("A wall thickness is missing") and tab.count(css(".ink")) == 0
+  expect tab.screen().contains("A thickness is needed here.") and tab.is_visible("Go to reading 4")
 }

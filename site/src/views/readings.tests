@@ -9,7 +9,7 @@ test "readings can be typed with the keys alone" {
   tab = open_with([])
   tab.click("New vessel")
   add_reading(tab, "0", "30", "5")
-  add_reading(tab, "80", "45.5", "4")
+  add_reading(tab, "80", "45.5", "8")
   add_reading(tab, "40", "50", "")
   expect [1, 2, 3].map(number => tab.value("Radius {number}")) == ["45.5", "30.0", "50.0"]
   expect tab.value("Wall 3") == ""
