@@ -73,3 +73,7 @@ test "a length is rounded to the nearest tenth, however many decimals it has" {
     }
   }
 }
+
+test "a column that's headed Diameter isn't taken for radii" {
+  expect parse("Height,Diameter,Wall\n44,196,6\n0,168,7") is not :readings(_)
+}
