@@ -77,3 +77,35 @@ test "a length is rounded to the nearest tenth, however many decimals it has" {
 test "a column that's headed Diameter isn't taken for radii" {
   expect parse("Height,Diameter,Wall\n44,196,6\n0,168,7") is not :readings(_)
 }
+
+const right_headings: List<Text> = [
+  "Height Radius", "Height Radius Wall", "Height Radius Thickness", "Height Radius Angle",
+  "Height Radius Wall Angle", "Height Radius Thickness Angle",
+]
+
+// Every row of one to four of these words.
+fn rows_of(words: [Str]) -> List<List<Text>> {
+  var rows = List<List<Text>>(), longest: List<List<Text>> = [[]]
+  for _ in 0..4 {
+    longest = longest.flat_map(row => words.map(word => row + [word]))
+    rows.extend(longest)
+  }
+
+  rows
+}
+
+test "headings are only accepted if they name the columns as they'll be read, in millimeters" {
+  divider = each(",", ", ", "\t", ";", " ", "   ")
+  (unit, is_mm) =
+    each(("", true), (" (mm)", true), ("(MM)", true), (" (cm)", false), (" in", false))
+  lines = "44{divider}98\n0{divider}84"
+  for row in rows_of(["Height", "Radius", "Wall", "Thickness", "Angle", "Diameter", "Depth"]) {
+    is_right = is_mm and right_headings.has(row.join(" "))
+    for place in 0..row.size {
+      var cells = copy row
+      cells[place] = cells[place].upper_ascii() + unit
+      pasted = parse("{cells.join(divider)}\n{lines}")
+      expect if is_right { pasted == parse(lines) } else { pasted is not :readings(_) }
+    }
+  }
+}
