@@ -20,11 +20,9 @@ something wrong in a report without warning.
    of it right to the center line. So when the floor is a guess, that curve is too, out to the last
    reading's radius at most. A round base has no such radius, so there the black tapers to the
    center line just above the floor's top.
-2. *Should pasted headings be read?* They're skipped, so a column that's headed Diameter is taken
-   for radii, and the pot comes out twice as wide. Such a heading could be refused or obeyed.
-3. *Should a pinched wall be rejected?* It's drawn, as the second known limit says.
-4. *Should a restored rim count in the EVEs?* Its percentage is counted if one was typed.
-5. *Should the sherds be kept when "Part of this profile is reconstructed" is turned off and on?*
+2. *Should a pinched wall be rejected?* It's drawn, as the second known limit says.
+3. *Should a restored rim count in the EVEs?* Its percentage is counted if one was typed.
+4. *Should the sherds be kept when "Part of this profile is reconstructed" is turned off and on?*
    They give way to the upper half, and only Undo brings them back.
 
 ## Using it
@@ -108,6 +106,9 @@ These came from wider runs than the tests make.
   and a thickness from 0.1 to 200.
 - In pasted cells that tabs or semicolons divide, a point or a comma marks decimals. A height or a
   radius such as 1,200, which could be two lengths, is refused.
+- A pasted line above the readings that has no digits must say Height, Radius, then perhaps Wall or
+  Thickness, and then perhaps Angle. Capitals don't matter, and each may be followed by "(mm)". Any
+  other such line refuses the paste, and is named.
 - The rim's diameter is taken at the top reading, and capacity is to the brim.
 - The lip's width and the floor take the place of a wall thickness that's read within them. At an
   angle, the thickness is the diagonal one.

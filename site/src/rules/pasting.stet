@@ -3,7 +3,11 @@ import ./vessel { Height, Mm, Radius, Reading, Thickness }
 
 type Hundredths = Decimal(2)
 
-pub type Pasted = readings(List<Reading>) | unreadable(line_number: Int) | unclear(line_number: Int)
+pub type Pasted =
+  | readings(List<Reading>)
+  | unreadable(line_number: Int)
+  | unclear(line_number: Int)
+  | wrong_headings(line_number: Int)
 
 // Each line has a height and a radius, and then perhaps a thickness and the word "angle". They may
 // run from the top down or from the bottom up, and may have a line of headings.
@@ -11,7 +15,8 @@ pub fn parse(text: Str) -> Pasted {
   var readings = List<Reading>()
   for index, line in text.lines() {
     is_heading = readings.is_empty() and not line.bytes.any(byte => byte.is_digit())
-    if line.is_blank() or is_heading { continue }
+    if line.is_blank() or (is_heading and names_the_columns(line)) { continue }
+    if is_heading { return :wrong_headings(index + 1) }
     cells = cells_of(line)
     readings.push(reading_from(cells) else return :unreadable(index + 1))
     if cells[..2].any(cell => may_be_thousands(cell)) { return :unclear(index + 1) }
@@ -22,6 +27,21 @@ pub fn parse(text: Str) -> Pasted {
   }
 
   :readings(readings)
+}
+
+// Whether these headings say what the columns will be taken for.
+fn names_the_columns(line: Str) -> Bool {
+  // A unit is joined to its name, since spaces may be what divides the cells.
+  words = line.lower_ascii().split(' ').list().filter(word => not word.is_empty())
+  cells = cells_of(words.join(" ").replace(" (mm)", "(mm)"))
+  names = cells.map(without_unit)
+  if names is not ["height", "radius", ..] { return false }
+  has_wall = names.get(2) is some("wall" | "thickness")
+  names[if has_wall { 3 } else { 2 }..].filter(name => not name.is_empty()) is [] | ["angle"]
+}
+
+fn without_unit(heading: Text) -> Text {
+  if heading.strip_suffix("(mm)") is some(name) and not name.is_empty() { name } else { heading }
 }
 
 // Where tabs or semicolons divide the cells, a comma is part of a number.

@@ -75,7 +75,34 @@ test "a length is rounded to the nearest tenth, however many decimals it has" {
 }
 
 test "a column that's headed Diameter isn't taken for radii" {
-  expect parse("Height,Diameter,Wall\n44,196,6\n0,168,7") is not :readings(_)
+  expect parse("Height,Diameter,Wall\n44,196,6\n0,168,7") == :wrong_headings(1)
+}
+
+test "any other line above the readings that has no digits is named" {
+  line = each(
+    "Radius,Height,Wall",
+    "Depth,Radius,Wall",
+    "Height (cm),Radius (cm),Wall (cm)",
+    ",Height,Radius",
+    "Height,,Radius",
+    "Height,Radius,,Wall",
+    "Height,Radius,Wall,Angle,Notes",
+    "Height,Radius,(mm)",
+    "Dish",
+    ";;",
+  )
+  expect parse("\n{line}\nHeight,Radius,Wall\n44,98,6") == :wrong_headings(2)
+  expect parse("Height,Radius,Wall\n\n{line}\n44,98,6") == :wrong_headings(3)
+}
+
+test "headings may each have their unit, and may be followed by empty cells" {
+  text = each(
+    "HEIGHT (mm),radius (mm),Thickness (mm),Angle\n44,98,6",
+    "Height (mm) Radius (mm) Wall (mm)\n44 98 6",
+    " Height  (mm)  Radius (mm) \n44 98 6",
+    "Height\tRadius\tWall\t\t\r\n44\t98\t6\t\t\r\n",
+  )
+  expect parse(text) == :readings([reading(44, 98, 6)])
 }
 
 const right_headings: List<Text> = [
@@ -105,7 +132,7 @@ test "headings are only accepted if they name the columns as they'll be read, in
       var cells = copy row
       cells[place] = cells[place].upper_ascii() + unit
       pasted = parse("{cells.join(divider)}\n{lines}")
-      expect if is_right { pasted == parse(lines) } else { pasted is not :readings(_) }
+      expect if is_right { pasted == parse(lines) } else { pasted == :wrong_headings(1) }
     }
   }
 }

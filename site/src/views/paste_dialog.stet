@@ -36,6 +36,10 @@ pub view PasteDialog(on.close) {
         <p class="danger" role="status">
           "On line {line_number}, a comma could mark thousands or decimals. Write 1200 or 1.2, and not 1,200."
         </p>
+      } else if @pasted is :wrong_headings(line_number) {
+        <p class="danger" role="status">
+          "Line {line_number} doesn't have the right headings. It needs height, radius and wall, in that order and in millimeters."
+        </p>
       }
       <footer>
         <button type="button" on.click={on.close()}>"Cancel"</button>

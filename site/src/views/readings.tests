@@ -72,6 +72,18 @@ test "pasted readings replace the vessel's, but only if every line can be read" 
   expect figures(tab)[..3] == ["80 mm", "60 mm", "70 mm"]
 }
 
+test "a paste under the wrong headings is refused, and leaves the readings alone" {
+  tab = open_with([tankard()])
+  tab.click("Paste…")
+  tab.type(css("textarea"), "Height,Diameter,Wall\n44,196,6\n0,168,7")
+  expect tab.is_visible(
+    "Line 1 doesn't have the right headings. It needs height, radius and wall, in that order and in millimeters."
+  )
+  expect tab.is_disabled("Use these readings")
+  tab.click("Cancel")
+  expect figures(tab)[..3] == ["110 mm", "110 mm", "110 mm"]
+}
+
 test "a correction that's left without Enter goes to its own vessel" {
   tab = open_with([tankard(), tankard()])
   tab.type("Radius 1", "60")
