@@ -1,5 +1,5 @@
 import test_tabs { BrowserTab, css, open_tab }
-import ../rules/pots { reading, sherd, tankard }
+import ../rules/pots { angle, reading, restored, sherd, tankard }
 import ../rules/vessel { Vessel }
 import ../visits { enter, open_with }
 
@@ -69,4 +69,30 @@ test "the spreadsheet has every entry" {
     "2,1,Tankard,,,,,110,,,,",
     `3,1,Unnamed vessel,,,,5,,,,"Lost, sadly",Not enough readings yet`,
   ]
+}
+
+fn two_jars() -> List<Vessel> {
+  readings = [
+    reading(190, 68, 8), reading(176, 59, 5), angle(160, 60, 6), reading(112, 92, 5),
+    reading(0, 41, 8),
+  ]
+  [
+    Vessel { ..restored(readings, 0, 100), rim_percent: 35 },
+    Vessel { ..restored(readings, 100, 190), rim_percent: 20 },
+  ]
+}
+
+test "a restored rim isn't counted until a sherd reaches it" {
+  tab = open_with(two_jars())
+  tab.click("Catalog")
+  expect tab.texts(css(".totals")) == ["2 vessels, 0.20 rim EVEs"]
+    and column_of(tab, 7) == ["", "20"]
+  tab.click("Save all as CSV")
+  expect tab.downloads()[0].text().lines()[1..].map(line => "{line.split(',').list()[6]}")
+    == ["", "20"]
+  tab.click("Measure")
+  enter(tab, "Sherd 1 to", "190")
+  tab.click("Catalog")
+  expect tab.texts(css(".totals")) == ["2 vessels, 0.55 rim EVEs"]
+    and column_of(tab, 7) == ["35", "20"]
 }
