@@ -35,6 +35,16 @@ pub fn lines(report: Report) -> List<Line> {
       and (line.problem is none) == (entry.outcome is :drawn(_))
   }
 
+  // A line has the percentage that was typed if its rim survives, and otherwise has none.
+  claim every index, line in result {
+    pot = report.entries[index].vessel
+    if pot.rim_survives() {
+      line.rim_percent == pot.rim_percent.map(percent => Int(percent))
+    } else {
+      line.rim_percent is none
+    }
+  }
+
   report.entries.map(line_for)
 }
 

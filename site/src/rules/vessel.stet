@@ -183,6 +183,13 @@ pub spec fn Vessel.is_complete(self) -> Bool {
     and @remains().all_survives(top.height.units * 100, last.height.units * 100)
 }
 
+// With no readings yet, that's only known if nothing is reconstructed.
+pub spec fn Vessel.rim_survives(self) -> Bool {
+  @rim != :missing
+    and (@extent == :whole
+      or (@readings.first() is some(top) and @remains().survives_at(top.height.units * 100)))
+}
+
 pub fn Vessel.is_guessed(self, reading: Reading) -> Bool {
   claim result != @remains().survives_at(reading.height.units * 100)
 
