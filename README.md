@@ -12,18 +12,13 @@ pages are experimental, and has been tried only in Chromium.
 
 ## Open questions
 
-The brief leaves these open. Each says what the page does for now, and the first three can put
-something wrong in a report without warning.
+Each says what the page does for now.
 
 1. *How much of a dished floor is a guess?* Where the wall's inside ends above the floor's level,
    the floor's top curves down to its center, and a sherd's heights alone would leave a black sliver
    of it right to the center line. So when the floor is a guess, that curve is too, out to the last
    reading's radius at most. A round base has no such radius, so there the black tapers to the
    center line just above the floor's top.
-2. *Should a pinched wall be rejected?* It's drawn, as the second known limit says.
-3. *Should a restored rim count in the EVEs?* Its percentage is counted if one was typed.
-4. *Should the sherds be kept when "Part of this profile is reconstructed" is turned off and on?*
-   They give way to the upper half, and only Undo brings them back.
 
 ## Using it
 
@@ -83,6 +78,11 @@ These came from wider runs than the tests make.
   too, and its place on the plate is marked "not drawn".
 - A reconstructed profile isn't complete. It gets no capacity, and its restored sizes are in
   [brackets].
+- A rim's percentage is only in the catalog, the CSV and the EVEs if the top reading's height
+  survives, which it can't in a reconstructed vessel that has no readings. What was typed is kept,
+  and the form says that it isn't counted.
+- Turning "Part of this profile is reconstructed" off and on gives the upper half as the one sherd,
+  and only Undo brings the others back.
 - If a vessel is too large for the scale, all the plates drop to the next scale at which it fits,
   and the page names the vessel. A drawing may be 174 by 233 mm on A4, and 179 by 215 on US Letter.
 - A typed reading goes last, unless it's higher than all the others, when it goes first. So an

@@ -58,10 +58,10 @@ fn line_for(entry: Entry) -> Line {
     fabric: vessel.fabric,
     context: vessel.context,
     notes: vessel.notes,
-    rim_percent: if vessel.rim == :missing {
-      none
-    } else {
+    rim_percent: if vessel.has_surviving_rim() {
       vessel.rim_percent.map(percent => Int(percent))
+    } else {
+      none
     },
     sizes: Summary(vessel, entry.outcome),
     problem: if entry.outcome is :rejected(fault) { fault.problem.title } else { none },

@@ -190,6 +190,14 @@ pub spec fn Vessel.rim_survives(self) -> Bool {
       or (@readings.first() is some(top) and @remains().survives_at(top.height.units * 100)))
 }
 
+pub fn Vessel.has_surviving_rim(self) -> Bool {
+  claim result == @rim_survives()
+
+  if @rim == :missing { return false }
+  top = @readings.first() else return @extent == :whole
+  not @is_guessed(top)
+}
+
 pub fn Vessel.is_guessed(self, reading: Reading) -> Bool {
   claim result != @remains().survives_at(reading.height.units * 100)
 

@@ -1,3 +1,4 @@
+import csv
 import test_tabs { BrowserTab, css, open_tab }
 import ../rules/pots { angle, reading, restored, sherd, tankard }
 import ../rules/vessel { Vessel }
@@ -88,10 +89,11 @@ test "a restored rim isn't counted until a sherd reaches it" {
   expect tab.texts(css(".totals")) == ["2 vessels, 0.20 rim EVEs"]
     and column_of(tab, 7) == ["", "20"]
   tab.click("Save all as CSV")
-  expect tab.downloads()[0].text().lines()[1..].map(line => "{line.split(',').list()[6]}")
-    == ["", "20"]
+  expect csv.rows(tab.downloads()[0].text(), ',')[1..].map(cells => cells[6]) == ["", "20"]
   tab.click("Measure")
+  expect tab.value("Rim surviving (%)") == "35" and tab.screen().contains("isn't counted")
   enter(tab, "Sherd 1 to", "190")
+  expect not tab.screen().contains("isn't counted")
   tab.click("Catalog")
   expect tab.texts(css(".totals")) == ["2 vessels, 0.55 rim EVEs"]
     and column_of(tab, 7) == ["35", "20"]

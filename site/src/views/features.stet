@@ -4,6 +4,9 @@ import ../rules/vessel { Base, BaseKind, Groove, Height, Radius, Rim, Span, Thic
 import ../workspace { change_vessel }
 
 pub view RimFields(vessel: Vessel) {
+  is_uncounted =
+    vessel.rim != :missing and vessel.rim_percent is not none and not vessel.has_surviving_rim()
+
   <div class="fields">
     <label>
       "Rim"
@@ -16,12 +19,18 @@ pub view RimFields(vessel: Vessel) {
         "Rim surviving (%)"
         <input
           inputmode="numeric"
+          aria-describedby={if is_uncounted { "rim-hint" } else { none }}
           value={vessel.rim_percent}
           on.change={change_vessel(it => it.rim_percent = value)}
         />
       </label>
     }
   </div>
+  if is_uncounted {
+    <p id="rim-hint" class="hint" role="status">
+      "This percentage isn't counted in the EVEs, since no sherd reaches the rim."
+    </p>
+  }
 }
 
 pub view BaseFields(base: Base) {
