@@ -7,7 +7,7 @@ import ./remains { Remains }
 import ./route { visits }
 import ./section { Section }
 import ./vector { Vector }
-import ./vessel { Vessel, micrometers }
+import ./vessel { Vessel, is_between, micrometers }
 
 // They're used in this order, and the dashed ones have to come last.
 pub table Pen  | is_dashed: Bool {
@@ -111,7 +111,7 @@ pub spec fn has_true_pen(stroke: Stroke, remains: Remains) -> Bool {
 // It's a guess on the left, which goes no further than the edges of the hole.
 pub spec fn is_guess_in(stroke: Stroke, hole: Hole) -> Bool {
   (from, to) = (stroke.from.point, stroke.to.point)
-  stroke.pen == :guess and from.x <= 0 and to.x <= 0 and hole.meets(from, to)
+  stroke.pen == :guess and from.x <= 0 and to.x <= 0 and hole.bounds(from) and hole.bounds(to)
 }
 
 // No corner of the black is in the hole, and no solid line of the cut goes into it.
@@ -138,8 +138,8 @@ pub spec fn is_split_at_edges(line: [Vertex], remains: Remains) -> Bool {
   every edge in remains.edges() { is_split(line, edge) }
 }
 
-spec fn cross_no_edge(lines: [Segment], remains: Remains) -> Bool {
-  every line in lines { remains.has_no_edge(line.from.point.y, line.to.point.y) }
+spec fn cross_no_level(lines: [Segment], level: Int) -> Bool {
+  every line in lines { not is_between(line.from.point.y, level, line.to.point.y) }
 }
 
 pub fn draw(vessel: Vessel, section: Section) -> Figure {
@@ -210,17 +210,36 @@ fn cut_wall(vessel: Vessel, section: Section) -> Figure {
   }
 
   edge = cut_edge(vessel, section)
-  strokes = inked(segments(edge), :cut, vessel.remains()).map(stroke => {
-    if section.hole.meets(stroke.from.point, stroke.to.point) {
+  strokes = cut_strokes(edge, vessel.remains(), section.hole)
+  prove every vertex in edge { touches(strokes, vertex.point) }
+  prove [strokes[0].from] + strokes.map(stroke => stroke.to) == edge
+  Figure { strokes, clay: clay_within(edge, vessel.remains(), section.hole) }
+}
+
+// In the hole, the cut is a guess even at a height that survives.
+fn cut_strokes(edge: [Vertex], remains: Remains, hole: Hole) -> List<Stroke> {
+  proved require edge.size >= 2 and hole.splits(edge)
+  proved require every vertex in edge { vertex.point.x <= 0 }
+  claim is_inked(result, remains) and result.size == edge.size - 1
+  claim every index, stroke in result {
+    stroke.from == edge[index] and stroke.to == edge[index + 1]
+  }
+
+  claim every stroke in result {
+    if hole.meets(stroke.from.point, stroke.to.point) { is_guess_in(stroke, hole) }
+  }
+
+  claim if (every level in remains.edges() { is_split(edge, level) }) {
+    every stroke in result { has_true_pen(stroke, remains) or is_guess_in(stroke, hole) }
+  }
+
+  inked(segments(edge), :cut, remains).map(stroke => {
+    if hole.meets(stroke.from.point, stroke.to.point) {
       Stroke { ..stroke, pen: :guess }
     } else {
       stroke
     }
   })
-
-  prove every vertex in edge { touches(strokes, vertex.point) }
-  prove [strokes[0].from] + strokes.map(stroke => stroke.to) == edge
-  Figure { strokes, clay: clay_within(edge, vessel.remains(), section.hole) }
 }
 
 fn contours(vessel: Vessel, side: [Vertex]) -> List<Stroke> {
@@ -258,7 +277,7 @@ spec fn is_inked(strokes: [Stroke], remains: Remains) -> Bool {
 fn inked(lines: [Segment], pen: Pen, remains: Remains) -> List<Stroke> {
   proved require pen is :cut | :contour | :detail
   claim is_inked(result, remains)
-  claim if cross_no_edge(lines, remains) {
+  claim if (every edge in remains.edges() { cross_no_level(lines, edge) }) {
     every stroke in result { has_true_pen(stroke, remains) }
   }
 
@@ -276,8 +295,8 @@ fn inked(lines: [Segment], pen: Pen, remains: Remains) -> List<Stroke> {
 fn cut_edge(vessel: Vessel, section: Section) -> List<Vertex> {
   claim every vertex in section.inside { passes_through(result, vertex.point.mirrored()) }
   claim every vertex in section.outside { passes_through(result, vertex.point.mirrored()) }
-  claim result.size >= 2
-  claim is_split_at_edges(result, vessel.remains())
+  claim result.size >= 2 and (every vertex in result { vertex.point.x <= 0 })
+  claim is_split_at_edges(result, vessel.remains()) and section.hole.splits(result)
   claim if visits(section.outside, vessel.profile()) { visits(result, vessel.cut_profile()) }
 
   var edge = section.inside.reversed() + section.outside
@@ -294,7 +313,7 @@ fn cut_edge(vessel: Vessel, section: Section) -> List<Vertex> {
 }
 
 fn center_line(section: Section, remains: Remains) -> List<Segment> {
-  claim cross_no_edge(result, remains)
+  claim every edge in remains.edges() { cross_no_level(result, edge) }
 
   top = section.outside[0]
   bottom = section.outside.min_by(vertex => vertex.point.y) else top
@@ -304,6 +323,12 @@ fn center_line(section: Section, remains: Remains) -> List<Segment> {
 
 // The ring gets a vertex wherever it leaves a span, so dropping those beyond it trims the shape.
 fn clay_within(edge: [Vertex], remains: Remains, hole: Hole) -> List<List<Point>> {
+  claim every shape in result {
+    every first in shape {
+      not hole.has(first) and (every second in shape { remains.covers(first.y, second.y) })
+    }
+  }
+
   claim every vertex in edge {
     if remains.survives_at(vertex.point.y) and not hole.has(vertex.point) {
       result.any(shape => shape.has(vertex.point))

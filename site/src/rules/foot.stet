@@ -4,6 +4,9 @@ import ./geometry { Point }
 import ./outline { Vertex, crossing, split_at }
 import ./vessel { Base, Mm, Reading, Thickness, micrometers }
 
+// It's at most a recess and a thickness above a reading.
+pub type FloorTop = Mm where -2000 <= it <= 2400
+
 fn vertex_at(x: Int, y: Int) -> Vertex { Vertex { point: Point { x, y }, source: :base } }
 
 // The inside of a foot-ring slopes in by a third of its height.
@@ -56,7 +59,7 @@ pub fn floor_thickness(base: Base, lowest: Reading) -> Thickness {
 }
 
 // The height of the floor's top at the axis, or none if the base is missing.
-pub fn floor_top(base: Base, lowest: Reading) -> Mm? {
+pub fn floor_top(base: Base, lowest: Reading) -> FloorTop? {
   height = lowest.height + floor_thickness(base, lowest)
   match base.kind {
     :flat => height

@@ -1,6 +1,6 @@
 // The middle of a pot's bottom, where the cut wall is a guess whatever heights survive.
 import ./geometry { Point }
-import ./outline { Vertex, is_split, split_at }
+import ./outline { Vertex, is_on_right, is_split, split_at }
 import ./route { visits }
 
 // It's all that's nearer the axis than `radius` and no higher than `top`. By default that's
@@ -12,10 +12,10 @@ const steepest_bottom = 4
 
 // `inside` ends at the middle of the floor. The hole rises with it as far as the radius, but never
 // up the wall, so a neck that's as narrow isn't in it.
-pub fn Hole.new(radius: Int, inside: [Vertex]) -> Hole {
-  claim result.radius == radius and result.top >= inside[inside.size - 1].point.y
+pub fn Hole.new(radius: Int, floor_top: Int, inside: [Vertex]) -> Hole {
+  claim result.radius == radius and result.top >= floor_top
 
-  var top = inside[inside.size - 1].point.y
+  var top = floor_top
   for index in reverse 1..inside.size {
     (inner, outer) = (inside[index].point, inside[index - 1].point)
     if inner.x >= radius or outer.y - inner.y > steepest_bottom * (outer.x - inner.x) { break }
@@ -27,7 +27,9 @@ pub fn Hole.new(radius: Int, inside: [Vertex]) -> Hole {
 
 // Where a segment crosses the radius, if it does so between its ends.
 fn crossing(from: Point, to: Point, radius: Int) -> Point? {
-  claim if result is some(found) { min(from.y, to.y) <= found.y <= max(from.y, to.y) }
+  claim if result is some(found) {
+    min(from.y, to.y) <= found.y <= max(from.y, to.y) and found.x > min(from.x, to.x)
+  }
 
   if not (min(from.x, to.x) < radius < max(from.x, to.x)) { return none }
   Point { x: radius, y: from.y + (to.y - from.y) * (radius - from.x) / (to.x - from.x) }
@@ -40,10 +42,24 @@ pub fn Hole.meets(self, first: Point, second: Point) -> Bool {
   min(first.x.abs(), second.x.abs()) < @radius and min(first.y, second.y) <= @top
 }
 
+// The point is in the hole or on its edge.
+pub spec fn Hole.bounds(self, point: Point) -> Bool {
+  @radius > 0 and point.x.abs() <= @radius and point.y <= @top + 1
+}
+
+// No segment of the line is partly in the hole and partly beyond it.
+pub spec fn Hole.splits(self, line: [Vertex]) -> Bool {
+  every index in 1..line.size {
+    (from, to) = (line[index - 1].point, line[index].point)
+    if @meets(from, to) { @bounds(from) and @bounds(to) }
+  }
+}
+
 // Adds a vertex wherever a line on the right goes into the hole or comes out of it.
 pub fn Hole.split(self, line: [Vertex]) -> List<Vertex> {
   claim every vertex in line { result.has(vertex) }
   claim result.size >= line.size
+  claim if is_on_right(line) { is_on_right(result) and @splits(result) }
   claim every level: Int {
     if is_split(line, level) { is_split(result, level) }
   }
@@ -59,6 +75,7 @@ pub fn Hole.split(self, line: [Vertex]) -> List<Vertex> {
   var split = List<Vertex>()
   for index, vertex in leveled {
     invariant split.last() == leveled[..index].last()
+    invariant if is_on_right(leveled) { @splits(split) }
 
     invariant every points: List<Point> {
       if visits(leveled[..index], points) { visits(split, points) }

@@ -35,10 +35,15 @@ pub spec fn is_split(line: [Vertex], level: Int) -> Bool {
   }
 }
 
+pub spec fn is_on_right(line: [Vertex]) -> Bool {
+  every vertex in line { vertex.point.x >= 0 }
+}
+
 // Adds a vertex wherever the line crosses one of these levels.
 pub fn split_at(line: [Vertex], levels: [Int]) -> List<Vertex> {
   claim every vertex in line { result.has(vertex) }
   claim result.size >= line.size
+  claim if is_on_right(line) { is_on_right(result) }
   claim if levels.is_empty() { result == line }
   claim every level in levels { is_split(result, level) }
   claim every level: Int {
@@ -57,6 +62,7 @@ pub fn split_at(line: [Vertex], levels: [Int]) -> List<Vertex> {
 fn split_at_level(line: [Vertex], level: Int) -> List<Vertex> {
   claim every vertex in line { result.has(vertex) }
   claim result.size >= line.size
+  claim if is_on_right(line) { is_on_right(result) }
   claim is_split(result, level)
   claim every other: Int {
     if is_split(line, other) { is_split(result, other) }
@@ -87,6 +93,8 @@ pub fn crossing(from: Vertex, to: Vertex, level: Int) -> Vertex? {
   claim if result is some(found) {
     turn(from.point, to.point, found.point).abs() < (to.point.y - from.point.y).abs()
   }
+
+  claim if result is some(found) { found.point.x >= min(from.point.x, to.point.x) }
 
   (start, end) = (from.point, to.point)
   if not (min(start.y, end.y) < level < max(start.y, end.y)) { return none }

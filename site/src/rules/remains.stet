@@ -1,10 +1,11 @@
 // The heights at which a vessel survives. Levels are in micrometers.
-import ./vessel { Extent, Mm, Span, is_between, micrometers }
+import ./foot { FloorTop }
+import ./vessel { Extent, Span, is_between, micrometers }
 
 pub data Remains {
   sherds: Extent,
   // The height of a guessed floor's top. Nothing at or below it survives, whatever the sherds say.
-  guessed_floor: Mm? = none,
+  guessed_floor: FloorTop? = none,
 } where sherds != :whole or guessed_floor is none
 
 // Whether any part survives at this level. This uses none of the code that it judges.
@@ -17,18 +18,9 @@ fn Remains.raised(self, level: Int) -> Int {
   if @guessed_floor is some(top) { max(level, micrometers(top) + 1) } else { level }
 }
 
-// The sherds that reach above any guessed floor.
-fn Remains.spans(self) -> List<Span> {
-  :parts(spans) = @sherds else return []
-  spans.filter(span => @raised(span.high()) == span.high())
-}
-
 // No surviving part begins or ends between these levels, though one may do so at either.
 pub spec fn Remains.has_no_edge(self, first: Int, second: Int) -> Bool {
-  every span in @spans() {
-    not is_between(first, @raised(span.low()), second)
-      and not is_between(first, span.high(), second)
-  }
+  every edge in @edges() { not is_between(first, edge, second) }
 }
 
 pub spec fn Remains.all_survives(self, first: Int, second: Int) -> Bool {
@@ -74,8 +66,13 @@ pub fn Remains.is_on(self, span: Span, level: Int) -> Bool {
 
 // The levels at which what survives may give way to what's guessed.
 pub fn Remains.edges(self) -> List<Int> {
-  claim every span in @spans() { result.has(@raised(span.low())) and result.has(span.high()) }
+  claim every level: Int {
+    if @survives_at(level) and not (@survives_at(level - 1) and @survives_at(level + 1)) {
+      result.has(level)
+    }
+  }
 
-  spans = @spans()
-  spans.map(span => @raised(span.low())) + spans.map(span => span.high())
+  :parts(spans) = @sherds else return []
+  left = spans.filter(span => @raised(span.high()) == span.high())
+  left.map(span => @raised(span.low())) + left.map(span => span.high())
 }

@@ -95,11 +95,14 @@ pub fn Section.new(vessel: Vessel) -> Section {
     every edge in vessel.remains().edges() { is_split(result.outside, edge) }
   }
 
-  // A hole is as wide as she says, is no wider than the base, and goes right through the floor.
+  // A hole is no wider than the base. It's as wide as she says, and goes right through the floor.
+  claim if succeeds {
+    result.hole.radius <= vessel.readings[vessel.readings.size - 1].point().x
+  }
+
   claim if succeeds and vessel.has_lost_floor() {
     vessel.base.lost_within is some(radius)
       and result.hole.radius == radius.units * 100
-      and radius <= vessel.readings[vessel.readings.size - 1].radius
       and vessel.floor_level() is some(top)
       and result.hole.top >= top
   }
@@ -128,15 +131,17 @@ pub fn Section.new(vessel: Vessel) -> Section {
     fail Fault { problem, source: at.source, at: at.point, attempt: ring_of(outside, inside) }
   }
 
-  Section { outside, inside, hole: Hole(hole_radius(vessel, faces), faces.inside) }
+  Section { outside, inside, hole: hole_in(vessel, faces) }
 }
 
-fn hole_radius(vessel: Vessel, faces: Faces) -> Int {
-  if vessel.lost_radius() is some(radius) { return micrometers(radius) }
-  if vessel.remains().guessed_floor is none { return 0 }
+fn hole_in(vessel: Vessel, faces: Faces) -> Hole {
+  lowest = vessel.readings[vessel.readings.size - 1]
+  top = micrometers(foot.floor_top(vessel.base, lowest) else return Hole {})
+  if vessel.lost_radius() is some(radius) { return Hole(micrometers(radius), top, faces.inside) }
+  if vessel.remains().guessed_floor is none { return Hole {} }
 
   // A dished floor rises above its own center, so heights alone would leave a guessed one solid.
-  min(faces.dish_radius, vessel.readings[vessel.readings.size - 1].point().x)
+  Hole(min(faces.dish_radius, lowest.point().x), top, faces.inside)
 }
 
 // The whole way round the cut: down the outside and back up the inside.
