@@ -1,11 +1,12 @@
 // How a floor is drawn when all or part of it is a guess.
+import ./artwork { Projection }
 import ./drawing
 import ./finding
 import ./figure { Figure, Pen }
 import ./geometry { Point }
 import ./pots {
   bold_pot, carinated_bowl, dish, flagon, goblet, holed, ledged_pot, reading, standing_on, tankard,
-  mm, ordinary_pot, surviving,
+  mm, odd_pot, ordinary_pot, surviving,
 }
 import ./samples
 import ./section { Section }
@@ -203,4 +204,32 @@ test "on generated pots, a lost floor takes just the black within its radius, an
       }
     }
   }
+}
+
+test "on odd pots, a guessed floor never stops the page, and only a pot with no dashes has a capacity" {
+  set_time_limit(2m)
+  var guessed = 0
+  for seed in u64(0)..4000 {
+    whole = Vessel { ..odd_pot(seed), extent: :whole }
+    if whole.base.kind == :missing or drawing.of(whole) is :rejected(_) { continue }
+    (top, last) = (whole.readings[0], whole.readings[whole.readings.size - 1])
+    for radius in [none, some(Mm.units(0)), Mm.units(last.radius.units / 2), last.radius] {
+      for from in [last.height, last.height + 0.1] {
+        pot = surviving(holed(whole, radius), from, top.height)
+        :drawn(drawn) = drawing.of(pot) else {
+          // A sherd's edge is rounded to a micrometer, which can join lines that were that close.
+          expect top.height < 1
+          continue
+        }
+
+        expect artwork.shapes(drawn.figure, Projection.fitted(drawn.bounds, 14.0, 14.0, 1.0)).size
+          > 0
+        has_dashes = drawn.figure.strokes.any(stroke => stroke.pen.is_dashed)
+        expect has_dashes == (drawn.capacity is :unknown(_))
+        if has_dashes { guessed += 1 }
+      }
+    }
+  }
+
+  expect guessed > 500
 }
