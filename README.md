@@ -12,22 +12,20 @@ pages are experimental, and has been tried only in Chromium.
 
 ## Open questions
 
-Each says what the page does for now.
-
-1. *How much of a dished floor is a guess?* Where the wall's inside ends above the floor's level,
-   the floor's top curves down to its center, and a sherd's heights alone would leave a black sliver
-   of it right to the center line. So when the floor is a guess, that curve is too, out to the last
-   reading's radius at most. A round base has no such radius, so there the black tapers to the
-   center line just above the floor's top.
+*How much of a dished floor is a guess?* Where the wall's inside ends above the floor's level, the
+floor's top curves down to its center, and a sherd's heights alone would leave a black sliver of it
+right to the center line. So when the floor is a guess, that curve is too, out to the last reading's
+radius at most. A round base has no such radius, so there the black tapers to the center line just
+above the floor's top.
 
 ## Using it
 
 It opens with twelve sample vessels, whose measurements are invented. **New** clears them.
 
 - **Measure.** Type or paste each reading's height, radius and wall, in millimeters. Then give the
-  rim, the base, any grooves, and the heights that survive. Click a contour to go to its
-  measurement, and drag a vessel in the list to renumber it. The **?** button says where to take
-  the readings.
+  rim, the base, any grooves, the heights that survive and how much of the floor is lost. Click a
+  contour to go to its measurement, and drag a vessel in the list to renumber it. The **?** button
+  says where to take the readings.
 - **Plates.** Choose the scale and the paper, and then print at 100% or save each plate as SVG.
 - **Catalog.** This has each vessel's plate, sizes and capacity, to filter, print or save as CSV.
 
@@ -36,10 +34,12 @@ It opens with twelve sample vessels, whose measurements are invented. **New** cl
 ## The rules, and what's proved
 
 The claims are in site/src/rules, and are about calls that return. Those on a drawing are about
-vessels that aren't rejected. That ordinary pots are accepted, and that odd ones never stop the page,
-is only tested. So is reading pasted text, putting points on the paper and writing them as SVG, and
-all that the page itself does. "Survives" always means that a height does, so the proofs can't tell
-a guessed floor or flange from the sherd that's level with it.
+vessels that aren't rejected. That ordinary pots are accepted, and that odd ones never stop the
+page, is only tested. So is reading pasted text, putting points on the paper and writing them as
+SVG, and all that the page itself does. A height "survives" if a sherd covers it and it's above any
+guessed floor, so the proofs can't tell a guessed flange from the sherd that's level with it. The
+"hole" is the part of the bottom that's a guess whatever its height: that within a lost radius, or a
+guessed dished floor.
 
 | Rule | Proved | Only tested |
 |-|-|-|
@@ -50,14 +50,17 @@ a guessed floor or flange from the sherd that's level with it.
 | A base has a base line. | Whatever its kind, a level stroke runs from the last reading to the center line on the right, unless that reading's radius is 0. It's solid exactly if its height survives (drawing.stet). | That a Missing base has none. |
 | Typing doesn't reorder a profile. | A reading goes first if it's higher than all the others, and otherwise last. Sorting keeps every reading, and puts them from the highest down (vessel.stet). | That sorting keeps ties in their order. |
 | Guessed stretches are never solid. | Every solid stroke and black shape lies within the heights of one surviving part (drawing.stet). A solid path is made of just the solid strokes, and every other line has the dashed pattern. Joining level guesses loses none, and bridges no space between them (artwork.stet). Along each line, a planned dash is at most 1 mm, and the next is at least 0.8 mm further on (dashing.stet). | That SVG prints just the planned dashes, that other lines don't fill their gaps, and that no guessed line is lost. These use a model of a printer, on 480 generated pots at each of the ten scales. |
-| What survives is solid. | Apart from the lines beyond a break, a stroke is only dashed if no height between its ends survives. A reading is a corner of the black exactly if its height survives. A whole pot has no dashed stroke (drawing.stet). Each solid pen's strokes are made into a solid path (artwork.stet). | The shape of the black between the readings. |
+| A guessed floor is never solid. | If the radius is blank and no sherd reaches the last reading, every solid stroke and corner of the black is above the height of the floor's top at the center line. If a radius is given, no solid stroke of the cut and no corner of the black is within it, at or below that height. Nor is one anywhere else in the hole (drawing.stet). | That the black between its corners stays out too, and ends in an upright edge. That the hole takes in a dished floor or a stem. |
+| What survives is solid. | Apart from the lines beyond a break and those in the hole, a stroke is only dashed if no height between its ends survives. A reading is a corner of the black exactly if its height survives and it isn't in the hole. A whole pot has no dashed stroke (drawing.stet). There's only a hole if the floor is guessed or a radius is given. It's as wide as that radius, and never wider than the last reading (section.stet). Each solid pen's strokes are made into a solid path (artwork.stet). | The shape of the black between the readings. How high the hole goes, and so that it spares a neck. |
 | A wall whose inside crosses its outside is rejected. | This is checked on every drawing, in whole micrometers, as is that neither face runs into itself or goes past the axis, and that the inside only meets the axis where it ends. No wall is accepted without those checks (section.stet), and they miss no crossing or touch (geometry.stet). | That a wall is rejected if its faces change places without meeting, and the other reasons for rejecting one. |
+| Walls are only blank for a short way. | In an accepted wall, no run of blanks drops more than ten times the wall before it (section.stet). | That a shorter run is accepted, and which reading a rejection points to. |
 | Only a flange may hang below a break. | A reading is called out of order exactly when it breaks the limits below, and no accepted wall has such a reading (section.stet). | That sound hooked rims are accepted. |
 | Each vessel appears once, on the plate that the catalog gives. | Each has one entry, numbered in order, and the catalog's lines have the same numbers. The plates begin at the number that was asked for, and skip none. A plate adds just the entries with its number, once each (report.stet, catalog.stet, plate.stet). | That adding an entry puts its drawing and its number on the paper. |
 | Drawings don't collide. | The places that they're given are in reading order, don't overlap, and are within the room on the plate (packing.stet). | That a drawing sits in its place. |
 | All the plates share one scale. | It's the one that was asked for, or else the largest below that at which every drawing fits. The vessels that are listed as too large are just those that don't fit at the one asked for (report.stet). Each drawing, caption and bar is given that same scale (plate.stet). | That a drawing and the bar measure what the caption says, at every scale, and that the largest vessel fits at the smallest. |
-| Only a complete profile has a capacity. | A vessel only has an estimate if it has a rim and a base, and every height between them survives. It always has one if it has both, and every height that's drawn survives (drawing.stet). | The amount. It's worked out by hand for cylinders, cones and round pots, with domed bases, foot-rings and incurved rims, and compared with a model that fills generated pots in slices. |
-| The catalog has each vessel's sizes, with the restored ones in [brackets]. | The diameters are twice the top and the last radius, and the height is from one to the other. A diameter is in brackets exactly if its reading doesn't survive, and the height exactly if there's no capacity. A size is left out just for a missing part, a round base's diameter or a rejected vessel (summary.stet, catalog.stet). | How the digits are written, and which column each size goes in. |
+| Only a complete profile has a capacity. | A vessel only has an estimate if it has a rim and a base, every height between them survives, and none of its floor is guessed or lost. It always has one if it has both, no floor is lost, and every height that's drawn survives (drawing.stet). | That no drawing with dashes has one. The amount. It's worked out by hand for cylinders, cones and round pots, with domed bases, foot-rings and incurved rims, and compared with a model that fills generated pots in slices. |
+| The catalog has each vessel's sizes, with the restored ones in [brackets]. | The diameters are twice the top and the last radius, and the height is from one to the other. A diameter is in brackets exactly if its reading doesn't survive, and the height exactly if there's no capacity for some reason other than a lost radius. A size is left out just for a missing part, a round base's diameter or a rejected vessel (summary.stet, catalog.stet). | How the digits are written, and which column each size goes in. |
+| Only a rim that survives counts in the EVEs. | A line of the catalog has the typed percentage if the vessel has a rim whose height survives, and otherwise has none (catalog.stet). | Adding them up, and writing them in the CSV. |
 
 ### Known limits
 
@@ -69,6 +72,8 @@ These came from wider runs than the tests make.
 - Where the readings make a bend that's tighter than the wall is thick, the wall may be drawn much
   thinner between them. Of 2,416 steep, thick sherds, 28 fell below half of their thinnest reading.
   Beside a very sharp ticked angle it's thinner too, since the thickness there is the diagonal one.
+- A sherd's edge is placed to a micrometer, so it can make a wall be rejected whose lines were only
+  that far apart. That has only been seen in generated pots that are under a millimeter tall.
 - At a Missing rim or base, a groove through the broken edge, or a break that curls outward, can
   leave the right half's outline open at that edge.
 
@@ -138,9 +143,10 @@ These came from wider runs than the tests make.
 ## The code
 
 site/src/rules has plain functions, from vessel.stet (what's typed) through section.stet and
-figure.stet to report.stet and plate.stet. Every drawing gets its ink from artwork.stet, and its
-dashes from dashing.stet. route.stet is only for the proofs, and says what it means to pass through
-points in order. site/src/workspace.stet has the state, and site/src/views has the screens.
+figure.stet to report.stet and plate.stet. remains.stet says which heights survive, and hole.stet
+which part of the bottom doesn't. Every drawing gets its ink from artwork.stet, and its dashes from
+dashing.stet. route.stet is only for the proofs, and says what it means to pass through points in
+order. site/src/workspace.stet has the state, and site/src/views has the screens.
 
 The page uses Stet's look, data_table, sortable, panes, zoomable, undo, uploads, icons, dialog,
 toasts, tabs, menus, tooltips, shortcuts and combobox. It leaves data_table's grid, because that
