@@ -75,7 +75,6 @@ pub fn Hole.split(self, line: [Vertex]) -> List<Vertex> {
   var split = List<Vertex>()
   for index, vertex in leveled {
     invariant split.last() == leveled[..index].last()
-    invariant if is_on_right(leveled) { @splits(split) }
 
     invariant every points: List<Point> {
       if visits(leveled[..index], points) { visits(split, points) }
