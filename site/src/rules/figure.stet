@@ -243,7 +243,7 @@ fn cut_strokes(edge: [Vertex], remains: Remains, hole: Hole) -> List<Stroke> {
 }
 
 fn contours(vessel: Vessel, side: [Vertex]) -> List<Stroke> {
-  claim is_inked(result, vessel.remains())
+  claim is_inked(result, vessel.remains()) and (every stroke in result { stroke.pen != :cut })
   claim if is_split_at_edges(side, vessel.remains()) {
     every stroke in result { has_true_pen(stroke, vessel.remains()) }
   }
@@ -255,7 +255,7 @@ fn contours(vessel: Vessel, side: [Vertex]) -> List<Stroke> {
 }
 
 fn details(vessel: Vessel, section: Section, side: [Vertex]) -> List<Stroke> {
-  claim is_inked(result, vessel.remains())
+  claim is_inked(result, vessel.remains()) and (every stroke in result { stroke.pen != :cut })
   claim every stroke in result { has_true_pen(stroke, vessel.remains()) }
   claim if vessel.rim != :missing { has_rim_line(result, vessel) }
 
