@@ -10,14 +10,6 @@ pages are experimental, and has been tried only in Chromium.
     stet prove          # proves the claims
     stet release        # writes the site to site/dist
 
-## Open questions
-
-*How much of a dished floor is a guess?* Where the wall's inside ends above the floor's level, the
-floor's top curves down to its center, and a sherd's heights alone would leave a black sliver of it
-right to the center line. So when the floor is a guess, that curve is too, out to the last reading's
-radius at most. A round base has no such radius, so there the black tapers to the center line just
-above the floor's top.
-
 ## Using it
 
 It opens with twelve sample vessels, whose measurements are invented. **New** clears them.
@@ -130,15 +122,44 @@ These came from wider runs than the tests make.
   steeply than 4 in 1, so it never takes in an upright wall or a neck.
 - A blank radius means 0 if the last reading's height survives. Otherwise the floor is a guess, and
   nothing at or below the height of its top, taken at the center line, survives.
+- Where a guessed floor is dished, the curve of its top is a guess too, out to the last reading's
+  radius at most. A round base has no such radius, so there the black tapers to the center line just
+  above the floor's top.
 - On a plate, a guessed line is 1 mm of ink and then 0.8 mm of clear paper, except where lines meet
   or cross. Where two run together, one dash or gap is adjusted so that they fall into step. A guess
   that's too short for a dash and a gap has a shorter dash, and a gap before the next solid line.
 - Where many guessed lines meet, their dashes may run together.
 - A solid line is never broken to show a guess, so it hides one that lies within its width.
-- Handles, spouts, decoration and grooves on the inside aren't drawn.
+- Handles, spouts, molded or painted figures and anything on the inside aren't drawn.
 - If a tab has slept through another's change to the open vessel, its next edit is turned down with
   a notice, and it shows the newer work.
 - Undo goes back 200 steps. A reload or a change in another tab clears it.
+
+### Decoration
+
+- A band has a kind, two heights in either order, and a repeat's Width and Height, each from 1 to
+  200 mm. Width goes round the pot, and Height straight down. A band whose heights are equal is
+  ignored, and a new one begins like that, as a lattice of 10 by 10.
+- **Lattice** is diamonds, with a corner where the band's top meets the center line. **Diagonals**
+  are its lines that fall to the right, or those that fall to the left.
+- **Rouletting** is rows of upright marks, each in its row's upper two thirds. The rows begin half a
+  Width and a whole Width from the center line, by turns.
+- **Wavy line** is one sine curve between the band's top and bottom, with a crest on the center line.
+  It has no Height. One that was typed for another kind is kept, and has no effect.
+- Marks are solid lines on the right half, and are lighter than a groove's. A point that's s round
+  from the center line, where the outermost radius is r, is drawn r × sin(s ÷ r) from it. Marks stop
+  75° round, and break off where r jumps.
+- They're cut off at the band's edges, between a groove's edges, and at heights that don't survive,
+  which include those of a guessed floor. The rest of the pattern doesn't shift.
+- If a repeat's Width or Height would be under 1 mm at the scale that the plates really use, both are
+  multiplied by the smallest whole number that brings each to 1 mm. The preview has the same marks
+  as the plate. The small pictures in the list of vessels have none, since they'd be blots.
+- A band that goes above the top reading or below the lowest rejects the vessel, as does one that
+  overlaps an earlier one in the list. Bands may touch. A fault in the wall is reported first.
+- A click finds a mark's band only where no contour is within reach.
+- The catalog lists, from the top down, the bands of which some stretch survives, even if a groove
+  takes all of that. It gives their typed sizes, and adds "(drawn coarser)" where that's so. A
+  rejected vessel has none listed.
 
 ## The code
 
