@@ -146,6 +146,7 @@ pub fn find(source: Source?) {
   match source else return {
     :reading(index) => Window.focus("reading-{index}")
     :groove(index) => Window.focus("groove-{index}")
+    :band(index) => Window.focus("band-{index}")
     :base => Window.focus("base")
   }
 }

@@ -1,4 +1,5 @@
 // From what was typed to what's drawn. The rules that a drawing keeps come together here.
+import ./bands
 import ./capacity { Capacity }
 import ./fault { Fault }
 import ./figure {
@@ -27,7 +28,7 @@ pub fn of(vessel: Vessel) -> Outcome {
   }
 
   // So does the outline on the right, except where the pot itself hides it.
-  claim if result is :drawn(drawn) and Section(vessel) returns wall {
+  claim if result is :drawn(drawn) and Section(vessel.undecorated()) returns wall {
     shows_side(drawn.figure.strokes, vessel, wall.outside)
   }
 
@@ -58,19 +59,19 @@ pub fn of(vessel: Vessel) -> Outcome {
       and keeps_out_of(drawn.figure, Hole { radius: micrometers(radius), top })
   }
 
-  claim if result is :drawn(drawn) and Section(vessel) returns wall {
+  claim if result is :drawn(drawn) and Section(vessel.undecorated()) returns wall {
     keeps_out_of(drawn.figure, wall.hole)
   }
 
   // And nothing that survives is drawn as a guess.
-  claim if result is :drawn(drawn) and Section(vessel) returns wall {
+  claim if result is :drawn(drawn) and Section(vessel.undecorated()) returns wall {
     every stroke in drawn.figure.strokes {
       has_true_pen(stroke, vessel.remains()) or is_guess_in(stroke, wall.hole)
     }
   }
 
   // A reading is a corner of the black exactly if it survives.
-  claim if result is :drawn(drawn) and Section(vessel) returns wall {
+  claim if result is :drawn(drawn) and Section(vessel.undecorated()) returns wall {
     every reading in vessel.readings {
       drawn.figure.clay.any(shape => shape.has(reading.point().mirrored()))
         == (vessel.remains().survives_at(reading.point().y) and not wall.hole.has(reading.point()))
@@ -105,10 +106,21 @@ pub fn of(vessel: Vessel) -> Outcome {
     }
   }
 
+  // A vessel is drawn exactly if its wall and its bands are sound, and it's drawn from the wall
+  // alone.
+  claim if Section(vessel.undecorated()) returns wall and bands.are_sound(vessel) {
+    result is :drawn(drawn)
+      and identical(drawn.figure, figure.draw(vessel, wall))
+      and identical(drawn.capacity, capacity.estimate(vessel, wall))
+  } else {
+    result is :rejected(_)
+  }
+
   // Its place on a plate is sized by these bounds.
   claim if result is :drawn(drawn) { drawn.bounds.just_holds(drawn.figure.points()) }
 
-  cut = Section(vessel) catch fault { return :rejected(fault) }
+  cut = Section(vessel.undecorated()) catch fault { return :rejected(fault) }
+  if bands.fault_in(vessel) is some(fault) { return :rejected(fault) }
   drawn = figure.draw(vessel, cut)
   bounds = Bounds.around(drawn.points())
   estimate = capacity.estimate(vessel, cut)
@@ -122,4 +134,12 @@ pub fn of(vessel: Vessel) -> Outcome {
   }
 
   :drawn(Frozen.of(Drawing { figure: drawn, bounds, capacity: estimate }))
+}
+
+// Sound bands change no line, size or capacity, and don't decide whether a vessel is drawn.
+pub proof fn bands_change_nothing(vessel: Vessel) {
+  require bands.are_sound(vessel)
+  claim if of(vessel) returns outcome and of(Vessel { ..vessel, bands: [] }) returns bare {
+    if outcome is :drawn(_) or bare is :drawn(_) { identical(outcome, bare) }
+  }
 }

@@ -15,6 +15,8 @@ pub table Problem   | title: Str                                    | advice: St
   groove_off_wall   | "A groove is off the wall"                    | "It has to lie between the highest and the lowest reading."
   groove_on_reading | "A groove would cut away a reading"           | "Move it so that the reading is at its edge, or clear of it."
   grooves_overlap   | "Two grooves overlap"                         | "Move one of them, or make it narrower."
+  band_off_wall     | "A band is off the wall"                      | "It has to lie between the top reading and the lowest."
+  bands_overlap     | "Two bands overlap"                           | "They may touch, but can't share any more of the wall. Change the heights of one."
   crossed           | "The inside crosses the outside"              | "Check the radius and the thickness here, and the depth of any groove."
   tangled           | "The outline runs into itself"                | "Check the order of the readings here. Right beside an angle, leave the wall blank."
 }

@@ -1,4 +1,5 @@
 // Goes from a place on a drawing to the measurement that it comes from, and back.
+import ./bands
 import ./figure { Figure, Stroke }
 import ./foot
 import ./geometry { Point }
@@ -52,6 +53,7 @@ pub fn name(source: Source) -> Text {
   match source {
     :reading(index) => "Reading {index + 1}"
     :groove(index) => "Groove {index + 1}"
+    :band(index) => "Band {index + 1}"
     :base => "Base"
   }
 }
@@ -68,6 +70,10 @@ pub fn describe(vessel: Vessel, source: Source) -> Text? {
     :groove(index) => {
       groove = try vessel.grooves.get(index)
       "top {plain(groove.top)}, width {plain(groove.width)}, depth {plain(groove.depth)}"
+    }
+    :band(index) => {
+      band = try vessel.bands.get(index)
+      "{band.kind.label.lower_ascii()} {bands.sizes(band)}, from {plain(band.span.from)} to {plain(band.span.to)}"
     }
     :base => "{vessel.base.kind.label.lower_ascii()}, floor {plain(foot.floor_thickness(vessel.base, try vessel.readings.last()))}"
   }

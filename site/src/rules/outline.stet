@@ -2,8 +2,8 @@
 import ./geometry { Point, turn }
 import ./route { visits }
 
-// The measurement that a part of a drawing comes from. Readings and grooves go by their positions.
-pub type Source = reading(Int) | groove(Int) | base
+// The measurement that a part of a drawing comes from. Those in a list go by their positions.
+pub type Source = reading(Int) | groove(Int) | band(Int) | base
 
 pub data Vertex { point: Point, source: Source }
 

@@ -3,7 +3,7 @@ import random
 import ./assemblage { Assemblage }
 import ./geometry { Point }
 import ./vessel {
-  Base, BaseKind, Groove, Height, Mm, Radius, Reading, Rim, Span, Thickness, Vessel, micrometers,
+  Band, Base, BaseKind, Groove, Height, Mm, Motif, Radius, Reading, Repeat, Rim, Span, Thickness, Vessel, micrometers,
 }
 
 pub fn reading(height: Height, radius: Radius, wall: Thickness?) -> Reading {
@@ -27,6 +27,22 @@ pub fn tankard() -> Vessel {
     readings: [reading(110, 55, 5), reading(60, 55, 5), reading(0, 55, 5)],
     rim: :flat,
     base: Base { kind: :flat, floor: 10 },
+  }
+}
+
+pub fn band(kind: Motif, from: Height, to: Height, width: Repeat = 20, height: Repeat = 20) -> Band {
+  Band { kind, span: Span { from, to }, width, height }
+}
+
+// A cylinder that's 100 mm tall, with a radius of 60.
+pub fn tub(bands: [Band]) -> Vessel {
+  Vessel {
+    id: 1,
+    form: "Tub",
+    readings: [reading(100, 60, 5), reading(0, 60, 5)],
+    rim: :flat,
+    base: Base { kind: :flat },
+    bands,
   }
 }
 

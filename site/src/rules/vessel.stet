@@ -11,6 +11,7 @@ pub type Mm = Decimal(1)
 pub type Height = Mm where -2000 <= it <= 2000, "must be from -2000 to 2000 mm"
 pub type Radius = Mm where 0 <= it <= 1000, "must be from 0 to 1000 mm"
 pub type Thickness = Mm where 0.1 <= it <= 200, "must be from 0.1 to 200 mm"
+pub type Repeat = Mm where 1 <= it <= 200, "must be from 1 to 200 mm"
 pub type Percent = Int where 1 <= it <= 100, "must be from 1 to 100"
 
 pub fn micrometers(length: Mm) -> Int { length.units * 100 }
@@ -82,6 +83,27 @@ pub fn Span.has(self, level: Int) -> Bool {
   @from != @to and @low() <= level <= @high()
 }
 
+// The catalog uses the term, which doesn't say which way diagonals fall.
+pub table Motif | label: Str                | term: Str {
+  lattice       | "Lattice"                 | "Lattice"
+  falling_right | "Diagonals falling right" | "Diagonals"
+  falling_left  | "Diagonals falling left"  | "Diagonals"
+  rouletting    | "Rouletting"              | "Rouletting"
+  wavy          | "Wavy line"               | "Wavy line"
+}
+
+// Decoration round the outside. It's ignored while its span is empty.
+pub data Band {
+  kind: Motif = :lattice,
+  span: Span,
+  // One repeat is this far round the pot, and this far straight down.
+  width: Repeat = 10,
+  // A wavy line doesn't use this, but keeps it, so that trying another kind loses nothing.
+  height: Repeat = 10,
+}
+
+pub fn Band.is_ignored(self) -> Bool { @span.from == @span.to }
+
 // How much of the profile survives. The rest is the specialist's guess.
 pub type Extent = whole | parts(List<Span>)
 
@@ -115,6 +137,7 @@ pub data Vessel {
   base: Base = Base {},
   grooves: List<Groove> = [],
   extent: Extent = :whole,
+  bands: List<Band> = [],
 }
 
 pub Vessel is Json
@@ -122,6 +145,8 @@ pub Vessel is Json
 pub fn Vessel.name(self) -> Text {
   if @form.is_blank() { "Unnamed vessel" } else { @form.trim() }
 }
+
+pub fn Vessel.undecorated(self) -> Vessel { Vessel { ..self, bands: [] } }
 
 // The measured points in the table's order, as they are on the right and on the left.
 pub spec fn Vessel.profile(self) -> [Point] { @readings.map(reading => reading.point()) }
