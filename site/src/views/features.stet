@@ -69,11 +69,11 @@ view Length(name: Str, size: Thickness, on.change: Thickness) {
   <label>{name} <input inputmode="decimal" value={size} on.change={on.change(value)}/></label>
 }
 
-view Level(name: Str, height: Height, on.change: Height, ...input) {
+pub view Level(name: Str, height: Height, on.change: Height, ...input) {
   <label>{name} <input ... value={height} on.change={on.change(value)}/></label>
 }
 
-view Remove(name: Str, on.click) {
+pub view Remove(name: Str, on.click) {
   <button class="ghost icon" aria-label="Remove {name}" on.click={on.click()}>
     <Icon name={icons.x}/>
   </button>

@@ -2,6 +2,7 @@ import text_search
 import widgets/combobox { Combobox }
 import ../rules/vessel { Vessel }
 import ../workspace { change_vessel }
+import ./decoration { Decoration }
 import ./features { BaseFields, Grooves, RimFields, Survival }
 import ./readings { Readings }
 
@@ -16,6 +17,7 @@ pub view VesselForm(vessel: Vessel) {
     </section>
     <section><h3>"Surviving extent"</h3><Survival vessel={vessel}/></section>
     <section><h3>"Grooves"</h3><Grooves grooves={vessel.grooves}/></section>
+    <section><h3>"Decoration"</h3><Decoration vessel={vessel}/></section>
   </div>
 }
 

@@ -1,0 +1,1 @@
+.band { display: grid; grid-template-columns: minmax(0, 1fr); gap: 0.35rem; margin-bottom: 0.4rem }
