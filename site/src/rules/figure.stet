@@ -14,6 +14,8 @@ pub table Pen  | is_dashed: Bool {
   cut          | false
   contour      | false
   detail       | false
+  // This is for decoration, which is a figure of its own.
+  mark | false
   guess        | true
   // This shows that the wall went on beyond a break.
   continuation | true
@@ -102,7 +104,7 @@ pub spec fn is_solid_only_above(figure: Figure, level: Int) -> Bool {
 pub spec fn has_true_pen(stroke: Stroke, remains: Remains) -> Bool {
   (from, to) = (stroke.from.point.y, stroke.to.point.y)
   match stroke.pen {
-    :cut | :contour | :detail => remains.all_survives(from, to)
+    :cut | :contour | :detail | :mark => remains.all_survives(from, to)
     :guess => remains.none_survives(from, to)
     :continuation => true
   }
