@@ -1,5 +1,7 @@
 // What's decided about a vessel's bands of decoration before any mark is drawn.
+import ./assemblage { Scale }
 import ./fault { Fault, Problem }
+import ./geometry { micrometers_per_mm }
 import ./vessel { Band, Vessel, micrometers, plain }
 
 // No end of the band is above the top reading, or below all of the readings.
@@ -66,6 +68,21 @@ fn problem_with(pot: Vessel, index: Int) -> Problem? {
 // This is never so of an ignored band.
 fn overlap(first: Band, second: Band) -> Bool {
   max(first.span.low(), second.span.low()) < min(first.span.high(), second.span.high())
+}
+
+// At this many times its typed size, each size that the band uses is at least 1 mm on the paper.
+pub spec fn prints_clearly(band: Band, times: Int, scale: Scale) -> Bool {
+  times * band.width.units >= 10 * scale.reduction
+    and (band.kind == :wavy or times * band.height.units >= 10 * scale.reduction)
+}
+
+// How many times its typed size a repeat is drawn, so that it doesn't print as a blot.
+pub fn coarseness(band: Band, scale: Scale) -> Int {
+  claim result >= 1 and prints_clearly(band, result, scale)
+  claim every fewer in 1..result { not prints_clearly(band, fewer, scale) }
+
+  finest = if band.kind == :wavy { band.width } else { min(band.width, band.height) }
+  (micrometers_per_mm * scale.reduction).ceil_div(micrometers(finest))
 }
 
 // A repeat's sizes as they were typed.

@@ -43,3 +43,10 @@ test "a fault in the wall is given before one in a band" {
   expect rejection_of(Vessel { ..sherd([]), bands: [band(:lattice, 80, 40)] })
     is some((:too_few_readings, none))
 }
+
+test coarseness {
+  band(:lattice, 80, 40, width: 3, height: 3), :third           => 1
+  band(:lattice, 80, 40, width: 2.9, height: 200), :third       => 2
+  band(:falling_left, 80, 40, width: 200, height: 1), :fiftieth => 50
+  band(:wavy, 80, 79.9, width: 4, height: 1), :quarter          => 1
+}

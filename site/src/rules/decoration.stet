@@ -1,5 +1,7 @@
 // The marks of a vessel's bands. They're a figure of their own, which is laid over the drawing, so
 // they have no say in its size, its dashes or what a click on it finds.
+import ./assemblage { Scale }
+import ./bands
 import ./drawing { Outcome }
 import ./figure { Figure, Stroke }
 import ./geometry { Point }
@@ -36,7 +38,8 @@ spec fn is_in_place(mark: Stroke, pot: Vessel, drawn: Figure) -> Bool {
     and is_clear_of(pot.grooves, min(from.y, to.y), max(from.y, to.y))
 }
 
-pub fn of(pot: Vessel, outcome: Outcome) -> Figure {
+// `scale` is the one that the plates really use, wherever the marks are shown.
+pub fn of(pot: Vessel, outcome: Outcome, scale: Scale) -> Figure {
   claim result.clay.is_empty()
   claim every mark in result.strokes {
     outcome is :drawn(drawn) and is_in_place(mark, pot, drawn.figure)
@@ -50,12 +53,17 @@ pub fn of(pot: Vessel, outcome: Outcome) -> Figure {
     }
   }
 
+  // No pattern is finer than will print, or coarser than it has to be.
+  claim before pattern.runs(band: laid, coarseness: times) {
+    times == bands.coarseness(laid, scale)
+  }
+
   var marks = List<Stroke>()
   if outcome is :drawn(drawn) {
     for index, band in pot.bands {
       strips = strips_of(band, pot.grooves, drawn.figure)
       widest = strips.map(strip => max(strip.upper.x, strip.lower.x)).max() else continue
-      for run in pattern.runs(band, widest_angle * F64(widest)) {
+      for run in pattern.runs(band, bands.coarseness(band, scale), widest_angle * F64(widest)) {
         for strip in strips_along(run, strips) { marks.append(marks_in(strip, run, :band(index))) }
       }
     }

@@ -1,16 +1,16 @@
 import ./pots { angle, band, dish, reading, surviving, tub }
-import ./vessel { Mm, Span, micrometers }
+import ./vessel { Mm, Repeat, Span, micrometers }
 
-fn marks_of(pot: Vessel) -> List<Stroke> {
+fn marks_of(pot: Vessel, scale: Scale = :half) -> List<Stroke> {
   outcome = drawing.of(pot)
   expect outcome is :drawn(_)
-  of(pot, outcome).strokes
+  of(pot, outcome, scale).strokes
 }
 
 // The corners of each unbroken line.
-fn lines_of(pot: Vessel) -> List<List<Point>> {
+fn lines_of(pot: Vessel, scale: Scale = :half) -> List<List<Point>> {
   var lines = List<List<Point>>()
-  for mark in marks_of(pot) {
+  for mark in marks_of(pot, scale: scale) {
     if lines.last()?.last() != mark.from.point { lines.push([mark.from.point]) }
     lines[lines.size - 1].push(mark.to.point)
   }
@@ -111,5 +111,19 @@ test "a line breaks off under a flange, and goes on down the wall" {
 test "an ignored band has no marks, and nor has a rejected vessel" {
   expect marks_of(tub([band(:wavy, 60, 60), band(:lattice, 500, 500)])) == []
   pot = tub([band(:lattice, 80, 40), band(:lattice, 50, 20)])
-  expect of(pot, drawing.of(pot)).strokes == []
+  expect of(pot, drawing.of(pot), :half).strokes == []
+}
+
+test "fine work is drawn a whole number of times coarser" {
+  (scale, width, height, count): (Scale, Repeat, Repeat, Int) =
+    each((:half, 2, 3, 234), (:third, 4, 6, 59), (:quarter, 4, 6, 59), (:fifth, 6, 9, 26))
+  marks = lines_of(tub([band(:rouletting, 60, 42, width: 2, height: 3)]), scale: scale)
+  expect marks.size == count
+  expect marks
+    == lines_of(tub([band(:rouletting, 60, 42, width: width, height: height)]), scale: :full)
+}
+
+test "a coarser wave is longer, but keeps to its band" {
+  expect marks_of(tub([band(:wavy, 30, 29.5, width: 1.5)]), scale: :quarter)
+    == marks_of(tub([band(:wavy, 30, 29.5, width: 4.5)]), scale: :full)
 }

@@ -13,13 +13,13 @@ pub data Run { from: Vector, to: Vector }
 data Field { top: F64, bottom: F64, reach: F64, width: F64, height: F64 }
 
 // The runs of one line follow each other. Every line that comes within `reach` is there.
-pub fn runs(band: Band, reach: F64) -> List<Run> {
+pub fn runs(band: Band, coarseness: Int, reach: F64) -> List<Run> {
   field = Field {
     top: F64(band.span.high()),
     bottom: F64(band.span.low()),
     reach,
-    width: F64(micrometers(band.width)),
-    height: F64(micrometers(band.height)),
+    width: F64(coarseness * micrometers(band.width)),
+    height: F64(coarseness * micrometers(band.height)),
   }
 
   match band.kind {

@@ -3,7 +3,7 @@ import ./vessel { Motif }
 
 // The ends of each run in millimeters, for a band from 80 down to 65 that's seen for 25 mm round.
 fn ends_of(kind: Motif) -> List<Text> {
-  runs(band(kind, 65, 80, width: 10, height: 7.5), 25_000.0).map(run => {
+  runs(band(kind, 65, 80, width: 10, height: 7.5), 1, 25_000.0).map(run => {
     [run.from.x, run.from.y, run.to.x, run.to.y]
       .map(length => "{rounded(length / 1000.0)}")
       .join(" ")
@@ -24,7 +24,7 @@ test "rows of rouletting begin half a width and a whole width round, by turns" {
 }
 
 test "a wave is one line from a crest on the center line, and keeps close to a sine curve" {
-  wave = runs(band(:wavy, 80, each(79.9, 65, -2000), width: 10), 25_000.0)
+  wave = runs(band(:wavy, 80, each(79.9, 65, -2000), width: 10), 1, 25_000.0)
   depth = 80_000.0 - (wave.map(run => run.to.y).min() else panic("it has runs"))
   expect [100.0, 15_000.0, 2_080_000.0].any(typed => depth.is_near(typed, 0.001))
   expect wave[0].from == Vector { x: 0.0, y: 80_000.0 } and wave[wave.size - 1].to.x >= 25_000.0
