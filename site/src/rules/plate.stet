@@ -2,6 +2,7 @@
 import markup
 import ./artwork { Projection, Shape }
 import ./assemblage { Paper, Scale }
+import ./decoration
 import ./report { Entry, Report, margin, number_height, padding, placeholder_size }
 
 pub table Anchor | word: Literal {
@@ -66,6 +67,7 @@ fn Plate.add_entry(edit self, entry: Entry, scale: Scale) {
   @labels.push(Label { text: "{entry.number}", x: axis, y: foot + 5.5, size: 4.0 })
   if entry.outcome is :drawn(drawn) and projection_of(entry, scale) is some(projection) {
     @shapes.append(artwork.shapes(drawn.figure, projection))
+    @shapes.append(artwork.shapes(decoration.of(entry.vessel, entry.outcome, scale), projection))
   } else {
     side = F64(placeholder_size)
     @shapes.push(Shape {

@@ -1,8 +1,8 @@
 import ./capacity
 import ./pots {
-  angle, beaded_rim_sherd, broken_mortarium, carinated_bowl, dish, flanged_bowl, gathered, holed,
-  mm, mortarium, reading, restored, restored_jar, standing_on, surviving, tankard, undercut_jar,
-  wide_rimmed_bowl,
+  angle, band, tub, beaded_rim_sherd, broken_mortarium, carinated_bowl, dish, flanged_bowl,
+  gathered, holed, mm, mortarium, reading, restored, restored_jar, standing_on, surviving, tankard,
+  undercut_jar, wide_rimmed_bowl,
 }
 import ./printing { Pattern, marks_along, marks_in, pattern_across }
 import ./samples
@@ -202,4 +202,33 @@ test "each sample's black section is once on the plates, in the place that its e
   }
 
   expect found == List.filled_by(12, index => some(index + 1))
+}
+
+test "a band's marks are printed in their places, on the right and between the sherds' edges" {
+  pot = surviving(tub([band(:rouletting, 60, 45, width: 10, height: 6)]), 52, 100)
+  row = ink_at(pot, :half, 58, 1, 59)
+  expect row.dashes == List.filled(8, 12) and row.gaps[0] == 194
+  expect ink_at(pot, :half, 53, 1, 59).dashes.size == 7
+  expect ink_at(pot, :half, each(61, 55, 51.5, 47), 1, 59).dashes == []
+  expect ink_at(pot, :half, 58, -54, -1).dashes == []
+}
+
+test "bands add their marks to the plates, and change nothing else on them" {
+  var plain = samples.gathered()
+  plain.settings.scale = each(Scale.half, Scale.fifth)
+  var decorated = copy plain
+  for pot in copy plain.vessels {
+    plain.update(pot.undecorated())
+    whole_wall = band(:lattice, pot.readings[0].height, pot.lowest_height() else 0)
+    decorated.update(Vessel { ..pot, bands: [whole_wall] })
+  }
+
+  (before, after) = (Report(plain), Report(decorated))
+  expect after.plates() == before.plates()
+  for number in before.plates() {
+    sheet = Plate(after, number)
+    others = sheet.shapes.filter(shape => shape.line_width != 0.12)
+    expect Plate { ..sheet, shapes: others } == Plate(before, number)
+    expect sheet.shapes.size - others.size == before.on_plate(number).size
+  }
 }

@@ -1,4 +1,5 @@
 // The part of the form for a vessel's bands of decoration.
+import ../rules/bands
 import ../rules/vessel { Band, Motif, Repeat, Span, Vessel }
 import ../workspace { change_vessel }
 import ./features { Level, Remove }
@@ -21,6 +22,8 @@ pub view Decoration(vessel: Vessel) {
 
 view BandFields(band: Band, index: Int) {
   name = "Band {index + 1}"
+  scale = workspace.current.scale
+  times = bands.coarseness(band, scale)
 
   <div
     class="band"
@@ -68,6 +71,11 @@ view BandFields(band: Band, index: Int) {
         />
       }
     </div>
+    if times > 1 and not band.is_ignored() {
+      <p class="hint" role="status">
+        "It's drawn {times} times coarser, so that it doesn't print as a blot at {scale.label()}."
+      </p>
+    }
   </div>
 }
 

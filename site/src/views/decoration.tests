@@ -1,5 +1,6 @@
 import test_tabs { BrowserTab, css }
-import ../rules/pots { band, tub }
+import ../rules/pots { band, reading, tub }
+import ../rules/vessel { Vessel }
 import ../visits { enter, figures, listed, open_with, red_fields }
 
 with test_tabs
@@ -74,4 +75,62 @@ test "a saved copy keeps the bands, and an older copy has none" {
   }
 
   expect fields_of(tab, 1) == lattice
+}
+
+const marks = `.ink path[stroke-width="0.12"]`
+
+fn path_of_marks(tab: BrowserTab, selector: Str) -> Text {
+  expect tab.attribute(css("{selector} {marks}"), "stroke-dasharray") == "none"
+  tab.attribute(css("{selector} {marks}"), "d") else panic("it's a path")
+}
+
+fn count_lines(tab: BrowserTab, selector: Str) -> Int {
+  path_of_marks(tab, selector).bytes.count(letter => letter == 'M')
+}
+
+fn open_at(scale: Str, vessels: [Vessel]) -> BrowserTab {
+  tab = open_with(vessels)
+  tab.click("Plates")
+  tab.type("Scale", scale)
+  tab
+}
+
+fn rouletted() -> Vessel { tub([band(:rouletting, 60, 42, width: 2, height: 3)]) }
+
+test "the preview has the plate's marks, and the form says how much coarser they are" {
+  (scale, count, times) = each(("1:2", 234, 1), ("1:3", 59, 2), ("1:4", 59, 2), ("1:5", 26, 3))
+  tab = open_at(scale, [rouletted()])
+  expect count_lines(tab, ".plate") == count
+  tab.click("Measure")
+  expect count_lines(tab, ".board") == count and fields_of(tab, 1)[3..] == ["2.0", "3.0"]
+  note = "It's drawn {times} times coarser, so that it doesn't print as a blot at {scale}."
+  expect tab.texts(css(".band .hint")).join("") == if times > 1 { note } else { "" }
+}
+
+test "marks go by the scale that the plates drop to" {
+  tall = Vessel { ..tub([]), readings: [reading(600, 100, 10), reading(0, 100, 10)] }
+  tab = open_at("1:2", [rouletted(), tall])
+  expect count_lines(tab, ".plate") == 59
+  tab.click("Measure")
+  expect count_lines(tab, ".board") == 59 and tab.screen().contains("2 times coarser")
+  tab.click("Open 2, Tub")
+  tab.click("Delete vessel")
+  expect count_lines(tab, ".board") == 234 and not tab.screen().contains("times coarser")
+}
+
+test "marks follow each edit, and are in a duplicate and a saved plate" {
+  tab = open_with([tub([band(:lattice, 80, 40)])])
+  drawn = path_of_marks(tab, ".board")
+  expect count_lines(tab, ".board") == 10
+  tab.type("Band 1", "Diagonals falling left")
+  expect count_lines(tab, ".board") == 5
+  tab.click("Remove band 1")
+  expect tab.count(css(marks)) == 0
+  for _ in 0..2 { tab.click("Undo") }
+  tab.click("Duplicate vessel")
+  expect path_of_marks(tab, ".board") == drawn
+  tab.click("Delete vessel")
+  tab.click("Plates")
+  tab.click("Save plate 1 as SVG")
+  expect tab.downloads()[0].text().contains(path_of_marks(tab, ".plate"))
 }

@@ -1,6 +1,7 @@
 // The large drawing, on which each contour leads to its measurement.
 import extra/zoomable { Zoomable }
-import ../rules/artwork { Projection }
+import ../rules/artwork { Projection, Shape }
+import ../rules/decoration
 import ../rules/drawing { Outcome }
 import ../rules/fault { Fault }
 import ../rules/finding
@@ -30,6 +31,13 @@ fn projection_of(pot: Vessel, outcome: Outcome) -> Projection {
 pub view DrawingBoard(vessel: Vessel, outcome: Outcome) {
   var hovered: Source? = none
   live projection = projection_of(vessel, outcome)
+  live marks = decoration.of(vessel, outcome, workspace.current.scale)
+  live shapes: List<Shape> = if outcome is :drawn(drawn) {
+    artwork.shapes(drawn.figure, @projection) + artwork.shapes(@marks, @projection)
+  } else {
+    []
+  }
+
   live shown = @hovered else workspace.found
 
   // A pointer that's resting on the drawing gives way when the keys move to another field.
@@ -70,7 +78,7 @@ pub view DrawingBoard(vessel: Vessel, outcome: Outcome) {
                 d={artwork.path_along(finding.stretch_of(drawn.figure, source), @projection)}
               />
             }
-            <Ink shapes={artwork.shapes(drawn.figure, @projection)}/>
+            <Ink shapes={@shapes}/>
           }
           :rejected(problem) => <Attempt problem={problem} projection={@projection}/>
         }
