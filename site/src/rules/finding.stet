@@ -20,6 +20,13 @@ pub fn source_near(figure: Figure, point: Point, reach: F64) -> Source? {
   if share_along(nearest, point) < 0.5 { nearest.from.source } else { nearest.to.source }
 }
 
+// A band is only found where no contour is, even if one of its marks is nearer.
+pub fn source_at(figure: Figure, marks: Figure, point: Point, reach: F64) -> Source? {
+  claim if source_near(figure, point, reach) is some(source) { result == source }
+
+  source_near(figure, point, reach) else source_near(marks, point, reach)
+}
+
 // How far along the stroke it comes nearest to the point, from 0 to 1.
 fn share_along(stroke: Stroke, point: Point) -> F64 {
   along = Vector.between(stroke.from.point, stroke.to.point)

@@ -1,7 +1,7 @@
 import test_tabs { BrowserTab, css }
 import ../rules/pots { band, reading, tub }
-import ../rules/vessel { Vessel }
-import ../visits { enter, figures, listed, open_with, red_fields }
+import ../rules/vessel { Groove, Vessel }
+import ../visits { click_at, enter, figures, listed, open_with, red_fields }
 
 with test_tabs
 
@@ -133,4 +133,44 @@ test "marks follow each edit, and are in a duplicate and a saved plate" {
   tab.click("Plates")
   tab.click("Save plate 1 as SVG")
   expect tab.downloads()[0].text().contains(path_of_marks(tab, ".plate"))
+}
+
+// Its second band has a crossing at 28.8 across and height 70, and a corner on the groove's edge.
+fn grooved_tub() -> Vessel {
+  Vessel { ..tub([band(:wavy, 20, 10), band(:lattice, 80, 40)]), grooves: [Groove { top: 40 }] }
+}
+
+// The last has a mark that's nearer than the groove's line.
+const clicks: List<(F64, F64, Text)> = [
+  (28.8, 70.0, "Band 2"), (60.0, 70.0, "Height 1"), (57.0, 71.0, "Height 1"),
+  (19.6, 20.0, "Band 1"), (21.5, 42.0, "Top of groove 1"),
+]
+
+// On the board, the tub is 1.1 times life size, and the middle of its base is at 80 and 125.
+test "a click on a mark finds its band, unless it finds a contour" {
+  tab = open_with([grooved_tub()])
+  for (across, height, field) in clicks {
+    click_at(tab, ".board", 80.0 + 1.1 * across, 125.0 - 1.1 * height)
+    expect tab.is_focused(field)
+  }
+
+  click_at(tab, ".board", 80.0 - 1.1 * 28.8, 125.0 - 1.1 * 70.0)
+  expect tab.count(css(".measurement")) == 0
+}
+
+// At 1:2, the middle of its base is at 105 and 68.
+test "so does a click on a plate" {
+  tab = open_at("1:2", [grooved_tub()])
+  for (across, height, field) in clicks {
+    click_at(tab, ".plate", 105.0 + across / 2.0, 68.0 - height / 2.0)
+    expect tab.is_focused(field)
+    tab.click("Plates")
+  }
+}
+
+test "going to a band's field picks out its marks, and describes it" {
+  tab = open_with([tub([band(:falling_left, 40, 80, height: 30)])])
+  tab.focus("Band 1 width")
+  expect tab.texts(css(".measurement")) == ["Band 1: diagonals falling left 20 × 30, from 40 to 80"]
+  expect tab.attribute(css(".stretch"), "d") == path_of_marks(tab, ".board")
 }

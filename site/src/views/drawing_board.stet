@@ -51,8 +51,9 @@ pub view DrawingBoard(vessel: Vessel, outcome: Outcome) {
     :drawn(drawn) = outcome else return none
     point =
       @projection.on_vessel(pointer.x * width / pointer.width, pointer.y * height / pointer.height)
-    finding.source_near(
+    finding.source_at(
       drawn.figure,
+      @marks,
       point,
       reach * @projection.reduction * F64(micrometers_per_mm),
     )
@@ -73,10 +74,8 @@ pub view DrawingBoard(vessel: Vessel, outcome: Outcome) {
         match outcome {
           :drawn(drawn) => {
             if @shown is some(source) {
-              <path
-                class="stretch"
-                d={artwork.path_along(finding.stretch_of(drawn.figure, source), @projection)}
-              />
+              stretch = finding.stretch_of(drawn.figure, source) + finding.stretch_of(@marks, source)
+              <path class="stretch" d={artwork.path_along(stretch, @projection)}/>
             }
             <Ink shapes={@shapes}/>
           }

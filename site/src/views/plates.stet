@@ -1,6 +1,7 @@
 // The plates as they'll be printed, and their settings.
 import icons { Icon }
 import ../rules/assemblage { Paper, Scale, Settings }
+import ../rules/decoration
 import ../rules/finding
 import ../rules/geometry { micrometers_per_mm }
 import ../rules/plate { Plate }
@@ -99,8 +100,9 @@ view Sheet(sheet: Plate) {
     if entry.outcome is :drawn(drawn)
         and plate.projection_of(entry, workspace.current.scale) is some(projection) {
       workspace.find(
-        finding.source_near(
+        finding.source_at(
           drawn.figure,
+          decoration.of(entry.vessel, entry.outcome, workspace.current.scale),
           projection.on_vessel(x, y),
           reach * projection.reduction * F64(micrometers_per_mm),
         )
