@@ -1,6 +1,8 @@
 // A line for each vessel, which tells a reader where to find its drawing.
 import csv
 import fields
+import ./assemblage { Scale }
+import ./bands
 import ./capacity
 import ./report { Entry, Report }
 import ./summary { Dimension, Summary, describes }
@@ -15,6 +17,7 @@ pub data Line {
   notes: Text,
   rim_percent: Int?,
   sizes: Summary,
+  decoration: Text,
   // Why it isn't drawn, if it isn't.
   problem: Text?,
 }
@@ -45,10 +48,17 @@ pub fn lines(report: Report) -> List<Line> {
     }
   }
 
-  report.entries.map(line_for)
+  // A line describes its own vessel's bands at the scale that the plates use, unless it's rejected.
+  claim every index, line in result {
+    entry = report.entries[index]
+    described = bands.surviving(entry.vessel).map(band => bands.describe(band, report.scale))
+    line.decoration == if entry.outcome is :drawn(_) { described.join("; ") } else { "" }
+  }
+
+  report.entries.map(entry => line_for(entry, report.scale))
 }
 
-fn line_for(entry: Entry) -> Line {
+fn line_for(entry: Entry, scale: Scale) -> Line {
   vessel = entry.vessel
   Line {
     id: vessel.id,
@@ -64,6 +74,11 @@ fn line_for(entry: Entry) -> Line {
       none
     },
     sizes: Summary(vessel, entry.outcome),
+    decoration: if entry.outcome is :drawn(_) {
+      bands.surviving(vessel).map(band => bands.describe(band, scale)).join("; ")
+    } else {
+      ""
+    },
     problem: if entry.outcome is :rejected(fault) { fault.problem.title } else { none },
   }
 }
@@ -75,7 +90,7 @@ pub fn rim_equivalents(catalog: [Line]) -> Text {
 
 const headings: List<Text> = [
   "No.", "Plate", "Form", "Fabric", "Context", "Rim diameter (mm)", "Rim surviving (%)",
-  "Base diameter (mm)", "Height (mm)", "Capacity", "Notes", "Not drawn",
+  "Base diameter (mm)", "Height (mm)", "Capacity", "Decoration", "Notes", "Not drawn",
 ]
 
 pub fn spreadsheet(catalog: [Line]) -> Text {
@@ -93,6 +108,7 @@ pub fn spreadsheet(catalog: [Line]) -> Text {
       cell(line.sizes.base_diameter),
       cell(line.sizes.height),
       line.capacity(),
+      line.decoration,
       line.notes,
       line.problem else "",
     ])

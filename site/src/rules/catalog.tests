@@ -1,4 +1,4 @@
-import ./pots { dish, flagon, gathered, holed, reading, surviving, tankard }
+import ./pots { band, dish, flagon, gathered, holed, reading, surviving, tankard, tub }
 import ./vessel { Base, Mm, Span, Vessel }
 
 // The rim's diameter, the base's, the height and whether there's a capacity, from the spreadsheet.
@@ -56,4 +56,45 @@ test "a lost floor takes the capacity, and puts brackets only on what wasn't mea
   expect sizes_of(holed(dish(), each(none, some(0)))) == ("196", "168", "44", true)
   expect sizes_of(surviving(holed(dish(), 60), 0, 30)) == ("[196]", "168", "[44]", false)
   expect sizes_of(holed(flagon(), 30)) == ("56", "76", "240", false)
+}
+
+// The first vessel's cell in the spreadsheet.
+fn decoration_of(pots: [Vessel], scale: Scale = :half) -> Text {
+  var work = gathered(pots)
+  work.settings.scale = scale
+  rows = csv.rows(spreadsheet(lines(Report(work))), ',')
+  expect rows[0][9..12] == ["Capacity", "Decoration", "Notes"]
+  rows[1][10]
+}
+
+test "bands are listed from the top down, whichever way their heights were typed" {
+  pot = tub([
+    band(:falling_left, 0, 10, width: 20.5, height: 50),
+    band(:lattice, 60, 60),
+    band(:wavy, 20, 100, width: 30, height: 1),
+    band(:falling_right, 20, 10, height: 50),
+  ])
+  expect decoration_of([pot]) == "Wavy line 30; Diagonals 20 × 50; Diagonals 20.5 × 50"
+}
+
+test "a band keeps its typed sizes, and is said to be coarser at the scale that's really used" {
+  pot = tub([band(:rouletting, 60, 42, width: 2, height: 3), band(:wavy, 80, 70, width: 30)])
+  coarser = "Wavy line 30; Rouletting 2 × 3 (drawn coarser)"
+  expect decoration_of([pot]) == "Wavy line 30; Rouletting 2 × 3"
+  expect decoration_of([pot], scale: each(Scale.third, Scale.quarter, Scale.fifth)) == coarser
+  tall = Vessel { ..tub([]), readings: [reading(600, 100, 10), reading(0, 100, 10)] }
+  expect decoration_of([pot, tall]) == coarser
+}
+
+test "a band is only listed if a stretch of it survives, on a vessel that's drawn" {
+  pot = tub([band(:lattice, 80, 40)])
+  expect decoration_of([surviving(pot, 79.9, 100)]) == "Lattice 20 × 20"
+  expect decoration_of([
+    each(surviving(pot, 80, 100), surviving(pot, 0, 40), surviving(pot, 60, 60)),
+  ]) == ""
+  expect decoration_of([tub([band(:lattice, 80, 40), band(:lattice, 40.1, 20)])]) == ""
+
+  // The top of its guessed floor is at 6.
+  expect decoration_of([surviving(tub([band(:lattice, 6, 0)]), 2, 100)]) == ""
+  expect decoration_of([surviving(tub([band(:lattice, 6.1, 0)]), 2, 100)]) == "Lattice 20 × 20"
 }

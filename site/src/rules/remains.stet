@@ -60,6 +60,14 @@ pub fn Remains.covers(self, first: Int, second: Int) -> Bool {
   spans.any(span => @is_on(span, first) and @is_on(span, second))
 }
 
+// Whether some stretch of a span survives. A sherd that only touches its end doesn't count.
+pub fn Remains.reaches_into(self, span: Span) -> Bool {
+  claim result == any level in span.low() + 1..span.high() { @survives_at(level) }
+
+  :parts(spans) = @sherds else return span.from != span.to
+  spans.any(sherd => max(@raised(sherd.low()), span.low()) < min(sherd.high(), span.high()))
+}
+
 pub fn Remains.is_on(self, span: Span, level: Int) -> Bool {
   span.has(level) and @raised(level) == level
 }

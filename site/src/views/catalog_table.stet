@@ -14,6 +14,7 @@ const columns = [
   column("base", "Base Ø", numeric: true, has_data: false),
   column("height", "Height", numeric: true, has_data: false),
   column("capacity", "Capacity", numeric: true, has_data: false),
+  column("decoration", "Decoration", cell_class: "wrap"),
 ]
 
 pub view Catalog() {

@@ -1,6 +1,6 @@
 import csv
 import test_tabs { BrowserTab, css, open_tab }
-import ../rules/pots { angle, reading, restored, sherd, tankard }
+import ../rules/pots { angle, band, reading, restored, sherd, tankard, tub }
 import ../rules/vessel { Vessel }
 import ../visits { enter, open_with }
 
@@ -52,7 +52,7 @@ test "an entry has its vessel's figures, and only rims that survive are added up
   tab = open_with(three_vessels())
   tab.click("Catalog")
   expect tab.texts(css("tbody tr:first-child > *"))
-    == ["1", "1", "Mug", "Gray", "Pit 3", "110", "40", "116", "120", "860 ml"]
+    == ["1", "1", "Mug", "Gray", "Pit 3", "110", "40", "116", "120", "860 ml", ""]
   expect tab.texts(css(".totals")) == ["3 vessels, 0.45 rim EVEs"]
   expect tab.is_visible("Not drawn. Not enough readings yet.")
   enter(tab, css("input[type=search]"), "sadly")
@@ -66,9 +66,9 @@ test "the spreadsheet has every entry" {
   tab.click("Catalog")
   tab.click("Save all as CSV")
   expect tab.downloads()[0].text().lines()[1..] == [
-    "1,1,Mug,Gray,Pit 3,110,40,116,120,860 ml,,",
-    "2,1,Tankard,,,,,110,,,,",
-    `3,1,Unnamed vessel,,,,5,,,,"Lost, sadly",Not enough readings yet`,
+    "1,1,Mug,Gray,Pit 3,110,40,116,120,860 ml,,,",
+    "2,1,Tankard,,,,,110,,,,,",
+    `3,1,Unnamed vessel,,,,5,,,,,"Lost, sadly",Not enough readings yet`,
   ]
 }
 
@@ -97,4 +97,14 @@ test "a restored rim isn't counted until a sherd reaches it" {
   tab.click("Catalog")
   expect tab.texts(css(".totals")) == ["2 vessels, 0.55 rim EVEs"]
     and column_of(tab, 7) == ["35", "20"]
+}
+
+test "decoration has a column after the capacity, which is searched" {
+  waved = tub([band(:wavy, 30, 20, width: 30), band(:rouletting, 60, 45, width: 10, height: 6)])
+  tab = open_with([tub([band(:lattice, 80, 40)]), waved])
+  tab.click("Catalog")
+  expect tab.texts(css("thead th"))[9..] == ["Capacity", "Decoration"]
+  expect column_of(tab, 11) == ["Lattice 20 × 20", "Rouletting 10 × 6; Wavy line 30"]
+  enter(tab, css("input[type=search]"), "wavy")
+  expect column_of(tab, 1) == ["2"]
 }
