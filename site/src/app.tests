@@ -63,7 +63,7 @@ test "the samples aren't passed off as her work when that can't be read" {
 test "the guide opens and closes" {
   tab = open_with([])
   tab.click("How to measure")
-  expect tab.is_visible("Rim sherds")
+  expect tab.is_visible("Rim sherds") and tab.is_visible("Decoration")
   tab.click("Close")
   expect not tab.is_visible("Rim sherds")
 }

@@ -1,6 +1,6 @@
 // Common forms from Roman Britain, to show on a first visit. The measurements are invented.
 import ./assemblage { Assemblage, Settings }
-import ./vessel { Base, Groove, Height, Radius, Reading, Span, Thickness, Vessel }
+import ./vessel { Band, Base, Groove, Height, Radius, Reading, Span, Thickness, Vessel }
 
 fn at(height: Height, radius: Radius, wall: Thickness?) -> Reading {
   Reading { height, radius, wall }
@@ -32,6 +32,7 @@ const vessels: List<Vessel> = [
     base: Base { kind: :domed, floor: 6, recess: 3 },
     grooves: [Groove { top: 137 }, Groove { top: 131 }],
     extent: :parts([Span { from: 88, to: 190 }, Span { from: 0, to: 38 }]),
+    bands: [Band { kind: :wavy, span: Span { from: 126, to: 116 }, width: 24 }],
   },
   Vessel {
     id: 2,
@@ -60,6 +61,7 @@ const vessels: List<Vessel> = [
     rim_percent: 60,
     base: Base { kind: :domed, floor: 5, recess: 2 },
     grooves: [Groove { top: 98, width: 1.5, depth: 0.6 }],
+    bands: [Band { kind: :rouletting, span: Span { from: 92, to: 44 }, width: 3, height: 4 }],
   },
   Vessel {
     id: 4,
@@ -161,6 +163,7 @@ const vessels: List<Vessel> = [
     rim_percent: 55,
     base: Base { kind: :flat, floor: 7 },
     grooves: [Groove { top: 126, width: 1.5, depth: 0.6 }],
+    bands: [Band { kind: :lattice, span: Span { from: 120, to: 60 }, width: 12, height: 30 }],
   },
   Vessel {
     id: 12,

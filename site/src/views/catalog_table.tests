@@ -108,3 +108,12 @@ test "decoration has a column after the capacity, which is searched" {
   enter(tab, css("input[type=search]"), "wavy")
   expect column_of(tab, 1) == ["2"]
 }
+
+test "three of the samples are decorated, and none is drawn coarser" {
+  tab = open_tab("/")
+  tab.click("Plates")
+  expect tab.count(css(".plate")) == 2 and tab.count(css(`path[stroke-width="0.12"]`)) == 3
+  tab.click("Catalog")
+  expect column_of(tab, 11)
+    == ["Wavy line 24", "", "Rouletting 3 × 4", "", "", "", "", "", "", "", "Lattice 12 × 30", ""]
+}
