@@ -117,3 +117,12 @@ test "three of the samples are decorated, and none is drawn coarser" {
   expect column_of(tab, 11)
     == ["Wavy line 24", "", "Rouletting 3 × 4", "", "", "", "", "", "", "", "Lattice 12 × 30", ""]
 }
+
+test "a printed catalog has room for its last column" {
+  tab = open_tab("/")
+  tab.click("Catalog")
+  tab.resize(680, 1000)  // That's A4, with margins of 15 mm.
+  tab.set_printing(true)
+  last = tab.bounding_box(css("thead th:last-child"))
+  expect last.width > 60.0 and last.x + last.width <= 680.0
+}
