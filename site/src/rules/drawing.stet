@@ -4,7 +4,7 @@ import ./capacity { Capacity }
 import ./fault { Fault }
 import ./figure {
   Figure, has_base_line, has_rim_line, has_true_pen, is_guess_in, is_honest, keeps_out_of,
-  is_solid_only_above, shows_side, starts_with_line_through, touches,
+  keeps_source, is_solid_only_above, shows_side, starts_with_line_through, touches,
 }
 import ./geometry { Bounds }
 import ./hole { Hole }
@@ -30,6 +30,13 @@ pub fn of(vessel: Vessel) -> Outcome {
   // So does the outline on the right, except where the pot itself hides it.
   claim if result is :drawn(drawn) and Section(vessel.undecorated()) returns wall {
     shows_side(drawn.figure.strokes, vessel, wall.outside)
+  }
+
+  // Outside a guessed floor, each point of the cut wall keeps the measurement that a click finds.
+  claim if result is :drawn(drawn) and Section(vessel.undecorated()) returns wall {
+    every vertex in wall.inside + wall.outside {
+      keeps_source(drawn.figure.strokes, vertex, wall.hole)
+    }
   }
 
   // A rim of any kind has a line from the top reading on one side to that on the other.

@@ -15,7 +15,7 @@ pub table Pen  | is_dashed: Bool {
   contour      | false
   detail       | false
   // This is for decoration, which is a figure of its own.
-  mark | false
+  mark         | false
   guess        | true
   // This shows that the wall went on beyond a break.
   continuation | true
@@ -35,6 +35,18 @@ pub data Figure {
 
 pub spec fn touches(strokes: [Stroke], point: Point) -> Bool {
   strokes.any(stroke => stroke.from.point == point or stroke.to.point == point)
+}
+
+// A stroke ends at this vertex of the wall, on the left, and has the measurement that it came from.
+// On a guessed floor, or at its very edge, that's the base.
+pub spec fn keeps_source(strokes: [Stroke], vertex: Vertex, hole: Hole) -> Bool {
+  strokes.any(stroke => is_image(stroke.from, vertex, hole) or is_image(stroke.to, vertex, hole))
+}
+
+spec fn is_image(image: Vertex, vertex: Vertex, hole: Hole) -> Bool {
+  is_on_floor = hole.radius > 0 and vertex.point.x <= hole.radius and vertex.point.y <= hole.top
+  route.is_mirrored(vertex.point, image.point)
+    and image.source == if is_on_floor { outline.Source.base } else { vertex.source }
 }
 
 // The first strokes make one line, in which each begins where the last ended, and it goes through
@@ -168,6 +180,10 @@ pub fn draw(vessel: Vessel, section: Section) -> Figure {
 
   claim every vertex in section.inside { touches(result.strokes, vertex.point.mirrored()) }
   claim every vertex in section.outside { touches(result.strokes, vertex.point.mirrored()) }
+  claim every vertex in section.inside + section.outside {
+    keeps_source(result.strokes, vertex, section.hole)
+  }
+
   claim if visits(section.outside, vessel.profile()) {
     starts_with_line_through(result.strokes, vessel.cut_profile())
   }
@@ -205,6 +221,10 @@ fn cut_wall(vessel: Vessel, section: Section) -> Figure {
 
   claim every vertex in section.inside + section.outside {
     touches(result.strokes, vertex.point.mirrored())
+  }
+
+  claim every vertex in section.inside + section.outside {
+    keeps_source(result.strokes, vertex, section.hole)
   }
 
   claim if visits(section.outside, vessel.profile()) {
@@ -297,6 +317,10 @@ fn inked(lines: [Segment], pen: Pen, remains: Remains) -> List<Stroke> {
 fn cut_edge(vessel: Vessel, section: Section) -> List<Vertex> {
   claim every vertex in section.inside { passes_through(result, vertex.point.mirrored()) }
   claim every vertex in section.outside { passes_through(result, vertex.point.mirrored()) }
+  claim every vertex in section.inside + section.outside {
+    result.any(image => is_image(image, vertex, section.hole))
+  }
+
   claim result.size >= 2 and (every vertex in result { vertex.point.x <= 0 })
   claim is_split_at_edges(result, vessel.remains()) and section.hole.splits(result)
   claim if visits(section.outside, vessel.profile()) { visits(result, vessel.cut_profile()) }
