@@ -52,7 +52,7 @@ pub fn Shape.dashes(self) -> Literal {
 // The cut has a hairline, since a thicker edge would make its wall look thicker.
 table line_width(pen: Pen) -> F64 {
   :cut                    => 0.08
-  :mark => 0.12
+  :mark                   => 0.12
   :detail                 => 0.18
   :guess or :continuation => dashing.line_width
   :contour                => 0.32

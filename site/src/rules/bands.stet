@@ -95,12 +95,17 @@ pub fn surviving(pot: Vessel) -> List<Band> {
   claim is_permutation(result, pot.bands.filter(band => pot.remains().reaches_into(band.span)))
   claim every index in 1..result.size { result[index - 1].span.high() >= result[index].span.high() }
 
-  pot.bands.filter(band => pot.remains().reaches_into(band.span)).sorted_by(band => -band.span.high())
+  pot.bands
+    .filter(band => pot.remains().reaches_into(band.span))
+    .sorted_by(band => -band.span.high())
 }
 
 // What the catalog says of a band.
 pub fn describe(band: Band, scale: Scale) -> Text {
-  spec typed = band.kind.term + " " + plain(band.width) + if band.kind == :wavy { "" } else { " × " + plain(band.height) }
+  spec typed = band.kind.term
+    + " "
+    + plain(band.width)
+    + if band.kind == :wavy { "" } else { " × " + plain(band.height) }
   claim result == if prints_clearly(band, 1, scale) { typed } else { typed + " (drawn coarser)" }
 
   note = if coarseness(band, scale) > 1 { " (drawn coarser)" } else { "" }

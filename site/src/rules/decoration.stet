@@ -25,6 +25,10 @@ spec fn is_clear_of(grooves: [Groove], low: Int, high: Int) -> Bool {
   }
 }
 
+spec fn is_open(band: Band, grooves: [Groove], low: Int, high: Int) -> Bool {
+  band.span.low() <= low and high <= band.span.high() and is_clear_of(grooves, low, high)
+}
+
 // The mark is solid, in the outline, within the band that a click on it finds, and in no groove.
 spec fn is_in_place(mark: Stroke, pot: Vessel, drawn: Figure) -> Bool {
   (from, to) = (mark.from.point, mark.to.point)
@@ -45,13 +49,8 @@ pub fn of(pot: Vessel, outcome: Outcome, scale: Scale) -> Figure {
     outcome is :drawn(drawn) and is_in_place(mark, pot, drawn.figure)
   }
 
-  // Nothing is put on the cut wall's side, and no decoration is restored.
+  // Nothing is put on the cut wall's side.
   claim every mark in result.strokes { mark.from.point.x >= 0 and mark.to.point.x >= 0 }
-  claim if identical(outcome, drawing.of(pot)) {
-    every mark in result.strokes {
-      pot.remains().all_survives(mark.from.point.y, mark.to.point.y)
-    }
-  }
 
   // No pattern is finer than will print, or coarser than it has to be.
   claim before pattern.runs(band: laid, coarseness: times) {
@@ -72,9 +71,36 @@ pub fn of(pot: Vessel, outcome: Outcome, scale: Scale) -> Figure {
   Figure { strokes: marks, clay: [] }
 }
 
+// Every height that a mark passes through survives.
+pub proof fn nothing_is_restored(pot: Vessel, scale: Scale) {
+  claim if drawing.of(pot) returns outcome and of(pot, outcome, scale) returns marks {
+    every mark in marks.strokes {
+      pot.remains().all_survives(mark.from.point.y, mark.to.point.y)
+    }
+  }
+
+  // Each mark is level with a solid stretch of the outline.
+  prove if drawing.of(pot) returns outcome and outcome is :drawn(drawn) {
+    every stroke in drawn.figure.strokes {
+      if stroke.pen == :contour {
+        pot.remains().all_survives(stroke.from.point.y, stroke.to.point.y)
+      }
+    }
+  }
+}
+
 // Where the band shows, from the top down. The outline on the right is the outermost radius, and is
 // solid just where it survives. A level stretch is where that radius jumps, and has no strip.
 fn strips_of(band: Band, grooves: [Groove], drawn: Figure) -> List<Strip> {
+  claim every strip in result {
+    is_open(band, grooves, strip.low, strip.high)
+      and (any stroke in drawn.strokes {
+        stroke.pen == :contour
+          and stroke.from.point == strip.upper
+          and stroke.to.point == strip.lower
+      })
+  }
+
   var strips = List<Strip>()
   for (bottom, top) in between_grooves(band, grooves) {
     for stroke in drawn.strokes {
@@ -89,6 +115,8 @@ fn strips_of(band: Band, grooves: [Groove], drawn: Figure) -> List<Strip> {
 
 // The lowest and the highest level of each part of the band that the grooves leave.
 fn between_grooves(band: Band, grooves: [Groove]) -> List<(Int, Int)> {
+  claim every part in result { is_open(band, grooves, part.0, part.1) }
+
   var parts: List<(Int, Int)> = [(band.span.low(), band.span.high())]
   for groove in grooves {
     above = parts.map(((low, high)) => (max(low, groove.upper_edge()), high))
@@ -101,12 +129,19 @@ fn between_grooves(band: Band, grooves: [Groove]) -> List<(Int, Int)> {
 
 // The strips at a run's heights, in the order that it comes to them.
 fn strips_along(run: Run, strips: [Strip]) -> List<Strip> {
+  claim every strip in result { strips.has(strip) }
+
   rest = strips[strips.partition_point(strip => F64(strip.low) >= max(run.from.y, run.to.y))..]
   crossed = rest[..rest.partition_point(strip => F64(strip.high) > min(run.from.y, run.to.y))]
   if run.from.y < run.to.y { crossed.reversed() } else { crossed }
 }
 
 fn marks_in(strip: Strip, run: Run, source: Source) -> List<Stroke> {
+  claim every mark in result {
+    mark.pen == :mark
+      and (every end in [mark.from, mark.to] { end.source == source and strip.has(end.point) })
+  }
+
   outline.segments(strip.wrap(run).map(point => Vertex { point, source }))
     .filter(piece => piece.from != piece.to)
     .map(piece => Stroke { from: piece.from, to: piece.to, pen: :mark })

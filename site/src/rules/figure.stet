@@ -329,6 +329,7 @@ fn cut_edge(vessel: Vessel, section: Section) -> List<Vertex> {
   if vessel.base.kind == :missing { edge.push(edge[0]) }
   right = section.hole.split(split_at(edge, vessel.remains().edges()))
   left = right.map(vertex => section.hole.labeled(vertex).mirrored())
+  prove every index, vertex in right { is_image(left[index], vertex, section.hole) }
   prove if visits(section.outside, vessel.profile()) { visits(left, vessel.cut_profile()) } by {
     closing = edge[section.inside.size + section.outside.size..]
     route.visits_within(edge[..section.inside.size], section.outside, closing, vessel.profile())

@@ -63,6 +63,11 @@ pub fn entry_at(whole: Report, number: Int, x: F64, y: F64) -> Entry? {
 }
 
 fn Plate.add_entry(edit self, entry: Entry, scale: Scale) {
+  // The marks are this vessel's, and are as coarse as this plate's scale needs.
+  claim before decoration.of(pot, outcome, used) {
+    pot == entry.vessel and identical(outcome, entry.outcome) and used == scale
+  }
+
   (axis, foot) = (axis_of(entry), F64(margin + entry.slot.bottom() - padding - number_height))
   @labels.push(Label { text: "{entry.number}", x: axis, y: foot + 5.5, size: 4.0 })
   if entry.outcome is :drawn(drawn) and projection_of(entry, scale) is some(projection) {

@@ -3,7 +3,8 @@ import random
 import ./assemblage { Assemblage }
 import ./geometry { Point }
 import ./vessel {
-  Band, Base, BaseKind, Groove, Height, Mm, Motif, Radius, Reading, Repeat, Rim, Span, Thickness, Vessel, micrometers,
+  Band, Base, BaseKind, Groove, Height, Mm, Motif, Radius, Reading, Repeat, Rim, Span, Thickness,
+  Vessel, micrometers,
 }
 
 pub fn reading(height: Height, radius: Radius, wall: Thickness?) -> Reading {
@@ -30,7 +31,13 @@ pub fn tankard() -> Vessel {
   }
 }
 
-pub fn band(kind: Motif, from: Height, to: Height, width: Repeat = 20, height: Repeat = 20) -> Band {
+pub fn band(
+  kind: Motif,
+  from: Height,
+  to: Height,
+  width: Repeat = 20,
+  height: Repeat = 20,
+) -> Band {
   Band { kind, span: Span { from, to }, width, height }
 }
 

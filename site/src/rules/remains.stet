@@ -65,6 +65,13 @@ pub fn Remains.reaches_into(self, span: Span) -> Bool {
   claim result == any level in span.low() + 1..span.high() { @survives_at(level) }
 
   :parts(spans) = @sherds else return span.from != span.to
+  prove every sherd in spans {
+    lowest = max(@raised(sherd.low()), span.low())
+    if lowest < min(sherd.high(), span.high()) {
+      span.low() < lowest + 1 < span.high() and @survives_at(lowest + 1)
+    }
+  }
+
   spans.any(sherd => max(@raised(sherd.low()), span.low()) < min(sherd.high(), span.high()))
 }
 

@@ -74,7 +74,8 @@ pub view DrawingBoard(vessel: Vessel, outcome: Outcome) {
         match outcome {
           :drawn(drawn) => {
             if @shown is some(source) {
-              stretch = finding.stretch_of(drawn.figure, source) + finding.stretch_of(@marks, source)
+              stretch =
+                finding.stretch_of(drawn.figure, source) + finding.stretch_of(@marks, source)
               <path class="stretch" d={artwork.path_along(stretch, @projection)}/>
             }
             <Ink shapes={@shapes}/>
