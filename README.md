@@ -15,11 +15,12 @@ pages are experimental, and has been tried only in Chromium.
 It opens with twelve sample vessels, whose measurements are invented. **New** clears them.
 
 - **Measure.** Type or paste each reading's height, radius and wall, in millimeters. Then give the
-  rim, the base, any grooves, the heights that survive and how much of the floor is lost. Click a
-  contour to go to its measurement, and drag a vessel in the list to renumber it. The **?** button
-  says where to take the readings.
+  rim, the base, any grooves and bands of decoration, the heights that survive and how much of the
+  floor is lost. Click a contour or a mark to go to its measurement, and drag a vessel in the list
+  to renumber it. The **?** button says where to take the readings.
 - **Plates.** Choose the scale and the paper, and then print at 100% or save each plate as SVG.
-- **Catalog.** This has each vessel's plate, sizes and capacity, to filter, print or save as CSV.
+- **Catalog.** This has each vessel's plate, sizes, capacity and decoration, to filter, print or
+  save as CSV.
 
 **Save a copy** writes everything to a file that **Open** reads back.
 
@@ -36,6 +37,7 @@ guessed dished floor.
 | Rule | Proved | Only tested |
 |-|-|-|
 | The outline passes through every measured point. | On the left, one unbroken line of strokes passes through all the readings in the table's order, whatever the rim, base and grooves. The outside does so on the right too, and a stretch of it is only left out if the pot is wider both just above and just below its middle (drawing.stet). | The curve between readings, and the way that the dashes beyond a break point. |
+| A click on the cut wall finds its measurement. | Each point of the wall's two faces ends a stroke on the left, with the measurement that the section gave it. In the hole or on its edge, that's the base (drawing.stet). | That the section gives each point the right measurement, and that a click takes the nearest stroke. |
 | The wall is as thick as it was measured. | Nothing. | Each thickness between the lip and the floor, and the floor's own, on the samples and on steep, thick and flanged generated pots. Between readings, that a smooth wall never swells, and that an ordinary one loses at most a tenth. |
 | With a rim and a base, the outside half is closed. | Its rim line, its base line and the stretches in sight are all drawn, as the rows above and below say. | That they leave no hole where one goes behind another, that each ticked angle in sight has its line, and that nothing hidden is drawn. These are compared with a model of what's seen from the side, on generated pots. |
 | A rim has a rim line. | Whatever its kind, a level stroke runs from the top reading on the left to the top reading on the right. It's solid exactly if its height survives (drawing.stet). | That a Missing rim has none, and that no other line crosses the center line. |
@@ -53,6 +55,11 @@ guessed dished floor.
 | Only a complete profile has a capacity. | A vessel only has an estimate if it has a rim and a base, every height between them survives, and none of its floor is guessed or lost. It always has one if it has both, no floor is lost, and every height that's drawn survives (drawing.stet). | That no drawing with dashes has one. The amount. It's worked out by hand for cylinders, cones and round pots, with domed bases, foot-rings and incurved rims, and compared with a model that fills generated pots in slices. |
 | The catalog has each vessel's sizes, with the restored ones in [brackets]. | The diameters are twice the top and the last radius, and the height is from one to the other. A diameter is in brackets exactly if its reading doesn't survive, and the height exactly if there's no capacity for some reason other than a lost radius. A size is left out just for a missing part, a round base's diameter or a rejected vessel (summary.stet, catalog.stet). | How the digits are written, and which column each size goes in. |
 | Only a rim that survives counts in the EVEs. | A line of the catalog has the typed percentage if the vessel has a rim whose height survives, and otherwise has none (catalog.stet). | Adding them up, and writing them in the CSV. |
+| Bands lie on the wall, and don't overlap. | A vessel is drawn exactly if its wall is sound and each band that isn't ignored is between the top reading and the lowest, and overlaps no other. A band's fault points to the first that breaks this, counting the later of two that overlap (drawing.stet, bands.stet). | Which of the two reasons is given, and that the page shows it. |
+| Decoration is only on the right, inside the outline, in its band and at heights that survive. | Each straight piece of a mark lies between the center line and one solid stretch of the outline, within the band that it's labeled with, and in no groove. All its heights survive (decoration.stet). That rests on a check, made for every point as it's drawn, that the point is in the strip of the pot that it was worked out for (strip.stet). | That the check never fails, and that there are any marks at all. Their pattern, their wrapping, the stop at 75° and the break at a flange. These are compared with the worked cases, and with a model on 200 generated pots. |
+| Accepted bands change nothing else. | With them and without them, a vessel has the very same lines, black, bounds and capacity (drawing.stet). Where a click finds a contour, the marks don't change what it finds (finding.stet). | That the samples' plates differ only by the marks, and so in no scale or place. That a click on a mark finds its band. |
+| Fine work is drawn coarser. | A pattern is asked for at the smallest whole multiple that makes each size it uses 1 mm on the paper, and on a plate that's at the plate's scale (bands.stet, decoration.stet, plate.stet). | That the pattern is laid out at that multiple, that the preview has the same marks, and the note in the form. |
+| The catalog gives a band's typed sizes, and says if it's drawn coarser. | A line lists just the bands that have a surviving height between their edges, from the top down, and none if it's rejected. Each has its typed sizes, and "(drawn coarser)" exactly if one is under 1 mm at the scale that the plates use (catalog.stet, bands.stet, remains.stet). | How the digits are written, which column it goes in, and that Search covers it. |
 
 ### Known limits
 
@@ -68,6 +75,10 @@ These came from wider runs than the tests make.
   that far apart. That has only been seen in generated pots that are under a millimeter tall.
 - At a Missing rim or base, a groove through the broken edge, or a break that curls outward, can
   leave the right half's outline open at that edge.
+- A mark is made of straight pieces, which keep within about 0.05 mm of the pot's true curve. So a
+  crest that only grazes the 75° limit may be left out.
+- The finest lattice or wave, all over a pot that's 4 m tall and has 101 readings, takes up to a
+  second to redraw.
 
 ## Other rules
 
@@ -130,7 +141,7 @@ These came from wider runs than the tests make.
   that's too short for a dash and a gap has a shorter dash, and a gap before the next solid line.
 - Where many guessed lines meet, their dashes may run together.
 - A solid line is never broken to show a guess, so it hides one that lies within its width.
-- Handles, spouts, molded or painted figures and anything on the inside aren't drawn.
+- Handles, spouts, other kinds of decoration and grooves on the inside aren't drawn.
 - If a tab has slept through another's change to the open vessel, its next edit is turned down with
   a notice, and it shows the newer work.
 - Undo goes back 200 steps. A reload or a change in another tab clears it.
@@ -144,16 +155,17 @@ These came from wider runs than the tests make.
   are its lines that fall to the right, or those that fall to the left.
 - **Rouletting** is rows of upright marks, each in its row's upper two thirds. The rows begin half a
   Width and a whole Width from the center line, by turns.
-- **Wavy line** is one sine curve between the band's top and bottom, with a crest on the center line.
-  It has no Height. One that was typed for another kind is kept, and has no effect.
+- **Wavy line** is one sine curve between the band's top and bottom, with a crest on the center
+  line. It has no Height. One that was typed for another kind is kept, and has no effect.
 - Marks are solid lines on the right half, and are lighter than a groove's. A point that's s round
   from the center line, where the outermost radius is r, is drawn r × sin(s ÷ r) from it. Marks stop
   75° round, and break off where r jumps.
 - They're cut off at the band's edges, between a groove's edges, and at heights that don't survive,
   which include those of a guessed floor. The rest of the pattern doesn't shift.
-- If a repeat's Width or Height would be under 1 mm at the scale that the plates really use, both are
-  multiplied by the smallest whole number that brings each to 1 mm. The preview has the same marks
-  as the plate. The small pictures in the list of vessels have none, since they'd be blots.
+- If a repeat's Width or Height would be under 1 mm at the scale that the plates really use, both
+  are multiplied by the smallest whole number that brings each to 1 mm. The preview has the same
+  marks as the plate, and the form gives the multiple beside each such band that isn't ignored. The
+  small pictures in the list of vessels have none, since they'd be blots.
 - A band that goes above the top reading or below the lowest rejects the vessel, as does one that
   overlaps an earlier one in the list. Bands may touch. A fault in the wall is reported first.
 - A click finds a mark's band only where no contour is within reach.
@@ -166,8 +178,11 @@ These came from wider runs than the tests make.
 site/src/rules has plain functions, from vessel.stet (what's typed) through section.stet and
 figure.stet to report.stet and plate.stet. remains.stet says which heights survive, and hole.stet
 which part of the bottom doesn't. Every drawing gets its ink from artwork.stet, and its dashes from
-dashing.stet. route.stet is only for the proofs, and says what it means to pass through points in
-order. site/src/workspace.stet has the state, and site/src/views has the screens.
+dashing.stet. bands.stet checks and describes the bands of decoration. Their marks are a second
+figure, which decoration.stet makes from pattern.stet's unrolled lines and strip.stet's wrapping.
+(In elevation.stet and artwork.stet, a "band" is a level line across the pot.) route.stet is only
+for the proofs, and says what it means to pass through points in order. site/src/workspace.stet has
+the state, and site/src/views has the screens.
 
 The page uses Stet's look, data_table, sortable, panes, zoomable, undo, uploads, icons, dialog,
 toasts, tabs, menus, tooltips, shortcuts and combobox. It leaves data_table's grid, because that
