@@ -24,6 +24,13 @@ It opens with twelve sample vessels, whose measurements are invented. **New** cl
 
 **Save a copy** writes everything to a file that **Open** reads back.
 
+## An open question
+
+What should a **Plate number** do if it's no higher than the plate before? Two plates can't share a
+number, or the catalog wouldn't say where a vessel is. Numbers have never gone down either, and the
+ticket only lets them skip. So for now such a plate takes the next number, even if the lower one is
+free, and the page says so.
+
 ## The rules, and what's proved
 
 The claims are in site/src/rules, and are about calls that return. Those on a drawing are about
@@ -145,6 +152,20 @@ These came from wider runs than the tests make.
 - If a tab has slept through another's change to the open vessel, its next edit is turned down with
   a notice, and it shows the newer work.
 - Undo goes back 200 steps. A reload or a change in another tab clears it.
+
+### Beginning a new plate
+
+- A vessel that's ticked **Begins a new plate** goes first on a plate, and those after it are packed
+  as usual. No plate is left empty, so ticking one that was first anyway moves nothing. Ticks change
+  no vessel's number or drawing, and not the scale.
+- Its **Plate number**, from 1 to 9999, is the number that its plate gets, and later plates count on
+  from there. Blank means the next number. On the first vessel, it takes the place of **First
+  plate's number**. It's hidden while the vessel isn't ticked, and is then kept but has no effect.
+- Plate numbers may skip, but always go up. A number that's no higher than the plate before is kept,
+  and the plate takes the next number for as long as that's so. The form says so under the field,
+  and the Plates screen names the vessel.
+- The tick and its number belong to the vessel, and apply even while it's rejected. A new vessel, a
+  duplicate, the samples and older work have neither.
 
 ### Decoration
 
