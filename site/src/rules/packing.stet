@@ -25,8 +25,9 @@ pub spec fn is_inside(slot: Slot, room: Area) -> Bool {
     and slot.bottom() <= room.height
 }
 
-pub fn pack(boxes: [Area], room: Area) -> List<Slot> {
-  require boxes.all(box => box.fits_in(room))
+// `begins_plate` says of each box whether it has to go first on a plate.
+pub fn pack(boxes: [Area], begins_plate: [Bool], room: Area) -> List<Slot> {
+  require boxes.all(box => box.fits_in(room)) and begins_plate.size == boxes.size
   claim result.size == boxes.size
   claim every index, slot in result { slot.size == boxes[index] and is_inside(slot, room) }
   claim every later in 0..result.size {
@@ -37,6 +38,11 @@ pub fn pack(boxes: [Area], room: Area) -> List<Slot> {
   claim if result.first() is some(first) { first.plate == 0 }
   claim every index in 1..result.size { result[index].plate <= result[index - 1].plate + 1 }
 
+  // A box that has to begin a plate does.
+  claim every index in 1..result.size {
+    if begins_plate[index] { result[index - 1].plate < result[index].plate }
+  }
+
   var slots = List<Slot>(), plate = 0, top = 0
   while slots.size < boxes.size {
     invariant every slot in slots {
@@ -45,10 +51,13 @@ pub fn pack(boxes: [Area], room: Area) -> List<Slot> {
 
     invariant if slots.last() is some(last) { last.plate == plate } else { plate == 0 and top == 0 }
 
-    rest = boxes[slots.size..]
-    row = rest[..row_length(rest, room.width)]
+    (rest, begins) = (boxes[slots.size..], begins_plate[slots.size..])
+    row = rest[..row_length(rest, begins, room.width)]
     height = row.map(box => box.height).max() else panic("a row has a box")
-    if top + height > room.height { (plate, top) = (plate + 1, 0) }
+    if top + height > room.height or (begins[0] and not slots.is_empty()) {
+      (plate, top) = (plate + 1, 0)
+    }
+
     slots.append(spread(row, room.width, plate, top))
     top += height
   }
@@ -56,13 +65,14 @@ pub fn pack(boxes: [Area], room: Area) -> List<Slot> {
   slots
 }
 
-// How many of the boxes fit side by side.
-fn row_length(boxes: [Area], width: Size) -> Size {
+// How many of the boxes fit side by side, before the next that begins a plate.
+fn row_length(boxes: [Area], begins_plate: [Bool], width: Size) -> Size {
   claim result <= boxes.size and boxes[..result].sum(box => box.width) <= width
+  claim every index in 1..result { not begins_plate[index] }
 
   var used = 0
   for index, box in boxes {
-    if used + box.width > width { return index }
+    if used + box.width > width or (index > 0 and begins_plate[index]) { return index }
     used += box.width
   }
 

@@ -1,7 +1,9 @@
 const room = Area { width: 100, height: 100 }
 
-fn places(sizes: [(Size, Size)]) -> List<(Int, Int, Int)> {
-  pack(sizes.map(((width, height)) => Area { width, height }), room)
+// `ticked` has the positions of the boxes that begin a plate.
+fn places(sizes: [(Size, Size)], ticked: [Int] = []) -> List<(Int, Int, Int)> {
+  begins_plate = List.filled_by(sizes.size, index => ticked.has(index))
+  pack(sizes.map(((width, height)) => Area { width, height }), begins_plate, room)
     .map(slot => (slot.plate, slot.left, slot.top))
 }
 
@@ -16,9 +18,54 @@ test "a plate is filled exactly before another is begun" {
     == [(0, 0, 0), (0, 50, 0), (0, 0, 60), (1, 49, 0)]
 }
 
-test "no plate is left empty" (sizes: List<(u8, u8)>) {
-  slots =
-    pack(sizes.map(((width, height)) => Area { width, height }), Area { width: 255, height: 255 })
+test "a box that begins a plate cuts its row short, and what's left of the row is spaced afresh" {
+  expect places([(30, 20), (40, 50), (40, 10)], ticked: [1]) == [(0, 35, 0), (1, 6, 0), (1, 53, 0)]
+}
+
+test "a row that loses its tall box to a new plate may fit on the plate before" {
+  sizes: List<(Size, Size)> = [(100, 60), (50, 40), (50, 41)]
+  expect places(sizes) == [(0, 0, 0), (1, 0, 0), (1, 50, 0)]
+  expect places(sizes, ticked: [2]) == [(0, 0, 0), (0, 25, 60), (1, 25, 0)]
+}
+
+data Piece { width: u8, height: u8, is_ticked: Bool }
+
+fn packed(pieces: [Piece]) -> List<Slot> {
+  pack(
+    pieces.map(piece => Area { width: piece.width, height: piece.height }),
+    pieces.map(piece => piece.is_ticked),
+    Area { width: 255, height: 255 },
+  )
+}
+
+test "each phase is packed as if it were in a file of its own" (pieces: List<Piece>) {
+  var phases = List<List<Piece>>()
+  for piece in pieces {
+    if piece.is_ticked or phases.is_empty() { phases.push([]) }
+    phases[phases.size - 1].push(Piece { ..piece, is_ticked: false })
+  }
+
+  var expected = List<Slot>()
+  for phase in phases {
+    plates_before = expected.last().map(slot => slot.plate + 1) else 0
+    expected.append(packed(phase).map(slot => Slot { ..slot, plate: plates_before + slot.plate }))
+  }
+
+  expect packed(pieces) == expected
+}
+
+test "ticking a box that was first on its plate moves nothing" (pieces: List<Piece>) {
+  slots = packed(pieces)
+  for index, slot in slots {
+    if index > 0 and slots[index - 1].plate == slot.plate { continue }
+    var ticked = copy pieces
+    ticked[index].is_ticked = true
+    expect packed(ticked) == slots
+  }
+}
+
+test "no plate is left empty" (pieces: List<Piece>) {
+  slots = packed(pieces)
   for index, slot in slots {
     expect slot.plate <= (if index == 0 { 0 } else { slots[index - 1].plate + 1 })
   }

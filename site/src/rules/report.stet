@@ -54,6 +54,13 @@ pub fn Report.new(assemblage: Assemblage, portfolio: Portfolio = Portfolio()) ->
     }
   }
 
+  // A ticked vessel is the first on its plate.
+  claim every later, entry in result.entries {
+    if entry.vessel.begins_plate {
+      every earlier in 0..later { result.entries[earlier].plate < entry.plate }
+    }
+  }
+
   // The plates begin at the number that was asked for, and skip none.
   claim if result.entries.first() is some(first) { first.plate == assemblage.settings.first_plate }
   claim every index in 1..result.entries.size {
@@ -73,7 +80,8 @@ pub fn Report.new(assemblage: Assemblage, portfolio: Portfolio = Portfolio()) ->
   (settings, vessels) = (assemblage.settings, assemblage.vessels)
   outcomes = vessels.map(vessel => portfolio.outcome_for(vessel))
   scale = shared_scale(outcomes, settings)
-  slots = packing.pack(outcomes.map(outcome => box_for(outcome, scale)), room_on(settings.paper))
+  boxes = outcomes.map(outcome => box_for(outcome, scale))
+  slots = packing.pack(boxes, vessels.map(vessel => vessel.begins_plate), room_on(settings.paper))
   entries = List.filled_by(vessels.size, index => Entry {
     number: index + 1,
     vessel: vessels[index],

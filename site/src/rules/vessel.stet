@@ -138,6 +138,8 @@ pub data Vessel {
   grooves: List<Groove> = [],
   extent: Extent = :whole,
   bands: List<Band> = [],
+  // Whether it goes first on a plate, as the first vessel of a phase does.
+  begins_plate: Bool = false,
 }
 
 pub Vessel is Json
@@ -147,6 +149,9 @@ pub fn Vessel.name(self) -> Text {
 }
 
 pub fn Vessel.undecorated(self) -> Vessel { Vessel { ..self, bands: [] } }
+
+// A duplicate is the same pot, without its say in where the plates begin.
+pub fn Vessel.duplicate(self) -> Vessel { Vessel { ..self, begins_plate: false } }
 
 // The measured points in the table's order, as they are on the right and on the left.
 pub spec fn Vessel.profile(self) -> [Point] { @readings.map(reading => reading.point()) }

@@ -17,7 +17,7 @@ pub view Preview(entry: Entry) {
         class="ghost icon end"
         aria-label="Duplicate vessel"
         data-tip="Duplicate vessel"
-        on.click={workspace.add_vessel(entry.vessel)}
+        on.click={workspace.add_vessel(entry.vessel.duplicate())}
       >
         <Icon name={icons.copy_plus}/>
       </button>

@@ -4,11 +4,12 @@ import ../rules/vessel { Vessel }
 import ../workspace { change_vessel }
 import ./decoration { Decoration }
 import ./features { BaseFields, Grooves, RimFields, Survival }
+import ./plate_start { PlateStart }
 import ./readings { Readings }
 
 pub view VesselForm(vessel: Vessel) {
   <div class="vessel-form">
-    <section><Description vessel={vessel}/></section>
+    <section><Description vessel={vessel}/><PlateStart vessel={vessel}/></section>
     <Readings vessel={vessel}/>
     <section>
       <h3>"Rim and base"</h3>
