@@ -1,6 +1,6 @@
 // All that's saved: the vessels in the catalog's order, and how their plates are set up.
 import json { Json }
-import ./vessel { Vessel }
+import ./vessel { PlateNumber, Vessel }
 
 pub table Scale | reduction: Int {
   full          | 1
@@ -22,8 +22,6 @@ pub table Paper | label: Str  | width: Int | height: Int {
   a4            | "A4"        | 210        | 297
   letter        | "US Letter" | 215        | 279
 }
-
-pub type PlateNumber = Int where 1 <= it <= 9999, "must be from 1 to 9999"
 
 pub data Settings {
   title: Text = "",

@@ -4,7 +4,8 @@ pub data Area { width: Size, height: Size }
 
 pub fn Area.fits_in(self, room: Area) -> Bool { @width <= room.width and @height <= room.height }
 
-// Plates count from 0, and lengths from the top left corner of the room on a plate.
+// Plates count from 0, whatever numbers they're printed with, and lengths from the top left corner
+// of the room on a plate.
 pub data Slot { plate: Int, left: Int, top: Int, size: Area }
 
 pub fn Slot.right(self) -> Int { @left + @size.width }

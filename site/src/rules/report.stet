@@ -44,13 +44,22 @@ pub fn Report.new(assemblage: Assemblage, portfolio: Portfolio = Portfolio()) ->
   claim every entry in result.entries {
     entry.slot.size == box_for(entry.outcome, result.scale)
       and is_inside(entry.slot, room_on(assemblage.settings.paper))
-      and entry.plate == assemblage.settings.first_plate + entry.slot.plate
   }
 
   // No two overlap.
   claim every later in 0..result.entries.size {
     every earlier in 0..later {
       comes_before(result.entries[earlier].slot, result.entries[later].slot)
+    }
+  }
+
+  // Two vessels have the same plate number exactly if they were packed on the same sheet, and the
+  // numbers never go down. So no number that she types can print one drawing over another.
+  claim every later, entry in result.entries {
+    every earlier in 0..later {
+      other = result.entries[earlier]
+      other.plate <= entry.plate
+        and (other.plate == entry.plate) == (other.slot.plate == entry.slot.plate)
     }
   }
 
@@ -61,10 +70,26 @@ pub fn Report.new(assemblage: Assemblage, portfolio: Portfolio = Portfolio()) ->
     }
   }
 
-  // The plates begin at the number that was asked for, and skip none.
-  claim if result.entries.first() is some(first) { first.plate == assemblage.settings.first_plate }
+  // The plates begin at the number that was asked for, by the first vessel or else by the settings.
+  claim if result.entries.first() is some(first) {
+    if first.vessel.begins_plate and first.vessel.plate_number is some(typed) {
+      first.plate == typed
+    } else {
+      first.plate == assemblage.settings.first_plate
+    }
+  }
+
+  // A ticked vessel gets its number if that's higher than the plate before. No other is skipped.
   claim every index in 1..result.entries.size {
-    0 <= result.entries[index].plate - result.entries[index - 1].plate <= 1
+    (previous, entry) = (result.entries[index - 1], result.entries[index])
+    if entry.vessel.begins_plate
+        and entry.vessel.plate_number is some(typed)
+        and typed > previous.plate {
+      entry.plate == typed
+    } else {
+      entry.plate == previous.plate + entry.slot.plate - previous.slot.plate
+        and 0 <= entry.plate - previous.plate <= 1
+    }
   }
 
   // The scale is the one that was asked for, or else the largest one below it at which all fit.
@@ -82,15 +107,32 @@ pub fn Report.new(assemblage: Assemblage, portfolio: Portfolio = Portfolio()) ->
   scale = shared_scale(outcomes, settings)
   boxes = outcomes.map(outcome => box_for(outcome, scale))
   slots = packing.pack(boxes, vessels.map(vessel => vessel.begins_plate), room_on(settings.paper))
+  plates = plate_numbers(vessels, slots, settings.first_plate)
   entries = List.filled_by(vessels.size, index => Entry {
     number: index + 1,
     vessel: vessels[index],
     outcome: outcomes[index],
-    plate: settings.first_plate + slots[index].plate,
+    plate: plates[index],
     slot: slots[index],
   })
 
   Report { settings, scale, entries }
+}
+
+// The number of each vessel's plate. One that's wanted gives way if it's no higher than the plate
+// before, so that no two plates share a number.
+fn plate_numbers(vessels: [Vessel], slots: [Slot], first_plate: Int) -> List<Int> {
+  var numbers = List<Int>()
+  for index, vessel in vessels {
+    if numbers.last() is some(previous) {
+      counted = previous + slots[index].plate - slots[index - 1].plate
+      numbers.push(max(counted, vessel.wanted_plate() else counted))
+    } else {
+      numbers.push(vessel.wanted_plate() else first_plate)
+    }
+  }
+
+  numbers
 }
 
 fn room_on(paper: Paper) -> Area {
@@ -140,6 +182,12 @@ pub fn Report.oversized(self) -> List<Entry> {
 
 pub fn Report.plates(self) -> List<Int> {
   claim every entry in @entries { result.has(entry.plate) }
+
+  // None is empty.
+  claim every plate in result {
+    any entry in @entries { entry.plate == plate }
+  }
+
   claim every later in 0..result.size {
     every earlier in 0..later { result[earlier] != result[later] }
   }

@@ -1,4 +1,6 @@
-import ./pots { fine_reading, gathered, reading, sherd, tankard }
+import ./pots { fine_reading, gathered, reading, sherd, tankard, tub }
+import ./samples
+import ./vessel { PlateNumber }
 
 test "tankards at half size go six to a plate, whose numbers follow on from the first" {
   // Each takes 61 by 69 mm, of a plate's 180 by 247.
@@ -49,3 +51,59 @@ test "a rejected vessel keeps its number and a place" {
 }
 
 expect Report(Assemblage()).plates() == []
+
+// Ten tubs at 1:2, which go six to a plate. Each tick has a vessel's number and its plate's.
+fn tubs(ticks: [(Int, PlateNumber?)], first_plate: PlateNumber = 1) -> Assemblage {
+  var assemblage = gathered(List.filled(10, tub([])))
+  assemblage.settings = Settings { scale: :half, first_plate }
+  for (id, plate_number) in ticks {
+    assemblage.update(Vessel { ..tub([]), id, begins_plate: true, plate_number })
+  }
+
+  assemblage
+}
+
+// Each plate's number, and its first and last vessel's.
+fn layout(report: Report) -> Text {
+  report.plates()
+    .map(plate => {
+      entries = report.on_plate(plate)
+      "{plate}: {entries[0].number}-{entries[entries.size - 1].number}"
+    })
+    .join(", ")
+}
+
+fn numbered(ticks: [(Int, PlateNumber?)], first_plate: PlateNumber) -> Text {
+  layout(Report(tubs(ticks, first_plate: first_plate)))
+}
+
+test numbered {
+  [(3, 12)], 1                              => "1: 1-2, 12: 3-8, 13: 9-10"
+  [(3, 12), (5, none), (10, 20)], 1         => "1: 1-2, 12: 3-4, 13: 5-9, 20: 10-10"
+  [(3, 12), (5, none), (10, 20)], 5         => "5: 1-2, 12: 3-4, 13: 5-9, 20: 10-10"
+  [(1, 8), (3, 12), (5, none), (10, 20)], 5 => "8: 1-2, 12: 3-4, 13: 5-9, 20: 10-10"
+  [(1, 2)], 5                               => "2: 1-6, 3: 7-10"
+  [(1, none)], 5                            => "5: 1-6, 6: 7-10"
+  [(3, 9999)], 1                            => "1: 1-2, 9999: 3-8, 10000: 9-10"
+}
+
+test "a number that's no higher than the plate before gives way to the next one" {
+  expect numbered([(3, each(1, 2))], 1) == "1: 1-2, 2: 3-8, 3: 9-10"
+  expect numbered([(3, 12), (10, each(1, 5, 12, 13))], 1) == "1: 1-2, 12: 3-8, 13: 9-9, 14: 10-10"
+  expect numbered([(3, 12)], 20) == "20: 1-2, 21: 3-8, 22: 9-10"
+}
+
+test "a vessel that's too large makes the scale smaller in every phase" {
+  var assemblage = tubs([(3, 12)])
+  _ = assemblage.add(Vessel { ..tub([]), readings: [reading(600, 100, 10), reading(0, 100, 10)] })
+  report = Report(assemblage)
+  expect report.scale == :third and layout(report) == "1: 1-2, 12: 3-8, 13: 9-11"
+}
+
+test "a sample begins plate 7" {
+  var assemblage = samples.gathered()
+  expect assemblage.vessels.all(vessel => not vessel.begins_plate and vessel.plate_number is none)
+  assemblage.update(Vessel { ..assemblage.vessels[3], begins_plate: true, plate_number: 7 })
+  report = Report(assemblage)
+  expect report.scale == :third and layout(report) == "1: 1-3, 7: 4-11, 8: 12-12"
+}

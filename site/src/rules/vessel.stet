@@ -13,6 +13,7 @@ pub type Radius = Mm where 0 <= it <= 1000, "must be from 0 to 1000 mm"
 pub type Thickness = Mm where 0.1 <= it <= 200, "must be from 0.1 to 200 mm"
 pub type Repeat = Mm where 1 <= it <= 200, "must be from 1 to 200 mm"
 pub type Percent = Int where 1 <= it <= 100, "must be from 1 to 100"
+pub type PlateNumber = Int where 1 <= it <= 9999, "must be from 1 to 9999"
 
 pub fn micrometers(length: Mm) -> Int { length.units * 100 }
 
@@ -140,6 +141,8 @@ pub data Vessel {
   bands: List<Band> = [],
   // Whether it goes first on a plate, as the first vessel of a phase does.
   begins_plate: Bool = false,
+  // The number that she'd like that plate to have. It's kept while the vessel isn't ticked.
+  plate_number: PlateNumber? = none,
 }
 
 pub Vessel is Json
@@ -151,7 +154,14 @@ pub fn Vessel.name(self) -> Text {
 pub fn Vessel.undecorated(self) -> Vessel { Vessel { ..self, bands: [] } }
 
 // A duplicate is the same pot, without its say in where the plates begin.
-pub fn Vessel.duplicate(self) -> Vessel { Vessel { ..self, begins_plate: false } }
+pub fn Vessel.duplicate(self) -> Vessel {
+  Vessel { ..self, begins_plate: false, plate_number: none }
+}
+
+// This is none if it's blank, or if its field is hidden.
+pub fn Vessel.wanted_plate(self) -> PlateNumber? {
+  if @begins_plate { @plate_number } else { none }
+}
 
 // The measured points in the table's order, as they are on the right and on the left.
 pub spec fn Vessel.profile(self) -> [Point] { @readings.map(reading => reading.point()) }

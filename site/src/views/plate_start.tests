@@ -1,10 +1,11 @@
 import test_tabs { BrowserTab, css }
 import ../rules/pots { tub }
-import ../visits { open_with }
+import ../visits { enter, open_with }
 
 with test_tabs
 
 const tick = "Begins a new plate"
+const field = "Plate number"
 
 // With no ticks, six of these fill a plate.
 fn open_tubs() -> BrowserTab {
@@ -74,9 +75,108 @@ test "with every vessel ticked, each has a plate of its own" {
   expect captions(tab)[9] == "Plate 10. No. 10. Scale 1:2."
 }
 
-test "a duplicate isn't ticked, and nor is a new vessel" {
+// No. 3 is open, and is ticked and given 12.
+fn open_phases() -> BrowserTab {
   tab = open_tubs()
   toggle(tab, 3)
+  enter(tab, field, "12")
+  tab
+}
+
+const phased_plates = "1: 1 2, 12: 3 4 5 6 7 8, 13: 9 10"
+
+fn open_copy(tab: BrowserTab, text: Str) {
+  tab.add_file("copy.json", "application/json", text.bytes)
+  tab.type(css("input[type=file]"), "copy.json")
+  tab.click("Replace")
+}
+
+type Visit = same | reloaded | reopened
+
+test "a plate has the number that it's given, wherever that's shown and however it's saved" {
+  tab = open_phases()
+  match each(Visit.all) {
+    :same => {}
+    :reloaded => tab.reload()
+    :reopened => {
+      tab.click("Save a copy")
+      tab.click(tick)
+      open_copy(tab, tab.downloads()[0].text())
+    }
+  }
+
+  expect plates(tab) == phased_plates and captions(tab)[1] == "Plate 12. Nos. 3–8. Scale 1:2."
+  expect tab.texts(css(".vessel small"))[8] == "Plate 13"
+  tab.click("Plates")
+  tab.click("Save plate 12 as SVG")
+  tab.click("Catalog")
+  expect tab.texts(css("tbody tr:nth-child(9) > *"))[..2] == ["9", "13"]
+  tab.click("Save all as CSV")
+  [.., sheet, spreadsheet] = tab.downloads() else panic("both were saved")
+  expect sheet.name == "plate-12.svg" and sheet.text().contains("Plate 12. Nos. 3–8. Scale 1:2.")
+  expect spreadsheet.text().lines()[9].starts_with("9,13,Tub,")
+}
+
+test "older work has no ticks or numbers" {
+  tab = open_tubs()
+  tab.click("Save a copy")
+  older = tab.downloads()[0].text().replace(`,"begins_plate":false`, "")
+  expect not older.contains("begins_plate") and not older.contains("plate_number")
+  toggle(tab, 3)
+  open_copy(tab, older)
+  expect plates(tab) == unticked_plates
+  toggle(tab, 3)
+  expect tab.value(field) == ""
+}
+
+test "unticking hides the number and keeps it, and clearing it is a step to undo" {
+  tab = open_phases()
+  tab.click(tick)
+  expect not tab.is_visible(field) and plates(tab) == unticked_plates
+  tab.click(tick)
+  expect tab.is_visible(field) and tab.value(field) == "12" and plates(tab) == phased_plates
+  enter(tab, field, "")
+  expect plates(tab) == "1: 1 2, 2: 3 4 5 6 7 8, 3: 9 10"
+  tab.click("Undo")
+  expect tab.value(field) == "12" and plates(tab) == phased_plates
+}
+
+test "a number that no plate can have is turned down" {
+  tab = open_phases()
+  saved = tab.stored(:unsent, "assemblage")
+  enter(tab, field, each("0", "10000", "12.5"))
+  expect tab.count(css(".plate-start :invalid")) == 1
+  expect plates(tab) == phased_plates and tab.stored(:unsent, "assemblage") == saved
+}
+
+test "the tick and its number move with their vessel" {
+  tab = open_phases()
+  tab.type("Form", "Vat")
+  tab.press_in("Move Vat", "space")
+  for _ in 0..2 { tab.press("down") }
+  tab.press("space")
+  expect plates(tab) == "1: 1 2 3 4, 12: 5 6 7 8 9 10"
+}
+
+test "a duplicate has no tick or number, and nor has a new vessel" {
+  tab = open_phases()
   tab.click(each("Duplicate vessel", "New vessel"))
-  expect not tab.is_checked(tick) and plates(tab) == "1: 1 2, 2: 3 4 5 6 7 8, 3: 9 10 11"
+  expect not tab.is_checked(tick) and plates(tab) == "1: 1 2, 12: 3 4 5 6 7 8, 13: 9 10 11"
+  tab.click(tick)
+  expect tab.value(field) == ""
+}
+
+test "the tick and its number go when their vessel is deleted" {
+  tab = open_phases()
+  tab.click("Delete vessel")
+  expect plates(tab) == "1: 1 2 3 4 5 6, 2: 7 8 9"
+}
+
+test "a rejected vessel's square still begins its plate" {
+  tab = open_phases()
+  tab.click("Move or remove reading 2")
+  tab.click("Remove")
+  expect plates(tab) == "1: 1 2, 12: 3 4 5 6 7 8 9, 13: 10"
+  tab.click("Plates")
+  expect tab.texts(css("#plate-12 text"))[..2] == ["3", "not drawn"]
 }
