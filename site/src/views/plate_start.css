@@ -1,3 +1,4 @@
 /* The row is as tall as the field, so that nothing moves when that appears. */
-.plate-start { display: flex; align-items: center; justify-content: space-between; gap: 0.5rem; min-height: 2rem }
-.number { display: grid; grid-template-columns: auto 4.6rem; align-items: center; gap: 0.5rem }
+.plate-start { display: flex; align-items: center; justify-content: space-between; min-height: 2rem }
+.number { display: flex; align-items: center; gap: 0.5rem; white-space: nowrap }
+.number input { max-width: 4.6rem }
