@@ -16,6 +16,14 @@ pub const placeholder_size = 24
 
 pub data Entry { key number: Int, vessel: Vessel, outcome: Outcome, plate: Int, slot: Slot }
 
+// Whether its plate couldn't have the number that she'd like.
+pub fn Entry.is_misnumbered(self) -> Bool {
+  claim result
+    == (@vessel.begins_plate and @vessel.plate_number is some(typed) and typed != @plate)
+
+  @vessel.wanted_plate() is some(wanted) and wanted != @plate
+}
+
 pub data Report {
   settings: Settings,
   // This is smaller than the settings ask for, if a vessel wouldn't fit on a plate at theirs.

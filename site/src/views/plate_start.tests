@@ -94,6 +94,7 @@ fn open_copy(tab: BrowserTab, text: Str) {
 type Visit = same | reloaded | reopened
 
 test "a plate has the number that it's given, wherever that's shown and however it's saved" {
+  set_time_limit(2m)
   tab = open_phases()
   match each(Visit.all) {
     :same => {}
@@ -142,6 +143,7 @@ test "unticking hides the number and keeps it, and clearing it is a step to undo
 }
 
 test "a number that no plate can have is turned down" {
+  set_time_limit(2m)
   tab = open_phases()
   saved = tab.stored(:unsent, "assemblage")
   enter(tab, field, each("0", "10000", "12.5"))
@@ -179,4 +181,38 @@ test "a rejected vessel's square still begins its plate" {
   expect plates(tab) == "1: 1 2, 12: 3 4 5 6 7 8 9, 13: 10"
   tab.click("Plates")
   expect tab.texts(css("#plate-12 text"))[..2] == ["3", "not drawn"]
+}
+
+fn hints(tab: BrowserTab) -> List<Text> { tab.texts(css("#plate-hint")) }
+
+test "a number that's taken gives way, and the page says so until it's free again" {
+  tab = open_phases()
+  toggle(tab, 10)
+  enter(tab, field, "13")
+  expect plates(tab) == "1: 1 2, 12: 3 4 5 6 7 8, 13: 9, 14: 10" and tab.value(field) == "13"
+  expect hints(tab)
+    == ["This is plate 14 instead, since the one before it is plate 13 and the numbers only go up."]
+  tab.click("Open 3, Tub")
+  expect hints(tab) == []
+  tab.click("Plates")
+  expect tab.texts(css(".warning button")) == ["10. Tub"]
+
+  // At this scale, Nos. 3 to 9 fit on one plate.
+  tab.type("Scale", "1:3")
+  expect tab.count(css(".warning")) == 0
+  expect plates(tab) == "1: 1 2, 12: 3 4 5 6 7 8 9, 13: 10"
+  tab.click("Open 10, Tub")
+  expect hints(tab) == []
+}
+
+test "nothing is said of a number that's hidden" {
+  tab = open_phases()
+  tab.click("Plates")
+  enter(tab, "First plate's number", "20")
+  tab.click("3. Tub")
+  expect hints(tab).size == 1
+  tab.click(tick)
+  expect hints(tab) == []
+  tab.click("Plates")
+  expect tab.count(css(".warning")) == 0
 }

@@ -66,6 +66,7 @@ view Setup(settings: Settings) {
 view Warnings() {
   oversized = workspace.current.oversized()
   rejected = workspace.current.entries.filter(entry => entry.outcome is :rejected(_))
+  misnumbered = workspace.current.entries.filter(entry => entry.is_misnumbered())
   (used, wanted) = (workspace.current.scale.label(), workspace.current.settings.scale.label())
 
   <Warning
@@ -73,6 +74,10 @@ view Warnings() {
     entries={oversized}
   />
   <Warning words="These can't be drawn until their measurements are mended:" entries={rejected}/>
+  <Warning
+    words="These begin plates with the next number, since the one you gave is no higher than the plate before:"
+    entries={misnumbered}
+  />
 }
 
 view Warning(words: Str, entries: List<Entry>) {
