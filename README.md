@@ -18,7 +18,8 @@ It opens with twelve sample vessels, whose measurements are invented. **New** cl
   rim, the base, any grooves and bands of decoration, the heights that survive and how much of the
   floor is lost. Click a contour or a mark to go to its measurement, and drag a vessel in the list
   to renumber it. The **?** button says where to take the readings.
-- **Plates.** Choose the scale and the paper, and then print at 100% or save each plate as SVG.
+- **Plates.** Choose the scale and the paper, and then print at 100% or save each plate as SVG. To
+  start a phase on a fresh plate, tick **Begins a new plate** in its first vessel's form.
 - **Catalog.** This has each vessel's plate, sizes, capacity and decoration, to filter, print or
   save as CSV.
 

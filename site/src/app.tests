@@ -64,6 +64,7 @@ test "the guide opens and closes" {
   tab = open_with([])
   tab.click("How to measure")
   expect tab.is_visible("Rim sherds") and tab.is_visible("Decoration")
+  expect tab.is_visible("A new plate")
   tab.click("Close")
   expect not tab.is_visible("Rim sherds")
 }

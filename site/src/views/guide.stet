@@ -12,6 +12,7 @@ table Topic | title: Str       | advice: Str {
   floor     | "A lost floor"   | "If only the floor's edge survives, give the radius that it's lost within. The floor is dashed out to there, and the vessel gets no capacity. If that's blank and no sherd reaches the last reading, the whole floor is a guess, as is all that's level with it. For a worn foot under a sound floor, give 0."
   bands     | "Decoration"     | "Add a band, choose its kind and give the two heights that it lies between. Bands may touch, but not overlap. Width is one repeat measured round the pot, and Height is one measured straight down: a diamond of a lattice, or from one mark and one row of rouletting to the next. A diagonal goes one Width round as it falls one Height. A wavy line swings from the band's top to its bottom, with crests a Width apart. Marks are drawn on the right, and never in a groove or where the pot is reconstructed."
   fine_work | "Fine work"      | "A repeat that would print under 1 mm is drawn two or more times coarser, so that it isn't a blot. The form and the catalog say so, and both keep the sizes that you typed."
+  phases    | "A new plate"    | "To start a phase on a fresh plate, tick Begins a new plate on its first vessel. Leave Plate number blank for the next number, or give one to skip past other figures, and later plates count on from there. On the first vessel, it takes the place of First plate's number. The numbers only go up, so if yours is no higher than the plate before, the plate takes the next one and the page says so. The tick and its number move with the vessel, and go if it's deleted."
   saving    | "Your work"      | "It's kept in this browser, and is sent nowhere. Words are kept as you type, and a number once you press Enter or leave its field. Save a copy to back it up, or to move it to another computer."
 }
 
