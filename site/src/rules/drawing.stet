@@ -150,3 +150,9 @@ pub proof fn bands_change_nothing(vessel: Vessel) {
     if outcome is :drawn(_) or bare is :drawn(_) { identical(outcome, bare) }
   }
 }
+
+// A tick and its number change nothing that's drawn, and don't decide whether a vessel is drawn.
+pub proof fn ticks_change_nothing(vessel: Vessel) {
+  spec unticked = Vessel { ..vessel, begins_plate: false, plate_number: none }
+  claim if of(vessel) returns outcome and of(unticked) returns other { identical(outcome, other) }
+}

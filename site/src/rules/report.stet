@@ -18,8 +18,7 @@ pub data Entry { key number: Int, vessel: Vessel, outcome: Outcome, plate: Int, 
 
 // Whether its plate couldn't have the number that she'd like.
 pub fn Entry.is_misnumbered(self) -> Bool {
-  claim result
-    == (@vessel.begins_plate and @vessel.plate_number is some(typed) and typed != @plate)
+  claim result == (@vessel.begins_plate and @vessel.plate_number is some(typed) and typed != @plate)
 
   @vessel.wanted_plate() is some(wanted) and wanted != @plate
 }
@@ -130,8 +129,38 @@ pub fn Report.new(assemblage: Assemblage, portfolio: Portfolio = Portfolio()) ->
 // The number of each vessel's plate. One that's wanted gives way if it's no higher than the plate
 // before, so that no two plates share a number.
 fn plate_numbers(vessels: [Vessel], slots: [Slot], first_plate: Int) -> List<Int> {
+  proved require slots.size == vessels.size
+  proved require every index in 1..slots.size {
+    step = slots[index].plate - slots[index - 1].plate
+    step == 1 or (step == 0 and not vessels[index].begins_plate)
+  }
+
+  claim result.size == vessels.size
+  claim if result.first() is some(first) { first == (vessels[0].wanted_plate() else first_plate) }
+  claim every index in 1..result.size {
+    if vessels[index].wanted_plate() is some(wanted) and wanted > result[index - 1] {
+      result[index] == wanted
+    } else {
+      result[index] == result[index - 1] + slots[index].plate - slots[index - 1].plate
+    }
+  }
+
+  claim every later in 0..result.size {
+    every earlier in 0..later {
+      result[earlier] <= result[later]
+        and (result[earlier] == result[later]) == (slots[earlier].plate == slots[later].plate)
+    }
+  }
+
   var numbers = List<Int>()
   for index, vessel in vessels {
+    invariant every earlier in 0..index {
+      numbers[earlier] <= numbers[index - 1]
+        and slots[earlier].plate <= slots[index - 1].plate
+        and (numbers[earlier] == numbers[index - 1])
+          == (slots[earlier].plate == slots[index - 1].plate)
+    }
+
     if numbers.last() is some(previous) {
       counted = previous + slots[index].plate - slots[index - 1].plate
       numbers.push(max(counted, vessel.wanted_plate() else counted))

@@ -151,7 +151,10 @@ pub fn Vessel.name(self) -> Text {
   if @form.is_blank() { "Unnamed vessel" } else { @form.trim() }
 }
 
-pub fn Vessel.undecorated(self) -> Vessel { Vessel { ..self, bands: [] } }
+// The wall is cut from this, so that it can't depend on the bands, or on where the plates begin.
+pub fn Vessel.undecorated(self) -> Vessel {
+  Vessel { ..self, bands: [], begins_plate: false, plate_number: none }
+}
 
 // A duplicate is the same pot, without its say in where the plates begin.
 pub fn Vessel.duplicate(self) -> Vessel {
