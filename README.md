@@ -57,7 +57,10 @@ guessed dished floor.
 | A wall whose inside crosses its outside is rejected. | This is checked on every drawing, in whole micrometers, as is that neither face runs into itself or goes past the axis, and that the inside only meets the axis where it ends. No wall is accepted without those checks (section.stet), and they miss no crossing or touch (geometry.stet). | That a wall is rejected if its faces change places without meeting, and the other reasons for rejecting one. |
 | Walls are only blank for a short way. | In an accepted wall, no run of blanks drops more than ten times the wall before it (section.stet). | That a shorter run is accepted, and which reading a rejection points to. |
 | Only a flange may hang below a break. | A reading is called out of order exactly when it breaks the limits below, and no accepted wall has such a reading (section.stet). | That sound hooked rims are accepted. |
-| Each vessel appears once, on the plate that the catalog gives. | Each has one entry, numbered in order, and the catalog's lines have the same numbers. The plates begin at the number that was asked for, and skip none. A plate adds just the entries with its number, once each (report.stet, catalog.stet, plate.stet). | That adding an entry puts its drawing and its number on the paper. |
+| Each vessel appears once, on the plate that the catalog gives. | Each has one entry, numbered in order, and the catalog's lines have the same numbers. Two vessels have the same plate number exactly if they were packed on the same sheet. A plate adds just the entries with its number, once each (report.stet, catalog.stet, plate.stet). | That adding an entry puts its drawing and its number on the paper. |
+| A ticked vessel begins a plate. | Every vessel before it is on a plate with a lower number, whether or not either is rejected. Each plate that's listed has a vessel (report.stet). | That the rest are packed as usual, with each phase as it would be alone, and that ticking one that was first anyway moves nothing. Saving, undoing, moving and duplicating. |
+| Plates have the numbers that were asked for, and only go up. | The first has its first vessel's number if that's ticked and given one, and otherwise First plate's number. A later plate has its ticked vessel's number if that's higher than the plate before, and otherwise the next. A vessel is called misnumbered exactly if it's ticked and its plate hasn't the number that was typed (report.stet). | That the page says so, and that the field turns down what isn't a whole number from 1 to 9999. |
+| Ticks change nothing else. | With its tick and number and without them, a vessel has the very same lines, black, bounds, capacity and marks, or the same fault (drawing.stet, decoration.stet). Its number comes from its place in the list, and the scale from the drawings and the settings alone (report.stet). | That with no ticks the drawings are placed as they used to be. |
 | Drawings don't collide. | The places that they're given are in reading order, don't overlap, and are within the room on the plate (packing.stet). | That a drawing sits in its place. |
 | All the plates share one scale. | It's the one that was asked for, or else the largest below that at which every drawing fits. The vessels that are listed as too large are just those that don't fit at the one asked for (report.stet). Each drawing, caption and bar is given that same scale (plate.stet). | That a drawing and the bar measure what the caption says, at every scale, and that the largest vessel fits at the smallest. |
 | Only a complete profile has a capacity. | A vessel only has an estimate if it has a rim and a base, every height between them survives, and none of its floor is guessed or lost. It always has one if it has both, no floor is lost, and every height that's drawn survives (drawing.stet). | That no drawing with dashes has one. The amount. It's worked out by hand for cylinders, cones and round pots, with domed bases, foot-rings and incurved rims, and compared with a model that fills generated pots in slices. |
