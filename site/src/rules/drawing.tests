@@ -46,7 +46,8 @@ test "an odd pot is drawn or rejected, and never stops the page" {
 }
 
 test "any vessel at all gets a place on a plate" (pot: Vessel) {
-  expect Report(gathered([pot])).plates() == [1]
+  number = if pot.begins_plate { pot.plate_number else 1 } else { 1 }
+  expect Report(gathered([pot])).plates() == [number]
 }
 
 // Its flange ends 25 to 70 mm below its rim. The wall breaks off at the flange's root, or up to
