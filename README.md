@@ -34,42 +34,52 @@ free, and the page says so.
 
 ## The rules, and what's proved
 
-The claims are in site/src/rules, and are about calls that return. Those on a drawing are about
-vessels that aren't rejected. That ordinary pots are accepted, and that odd ones never stop the
-page, is only tested. So is reading pasted text, putting points on the paper and writing them as
-SVG, and all that the page itself does. A height "survives" if a sherd covers it and it's above any
-guessed floor, so the proofs can't tell a guessed flange from the sherd that's level with it. The
-"hole" is the part of the bottom that's a guess whatever its height: that within a lost radius, or a
-guessed dished floor.
+The claims are in site/src/rules. Two words in the table need explaining:
+
+- A height **survives** if a sherd covers it and it's above any guessed floor.
+- The **hole** is the part of the bottom that's a guess whatever its height. It's the part within
+  "Floor lost within radius", or else a guessed floor that's dished.
+
+These gaps apply to the whole table:
+
+- What's proved of a drawing is only for a vessel that's accepted. That ordinary pots are accepted,
+  and that odd ones never stop the page, is only tested.
+- Reading pasted text, putting the drawings on paper, writing SVG and CSV, saving, and all that the
+  screens do are only tested.
+- Outside the hole, what survives goes by height alone. So a restored flange that's level with a
+  sherd is drawn solid, and doesn't take away the capacity.
+
+REVIEWS.md lists the bugs that have been found in what isn't proved.
 
 | Rule | Proved | Only tested |
 |-|-|-|
 | The outline passes through every measured point. | On the left, one unbroken line of strokes passes through all the readings in the table's order, whatever the rim, base and grooves. The outside does so on the right too, and a stretch of it is only left out if the pot is wider both just above and just below its middle (drawing.stet). | The curve between readings, and the way that the dashes beyond a break point. |
-| A click on the cut wall finds its measurement. | Each point of the wall's two faces ends a stroke on the left, with the measurement that the section gave it. In the hole or on its edge, that's the base (drawing.stet). | That the section gives each point the right measurement, and that a click takes the nearest stroke. |
+| A click on the cut wall finds its measurement. | Each point of the cut wall is labeled with a measurement, and keeps that label when it's drawn. In the hole or on its edge, the label is the base (drawing.stet). | That it's the right measurement, and that a click takes the nearest stroke. |
 | The wall is as thick as it was measured. | Nothing. | Each thickness between the lip and the floor, and the floor's own, on the samples and on steep, thick and flanged generated pots. Between readings, that a smooth wall never swells, and that an ordinary one loses at most a tenth. |
-| With a rim and a base, the outside half is closed. | Its rim line, its base line and the stretches in sight are all drawn, as the rows above and below say. | That they leave no hole where one goes behind another, that each ticked angle in sight has its line, and that nothing hidden is drawn. These are compared with a model of what's seen from the side, on generated pots. |
+| Each groove is drawn as it was measured. | Only that no groove cuts away a reading (grooves.stet). | Its width, its depth and its lines, on an upright wall. |
+| With a rim and a base, the outside half is closed. | Its rim line, its base line and the stretches in sight are all drawn (drawing.stet). No claim rules out an extra line across it. | That they leave no gap where one goes behind another, that each ticked angle in sight has its line, and that nothing hidden is drawn. These are compared with a model of what's seen from the side, on generated pots. |
 | A rim has a rim line. | Whatever its kind, a level stroke runs from the top reading on the left to the top reading on the right. It's solid exactly if its height survives (drawing.stet). | That a Missing rim has none, and that no other line crosses the center line. |
 | A base has a base line. | Whatever its kind, a level stroke runs from the last reading to the center line on the right, unless that reading's radius is 0. It's solid exactly if its height survives (drawing.stet). | That a Missing base has none. |
 | Typing doesn't reorder a profile. | A reading goes first if it's higher than all the others, and otherwise last. Sorting keeps every reading, and puts them from the highest down (vessel.stet). | That sorting keeps ties in their order. |
-| Guessed stretches are never solid. | Every solid stroke and black shape lies within the heights of one surviving part (drawing.stet). A solid path is made of just the solid strokes, and every other line has the dashed pattern. Joining level guesses loses none, and bridges no space between them (artwork.stet). Along each line, a planned dash is at most 1 mm, and the next is at least 0.8 mm further on (dashing.stet). | That SVG prints just the planned dashes, that other lines don't fill their gaps, and that no guessed line is lost. These use a model of a printer, on 480 generated pots at each of the ten scales. |
+| Guessed stretches are never solid. | Every solid stroke and black shape lies within the heights of one surviving part (drawing.stet). Only those are given solid ink, and every other line is dashed. Where level guesses are joined into one line, nothing is lost or added (artwork.stet). Along each line, a planned dash is at most 1 mm, and the next is at least 0.8 mm further on (dashing.stet). | That SVG prints just the planned dashes, that other lines don't fill their gaps, and that no guessed line is lost. These use a model of a printer, on 480 generated pots at each of the ten scales. |
 | A guessed floor is never solid. | If the radius is blank and no sherd reaches the last reading, every solid stroke and corner of the black is above the height of the floor's top at the center line. If a radius is given, no solid stroke of the cut and no corner of the black is within it, at or below that height. Nor is one anywhere else in the hole (drawing.stet). | That the black between its corners stays out too, and ends in an upright edge. That the hole takes in a dished floor or a stem. |
-| What survives is solid. | Apart from the lines beyond a break and those in the hole, a stroke is only dashed if no height between its ends survives. A reading is a corner of the black exactly if its height survives and it isn't in the hole. A whole pot has no dashed stroke (drawing.stet). There's only a hole if the floor is guessed or a radius is given. It's as wide as that radius, and never wider than the last reading (section.stet). Each solid pen's strokes are made into a solid path (artwork.stet). | The shape of the black between the readings. How high the hole goes, and so that it spares a neck. |
+| What survives is solid. | Apart from the lines beyond a break and those in the hole, a stroke is only dashed if no height between its ends survives. A reading is a corner of the black exactly if its height survives and it isn't in the hole. A whole pot has no dashed stroke (drawing.stet). There's only a hole if the floor is guessed or a radius is given. It's as wide as that radius, and never wider than the last reading (section.stet). Every solid stroke is given solid ink (artwork.stet). | The shape of the black between the readings. How high the hole goes, and so that it spares a neck. |
 | A wall whose inside crosses its outside is rejected. | This is checked on every drawing, in whole micrometers, as is that neither face runs into itself or goes past the axis, and that the inside only meets the axis where it ends. No wall is accepted without those checks (section.stet), and they miss no crossing or touch (geometry.stet). | That a wall is rejected if its faces change places without meeting, and the other reasons for rejecting one. |
-| Walls are only blank for a short way. | In an accepted wall, no run of blanks drops more than ten times the wall before it (section.stet). | That a shorter run is accepted, and which reading a rejection points to. |
+| Walls are only blank for a short way. | Where walls are blank, the next wall or the floor's top is lower by at most ten times the wall before them (section.stet). Only height counts, so a shallow dish may be blank for a long way across. | That a shorter run is accepted, and which reading a rejection points to. |
 | Only a flange may hang below a break. | A reading is called out of order exactly when it breaks the limits below, and no accepted wall has such a reading (section.stet). | That sound hooked rims are accepted. |
-| Each vessel appears once, on the plate that the catalog gives. | Each has one entry, numbered in order, and the catalog's lines have the same numbers. Two vessels have the same plate number exactly if they were packed on the same sheet. A plate adds just the entries with its number, once each (report.stet, catalog.stet, plate.stet). | That adding an entry puts its drawing and its number on the paper. |
+| Each vessel appears once, on the plate that the catalog gives. | Each has one entry, numbered in order, and the catalog's lines have the same numbers. Two vessels have the same plate number exactly if they were packed on the same sheet. A plate adds just the entries with its number, once each (report.stet, catalog.stet, plate.stet). | That its drawing and its number reach the paper, and that the caption has the plate's number. |
 | A ticked vessel begins a plate. | Every vessel before it is on a plate with a lower number, whether or not either is rejected. Each plate that's listed has a vessel (report.stet). | That the rest are packed as usual, with each phase as it would be alone, and that ticking one that was first anyway moves nothing. Saving, undoing, moving and duplicating. |
-| Plates have the numbers that were asked for, and only go up. | The first has its first vessel's number if that's ticked and given one, and otherwise First plate's number. A later plate has its ticked vessel's number if that's higher than the plate before, and otherwise the next. A vessel is called misnumbered exactly if it's ticked and its plate hasn't the number that was typed (report.stet). | That the page says so, and that the field turns down what isn't a whole number from 1 to 9999. |
+| Plates have the numbers that were asked for, and only go up. | The first has its first vessel's number if that's ticked and given one, and otherwise First plate's number. A later plate has its ticked vessel's number if that's higher than the plate before, and otherwise the next. The vessels that are picked out for a warning are just the ticked ones that didn't get the number that was typed (report.stet). | That the page shows the warning, and that the field turns down what isn't a whole number from 1 to 9999. |
 | Ticks change nothing else. | With its tick and number and without them, a vessel has the very same lines, black, bounds, capacity and marks, or the same fault (drawing.stet, decoration.stet). Its number comes from its place in the list, and the scale from the drawings and the settings alone (report.stet). | That with no ticks the drawings are placed as they used to be. |
 | Drawings don't collide. | The places that they're given are in reading order, don't overlap, and are within the room on the plate (packing.stet). | That a drawing sits in its place. |
 | All the plates share one scale. | It's the one that was asked for, or else the largest below that at which every drawing fits. The vessels that are listed as too large are just those that don't fit at the one asked for (report.stet). Each drawing, caption and bar is given that same scale (plate.stet). | That a drawing and the bar measure what the caption says, at every scale, and that the largest vessel fits at the smallest. |
-| Only a complete profile has a capacity. | A vessel only has an estimate if it has a rim and a base, every height between them survives, and none of its floor is guessed or lost. It always has one if it has both, no floor is lost, and every height that's drawn survives (drawing.stet). | That no drawing with dashes has one. The amount. It's worked out by hand for cylinders, cones and round pots, with domed bases, foot-rings and incurved rims, and compared with a model that fills generated pots in slices. |
-| The catalog has each vessel's sizes, with the restored ones in [brackets]. | The diameters are twice the top and the last radius, and the height is from one to the other. A diameter is in brackets exactly if its reading doesn't survive, and the height exactly if there's no capacity for some reason other than a lost radius. A size is left out just for a missing part, a round base's diameter or a rejected vessel (summary.stet, catalog.stet). | How the digits are written, and which column each size goes in. |
+| Only a complete profile has a capacity. | A vessel only has an estimate if it has a rim and a base, every height between them survives, and none of its floor is guessed or lost. It always has one if it has both, no floor is lost, and every height that's drawn survives (drawing.stet). | That no drawing with dashes has one. The amount. It's worked out by hand for cylinders, cones and round pots, with domed bases, foot-rings and incurved rims, and compared with a model that fills generated pots in slices. Both take the floor's top to be level over a dome, as it's drawn, so a pot that's domed inside holds more than the page says. |
+| The catalog has each vessel's sizes, with the restored ones in [brackets]. | The diameters are twice the top and the last radius, and the height is from one to the other. A diameter is in brackets exactly if its reading doesn't survive, and the height exactly if the vessel has no capacity, unless that's only because of "Floor lost within radius". A size is left out just for a missing part, a round base's diameter or a rejected vessel (summary.stet, catalog.stet). | How the digits are written, and which column each size goes in. |
 | Only a rim that survives counts in the EVEs. | A line of the catalog has the typed percentage if the vessel has a rim whose height survives, and otherwise has none (catalog.stet). | Adding them up, and writing them in the CSV. |
 | Bands lie on the wall, and don't overlap. | A vessel is drawn exactly if its wall is sound and each band that isn't ignored is between the top reading and the lowest, and overlaps no other. A band's fault points to the first that breaks this, counting the later of two that overlap (drawing.stet, bands.stet). | Which of the two reasons is given, and that the page shows it. |
-| Decoration is only on the right, inside the outline, in its band and at heights that survive. | Each straight piece of a mark lies between the center line and one solid stretch of the outline, within the band that it's labeled with, and in no groove. All its heights survive (decoration.stet). That rests on a check, made for every point as it's drawn, that the point is in the strip of the pot that it was worked out for (strip.stet). | That the check never fails, and that there are any marks at all. Their pattern, their wrapping, the stop at 75° and the break at a flange. These are compared with the worked cases, and with a model on 200 generated pots. |
+| Decoration is only on the right, inside the outline, in its band and at heights that survive. | Each straight piece of a mark lies between the center line and one solid stretch of the outline, within the band that it's labeled with, and in no groove. All its heights survive (decoration.stet). Staying inside the outline and the band is checked for every point as it's drawn (strip.stet). | That the check never fails, and that there are any marks at all. Their pattern, their wrapping, the stop at 75° and the break at a flange. These are compared with the worked cases, and with a model on 200 generated pots. |
 | Accepted bands change nothing else. | With them and without them, a vessel has the very same lines, black, bounds and capacity (drawing.stet). Where a click finds a contour, the marks don't change what it finds (finding.stet). | That the samples' plates differ only by the marks, and so in no scale or place. That a click on a mark finds its band. |
-| Fine work is drawn coarser. | A pattern is asked for at the smallest whole multiple that makes each size it uses 1 mm on the paper, and on a plate that's at the plate's scale (bands.stet, decoration.stet, plate.stet). | That the pattern is laid out at that multiple, that the preview has the same marks, and the note in the form. |
+| Fine work is drawn coarser. | The multiple that's chosen is the smallest whole one that makes a repeat at least 1 mm on the paper, at the plate's scale (bands.stet, decoration.stet, plate.stet). | That the pattern is laid out at that multiple, that the preview has the same marks, and the note in the form. |
 | The catalog gives a band's typed sizes, and says if it's drawn coarser. | A line lists just the bands that have a surviving height between their edges, from the top down, and none if it's rejected. Each has its typed sizes, and "(drawn coarser)" exactly if one is under 1 mm at the scale that the plates use (catalog.stet, bands.stet, remains.stet). | How the digits are written, which column it goes in, and that Search covers it. |
 
 ### Known limits
