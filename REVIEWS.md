@@ -65,3 +65,76 @@ These look deliberate, or README.md allows them, but each could put something wr
 
 I also saw a wall drawn thin beside a sharp angle, and the sherds replaced when reconstruction is
 turned off and on. You've said that both are right as they stand.
+
+## 2027-01-08, a second look, at 3720746
+
+I read the rules and the screens, and used the built page in Chromium, looking where the review
+above didn't. I didn't try its four bugs again, and the code hasn't changed since.
+
+- Drawings: thick rims, pedestals, lids, spikes and platters, every rim and base on every sample,
+  400 generated pots, and 334 grooves of five sizes. I measured their ink on the plates, and
+  clicked each sample's readings and floor.
+- Editing: a number left half typed before a click, a drag or another tab's save, Ctrl+Z in fields
+  and dialogs, double clicks, a German browser, and a file without the newer fields opened twice.
+- Output: odd text in the caption, the SVG and the CSV, searching and sorting the catalog, and PDFs
+  in dark mode, on US Letter, from a phone's width and of a catalog of 400.
+
+I saw no lost work and no panic. All the bugs are in the drawings. Readings are (height, radius,
+wall), with "-" for a blank wall.
+
+### Bugs, worst first
+
+1. **A wall that's measured just under a thick rim is ignored, and the neck is drawn as a thread.**
+   - Input: in the samples, open No. 12, the storage jar. Change Height 2 to 319 and Radius 2 to 98,
+     and leave its wall at 12. That's the angle where the bead meets the shoulder.
+   - Right: a neck about 12 thick. The reading is under the bead, so it isn't the lip's width. With
+     Height 2 at 318, the neck is drawn 9.5 thick.
+   - Seen: it's accepted with a neck 0.5 thick, so the bead all but floats free, in the preview and
+     on the plate. Changing Wall 2 to 3 or to 20 changes nothing. At (320, 96) the jar is rejected
+     as "The inside crosses the outside", and told to check a thickness that has no effect.
+   - So is the rim sherd (0, 100, 20), (-17, 90, 10), (-60, 110, 10), Rounded or Beaded. Beaded and
+     with -18, it's drawn with its full 10. This isn't the pinch between readings that you've
+     accepted, since the thickness is lost at the reading itself.
+2. **A shallow groove has no lines across the pot, or only one.**
+   - Input: in the samples, open No. 2, the flagon, and add a groove at 155 with Width 3 and Depth
+     0.3. Or open No. 11, the cooking pot, remove its band, and make its groove 125, 8 and 0.5.
+   - Right: a line at each edge, as the flagon's groove has if it's at 80. On a plate, those lines
+     are all that shows so shallow a groove.
+   - Seen: the flagon has no line, so its groove can't be seen, and nothing warns of that. The
+     cooking pot has one, at 117, which reads as an angle. Of 60 grooves of 8 by 0.5 on the samples,
+     52 had no line and 3 had one. All 76 of 2 by 0.5 had both.
+3. **A flaring foot is drawn far thinner than it was measured, or is rejected.**
+   - Input: (80, 70, 5), (45, 60, 5), (22, 25, 6), (12, 24, -), (4, 32, -), (0, 40, -), on a
+     Foot-ring with Floor 6, Raised by 14 and Ring width 6.
+   - Right: a foot that keeps about its width of 6 as it rises, as it has at its top and bottom.
+   - Seen: it's accepted, and the foot narrows to 0.8 thick, or 2.6 across at height 4. Giving 6 for
+     the three blank walls leaves it as thin. With (4, 30, -), (0, 42, -) for the last two readings,
+     it's rejected as "The outline runs into itself", and told to check their order, which is right.
+4. **A groove on a hooked flange is rejected for a reading that it doesn't touch.**
+   - Input: in the samples, open No. 7, the mortarium, and add a groove at -24, or at -26.
+   - Right: a groove on the flange's outer face, as at -20. README.md says that one may be anywhere
+     down to the flange's tip.
+   - Seen: "A groove would cut away a reading". The only readings at those heights are under the
+     flange and on the wall behind it, over 10 mm from the groove, which is 1 deep.
+5. **A level rim of even thickness is rejected.**
+   - Input: the dish (26, 147, 8), (18, 135, 8), (6, 125, 8), (0, 79, 8), with a Rounded rim and a
+     Flat base with Floor 8.
+   - Right: it's drawn. The second reading is 8 below the crown and 8 thick, so the wall's top is
+     level with the rim, and no higher.
+   - Seen: "The wall stands higher than the rim". With 7.9 for the second wall it's drawn.
+
+### For the owner to decide
+
+1. **Is a groove's Width measured straight down, or across the groove?** It's taken straight down,
+   and neither the form, the guide nor README.md says so. On the shoulder of (100, 25, 6),
+   (80, 22, 6, angle), (70, 80, 6, angle), (0, 50, 6), a groove at 76 with Width 2 is drawn 12 across.
+2. **Should a click anywhere on the floor's top find the base?** Only its inner half does. On ten of
+   the eleven samples that have a floor, the outer half finds a reading, and not the Floor field.
+3. **How should a lid be drawn?** Typed as it sits, (40, 0, 6), (30, 40, 6), (0, 90, 6), it's
+   rejected as "The wall is thicker than the vessel is wide". Typed from a knob of radius 12, it has
+   a hole through the knob, a broken lower edge and a rim diameter of 24. The guide has no lids.
+4. **Should the CSV keep a context of "+" as it was typed?** It's written as "'+", and a note of
+   "- sooted" as "'- sooted". That stops a spreadsheet from taking them for formulas, but they no
+   longer match your site records.
+5. **Should a typed 6.50 be accepted?** It's turned down with only "This isn't valid", though it's a
+   whole number of tenths, and hundredths are rounded when they're pasted.
