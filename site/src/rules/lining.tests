@@ -1,4 +1,5 @@
 // The wall's thickness, as calipers would find it on the finished section.
+import ./calipers { distance_to }
 import ./outline { segments }
 import ./pots { angle, bold_pot, crowded_bowl, ledged_pot, mm, ordinary_pot, reading, sherd }
 import ./samples
@@ -102,17 +103,6 @@ test "a floor is as thick as it was measured, and its underside is as high" {
     expect section.outside.last()?.point == mm(0, under)
     expect section.inside.last()?.point == mm(0, under + floor)
   }
-}
-
-fn distance_to(line: [Vertex], point: Point) -> F64 {
-  segments(line)
-      .map(segment => {
-        along = Vector.between(segment.from.point, segment.to.point)
-        offset = Vector.between(segment.from.point, point)
-        offset.minus(along.times((offset.dot(along) / along.dot(along)).clamp(0.0, 1.0))).length()
-      })
-      .min()
-    else panic("a face has a segment")
 }
 
 // The drawn thickness at a point inside, and the least and the most that were measured nearby.

@@ -2,6 +2,7 @@
 import random
 import ./assemblage { Assemblage }
 import ./geometry { Point }
+import ./samples
 import ./vessel {
   Band, Base, BaseKind, Groove, Height, Mm, Motif, Radius, Reading, Repeat, Rim, Span, Thickness,
   Vessel, micrometers,
@@ -164,6 +165,17 @@ pub fn undercut_jar(base_radius: Radius) -> Vessel {
     angle(204, 76, 7), reading(185, 74, 6), reading(140, 108, 6), reading(70, 104, 6),
     reading(22, 70, 7), reading(0, base_radius, 8),
   ])
+}
+
+pub fn sample(number: Int) -> Vessel { samples.gathered().vessels[number - 1] }
+
+pub fn rim_sherd(rim: Rim, readings: [Reading]) -> Vessel { Vessel { id: 1, readings, rim } }
+
+// The sample storage jar, with another reading under its bead.
+pub fn storage_jar(neck: Reading) -> Vessel {
+  var jar = sample(12)
+  jar.readings[1] = neck
+  jar
 }
 
 // Its sizes are in tenths of a millimeter.

@@ -1,0 +1,39 @@
+// Walls that are read on a round lip, or just under it.
+import ./calipers { distance_to }
+import ./pots { angle, reading, rim_sherd, storage_jar }
+import ./section { Section }
+import ./vessel { Vessel }
+
+// From a reading to the nearest place on the inside, in millimeters.
+fn clay_at(pot: Vessel, index: Int) -> F64 {
+  distance_to(Section(pot).inside, pot.readings[index].point()) / 1000.0
+}
+
+test "a storage jar's neck is as thick as it's read, right under the bead" {
+  (neck, least, most) = each(
+    (angle(319, 98, 12), 8.0, 12.0),
+    (angle(319, 98, 8), 6.0, 8.0),
+    (angle(320, 96, 12), 8.0, 12.0),
+    (angle(318.5, 105, 12), 10.0, 12.0),
+    (reading(318.5, 105, 12), 11.8, 12.0),
+    (angle(319, 98, 22), 16.0, 22.0),
+  )
+  expect least <= clay_at(storage_jar(neck), 1) <= most
+}
+
+test "so is a rim sherd's, whether or not it's ticked" {
+  ticked = [reading(0, 70, 10), angle(-9, 72, 7), reading(-30, 92, 6), reading(-60, 100, 6)]
+  expect 6.0 <= clay_at(rim_sherd(:beaded, ticked), 1) <= 7.0
+  smooth = [reading(0, 100, 20), reading(-17, 90, 10), reading(-60, 110, 10)]
+  expect 9.0 <= clay_at(rim_sherd(each(Rim.rounded, Rim.beaded), smooth), 1) <= 10.0
+}
+
+test "a wall that's read on a plain lip gives way to the lip's width" {
+  var pot = rim_sherd(:rounded, [
+    reading(0, 97, 6), reading(-5, 99, 6), reading(-10, 97, 6), reading(-15, 95, 6),
+    reading(-20, 92, 6),
+  ])
+  inside = Section(pot).inside
+  pot.readings[1].wall = 2
+  expect Section(pot).inside == inside
+}
