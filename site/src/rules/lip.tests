@@ -1,6 +1,6 @@
 // Walls that are read on a round lip, or just under it.
 import ./calipers { distance_to }
-import ./pots { angle, reading, rim_sherd, storage_jar }
+import ./pots { angle, nooked_sherd, reading, rim_sherd, storage_jar, traced_sherd }
 import ./section { Section }
 import ./vessel { Vessel }
 
@@ -36,4 +36,24 @@ test "a wall that's read on a plain lip gives way to the lip's width" {
   inside = Section(pot).inside
   pot.readings[1].wall = 2
   expect Section(pot).inside == inside
+}
+
+test "wherever a lip meets its neck, the wall is drawn at its thickness" {
+  pot = nooked_sherd(u64(each(0..1000)))
+  (index, section) = (pot.readings.size - 3, Section(pot))
+  neck = pot.readings[index]
+  wall = F64(micrometers(neck.wall else panic("the neck has a wall")))
+  inside = section.inside.filter(vertex => vertex.source == :reading(index))
+  expect inside.any(inner => Vector.between(neck.point(), inner.point).length().is_near(wall, 1.0))
+
+  // Beside an angle it's thinner, since the thickness there is the diagonal one.
+  least = wall * (if neck.is_angle { 0.75 } else { 0.9 })
+  expect distance_to(section.inside, neck.point()) >= least
+  for inner in inside.filter(vertex => vertex.point.y <= neck.point().y) {
+    expect distance_to(section.outside, inner.point) >= least
+  }
+}
+
+test "a sound rim is accepted, however many of its readings are on the lip" {
+  _ = Section(traced_sherd(u64(each(0..500)), each(Rim.rounded, Rim.beaded)))
 }

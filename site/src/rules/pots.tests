@@ -3,6 +3,7 @@ import random
 import ./assemblage { Assemblage }
 import ./geometry { Point }
 import ./samples
+import ./vector { Vector, rounded }
 import ./vessel {
   Band, Base, BaseKind, Groove, Height, Mm, Motif, Radius, Reading, Repeat, Rim, Span, Thickness,
   Vessel, micrometers,
@@ -350,4 +351,55 @@ pub fn bold_pot(seed: u64) -> Vessel {
   }
 
   pot
+}
+
+// A reading at this offset from a crown at (0, 120). Lengths are in tenths of a millimeter.
+fn under_crown(offset: Vector, wall: Int?, is_angle: Bool = false) -> Reading {
+  fine_reading(rounded(offset.y), 1200 + rounded(offset.x), wall, is_angle)
+}
+
+// A lip that's 6 to 26 mm wide, whose third reading from the end is in the nook beneath it, within
+// its width of the crown. The lip itself may be read too, with or without a wall, and may be hooked.
+pub fn nooked_sherd(seed: u64) -> Vessel {
+  var dice = random.new(seed)
+  width = 60 + dice.below(201)
+  (radius, wall, round) = (F64(width) / 2.0, width * (35 + dice.below(46)) / 100, 55 + dice.below(76))
+  center = Vector { x: 0.0, y: -radius }
+  nook = center.plus(Vector.at_angle(F64(-round)).times(radius * F64(80 + dice.below(19)) / 100.0))
+  var readings: List<Reading> = [under_crown(Vector { x: 0.0, y: 0.0 }, width)]
+  lip_readings = dice.below(3)
+  for offset in [Vector { x: 1.0, y: 0.0 }, Vector { x: 0.9, y: -1.2 }][..lip_readings] {
+    walls: List<Int?> = [none, wall, width]
+    readings.push(under_crown(center.plus(offset.times(radius)), walls[dice.below(3)]))
+  }
+
+  lean = dice.below(if lip_readings == 2 { 15 } else { 70 }) - 15
+  shoulder = nook.plus(Vector.at_angle(F64(lean - 90)).times(F64(wall * (2 + dice.below(4)))))
+  readings.extend([
+    under_crown(nook, wall, is_angle: dice.below(2) == 0),
+    under_crown(shoulder, wall),
+    under_crown(shoulder.plus(Vector.at_angle(F64(lean / 2 - 90)).times(400.0)), wall),
+  ])
+  rim_sherd(if dice.below(2) == 0 { :rounded } else { :beaded }, readings)
+}
+
+// A straight wall that leans by up to 45 degrees, under a lip that's as thick as it is or up to
+// twice that. It's read at even steps from the crown down, as from a profile gauge.
+pub fn traced_sherd(seed: u64, rim: Rim) -> Vessel {
+  var dice = random.new(seed)
+  wall = 40 + dice.below(81)
+  width = wall + (if rim == :beaded { dice.below(wall) } else { 0 })
+  (radius, out) = (F64(width) / 2.0, Vector.at_angle(F64(dice.below(91) - 45)))
+  (step, precision) = [(30, 1.0), (40, 1.0), (50, 5.0), (60, 10.0)][dice.below(4)]
+  var readings: List<Reading> = [under_crown(Vector { x: 0.0, y: 0.0 }, width)]
+  for count in 1..width / step + 5 {
+    y = radius - F64(count * step)
+    on_wall = (F64(wall) - radius - y * out.y) / out.x
+    on_lip = if y > -radius { (radius * radius - y * y).sqrt() } else { on_wall }
+    is_on_lip = y > (F64(wall) - radius) * out.y or on_lip > on_wall
+    x = ((if is_on_lip { on_lip } else { on_wall }) / precision).round() * precision
+    readings.push(under_crown(Vector { x, y: y - radius }, if is_on_lip { width } else { wall }))
+  }
+
+  rim_sherd(rim, readings)
 }
