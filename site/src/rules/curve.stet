@@ -8,7 +8,7 @@ import ./vector { Vector }
 // A point for the line to pass through. At a corner it may turn sharply.
 pub data Knot { vertex: Vertex, is_corner: Bool }
 
-fn Knot.point(self) -> Point { @vertex.point }
+pub fn Knot.point(self) -> Point { @vertex.point }
 
 const step_length = 2 * micrometers_per_mm
 const fewest_steps = 6

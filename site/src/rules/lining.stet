@@ -9,8 +9,8 @@ import ./vector { Vector }
 data Gauge { thickness: F64, inner: Point }
 
 // The spans join end to end, and there's a thickness for each knot where one begins or ends. The
-// line begins at `start`, if that's given.
-pub fn inside_of(spans: [List<Step>], thicknesses: [F64], start: Point?) -> List<Vertex> {
+// inside has a stretch for each of those knots, and begins at `start`, if that's given.
+pub fn stretches(spans: [List<Step>], thicknesses: [F64], start: Point?) -> List<List<Vertex>> {
   knots = [spans[0][0].vertex] + spans.map(span => span[span.size - 1].vertex)
   var gauges = List.filled_by(knots.size, index => {
     (point, thickness) = (knots[index].point, thicknesses[index])
@@ -22,12 +22,14 @@ pub fn inside_of(spans: [List<Step>], thicknesses: [F64], start: Point?) -> List
 
   if start is some(point) { gauges[0].inner = point }
 
-  var line: List<Vertex> = [Vertex { ..knots[0], point: gauges[0].inner }]
-  for index, span in spans {
-    line.append(alongside(span, gauges[index], gauges[index + 1]))
-  }
+  List.filled_by(knots.size, index => {
+    var stretch: List<Vertex> = [Vertex { ..knots[index], point: gauges[index].inner }]
+    if index < spans.size {
+      stretch.append(alongside(spans[index], gauges[index], gauges[index + 1]))
+    }
 
-  line
+    stretch
+  })
 }
 
 // The direction into the clay, square to a line that runs downward.
@@ -46,7 +48,7 @@ fn Gauge.shift(self, step: Step) -> Vector {
   Vector.between(step.vertex.point, @inner).minus(inward(step).times(@thickness))
 }
 
-// The inside from just after one gauge to the next. Each gauge's shift fades out along the span.
+// The inside between one gauge and the next. Each gauge's shift fades out along the span.
 fn alongside(span: [Step], from: Gauge, to: Gauge) -> List<Vertex> {
   last = span.size - 1
   (from_shift, to_shift) = (from.shift(span[0]), to.shift(span[last]))
@@ -66,7 +68,6 @@ fn alongside(span: [Step], from: Gauge, to: Gauge) -> List<Vertex> {
     }
   }
 
-  line.push(Vertex { ..span[last].vertex, point: to.inner })
   line
 }
 

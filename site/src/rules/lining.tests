@@ -30,7 +30,7 @@ fn varied_pots() -> List<(Vessel, Section)> {
   pots.filter_map(pot => (pot, Section(pot) catch _ { return none }))
 }
 
-// The lip's width takes the place of a thickness that's read within it.
+// A thickness that's read within the lip's width may give way to it. lip.tests has those.
 fn is_in_lip(pot: Vessel, index: Int) -> Bool {
   top = pot.readings[0]
   width = F64(micrometers(top.wall else panic("it was accepted")))

@@ -10,12 +10,21 @@ pub data Lip {
   inside: List<Point>,
   // Where the outside of the wall is heading as it rises into the lip.
   wall_top: Point,
+  // Where it meets the neck, if that's tucked in within its reach. Then `inside` is the whole inner
+  // half of the lip, which neck.stet trims.
+  neck: Point? = none,
 }
 
 const degrees_per_step = 15.0
 
 // A bead curls this much further round than a plain lip, before it meets the wall.
 const bead_curl = 55.0
+
+// An outline that turns outward from the lip's curve by more degrees than this has left the lip.
+const neck_turn = 35.0
+
+// The lip's curve stops this many degrees short of a tucked neck, which may not be right on it.
+const neck_approach = 30.0
 
 // `below` is the next reading that has a thickness. This is none if the rim is missing.
 pub fn shape(rim: Rim, top: Reading, below: Reading) -> Lip? {
@@ -32,11 +41,50 @@ pub fn shape(rim: Rim, top: Reading, below: Reading) -> Lip? {
   }
 }
 
-// Whether a point is on the round part of a lip.
+// A round lip, over a neck that it reaches.
+pub fn tucked(top: Reading, neck: Point) -> Lip? {
+  (crown, radius) = (top.point(), micrometers(try top.wall) / 2)
+  center = Point { x: crown.x, y: crown.y - radius }
+  Lip {
+    outside: arc(center, radius, (lip_heading(crown, neck) + neck_approach).clamp(-90.0, 80.0)),
+    inside: arc(center, radius, 270.0),
+    wall_top: crown,
+    neck,
+  }
+}
+
+// Whether a point is within a round lip's width of its crown.
 pub fn reaches(rim: Rim, top: Reading, point: Point) -> Bool {
   width = F64(micrometers(top.wall else return false))
   (rim is :rounded | :beaded) and Vector.between(top.point(), point).length() <= width
 }
+
+// The position of the reading where a round lip meets the neck, if that's within its reach. It's
+// the first wall at which the outline turns outward to go on to the next, and not back up a hook.
+pub fn tucked_neck(rim: Rim, readings: [Reading]) -> Int? {
+  for index in 1..readings.size {
+    point = readings[index].point()
+    if readings[index].wall is none or not reaches(rim, readings[0], point) { continue }
+    next = try readings[index + 1..].first_where(reading => reading.wall is not none)
+
+    // Under a hook, the outline has curled further round than the lip's own curve.
+    arriving =
+      min(lip_heading(readings[0].point(), point), heading(readings[index - 1].point(), point))
+    if heading(point, next.point()) > max(arriving + neck_turn, -90.0) { return index }
+  }
+
+  none
+}
+
+// This is in degrees, from 0 for straight down to 90 for outward. Straight up is -180.
+fn heading(from: Point, to: Point) -> F64 {
+  back = Vector.between(to, from)
+  -back.x.atan2(back.y).to_degrees()
+}
+
+// The heading at `point` of a circle that hangs from the crown and passes through it. That's also
+// the angle that the circle faces there.
+fn lip_heading(crown: Point, point: Point) -> F64 { 2.0 * heading(crown, point) - 90.0 }
 
 // A straight top, whose inner edge is `drop` further down the wall than the crown.
 fn cut(crown: Point, width: Int, below: Point, drop: Int) -> Lip {
@@ -63,7 +111,7 @@ fn rolled(crown: Point, width: Int, below: Point, offset: Int, curl: F64) -> Lip
 }
 
 // Goes round from the top of the circle to the angle `end`.
-fn arc(center: Point, radius: Int, end: F64) -> List<Point> {
+pub fn arc(center: Point, radius: Int, end: F64) -> List<Point> {
   sweep = end - 90.0
   count = (sweep.abs() / degrees_per_step).ceil().to_int_clamped(1, 24)
   List.filled_by(count, step => {

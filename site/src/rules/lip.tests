@@ -57,3 +57,26 @@ test "wherever a lip meets its neck, the wall is drawn at its thickness" {
 test "a sound rim is accepted, however many of its readings are on the lip" {
   _ = Section(traced_sherd(u64(each(0..500)), each(Rim.rounded, Rim.beaded)))
 }
+
+test "the lip meets the neck where the outline turns outward by more than 35 degrees" {
+  // The second reading is on the lip's circle, which runs 36.9 degrees inward from upright there.
+  var pot = rim_sherd(:beaded, [reading(0, 100, 10), reading(-8, 104, 7), reading(-48, 103, 9)])
+  expect clay_at(pot, 1).is_near(7.0, 0.01)
+  pot.readings[2].radius = 102.4
+  expect clay_at(pot, 1) > 8.5
+}
+
+test "a neck that's too thick to fit under the crown is cut off level with it" {
+  pot = rim_sherd(:rounded, [
+    reading(0, 100, 6), reading(-5.5, 98, 6), reading(-7, 90, 6), reading(-20, 80, 6),
+  ])
+  expect Section(pot).inside.map(vertex => vertex.point.y).max() == 0
+  expect clay_at(pot, 1).is_near(5.5, 0.05)
+}
+
+test "a neck may be read again just below the bead, though the two thicknesses cross" {
+  pot = rim_sherd(:beaded, [
+    reading(0, 130, 10.8), angle(-9, 134, 7.4), reading(-10, 134, 7.4), reading(-20, 137, 7.4),
+  ])
+  expect clay_at(pot, each(1, 2)).is_near(7.4, 0.3)
+}

@@ -359,11 +359,13 @@ fn under_crown(offset: Vector, wall: Int?, is_angle: Bool = false) -> Reading {
 }
 
 // A lip that's 6 to 26 mm wide, whose third reading from the end is in the nook beneath it, within
-// its width of the crown. The lip itself may be read too, with or without a wall, and may be hooked.
+// its width of the crown. The lip itself may be read too, with or without a wall, and may be
+// hooked.
 pub fn nooked_sherd(seed: u64) -> Vessel {
   var dice = random.new(seed)
   width = 60 + dice.below(201)
-  (radius, wall, round) = (F64(width) / 2.0, width * (35 + dice.below(46)) / 100, 55 + dice.below(76))
+  (radius, wall, round) =
+    (F64(width) / 2.0, width * (35 + dice.below(46)) / 100, 55 + dice.below(76))
   center = Vector { x: 0.0, y: -radius }
   nook = center.plus(Vector.at_angle(F64(-round)).times(radius * F64(80 + dice.below(19)) / 100.0))
   var readings: List<Reading> = [under_crown(Vector { x: 0.0, y: 0.0 }, width)]

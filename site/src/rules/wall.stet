@@ -4,6 +4,7 @@ import ./foot
 import ./geometry { Point }
 import ./lining
 import ./lip { Lip }
+import ./neck
 import ./outline { Vertex, passes_through }
 import ./route { visits }
 import ./vessel { Vessel, micrometers }
@@ -26,7 +27,7 @@ pub fn faces(vessel: Vessel) -> Faces {
   claim visits(result.outside, vessel.profile())
 
   gauged = gauged_readings(vessel)
-  rim = lip.shape(vessel.rim, vessel.readings[0], vessel.readings[gauged[1]])
+  rim = lip_of(vessel, gauged)
   (outer, inner) = (outside(vessel, rim), inside(vessel, gauged, rim))
   lowest = vessel.readings[vessel.readings.size - 1]
   center = foot.floor_center(vessel.base, lowest)
@@ -43,14 +44,22 @@ pub fn faces(vessel: Vessel) -> Faces {
 fn gauged_readings(vessel: Vessel) -> List<Int> {
   readings = vessel.readings
   last = readings.find_last_where(reading => reading.wall is not none)
+  tucked_neck = lip.tucked_neck(vessel.rim, readings)
   var gauged = List<Int>()
   for index, reading in readings {
-    is_on_lip =
-      index > 0 and index != last and lip.reaches(vessel.rim, readings[0], reading.point())
-    if reading.wall is not none and not is_on_lip { gauged.push(index) }
+    is_on_lip = tucked_neck.map(first => index < first)
+      else lip.reaches(vessel.rim, readings[0], reading.point())
+    gives_way = is_on_lip and index > 0 and index != last
+    if reading.wall is not none and not gives_way { gauged.push(index) }
   }
 
   gauged
+}
+
+fn lip_of(vessel: Vessel, gauged: [Int]) -> Lip? {
+  (top, below) = (vessel.readings[0], vessel.readings[gauged[1]])
+  is_tucked = lip.tucked_neck(vessel.rim, vessel.readings) is not none
+  if is_tucked { lip.tucked(top, below.point()) } else { lip.shape(vessel.rim, top, below) }
 }
 
 fn knot_of(vessel: Vessel, index: Int) -> Knot {
@@ -72,13 +81,23 @@ fn outer_lip(vessel: Vessel, rim: Lip?) -> List<Vertex> {
 // There's a knot for each reading, but the first is moved to where the lip ends.
 fn outer_knots(vessel: Vessel, rim: Lip?) -> List<Knot> {
   top = outer_lip(vessel, rim)
-  List.filled_by(vessel.readings.size, index => {
+  var knots = List.filled_by(vessel.readings.size, index => {
     if index == 0 {
       Knot { vertex: top[top.size - 1], is_corner: true }
     } else {
       knot_of(vessel, index)
     }
   })
+
+  // Unless a tucked neck is a waist, a smooth line would carry the lip's curl on down the wall.
+  if knots.find_where(knot => knot.point() == rim?.neck) is some(index) {
+    (above, here, below) =
+      (knots[index - 1].point(), knots[index].point(), knots[index + 1].point())
+    is_waist = here.x <= min(above.x, below.x) and above.y > here.y > below.y
+    if not is_waist { knots[index].is_corner = true }
+  }
+
+  knots
 }
 
 fn outside(vessel: Vessel, rim: Lip?) -> List<Vertex> {
@@ -104,7 +123,7 @@ fn outside(vessel: Vessel, rim: Lip?) -> List<Vertex> {
 // under a lip or a molding, where it's the line that the wall would have without them.
 fn guides(vessel: Vessel, gauged: [Int], rim: Lip?) -> List<List<Step>> {
   outer = outer_knots(vessel, rim)
-  var bare = gauged.map(index => knot_of(vessel, index))
+  var bare = gauged.map(index => outer[index])
   if rim is some(shape) { bare[0].vertex.point = shape.wall_top }
   List.filled_by(gauged.size - 1, index => {
     (from, to) = (gauged[index], gauged[index + 1])
@@ -115,7 +134,11 @@ fn guides(vessel: Vessel, gauged: [Int], rim: Lip?) -> List<List<Step>> {
 fn inside(vessel: Vessel, gauged: [Int], rim: Lip?) -> List<Vertex> {
   thicknesses =
     gauged.filter_map(index => vessel.readings[index].wall).map(wall => F64(micrometers(wall)))
-  var line: List<Vertex> = if rim is some(shape) { shape.inside.map(on_lip) } else { [] }
-  line.append(lining.inside_of(guides(vessel, gauged, rim), thicknesses, line.last()?.point))
-  line
+  spans = guides(vessel, gauged, rim)
+  top: List<Vertex> = if rim is some(shape) { shape.inside.map(on_lip) } else { [] }
+  if rim?.neck is not none {
+    return neck.inside(vessel, top, gauged[1..], spans[1..], thicknesses[1..])
+  }
+
+  top + lining.stretches(spans, thicknesses, top.last()?.point).flatten()
 }
