@@ -179,6 +179,14 @@ pub fn storage_jar(neck: Reading) -> Vessel {
   jar
 }
 
+// Its shoulder is nearly flat, and has a groove at each of these heights.
+pub fn shouldered_jar(tops: [Height]) -> Vessel {
+  Vessel {
+    ..standing_on(:flat, [reading(100, 25, 6), angle(80, 22, 6), angle(70, 80, 6), reading(0, 50, 6)]),
+    grooves: tops.map(top => Groove { top, width: 0.5, depth: 1.5 }),
+  }
+}
+
 // Its sizes are in tenths of a millimeter.
 pub fn fine_reading(height: Int, radius: Int, wall: Int?, is_angle: Bool) -> Reading {
   Reading {
