@@ -46,6 +46,9 @@ fn overlap(first: Groove, second: Groove) -> Bool {
 }
 
 pub fn cut_all(outside: [Vertex], grooves: [Groove]) -> List<Vertex> {
+  // No groove is lost to another.
+  claim every index in 0..grooves.size { result.any(vertex => vertex.source == :groove(index)) }
+
   claim every vertex in outside {
     result.has(vertex) or grooves.any(groove => removes(groove, vertex.point))
   }

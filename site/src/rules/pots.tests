@@ -413,3 +413,31 @@ pub fn traced_sherd(seed: u64, rim: Rim) -> Vessel {
 
   rim_sherd(rim, readings)
 }
+
+// A pot with a row of grooves between two of its readings, in any order. They may touch, and may
+// begin or end at a reading. Some are too deep for their wall.
+pub fn grooved_pot(seed: u64) -> Vessel {
+  var dice = random.new(seed)
+  var pot = match dice.below(4) {
+    0 => sample(1 + dice.below(12))
+    1 => bold_pot(seed)
+    2 => ledged_pot(seed)
+    else => standing_on(:flat, [
+      reading(60, 25, 6), angle(40, 22, 6), angle(30, 80, 6), angle(10, 80, 6), reading(0, 20, 6),
+    ])
+  }
+
+  index = dice.below(pot.readings.size - 1)
+  (bottom, widest) = (pot.readings[index + 1].height, [8, 80][dice.below(2)])
+  var top = pot.readings[index].height - Mm.units(dice.below(2) * dice.below(40))
+  (pot.grooves, pot.bands) = ([], [])
+  for _ in 0..1 + dice.below(4) {
+    width = min(Mm.units(1 + dice.below(widest)), top - bottom)
+    if width <= 0 { break }
+    pot.grooves.push(Groove { top, width, depth: Mm.units(1 + dice.below(15)) })
+    top -= width + Mm.units(dice.below(8))
+  }
+
+  dice.shuffle(edit pot.grooves)
+  pot
+}
