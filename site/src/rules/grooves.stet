@@ -59,35 +59,69 @@ pub fn cut_all(outside: [Vertex], grooves: [Groove]) -> List<Vertex> {
     }
   }
 
-  var line: List<Vertex> = outside
-  for index, groove in grooves {
-    line = cut(split_at(line, [groove.upper_edge(), groove.lower_edge()]), groove, :groove(index))
+  // On a slope, a hollow reaches above or below its own edges. So they're cut from the bottom up,
+  // and each is set aside, where it can't be taken for the wall of the next.
+  order =
+    List.filled_by(grooves.size, index => index).sorted_by(index => grooves[index].lower_edge())
+  edges = order.flat_map(index => [grooves[index].upper_edge(), grooves[index].lower_edge()])
+  var uncut = split_at(outside, edges), done = List<Vertex>()
+  for step, index in order {
+    invariant every earlier in order[..step] {
+      done.any(vertex => vertex.source == :groove(earlier))
+    }
+
+    invariant every vertex in outside {
+      uncut.has(vertex) or done.has(vertex) or grooves.any(groove => removes(groove, vertex.point))
+    }
+
+    invariant every points: List<Point> {
+      if visits(outside, points) and (every groove in grooves { spares(groove, points) }) {
+        visits(uncut + done, points)
+      }
+    }
+
+    (uncut, done) = cut(uncut, done, grooves[index], :groove(index))
   }
 
-  line
+  uncut + done
 }
 
-// Under an overhang the line passes the same height again, and only its first pass is cut.
-fn cut(line: [Vertex], groove: Groove, source: Source) -> List<Vertex> {
-  claim every vertex in line { result.has(vertex) or removes(groove, vertex.point) }
+// The line is `uncut` and then `done`, and so is the result, in which `done` begins with the
+// groove. Under an overhang the line passes the same height again, and only its first pass is cut.
+fn cut(
+  uncut: [Vertex],
+  done: [Vertex],
+  groove: Groove,
+  source: Source,
+) -> (List<Vertex>, List<Vertex>) {
+  claim result.1.any(vertex => vertex.source == source)
+  claim every vertex in done { result.1.has(vertex) }
+  claim every vertex in uncut {
+    result.0.has(vertex) or result.1.has(vertex) or removes(groove, vertex.point)
+  }
+
   claim every points: List<Point> {
-    if visits(line, points) and spares(groove, points) { visits(result, points) }
+    if visits(uncut + done, points) and spares(groove, points) {
+      visits(result.0 + result.1, points)
+    }
   }
 
-  end = line.find_where(vertex => vertex.point.y <= groove.lower_edge())
+  end = uncut.find_where(vertex => vertex.point.y <= groove.lower_edge())
     else panic("the groove ends on the wall")
-  start = line[..end].find_last_where(vertex => vertex.point.y >= groove.upper_edge())
+  start = uncut[..end].find_last_where(vertex => vertex.point.y >= groove.upper_edge())
     else panic("the groove begins on the wall")
-  notch = hollow(line[start].point, line[end].point, F64(micrometers(groove.depth)))
+  notch = hollow(uncut[start].point, uncut[end].point, F64(micrometers(groove.depth)))
     .map(point => Vertex { point, source })
-  (above, below) = (line[..start + 1], line[end..])
+  (above, below) = (uncut[..start + 1], uncut[end..] + done)
   prove every points: List<Point> {
-    if visits(line, points) and spares(groove, points) { visits(above + notch + below, points) }
+    if visits(uncut + done, points) and spares(groove, points) {
+      visits(above + notch + below, points)
+    }
   } by {
-    route.visits_by_detour(above, line[start + 1..end], notch, below, points)
+    route.visits_by_detour(above, uncut[start + 1..end], notch, below, points)
   }
 
-  above + notch + below
+  (above, notch + below)
 }
 
 // Half an ellipse between two points, without them.

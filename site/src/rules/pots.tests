@@ -182,7 +182,9 @@ pub fn storage_jar(neck: Reading) -> Vessel {
 // Its shoulder is nearly flat, and has a groove at each of these heights.
 pub fn shouldered_jar(tops: [Height]) -> Vessel {
   Vessel {
-    ..standing_on(:flat, [reading(100, 25, 6), angle(80, 22, 6), angle(70, 80, 6), reading(0, 50, 6)]),
+    ..standing_on(:flat, [
+      reading(100, 25, 6), angle(80, 22, 6), angle(70, 80, 6), reading(0, 50, 6),
+    ]),
     grooves: tops.map(top => Groove { top, width: 0.5, depth: 1.5 }),
   }
 }
