@@ -1,7 +1,10 @@
 // Ways for the other tests to measure what's drawn. Lengths are in micrometers.
+import ./figure { Figure }
 import ./geometry { Point }
 import ./outline { Vertex, segments }
+import ./section { Section }
 import ./vector { Vector }
+import ./vessel { Mm, Vessel }
 
 pub fn distance_to(line: [Vertex], point: Point) -> F64 {
   segments(line)
@@ -12,4 +15,22 @@ pub fn distance_to(line: [Vertex], point: Point) -> F64 {
       })
       .min()
     else panic("a face has a segment")
+}
+
+pub fn figure_of(pot: Vessel) -> Figure { figure.draw(pot, Section(pot)) }
+
+// A level line that reaches from the center line, or beyond it, to `end` on the right.
+pub data Across { end: Point, is_dashed: Bool }
+
+// These are from the top down.
+pub fn lines_across(pot: Vessel) -> List<Across> {
+  figure_of(pot).strokes.filter_map(stroke => {
+    (from, to) = (stroke.from.point, stroke.to.point)
+    if from.y == to.y and from.x <= 0 < to.x { Across { end: to, is_dashed: stroke.pen.is_dashed } } else { none }
+  })
+}
+
+// The heights of those lines, to the nearest tenth of a millimeter.
+pub fn levels_of(pot: Vessel, is_dashed: Bool = false) -> List<Mm> {
+  lines_across(pot).filter(line => line.is_dashed == is_dashed).map(line => Mm.units((line.end.y + 50).floor_div(100)))
 }

@@ -1,8 +1,10 @@
 // The right half, against a plain model of what's seen from the side: at each height, that's
 // whatever is furthest from the axis.
+import ./calipers { levels_of }
 import ./figure { Stroke }
-import ./pots { crowded_bowl, ledged_pot }
+import ./pots { crowded_bowl, ledged_pot, sample }
 import ./section { Section }
+import ./vessel { Mm, Span }
 
 // In micrometers, since a vertex that's added at a level is rounded.
 const tolerance = 3.0
@@ -124,4 +126,17 @@ test "only the rim line crosses the center line" {
     right_half(pot, Section(pot)).filter(stroke => min(stroke.from.point.x, stroke.to.point.x) < 0)
   expect across.size == if pot.rim == :missing { 0 } else { 1 }
   expect across.all(stroke => stroke.to.point == pot.readings[0].point())
+}
+
+test "a sherd's edge makes no line across a smooth wall" {
+  bowl = Vessel { ..sample(8), extent: :parts([Span { from: each(27.4, 27.5), to: 96 }]) }
+  expect levels_of(bowl) == [96, 90, 88, 70, 68, 64, 62, 44]
+  expect levels_of(bowl, is_dashed: true) == [0]
+  jar = Vessel {
+    ..sample(1),
+    extent: :parts([Span { from: 116.4, to: 190 }, Span { from: 0, to: 38 }]),
+  }
+
+  expect levels_of(jar) == [190, 160, 137, 135, 131, 129, 0]
+    and levels_of(jar, is_dashed: true) == []
 }

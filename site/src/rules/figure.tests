@@ -1,11 +1,10 @@
+import ./calipers { figure_of }
 import ./drawing
 import ./pots {
   angle, beaded_rim_sherd, bold_pot, broken_mortarium, crowded_bowl, ledged_pot, mm, ordinary_pot,
   reading, sherd, tankard,
 }
 import ./vessel { Groove, Span }
-
-fn figure_of(vessel: Vessel) -> Figure { draw(vessel, Section(vessel)) }
 
 fn band_levels(figure: Figure, pen: Pen) -> List<Int> {
   figure.strokes
