@@ -1,8 +1,8 @@
 // The right half, against a plain model of what's seen from the side: at each height, that's
 // whatever is furthest from the axis.
-import ./calipers { levels_of }
+import ./calipers { levels_of, lines_across }
 import ./figure { Stroke }
-import ./pots { crowded_bowl, ledged_pot, sample }
+import ./pots { crowded_bowl, grooved_pot, ledged_pot, sample, surviving }
 import ./section { Section }
 import ./vessel { Mm, Span }
 
@@ -139,4 +139,24 @@ test "a sherd's edge makes no line across a smooth wall" {
 
   expect levels_of(jar) == [190, 160, 137, 135, 131, 129, 0]
     and levels_of(jar, is_dashed: true) == []
+}
+
+fn ends_of_lines(pot: Vessel) -> List<Point> { lines_across(pot).map(line => line.end) }
+
+// A sherd's edge is most likely to be taken for an angle where it all but meets a vertex.
+test "whatever survives, the lines across the pot are those of the whole one" {
+  seed = each(0..120)
+  pot = Vessel {
+    ..(if seed < 12 { sample(seed + 1) } else { grooved_pot(u64(seed)) }),
+    extent: :whole,
+  }
+
+  outside = (Section(pot) catch _ { return }).outside
+  (top, whole) = (pot.readings[0].height, ends_of_lines(pot))
+  for vertex in outside {
+    tenths = (vertex.point.y + 50).floor_div(100)
+    if 0 < (100 * tenths - vertex.point.y).abs() <= 3 {
+      expect ends_of_lines(surviving(pot, Mm.units(tenths), top)) == whole
+    }
+  }
 }
