@@ -26,11 +26,17 @@ pub data Across { end: Point, is_dashed: Bool }
 pub fn lines_across(pot: Vessel) -> List<Across> {
   figure_of(pot).strokes.filter_map(stroke => {
     (from, to) = (stroke.from.point, stroke.to.point)
-    if from.y == to.y and from.x <= 0 < to.x { Across { end: to, is_dashed: stroke.pen.is_dashed } } else { none }
+    if from.y == to.y and from.x <= 0 < to.x {
+      Across { end: to, is_dashed: stroke.pen.is_dashed }
+    } else {
+      none
+    }
   })
 }
 
 // The heights of those lines, to the nearest tenth of a millimeter.
 pub fn levels_of(pot: Vessel, is_dashed: Bool = false) -> List<Mm> {
-  lines_across(pot).filter(line => line.is_dashed == is_dashed).map(line => Mm.units((line.end.y + 50).floor_div(100)))
+  lines_across(pot)
+    .filter(line => line.is_dashed == is_dashed)
+    .map(line => Mm.units((line.end.y + 50).floor_div(100)))
 }

@@ -1,6 +1,9 @@
 // What can be seen of a vessel from outside, which is the right half of its drawing.
 import ./geometry { Point }
-import ./outline { Segment, Vertex, crossing, has_no_repeat, is_split, segments, split_at }
+import ./grooves
+import ./outline {
+  Segment, Vertex, crossing, has_no_repeat, is_split, segments, split_at, without_repeats,
+}
 import ./route { visits }
 import ./vector { Vector }
 import ./vessel { Vessel, is_between, micrometers }
@@ -107,11 +110,15 @@ pub fn past_flange(vessel: Vessel, line: Segment) -> Segment? {
 }
 
 // The level lines that the base and each angle and groove make across the pot.
-pub fn bands(vessel: Vessel, outside: [Vertex]) -> List<Segment> {
+// They come from the wall as it was made, and not from its section, where a sherd's edge may add a
+// step that's too short to have a true direction.
+pub fn bands(vessel: Vessel) -> List<Segment> {
   claim every line in result {
     line.from.point.y == line.to.point.y and line.from.point.x == 0
   }
 
+  grooved = grooves.cut_all(wall.faces(vessel).outside, vessel.grooves)
+  outside = without_underside(vessel, without_repeats(grooved))
   var lines = List<Segment>()
   for index, vertex in outside {
     if is_edge(vessel, outside, index) and is_in_sight(outside, vertex.point, vertex.point) {

@@ -7,7 +7,7 @@ import ./remains { Remains }
 import ./route { visits }
 import ./section { Section }
 import ./vector { Vector }
-import ./vessel { Vessel, is_between, micrometers }
+import ./vessel { Vessel, is_between }
 
 // They're used in this order, and the dashed ones have to come last.
 pub table Pen  | is_dashed: Bool {
@@ -198,7 +198,7 @@ pub fn draw(vessel: Vessel, section: Section) -> Figure {
   Figure { strokes: cut, clay } = cut_wall(vessel, section)
   side = elevation.without_underside(vessel, section.outside)
   spec left = cut
-  strokes = cut + contours(vessel, side) + details(vessel, section, side) + breaks(vessel, section)
+  strokes = cut + contours(vessel, side) + details(vessel, section) + breaks(vessel, section)
   prove strokes[..left.size] == left
 
   spec line = split_at(side, elevation.turning_levels(side))
@@ -276,15 +276,13 @@ fn contours(vessel: Vessel, side: [Vertex]) -> List<Stroke> {
   inked(elevation.silhouette(side) + elevation.base_line(vessel), :contour, vessel.remains())
 }
 
-fn details(vessel: Vessel, section: Section, side: [Vertex]) -> List<Stroke> {
+fn details(vessel: Vessel, section: Section) -> List<Stroke> {
   claim is_inked(result, vessel.remains()) and (every stroke in result { stroke.pen != :cut })
   claim every stroke in result { has_true_pen(stroke, vessel.remains()) }
   claim if vessel.rim != :missing { has_rim_line(result, vessel) }
 
-  // A step of a micrometer has no true direction, and would be taken for an angle.
-  floor = vessel.remains().guessed_floor.map(top => micrometers(top) + 1)
-  level = elevation.rim_line(vessel)
-    + elevation.bands(vessel, side.filter(vertex => vertex.point.y != floor))
+  // What survives only chooses their pens.
+  level = elevation.rim_line(vessel) + elevation.bands(Vessel { ..vessel, extent: :whole })
   inked(level + center_line(section, vessel.remains()), :detail, vessel.remains())
 }
 
