@@ -1,4 +1,6 @@
-import ./pots { grooved_pot, shouldered_jar }
+import ./calipers { figure_of, levels_of, lines_across }
+import ./finding
+import ./pots { grooved_pot, mm, sample, shouldered_jar, surviving }
 import ./section { Section }
 import ./vessel { Height }
 
@@ -39,4 +41,26 @@ test "the order of the grooves makes no difference to the outline, or to whether
   pot = grooved_pot(u64(each(0..500)))
   reversed = Vessel { ..pot, grooves: pot.grooves.reversed() }
   expect (outline_of(pot) catch _ { [] }) == (outline_of(reversed) catch _ { [] })
+}
+
+test "a shallow groove on a flagon has a line at each edge, and a click on either finds it" {
+  flagon = Vessel { ..sample(2), grooves: [Groove { top: 155, width: 3, depth: each(0.3, 0.1) }] }
+  added = lines_across(flagon).filter(line => not lines_across(sample(2)).has(line))
+  expect added.map(line => (line.end.y, (line.end.x + 50) / 100, line.is_dashed))
+    == [(155_000, 382, false), (152_000, 445, false)]
+  expect finding.source_near(figure_of(flagon), each(mm(20, 155), mm(20, 152)), 1000.0)
+    == :groove(0)
+}
+
+test "a wide, shallow groove has both its lines, and each is dashed if its height is guessed" {
+  pot = Vessel { ..sample(11), bands: [], grooves: [Groove { top: 125, width: 8, depth: 0.5 }] }
+  expect levels_of(pot) == [205, 182, 125, 117, 0]
+  expect levels_of(surviving(pot, 120, 205)) == [205, 182, 125]
+  expect levels_of(surviving(pot, 120, 205), is_dashed: true) == [117, 0]
+}
+
+test "on a flat shoulder, each groove's lines reach out to its edges" {
+  lines = lines_across(shouldered_jar([77, 76, 75])).filter(line => 70_000 < line.end.y < 80_000)
+  expect lines.map(line => (line.end.y / 100, (line.end.x + 50) / 100))
+    == [(770, 394), (765, 423), (760, 452), (755, 481), (750, 510), (745, 539)]
 }
