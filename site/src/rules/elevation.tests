@@ -1,6 +1,6 @@
 // The right half, against a plain model of what's seen from the side: at each height, that's
 // whatever is furthest from the axis.
-import ./calipers { levels_of, lines_across }
+import ./calipers { Across, levels_of, lines_across }
 import ./figure { Stroke }
 import ./pots { crowded_bowl, grooved_pot, ledged_pot, sample, surviving }
 import ./section { Section }
@@ -159,4 +159,29 @@ test "whatever survives, the lines across the pot are those of the whole one" {
       expect ends_of_lines(surviving(pot, Mm.units(tenths), top)) == whole
     }
   }
+}
+
+test "each groove has a line at each edge that's in sight, and adds no other" {
+  var edges_seen = 0
+  for seed in u64(0)..1000 {
+    pot = grooved_pot(seed)
+    outside = (Section(Vessel { ..pot, extent: :whole }) catch _ { continue }).outside
+    lines = lines_across(pot)
+    var allowed = ends_of_lines(Vessel { ..pot, grooves: [] }).map(end => end.y)
+    for index, groove in pot.grooves {
+      first = outside.find_where(vertex => vertex.source == :groove(index)) else panic("it's cut")
+      last = outside.find_last_where(vertex => vertex.source == :groove(index)) else first
+      allowed.extend([groove.upper_edge(), groove.lower_edge()])
+      for end in [outside[first - 1].point, outside[last + 1].point].filter(
+        edge => is_seen(outside, edge)
+      ) {
+        expect lines.has(Across { end, is_dashed: not pot.remains().covers(end.y, end.y) })
+        edges_seen += 1
+      }
+    }
+
+    expect lines.all(line => allowed.has(line.end.y))
+  }
+
+  expect edges_seen > 2400
 }
