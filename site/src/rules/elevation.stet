@@ -110,19 +110,27 @@ pub fn past_flange(vessel: Vessel, line: Segment) -> Segment? {
 }
 
 // The level lines that the base and each angle and groove make across the pot.
-// They come from the wall as it was made, and not from its section, where a sherd's edge may add a
-// step that's too short to have a true direction.
 pub fn bands(vessel: Vessel) -> List<Segment> {
   claim every line in result {
     line.from.point.y == line.to.point.y and line.from.point.x == 0
   }
 
-  grooved = grooves.cut_all(wall.faces(vessel).outside, vessel.grooves)
-  outside = without_underside(vessel, without_repeats(grooved))
+  // The angles are found before the wall is cut up, since the edge of a sherd or a groove may leave
+  // a step that's too short to have a true direction.
+  plain = wall.faces(vessel).outside
+  angles = angles_of(vessel, without_underside(vessel, without_repeats(plain)))
+  outside = without_underside(vessel, without_repeats(grooves.cut_all(plain, vessel.grooves)))
+
   var lines = List<Segment>()
   for index, vertex in outside {
-    if is_edge(vessel, outside, index) and is_in_sight(outside, vertex.point, vertex.point) {
-      to = Vertex { ..vertex, source: source_of_band(outside, index) }
+    groove = groove_with_edge(outside, index)
+    is_edge = groove is not none or angles.has(vertex.point)
+    is_on_rim_line = index == 0 and vessel.rim != :missing
+    if is_edge
+        and not is_on_rim_line
+        and vertex.point.x > 0
+        and is_in_sight(outside, vertex.point, vertex.point) {
+      to = Vertex { ..vertex, source: groove else vertex.source }
       lines.push(Segment { from: Vertex { ..to, point: Point { x: 0, y: to.point.y } }, to })
     }
   }
@@ -132,14 +140,23 @@ pub fn bands(vessel: Vessel) -> List<Segment> {
 }
 
 // The edges of a groove belong to the wall, but the lines that they make belong to the groove.
-fn source_of_band(outside: [Vertex], index: Int) -> outline.Source {
+fn groove_with_edge(outside: [Vertex], index: Int) -> outline.Source? {
+  if outside[index].source is :groove(_) { return none }
   neighbors = outside[max(index - 1, 0)..min(index + 2, outside.size)]
-  (neighbors.first_where(vertex => vertex.source is :groove(_)) else outside[index]).source
+  neighbors.first_where(vertex => vertex.source is :groove(_))?.source
 }
 
-fn is_edge(vessel: Vessel, outside: [Vertex], index: Int) -> Bool {
+fn angles_of(vessel: Vessel, outside: [Vertex]) -> List<Point> {
+  var angles = List<Point>()
+  for index in 1..outside.size {
+    if is_angle(vessel, outside, index) { angles.push(outside[index].point) }
+  }
+
+  angles
+}
+
+fn is_angle(vessel: Vessel, outside: [Vertex], index: Int) -> Bool {
   if index == outside.size - 1 { return not base_line(vessel).is_empty() }
-  if index == 0 or outside[index].source is :groove(_) { return false }
   point = outside[index].point
   arriving = Vector.between(outside[index - 1].point, point).with_length(1.0)
   leaving = Vector.between(point, outside[index + 1].point).with_length(1.0)
