@@ -1,6 +1,8 @@
 // Walls that are read on a round lip, or just under it.
-import ./calipers { distance_to }
-import ./pots { angle, nooked_sherd, reading, rim_sherd, storage_jar, traced_sherd }
+import ./calipers { distance_to, levels_of }
+import ./pots {
+  angle, everted_rim, nooked_sherd, reading, rim_sherd, storage_jar, traced_sherd, upright_rim,
+}
 import ./section { Section }
 import ./vessel { Vessel }
 
@@ -33,6 +35,7 @@ test "a wall that's read on a plain lip gives way to the lip's width" {
     reading(0, 97, 6), reading(-5, 99, 6), reading(-10, 97, 6), reading(-15, 95, 6),
     reading(-20, 92, 6),
   ])
+  expect levels_of(pot) == [0]
   inside = Section(pot).inside
   pot.readings[1].wall = 2
   expect Section(pot).inside == inside
@@ -79,4 +82,11 @@ test "a neck may be read again just below the bead, though the two thicknesses c
     reading(0, 130, 10.8), angle(-9, 134, 7.4), reading(-10, 134, 7.4), reading(-20, 137, 7.4),
   ])
   expect clay_at(pot, each(1, 2)).is_near(7.4, 0.3)
+}
+
+test "a rounded lip that's read on has no line across it, unless that reading is ticked" {
+  var pot = each(upright_rim(), everted_rim())
+  expect levels_of(pot) == [0]
+  pot.readings[1].is_angle = true
+  expect levels_of(pot) == [0, pot.readings[1].height]
 }

@@ -172,6 +172,21 @@ pub fn sample(number: Int) -> Vessel { samples.gathered().vessels[number - 1] }
 
 pub fn rim_sherd(rim: Rim, readings: [Reading]) -> Vessel { Vessel { id: 1, readings, rim } }
 
+// These two are plain rims whose second reading is on the lip.
+pub fn upright_rim() -> Vessel {
+  rim_sherd(:rounded, [
+    reading(0, 94.5, 5), reading(-3, 97.5, 5), reading(-6, 97, 5), reading(-9, 96.5, 5),
+    reading(-12, 96, 5),
+  ])
+}
+
+pub fn everted_rim() -> Vessel {
+  rim_sherd(:rounded, [
+    reading(0, 83, 6), reading(-5, 84, 6), reading(-10, 79, 6), reading(-15, 74, 6),
+    reading(-20, 70, 6), reading(-25, 71, 6),
+  ])
+}
+
 // The sample storage jar, with another reading under its bead.
 pub fn storage_jar(neck: Reading) -> Vessel {
   var jar = sample(12)
