@@ -90,3 +90,17 @@ test "a rounded lip that's read on has no line across it, unless that reading is
   pot.readings[1].is_angle = true
   expect levels_of(pot) == [0, pot.readings[1].height]
 }
+
+test "a plain rim that's read at even steps has just the rim's line, and one for a ticked reading" {
+  var pot = traced_sherd(u64(each(0..500)), :rounded)
+  expect levels_of(pot) == [0]
+  pot.readings[1].is_angle = true
+  expect levels_of(pot) == [0, pot.readings[1].height]
+}
+
+test "a lip has no line above a ticked neck, and a rounded one has none above a smooth neck" {
+  pot = nooked_sherd(u64(each(0..500)))
+  [_, neck, _, _] = pot.readings else return
+  if neck.is_angle { expect levels_of(pot) == [0, neck.height] }
+  if not neck.is_angle and pot.rim == :rounded { expect levels_of(pot) == [0] }
+}
