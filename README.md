@@ -57,7 +57,7 @@ REVIEWS.md lists the bugs that have been found in what isn't proved.
 | A click on the cut wall finds its measurement. | Each point of the cut wall is labeled with a measurement, and keeps that label when it's drawn. In the hole or on its edge, the label is the base (drawing.stet). | That it's the right measurement, and that a click takes the nearest stroke. |
 | The wall is as thick as it was measured. | Nothing. | Each thickness between the lip and the floor, and the floor's own, on the samples and on steep, thick and flanged generated pots. A neck that's read right under the lip, on 1,000 generated rims. Between readings, that a smooth wall never swells, and that an ordinary one loses at most a tenth. |
 | Each groove is drawn as it was measured. | Each groove's hollow is put into the outline, and no other groove takes it away. No groove cuts away a reading (grooves.stet). | Its width and its depth, and that the grooves' order makes no difference, on generated rows of them. That it has a line at each edge that's in sight, and adds no other. |
-| With a rim and a base, the outside half is closed. | Its rim line, its base line and the stretches in sight are all drawn (drawing.stet). No claim rules out an extra line across it. | That what survives adds no line across it. That they leave no gap where one goes behind another, that each ticked angle in sight has its line, and that nothing hidden is drawn. These are compared with a model of what's seen from the side, on generated pots. |
+| With a rim and a base, the outside half is closed. | Its rim line, its base line and the stretches in sight are all drawn (drawing.stet). No claim rules out an extra line across it. | That what survives adds no line across it, and that a Rounded lip has none unless it's ticked. That they leave no gap where one goes behind another, that each ticked angle in sight has its line, and that nothing hidden is drawn. These are compared with a model of what's seen from the side, on generated pots. |
 | A rim has a rim line. | Whatever its kind, a level stroke runs from the top reading on the left to the top reading on the right. It's solid exactly if its height survives (drawing.stet). | That a Missing rim has none, and that no other line crosses the center line. |
 | A base has a base line. | Whatever its kind, a level stroke runs from the last reading to the center line on the right, unless that reading's radius is 0. It's solid exactly if its height survives (drawing.stet). | That a Missing base has none. |
 | Typing doesn't reorder a profile. | A reading goes first if it's higher than all the others, and otherwise last. Sorting keeps every reading, and puts them from the highest down (vessel.stet). | That sorting keeps ties in their order. |
@@ -129,6 +129,8 @@ These came from wider runs than the tests make.
 - On the right, a place is hidden only if the pot is wider both just above it and just below it.
   Each ticked angle in sight has a line from the center line, but a break has none, even if it's
   ticked. Where such lines share a height, a click finds the innermost ticked angle.
+- An unticked bend of more than 35° has a line too, except on a Rounded lip or where that meets the
+  neck, and on a bead whose nook is ticked. The hem of an overhang always has one.
 - What survives decides which lines across the pot are dashed, and never adds or removes one.
 - The base line is part of the outline, and is as heavy. A click on it finds the last reading, or on
   the inner half of a Flat one, the base.

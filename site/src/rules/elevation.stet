@@ -1,6 +1,7 @@
 // What can be seen of a vessel from outside, which is the right half of its drawing.
 import ./geometry { Point }
 import ./grooves
+import ./lip
 import ./outline {
   Segment, Vertex, crossing, has_no_repeat, is_split, segments, split_at, without_repeats,
 }
@@ -160,7 +161,10 @@ fn is_angle(vessel: Vessel, outside: [Vertex], index: Int) -> Bool {
   point = outside[index].point
   arriving = Vector.between(outside[index - 1].point, point).with_length(1.0)
   leaving = Vector.between(point, outside[index + 1].point).with_length(1.0)
-  arriving.dot(leaving) < sharp_bend or turns_back(outside, index) or is_ticked(vessel, point)
+  is_sharp = arriving.dot(leaving) < sharp_bend
+    and not (outside[index].source is :reading(near)
+      and lip.is_smooth(vessel.rim, vessel.readings, near))
+  is_sharp or turns_back(outside, index) or is_ticked(vessel, point)
 }
 
 fn is_ticked(vessel: Vessel, point: Point) -> Bool {

@@ -76,6 +76,14 @@ pub fn tucked_neck(rim: Rim, readings: [Reading]) -> Int? {
   none
 }
 
+// Whether the outline is a smooth lip round about this reading, however it's bent to meet those
+// that were taken there. A bead has an angle beneath it, unless she has ticked that herself.
+pub fn is_smooth(rim: Rim, readings: [Reading], index: Int) -> Bool {
+  reaches(rim, readings[0], readings[index].point())
+    and (rim == :rounded
+      or (tucked_neck(rim, readings) is some(neck) and index < neck and readings[neck].is_angle))
+}
+
 // This is in degrees, from 0 for straight down to 90 for outward. Straight up is -180.
 fn heading(from: Point, to: Point) -> F64 {
   back = Vector.between(to, from)
