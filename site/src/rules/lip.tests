@@ -4,7 +4,7 @@ import ./pots {
   angle, everted_rim, nooked_sherd, reading, rim_sherd, storage_jar, traced_sherd, upright_rim,
 }
 import ./section { Section }
-import ./vessel { Vessel }
+import ./vessel { Mm, Vessel }
 
 // From a reading to the nearest place on the inside, in millimeters.
 fn clay_at(pot: Vessel, index: Int) -> F64 {
@@ -103,4 +103,20 @@ test "a lip has no line above a ticked neck, and a rounded one has none above a 
   [_, neck, _, _] = pot.readings else return
   if neck.is_angle { expect levels_of(pot) == [0, neck.height] }
   if not neck.is_angle and pot.rim == :rounded { expect levels_of(pot) == [0] }
+}
+
+test "a neck that's as thick as its lip is drawn so, even just beyond the lip's width" {
+  neck = Reading {
+    height: Mm.units(-each(100..121)),
+    radius: each(97, 99, 100),
+    wall: 10,
+    is_angle: each(false, true),
+  }
+
+  pot = rim_sherd(each(Rim.rounded, Rim.beaded), [
+    reading(0, 100, 10),
+    neck,
+    reading(-40, each(95, 115), 10),
+  ])
+  expect (if neck.is_angle { 8.5 } else { 9.0 }) <= clay_at(pot, 1) <= 10.01
 }
