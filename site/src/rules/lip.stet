@@ -10,7 +10,7 @@ pub data Lip {
   inside: List<Point>,
   // Where the outside of the wall is heading as it rises into the lip.
   wall_top: Point,
-  // Where it meets the neck, if that's tucked in within its reach. Then `inside` is the whole inner
+  // Where it meets the neck, if that's tucked right in under it. Then `inside` is the whole inner
   // half of the lip, which neck.stet trims.
   neck: Point? = none,
 }
@@ -22,6 +22,9 @@ const bead_curl = 55.0
 
 // An outline that turns outward from the lip's curve by more degrees than this has left the lip.
 const neck_turn = 35.0
+
+// This is a multiple of the wall's thickness.
+const room_for_wall = 1.25
 
 // The lip's curve stops this many degrees short of a tucked neck, which may not be right on it.
 const neck_approach = 30.0
@@ -41,7 +44,7 @@ pub fn shape(rim: Rim, top: Reading, below: Reading) -> Lip? {
   }
 }
 
-// A round lip, over a neck that it reaches.
+// A round lip, over a neck that it crowds.
 pub fn tucked(top: Reading, neck: Point) -> Lip? {
   (crown, radius) = (top.point(), micrometers(try top.wall) / 2)
   center = Point { x: crown.x, y: crown.y - radius }
@@ -59,12 +62,22 @@ pub fn reaches(rim: Rim, top: Reading, point: Point) -> Bool {
   (rim is :rounded | :beaded) and Vector.between(top.point(), point).length() <= width
 }
 
-// The position of the reading where a round lip meets the neck, if that's within its reach. It's
-// the first wall at which the outline turns outward to go on to the next, and not back up a hook.
+// Whether a round lip leaves no room for a wall of its own above this reading. One that's nearly as
+// thick as the lip needs more than the lip's width.
+pub fn crowds(rim: Rim, top: Reading, reading: Reading) -> Bool {
+  width = top.wall else return false
+  needed = F64(micrometers(min(reading.wall else 0, width))) * room_for_wall
+  reaches(rim, top, reading.point())
+    or (rim is :rounded | :beaded
+      and Vector.between(top.point(), reading.point()).length() <= needed)
+}
+
+// The position of the reading where a round lip meets the neck, if it crowds that reading. It's the
+// first wall at which the outline turns outward to go on to the next, and not back up a hook.
 pub fn tucked_neck(rim: Rim, readings: [Reading]) -> Int? {
   for index in 1..readings.size {
     point = readings[index].point()
-    if readings[index].wall is none or not reaches(rim, readings[0], point) { continue }
+    if readings[index].wall is none or not crowds(rim, readings[0], readings[index]) { continue }
     next = try readings[index + 1..].first_where(reading => reading.wall is not none)
 
     // Under a hook, the outline has curled further round than the lip's own curve.
@@ -79,7 +92,7 @@ pub fn tucked_neck(rim: Rim, readings: [Reading]) -> Int? {
 // Whether the outline is a smooth lip round about this reading, however it's bent to meet those
 // that were taken there. A bead has an angle beneath it, unless she has ticked that herself.
 pub fn is_smooth(rim: Rim, readings: [Reading], index: Int) -> Bool {
-  reaches(rim, readings[0], readings[index].point())
+  crowds(rim, readings[0], readings[index])
     and (rim == :rounded
       or (tucked_neck(rim, readings) is some(neck) and index < neck and readings[neck].is_angle))
 }

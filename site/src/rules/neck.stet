@@ -1,4 +1,4 @@
-// The inside of a tucked neck, which is one that's read within a round lip's width of its crown.
+// The inside of a tucked neck, which is one that's read right under a round lip.
 // There's no wall between the two to follow, so the inside is drawn tight round both.
 import ./curve { Step }
 import ./geometry { Point, segments_meet, turn }
@@ -27,17 +27,17 @@ pub fn inside(
   clearance = lip.arc(neck.point(), rounded(thicknesses[0] * along.dot(below)), 270.0)
     .map(point => Vertex { point, source: :reading(gauged[0]) })
 
-  // A wall that the lip doesn't reach is never cut off, though it may be part of a loop.
+  // A wall that the lip doesn't crowd is never cut off, though it may be part of a loop.
   stretches = lining.stretches(spans, thicknesses, start)
-  reached = gauged.find_where(
-    index => not lip.reaches(vessel.rim, top, vessel.readings[index].point())
+  crowded = gauged.find_where(
+    index => not lip.crowds(vessel.rim, top, vessel.readings[index])
   ) else spans.size
-  wall = cut_off(stretches[..reached].flatten(), crown.point.y)
+  wall = cut_off(stretches[..crowded].flatten(), crown.point.y)
   clay = (inner_lip + cut_off(clearance, crown.point.y)).filter(
     vertex => Vector.between(vertex.point, wall[0].point).dot(along) > 0.0
   )
   upper = [crown] + tight_round(clay, crown.point, wall[0].point) + wall
-  without_loops(upper + stretches[reached..].flatten(), upper.size + stretches[reached].size)[1..]
+  without_loops(upper + stretches[crowded..].flatten(), upper.size + stretches[crowded].size)[1..]
 }
 
 // Whatever would stand higher than this level is level with it.
