@@ -40,3 +40,17 @@ pub fn levels_of(pot: Vessel, is_dashed: Bool = false) -> List<Mm> {
     .filter(line => line.is_dashed == is_dashed)
     .map(line => Mm.units((line.end.y + 50).floor_div(100)))
 }
+
+// The radii at which the edge of a black shape crosses a level, from the axis outward. The level
+// must be between two whole micrometers, so that no corner is on it.
+pub fn black_at(shape: [Point], level: F64) -> List<F64> {
+  var radii = List<F64>()
+  for index, to in shape {
+    from = shape[(index + 1) % shape.size]
+    if (F64(from.y) < level) != (F64(to.y) < level) {
+      radii.push(-F64(from.x) - F64(to.x - from.x) * (level - F64(from.y)) / F64(to.y - from.y))
+    }
+  }
+
+  radii.sorted_by(radius => radius.to_int_clamped())
+}

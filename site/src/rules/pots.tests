@@ -194,6 +194,18 @@ pub fn storage_jar(neck: Reading) -> Vessel {
   jar
 }
 
+// Its foot flares out through `toe` at height 4, to stand on a radius of `spread`.
+pub fn pedestal_cup(toe: Radius, spread: Radius) -> Vessel {
+  Vessel {
+    id: 1,
+    readings: [
+      reading(80, 70, 5), reading(45, 60, 5), reading(22, 25, 6), reading(12, 24, none),
+      reading(4, toe, none), reading(0, spread, none),
+    ],
+    base: Base { kind: :foot_ring, floor: 6, recess: 14, ring_width: 6 },
+  }
+}
+
 // Its shoulder is nearly flat, and has a groove at each of these heights.
 pub fn shouldered_jar(tops: [Height]) -> Vessel {
   Vessel {

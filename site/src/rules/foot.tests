@@ -1,0 +1,20 @@
+import ./calipers { black_at, figure_of }
+import ./capacity
+import ./pots { mm, pedestal_cup }
+import ./section { Section }
+import ./vessel { Radius }
+
+test "a flaring foot is as wide as its ring all the way up" {
+  (toe, spread): (Radius, Radius) = each((32, 40), (30, 42))
+  cup = pedestal_cup(toe, spread)
+  black = figure_of(cup).clay[0]
+  for level in 0..14_000 by 50 {
+    [inner, outer] = black_at(black, F64(level) + 0.5) else panic("the foot is one ring")
+    expect 5990.0 <= outer - inner <= 7000.0
+  }
+
+  expect black.filter(point => point.y == 0) == [mm(-spread, 0), mm(6 - spread, 0)]
+  expect [mm(0, 14), mm(0, 20)].all(point => black.has(point))
+  expect capacity.estimate(cup, Section(cup)) is :milliliters(amount)
+    and capacity.describe(amount) == "510 ml"
+}
