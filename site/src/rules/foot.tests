@@ -1,8 +1,8 @@
 import ./calipers { black_at, figure_of }
 import ./capacity
-import ./pots { mm, pedestal_cup }
+import ./pots { footed_cup, mm, pedestal_cup }
 import ./section { Section }
-import ./vessel { Radius }
+import ./vessel { Radius, Vessel }
 
 test "a flaring foot is as wide as its ring all the way up" {
   (toe, spread): (Radius, Radius) = each((32, 40), (30, 42))
@@ -17,4 +17,24 @@ test "a flaring foot is as wide as its ring all the way up" {
   expect [mm(0, 14), mm(0, 20)].all(point => black.has(point))
   expect capacity.estimate(cup, Section(cup)) is :milliliters(amount)
     and capacity.describe(amount) == "510 ml"
+}
+
+test "any foot that's sound when it's solid is drawn as a ring, and nowhere narrower than that" {
+  var measured = 0
+  for seed in u64(0)..500 {
+    cup = footed_cup(seed)
+    solid = Base { kind: :flat, floor: cup.base.floor + cup.base.recess }
+    _ = Section(Vessel { ..cup, base: solid }) catch _ { continue }
+    (black, width) = (figure_of(cup).clay[0], F64(micrometers(cup.base.ring_width)))
+    for level in 0..micrometers(cup.base.recess) by 100 {
+      [inner, outer, ..] = black_at(black, F64(level) + 0.5) else panic("there's a foot")
+
+      // Where the pot has no room for a ring, it's solid.
+      expect outer - inner >= min(width, outer) - 10.0
+    }
+
+    measured += 1
+  }
+
+  expect measured > 250
 }

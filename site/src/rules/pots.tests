@@ -470,3 +470,20 @@ pub fn grooved_pot(seed: u64) -> Vessel {
   dice.shuffle(edit pot.grooves)
   pot
 }
+
+// A cup on a foot-ring, whose foot has up to four readings. It may flare, step out or in, or bulge,
+// and its stem may be narrower than the ring is wide.
+pub fn footed_cup(seed: u64) -> Vessel {
+  var dice = random.new(seed)
+  var cup = pedestal_cup(32, 40), height = 200
+  cup.readings.truncate(3)
+  for _ in 0..dice.below(4) {
+    height = max(height - dice.below(2) * dice.below(120), 5)
+    cup.readings.push(fine_reading(height, 40 + dice.below(400), none, dice.below(3) == 0))
+  }
+
+  cup.readings.push(fine_reading(0, 200 + dice.below(300), none, false))
+  cup.base.recess = Mm.units(10 + dice.below(150))
+  cup.base.ring_width = Mm.units(10 + dice.below(100))
+  cup
+}
