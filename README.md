@@ -56,6 +56,7 @@ REVIEWS.md lists the bugs that have been found in what isn't proved.
 | The outline passes through every measured point. | On the left, one unbroken line of strokes passes through all the readings in the table's order, whatever the rim, base and grooves. The outside does so on the right too, and a stretch of it is only left out if the pot is wider both just above and just below its middle (drawing.stet). | The curve between readings, and the way that the dashes beyond a break point. |
 | A click on the cut wall finds its measurement. | Each point of the cut wall is labeled with a measurement, and keeps that label when it's drawn. In the hole or on its edge, the label is the base (drawing.stet). | That it's the right measurement, and that a click takes the nearest stroke. |
 | The wall is as thick as it was measured. | Nothing. | Each thickness between the lip and the floor, and the floor's own, on the samples and on steep, thick and flanged generated pots. A neck that's read right under the lip, on 1,000 generated rims. Between readings, that a smooth wall never swells, and that an ordinary one loses at most a tenth. |
+| A foot-ring is as wide as it was measured. | Nothing. | Its width at each height, and that a foot which is sound when it's solid is accepted as a ring, on generated feet. |
 | Each groove is drawn as it was measured. | Each groove's hollow is put into the outline, and no other groove takes it away. No groove cuts away a reading (grooves.stet). | Its width and its depth, and that the grooves' order makes no difference, on generated rows of them. That it has a line at each edge that's in sight, and adds no other. |
 | With a rim and a base, the outside half is closed. | Its rim line, its base line and the stretches in sight are all drawn (drawing.stet). No claim rules out an extra line across it. | That what survives adds no line across it, and that a Rounded lip has none unless it's ticked. That they leave no gap where one goes behind another, that each ticked angle in sight has its line, and that nothing hidden is drawn. These are compared with a model of what's seen from the side, on generated pots. |
 | A rim has a rim line. | Whatever its kind, a level stroke runs from the top reading on the left to the top reading on the right. It's solid exactly if its height survives (drawing.stet). | That a Missing rim has none, and that no other line crosses the center line. |
@@ -151,6 +152,9 @@ These came from wider runs than the tests make.
   lip's width, and is too thick to fit under the crown, is cut off level with it.
 - The floor takes the place of a wall thickness that's read within it. At an angle, the thickness is
   the diagonal one.
+- All the way up to **Raised by**, a foot-ring is at least **Ring width** across, measured level,
+  less any groove in it. Its hollow never widens as it rises, and ends where the stem is too narrow
+  for a ring. A Domed base stays level inside.
 - A groove's Width is measured straight down, so on a slope it's drawn wider than that across. Its
   Depth is from a straight line between its edges. The order of the grooves makes no difference.
 - However shallow it is, a groove has a line from the center line to each edge that's in sight, even

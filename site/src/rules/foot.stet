@@ -7,6 +7,9 @@ import ./vessel { Base, Mm, Reading, Thickness, micrometers }
 // It's at most a recess and a thickness above a reading.
 pub type FloorTop = Mm where -2000 <= it <= 2400
 
+// The vertices of a straight foot may stray from it by this many micrometers.
+const rounding = 5
+
 fn vertex_at(x: Int, y: Int) -> Vertex { Vertex { point: Point { x, y }, source: :base } }
 
 // The inside of a foot-ring slopes in by a third of its height.
@@ -34,6 +37,29 @@ fn splayed_ring_top(base: Base, outside: [Vertex], ceiling: Int) -> Int {
   max(top, 0)
 }
 
+// The inside of a foot-ring, from the bottom up. It's straight, except where it has to bend in to
+// keep the ring's width, and it never widens as it rises.
+fn ring_inside(base: Base, outside: [Vertex], ceiling: Int) -> List<Vertex> {
+  (lowest, width) = (outside[outside.size - 1].point, micrometers(base.ring_width))
+  (bottom, top) = (lowest.x - width, splayed_ring_top(base, outside, ceiling))
+  levels = outside.map(vertex => vertex.point.y).filter(level => lowest.y < level < ceiling)
+  points = split_at(outside, levels + [ceiling]).map(vertex => vertex.point)
+  var face: List<Vertex> = [vertex_at(bottom, lowest.y)]
+  for point in points.filter(one => lowest.y < one.y <= ceiling).sorted_by(one => (one.y, one.x)) {
+    (last, widest) = (face[face.size - 1].point, point.x - width)
+
+    // From where the stem has no room for a ring, it's solid.
+    if widest < 0 {
+      return face + [vertex_at(0, last.y + (point.y - last.y) * last.x / (last.x - widest))]
+    }
+
+    straight = bottom + (top - bottom) * (point.y - lowest.y) / (ceiling - lowest.y)
+    if widest < min(straight - rounding, last.x) { face.push(vertex_at(widest, point.y)) }
+  }
+
+  face + [vertex_at(top, ceiling)]
+}
+
 // `outside` ends at the lowest reading, and this goes on from there.
 pub fn underside(base: Base, outside: [Vertex]) -> List<Vertex> {
   lowest = outside[outside.size - 1].point
@@ -44,11 +70,7 @@ pub fn underside(base: Base, outside: [Vertex]) -> List<Vertex> {
       Knot { vertex: vertex_at(lowest.x, lowest.y), is_corner: true },
       Knot { vertex: vertex_at(0, ceiling), is_corner: false },
     ])
-    :foot_ring => [
-      vertex_at(lowest.x - micrometers(base.ring_width), lowest.y),
-      vertex_at(splayed_ring_top(base, outside, ceiling), ceiling),
-      vertex_at(0, ceiling),
-    ]
+    :foot_ring => ring_inside(base, outside, ceiling) + [vertex_at(0, ceiling)]
     :missing => []
   }
 }

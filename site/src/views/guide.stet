@@ -9,7 +9,7 @@ table Topic | title: Str       | advice: Str {
   sherds    | "Rim sherds"     | "Heights can start from any level. Put the rim at 0, give the depths below it as negative heights, and leave the base as Missing. The last reading is the break, and a flange may hang lower than that if its wall is blank."
   wall      | "The wall"       | "Measure it square to the surface. Where it's blank, the inside runs straight past, which is how to draw a cordon, a flange or a foot. Walls can only be blank for a drop of ten times the wall just before them, measured from that reading to the next one with a wall, or to the top of the floor if that comes first. List an overhang's readings in the order that a finger would meet them."
   grooves   | "Grooves"        | "Give the height of a groove's top edge. Its Width is measured straight down from there to its bottom edge, and not across the groove, so on a flat shoulder it's much less than the groove looks. Its Depth is from a straight line between the two edges."
-  base      | "The base"       | "The lowest reading is the outer edge of what the pot stands on. For a round base, give it a radius of 0 and choose Flat, and for a pointed one tick Angle too. Its wall is then the floor."
+  base      | "The base"       | "The lowest reading is the outer edge of what the pot stands on. For a round base, give it a radius of 0 and choose Flat, and for a pointed one tick Angle too. Its wall is then the floor. A foot-ring's Ring width is measured level, and it's drawn at least that wide all the way up. A Domed base is level inside."
   guesses   | "Reconstruction" | "Type guessed readings like any others, and then give the heights that survive. Everything outside them is dashed, and the vessel gets no capacity. A rim only counts in the EVEs if its height survives."
   floor     | "A lost floor"   | "If only the floor's edge survives, give the radius that it's lost within. The floor is dashed out to there, and the vessel gets no capacity. If that's blank and no sherd reaches the last reading, the whole floor is a guess, as is all that's level with it. For a worn foot under a sound floor, give 0."
   bands     | "Decoration"     | "Add a band, choose its kind and give the two heights that it lies between. Bands may touch, but not overlap. Width is one repeat measured round the pot, and Height is one measured straight down: a diamond of a lattice, or from one mark and one row of rouletting to the next. A diagonal goes one Width round as it falls one Height. A wavy line swings from the band's top to its bottom, with crests a Width apart. Marks are drawn on the right, and never in a groove or where the pot is reconstructed."
