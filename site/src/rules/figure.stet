@@ -281,8 +281,9 @@ fn details(vessel: Vessel, section: Section) -> List<Stroke> {
   claim every stroke in result { has_true_pen(stroke, vessel.remains()) }
   claim if vessel.rim != :missing { has_rim_line(result, vessel) }
 
-  // What survives only chooses their pens.
-  level = elevation.rim_line(vessel) + elevation.bands(Vessel { ..vessel, extent: :whole })
+  // What survives has no say in which lines there are, and only chooses their pens.
+  whole = Vessel { ..vessel.undecorated(), extent: :whole }
+  level = elevation.rim_line(vessel) + elevation.bands(whole)
   inked(level + center_line(section, vessel.remains()), :detail, vessel.remains())
 }
 
