@@ -64,7 +64,8 @@ test "the guide opens and closes" {
   tab = open_with([])
   tab.click("How to measure")
   expect tab.is_visible("Rim sherds") and tab.is_visible("Decoration")
-  expect tab.is_visible("A new plate")
+  expect tab.is_visible("A new plate") and tab.is_visible("Under the rim")
+  expect tab.screen().contains("Its Width is measured straight down")
   tab.click("Close")
   expect not tab.is_visible("Rim sherds")
 }

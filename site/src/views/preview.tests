@@ -1,0 +1,88 @@
+// The rules' tests measure a figure. These read the same necks, grooves and feet back from the ink.
+import test_tabs { css }
+import ../rules/artwork { Projection }
+import ../rules/calipers { figure_of, lines_across }
+import ../rules/geometry { Bounds }
+import ../rules/plate
+import ../rules/pots {
+  angle, everted_rim, gathered, mm, pedestal_cup, sample, shouldered_jar, storage_jar, surviving,
+  upright_rim,
+}
+import ../rules/printing { Mark, marks_in }
+import ../rules/report { Report }
+import ../rules/vector { Vector }
+import ../rules/vessel { Groove, Vessel }
+import ../visits { click_at, enter, figures, marks_on, open_with }
+
+with test_tabs
+
+fn on_board(pot: Vessel) -> Projection {
+  Projection.fitted(Bounds.around(figure_of(pot).points()), 160.0, 140.0, 14.0)
+}
+
+// The cut is inked all round, and the solid lines from the center line are just the pot's own.
+fn expect_ink(pot: Vessel, marks: [Mark], projection: Projection) {
+  for stroke in figure_of(pot).strokes.filter(one => one.pen == :cut) {
+    (x, y) = projection.on_paper(stroke.to.point)
+    expect marks.any(mark => mark.width == 0.08 and mark.distance_to(Vector { x, y }) < 0.01)
+  }
+
+  beside_axis = projection.x + 1.0
+  levels = marks
+    .filter(
+      mark => mark.width == 0.18
+        and mark.from.x < beside_axis < mark.from.x + mark.length * mark.direction.x
+    )
+    .map(mark => projection.on_vessel(mark.from.x, mark.from.y).y)
+  solid = lines_across(pot).filter(line => not line.is_dashed)
+  expect levels.size == solid.size
+  for index, line in solid { expect (levels[index] - line.end.y).abs() < 50 }
+}
+
+test "a neck, a groove and a foot are the same in the preview, on the plate and in a saved SVG" {
+  pot = each(
+    storage_jar(angle(320, 96, 12)),
+    Vessel { ..sample(2), grooves: [Groove { top: 155, width: 3, depth: 0.1 }] },
+    surviving(
+      Vessel { ..sample(11), bands: [], grooves: [Groove { top: 125, width: 8, depth: 0.5 }] },
+      120,
+      205,
+    ),
+    pedestal_cup(30, 42),
+    shouldered_jar([77, 76, 75]),
+    surviving(sample(8), 27.5, 96),
+    upright_rim(),
+    everted_rim(),
+  )
+  tab = open_with([pot])
+  expect_ink(pot, marks_on(tab, ".board"), on_board(pot))
+  tab.click("Plates")
+  whole = Report(gathered([pot]))
+  on_plate = plate.projection_of(whole.entries[0], whole.scale) else panic("it's drawn")
+  expect_ink(pot, marks_on(tab, ".plate"), on_plate)
+  tab.click("Save plate 1 as SVG")
+  expect_ink(pot, marks_in(tab.downloads()[0].text()), on_plate)
+}
+
+test "the wall that's typed under a bead is drawn" {
+  tab = open_with([sample(12)])
+  enter(tab, "Height 2", "319")
+  enter(tab, "Radius 2", "98")
+  enter(tab, "Wall 2", "8")
+  jar = storage_jar(angle(319, 98, 8))
+  expect_ink(jar, marks_on(tab, ".board"), on_board(jar))
+}
+
+test "a click on either line of a shallow groove goes to it" {
+  tab = open_with([sample(2)])
+  enter(tab, "Next groove's height", "155")
+  enter(tab, "Width 1", "3")
+  enter(tab, "Depth 1", "0.3")
+  (x, y) = on_board(sample(2)).on_paper(mm(20, each(155, 152)))
+  click_at(tab, ".board", x, y)
+  expect tab.texts(css(".measurement")) == ["Groove 1: top 155, width 3, depth 0.3"]
+}
+
+test "a cup on a flaring foot is drawn, and has its capacity" {
+  expect figures(open_with([pedestal_cup(30, 42)])) == ["140 mm", "84 mm", "80 mm", "about 510 ml"]
+}
