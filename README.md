@@ -25,13 +25,6 @@ It opens with twelve sample vessels, whose measurements are invented. **New** cl
 
 **Save a copy** writes everything to a file that **Open** reads back.
 
-## An open question
-
-What should a **Plate number** do if it's no higher than the plate before? Two plates can't share a
-number, or the catalog wouldn't say where a vessel is. Numbers have never gone down either, and the
-ticket only lets them skip. So for now such a plate takes the next number, even if the lower one is
-free, and the page says so.
-
 ## The rules, and what's proved
 
 The claims are in site/src/rules. Two words in the table need explaining:
@@ -49,7 +42,7 @@ These gaps apply to the whole table:
 - Outside the hole, what survives goes by height alone. So a restored flange that's level with a
   sherd is drawn solid, and doesn't take away the capacity.
 
-REVIEWS.md lists the bugs that have been found in what isn't proved.
+REVIEWS.md has the reviews of what isn't proved. The bugs that remain are among the known limits.
 
 | Rule | Proved | Only tested |
 |-|-|-|
@@ -58,7 +51,7 @@ REVIEWS.md lists the bugs that have been found in what isn't proved.
 | The wall is as thick as it was measured. | Nothing. | Each thickness between the lip and the floor, and the floor's own, on the samples and on steep, thick and flanged generated pots. A neck that's read right under the lip, on 1,000 generated rims. Between readings, that a smooth wall never swells, and that an ordinary one loses at most a tenth. |
 | A foot-ring is as wide as it was measured. | Nothing. | Its width at each height, and that a foot which is sound when it's solid is accepted as a ring, on generated feet. |
 | Each groove is drawn as it was measured. | Each groove's hollow is put into the outline, and no other groove takes it away. No groove cuts away a reading (grooves.stet). | Its width and its depth, and that the grooves' order makes no difference, on generated rows of them. That it has a line at each edge that's in sight, and adds no other. |
-| With a rim and a base, the outside half is closed. | Its rim line, its base line and the stretches in sight are all drawn (drawing.stet). No claim rules out an extra line across it. | That what survives adds no line across it, and that a Rounded lip has none unless it's ticked. That they leave no gap where one goes behind another, that each ticked angle in sight has its line, and that nothing hidden is drawn. These are compared with a model of what's seen from the side, on generated pots. |
+| With a rim and a base, the outside half is closed. | Its rim line, its base line and the stretches in sight are all drawn (drawing.stet). No claim rules out an extra line across it. | That they leave no gap where one goes behind another, that each ticked angle in sight has its line, and that nothing hidden is drawn. These are compared with a model of what's seen from the side, on generated pots. That what survives adds no line across it, and that a Rounded lip has none unless it's ticked. |
 | A rim has a rim line. | Whatever its kind, a level stroke runs from the top reading on the left to the top reading on the right. It's solid exactly if its height survives (drawing.stet). | That a Missing rim has none, and that no other line crosses the center line. |
 | A base has a base line. | Whatever its kind, a level stroke runs from the last reading to the center line on the right, unless that reading's radius is 0. It's solid exactly if its height survives (drawing.stet). | That a Missing base has none. |
 | Typing doesn't reorder a profile. | A reading goes first if it's higher than all the others, and otherwise last. Sorting keeps every reading, and puts them from the highest down (vessel.stet). | That sorting keeps ties in their order. |
@@ -85,6 +78,37 @@ REVIEWS.md lists the bugs that have been found in what isn't proved.
 
 ### Known limits
 
+These four bugs are left for now.
+
+- A pasted third column of numbers that's headed Angle is taken for the walls.
+- While the notice "This isn't valid" is showing, the plates print with a blank page at the end.
+  Dismiss it first.
+- A groove on a hooked flange is rejected if any reading is between its edges' heights, even one
+  that's under the flange or on the wall behind it.
+- A level rim of even thickness may be rejected as standing higher than the rim. Taking 0.1 off the
+  wall under it gets it drawn.
+
+These are meant to stay, but could mislead.
+
+- Close readings round a carination can be rejected as running into themselves, until the walls
+  beside it are left blank.
+- A Domed base is level inside, so its floor thickens toward the edge and can swallow a wall that's
+  read there. A pot that's domed inside holds more than the page says, and may hold much more.
+- A flange can't be shown as restored while the wall that's level with it survives.
+- The middle of a round base can't be marked as lost, since any "Floor lost within radius" above 0
+  rejects it. A sherd that stops just short of the tip has a sliver of black in to the center line.
+- Blank walls are limited by their drop alone. So a platter may have a long stretch that wasn't
+  measured, and is drawn solid and perhaps too thin, and counts toward its capacity.
+- Lids aren't drawn properly. One is rejected if it's typed from a radius of 0. If it's typed from
+  its knob, that has a hole through it, and is taken for the rim.
+- A click on the outer half of the floor's top may find a reading, and not the base.
+- A pasted 1.200 is read as 1.2, and never as 1200.
+- A typed 6.50 is turned down, though 6.5 is accepted, and pasted hundredths are rounded.
+- A catalog that's printed after a search has just the vessels that were found, and their EVEs, and
+  doesn't say that others are left out.
+- In the CSV, words that a spreadsheet would take for a formula get an apostrophe in front. So a
+  context of + is written as '+, and no longer matches the site records.
+
 These came from wider runs than the tests make.
 
 - Of 100,000 wholly guessed drawings, six miss the ink test's limits, all where lines meet. Five are
@@ -93,6 +117,11 @@ These came from wider runs than the tests make.
 - Where the readings make a bend that's tighter than the wall is thick, the wall may be drawn much
   thinner between them. Of 2,416 steep, thick sherds, 28 fell below half of their thinnest reading.
   Beside a very sharp ticked angle it's thinner too, since the thickness there is the diagonal one.
+- A rim can be rejected for its neck if its hook all but touches that, or if the sherd is barely
+  longer than it's thick. Each was seen once in 48,000 generated rims. It can also be rejected if
+  its readings zigzag within the lip's width, with walls that couldn't all be true.
+- Narrow, deep grooves that touch on a tight curve, such as a lip, are rejected if their hollows run
+  into one another.
 - A sherd's edge is placed to a micrometer, so it can make a wall be rejected whose lines were only
   that far apart. That has only been seen in generated pots that are under a millimeter tall.
 - At a Missing rim or base, a groove through the broken edge, or a break that curls outward, can
@@ -143,13 +172,13 @@ These came from wider runs than the tests make.
   Thickness, and then perhaps Angle. Capitals don't matter, and each may be followed by "(mm)". Any
   other such line refuses the paste, and is named.
 - The rim's diameter is taken at the top reading, and capacity is to the brim.
-- A Rounded or Beaded lip meets the neck at the first reading with a wall where the outline turns
-  outward from the lip's curve by more than 35°, making a nook. That wall and those after it are
-  drawn at their thickness, and any before it gives way to the lip's width. If there's no such nook
-  within the lip's width of the crown, just the walls within that width give way. The vessel's last
-  wall never does.
-- The outline may turn sharply at that nook even if it isn't ticked. A wall that's read within the
-  lip's width, and is too thick to fit under the crown, is cut off level with it.
+- A wall that's read within a Rounded or Beaded lip's width of the crown gives way to that width,
+  until the lip meets the neck. That's at the first reading with a wall where the outline turns
+  outward from the lip's curve by more than 35°, making a nook. From there down, each wall is drawn
+  at its thickness.
+- Walls on a hook before that nook give way too, and a vessel's last wall never does. The outline
+  may turn sharply at the nook even if it isn't ticked. A neck that's too thick to fit under the
+  crown is cut off level with it.
 - The floor takes the place of a wall thickness that's read within it. At an angle, the thickness is
   the diagonal one.
 - All the way up to **Raised by**, a foot-ring is at least **Ring width** across, measured level,
@@ -193,9 +222,9 @@ These came from wider runs than the tests make.
 - Its **Plate number**, from 1 to 9999, is the number that its plate gets, and later plates count on
   from there. Blank means the next number. On the first vessel, it takes the place of **First
   plate's number**. It's hidden while the vessel isn't ticked, and is then kept but has no effect.
-- Plate numbers may skip, but always go up. A number that's no higher than the plate before is kept,
-  and the plate takes the next number for as long as that's so. The form says so under the field,
-  and the Plates screen names the vessel.
+- Plate numbers may skip, but always go up, and may count on past 9999. A number that's no higher
+  than the plate before is kept, and the plate takes the next number for as long as that's so. The
+  form says so under the field, and the Plates screen names the vessel.
 - The tick and its number belong to the vessel, and apply even while it's rejected. A new vessel, a
   duplicate, the samples and older work have neither.
 
@@ -230,10 +259,10 @@ These came from wider runs than the tests make.
 
 site/src/rules has plain functions, from vessel.stet (what's typed) through section.stet and
 figure.stet to report.stet and plate.stet. lip.stet says where a lip meets the neck, and neck.stet
-draws the inside there. remains.stet says which heights survive, and hole.stet
-which part of the bottom doesn't. Every drawing gets its ink from artwork.stet, and its dashes from
-dashing.stet. bands.stet checks and describes the bands of decoration. Their marks are a second
-figure, which decoration.stet makes from pattern.stet's unrolled lines and strip.stet's wrapping.
+draws the inside there. remains.stet says which heights survive, and hole.stet which part of the
+bottom doesn't. Every drawing gets its ink from artwork.stet, and its dashes from dashing.stet.
+bands.stet checks and describes the bands of decoration. Their marks are a second figure, which
+decoration.stet makes from pattern.stet's unrolled lines and strip.stet's wrapping.
 (In elevation.stet and artwork.stet, a "band" is a level line across the pot.) route.stet is only
 for the proofs, and says what it means to pass through points in order. site/src/workspace.stet has
 the state, and site/src/views has the screens.

@@ -1,5 +1,8 @@
 # Reviews
 
+The owner has answered both reviews' questions. The first review's bugs 1 and 2 are fixed, as are the
+second's 1 to 3. README.md lists the other four among its known limits.
+
 ## 2027-01-08, at a8f735e
 
 I read all the code, and used the built page in Chromium with its mouse and keys. I tried some 35

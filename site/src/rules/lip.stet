@@ -23,7 +23,7 @@ const bead_curl = 55.0
 // An outline that turns outward from the lip's curve by more degrees than this has left the lip.
 const neck_turn = 35.0
 
-// This is a multiple of the wall's thickness.
+// A wall has to be read this many thicknesses from the crown, to follow the outside up into a lip.
 const room_for_wall = 1.25
 
 // The lip's curve stops this many degrees short of a tucked neck, which may not be right on it.

@@ -5,7 +5,7 @@ table Topic | title: Str       | advice: Str {
   readings  | "Readings"       | "Each is a point on the outside: its height, and its radius from the center line. The line between readings is a smooth curve that never swings wider than they do, so take one at the girth and one at the neck."
   order     | "Their order"    | "A typed reading goes last, unless it's higher than all the others, when it goes first. If you forgot one, type it and choose Sort by height, which puts the highest first and keeps ties in their order. Sorting would unhook an overhang, so there use Move up instead."
   rim       | "The rim"        | "The top reading is the crown of the lip, where it touches a rim chart, and its wall is the width of the lip. On a flat or beveled rim, take it at the outer edge."
-  neck      | "Under the rim"  | "A Rounded or Beaded lip meets the neck at the first reading with a wall where the outline turns outward from the lip's curve by more than 35°, making a nook. That wall and those after it are drawn at their thickness, and any before it gives way to the lip's width. If there's no such nook within the lip's width of the crown, just the walls within that width give way."
+  neck      | "Under the rim"  | "A wall that's read within a Rounded or Beaded lip's width of the crown gives way to that width, until the lip meets the neck. That's at the first reading with a wall where the outline turns outward from the lip's curve by more than 35°, making a nook. From there down, each wall is drawn at its thickness. A Rounded lip has no line across it unless you tick Angle there."
   sherds    | "Rim sherds"     | "Heights can start from any level. Put the rim at 0, give the depths below it as negative heights, and leave the base as Missing. The last reading is the break, and a flange may hang lower than that if its wall is blank."
   wall      | "The wall"       | "Measure it square to the surface. Where it's blank, the inside runs straight past, which is how to draw a cordon, a flange or a foot. Walls can only be blank for a drop of ten times the wall just before them, measured from that reading to the next one with a wall, or to the top of the floor if that comes first. List an overhang's readings in the order that a finger would meet them."
   grooves   | "Grooves"        | "Give the height of a groove's top edge. Its Width is measured straight down from there to its bottom edge, and not across the groove, so on a flat shoulder it's much less than the groove looks. Its Depth is from a straight line between the two edges."
