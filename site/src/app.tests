@@ -9,6 +9,25 @@ with test_tabs
 
 test "the page draws each sample" { expect open_tab("/").count(css(".vessel .ink")) == 12 }
 
+// This is README.md's example.
+test "a bowl goes from its readings to a plate and a catalog line" {
+  tab = open_tab("/")
+  for button in ["New", "Replace", "New vessel"] { tab.click(button) }
+  tab.type("Form", "Bowl")
+  tab.click("Paste…")
+  tab.type(css("textarea"), "60 95 5\n0 50 4")
+  tab.click("Use these readings")
+  tab.type("Rim", "Flat")
+  tab.type("Base", "Flat")
+  enter(tab, "Floor", "8")
+  expect figures(tab) == ["190 mm", "100 mm", "60 mm", "about 830 ml"]
+  tab.click("Plates")
+  expect tab.is_visible("Plate 1. No. 1. Scale 1:4.")
+  tab.click("Catalog")
+  tab.click("Save all as CSV")
+  expect tab.downloads()[0].text().lines()[1..] == ["1,1,Bowl,,,190,,100,60,830 ml,,,"]
+}
+
 test "each vessel's figures are shown, with brackets round what's restored" {
   tab = open_tab("/")
   expect figures(tab) == ["136 mm", "82 mm", "[190] mm", "Part of the profile is guessed"]

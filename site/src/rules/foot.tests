@@ -1,6 +1,6 @@
 import ./calipers { black_at, figure_of }
 import ./capacity
-import ./pots { footed_cup, mm, pedestal_cup }
+import ./pots { angle, footed_cup, mm, pedestal_cup, reading }
 import ./section { Section }
 import ./vessel { Radius, Vessel }
 
@@ -37,4 +37,22 @@ test "any foot that's sound when it's solid is drawn as a ring, and nowhere narr
   }
 
   expect measured > 250
+}
+
+test "a foot-ring's hollow ends where the stem is too narrow for a ring" {
+  cup = Vessel {
+    id: 1,
+    readings: [
+      reading(80, 70, 5), angle(32, 30, 6), angle(24, 4, none), angle(18, 4, none),
+      reading(0, 40, none),
+    ],
+    base: Base { kind: :foot_ring, floor: 10, recess: 20, ring_width: 6 },
+  }
+
+  black = figure_of(cup).clay[0]
+  (level, from, to) = each((10_000.5, 14_000.0, 20_000.0), (19_000.5, 0.0, 4000.0))
+  [inner, outer] = black_at(black, level) else panic("the foot is one piece")
+  expect inner.is_near(from, 200.0) and outer.is_near(to, 200.0)
+  on_axis = black.filter(point => point.x == 0).map(point => point.y)
+  expect on_axis.min() is some(16_800..=17_200) and on_axis.max() == 30_000
 }

@@ -1,6 +1,6 @@
 import ./calipers { figure_of, levels_of, lines_across }
 import ./finding
-import ./pots { grooved_pot, mm, sample, shouldered_jar, surviving }
+import ./pots { grooved_pot, mm, reading, sample, sherd, shouldered_jar, surviving }
 import ./section { Section }
 import ./vessel { Height }
 
@@ -63,4 +63,12 @@ test "on a flat shoulder, each groove's lines reach out to its edges" {
   lines = lines_across(shouldered_jar([77, 76, 75])).filter(line => 70_000 < line.end.y < 80_000)
   expect lines.map(line => (line.end.y / 100, (line.end.x + 50) / 100))
     == [(770, 394), (765, 423), (760, 452), (755, 481), (750, 510), (745, 539)]
+}
+
+test "a groove's edge has its line even at a break, where there's otherwise none" {
+  plain = sherd([reading(40, 50, 5), reading(0, 50, 5)])
+  expect lines_across(plain) == []
+  grooved = Vessel { ..plain, grooves: [Groove { top: 40 }, Groove { top: 2 }] }
+  expect levels_of(grooved) == [40, 38, 2, 0]
+  expect lines_across(grooved).all(line => line.end.x == 50_000 and not line.is_dashed)
 }

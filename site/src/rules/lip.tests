@@ -1,10 +1,10 @@
 // Walls that are read on a round lip, or just under it.
-import ./calipers { distance_to, levels_of }
+import ./calipers { distance_to, figure_of, levels_of }
 import ./pots {
   angle, everted_rim, nooked_sherd, reading, rim_sherd, storage_jar, traced_sherd, upright_rim,
 }
 import ./section { Section }
-import ./vessel { Mm, Vessel }
+import ./vessel { Mm, Thickness, Vessel }
 
 // From a reading to the nearest place on the inside, in millimeters.
 fn clay_at(pot: Vessel, index: Int) -> F64 {
@@ -119,4 +119,26 @@ test "a neck that's as thick as its lip is drawn so, even just beyond the lip's 
     reading(-40, each(95, 115), 10),
   ])
   expect (if neck.is_angle { 8.5 } else { 9.0 }) <= clay_at(pot, 1) <= 10.01
+}
+
+fn hooked_rim(wall_on_hook: Thickness?) -> Vessel {
+  rim_sherd(:rounded, [
+    reading(0, 100, 20), reading(-10, 110, wall_on_hook), reading(-22, 109, wall_on_hook),
+    reading(-18, 98, 10), reading(-50, 105, 10), reading(-90, 120, 10),
+  ])
+}
+
+test "a hooked lip has lines at just its rim and its hem, and the walls on its hook give way" {
+  pot = hooked_rim(none)
+  expect levels_of(pot) == [0, -22] and levels_of(pot, is_dashed: true) == []
+  expect clay_at(pot, 3).is_near(10.0, 0.2)
+  expect figure_of(hooked_rim(each(5, 20))).clay == figure_of(pot).clay
+}
+
+test "a last wall doesn't give way, even within the lip's width" {
+  (wall, length): (Thickness, F64) = each((6, 6000.0), (4, 4000.0))
+  section = Section(rim_sherd(:rounded, [reading(0, 100, 10), reading(-8, 103, wall)]))
+  (outer, inner) =
+    (section.outside[section.outside.size - 1], section.inside[section.inside.size - 1])
+  expect Vector.between(outer.point, inner.point).length().is_near(length, 200.0)
 }

@@ -58,8 +58,8 @@ pub fn marks_along(path: Str, dashes: Str, width: F64) -> List<Mark> {
   marks
 }
 
-fn attribute(tag: Str, name: Str) -> Text {
-  (tag.cut_text(" {name}=\"").1 else panic("each path has it")).cut('"').0
+pub fn attribute(tag: Str, name: Str) -> Text {
+  (tag.cut_text(" {name}=\"").1 else panic("the tag has it")).cut('"').0
 }
 
 // All the lines of a saved plate.

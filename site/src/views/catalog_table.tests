@@ -126,3 +126,17 @@ test "a printed catalog has room for its last column" {
   last = tab.bounding_box(css("thead th:last-child"))
   expect last.width > 60.0 and last.x + last.width <= 680.0
 }
+
+test "the spreadsheet has the vessels that a search leaves out, and nothing in it is a formula" {
+  tab = open_tab("/")
+  tab.type("Context", "+")
+  tab.click("Catalog")
+  enter(tab, css("input[type=search]"), "samian")
+  expect tab.texts(css(".totals")) == ["3 vessels, 1.37 rim EVEs"]
+  tab.click("Save all as CSV")
+  saved = tab.downloads()[0].text()
+  expect saved.starts_with("\u{feff}No.,Plate,Form,Fabric,Context,")
+  rows = csv.rows(saved, ',')[1..]
+  expect rows.map(cells => cells[0]) == List.filled_by(12, index => "{index + 1}")
+  expect rows[0][4] == "'+"
+}

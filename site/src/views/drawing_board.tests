@@ -1,5 +1,5 @@
 import test_tabs { css }
-import ../rules/pots { dish, flagon, flanged_bowl, holed, reading, restored_jar, tankard }
+import ../rules/pots { dish, flagon, flanged_bowl, holed, reading, restored_jar, tankard, tub }
 import ../rules/printing { pattern_across }
 import ../rules/vessel { Groove, Vessel }
 import ../visits { click_at, corners, enter, figures, marks_on, open_with }
@@ -101,4 +101,13 @@ test "a long run of blank walls isn't drawn, and the page says where a thickness
   enter(tab, "Wall 4", "")
   expect tab.is_visible("A wall thickness is missing") and tab.count(css(".ink")) == 0
   expect tab.screen().contains("A thickness is needed here.") and tab.is_visible("Go to reading 4")
+}
+
+// On the board, the tub is 1.1 times life size, and its height of 70 is at 48 down.
+test "a click near a contour finds it, and one further off finds nothing" {
+  tab = open_with([tub([])])
+  click_at(tab, ".board", 80.0 + 1.1 * 56.0, 48.0)
+  expect tab.texts(css(".measurement")) == ["Reading 1: height 100, radius 60, wall 5"]
+  click_at(tab, ".board", 80.0 + 1.1 * 55.0, 48.0)
+  expect tab.count(css(".measurement")) == 0
 }

@@ -1,4 +1,4 @@
-import test_tabs { BrowserTab, css }
+import test_tabs { BrowserTab, css, open_tab }
 import ../rules/pots { broken_mortarium, dish, holed, surviving, tankard }
 import ../rules/vessel { Vessel }
 import ../visits { add_reading, corners, enter, figures, listed, open_with }
@@ -141,4 +141,21 @@ test "a lost floor's radius is saved, undone and duplicated, and can be made bla
   expect tab.value(lost) == "60.0" and corners(tab, ".board .ink {black}") == drawn
   enter(tab, lost, "")
   expect figures(tab)[3] == "about 910 ml"
+}
+
+// The heights in each sherd's two fields.
+fn sherds(tab: BrowserTab) -> List<Text> {
+  List.filled_by(tab.count(css(`button[aria-label^="Remove sherd"]`)), index => {
+    "{tab.value("Sherd {index + 1} from")} to {tab.value("Sherd {index + 1} to")}"
+  })
+}
+
+test "turning reconstruction off and on leaves the upper half as the one sherd, until that's undone" {
+  tab = open_tab("/")
+  for _ in 0..2 { tab.click("Part of this profile is reconstructed") }
+  expect sherds(tab) == ["95.0 to 190.0"]
+  for _ in 0..2 { tab.click("Undo") }
+  expect sherds(tab) == ["88.0 to 190.0", "0.0 to 38.0"]
+  for _ in 0..2 { tab.press("control+shift+z") }
+  expect sherds(tab) == ["95.0 to 190.0"]
 }

@@ -1,5 +1,5 @@
 import test_tabs { BrowserTab, css }
-import ../rules/pots { beaded_rim_sherd, reading, restored_jar, sherd, tankard }
+import ../rules/pots { beaded_rim_sherd, reading, restored_jar, sherd, tankard, tub }
 import ../rules/printing { pattern_across }
 import ../rules/vessel { Span, Vessel }
 import ../visits { click_at, corners, enter, marks_on, open_with }
@@ -106,4 +106,28 @@ test "a click on either half of a rim line finds the top reading" {
   expect pattern_across(marks_on(tab, ".plate"), 89.5, 119.5, 18.0).gaps == []
   click_at(tab, ".plate", each(97.0, 112.0), 18.0)
   expect tab.is_focused("Height 1")
+}
+
+// At 1:2, the middle of the tub's base is at 105 and 68, so its height of 70 is at 33.
+test "a click near a contour finds it, and one further off only opens the vessel" {
+  tab = open_plates([tub([])])
+  tab.type("Scale", "1:2")
+  (radius, found): (F64, List<Text>) =
+    each((55.0, ["Reading 1: height 100, radius 60, wall 5"]), (53.0, []))
+  click_at(tab, ".plate", 105.0 + radius / 2.0, 33.0)
+  expect tab.value("Form") == "Tub" and tab.texts(css(".measurement")) == found
+}
+
+test "a plate that's saved on US Letter has that size, and a long caption is set smaller" {
+  tab = open_plates([tub([])])
+  tab.type("Scale", "1:2")
+  tab.type("Paper", "US Letter")
+  (letters, size) = each((83, "3.40"), (100, "2.85"))
+  caption = "m".repeat(letters)
+  tab.type("Caption", caption)
+  tab.click("Save plate 1 as SVG")
+  saved = tab.downloads()[0].text()
+  expect saved.contains(`width="215mm" height="279mm"`)
+  tag = saved.split('<').list().first_where(one => one.ends_with(caption)) else panic("it's there")
+  expect printing.attribute(tag, "font-size").to_float()?.to_fixed(2) == size
 }
