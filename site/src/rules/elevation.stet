@@ -1,14 +1,14 @@
 // What can be seen of a vessel from outside, which is the right half of its drawing.
 import ./geometry { Point }
 import ./grooves
-import ./lip
+import ./lip { Lip }
 import ./outline {
   Segment, Vertex, crossing, has_no_repeat, is_split, segments, split_at, without_repeats,
 }
 import ./route { visits }
 import ./vector { Vector }
 import ./vessel { Vessel, is_between, micrometers }
-import ./wall { vertex_of }
+import ./wall { Faces, vertex_of }
 
 // The cosine of 35 degrees. A sharper bend than that shows as a line round the pot.
 const sharp_bend = 0.82
@@ -118,8 +118,8 @@ pub fn bands(vessel: Vessel) -> List<Segment> {
 
   // The angles are found before the wall is cut up, since the edge of a sherd or a groove may leave
   // a step that's too short to have a true direction.
-  plain = wall.faces(vessel).outside
-  angles = angles_of(vessel, without_underside(vessel, without_repeats(plain)))
+  Faces { outside: plain, lip: rim, .. } = wall.faces(vessel)
+  angles = angles_of(vessel, rim, without_underside(vessel, without_repeats(plain)))
   outside = without_underside(vessel, without_repeats(grooves.cut_all(plain, vessel.grooves)))
 
   var lines = List<Segment>()
@@ -147,23 +147,22 @@ fn groove_with_edge(outside: [Vertex], index: Int) -> outline.Source? {
   neighbors.first_where(vertex => vertex.source is :groove(_))?.source
 }
 
-fn angles_of(vessel: Vessel, outside: [Vertex]) -> List<Point> {
+fn angles_of(vessel: Vessel, rim: Lip, outside: [Vertex]) -> List<Point> {
   var angles = List<Point>()
   for index in 1..outside.size {
-    if is_angle(vessel, outside, index) { angles.push(outside[index].point) }
+    if is_angle(vessel, rim, outside, index) { angles.push(outside[index].point) }
   }
 
   angles
 }
 
-fn is_angle(vessel: Vessel, outside: [Vertex], index: Int) -> Bool {
+fn is_angle(vessel: Vessel, rim: Lip, outside: [Vertex], index: Int) -> Bool {
   if index == outside.size - 1 { return not base_line(vessel).is_empty() }
   point = outside[index].point
   arriving = Vector.between(outside[index - 1].point, point).with_length(1.0)
   leaving = Vector.between(point, outside[index + 1].point).with_length(1.0)
   is_sharp = arriving.dot(leaving) < sharp_bend
-    and not (outside[index].source is :reading(near)
-      and lip.is_smooth(vessel.rim, vessel.readings, near))
+    and not (outside[index].source is :reading(near) and rim.is_smooth_at(vessel, near))
   is_sharp or turns_back(outside, index) or is_ticked(vessel, point)
 }
 

@@ -2,18 +2,25 @@
 // the drawing is exactly as tall as the vessel was measured to be.
 import ./geometry { Point }
 import ./vector { Vector }
-import ./vessel { Reading, Rim, micrometers }
+import ./vessel { Vessel, micrometers }
 
-pub data Lip {
-  // These lead away from the crown down each face, and don't include it.
-  outside: List<Point>,
-  inside: List<Point>,
-  // Where the outside of the wall is heading as it rises into the lip.
-  wall_top: Point,
-  // Where it meets the neck, if that's tucked right in under it. Then `inside` is the whole inner
-  // half of the lip, which neck.stet trims.
-  neck: Point? = none,
-}
+// Each list of points leads away from the crown, and doesn't include it.
+pub type Lip =
+  | missing
+  // The wall rises into the lip, with its outside heading for `wall_top`.
+  | on_wall(outside: List<Point>, inside: List<Point>, wall_top: Point)
+  // The reading at position `neck` is right under a round lip, so there's no wall between the two.
+  // neck.stet draws the inside there, and takes what it needs of the lip's `inner_half`.
+  | tucked(outside: List<Point>, inner_half: List<Point>, neck: Int)
+
+// How near a reading is to a round lip. Under any other kind of rim, every reading is clear.
+pub type Nearness =
+  // It's within the lip's width of the crown, so its wall gives way unless it's a tucked neck's.
+  | within_width
+  // Its wall is drawn, but is too thick to follow the outside up into the lip. Like a reading
+  // that's nearer, it may be a tucked neck, and a bend there is only the lip's curve.
+  | crowded
+  | clear
 
 const degrees_per_step = 15.0
 
@@ -29,55 +36,23 @@ const room_for_wall = 1.25
 // The lip's curve stops this many degrees short of a tucked neck, which may not be right on it.
 const neck_approach = 30.0
 
-// `below` is the next reading that has a thickness. This is none if the rim is missing.
-pub fn shape(rim: Rim, top: Reading, below: Reading) -> Lip? {
-  crown = top.point()
-  width = micrometers(try top.wall)
-  wall = micrometers(try below.wall)
-  match rim {
-    :rounded => rolled(crown, width, below.point(), wall / 2, 0.0)
-    // A bead is flush with the inside of the wall, so all its extra width is outside.
-    :beaded => rolled(crown, width, below.point(), wall - width / 2, bead_curl)
-    :flat => cut(crown, width, below.point(), 0)
-    :beveled => cut(crown, width, below.point(), width * 2 / 3)
-    :missing => none
-  }
-}
-
-// A round lip, over a neck that it crowds.
-pub fn tucked(top: Reading, neck: Point) -> Lip? {
-  (crown, radius) = (top.point(), micrometers(try top.wall) / 2)
-  center = Point { x: crown.x, y: crown.y - radius }
-  Lip {
-    outside: arc(center, radius, (lip_heading(crown, neck) + neck_approach).clamp(-90.0, 80.0)),
-    inside: arc(center, radius, 270.0),
-    wall_top: crown,
-    neck,
-  }
-}
-
-// Whether a point is within a round lip's width of its crown.
-pub fn reaches(rim: Rim, top: Reading, point: Point) -> Bool {
-  width = F64(micrometers(top.wall else return false))
-  (rim is :rounded | :beaded) and Vector.between(top.point(), point).length() <= width
-}
-
-// Whether a round lip leaves no room for a wall of its own above this reading. One that's nearly as
-// thick as the lip needs more than the lip's width.
-pub fn crowds(rim: Rim, top: Reading, reading: Reading) -> Bool {
-  width = top.wall else return false
+pub fn nearness(vessel: Vessel, index: Int) -> Nearness {
+  if vessel.rim is not :rounded | :beaded { return :clear }
+  (top, reading) = (vessel.readings[0], vessel.readings[index])
+  width = top.wall else return :clear
+  distance = Vector.between(top.point(), reading.point()).length()
+  if distance <= F64(micrometers(width)) { return :within_width }
   needed = F64(micrometers(min(reading.wall else 0, width))) * room_for_wall
-  reaches(rim, top, reading.point())
-    or (rim is :rounded | :beaded
-      and Vector.between(top.point(), reading.point()).length() <= needed)
+  if distance <= needed { :crowded } else { :clear }
 }
 
-// The position of the reading where a round lip meets the neck, if it crowds that reading. It's the
+// The position of the reading where a round lip meets the neck, if that isn't clear of it. It's the
 // first wall at which the outline turns outward to go on to the next, and not back up a hook.
-pub fn tucked_neck(rim: Rim, readings: [Reading]) -> Int? {
+pub fn tucked_neck(vessel: Vessel) -> Int? {
+  readings = vessel.readings
   for index in 1..readings.size {
     point = readings[index].point()
-    if readings[index].wall is none or not crowds(rim, readings[0], readings[index]) { continue }
+    if readings[index].wall is none or nearness(vessel, index) == :clear { continue }
     next = try readings[index + 1..].first_where(reading => reading.wall is not none)
 
     // Under a hook, the outline has curled further round than the lip's own curve.
@@ -89,12 +64,37 @@ pub fn tucked_neck(rim: Rim, readings: [Reading]) -> Int? {
   none
 }
 
+// A lip that the wall rises into, from the reading at position `below`.
+pub fn on_wall(vessel: Vessel, below: Int) -> Lip {
+  (top, next) = (vessel.readings[0], vessel.readings[below])
+  (crown, width, wall) = (top.point(), top.thickness(), next.thickness())
+  match vessel.rim {
+    :rounded => rolled(crown, width, next.point(), wall / 2, 0.0)
+    // A bead is flush with the inside of the wall, so all its extra width is outside.
+    :beaded => rolled(crown, width, next.point(), wall - width / 2, bead_curl)
+    :flat => cut(crown, width, next.point(), 0)
+    :beveled => cut(crown, width, next.point(), width * 2 / 3)
+    :missing => :missing
+  }
+}
+
+// A round lip over the tucked neck that's at this position.
+pub fn tucked(vessel: Vessel, neck: Int) -> Lip {
+  (crown, radius) = (vessel.readings[0].point(), vessel.readings[0].thickness() / 2)
+  center = Point { x: crown.x, y: crown.y - radius }
+  end = lip_heading(crown, vessel.readings[neck].point()) + neck_approach
+  :tucked(
+    outside: arc(center, radius, end.clamp(-90.0, 80.0)),
+    inner_half: arc(center, radius, 270.0),
+    neck: neck,
+  )
+}
+
 // Whether the outline is a smooth lip round about this reading, however it's bent to meet those
 // that were taken there. A bead has an angle beneath it, unless she has ticked that herself.
-pub fn is_smooth(rim: Rim, readings: [Reading], index: Int) -> Bool {
-  crowds(rim, readings[0], readings[index])
-    and (rim == :rounded
-      or (tucked_neck(rim, readings) is some(neck) and index < neck and readings[neck].is_angle))
+pub fn Lip.is_smooth_at(self, vessel: Vessel, index: Int) -> Bool {
+  is_above_angle = self is :tucked(_, _, neck) and index < neck and vessel.readings[neck].is_angle
+  nearness(vessel, index) != :clear and (vessel.rim == :rounded or is_above_angle)
 }
 
 // This is in degrees, from 0 for straight down to 90 for outward. Straight up is -180.
@@ -111,7 +111,7 @@ fn lip_heading(crown: Point, point: Point) -> F64 { 2.0 * heading(crown, point) 
 fn cut(crown: Point, width: Int, below: Point, drop: Int) -> Lip {
   level_edge = Point { x: crown.x - width, y: crown.y }
   edge = Vector.between(crown, below).with_length(F64(drop)).from(level_edge)
-  Lip { outside: [], inside: [edge], wall_top: crown }
+  :on_wall(outside: [], inside: [edge], wall_top: crown)
 }
 
 // Part of a circle that hangs from the crown. The outside of the wall rises from `below` along a
@@ -124,11 +124,11 @@ fn rolled(crown: Point, width: Int, below: Point, offset: Int, curl: F64) -> Lip
   // This is the angle that the outside faces. It's kept short of straight up or down, so that the
   // crown stays on the lip.
   facing = ((down.x.atan2(-down.y) + lean).to_degrees() - 90.0).clamp(-80.0, 80.0)
-  Lip {
+  :on_wall(
     outside: arc(center, width / 2, max(facing - curl, -90.0)),
     inside: arc(center, width / 2, facing + 180.0),
     wall_top: Vector.at_angle(facing).times(F64(offset)).from(center),
-  }
+  )
 }
 
 // Goes round from the top of the circle to the angle `end`.

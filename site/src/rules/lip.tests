@@ -4,7 +4,7 @@ import ./pots {
   angle, everted_rim, nooked_sherd, reading, rim_sherd, storage_jar, traced_sherd, upright_rim,
 }
 import ./section { Section }
-import ./vessel { Mm, Thickness, Vessel }
+import ./vessel { Mm, Reading, Rim, Thickness, Vessel }
 
 // From a reading to the nearest place on the inside, in millimeters.
 fn clay_at(pot: Vessel, index: Int) -> F64 {

@@ -29,8 +29,7 @@ pub fn inside(
 
   // A wall that the lip doesn't crowd is never cut off, though it may be part of a loop.
   stretches = lining.stretches(spans, thicknesses, start)
-  crowded = gauged.find_where(index => not lip.crowds(vessel.rim, top, vessel.readings[index]))
-    else spans.size
+  crowded = gauged.find_where(index => lip.nearness(vessel, index) == :clear) else spans.size
   wall = cut_off(stretches[..crowded].flatten(), crown.point.y)
   clay = (inner_lip + cut_off(clearance, crown.point.y)).filter(
     vertex => Vector.between(vertex.point, wall[0].point).dot(along) > 0.0

@@ -37,6 +37,9 @@ pub fn Reading.point(self) -> Point {
   Point { x: micrometers(@radius), y: micrometers(@height) }
 }
 
+// The wall in micrometers, for a reading that's known to have one.
+pub fn Reading.thickness(self) -> Int { micrometers(@wall else panic("the wall isn't blank")) }
+
 pub table Rim | label: Str {
   rounded     | "Rounded"
   beaded      | "Beaded"

@@ -7,12 +7,13 @@ import ./lip { Lip }
 import ./neck
 import ./outline { Vertex, passes_through }
 import ./route { visits }
-import ./vessel { Vessel, micrometers }
+import ./vessel { Vessel }
 
 // Both faces run from the top down.
 pub data Faces {
   outside: List<Vertex>,
   inside: List<Vertex>,
+  lip: Lip,
   // Within this radius, the floor's top curves down to its center.
   dish_radius: Int = 0,
 }
@@ -26,40 +27,35 @@ pub fn faces(vessel: Vessel) -> Faces {
   claim every reading in vessel.readings { passes_through(result.outside, reading.point()) }
   claim visits(result.outside, vessel.profile())
 
-  gauged = gauged_readings(vessel)
-  rim = lip_of(vessel, gauged)
+  tucked_neck = lip.tucked_neck(vessel)
+  gauged = gauged_readings(vessel, tucked_neck)
+  rim = tucked_neck.map(index => lip.tucked(vessel, index)) else lip.on_wall(vessel, gauged[1])
   (outer, inner) = (outside(vessel, rim), inside(vessel, gauged, rim))
   lowest = vessel.readings[vessel.readings.size - 1]
   center = foot.floor_center(vessel.base, lowest)
-    else return Faces { outside: outer, inside: inner }
+    else return Faces { outside: outer, inside: inner, lip: rim }
   Faces {
     outside: outer,
     inside: foot.floored(inner, center),
+    lip: rim,
     dish_radius: foot.dish_radius(inner, center),
   }
 }
 
 // The positions of the readings that the inside follows, which are those that have a thickness. One
 // that's on the lip itself is left out, if others can stand in, since the lip has its own width.
-fn gauged_readings(vessel: Vessel) -> List<Int> {
+fn gauged_readings(vessel: Vessel, tucked_neck: Int?) -> List<Int> {
   readings = vessel.readings
   last = readings.find_last_where(reading => reading.wall is not none)
-  tucked_neck = lip.tucked_neck(vessel.rim, readings)
   var gauged = List<Int>()
   for index, reading in readings {
-    is_on_lip = tucked_neck.map(first => index < first)
-      else lip.reaches(vessel.rim, readings[0], reading.point())
+    is_on_lip =
+      tucked_neck.map(first => index < first) else (lip.nearness(vessel, index) == :within_width)
     gives_way = is_on_lip and index > 0 and index != last
     if reading.wall is not none and not gives_way { gauged.push(index) }
   }
 
   gauged
-}
-
-fn lip_of(vessel: Vessel, gauged: [Int]) -> Lip? {
-  (top, below) = (vessel.readings[0], vessel.readings[gauged[1]])
-  is_tucked = lip.tucked_neck(vessel.rim, vessel.readings) is not none
-  if is_tucked { lip.tucked(top, below.point()) } else { lip.shape(vessel.rim, top, below) }
 }
 
 fn knot_of(vessel: Vessel, index: Int) -> Knot {
@@ -69,17 +65,17 @@ fn knot_of(vessel: Vessel, index: Int) -> Knot {
 fn on_lip(point: Point) -> Vertex { Vertex { point, source: :reading(0) } }
 
 // The outside of the lip, from its crown. It gives way to a reading that was taken on the lip.
-fn outer_lip(vessel: Vessel, rim: Lip?) -> List<Vertex> {
+fn outer_lip(vessel: Vessel, rim: Lip) -> List<Vertex> {
   var top: List<Vertex> = [vertex_of(vessel, 0)]
-  if rim is some(shape) {
-    top.append(shape.outside.filter(point => point.y > vessel.readings[1].point().y).map(on_lip))
+  if rim is :on_wall(points, _, _) | :tucked(points, _, _) {
+    top.append(points.filter(point => point.y > vessel.readings[1].point().y).map(on_lip))
   }
 
   top
 }
 
 // There's a knot for each reading, but the first is moved to where the lip ends.
-fn outer_knots(vessel: Vessel, rim: Lip?) -> List<Knot> {
+fn outer_knots(vessel: Vessel, rim: Lip) -> List<Knot> {
   top = outer_lip(vessel, rim)
   var knots = List.filled_by(vessel.readings.size, index => {
     if index == 0 {
@@ -90,17 +86,16 @@ fn outer_knots(vessel: Vessel, rim: Lip?) -> List<Knot> {
   })
 
   // Unless a tucked neck is a waist, a smooth line would carry the lip's curl on down the wall.
-  if knots.find_where(knot => knot.point() == rim?.neck) is some(index) {
-    (above, here, below) =
-      (knots[index - 1].point(), knots[index].point(), knots[index + 1].point())
-    is_waist = here.x <= min(above.x, below.x) and above.y > here.y > below.y
-    if not is_waist { knots[index].is_corner = true }
-  }
-
+  if rim is :tucked(_, _, index) and not is_waist(knots, index) { knots[index].is_corner = true }
   knots
 }
 
-fn outside(vessel: Vessel, rim: Lip?) -> List<Vertex> {
+fn is_waist(knots: [Knot], index: Int) -> Bool {
+  (above, here, below) = (knots[index - 1].point(), knots[index].point(), knots[index + 1].point())
+  here.x <= min(above.x, below.x) and above.y > here.y > below.y
+}
+
+fn outside(vessel: Vessel, rim: Lip) -> List<Vertex> {
   claim every index in 0..vessel.readings.size { result.has(vertex_of(vessel, index)) }
   claim visits(result, vessel.profile())
 
@@ -121,24 +116,24 @@ fn outside(vessel: Vessel, rim: Lip?) -> List<Vertex> {
 
 // What the inside follows from each gauged reading to the next. That's the outside itself, except
 // under a lip or a molding, where it's the line that the wall would have without them.
-fn guides(vessel: Vessel, gauged: [Int], rim: Lip?) -> List<List<Step>> {
+fn guides(vessel: Vessel, gauged: [Int], rim: Lip) -> List<List<Step>> {
   outer = outer_knots(vessel, rim)
   var bare = gauged.map(index => outer[index])
-  if rim is some(shape) { bare[0].vertex.point = shape.wall_top }
+  bare[0].vertex.point = if rim is :on_wall(_, _, top) { top } else { vessel.readings[0].point() }
   List.filled_by(gauged.size - 1, index => {
     (from, to) = (gauged[index], gauged[index + 1])
     if from > 0 and to == from + 1 { curve.span(outer, from) } else { curve.span(bare, index) }
   })
 }
 
-fn inside(vessel: Vessel, gauged: [Int], rim: Lip?) -> List<Vertex> {
-  thicknesses =
-    gauged.filter_map(index => vessel.readings[index].wall).map(wall => F64(micrometers(wall)))
+fn inside(vessel: Vessel, gauged: [Int], rim: Lip) -> List<Vertex> {
+  thicknesses = gauged.map(index => F64(vessel.readings[index].thickness()))
   spans = guides(vessel, gauged, rim)
-  top: List<Vertex> = if rim is some(shape) { shape.inside.map(on_lip) } else { [] }
-  if rim?.neck is not none {
-    return neck.inside(vessel, top, gauged[1..], spans[1..], thicknesses[1..])
+  match rim {
+    :missing => lining.stretches(spans, thicknesses, none).flatten()
+    :on_wall(_, points, _) =>
+      points.map(on_lip) + lining.stretches(spans, thicknesses, points.last()).flatten()
+    :tucked(_, inner_half, _) =>
+      neck.inside(vessel, inner_half.map(on_lip), gauged[1..], spans[1..], thicknesses[1..])
   }
-
-  top + lining.stretches(spans, thicknesses, top.last()?.point).flatten()
 }
