@@ -1,41 +1,61 @@
 // The inside of a tucked neck, which is one that's read right under a round lip.
 // There's no wall between the two to follow, so the inside is drawn tight round both.
-import ./curve { Step }
 import ./geometry { Point, segments_meet, turn }
-import ./lining
+import ./lining { Gauge }
 import ./lip
 import ./outline { Vertex, segments }
 import ./vector { Vector, rounded }
 import ./vessel { Vessel }
 
-// The whole inside of the wall. `gauged`, `spans` and `thicknesses` all begin at the neck.
-pub fn inside(
-  vessel: Vessel,
-  inner_lip: [Vertex],
-  gauged: [Int],
-  spans: [List<Step>],
-  thicknesses: [F64],
-) -> List<Vertex> {
-  (top, neck) = (vessel.readings[0], vessel.readings[gauged[0]])
-  crown = Vertex { point: top.point(), source: :reading(0) }
-  above = Vector.between(crown.point, neck.point()).with_length(1.0)
-  below = spans[0][0].direction
+// The place where the lip meets the neck.
+data Nook {
+  vertex: Vertex,
+  // The way that the wall runs there.
+  along: Vector,
+  // Where its thickness reaches to, which is where the wall's own inside begins.
+  inner: Point,
+  // The inside above that keeps this far from the nook.
+  clearance: Int,
+}
+
+fn Nook.new(vessel: Vessel, gauge: Gauge) -> Nook {
+  reading = vessel.readings[gauge.position]
+  above = Vector.between(vessel.readings[0].point(), reading.point()).with_length(1.0)
+  below = gauge.guide[0].direction
 
   // At an angle the thickness is the diagonal one, so the clay on each side of it is thinner.
-  along = if neck.is_angle { above.plus(below).with_length(1.0) } else { below }
-  start = Vector { x: along.y, y: -along.x }.times(thicknesses[0]).from(neck.point())
-  clearance = lip.arc(neck.point(), rounded(thicknesses[0] * along.dot(below)), 270.0)
-    .map(point => Vertex { point, source: :reading(gauged[0]) })
+  along = if reading.is_angle { above.plus(below).with_length(1.0) } else { below }
+  Nook {
+    vertex: Vertex { point: reading.point(), source: :reading(gauge.position) },
+    along,
+    inner: Vector { x: along.y, y: -along.x }.times(gauge.thickness).from(reading.point()),
+    clearance: rounded(gauge.thickness * along.dot(below)),
+  }
+}
 
-  // A wall that the lip doesn't crowd is never cut off, though it may be part of a loop.
-  stretches = lining.stretches(spans, thicknesses, start)
-  crowded = gauged.find_where(index => lip.nearness(vessel, index) == :clear) else spans.size
-  wall = cut_off(stretches[..crowded].flatten(), crown.point.y)
-  clay = (inner_lip + cut_off(clearance, crown.point.y)).filter(
-    vertex => Vector.between(vertex.point, wall[0].point).dot(along) > 0.0
-  )
-  upper = [crown] + tight_round(clay, crown.point, wall[0].point) + wall
-  without_loops(upper + stretches[crowded..].flatten(), upper.size + stretches[crowded].size)[1..]
+// The whole inside of the wall, below the crown.
+pub fn inside(vessel: Vessel, inner_lip: [Vertex], gauges: [Gauge]) -> List<Vertex> {
+  crown = Vertex { point: vessel.readings[0].point(), source: :reading(0) }
+  from_neck = gauges[1..]  // The first is the lip's own width.
+  nook = Nook(vessel, from_neck[0])
+  stretches = lining.stretches(from_neck, nook.inner)
+
+  // A wall that's clear of the lip is never cut off, though it may be part of a loop.
+  first_clear = from_neck.find_where(gauge => lip.nearness(vessel, gauge.position) == :clear)
+    else from_neck.size - 1
+  crowded = cut_off(stretches[..first_clear].flatten(), crown.point.y)
+  upper = [crown] + round_lip(crown.point, inner_lip, nook, crowded[0].point) + crowded
+  line = upper + stretches[first_clear..].flatten()
+  without_loops(line, upper.size + stretches[first_clear].size)[1..]
+}
+
+// The inside between the crown and `end`, which goes tight round the lip and the nook's clearance.
+fn round_lip(crown: Point, inner_lip: [Vertex], nook: Nook, end: Point) -> List<Vertex> {
+  clearance =
+    lip.arc(nook.vertex.point, nook.clearance, 270.0).map(point => Vertex { ..nook.vertex, point })
+  clay = inner_lip + cut_off(clearance, crown.y)
+  above_end = clay.filter(vertex => Vector.between(vertex.point, end).dot(nook.along) > 0.0)
+  tight_round(above_end, crown, end)
 }
 
 // Whatever would stand higher than this level is level with it.

@@ -1,8 +1,8 @@
 // Proposes the two faces of a vessel's wall. It's section.stet that accepts or rejects them.
-import ./curve { Knot, Step }
+import ./curve { Knot }
 import ./foot
 import ./geometry { Point }
-import ./lining
+import ./lining { Gauge }
 import ./lip { Lip }
 import ./neck
 import ./outline { Vertex, passes_through }
@@ -114,26 +114,27 @@ fn outside(vessel: Vessel, rim: Lip) -> List<Vertex> {
   top + body + underside
 }
 
-// What the inside follows from each gauged reading to the next. That's the outside itself, except
-// under a lip or a molding, where it's the line that the wall would have without them.
-fn guides(vessel: Vessel, gauged: [Int], rim: Lip) -> List<List<Step>> {
+// Between gauges, the inside follows the outside itself. Under a lip or a molding, it follows the
+// line that the wall would have without them.
+fn gauges_at(vessel: Vessel, gauged: [Int], rim: Lip) -> List<Gauge> {
   outer = outer_knots(vessel, rim)
   var bare = gauged.map(index => outer[index])
   bare[0].vertex.point = if rim is :on_wall(_, _, top) { top } else { vessel.readings[0].point() }
-  List.filled_by(gauged.size - 1, index => {
-    (from, to) = (gauged[index], gauged[index + 1])
-    if from > 0 and to == from + 1 { curve.span(outer, from) } else { curve.span(bare, index) }
+  List.filled_by(gauged.size, index => {
+    position = gauged[index]
+    thickness = F64(vessel.readings[position].thickness())
+    next = gauged.get(index + 1) else return Gauge { position, thickness, guide: [] }
+    is_plain = position > 0 and next == position + 1
+    guide = if is_plain { curve.span(outer, position) } else { curve.span(bare, index) }
+    Gauge { position, thickness, guide }
   })
 }
 
 fn inside(vessel: Vessel, gauged: [Int], rim: Lip) -> List<Vertex> {
-  thicknesses = gauged.map(index => F64(vessel.readings[index].thickness()))
-  spans = guides(vessel, gauged, rim)
+  gauges = gauges_at(vessel, gauged, rim)
   match rim {
-    :missing => lining.stretches(spans, thicknesses, none).flatten()
-    :on_wall(_, points, _) =>
-      points.map(on_lip) + lining.stretches(spans, thicknesses, points.last()).flatten()
-    :tucked(_, inner_half, _) =>
-      neck.inside(vessel, inner_half.map(on_lip), gauged[1..], spans[1..], thicknesses[1..])
+    :missing => lining.stretches(gauges, none).flatten()
+    :on_wall(_, points, _) => points.map(on_lip) + lining.stretches(gauges, points.last()).flatten()
+    :tucked(_, inner_half, _) => neck.inside(vessel, inner_half.map(on_lip), gauges)
   }
 }
