@@ -127,6 +127,8 @@ pub fn of(vessel: Vessel) -> Outcome {
   claim if result is :drawn(drawn) { drawn.bounds.just_holds(drawn.figure.points()) }
 
   cut = Section(vessel.undecorated()) catch fault { return :rejected(fault) }
+
+  // The section never sees the bands, so they're checked here, and only once the wall is sound.
   if bands.fault_in(vessel) is some(fault) { return :rejected(fault) }
   drawn = figure.draw(vessel, cut)
   bounds = Bounds.around(drawn.points())

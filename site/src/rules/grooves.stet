@@ -16,9 +16,9 @@ pub spec fn spares(groove: Groove, points: [Point]) -> Bool {
   every point in points { not removes(groove, point) }
 }
 
-// Fails with a Fault if a groove can't be where it's said to be.
-pub fn check(vessel: Vessel) {
-  claim if succeeds {
+// Why a groove can't be where it's said to be, if one can't.
+pub fn fault_in(vessel: Vessel) -> Fault? {
+  claim if result is none {
     every groove in vessel.grooves {
       every reading in vessel.readings { not removes(groove, reading.point()) }
     }
@@ -26,9 +26,11 @@ pub fn check(vessel: Vessel) {
 
   for index in 0..vessel.grooves.size {
     if problem_with(vessel, index) is some(problem) {
-      fail Fault { problem, source: :groove(index) }
+      return Fault { problem, source: :groove(index) }
     }
   }
+
+  none
 }
 
 fn problem_with(vessel: Vessel, index: Int) -> Problem? {

@@ -1,3 +1,6 @@
+import ./fault { Problem }
+import ./flaws { ring_of }
+import ./geometry { Point }
 import ./outline { Source }
 import ./pots {
   angle, broken_mortarium, flagon, mm, ordinary_pot, reading, sherd, standing_on, tankard,
