@@ -1,11 +1,12 @@
 // From what was typed to what's drawn. The rules that a drawing keeps come together here.
 import ./bands
 import ./capacity { Capacity }
-import ./fault { Fault }
-import ./figure {
-  Figure, has_base_line, has_rim_line, has_true_pen, is_guess_in, is_honest, keeps_out_of,
-  keeps_source, is_solid_only_above, shows_side, starts_with_line_through, touches,
+import ./conventions {
+  has_base_line, has_rim_line, has_true_pen, is_guess_in, is_honest, is_solid_only_above,
+  keeps_out_of, keeps_source, shows_side, starts_with_line_through, touches,
 }
+import ./fault { Fault }
+import ./figure { Figure }
 import ./geometry { Bounds }
 import ./hole { Hole }
 import ./section { Section }

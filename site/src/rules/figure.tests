@@ -1,9 +1,11 @@
 import ./calipers { figure_of }
 import ./drawing
+import ./outline { segments }
 import ./pots {
   angle, beaded_rim_sherd, bold_pot, broken_mortarium, crowded_bowl, ledged_pot, mm, ordinary_pot,
   reading, sherd, tankard,
 }
+import ./vector { Vector }
 import ./vessel { Groove, Span }
 
 fn band_levels(figure: Figure, pen: Pen) -> List<Int> {
