@@ -97,7 +97,7 @@ pub fn shapes(figure: Figure, projection: Projection) -> List<Shape> {
   for pen in Pen.all {
     strokes = strokes_of(figure, pen)
     pieces = if pen.is_dashed {
-      sheet.add_dashed(pieces_of(bands_first(strokes), projection))
+      sheet.add_dashed(pieces_of(lines_across_first(strokes), projection))
     } else {
       sheet.add_solid(pieces_of(strokes, projection))
     }
@@ -147,13 +147,13 @@ spec fn add_nothing(lines: [Stroke], strokes: [Stroke]) -> Bool {
 
 // A line across the pot keeps even dashes, and a contour that runs into it gives way. A base line
 // is both, and is inked just once, since two coats look heavier on a screen.
-fn bands_first(strokes: [Stroke]) -> List<Stroke> {
+fn lines_across_first(strokes: [Stroke]) -> List<Stroke> {
   claim lose_nothing(result, strokes) and add_nothing(result, strokes)
   claim every stroke: Stroke {
     if stroke.from.point.y != stroke.to.point.y { result.has(stroke) == strokes.has(stroke) }
   }
 
-  level_lines(strokes).filter(is_band) + strokes.filter(stroke => not is_band(stroke))
+  level_lines(strokes).filter(is_line_across) + strokes.filter(stroke => not is_line_across(stroke))
 }
 
 // Level strokes that meet are one line to the eye, as an angle's is with the flange beyond it. The
@@ -192,7 +192,7 @@ fn rightward(stroke: Stroke) -> Stroke {
 
 fn is_level(stroke: Stroke) -> Bool { stroke.from.point.y == stroke.to.point.y }
 
-fn is_band(stroke: Stroke) -> Bool {
+fn is_line_across(stroke: Stroke) -> Bool {
   (from, to) = (stroke.from.point.x, stroke.to.point.x)
   is_level(stroke) and min(from, to) <= 0 < max(from, to)
 }

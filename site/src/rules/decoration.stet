@@ -147,10 +147,10 @@ fn marks_in(strip: Strip, run: Run, source: Source) -> List<Stroke> {
     .map(piece => Stroke { from: piece.from, to: piece.to, pen: :mark })
 }
 
-// A tick and its number change no mark.
-pub proof fn ticks_change_no_mark(pot: Vessel, outcome: Outcome, scale: Scale) {
-  spec unticked = Vessel { ..pot, begins_plate: false, plate_number: none }
-  claim if of(pot, outcome, scale) returns marks and of(unticked, outcome, scale) returns other {
+// Beginning a plate, with any number, changes no mark.
+pub proof fn plate_starts_change_no_mark(pot: Vessel, outcome: Outcome, scale: Scale) {
+  spec plain = Vessel { ..pot, begins_plate: false, plate_number: none }
+  claim if of(pot, outcome, scale) returns marks and of(plain, outcome, scale) returns other {
     identical(marks, other)
   }
 }

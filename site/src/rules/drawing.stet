@@ -29,12 +29,12 @@ pub fn of(vessel: Vessel) -> Outcome {
   }
 
   // So does the outline on the right, except where the pot itself hides it.
-  claim if result is :drawn(drawn) and Section(vessel.undecorated()) returns wall {
+  claim if result is :drawn(drawn) and Section(vessel.without_bands_or_plate()) returns wall {
     shows_side(drawn.figure.strokes, vessel, wall.outside)
   }
 
   // Outside a guessed floor, each point of the cut wall keeps the measurement that a click finds.
-  claim if result is :drawn(drawn) and Section(vessel.undecorated()) returns wall {
+  claim if result is :drawn(drawn) and Section(vessel.without_bands_or_plate()) returns wall {
     every vertex in wall.inside + wall.outside {
       keeps_source(drawn.figure.strokes, vertex, wall.hole)
     }
@@ -67,19 +67,19 @@ pub fn of(vessel: Vessel) -> Outcome {
       and keeps_out_of(drawn.figure, Hole { radius: micrometers(radius), top })
   }
 
-  claim if result is :drawn(drawn) and Section(vessel.undecorated()) returns wall {
+  claim if result is :drawn(drawn) and Section(vessel.without_bands_or_plate()) returns wall {
     keeps_out_of(drawn.figure, wall.hole)
   }
 
   // And nothing that survives is drawn as a guess.
-  claim if result is :drawn(drawn) and Section(vessel.undecorated()) returns wall {
+  claim if result is :drawn(drawn) and Section(vessel.without_bands_or_plate()) returns wall {
     every stroke in drawn.figure.strokes {
       has_true_pen(stroke, vessel.remains()) or is_guess_in(stroke, wall.hole)
     }
   }
 
   // A reading is a corner of the black exactly if it survives.
-  claim if result is :drawn(drawn) and Section(vessel.undecorated()) returns wall {
+  claim if result is :drawn(drawn) and Section(vessel.without_bands_or_plate()) returns wall {
     every reading in vessel.readings {
       drawn.figure.clay.any(shape => shape.has(reading.point().mirrored()))
         == (vessel.remains().survives_at(reading.point().y) and not wall.hole.has(reading.point()))
@@ -116,7 +116,7 @@ pub fn of(vessel: Vessel) -> Outcome {
 
   // A vessel is drawn exactly if its wall and its bands are sound, and it's drawn from the wall
   // alone.
-  claim if Section(vessel.undecorated()) returns wall and bands.are_sound(vessel) {
+  claim if Section(vessel.without_bands_or_plate()) returns wall and bands.are_sound(vessel) {
     result is :drawn(drawn)
       and identical(drawn.figure, figure.draw(vessel, wall))
       and identical(drawn.capacity, capacity.estimate(vessel, wall))
@@ -127,7 +127,7 @@ pub fn of(vessel: Vessel) -> Outcome {
   // Its place on a plate is sized by these bounds.
   claim if result is :drawn(drawn) { drawn.bounds.just_holds(drawn.figure.points()) }
 
-  cut = Section(vessel.undecorated()) catch fault { return :rejected(fault) }
+  cut = Section(vessel.without_bands_or_plate()) catch fault { return :rejected(fault) }
 
   // The section never sees the bands, so they're checked here, and only once the wall is sound.
   if bands.fault_in(vessel) is some(fault) { return :rejected(fault) }
@@ -154,8 +154,8 @@ pub proof fn bands_change_nothing(vessel: Vessel) {
   }
 }
 
-// A tick and its number change nothing that's drawn, and don't decide whether a vessel is drawn.
-pub proof fn ticks_change_nothing(vessel: Vessel) {
-  spec unticked = Vessel { ..vessel, begins_plate: false, plate_number: none }
-  claim if of(vessel) returns outcome and of(unticked) returns other { identical(outcome, other) }
+// Beginning a plate, with any number, changes nothing that's drawn, or whether a vessel is drawn.
+pub proof fn plate_starts_change_nothing(vessel: Vessel) {
+  spec plain = Vessel { ..vessel, begins_plate: false, plate_number: none }
+  claim if of(vessel) returns outcome and of(plain) returns other { identical(outcome, other) }
 }

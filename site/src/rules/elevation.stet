@@ -111,7 +111,7 @@ pub fn past_flange(vessel: Vessel, line: Segment) -> Segment? {
 }
 
 // The level lines that the base and each angle and groove make across the pot.
-pub fn bands(vessel: Vessel) -> List<Segment> {
+pub fn lines_from_axis(vessel: Vessel) -> List<Segment> {
   claim every line in result {
     line.from.point.y == line.to.point.y and line.from.point.x == 0
   }
@@ -137,7 +137,9 @@ pub fn bands(vessel: Vessel) -> List<Segment> {
   }
 
   // A click finds the first of the lines that share a level.
-  lines.sorted_by(line => (-line.to.point.y, not is_ticked(vessel, line.to.point), line.to.point.x))
+  lines.sorted_by(
+    line => (-line.to.point.y, not is_ticked_angle(vessel, line.to.point), line.to.point.x)
+  )
 }
 
 // The edges of a groove belong to the wall, but the lines that they make belong to the groove.
@@ -163,10 +165,10 @@ fn is_angle(vessel: Vessel, rim: Lip, outside: [Vertex], index: Int) -> Bool {
   leaving = Vector.between(point, outside[index + 1].point).with_length(1.0)
   is_sharp = arriving.dot(leaving) < sharp_bend
     and not (outside[index].source is :reading(near) and rim.is_smooth_at(vessel, near))
-  is_sharp or turns_back(outside, index) or is_ticked(vessel, point)
+  is_sharp or turns_back(outside, index) or is_ticked_angle(vessel, point)
 }
 
-fn is_ticked(vessel: Vessel, point: Point) -> Bool {
+fn is_ticked_angle(vessel: Vessel, point: Point) -> Bool {
   vessel.readings.any(reading => reading.is_angle and reading.point() == point)
 }
 

@@ -120,7 +120,7 @@ test "marks are where the model has them, and nowhere else" {
   seed = u64(each(0..200))
   (pot, scale) = (generated_pot(seed), Scale.all[Int(seed % 7)])
   outcome = drawing.of(pot)
-  expect (outcome is :drawn(_)) == (drawing.of(pot.undecorated()) is :drawn(_))
+  expect (outcome is :drawn(_)) == (drawing.of(pot.without_bands_or_plate()) is :drawn(_))
   :drawn(drawn) = outcome else return
   (outside, marks) = (Section(pot).outside, decoration.of(pot, outcome, scale).strokes)
   var dice = random.new(seed)

@@ -4,22 +4,24 @@ pub data Area { width: Size, height: Size }
 
 pub fn Area.fits_in(self, room: Area) -> Bool { @width <= room.width and @height <= room.height }
 
-// Plates count from 0, whatever numbers they're printed with, and lengths from the top left corner
-// of the room on a plate.
-pub data Slot { plate: Int, left: Int, top: Int, size: Area }
+// Sheets count from 0, whatever plate numbers they're printed with. Lengths are from the top left
+// corner of the room on a sheet.
+pub data Slot { sheet_index: Int, left: Int, top: Int, size: Area }
 
 pub fn Slot.right(self) -> Int { @left + @size.width }
 pub fn Slot.bottom(self) -> Int { @top + @size.height }
 
 // The first is on an earlier plate, or wholly above the second, or beside it on its left.
 pub spec fn comes_before(first: Slot, second: Slot) -> Bool {
-  first.plate < second.plate
-    or (first.plate == second.plate and first.bottom() <= second.top)
-    or (first.plate == second.plate and first.top == second.top and first.right() <= second.left)
+  first.sheet_index < second.sheet_index
+    or (first.sheet_index == second.sheet_index and first.bottom() <= second.top)
+    or (first.sheet_index == second.sheet_index
+      and first.top == second.top
+      and first.right() <= second.left)
 }
 
 pub spec fn is_inside(slot: Slot, room: Area) -> Bool {
-  slot.plate >= 0
+  slot.sheet_index >= 0
     and slot.left >= 0
     and slot.top >= 0
     and slot.right() <= room.width
@@ -36,30 +38,36 @@ pub fn pack(boxes: [Area], begins_plate: [Bool], room: Area) -> List<Slot> {
   }
 
   // No plate is left empty.
-  claim if result.first() is some(first) { first.plate == 0 }
-  claim every index in 1..result.size { result[index].plate <= result[index - 1].plate + 1 }
+  claim if result.first() is some(first) { first.sheet_index == 0 }
+  claim every index in 1..result.size {
+    result[index].sheet_index <= result[index - 1].sheet_index + 1
+  }
 
   // A box that has to begin a plate does.
   claim every index in 1..result.size {
-    if begins_plate[index] { result[index - 1].plate < result[index].plate }
+    if begins_plate[index] { result[index - 1].sheet_index < result[index].sheet_index }
   }
 
-  var slots = List<Slot>(), plate = 0, top = 0
+  var slots = List<Slot>(), sheet_index = 0, top = 0
   while slots.size < boxes.size {
     invariant every slot in slots {
-      slot.plate < plate or (slot.plate == plate and slot.bottom() <= top)
+      slot.sheet_index < sheet_index or (slot.sheet_index == sheet_index and slot.bottom() <= top)
     }
 
-    invariant if slots.last() is some(last) { last.plate == plate } else { plate == 0 and top == 0 }
+    invariant if slots.last() is some(last) {
+      last.sheet_index == sheet_index
+    } else {
+      sheet_index == 0 and top == 0
+    }
 
     (rest, begins) = (boxes[slots.size..], begins_plate[slots.size..])
     row = rest[..row_length(rest, begins, room.width)]
     height = row.map(box => box.height).max() else panic("a row has a box")
     if top + height > room.height or (begins[0] and not slots.is_empty()) {
-      (plate, top) = (plate + 1, 0)
+      (sheet_index, top) = (sheet_index + 1, 0)
     }
 
-    slots.append(spread(row, room.width, plate, top))
+    slots.append(spread(row, room.width, sheet_index, top))
     top += height
   }
 
@@ -81,11 +89,11 @@ fn row_length(boxes: [Area], begins_plate: [Bool], width: Size) -> Size {
 }
 
 // The boxes hang from one line, so that rims are level, and share out the spare width.
-fn spread(row: [Area], width: Size, plate: Int, top: Int) -> List<Slot> {
+fn spread(row: [Area], width: Size, sheet_index: Int, top: Int) -> List<Slot> {
   proved require row.sum(box => box.width) <= width
   claim result.size == row.size
   claim every index, slot in result {
-    slot == Slot { plate, top, left: slot.left, size: row[index] }
+    slot == Slot { sheet_index, top, left: slot.left, size: row[index] }
       and slot.left >= 0
       and slot.right() <= width
   }
@@ -102,7 +110,7 @@ fn spread(row: [Area], width: Size, plate: Int, top: Int) -> List<Slot> {
     invariant every slot in slots { slot.right() <= edge }
 
     gap = spare / (row.size - index + 1)
-    slots.push(Slot { plate, left: edge + gap, top, size })
+    slots.push(Slot { sheet_index, left: edge + gap, top, size })
     edge += gap + size.width
     spare -= gap
   }

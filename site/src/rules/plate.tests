@@ -218,7 +218,7 @@ test "bands add their marks to the plates, and change nothing else on them" {
   plain.settings.scale = each(Scale.half, Scale.fifth)
   var decorated = copy plain
   for pot in copy plain.vessels {
-    plain.update(pot.undecorated())
+    plain.update(pot.without_bands_or_plate())
     whole_wall = band(:lattice, pot.readings[0].height, pot.lowest_height() else 0)
     decorated.update(Vessel { ..pot, bands: [whole_wall] })
   }

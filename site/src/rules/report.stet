@@ -14,6 +14,7 @@ pub const padding = 3
 pub const number_height = 8
 pub const placeholder_size = 24
 
+// `number` and `plate` are the numbers that are printed, for the vessel and for its plate.
 pub data Entry { key number: Int, vessel: Vessel, outcome: Outcome, plate: Int, slot: Slot }
 
 // Whether its plate couldn't have the number that she'd like.
@@ -66,11 +67,11 @@ pub fn Report.new(assemblage: Assemblage, portfolio: Portfolio = Portfolio()) ->
     every earlier in 0..later {
       other = result.entries[earlier]
       other.plate <= entry.plate
-        and (other.plate == entry.plate) == (other.slot.plate == entry.slot.plate)
+        and (other.plate == entry.plate) == (other.slot.sheet_index == entry.slot.sheet_index)
     }
   }
 
-  // A ticked vessel is the first on its plate.
+  // A vessel that begins a plate is the first on it.
   claim every later, entry in result.entries {
     if entry.vessel.begins_plate {
       every earlier in 0..later { result.entries[earlier].plate < entry.plate }
@@ -86,16 +87,17 @@ pub fn Report.new(assemblage: Assemblage, portfolio: Portfolio = Portfolio()) ->
     }
   }
 
-  // A ticked vessel gets its number if that's higher than the plate before. No other is skipped.
+  // A plate gets the number that its vessel wants, if that's above the last. No other is skipped.
   claim every index in 1..result.entries.size {
     (previous, entry) = (result.entries[index - 1], result.entries[index])
     if entry.vessel.begins_plate
         and entry.vessel.plate_number is some(typed)
         and typed > previous.plate {
       entry.plate == typed
+    } else if entry.slot.sheet_index == previous.slot.sheet_index {
+      entry.plate == previous.plate
     } else {
-      entry.plate == previous.plate + entry.slot.plate - previous.slot.plate
-        and 0 <= entry.plate - previous.plate <= 1
+      entry.slot.sheet_index == previous.slot.sheet_index + 1 and entry.plate == previous.plate + 1
     }
   }
 
@@ -131,7 +133,7 @@ pub fn Report.new(assemblage: Assemblage, portfolio: Portfolio = Portfolio()) ->
 fn plate_numbers(vessels: [Vessel], slots: [Slot], first_plate: Int) -> List<Int> {
   proved require slots.size == vessels.size
   proved require every index in 1..slots.size {
-    step = slots[index].plate - slots[index - 1].plate
+    step = slots[index].sheet_index - slots[index - 1].sheet_index
     step == 1 or (step == 0 and not vessels[index].begins_plate)
   }
 
@@ -140,15 +142,18 @@ fn plate_numbers(vessels: [Vessel], slots: [Slot], first_plate: Int) -> List<Int
   claim every index in 1..result.size {
     if vessels[index].wanted_plate() is some(wanted) and wanted > result[index - 1] {
       result[index] == wanted
+    } else if slots[index].sheet_index == slots[index - 1].sheet_index {
+      result[index] == result[index - 1]
     } else {
-      result[index] == result[index - 1] + slots[index].plate - slots[index - 1].plate
+      result[index] == result[index - 1] + 1
     }
   }
 
   claim every later in 0..result.size {
     every earlier in 0..later {
       result[earlier] <= result[later]
-        and (result[earlier] == result[later]) == (slots[earlier].plate == slots[later].plate)
+        and (result[earlier] == result[later])
+          == (slots[earlier].sheet_index == slots[later].sheet_index)
     }
   }
 
@@ -156,13 +161,14 @@ fn plate_numbers(vessels: [Vessel], slots: [Slot], first_plate: Int) -> List<Int
   for index, vessel in vessels {
     invariant every earlier in 0..index {
       numbers[earlier] <= numbers[index - 1]
-        and slots[earlier].plate <= slots[index - 1].plate
+        and slots[earlier].sheet_index <= slots[index - 1].sheet_index
         and (numbers[earlier] == numbers[index - 1])
-          == (slots[earlier].plate == slots[index - 1].plate)
+          == (slots[earlier].sheet_index == slots[index - 1].sheet_index)
     }
 
     if numbers.last() is some(previous) {
-      counted = previous + slots[index].plate - slots[index - 1].plate
+      is_new_sheet = slots[index].sheet_index != slots[index - 1].sheet_index
+      counted = if is_new_sheet { previous + 1 } else { previous }
       numbers.push(max(counted, vessel.wanted_plate() else counted))
     } else {
       numbers.push(vessel.wanted_plate() else first_plate)

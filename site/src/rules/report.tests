@@ -52,11 +52,11 @@ test "a rejected vessel keeps its number and a place" {
 
 expect Report(Assemblage()).plates() == []
 
-// Ten tubs at 1:2, which go six to a plate. Each tick has a vessel's number and its plate's.
-fn tubs(ticks: [(Int, PlateNumber?)], first_plate: PlateNumber = 1) -> Assemblage {
+// Ten tubs at 1:2, which go six to a plate. Each start has a vessel's number and its plate's.
+fn tubs(starts: [(Int, PlateNumber?)], first_plate: PlateNumber = 1) -> Assemblage {
   var assemblage = gathered(List.filled(10, tub([])))
   assemblage.settings = Settings { scale: :half, first_plate }
-  for (id, plate_number) in ticks {
+  for (id, plate_number) in starts {
     assemblage.update(Vessel { ..tub([]), id, begins_plate: true, plate_number })
   }
 
@@ -73,8 +73,8 @@ fn layout(report: Report) -> Text {
     .join(", ")
 }
 
-fn numbered(ticks: [(Int, PlateNumber?)], first_plate: PlateNumber) -> Text {
-  layout(Report(tubs(ticks, first_plate: first_plate)))
+fn numbered(starts: [(Int, PlateNumber?)], first_plate: PlateNumber) -> Text {
+  layout(Report(tubs(starts, first_plate: first_plate)))
 }
 
 test numbered {

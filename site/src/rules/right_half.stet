@@ -27,8 +27,8 @@ pub fn details(vessel: Vessel, section: Section) -> List<Stroke> {
   claim if vessel.rim != :missing { has_rim_line(result, vessel) }
 
   // What survives has no say in which lines there are, and only chooses their pens.
-  whole = Vessel { ..vessel.undecorated(), extent: :whole }
-  level = elevation.rim_line(vessel) + elevation.bands(whole)
+  whole = Vessel { ..vessel.without_bands_or_plate(), extent: :whole }
+  level = elevation.rim_line(vessel) + elevation.lines_from_axis(whole)
   inked(level + center_line(section, vessel.remains()), :detail, vessel.remains())
 }
 

@@ -144,7 +144,7 @@ pub data Vessel {
   bands: List<Band> = [],
   // Whether it goes first on a plate, as the first vessel of a phase does.
   begins_plate: Bool = false,
-  // The number that she'd like that plate to have. It's kept while the vessel isn't ticked.
+  // The number that she'd like that plate to have. It's kept while the vessel begins no plate.
   plate_number: PlateNumber? = none,
 }
 
@@ -155,7 +155,7 @@ pub fn Vessel.name(self) -> Text {
 }
 
 // The wall is cut from this, so that it can't depend on the bands, or on where the plates begin.
-pub fn Vessel.undecorated(self) -> Vessel {
+pub fn Vessel.without_bands_or_plate(self) -> Vessel {
   Vessel { ..self, bands: [], begins_plate: false, plate_number: none }
 }
 

@@ -4,10 +4,10 @@ import ../visits { enter, open_with }
 
 with test_tabs
 
-const tick = "Begins a new plate"
+const checkbox = "Begins a new plate"
 const field = "Plate number"
 
-// With no ticks, six of these fill a plate.
+// Left to themselves, six of these fill a plate.
 fn open_tubs() -> BrowserTab {
   tab = open_with(List.filled(10, tub([])))
   tab.click("Plates")
@@ -18,7 +18,7 @@ fn open_tubs() -> BrowserTab {
 
 fn toggle(tab: BrowserTab, number: Int) {
   tab.click("Open {number}, Tub")
-  tab.click(tick)
+  tab.click(checkbox)
 }
 
 fn captions(tab: BrowserTab) -> List<Text> {
@@ -40,15 +40,15 @@ fn plates(tab: BrowserTab) -> Text {
   found.join(", ")
 }
 
-const unticked_plates = "1: 1 2 3 4 5 6, 2: 7 8 9 10"
+const usual_plates = "1: 1 2 3 4 5 6, 2: 7 8 9 10"
 
 test "a ticked vessel begins a plate, until that's undone" {
   tab = open_tubs()
-  expect plates(tab) == unticked_plates
+  expect plates(tab) == usual_plates
   toggle(tab, 3)
   expect plates(tab) == "1: 1 2, 2: 3 4 5 6 7 8, 3: 9 10"
   tab.click("Undo")
-  expect plates(tab) == unticked_plates and not tab.is_checked(tick)
+  expect plates(tab) == usual_plates and not tab.is_checked(checkbox)
 }
 
 fn save_files(tab: BrowserTab) {
@@ -65,7 +65,7 @@ test "ticking vessels that were first on their plates changes no saved plate, an
   for number in [1, 7] { toggle(tab, number) }
   save_files(tab)
   files = tab.downloads().map(file => file.text())
-  expect files.size == 6 and files[..3] == files[3..] and plates(tab) == unticked_plates
+  expect files.size == 6 and files[..3] == files[3..] and plates(tab) == usual_plates
 }
 
 test "with every vessel ticked, each has a plate of its own" {
@@ -101,7 +101,7 @@ test "a plate has the number that it's given, wherever that's shown and however 
     :reloaded => tab.reload()
     :reopened => {
       tab.click("Save a copy")
-      tab.click(tick)
+      tab.click(checkbox)
       open_copy(tab, tab.downloads()[0].text())
     }
   }
@@ -125,16 +125,16 @@ test "older work has no ticks or numbers" {
   expect not older.contains("begins_plate") and not older.contains("plate_number")
   toggle(tab, 3)
   open_copy(tab, older)
-  expect plates(tab) == unticked_plates
+  expect plates(tab) == usual_plates
   toggle(tab, 3)
   expect tab.value(field) == ""
 }
 
 test "unticking hides the number and keeps it, and clearing it is a step to undo" {
   tab = open_phases()
-  tab.click(tick)
-  expect not tab.is_visible(field) and plates(tab) == unticked_plates
-  tab.click(tick)
+  tab.click(checkbox)
+  expect not tab.is_visible(field) and plates(tab) == usual_plates
+  tab.click(checkbox)
   expect tab.is_visible(field) and tab.value(field) == "12" and plates(tab) == phased_plates
   enter(tab, field, "")
   expect plates(tab) == "1: 1 2, 2: 3 4 5 6 7 8, 3: 9 10"
@@ -163,8 +163,8 @@ test "the tick and its number move with their vessel" {
 test "a duplicate has no tick or number, and nor has a new vessel" {
   tab = open_phases()
   tab.click(each("Duplicate vessel", "New vessel"))
-  expect not tab.is_checked(tick) and plates(tab) == "1: 1 2, 12: 3 4 5 6 7 8, 13: 9 10 11"
-  tab.click(tick)
+  expect not tab.is_checked(checkbox) and plates(tab) == "1: 1 2, 12: 3 4 5 6 7 8, 13: 9 10 11"
+  tab.click(checkbox)
   expect tab.value(field) == ""
 }
 
@@ -211,7 +211,7 @@ test "nothing is said of a number that's hidden" {
   enter(tab, "First plate's number", "20")
   tab.click("3. Tub")
   expect hints(tab).size == 1
-  tab.click(tick)
+  tab.click(checkbox)
   expect hints(tab) == []
   tab.click("Plates")
   expect tab.count(css(".warning")) == 0
