@@ -1,8 +1,8 @@
 // The part of the form for a vessel's bands of decoration.
 import ../rules/bands
-import ../rules/vessel { Band, Motif, Repeat, Span, Vessel }
+import ../rules/vessel { Band, Motif, Span, Vessel }
 import ../workspace { change_vessel }
-import ./features { Level, Remove }
+import ./form_fields { Length, Level, Remove }
 
 pub view Decoration(vessel: Vessel) {
   // A new band covers nothing until she says so.
@@ -47,26 +47,26 @@ view BandFields(band: Band, index: Int) {
       <Level
         name="From"
         aria-label="{name} from"
-        height={band.span.from}
+        value={band.span.from}
         on.change={change_vessel(it => it.bands[index].span.from = value)}
       />
       <Level
         name="To"
         aria-label="{name} to"
-        height={band.span.to}
+        value={band.span.to}
         on.change={change_vessel(it => it.bands[index].span.to = value)}
       />
-      <RepeatSize
+      <Length
         name="Width"
         aria-label="{name} width"
-        size={band.width}
+        value={band.width}
         on.change={change_vessel(it => it.bands[index].width = value)}
       />
       if band.kind != :wavy {
-        <RepeatSize
+        <Length
           name="Height"
           aria-label="{name} height"
-          size={band.height}
+          value={band.height}
           on.change={change_vessel(it => it.bands[index].height = value)}
         />
       }
@@ -77,8 +77,4 @@ view BandFields(band: Band, index: Int) {
       </p>
     }
   </div>
-}
-
-view RepeatSize(name: Str, size: Repeat, on.change: Repeat, ...input) {
-  <label>{name} <input ... inputmode="decimal" value={size} on.change={on.change(value)}/></label>
 }

@@ -1,7 +1,7 @@
 // The parts of the form for a vessel's rim, base, grooves and surviving extent.
-import icons { Icon }
-import ../rules/vessel { Base, BaseKind, Groove, Height, Radius, Rim, Span, Thickness, Vessel }
+import ../rules/vessel { Base, BaseKind, Groove, Height, Radius, Rim, Span, Vessel }
 import ../workspace { change_vessel }
+import ./form_fields { Length, Level, Remove }
 
 pub view RimFields(vessel: Vessel) {
   is_uncounted =
@@ -44,39 +44,25 @@ pub view BaseFields(base: Base) {
     if base.kind != :missing {
       <Length
         name="Floor"
-        size={base.floor}
+        value={base.floor}
         on.change={change_vessel(it => it.base.floor = value)}
       />
     }
     if base.kind is :domed | :foot_ring {
       <Length
         name="Raised by"
-        size={base.recess}
+        value={base.recess}
         on.change={change_vessel(it => it.base.recess = value)}
       />
     }
     if base.kind == :foot_ring {
       <Length
         name="Ring width"
-        size={base.ring_width}
+        value={base.ring_width}
         on.change={change_vessel(it => it.base.ring_width = value)}
       />
     }
   </div>
-}
-
-view Length(name: Str, size: Thickness, on.change: Thickness) {
-  <label>{name} <input inputmode="decimal" value={size} on.change={on.change(value)}/></label>
-}
-
-pub view Level(name: Str, height: Height, on.change: Height, ...input) {
-  <label>{name} <input ... value={height} on.change={on.change(value)}/></label>
-}
-
-pub view Remove(name: Str, on.click) {
-  <button class="ghost icon" aria-label="Remove {name}" on.click={on.click()}>
-    <Icon name={icons.x}/>
-  </button>
 }
 
 pub view Grooves(grooves: List<Groove>) {
@@ -103,17 +89,17 @@ pub view Grooves(grooves: List<Groove>) {
       <Level
         id="groove-{index}"
         name="Top of groove {index + 1}"
-        height={groove.top}
+        value={groove.top}
         on.change={change_vessel(it => it.grooves[index].top = value)}
       />
       <Length
         name="Width {index + 1}"
-        size={groove.width}
+        value={groove.width}
         on.change={change_vessel(it => it.grooves[index].width = value)}
       />
       <Length
         name="Depth {index + 1}"
-        size={groove.depth}
+        value={groove.depth}
         on.change={change_vessel(it => it.grooves[index].depth = value)}
       />
       <Remove
@@ -153,12 +139,12 @@ pub view Survival(vessel: Vessel) {
       <div class="fields">
         <Level
           name="Sherd {index + 1} from"
-          height={span.from}
+          value={span.from}
           on.change={change_spans(it => it[index].from = value)}
         />
         <Level
           name="Sherd {index + 1} to"
-          height={span.to}
+          value={span.to}
           on.change={change_spans(it => it[index].to = value)}
         />
         <Remove name="sherd {index + 1}" on.click={change_spans(it => _ = it.remove(index))}/>
