@@ -5,11 +5,12 @@ import ../rules/decoration
 import ../rules/drawing { Outcome }
 import ../rules/fault { Fault }
 import ../rules/finding
-import ../rules/geometry { Bounds, Point, micrometers_per_mm }
+import ../rules/geometry { Bounds }
 import ../rules/outline { Source }
 import ../rules/vessel { Reading, Vessel, plain }
 import ../workspace
 import ./ink { Ink }
+import ./pointing { Aim }
 
 const width = 160.0
 const height = 140.0
@@ -49,14 +50,7 @@ pub view DrawingBoard(vessel: Vessel, outcome: Outcome) {
 
   fn source_under(pointer: PointerEvent) -> Source? {
     :drawn(drawn) = outcome else return none
-    point =
-      @projection.on_vessel(pointer.x * width / pointer.width, pointer.y * height / pointer.height)
-    finding.source_at(
-      drawn.figure,
-      @marks,
-      point,
-      reach * @projection.reduction * F64(micrometers_per_mm),
-    )
+    Aim(pointer, width, height).finds(drawn.figure, @marks, @projection, reach)
   }
 
   <Zoomable label="Zoomable drawing" class="frame">

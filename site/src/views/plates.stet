@@ -2,12 +2,11 @@
 import icons { Icon }
 import ../rules/assemblage { Paper, Scale, Settings }
 import ../rules/decoration
-import ../rules/finding
-import ../rules/geometry { micrometers_per_mm }
 import ../rules/plate { Plate }
 import ../rules/report { Entry }
 import ../workspace { change }
 import ./ink { Ink }
+import ./pointing { Aim }
 
 // How many millimeters from a contour a click still finds it.
 const reach = 3.0
@@ -98,20 +97,13 @@ view Sheet(sheet: Plate) {
   }
 
   fn open_clicked(pointer: PointerEvent) {
-    x = pointer.x * F64(sheet.paper.width) / pointer.width
-    y = pointer.y * F64(sheet.paper.height) / pointer.height
-    entry = plate.entry_at(workspace.current, sheet.number, x, y) else return
+    aim = Aim(pointer, F64(sheet.paper.width), F64(sheet.paper.height))
+    entry = plate.entry_at(workspace.current, sheet.number, aim.x, aim.y) else return
     workspace.open_vessel(entry.vessel.id)
-    if entry.outcome is :drawn(drawn)
-        and plate.projection_of(entry, workspace.current.scale) is some(projection) {
-      workspace.find(
-        finding.source_at(
-          drawn.figure,
-          decoration.of(entry.vessel, entry.outcome, workspace.current.scale),
-          projection.on_vessel(x, y),
-          reach * projection.reduction * F64(micrometers_per_mm),
-        )
-      )
+    scale = workspace.current.scale
+    if entry.outcome is :drawn(drawn) and plate.projection_of(entry, scale) is some(projection) {
+      marks = decoration.of(entry.vessel, entry.outcome, scale)
+      workspace.find(aim.finds(drawn.figure, marks, projection, reach))
     }
   }
 
