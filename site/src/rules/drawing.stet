@@ -132,6 +132,12 @@ pub fn of(vessel: Vessel) -> Outcome {
   // The section never sees the bands, so they're checked here, and only once the wall is sound.
   if bands.fault_in(vessel) is some(fault) { return :rejected(fault) }
   drawn = figure.draw(vessel, cut)
+  prove every reading in vessel.readings {
+    if vessel.remains().survives_at(reading.point().y) and not cut.hole.has(reading.point()) {
+      drawn.clay.any(shape => shape.has(reading.point().mirrored()))
+    }
+  }
+
   bounds = Bounds.around(drawn.points())
   estimate = capacity.estimate(vessel, cut)
   prove if has_ends and vessel.remains().all_survives(bounds.low, bounds.high) {

@@ -57,11 +57,12 @@ pub fn draw(vessel: Vessel, section: Section) -> Figure {
     }
   }
 
-  claim every vertex in section.inside { touches(result.strokes, vertex.point.mirrored()) }
-  claim every vertex in section.outside { touches(result.strokes, vertex.point.mirrored()) }
   claim every vertex in section.inside + section.outside {
     keeps_source(result.strokes, vertex, section.hole)
   }
+
+  // The claim above covers this, but drawing.of's first claim takes a long search without it.
+  claim every vertex in section.outside { touches(result.strokes, vertex.point.mirrored()) }
 
   claim if visits(section.outside, vessel.profile()) {
     starts_with_line_through(result.strokes, vessel.cut_profile())

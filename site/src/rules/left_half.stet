@@ -1,13 +1,13 @@
 // The cut wall, which is the left half of a figure.
 import ./conventions {
   has_true_pen, is_guess_in, is_honest, is_image, is_line_through, is_split_at_edges, keeps_out_of,
-  keeps_source, touches,
+  keeps_source,
 }
 import ./figure { Figure, Stroke }
 import ./geometry { Point }
 import ./hole { Hole }
 import ./inking { inked, is_inked }
-import ./outline { Vertex, is_split, passes_through, segments, split_at }
+import ./outline { Vertex, is_split, segments, split_at }
 import ./remains { Remains }
 import ./route { visits }
 import ./section { Section }
@@ -27,10 +27,6 @@ pub fn cut_wall(vessel: Vessel, section: Section) -> Figure {
   }
 
   claim every vertex in section.inside + section.outside {
-    touches(result.strokes, vertex.point.mirrored())
-  }
-
-  claim every vertex in section.inside + section.outside {
     keeps_source(result.strokes, vertex, section.hole)
   }
 
@@ -40,15 +36,12 @@ pub fn cut_wall(vessel: Vessel, section: Section) -> Figure {
 
   edge = cut_edge(vessel, section)
   strokes = cut_strokes(edge, vessel.remains(), section.hole)
-  prove every vertex in edge { touches(strokes, vertex.point) }
   prove [strokes[0].from] + strokes.map(stroke => stroke.to) == edge
   Figure { strokes, clay: clay_within(edge, vessel.remains(), section.hole) }
 }
 
 // This goes up the inside and down the outside. It's open at the axis, but closed across a break.
 fn cut_edge(vessel: Vessel, section: Section) -> List<Vertex> {
-  claim every vertex in section.inside { passes_through(result, vertex.point.mirrored()) }
-  claim every vertex in section.outside { passes_through(result, vertex.point.mirrored()) }
   claim every vertex in section.inside + section.outside {
     result.any(image => is_image(image, vertex, section.hole))
   }

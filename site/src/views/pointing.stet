@@ -14,7 +14,13 @@ pub fn Aim.new(pointer: PointerEvent, width: F64, height: F64) -> Aim {
 }
 
 // `reach` is how far from a line the pointer may be, in millimeters on the paper.
-pub fn Aim.finds(self, drawn: Figure, marks: Figure, projection: Projection, reach: F64) -> Source? {
+pub fn Aim.finds(
+  self,
+  drawn: Figure,
+  marks: Figure,
+  projection: Projection,
+  reach: F64,
+) -> Source? {
   micrometers = reach * projection.reduction * F64(micrometers_per_mm)
   finding.source_at(drawn, marks, projection.on_vessel(@x, @y), micrometers)
 }
