@@ -1,7 +1,8 @@
 import json
 import test_tabs { css, open_tab }
 import ./rules/assemblage { Assemblage }
-import ./rules/pots { gathered, reading, tankard }
+import ./rules/builders { gathered, reading }
+import ./rules/pots { tankard }
 import ./rules/vessel { Vessel }
 import ./visits { enter, figures, listed, open_with, red_fields }
 

@@ -1,7 +1,7 @@
 // Ways for the page's tests to begin, and to read what it shows.
 import json
 import test_tabs { BrowserTab, css, open_tab, wait }
-import ./rules/pots { gathered }
+import ./rules/builders { gathered }
 import ./rules/printing { Mark, marks_along }
 import ./rules/vessel { Vessel }
 

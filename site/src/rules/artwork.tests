@@ -1,6 +1,8 @@
 import ./assemblage { Scale }
+import ./builders { fine_reading, mm, sherd }
+import ./generators { crowded_bowl, ledged_pot }
 import ./outline { Vertex }
-import ./pots { crowded_bowl, fine_reading, ledged_pot, mm, sherd, tankard }
+import ./pots { tankard }
 import ./printing { Mark, Pattern, marks_along }
 import ./section { Section }
 import ./vessel { Mm, Span, Vessel }

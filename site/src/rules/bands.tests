@@ -1,6 +1,7 @@
+import ./builders { band, sherd }
 import ./drawing
 import ./outline { Source }
-import ./pots { band, broken_mortarium, sherd, tub }
+import ./pots { broken_mortarium, tub }
 import ./vessel { Height }
 
 fn rejection_of(pot: Vessel) -> (Problem, Source?)? {

@@ -1,8 +1,7 @@
+import ./builders { angle, reading, standing_on, surviving }
 import ./figure
-import ./pots {
-  angle, bold_pot, flagon, goblet, standing_on, ledged_pot, odd_pot, ordinary_pot, reading,
-  surviving, tankard,
-}
+import ./generators { bold_pot, ledged_pot, odd_pot, ordinary_pot }
+import ./pots { flagon, goblet, tankard }
 import ./vessel { Base, BaseKind, Groove, Span }
 
 fn capacity_of(vessel: Vessel) -> Capacity { estimate(vessel, Section(vessel)) }

@@ -1,4 +1,5 @@
-import ./pots { band, dish, flagon, gathered, holed, reading, surviving, tankard, tub }
+import ./builders { band, gathered, holed, reading, surviving }
+import ./pots { dish, flagon, tankard, tub }
 import ./vessel { Base, Mm, Span, Vessel }
 
 // The rim's diameter, the base's, the height and whether there's a capacity, from the spreadsheet.

@@ -1,4 +1,5 @@
-import ./pots { angle, band, dish, reading, surviving, tub }
+import ./builders { angle, band, reading, surviving }
+import ./pots { dish, tub }
 import ./vessel { Mm, Repeat, Span, micrometers }
 
 fn marks_of(pot: Vessel, scale: Scale = :half) -> List<Stroke> {

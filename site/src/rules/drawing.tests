@@ -2,7 +2,8 @@
 // are there to show that neither happens.
 import random
 import ./artwork
-import ./pots { fine_reading, gathered, odd_pot, ordinary_pot }
+import ./builders { fine_reading, gathered }
+import ./generators { odd_pot, ordinary_pot }
 import ./report { Report }
 import ./vector { Vector }
 import ./vessel { Base, Reading }

@@ -1,8 +1,10 @@
 // The right half, against a plain model of what's seen from the side: at each height, that's
 // whatever is furthest from the axis.
+import ./builders { surviving }
 import ./calipers { Across, levels_of, lines_across }
 import ./figure { Stroke }
-import ./pots { crowded_bowl, grooved_pot, ledged_pot, sample, surviving }
+import ./generators { crowded_bowl, grooved_pot, ledged_pot }
+import ./pots { sample }
 import ./section { Section }
 import ./vessel { Mm, Span }
 

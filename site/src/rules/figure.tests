@@ -1,10 +1,9 @@
+import ./builders { angle, mm, reading, sherd }
 import ./calipers { figure_of }
 import ./drawing
+import ./generators { bold_pot, crowded_bowl, ledged_pot, ordinary_pot }
 import ./outline { segments }
-import ./pots {
-  angle, beaded_rim_sherd, bold_pot, broken_mortarium, crowded_bowl, ledged_pot, mm, ordinary_pot,
-  reading, sherd, tankard,
-}
+import ./pots { beaded_rim_sherd, broken_mortarium, tankard }
 import ./vector { Vector }
 import ./vessel { Groove, Span }
 

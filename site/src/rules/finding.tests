@@ -1,4 +1,5 @@
-import ./pots { carinated_bowl, flanged_bowl, mm, mortarium, tankard }
+import ./builders { mm }
+import ./pots { carinated_bowl, flanged_bowl, mortarium, tankard }
 import ./section { Section }
 import ./vessel { BaseKind, Groove }
 

@@ -1,13 +1,12 @@
 // How a floor is drawn when all or part of it is a guess.
 import ./artwork { Projection }
+import ./builders { holed, mm, reading, standing_on, surviving }
 import ./drawing
-import ./finding
 import ./figure { Figure, Pen }
+import ./finding
+import ./generators { bold_pot, ledged_pot, odd_pot, ordinary_pot }
 import ./geometry { Point }
-import ./pots {
-  bold_pot, carinated_bowl, dish, flagon, goblet, holed, ledged_pot, reading, standing_on, tankard,
-  mm, odd_pot, ordinary_pot, surviving,
-}
+import ./pots { carinated_bowl, dish, flagon, goblet, tankard }
 import ./samples
 import ./section { Section }
 import ./vessel { Mm, Reading, Vessel, micrometers }

@@ -1,6 +1,8 @@
+import ./builders { angle, mm, reading }
 import ./calipers { black_at, figure_of }
 import ./capacity
-import ./pots { angle, footed_cup, mm, pedestal_cup, reading }
+import ./generators { footed_cup }
+import ./pots { pedestal_cup }
 import ./section { Section }
 import ./vessel { Radius, Vessel }
 

@@ -1,6 +1,8 @@
+import ./builders { mm, reading, sherd, surviving }
 import ./calipers { figure_of, levels_of, lines_across }
 import ./finding
-import ./pots { grooved_pot, mm, reading, sample, sherd, shouldered_jar, surviving }
+import ./generators { grooved_pot }
+import ./pots { sample, shouldered_jar }
 import ./section { Section }
 import ./vessel { Height }
 

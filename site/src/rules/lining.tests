@@ -1,7 +1,8 @@
 // The wall's thickness, as calipers would find it on the finished section.
+import ./builders { angle, mm, reading, sherd }
 import ./calipers { distance_to }
+import ./generators { bold_pot, crowded_bowl, ledged_pot, ordinary_pot }
 import ./outline { segments }
-import ./pots { angle, bold_pot, crowded_bowl, ledged_pot, mm, ordinary_pot, reading, sherd }
 import ./samples
 import ./section { Section }
 import ./vessel { Reading, Vessel, micrometers }

@@ -1,8 +1,8 @@
 // Walls that are read on a round lip, or just under it.
+import ./builders { angle, reading, rim_sherd }
 import ./calipers { distance_to, figure_of, levels_of }
-import ./pots {
-  angle, everted_rim, nooked_sherd, reading, rim_sherd, storage_jar, traced_sherd, upright_rim,
-}
+import ./generators { nooked_sherd, traced_sherd }
+import ./pots { everted_rim, storage_jar, upright_rim }
 import ./section { Section }
 import ./vessel { Mm, Reading, Rim, Thickness, Vessel }
 

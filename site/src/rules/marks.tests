@@ -2,12 +2,14 @@
 import math
 import random
 import ./assemblage { Scale }
+import ./builders { band }
 import ./decoration
 import ./drawing
 import ./figure { Stroke }
+import ./generators { bold_pot, crowded_bowl, ledged_pot, odd_pot }
 import ./geometry { Point }
 import ./outline { Vertex }
-import ./pots { band, bold_pot, broken_mortarium, crowded_bowl, ledged_pot, odd_pot, undercut_jar }
+import ./pots { broken_mortarium, undercut_jar }
 import ./section { Section }
 import ./vector { Vector }
 import ./vessel { Band, Mm, Motif, Span, Vessel }

@@ -1,4 +1,4 @@
-import ./pots { angle, reading }
+import ./builders { angle, reading }
 
 test "cells may be divided by spaces, commas, tabs or semicolons" {
   text = each(

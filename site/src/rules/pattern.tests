@@ -1,4 +1,4 @@
-import ./pots { band }
+import ./builders { band }
 import ./vessel { Motif }
 
 // The ends of each run in millimeters, for a band from 80 down to 65 that's seen for 25 mm round.

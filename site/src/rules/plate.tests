@@ -1,8 +1,8 @@
+import ./builders { angle, band, gathered, holed, mm, reading, restored, standing_on, surviving }
 import ./capacity
 import ./pots {
-  angle, band, tub, beaded_rim_sherd, broken_mortarium, carinated_bowl, dish, flanged_bowl,
-  gathered, holed, mm, mortarium, reading, restored, restored_jar, standing_on, surviving, tankard,
-  undercut_jar, wide_rimmed_bowl,
+  beaded_rim_sherd, broken_mortarium, carinated_bowl, dish, flanged_bowl, mortarium, restored_jar,
+  tankard, tub, undercut_jar, wide_rimmed_bowl,
 }
 import ./printing { Pattern, marks_along, marks_in, pattern_across }
 import ./samples

@@ -1,4 +1,5 @@
-import ./pots { fine_reading, gathered, reading, sherd, tankard, tub }
+import ./builders { fine_reading, gathered, reading, sherd }
+import ./pots { tankard, tub }
 import ./samples
 import ./vessel { PlateNumber }
 

@@ -1,10 +1,10 @@
+import ./builders { angle, mm, reading, sherd, standing_on }
 import ./fault { Problem }
 import ./flaws { ring_of }
+import ./generators { ordinary_pot }
 import ./geometry { Point }
 import ./outline { Source }
-import ./pots {
-  angle, broken_mortarium, flagon, mm, ordinary_pot, reading, sherd, standing_on, tankard,
-}
+import ./pots { broken_mortarium, flagon, tankard }
 import ./vector { Vector }
 import ./vessel { Base, Groove, Rim }
 

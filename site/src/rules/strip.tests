@@ -1,4 +1,4 @@
-import ./pots { mm }
+import ./builders { mm }
 
 fn run(from: (F64, F64), to: (F64, F64)) -> Run {
   Run {

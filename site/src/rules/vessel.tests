@@ -1,4 +1,5 @@
-import ./pots { broken_mortarium, reading }
+import ./builders { reading }
+import ./pots { broken_mortarium }
 
 test "a reading goes last, unless it's higher than all the others" {
   var vessel = Vessel { id: 1 }

@@ -1,6 +1,7 @@
 import csv
 import test_tabs { BrowserTab, css, open_tab }
-import ../rules/pots { angle, band, reading, restored, sherd, tankard, tub }
+import ../rules/builders { angle, band, reading, restored, sherd }
+import ../rules/pots { tankard, tub }
 import ../rules/vessel { Vessel }
 import ../visits { enter, open_with }
 

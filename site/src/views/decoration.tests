@@ -1,5 +1,6 @@
 import test_tabs { BrowserTab, css }
-import ../rules/pots { band, reading, tub }
+import ../rules/builders { band, reading }
+import ../rules/pots { tub }
 import ../rules/vessel { Groove, Vessel }
 import ../visits { click_at, enter, figures, listed, open_with, red_fields }
 

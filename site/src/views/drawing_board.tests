@@ -1,5 +1,6 @@
 import test_tabs { css }
-import ../rules/pots { dish, flagon, flanged_bowl, holed, reading, restored_jar, tankard, tub }
+import ../rules/builders { holed, reading }
+import ../rules/pots { dish, flagon, flanged_bowl, restored_jar, tankard, tub }
 import ../rules/printing { pattern_across }
 import ../rules/vessel { Groove, Vessel }
 import ../visits { click_at, corners, enter, figures, marks_on, open_with }

@@ -1,5 +1,6 @@
 import test_tabs { BrowserTab, css, open_tab }
-import ../rules/pots { broken_mortarium, dish, holed, surviving, tankard }
+import ../rules/builders { holed, surviving }
+import ../rules/pots { broken_mortarium, dish, tankard }
 import ../rules/vessel { Vessel }
 import ../visits { add_reading, corners, enter, figures, listed, open_with }
 

@@ -1,5 +1,6 @@
 import test_tabs { css }
-import ../rules/pots { dish, holed, tankard }
+import ../rules/builders { holed }
+import ../rules/pots { dish, tankard }
 import ../visits { figures, listed, open_with }
 
 with test_tabs

@@ -1,5 +1,6 @@
 import test_tabs { BrowserTab, css }
-import ../rules/pots { beaded_rim_sherd, reading, restored_jar, sherd, tankard, tub }
+import ../rules/builders { reading, sherd }
+import ../rules/pots { beaded_rim_sherd, restored_jar, tankard, tub }
 import ../rules/printing { pattern_across }
 import ../rules/vessel { Span, Vessel }
 import ../visits { click_at, corners, enter, marks_on, open_with }

@@ -1,13 +1,11 @@
 // The rules' tests measure a figure. These read the same necks, grooves and feet back from the ink.
 import test_tabs { css }
 import ../rules/artwork { Projection }
+import ../rules/builders { angle, gathered, mm, surviving }
 import ../rules/calipers { figure_of, lines_across }
 import ../rules/geometry { Bounds }
 import ../rules/plate
-import ../rules/pots {
-  angle, everted_rim, gathered, mm, pedestal_cup, sample, shouldered_jar, storage_jar, surviving,
-  upright_rim,
-}
+import ../rules/pots { everted_rim, pedestal_cup, sample, shouldered_jar, storage_jar, upright_rim }
 import ../rules/printing { Mark, marks_in }
 import ../rules/report { Report }
 import ../rules/vector { Vector }

@@ -1,5 +1,6 @@
 import test_tabs { BrowserTab, css }
-import ../rules/pots { reading, sherd, tankard }
+import ../rules/builders { reading, sherd }
+import ../rules/pots { tankard }
 import ../rules/vessel { Mm }
 import ../visits { add_reading, corners, enter, figures, open_with, red_fields }
 
