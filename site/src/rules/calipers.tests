@@ -6,15 +6,17 @@ import ./section { Section }
 import ./vector { Vector }
 import ./vessel { Mm, Vessel }
 
+// From a place to the nearest part of the straight line between two points.
+pub fn distance_to_piece(from: Point, to: Point, place: Vector) -> F64 {
+  along = Vector.between(from, to)
+  offset = place.minus(Vector { x: F64(from.x), y: F64(from.y) })
+  offset.minus(along.times((offset.dot(along) / along.dot(along)).clamp(0.0, 1.0))).length()
+}
+
 pub fn distance_to(line: [Vertex], point: Point) -> F64 {
-  segments(line)
-      .map(segment => {
-        along = Vector.between(segment.from.point, segment.to.point)
-        offset = Vector.between(segment.from.point, point)
-        offset.minus(along.times((offset.dot(along) / along.dot(along)).clamp(0.0, 1.0))).length()
-      })
-      .min()
-    else panic("a face has a segment")
+  place = Vector { x: F64(point.x), y: F64(point.y) }
+  distances = segments(line).map(piece => distance_to_piece(piece.from.point, piece.to.point, place))
+  distances.min() else panic("a face has a segment")
 }
 
 pub fn figure_of(pot: Vessel) -> Figure { figure.draw(pot, Section(pot)) }
@@ -41,15 +43,30 @@ pub fn levels_of(pot: Vessel, is_dashed: Bool = false) -> List<Mm> {
     .map(line => Mm.units((line.end.y + 50).floor_div(100)))
 }
 
-// The radii at which the edge of a black shape crosses a level, from the axis outward. The level
-// must be between two whole micrometers, so that no corner is on it.
+// How far across the straight line between two points is at a level, if it crosses that. Here and
+// below, the level must be between two whole micrometers, so that no corner is on it.
+pub fn crossing_at(from: Point, to: Point, level: F64) -> F64? {
+  if (F64(from.y) < level) == (F64(to.y) < level) { return none }
+  F64(from.x) + F64(to.x - from.x) * (level - F64(from.y)) / F64(to.y - from.y)
+}
+
+// How far from the axis the outside reaches at a level, or 0 if it doesn't come to that.
+pub fn outermost(outside: [Vertex], level: F64) -> F64 {
+  var furthest = 0.0
+  for index in 1..outside.size {
+    if crossing_at(outside[index - 1].point, outside[index].point, level) is some(x) {
+      furthest = max(furthest, x)
+    }
+  }
+
+  furthest
+}
+
+// The radii at which the edge of a black shape crosses a level, from the axis outward.
 pub fn black_at(shape: [Point], level: F64) -> List<F64> {
   var radii = List<F64>()
   for index, to in shape {
-    from = shape[(index + 1) % shape.size]
-    if (F64(from.y) < level) != (F64(to.y) < level) {
-      radii.push(-F64(from.x) - F64(to.x - from.x) * (level - F64(from.y)) / F64(to.y - from.y))
-    }
+    if crossing_at(shape[(index + 1) % shape.size], to, level) is some(x) { radii.push(-x) }
   }
 
   radii.sorted_by(radius => radius.to_int_clamped())

@@ -1,4 +1,5 @@
 import ./builders { angle, reading, standing_on, surviving }
+import ./calipers { crossing_at }
 import ./figure
 import ./generators { bold_pot, ledged_pot, odd_pot, ordinary_pot }
 import ./pots { flagon, goblet, tankard }
@@ -96,9 +97,7 @@ fn poured_into(vessel: Vessel) -> F64 {
 fn area_at(wet: [Point], height: F64) -> F64 {
   var disks = List<F64>()
   for index in 1..wet.size {
-    (from, to) = (wet[index - 1], wet[index])
-    if (F64(from.y) < height) != (F64(to.y) < height) {
-      radius = F64(from.x) + F64(to.x - from.x) * (height - F64(from.y)) / F64(to.y - from.y)
+    if crossing_at(wet[index - 1], wet[index], height) is some(radius) {
       disks.push(math.pi * radius * radius)
     }
   }

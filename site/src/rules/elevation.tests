@@ -1,7 +1,7 @@
 // The right half, against a plain model of what's seen from the side: at each height, that's
 // whatever is furthest from the axis.
 import ./builders { surviving }
-import ./calipers { Across, levels_of, lines_across }
+import ./calipers { Across, levels_of, lines_across, outermost }
 import ./figure { Stroke }
 import ./generators { crowded_bowl, grooved_pot, ledged_pot }
 import ./pots { sample }
@@ -11,25 +11,11 @@ import ./vessel { Mm, Span }
 // In micrometers, since a vertex that's added at a level is rounded.
 const tolerance = 3.0
 
-// The height must be between two whole micrometers, so that no vertex is on it.
-fn reach(outside: [Vertex], height: F64) -> F64 {
-  var furthest = 0.0
-  for index in 1..outside.size {
-    (from, to) = (outside[index - 1].point, outside[index].point)
-    if (F64(from.y) < height) != (F64(to.y) < height) {
-      x = F64(from.x) + F64(to.x - from.x) * (height - F64(from.y)) / F64(to.y - from.y)
-      furthest = max(furthest, x)
-    }
-  }
-
-  furthest
-}
-
 const hair = 0.000001
 
 // How far the pot reaches just above a level and just below it, with the lesser first.
 fn step_at(outside: [Vertex], level: Int) -> (F64, F64) {
-  (above, below) = (reach(outside, F64(level) + hair), reach(outside, F64(level) - hair))
+  (above, below) = (outermost(outside, F64(level) + hair), outermost(outside, F64(level) - hair))
   (min(above, below), max(above, below))
 }
 
@@ -53,7 +39,7 @@ fn is_joined(strokes: [Stroke], level: Int, left: F64, right: F64) -> Bool {
 }
 
 fn crosses(stroke: Stroke, x: F64, height: F64) -> Bool {
-  reach([stroke.from, stroke.to], height).is_near(x, tolerance)
+  outermost([stroke.from, stroke.to], height).is_near(x, tolerance)
 }
 
 fn right_half(pot: Vessel, section: Section) -> List<Stroke> {
@@ -77,7 +63,7 @@ test "the outline has no hole, from the axis at the rim to the axis at the base"
   for level in levels {
     for height in [F64(level) - 0.5, F64(level) + 0.5] {
       if F64(bottom) < height < F64(top) {
-        edge = reach(outside, height)
+        edge = outermost(outside, height)
         expect drawn.any(stroke => crosses(stroke, edge, height))
       }
     }
@@ -115,7 +101,7 @@ test "nothing that's hidden is drawn, and a line is dashed just where it's guess
     expect [from, to].all(end => end.x <= 0 or is_seen(section.outside, end))
     if from.y != to.y {
       height = F64((from.y + to.y - 1).floor_div(2)) + 0.5
-      expect crosses(stroke, reach(section.outside, height), height)
+      expect crosses(stroke, outermost(section.outside, height), height)
     }
 
     expect stroke.pen.is_dashed != pot.remains().covers(from.y, to.y)

@@ -1,6 +1,7 @@
 // How a floor is drawn when all or part of it is a guess.
 import ./artwork { Projection }
 import ./builders { holed, mm, reading, standing_on, surviving }
+import ./calipers { black_at }
 import ./drawing
 import ./figure { Figure, Pen }
 import ./finding
@@ -101,18 +102,8 @@ test "a reading that's level with a lost floor's top is a guess, and makes no li
 // Whether the place on the left is inside a black shape. It's put between two whole micrometers, so
 // that it's level with no corner.
 fn is_black(figure: Figure, radius: Int, level: Int) -> Bool {
-  (x, y) = (-F64(radius), F64(level) + 0.5)
   figure.clay.any(shape => {
-    var is_inside = false
-    for index, to in shape {
-      from = shape[(index + shape.size - 1) % shape.size]
-      if (F64(from.y) < y) != (F64(to.y) < y)
-          and F64(from.x) + F64(to.x - from.x) * (y - F64(from.y)) / F64(to.y - from.y) < x {
-        is_inside = not is_inside
-      }
-    }
-
-    is_inside
+    black_at(shape, F64(level) + 0.5).count(edge => edge > F64(radius)) % 2 == 1
   })
 }
 

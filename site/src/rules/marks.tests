@@ -3,11 +3,11 @@ import math
 import random
 import ./assemblage { Scale }
 import ./builders { band }
+import ./calipers { distance_to_piece, outermost }
 import ./decoration
 import ./drawing
 import ./figure { Stroke }
 import ./generators { bold_pot, crowded_bowl, ledged_pot, odd_pot }
-import ./geometry { Point }
 import ./outline { Vertex }
 import ./pots { broken_mortarium, undercut_jar }
 import ./section { Section }
@@ -18,20 +18,6 @@ import ./vessel { Band, Mm, Motif, Span, Vessel }
 fn um(length: Mm) -> F64 { F64(length.units) * 100.0 }
 
 const limit = math.pi * 5.0 / 12.0
-
-// The height must be between two whole micrometers, so that no vertex is on it.
-fn outermost(outside: [Vertex], height: F64) -> F64 {
-  var furthest = 0.0
-  for index in 1..outside.size {
-    (from, to) = (outside[index - 1].point, outside[index].point)
-    if (F64(from.y) < height) != (F64(to.y) < height) {
-      x = F64(from.x) + F64(to.x - from.x) * (height - F64(from.y)) / F64(to.y - from.y)
-      furthest = max(furthest, x)
-    }
-  }
-
-  furthest
-}
 
 fn repeat_of(typed: Band, scale: Scale) -> (F64, F64) {
   var times = 1.0
@@ -81,10 +67,8 @@ fn model(pot: Vessel, outside: [Vertex], scale: Scale, height: F64) -> List<F64>
   found
 }
 
-fn distance(mark: Stroke, x: F64, height: F64) -> F64 {
-  along = Vector.between(mark.from.point, mark.to.point)
-  offset = Vector { x: x - F64(mark.from.point.x), y: height - F64(mark.from.point.y) }
-  offset.minus(along.times((offset.dot(along) / along.dot(along)).clamp(0.0, 1.0))).length()
+fn is_beside(mark: Stroke, x: F64, height: F64) -> Bool {
+  distance_to_piece(mark.from.point, mark.to.point, Vector { x, y: height }) < 50.0
 }
 
 // It has up to three bands, which touch, and may take in its whole height.
@@ -134,7 +118,7 @@ test "marks are where the model has them, and nowhere else" {
     })
 
     for x in model(pot, outside, scale, height) {
-      expect near.any(mark => distance(mark, x, height) < 50.0)
+      expect near.any(mark => is_beside(mark, x, height))
     }
   }
 
@@ -149,7 +133,7 @@ fn is_in_model(pot: Vessel, outside: [Vertex], scale: Scale, mark: Stroke) -> Bo
   middle = Vector.between(mark.from.point, mark.to.point).times(0.5).from(mark.from.point)
   for step in 0..100 {
     height = F64(middle.y) + (F64(step / 2) + 0.5) * if step % 2 == 0 { 1.0 } else { -1.0 }
-    if model(pot, outside, scale, height).any(x => distance(mark, x, height) < 50.0) { return true }
+    if model(pot, outside, scale, height).any(x => is_beside(mark, x, height)) { return true }
   }
 
   false
