@@ -1,10 +1,10 @@
 import ./assemblage { Scale }
 import ./builders { fine_reading, mm, sherd }
+import ./calipers { figure_of }
 import ./generators { crowded_bowl, ledged_pot }
 import ./outline { Vertex }
 import ./pots { tankard }
 import ./printing { Mark, Pattern, marks_along }
-import ./section { Section }
 import ./vessel { Mm, Span, Vessel }
 
 const half_size = Projection { x: 100.0, y: 50.0, reduction: 2.0 }
@@ -180,7 +180,7 @@ fn never_looks_solid(line: [Spot], marks: [Mark]) -> Bool {
 fn expect_dashes(pot: Vessel, scale: Scale, may_meet_midway: Bool = false) {
   projection = Projection { ..half_size, reduction: F64(scale.reduction) }
   bowl = Vessel { ..pot, extent: :parts([]) }
-  drawn = figure.draw(bowl, Section(bowl))
+  drawn = figure_of(bowl)
   (lines, marks) = (guessed_lines(drawn, projection), marks_of(shapes(drawn, projection)))
   breaks = drawn.strokes.filter(stroke => stroke.pen == :continuation)
   joints =
@@ -265,7 +265,7 @@ test "where dashes do run together, the ink stays within 2.8 mm of where it bega
     (crowded_bowl(3985), 4.0),  // A dash has a crack where one line takes over from another.
   )
   (bowl, projection) = (Vessel { ..pot, extent: :parts([]) }, Projection { ..half_size, reduction })
-  drawn = figure.draw(bowl, Section(bowl))
+  drawn = figure_of(bowl)
   marks = marks_of(shapes(drawn, projection))
   for line in guessed_lines(drawn, projection) {
     var start: Vector? = none
@@ -286,7 +286,7 @@ test "a guess between two sherds shows a gap, even if it's shorter than a dash" 
     extent: :parts([Span { from: 0, to: 40 }, Span { from: 40 + missing, to: 110 }]),
   }
 
-  drawn = figure.draw(pot, Section(pot))
+  drawn = figure_of(pot)
   (lines, marks) = (guessed_lines(drawn, half_size), marks_of(shapes(drawn, half_size)))
   expect lines.size == 4
   for line in lines {
@@ -305,5 +305,5 @@ test "a long row of sharp, guessed ribs is dashed without stopping the page" {
 
   pot = Vessel { ..sherd(readings), extent: :parts([]) }
   projection = Projection { ..half_size, reduction: each(4.0, 10.0, 20.0) }
-  expect marks_of(shapes(figure.draw(pot, Section(pot)), projection)).size > 200
+  expect marks_of(shapes(figure_of(pot), projection)).size > 200
 }

@@ -1,13 +1,8 @@
 import ./builders { band, sherd }
+import ./calipers { rejection_of }
 import ./drawing
-import ./outline { Source }
 import ./pots { broken_mortarium, tub }
 import ./vessel { Height }
-
-fn rejection_of(pot: Vessel) -> (Problem, Source?)? {
-  :rejected(found) = drawing.of(pot) else return none
-  (found.problem, found.source)
-}
 
 fn tub_with(spans: [(Height, Height)]) -> Vessel {
   tub(spans.map(((from, to)) => band(:lattice, from, to)))

@@ -1,8 +1,9 @@
 // Ways for the other tests to measure what's drawn. Lengths are in micrometers.
+import ./drawing
+import ./fault { Problem }
 import ./figure { Figure }
 import ./geometry { Point }
-import ./outline { Vertex, segments }
-import ./section { Section }
+import ./outline { Source, Vertex, segments }
 import ./vector { Vector }
 import ./vessel { Mm, Vessel }
 
@@ -19,20 +20,27 @@ pub fn distance_to(line: [Vertex], point: Point) -> F64 {
   distances.min() else panic("a face has a segment")
 }
 
-pub fn figure_of(pot: Vessel) -> Figure { figure.draw(pot, Section(pot)) }
+pub fn figure_of(pot: Vessel) -> Figure {
+  :drawn(drawn) = drawing.of(pot) else panic("it was rejected")
+  drawn.figure
+}
+
+// Why a vessel isn't drawn, and which measurement that points to.
+pub fn rejection_of(pot: Vessel) -> (Problem, Source?)? {
+  :rejected(fault) = drawing.of(pot) else return none
+  (fault.problem, fault.source)
+}
 
 // A level line that reaches from the center line, or beyond it, to `end` on the right.
 pub data Across { end: Point, is_dashed: Bool }
 
-// These are from the top down.
+// These are from the top down. Every stroke that leaves the center line has to be one.
 pub fn lines_across(pot: Vessel) -> List<Across> {
   figure_of(pot).strokes.filter_map(stroke => {
     (from, to) = (stroke.from.point, stroke.to.point)
-    if from.y == to.y and from.x <= 0 < to.x {
-      Across { end: to, is_dashed: stroke.pen.is_dashed }
-    } else {
-      none
-    }
+    if not (from.x <= 0 < to.x) { return none }
+    expect from.y == to.y and stroke.pen is :detail | :guess
+    Across { end: to, is_dashed: stroke.pen.is_dashed }
   })
 }
 

@@ -1,6 +1,5 @@
 import ./builders { angle, reading, standing_on, surviving }
-import ./calipers { crossing_at }
-import ./figure
+import ./calipers { crossing_at, figure_of }
 import ./generators { bold_pot, ledged_pot, odd_pot, ordinary_pot }
 import ./pots { flagon, goblet, tankard }
 import ./vessel { Base, BaseKind, Groove, Span }
@@ -79,7 +78,7 @@ test "the brim is at the crown, so a bevel or a rounded lip holds a little more"
 // A plain model, which fills the drawn black section in level slices. That shape begins at the
 // middle of the floor, and goes up the inside to the crown.
 fn poured_into(vessel: Vessel) -> F64 {
-  shape = figure.draw(vessel, Section(vessel)).clay[0]
+  shape = figure_of(vessel).clay[0]
   wet = shape[..(shape.find(vessel.readings[0].point().mirrored()) else panic("it has a rim")) + 1]
   levels = wet.map(point => F64(point.y)).sorted_by(level => level.ordered_bits())
   var volume = 0.0

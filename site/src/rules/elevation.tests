@@ -42,22 +42,23 @@ fn crosses(stroke: Stroke, x: F64, height: F64) -> Bool {
   outermost([stroke.from, stroke.to], height).is_near(x, tolerance)
 }
 
-fn right_half(pot: Vessel, section: Section) -> List<Stroke> {
+// The strokes that reach the right of the center line, but for those beyond a break.
+fn side_view(pot: Vessel, section: Section) -> List<Stroke> {
   figure.draw(pot, section).strokes.filter(stroke => {
     max(stroke.from.point.x, stroke.to.point.x) > 0 and stroke.pen != :continuation
   })
 }
 
-fn generated_pot(seed: Int) -> Vessel {
+fn flanged_pot(seed: Int) -> Vessel {
   if seed % 4 == 0 { crowded_bowl(u64(seed)) } else { ledged_pot(u64(seed)) }
 }
 
 const pot_count = 400
 
 test "the outline has no hole, from the axis at the rim to the axis at the base" {
-  pot = generated_pot(each(0..pot_count))
+  pot = flanged_pot(each(0..pot_count))
   section = Section(pot)
-  (outside, drawn) = (section.outside, right_half(pot, section))
+  (outside, drawn) = (section.outside, side_view(pot, section))
   levels = outside.map(vertex => vertex.point.y).sorted()
   (bottom, top) = (levels[0], levels[levels.size - 1])
   for level in levels {
@@ -76,9 +77,9 @@ test "the outline has no hole, from the axis at the rim to the axis at the base"
 }
 
 test "each level stretch and ticked angle that can be seen has its line" {
-  pot = generated_pot(each(0..pot_count))
+  pot = flanged_pot(each(0..pot_count))
   section = Section(pot)
-  (outside, drawn) = (section.outside, right_half(pot, section))
+  (outside, drawn) = (section.outside, side_view(pot, section))
   for stretch in segments(outside) {
     (from, to) = (stretch.from.point, stretch.to.point)
     if from.y == to.y and is_seen(outside, from) and is_seen(outside, to) {
@@ -94,9 +95,9 @@ test "each level stretch and ticked angle that can be seen has its line" {
 }
 
 test "nothing that's hidden is drawn, and a line is dashed just where it's guessed" {
-  pot = generated_pot(each(0..pot_count))
+  pot = flanged_pot(each(0..pot_count))
   section = Section(pot)
-  for stroke in right_half(pot, section) {
+  for stroke in side_view(pot, section) {
     (from, to) = (stroke.from.point, stroke.to.point)
     expect [from, to].all(end => end.x <= 0 or is_seen(section.outside, end))
     if from.y != to.y {
@@ -109,9 +110,9 @@ test "nothing that's hidden is drawn, and a line is dashed just where it's guess
 }
 
 test "only the rim line crosses the center line" {
-  pot = generated_pot(each(0..pot_count))
+  pot = flanged_pot(each(0..pot_count))
   across =
-    right_half(pot, Section(pot)).filter(stroke => min(stroke.from.point.x, stroke.to.point.x) < 0)
+    side_view(pot, Section(pot)).filter(stroke => min(stroke.from.point.x, stroke.to.point.x) < 0)
   expect across.size == if pot.rim == :missing { 0 } else { 1 }
   expect across.all(stroke => stroke.to.point == pot.readings[0].point())
 }

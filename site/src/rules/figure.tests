@@ -1,17 +1,11 @@
 import ./builders { angle, mm, reading, sherd }
-import ./calipers { figure_of }
+import ./calipers { figure_of, levels_of }
 import ./drawing
 import ./generators { bold_pot, crowded_bowl, ledged_pot, ordinary_pot }
 import ./outline { segments }
 import ./pots { beaded_rim_sherd, broken_mortarium, tankard }
 import ./vector { Vector }
 import ./vessel { Groove, Span }
-
-fn band_levels(figure: Figure, pen: Pen) -> List<Int> {
-  figure.strokes
-    .filter(stroke => stroke.pen == pen and stroke.from.point.x <= 0 and stroke.to.point.x > 0)
-    .map(stroke => stroke.from.point.y / 1000)
-}
 
 test "the cut wall is on the left, and only the outside is on the right" {
   figure = figure_of(tankard())
@@ -23,14 +17,15 @@ test "the cut wall is on the left, and only the outside is on the right" {
 
 test "the rim, each groove's edges, each angle and the base make a line across the outside" {
   var vessel = Vessel { ..tankard(), grooves: [Groove { top: 90, width: 3 }] }
-  expect band_levels(figure_of(vessel), :detail) == [110, 90, 87, 0]
+  expect levels_of(vessel) == [110, 90, 87, 0]
   vessel.readings[1].is_angle = true
-  expect band_levels(figure_of(vessel), :detail) == [110, 90, 87, 60, 0]
+  expect levels_of(vessel) == [110, 90, 87, 60, 0]
 }
 
 test "just the gap between two sherds is dashed, and it has no black" {
   spans: List<Span> = [Span { from: 0, to: 25 }, Span { from: 95, to: 110 }]
-  figure = figure_of(Vessel { ..tankard(), grooves: [Groove { top: 90 }], extent: :parts(spans) })
+  pot = Vessel { ..tankard(), grooves: [Groove { top: 90 }], extent: :parts(spans) }
+  figure = figure_of(pot)
   for stroke in figure.strokes {
     expect stroke.pen.is_dashed == (50_000 < stroke.from.point.y + stroke.to.point.y < 190_000)
   }
@@ -38,23 +33,24 @@ test "just the gap between two sherds is dashed, and it has no black" {
   heights = figure.clay.map(shape => shape.map(point => point.y))
   expect heights.map(levels => (levels.min() else -1, levels.max() else -1))
     == [(0, 25_000), (95_000, 110_000)]
-  expect band_levels(figure, :guess) == [90, 88]
+  expect levels_of(pot, is_dashed: true) == [90, 88]
 }
 
 test "a body sherd has no rim line or base line, and is carried on by dashes" {
-  figure = figure_of(sherd([reading(40, 50, 5), reading(0, 50, 5)]))
-  expect band_levels(figure, :detail) == []
+  pot = sherd([reading(40, 50, 5), reading(0, 50, 5)])
+  figure = figure_of(pot)
+  expect levels_of(pot) == []
   expect not figure.strokes.any(stroke => stroke.from.point.x > 0 and stroke.to.point.x == 0)
   tips = figure.strokes.filter(stroke => stroke.pen.is_dashed).map(stroke => stroke.to.point)
   expect tips == [mm(-50, 50), mm(-50, -10), mm(-45, 50), mm(-45, -10), mm(50, 50), mm(50, -10)]
 }
 
 test "a drooping flange hides the wall behind it, on the right alone" {
-  figure =
-    figure_of(sherd([angle(60, 50, 5), angle(30, 80, none), angle(45, 50, 5), angle(0, 50, 5)]))
+  pot = sherd([angle(60, 50, 5), angle(30, 80, none), angle(45, 50, 5), angle(0, 50, 5)])
+  figure = figure_of(pot)
   wall = figure.strokes.filter(stroke => stroke.pen == :contour and stroke.to.point.x == 50_000)
   expect wall.map(stroke => stroke.from.point.y).max() == 30_000
-  expect band_levels(figure, :detail) == [30]
+  expect levels_of(pot) == [30]
   expect figure.points().has(mm(-50, 45))
 }
 
@@ -76,7 +72,7 @@ test "a break is at the last reading, and on the right its dashes show only belo
 }
 
 test "a sherd has lines at its rim and under its bead, and none if the rim is missing" {
-  expect band_levels(figure_of(beaded_rim_sherd()), :detail) == [0, -4]
+  expect levels_of(beaded_rim_sherd()) == [0, -4.9]
   figure = figure_of(Vessel { ..beaded_rim_sherd(), rim: :missing })
   expect figure.strokes.all(stroke => stroke.from.point.y != stroke.to.point.y)
 }

@@ -1,11 +1,10 @@
 import ./builders { mm }
+import ./calipers { figure_of }
 import ./pots { carinated_bowl, flanged_bowl, mortarium, tankard }
-import ./section { Section }
 import ./vessel { BaseKind, Groove }
 
 fn grooved() -> Figure {
-  pot = Vessel { ..tankard(), grooves: [Groove { top: 90 }] }
-  figure.draw(pot, Section(pot))
+  figure_of(Vessel { ..tankard(), grooves: [Groove { top: 90 }] })
 }
 
 test "each face and each side leads to the nearest measurement" {
@@ -28,9 +27,7 @@ test "a reading's stretch reaches halfway to the next" {
     is some(30_000..=32_000)
 }
 
-fn found_on(pot: Vessel, point: Point) -> Source? {
-  source_near(figure.draw(pot, Section(pot)), point, 1000.0)
-}
+fn found_on(pot: Vessel, point: Point) -> Source? { source_near(figure_of(pot), point, 1000.0) }
 
 test "a base line leads to the last reading, and the middle of a flat base to the base" {
   hollow = carinated_bowl(each(BaseKind.domed, BaseKind.foot_ring))

@@ -1,7 +1,7 @@
 // How a floor is drawn when all or part of it is a guess.
 import ./artwork { Projection }
 import ./builders { holed, mm, reading, standing_on, surviving }
-import ./calipers { black_at }
+import ./calipers { black_at, figure_of }
 import ./drawing
 import ./figure { Figure, Pen }
 import ./finding
@@ -11,11 +11,6 @@ import ./pots { carinated_bowl, dish, flagon, goblet, tankard }
 import ./samples
 import ./section { Section }
 import ./vessel { Mm, Reading, Vessel, micrometers }
-
-fn figure_of(pot: Vessel) -> Figure {
-  :drawn(drawn) = drawing.of(pot) else panic("it was rejected")
-  drawn.figure
-}
 
 fn black_of(pot: Vessel) -> List<Point> { figure_of(pot).clay.flat_map(shape => shape) }
 
@@ -111,7 +106,8 @@ fn is_black_at(pot: Vessel, radius: Mm, height: Mm) -> Bool {
   is_black(figure_of(pot), micrometers(radius), micrometers(height))
 }
 
-fn right_half(figure: Figure) -> List<figure.Stroke> {
+// These take in the rim line and the center line.
+fn strokes_outside_cut(figure: Figure) -> List<figure.Stroke> {
   figure.strokes.filter(
     stroke => stroke.from.point.x >= 0 and stroke.to.point.x >= 0 or stroke.to.point.x > 0
   )
@@ -182,7 +178,7 @@ test "on generated pots, a lost floor takes just the black within its radius, an
     level = inside[inside.size - 1].point.y
     for radius in [Mm.units(last.radius.units / 3), last.radius] {
       (after, edge) = (figure_of(holed(whole, radius)), micrometers(radius))
-      expect right_half(after) == right_half(before)
+      expect strokes_outside_cut(after) == strokes_outside_cut(before)
 
       // These miss the typed sizes, since an edge of the black is only placed to a micrometer.
       for y in last.point().y + 50..level + 20_000 by 1700 {

@@ -91,7 +91,7 @@ fn decorated(pot: Vessel, seed: u64) -> Vessel {
   Vessel { ..pot, bands: bands[dice.below(2)..] }
 }
 
-fn generated_pot(seed: u64) -> Vessel {
+fn decorated_pot(seed: u64) -> Vessel {
   pot = match seed % 8 {
     0 | 1 => crowded_bowl(seed)
     2 | 3 => bold_pot(seed)
@@ -104,7 +104,7 @@ fn generated_pot(seed: u64) -> Vessel {
 
 test "marks are where the model has them, and nowhere else" {
   seed = u64(each(0..200))
-  (pot, scale) = (generated_pot(seed), Scale.all[Int(seed % 7)])
+  (pot, scale) = (decorated_pot(seed), Scale.all[Int(seed % 7)])
   outcome = drawing.of(pot)
   expect (outcome is :drawn(_)) == (drawing.of(pot.without_bands_or_plate()) is :drawn(_))
   :drawn(drawn) = outcome else return

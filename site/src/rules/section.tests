@@ -1,4 +1,5 @@
 import ./builders { angle, mm, reading, sherd, standing_on }
+import ./calipers { rejection_of }
 import ./fault { Problem }
 import ./flaws { ring_of }
 import ./generators { ordinary_pot }
@@ -9,11 +10,6 @@ import ./vector { Vector }
 import ./vessel { Base, Groove, Rim }
 
 fn Section.ring(self) -> List<Point> { ring_of(@outside, @inside) }
-
-fn refusal(vessel: Vessel) -> (Problem, Source?)? {
-  _ = Section(vessel) catch fault { return (fault.problem, fault.source) }
-  none
-}
 
 test "thickness is measured square to a sloping wall" {
   // The wall rises 4 for each 3 outward, so 5 mm inward is 4 across and 3 up.
@@ -29,28 +25,30 @@ test "the inside runs straight past a cordon" {
 }
 
 test "a wall is rejected once its outside touches its inside, and not before" {
-  expect refusal(sherd([reading(40, 50, 5), angle(20, 45.1, none), reading(0, 50, 5)])) is none
-  expect refusal(sherd([reading(40, 50, 5), angle(20, 45, none), reading(0, 50, 5)]))
+  expect rejection_of(sherd([reading(40, 50, 5), angle(20, 45.1, none), reading(0, 50, 5)])) is none
+  expect rejection_of(sherd([reading(40, 50, 5), angle(20, 45, none), reading(0, 50, 5)]))
     == (:crossed, :reading(1))
-  expect refusal(sherd([reading(40, 50, 5), angle(20, 43, none), reading(0, 50, 5)]))
+  expect rejection_of(sherd([reading(40, 50, 5), angle(20, 43, none), reading(0, 50, 5)]))
     == (:crossed, :reading(1))
 }
 
 test "an outside that loops over itself is rejected" {
   looped = [angle(40, 50, 5), angle(10, 70, none), angle(30, 70, none), angle(0, 50, 5)]
-  expect refusal(sherd(looped)) is some((:tangled, _))
+  expect rejection_of(sherd(looped)) is some((:tangled, _))
 }
 
 test "mistakes in the readings are traced to the reading" {
-  expect refusal(sherd([])) == (:too_few_readings, none)
-  expect refusal(sherd([reading(5, 50, 5), reading(5, 40, 5)])) == (:too_few_readings, none)
-  expect refusal(sherd([reading(40, 50, 5), reading(60, 50, 5), reading(0, 50, 5)]))
+  expect rejection_of(sherd([])) == (:too_few_readings, none)
+  expect rejection_of(sherd([reading(5, 50, 5), reading(5, 40, 5)])) == (:too_few_readings, none)
+  expect rejection_of(sherd([reading(40, 50, 5), reading(60, 50, 5), reading(0, 50, 5)]))
     == (:out_of_order, :reading(1))
-  expect refusal(sherd([reading(40, 50, 5), reading(0, 50, 5), reading(0, 50, 4)]))
+  expect rejection_of(sherd([reading(40, 50, 5), reading(0, 50, 5), reading(0, 50, 4)]))
     == (:repeated, :reading(2))
-  expect refusal(sherd([reading(40, 50, none), reading(0, 50, 5)])) == (:wall_needed, :reading(0))
-  expect refusal(sherd([reading(40, 50, 5), reading(0, 50, none)])) == (:wall_needed, :reading(1))
-  expect refusal(sherd([reading(40, 10, 5), reading(0, 10, 11)])) == (:past_axis, :reading(1))
+  expect rejection_of(sherd([reading(40, 50, none), reading(0, 50, 5)]))
+    == (:wall_needed, :reading(0))
+  expect rejection_of(sherd([reading(40, 50, 5), reading(0, 50, none)]))
+    == (:wall_needed, :reading(1))
+  expect rejection_of(sherd([reading(40, 10, 5), reading(0, 10, 11)])) == (:past_axis, :reading(1))
 }
 
 test "a wall is rejected once its inside reaches the center line, and not before" {
@@ -59,10 +57,10 @@ test "a wall is rejected once its inside reaches the center line, and not before
     readings: [reading(200, 25, 5), reading(170, 8, 7.9), reading(100, 80, 5), reading(0, 40, 5)],
   }
 
-  expect refusal(flagon) is none
+  expect rejection_of(flagon) is none
   flagon.readings[1].wall = 8
-  expect refusal(flagon) == (:past_axis, :reading(1))
-  expect refusal(Vessel { ..tankard(), readings: [reading(110, 5, 5), reading(0, 5, 5)] })
+  expect rejection_of(flagon) == (:past_axis, :reading(1))
+  expect rejection_of(Vessel { ..tankard(), readings: [reading(110, 5, 5), reading(0, 5, 5)] })
     is some((:past_axis, _))
 }
 
@@ -110,12 +108,12 @@ test "a thickness that's read at the tip of a round base is that of the floor" {
 
 test "a base that doesn't fit is rejected" {
   base = each(Base { kind: :flat, floor: 110 }, Base { kind: :foot_ring, ring_width: 55 })
-  expect refusal(Vessel { ..tankard(), base }) == (:base_too_large, :base)
+  expect rejection_of(Vessel { ..tankard(), base }) == (:base_too_large, :base)
 }
 
 test "a wall that would stand above the rim is rejected" {
   vessel = Vessel { ..sherd([reading(10, 100, 4), reading(6, 60, 12)]), rim: :rounded }
-  expect refusal(vessel) is some((:above_rim, _))
+  expect rejection_of(vessel) is some((:above_rim, _))
 }
 
 test "a thin wall keeps its thickness round a shoulder, between readings that are far apart" {
@@ -136,8 +134,8 @@ test "a groove is as wide and as deep as it was measured, and may begin at a rea
 }
 
 test "a groove that's as deep as the wall is rejected" {
-  expect refusal(Vessel { ..tankard(), grooves: [Groove { top: 80, depth: 4.9 }] }) is none
-  expect refusal(Vessel { ..tankard(), grooves: [Groove { top: 80, depth: 5 }] })
+  expect rejection_of(Vessel { ..tankard(), grooves: [Groove { top: 80, depth: 4.9 }] }) is none
+  expect rejection_of(Vessel { ..tankard(), grooves: [Groove { top: 80, depth: 5 }] })
     == (:crossed, :groove(0))
 }
 
@@ -148,9 +146,10 @@ test "a groove has to be on the wall, and clear of readings and other grooves" {
     (Groove { top: 61 }, Problem.groove_on_reading),
     (Groove { top: 81 }, Problem.grooves_overlap),
   )
-  expect refusal(Vessel { ..tankard(), grooves: [Groove { top: 80 }, second] })
+  expect rejection_of(Vessel { ..tankard(), grooves: [Groove { top: 80 }, second] })
     == (problem, :groove(1))
-  expect refusal(Vessel { ..tankard(), grooves: [Groove { top: 80 }, Groove { top: 82 }] }) is none
+  expect rejection_of(Vessel { ..tankard(), grooves: [Groove { top: 80 }, Groove { top: 82 }] })
+    is none
 }
 
 test "a splayed foot-ring keeps its width" {
@@ -167,17 +166,17 @@ test "a thickness may be read on the lip, or just under it" {
     1,
     each(reading(108, 54.5, 7), reading(106, 55, 8), reading(105, 55, 7), reading(103, 54, 6)),
   )
-  expect refusal(vessel) is none
+  expect rejection_of(vessel) is none
 }
 
 test "a thickness may be read near an angle, but not so near that it would end in the clay" {
   var carinated =
     sherd([reading(100, 30, 8), reading(58, 72, 8), angle(50, 80, each(8, 11)), reading(0, 30, 8)])
-  expect refusal(carinated) is none
+  expect rejection_of(carinated) is none
   carinated.readings[1] = reading(52, 78, 8)
-  expect refusal(carinated) is some((:tangled, _))
+  expect rejection_of(carinated) is some((:tangled, _))
   carinated.readings[1].wall = none
-  expect refusal(carinated) is none
+  expect rejection_of(carinated) is none
 }
 
 test "a thin wall under a heavy rim isn't pinched" {
@@ -190,27 +189,27 @@ test "a thin wall under a heavy rim isn't pinched" {
 
 test "a reading below the break is out of order if it has a wall, as is one above the rim" {
   var vessel = broken_mortarium()
-  expect refusal(vessel) is none
+  expect rejection_of(vessel) is none
   vessel.readings[3] = each(reading(-45, 174, 6), reading(0.1, 174, none))
-  expect refusal(vessel) == (:out_of_order, :reading(3))
+  expect rejection_of(vessel) == (:out_of_order, :reading(3))
 }
 
 test "a flange that hangs below the break is rejected if it curls through the inside" {
   var vessel = broken_mortarium()
   vessel.readings[4] = reading(-45, 110, none)
   vessel.readings.insert(5, reading(-12, 110, none))
-  expect refusal(vessel) is some((:crossed, _))
+  expect rejection_of(vessel) is some((:crossed, _))
 }
 
 test "a groove may be on the part of a flange that's below the break" {
-  expect refusal(Vessel { ..broken_mortarium(), grooves: [Groove { top: -32 }] }) is none
-  expect refusal(Vessel { ..broken_mortarium(), grooves: [Groove { top: -44 }] })
+  expect rejection_of(Vessel { ..broken_mortarium(), grooves: [Groove { top: -32 }] }) is none
+  expect rejection_of(Vessel { ..broken_mortarium(), grooves: [Groove { top: -44 }] })
     == (:groove_off_wall, :groove(0))
 }
 
 // The title that the page gives a rejected vessel, and where it points.
 fn complaint(vessel: Vessel) -> (Text, Source?)? {
-  (problem, source) = try refusal(vessel)
+  (problem, source) = try rejection_of(vessel)
   (problem.title, source)
 }
 
