@@ -2,7 +2,7 @@
 import json
 import test_tabs { BrowserTab, css, open_tab, wait }
 import ./rules/builders { gathered }
-import ./rules/printing { Mark, marks_along }
+import ./rules/printing { Dab, dabs_along }
 import ./rules/vessel { Vessel }
 
 pub fn open_with(vessels: [Vessel]) -> BrowserTab {
@@ -37,17 +37,17 @@ pub fn corners(tab: BrowserTab, selector: Str) -> List<(F64, F64)> {
 }
 
 // The ink of the lines in the one drawing or plate that the selector finds.
-pub fn marks_on(tab: BrowserTab, selector: Str) -> List<Mark> {
-  var marks = List<Mark>()
+pub fn dabs_on(tab: BrowserTab, selector: Str) -> List<Dab> {
+  var dabs = List<Dab>()
   for number in 1..=tab.count(css("{selector} .ink path")) {
     [path, dashes, width] = ["d", "stroke-dasharray", "stroke-width"].map(name => {
       tab.attribute(css("{selector} .ink path:nth-child({number})"), name) else panic("it's set")
     }) else panic("there are three")
 
-    marks.append(marks_along(path, dashes, width.to_float() else panic("a width is a number")))
+    dabs.append(dabs_along(path, dashes, width.to_float() else panic("a width is a number")))
   }
 
-  marks
+  dabs
 }
 
 // The place is in the SVG's own coordinates. The wait keeps two clicks from making a double click.

@@ -4,7 +4,7 @@ import ./calipers { figure_of }
 import ./generators { crowded_bowl, ledged_pot }
 import ./outline { Vertex }
 import ./pots { tankard }
-import ./printing { Mark, Pattern, marks_along }
+import ./printing { Dab, Spacing, dabs_along }
 import ./vessel { Mm, Span, Vessel }
 
 const half_size = Projection { x: 100.0, y: 50.0, reduction: 2.0 }
@@ -68,27 +68,27 @@ fn guessed_lines(drawn: Figure, projection: Projection) -> List<List<Spot>> {
   lines
 }
 
-fn marks_of(drawn: [Shape]) -> List<Mark> {
-  drawn.flat_map(shape => marks_along(shape.path, shape.dashes(), shape.line_width))
+fn dabs_of(drawn: [Shape]) -> List<Dab> {
+  drawn.flat_map(shape => dabs_along(shape.path, shape.dashes(), shape.line_width))
 }
 
 // Ink crosses a line if it's more than 25 degrees off it.
-fn pattern_along(line: [Spot], marks: [Mark], counts_crossings: Bool = true) -> Pattern {
-  var pattern = Pattern {}
+fn spacing_along(line: [Spot], dabs: [Dab], counts_crossings: Bool = true) -> Spacing {
+  var spacing = Spacing {}
   for spots in line.chunks(40) {
-    near = marks.filter(mark => mark.distance_to(spots[0].at) < 4.0)
+    near = dabs.filter(dab => dab.distance_to(spots[0].at) < 4.0)
     for spot in spots {
-      pattern.add(
+      spacing.add(
         5,
         near.any(
-          mark => mark.covers(spot.at)
-            and (counts_crossings or mark.direction.dot(spot.direction).abs() > 0.9)
+          dab => dab.covers(spot.at)
+            and (counts_crossings or dab.direction.dot(spot.direction).abs() > 0.9)
         ),
       )
     }
   }
 
-  pattern
+  spacing
 }
 
 // The places where a line ends or turns a corner.
@@ -121,7 +121,7 @@ fn lines_over(place: Vector, drawn: Figure, projection: Projection) -> Int {
   for line in drawn.strokes {
     from = projection.place_of(line.from)
     along = projection.place_of(line.to).minus(from)
-    whole = Mark {
+    whole = Dab {
       from,
       direction: along.with_length(1.0),
       length: along.length(),
@@ -164,43 +164,41 @@ fn without_retracing(line: [Spot]) -> List<Spot> {
 }
 
 // These are 1 mm and 0.8 mm, to within a step and the corner of a dash that lies aslant beside one.
-fn keeps_the_pattern(stretch: [Spot], marks: [Mark]) -> Bool {
-  Pattern { dashes, gaps, .. } = pattern_along(stretch, marks)
+fn keeps_the_spacing(stretch: [Spot], dabs: [Dab]) -> Bool {
+  Spacing { dashes, gaps, .. } = spacing_along(stretch, dabs)
   dashes.all(dash => dash <= 110)
     and (gaps.size < 3 or gaps[1..gaps.size - 1].all(gap => gap >= 75))
 }
 
 // Another line may fill a gap at a joint, but never two gaps in a row.
-fn never_looks_solid(line: [Spot], marks: [Mark]) -> Bool {
-  pattern_along(line, marks, counts_crossings: false).dashes.all(dash => dash <= 280)
+fn never_looks_solid(line: [Spot], dabs: [Dab]) -> Bool {
+  spacing_along(line, dabs, counts_crossings: false).dashes.all(dash => dash <= 280)
 }
 
-// The pattern may be broken where lines meet. That's taken to be only at their ends and corners,
+// The spacing may be broken where lines meet. That's taken to be only at their ends and corners,
 // unless they `may_meet_midway`.
 fn expect_dashes(pot: Vessel, scale: Scale, may_meet_midway: Bool = false) {
   projection = Projection { ..half_size, reduction: F64(scale.reduction) }
   bowl = Vessel { ..pot, extent: :parts([]) }
   drawn = figure_of(bowl)
-  (lines, marks) = (guessed_lines(drawn, projection), marks_of(shapes(drawn, projection)))
+  (lines, dabs) = (guessed_lines(drawn, projection), dabs_of(shapes(drawn, projection)))
   breaks = drawn.strokes.filter(stroke => stroke.pen == :continuation)
   joints =
     lines.flat_map(line => joints_of(line)) + breaks.map(line => projection.place_of(line.from))
   for line in lines {
     for stretch in stretches_between(joints, line) {
-      if keeps_the_pattern(stretch, marks) { continue }
+      if keeps_the_spacing(stretch, dabs) { continue }
       expect may_meet_midway
       for part in stretches_between(meetings_on(stretch, drawn, projection), stretch) {
-        expect keeps_the_pattern(part, marks)
+        expect keeps_the_spacing(part, dabs)
       }
     }
 
-    expect never_looks_solid(line, marks)
-      or (may_meet_midway and never_looks_solid(without_retracing(line), marks))
+    expect never_looks_solid(line, dabs)
+      or (may_meet_midway and never_looks_solid(without_retracing(line), dabs))
 
     // No line is lost.
-    for spots in line.chunks(10) {
-      expect marks.any(mark => mark.distance_to(spots[0].at) < 0.9)
-    }
+    for spots in line.chunks(10) { expect dabs.any(dab => dab.distance_to(spots[0].at) < 0.9) }
   }
 }
 
@@ -266,15 +264,15 @@ test "where dashes do run together, the ink stays within 2.8 mm of where it bega
   )
   (bowl, projection) = (Vessel { ..pot, extent: :parts([]) }, Projection { ..half_size, reduction })
   drawn = figure_of(bowl)
-  marks = marks_of(shapes(drawn, projection))
+  dabs = dabs_of(shapes(drawn, projection))
   for line in guessed_lines(drawn, projection) {
     var start: Vector? = none
     for spot in line {
       is_inked =
-        marks.any(mark => mark.covers(spot.at) and mark.direction.dot(spot.direction).abs() > 0.9)
+        dabs.any(dab => dab.covers(spot.at) and dab.direction.dot(spot.direction).abs() > 0.9)
       start = if is_inked { start else spot.at } else { none }
       expect spot.at.minus(start else spot.at).length() <= 2.8
-      expect marks.any(mark => mark.distance_to(spot.at) < 1.2)
+      expect dabs.any(dab => dab.distance_to(spot.at) < 1.2)
     }
   }
 }
@@ -287,11 +285,11 @@ test "a guess between two sherds shows a gap, even if it's shorter than a dash" 
   }
 
   drawn = figure_of(pot)
-  (lines, marks) = (guessed_lines(drawn, half_size), marks_of(shapes(drawn, half_size)))
+  (lines, dabs) = (guessed_lines(drawn, half_size), dabs_of(shapes(drawn, half_size)))
   expect lines.size == 4
   for line in lines {
-    pattern = pattern_along(line, marks)
-    expect pattern.dashes.size > 0 and (pattern.gaps.max() else 0) >= min(75, 5 * (line.size / 2))
+    spacing = spacing_along(line, dabs)
+    expect spacing.dashes.size > 0 and (spacing.gaps.max() else 0) >= min(75, 5 * (line.size / 2))
   }
 }
 
@@ -305,5 +303,5 @@ test "a long row of sharp, guessed ribs is dashed without stopping the page" {
 
   pot = Vessel { ..sherd(readings), extent: :parts([]) }
   projection = Projection { ..half_size, reduction: each(4.0, 10.0, 20.0) }
-  expect marks_of(shapes(figure_of(pot), projection)).size > 200
+  expect dabs_of(shapes(figure_of(pot), projection)).size > 200
 }

@@ -16,7 +16,8 @@ pub fn distance_to_piece(from: Point, to: Point, place: Vector) -> F64 {
 
 pub fn distance_to(line: [Vertex], point: Point) -> F64 {
   place = Vector { x: F64(point.x), y: F64(point.y) }
-  distances = segments(line).map(piece => distance_to_piece(piece.from.point, piece.to.point, place))
+  distances =
+    segments(line).map(piece => distance_to_piece(piece.from.point, piece.to.point, place))
   distances.min() else panic("a face has a segment")
 }
 

@@ -1,8 +1,8 @@
 // The claims stop at the dashes that are planned. These go on to the ink that SVG makes of them.
 import random
-import ./printing { Mark, marks_along }
+import ./printing { Dab, dabs_along }
 
-fn printed(pieces: [Piece]) -> List<Mark> {
+fn printed(pieces: [Piece]) -> List<Dab> {
   var path = ""
   for index, piece in pieces {
     if index == 0 or pieces[index - 1].to != piece.from {
@@ -12,7 +12,7 @@ fn printed(pieces: [Piece]) -> List<Mark> {
     path.add("L{piece.to.x} {piece.to.y}")
   }
 
-  marks_along(path, pattern, line_width)
+  dabs_along(path, pattern, line_width)
 }
 
 // It wanders to the right, in pieces from 0.02 to 3 mm long, and now and then skips a little.
@@ -38,13 +38,13 @@ test "lines that run together are printed with just the dashes that were planned
       line = wandering_line(4 * seed + turn)
       dashes = sheet.place_dashes(line)
       planned = dashes.flat_map(dash => line.between(dash.from, dash.to))
-      marks = printed(line.parts_for(dashes))
+      dabs = printed(line.parts_for(dashes))
 
       // All that was planned is inked, and there's no more ink than that.
       var extra = 0.0
-      for mark in marks { extra += mark.length }
+      for dab in dabs { extra += dab.length }
       for piece in planned {
-        expect [piece.from, piece.to].all(end => marks.any(mark => mark.distance_to(end) < 0.01))
+        expect [piece.from, piece.to].all(end => dabs.any(dab => dab.distance_to(end) < 0.01))
         extra -= piece.length()
       }
 
@@ -61,6 +61,6 @@ test "a line beside another falls into step with it, and one that's further off 
   var sheet = Sheet()
   _ = sheet.add_dashed([Piece { from: Vector { x: 0.0, y: 0.0 }, to: Vector { x: 5.0, y: 0.0 } }])
   second = Piece { from: Vector { x: 0.5, y: apart }, to: Vector { x: 5.0, y: apart } }
-  expect printed(sheet.add_dashed([second])).map(mark => vector.rounded(100.0 * mark.from.x))
+  expect printed(sheet.add_dashed([second])).map(dab => vector.rounded(100.0 * dab.from.x))
     == expected
 }

@@ -4,7 +4,7 @@ import ./pots {
   beaded_rim_sherd, broken_mortarium, carinated_bowl, dish, flanged_bowl, mortarium, restored_jar,
   tankard, tub, undercut_jar, wide_rimmed_bowl,
 }
-import ./printing { Pattern, marks_along, marks_in, pattern_across }
+import ./printing { Spacing, dabs_along, dabs_in, spacing_across }
 import ./samples
 import ./summary { Summary }
 import ./vessel { BaseKind, Mm, Vessel }
@@ -24,13 +24,13 @@ fn ink_at(
   from: Mm,
   to: Mm,
   counts_crossings: Bool = true,
-) -> Pattern {
+) -> Spacing {
   whole = report_of(vessel, scale)
   projection = projection_of(whole.entries[0], scale) else panic("it's drawn")
   (left, y) = projection.on_paper(mm(from, height))
-  marks =
-    marks_in(Plate(whole, 1).svg()).filter(mark => counts_crossings or mark.direction.x.abs() > 0.9)
-  pattern_across(marks, left, projection.on_paper(mm(to, height)).0, y)
+  dabs =
+    dabs_in(Plate(whole, 1).svg()).filter(dab => counts_crossings or dab.direction.x.abs() > 0.9)
+  spacing_across(dabs, left, projection.on_paper(mm(to, height)).0, y)
 }
 
 test "a guessed base shows its gaps on the right" {
@@ -46,8 +46,8 @@ test "a guessed base is dashed, whatever its radius" {
 
 test "a lost floor is dashed above and below on the left, and its base line is still solid" {
   pot = holed(dish(), 60)
-  pattern = ink_at(pot, :half, each(0, 7), -59.8, -0.3)
-  expect pattern.is_dashed() and pattern.gaps.size >= 15
+  spacing = ink_at(pot, :half, each(0, 7), -59.8, -0.3)
+  expect spacing.is_dashed() and spacing.gaps.size >= 15
   expect ink_at(pot, :half, 0, 0, 84).gaps == []
 }
 
@@ -164,8 +164,8 @@ test "a rim sherd has a rim line across both halves, and no base line" {
 // The left, top, right and bottom of all the lines in these shapes.
 fn box_round(shapes: [Shape]) -> (F64, F64, F64, F64) {
   ends = shapes
-    .flat_map(shape => marks_along(shape.path, "none", 0.0))
-    .flat_map(mark => [mark.from, mark.from.plus(mark.direction.times(mark.length))])
+    .flat_map(shape => dabs_along(shape.path, "none", 0.0))
+    .flat_map(dab => [dab.from, dab.from.plus(dab.direction.times(dab.length))])
   (xs, ys) = (ends.map(end => end.x), ends.map(end => end.y))
   (some(left), some(top), some(right), some(bottom)) =
     (xs.min(), ys.min(), xs.max(), ys.max()) else panic("something is drawn")

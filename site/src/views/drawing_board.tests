@@ -1,9 +1,9 @@
 import test_tabs { css }
 import ../rules/builders { holed, reading }
 import ../rules/pots { dish, flagon, flanged_bowl, restored_jar, tankard, tub }
-import ../rules/printing { pattern_across }
+import ../rules/printing { spacing_across }
 import ../rules/vessel { Groove, Vessel }
-import ../visits { click_at, corners, enter, figures, marks_on, open_with }
+import ../visits { click_at, corners, enter, figures, dabs_on, open_with }
 
 with test_tabs
 
@@ -67,7 +67,7 @@ test "the keys take over from a pointer that's left on a contour" {
 // On the board, the right half of the jar's base reaches from 80 to 113.3 across.
 test "a guessed base is dashed, and a click in one of its gaps still finds it" {
   tab = open_with([restored_jar(48)])
-  expect pattern_across(marks_on(tab, ".board"), 80.5, 113.0, 122.1).is_dashed()
+  expect spacing_across(dabs_on(tab, ".board"), 80.5, 113.0, 122.1).is_dashed()
   click_at(tab, ".board", 90.4, 122.1)
   expect tab.is_focused("Base")
 }
@@ -75,14 +75,14 @@ test "a guessed base is dashed, and a click in one of its gaps still finds it" {
 // On the board, the bowl is 132 / 226 of life size, and its height of 40 is at 70 down.
 test "a flanged bowl on a foot-ring shows each level line, and a click on one finds its reading" {
   tab = open_with([flanged_bowl(:foot_ring)])
-  marks = marks_on(tab, ".board")
+  dabs = dabs_on(tab, ".board")
   for (y, left, right, field) in [
     (46.64, 27.5, 132.5, "Height 1"),
     (52.48, 80.0, 143.0, "Height 2"),
     (57.15, 80.0, 143.0, "Height 6"),
     (93.36, 80.0, 109.1, "Height 7"),
   ] {
-    expect pattern_across(marks, left, right, y).gaps == []
+    expect spacing_across(dabs, left, right, y).gaps == []
     click_at(tab, ".board", 100.0, y)
     expect tab.is_focused(field)
   }
@@ -92,7 +92,7 @@ test "a flanged bowl on a foot-ring shows each level line, and a click on one fi
 test "a lost floor's top and underside are dashed, and a click on either finds the base" {
   tab = open_with([holed(dish(), 60)])
   y = each(79.8, 84.38)
-  expect pattern_across(marks_on(tab, ".board"), 41.0, 79.7, y).is_dashed()
+  expect spacing_across(dabs_on(tab, ".board"), 41.0, 79.7, y).is_dashed()
   click_at(tab, ".board", 45.0, y)
   expect tab.is_focused("Base")
 }

@@ -1,9 +1,9 @@
 import test_tabs { BrowserTab, css }
 import ../rules/builders { reading, sherd }
 import ../rules/pots { beaded_rim_sherd, restored_jar, tankard, tub }
-import ../rules/printing { pattern_across }
+import ../rules/printing { spacing_across }
 import ../rules/vessel { Span, Vessel }
-import ../visits { click_at, corners, enter, marks_on, open_with }
+import ../visits { click_at, corners, enter, dabs_on, open_with }
 
 with test_tabs
 
@@ -96,7 +96,7 @@ test "a drawing in a later row and column is drawn there, and is found there" {
 // The right half of the jar's base reaches from 105 to 117 across.
 test "a guessed base is dashed on a plate, and a click in one of its gaps still finds it" {
   tab = open_plates([restored_jar(48)])
-  expect pattern_across(marks_on(tab, ".plate"), 105.2, 116.8, 55.5).is_dashed()
+  expect spacing_across(dabs_on(tab, ".plate"), 105.2, 116.8, 55.5).is_dashed()
   click_at(tab, ".plate", 108.2, 55.5)
   expect tab.is_focused("Base")
 }
@@ -104,7 +104,7 @@ test "a guessed base is dashed on a plate, and a click in one of its gaps still 
 // The rim line reaches from 89.5 to 119.5 across.
 test "a click on either half of a rim line finds the top reading" {
   tab = open_plates([beaded_rim_sherd()])
-  expect pattern_across(marks_on(tab, ".plate"), 89.5, 119.5, 18.0).gaps == []
+  expect spacing_across(dabs_on(tab, ".plate"), 89.5, 119.5, 18.0).gaps == []
   click_at(tab, ".plate", each(97.0, 112.0), 18.0)
   expect tab.is_focused("Height 1")
 }

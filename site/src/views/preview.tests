@@ -6,11 +6,11 @@ import ../rules/calipers { figure_of, lines_across }
 import ../rules/geometry { Bounds }
 import ../rules/plate
 import ../rules/pots { everted_rim, pedestal_cup, sample, shouldered_jar, storage_jar, upright_rim }
-import ../rules/printing { Mark, marks_in }
+import ../rules/printing { Dab, dabs_in }
 import ../rules/report { Report }
 import ../rules/vector { Vector }
 import ../rules/vessel { Groove, Vessel }
-import ../visits { click_at, enter, figures, marks_on, open_with }
+import ../visits { click_at, enter, figures, dabs_on, open_with }
 
 with test_tabs
 
@@ -19,19 +19,19 @@ fn on_board(pot: Vessel) -> Projection {
 }
 
 // The cut is inked all round, and the solid lines from the center line are just the pot's own.
-fn expect_ink(pot: Vessel, marks: [Mark], projection: Projection) {
+fn expect_ink(pot: Vessel, dabs: [Dab], projection: Projection) {
   for stroke in figure_of(pot).strokes.filter(one => one.pen == :cut) {
     (x, y) = projection.on_paper(stroke.to.point)
-    expect marks.any(mark => mark.width == 0.08 and mark.distance_to(Vector { x, y }) < 0.01)
+    expect dabs.any(dab => dab.width == 0.08 and dab.distance_to(Vector { x, y }) < 0.01)
   }
 
   beside_axis = projection.x + 1.0
-  levels = marks
+  levels = dabs
     .filter(
-      mark => mark.width == 0.18
-        and mark.from.x < beside_axis < mark.from.x + mark.length * mark.direction.x
+      dab => dab.width == 0.18
+        and dab.from.x < beside_axis < dab.from.x + dab.length * dab.direction.x
     )
-    .map(mark => projection.on_vessel(mark.from.x, mark.from.y).y)
+    .map(dab => projection.on_vessel(dab.from.x, dab.from.y).y)
   solid = lines_across(pot).filter(line => not line.is_dashed)
   expect levels.size == solid.size
   for index, line in solid { expect (levels[index] - line.end.y).abs() < 50 }
@@ -53,13 +53,13 @@ test "a neck, a groove and a foot are the same in the preview, on the plate and 
     everted_rim(),
   )
   tab = open_with([pot])
-  expect_ink(pot, marks_on(tab, ".board"), on_board(pot))
+  expect_ink(pot, dabs_on(tab, ".board"), on_board(pot))
   tab.click("Plates")
   whole = Report(gathered([pot]))
   on_plate = plate.projection_of(whole.entries[0], whole.scale) else panic("it's drawn")
-  expect_ink(pot, marks_on(tab, ".plate"), on_plate)
+  expect_ink(pot, dabs_on(tab, ".plate"), on_plate)
   tab.click("Save plate 1 as SVG")
-  expect_ink(pot, marks_in(tab.downloads()[0].text()), on_plate)
+  expect_ink(pot, dabs_in(tab.downloads()[0].text()), on_plate)
 }
 
 test "the wall that's typed under a bead is drawn" {
@@ -68,7 +68,7 @@ test "the wall that's typed under a bead is drawn" {
   enter(tab, "Radius 2", "98")
   enter(tab, "Wall 2", "8")
   jar = storage_jar(angle(319, 98, 8))
-  expect_ink(jar, marks_on(tab, ".board"), on_board(jar))
+  expect_ink(jar, dabs_on(tab, ".board"), on_board(jar))
 }
 
 test "a click on either line of a shallow groove goes to it" {
