@@ -11,6 +11,18 @@ pub fn open_with(vessels: [Vessel]) -> BrowserTab {
   tab
 }
 
+// Picks a file with this text, as Open does.
+pub fn choose_file(tab: BrowserTab, name: Str, text: Str) {
+  tab.add_file(name, "application/json", text.bytes)
+  tab.type(css("input[type=file]"), name)
+}
+
+// Opens a saved copy in place of the vessels that are there.
+pub fn open_copy(tab: BrowserTab, text: Str) {
+  choose_file(tab, "copy.json", text)
+  tab.click("Replace")
+}
+
 pub fn listed(tab: BrowserTab) -> List<Text> { tab.texts(css(".vessel .name")) }
 pub fn figures(tab: BrowserTab) -> List<Text> { tab.texts(css(".figures dd")) }
 

@@ -2,7 +2,7 @@ import test_tabs { BrowserTab, css }
 import ../rules/builders { band, reading }
 import ../rules/pots { tub }
 import ../rules/vessel { Groove, Vessel }
-import ../visits { click_at, enter, figures, listed, open_with, red_fields }
+import ../visits { click_at, enter, figures, listed, open_copy, open_with, red_fields }
 
 with test_tabs
 
@@ -69,9 +69,7 @@ test "a saved copy keeps the bands, and an older copy has none" {
   saved = tab.downloads()[0].text()
   older = saved.cut_text(`,"bands":`).0 + `}]}`
   for (text, count) in [(older, 0), (saved, 1)] {
-    tab.add_file("copy.json", "application/json", text.bytes)
-    tab.type(css("input[type=file]"), "copy.json")
-    tab.click("Replace")
+    open_copy(tab, text)
     expect listed(tab) == ["1. Tub"] and tab.count(css(".band")) == count
   }
 

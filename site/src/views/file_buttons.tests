@@ -1,7 +1,7 @@
-import test_tabs { css }
+import test_tabs
 import ../rules/builders { holed }
 import ../rules/pots { dish, tankard }
-import ../visits { figures, listed, open_with }
+import ../visits { choose_file, figures, listed, open_copy, open_with }
 
 with test_tabs
 
@@ -14,15 +14,13 @@ test "a saved copy brings back the vessels after starting afresh" {
   tab.click("New")
   tab.click("Replace")
   expect listed(tab) == []
-  tab.add_file("copy.json", "application/json", tab.downloads()[0].text().bytes)
-  tab.type(css("input[type=file]"), "copy.json")
+  choose_file(tab, "copy.json", tab.downloads()[0].text())
   expect listed(tab) == ["1. Tankard"] and figures(tab)[3] == "about 790 ml"
 }
 
 test "some other file is turned down, and nothing is lost" {
   tab = open_with([tankard()])
-  tab.add_file("other.json", "application/json", `{}`.bytes)
-  tab.type(css("input[type=file]"), "other.json")
+  choose_file(tab, "other.json", `{}`)
   expect tab.is_visible("other.json isn't an assemblage that this page saved.")
   expect listed(tab) == ["1. Tankard"]
 }
@@ -37,9 +35,7 @@ test "a saved copy keeps a lost floor's radius, which is blank in an older copy"
     (older, "", "about 910 ml"),
     (saved, "60.0", "The floor is guessed"),
   ] {
-    tab.add_file("copy.json", "application/json", text.bytes)
-    tab.type(css("input[type=file]"), "copy.json")
-    tab.click("Replace")
+    open_copy(tab, text)
     expect tab.value("Floor lost within radius") == radius and figures(tab)[3] == capacity
   }
 }

@@ -1,6 +1,6 @@
 import test_tabs { BrowserTab, css }
 import ../rules/pots { tub }
-import ../visits { enter, open_with }
+import ../visits { enter, open_copy, open_with }
 
 with test_tabs
 
@@ -84,12 +84,6 @@ fn open_phases() -> BrowserTab {
 }
 
 const phased_plates = "1: 1 2, 12: 3 4 5 6 7 8, 13: 9 10"
-
-fn open_copy(tab: BrowserTab, text: Str) {
-  tab.add_file("copy.json", "application/json", text.bytes)
-  tab.type(css("input[type=file]"), "copy.json")
-  tab.click("Replace")
-}
 
 type Visit = same | reloaded | reopened
 
