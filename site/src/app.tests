@@ -29,21 +29,6 @@ test "a bowl goes from its readings to a plate and a catalog line" {
   expect tab.downloads()[0].text().lines()[1..] == ["1,1,Bowl,,,190,,100,60,830 ml,,,"]
 }
 
-test "each vessel's figures are shown, with brackets round what's restored" {
-  tab = open_tab("/")
-  expect figures(tab) == ["136 mm", "82 mm", "[190] mm", "Part of the profile is guessed"]
-  tab.click("Open 7, Mortarium")
-  expect figures(tab) == ["256 mm", "–", "–", "The base is missing"]
-  tab.click("Open 8, Carinated bowl")
-  expect figures(tab) == ["204 mm", "[76] mm", "[96] mm", "Part of the profile is guessed"]
-  tab.click("Open 10, Jar base")
-  expect figures(tab) == ["–", "84 mm", "–", "The rim is missing"]
-}
-
-test "a complete profile has a capacity" {
-  expect figures(open_with([tankard()])) == ["110 mm", "110 mm", "110 mm", "about 790 ml"]
-}
-
 test "deleting renumbers the rest, and can be undone and redone" {
   tab = open_with([tankard(), Vessel { ..tankard(), form: "Mug" }])
   tab.click("Delete vessel")

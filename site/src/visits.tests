@@ -1,7 +1,10 @@
 // Ways for the page's tests to begin, and to read what it shows.
 import json
 import test_tabs { BrowserTab, css, open_tab, wait }
+import ./rules/artwork { Projection }
 import ./rules/builders { gathered }
+import ./rules/calipers { figure_of }
+import ./rules/geometry { Bounds }
 import ./rules/printing { Dab, dabs_along }
 import ./rules/vessel { Vessel }
 
@@ -68,4 +71,9 @@ pub fn click_at(tab: BrowserTab, selector: Str, x: F64, y: F64) {
   tab.point_at(css(selector), x, y)
   tab.pointer_down()
   tab.pointer_up()
+}
+
+// Where the preview puts a vessel, on a board that's 160 by 140 with a border of 14.
+pub fn on_board(pot: Vessel) -> Projection {
+  Projection.fitted(Bounds.around(figure_of(pot).points()), 160.0, 140.0, 14.0)
 }

@@ -1,9 +1,9 @@
 import test_tabs { css }
-import ../rules/builders { holed, reading }
-import ../rules/pots { dish, flagon, flanged_bowl, restored_jar, tankard, tub }
+import ../rules/builders { holed, mm, reading }
+import ../rules/pots { dish, flagon, flanged_bowl, restored_jar, sample, tankard, tub }
 import ../rules/printing { spacing_across }
 import ../rules/vessel { Groove, Vessel }
-import ../visits { click_at, corners, enter, figures, dabs_on, open_with }
+import ../visits { click_at, corners, dabs_on, enter, figures, on_board, open_with }
 
 with test_tabs
 
@@ -111,4 +111,14 @@ test "a click near a contour finds it, and one further off finds nothing" {
   expect tab.texts(css(".measurement")) == ["Reading 1: height 100, radius 60, wall 5"]
   click_at(tab, ".board", 80.0 + 1.1 * 55.0, 48.0)
   expect tab.count(css(".measurement")) == 0
+}
+
+test "a click on either line of a shallow groove goes to it" {
+  tab = open_with([sample(2)])
+  enter(tab, "Next groove's height", "155")
+  enter(tab, "Width 1", "3")
+  enter(tab, "Depth 1", "0.3")
+  (x, y) = on_board(sample(2)).on_paper(mm(20, each(155, 152)))
+  click_at(tab, ".board", x, y)
+  expect tab.texts(css(".measurement")) == ["Groove 1: top 155, width 3, depth 0.3"]
 }

@@ -3,7 +3,7 @@ import ../rules/builders { reading, sherd }
 import ../rules/pots { beaded_rim_sherd, restored_jar, tankard, tub }
 import ../rules/printing { spacing_across }
 import ../rules/vessel { Span, Vessel }
-import ../visits { click_at, corners, enter, dabs_on, open_with }
+import ../visits { click_at, corners, dabs_on, enter, open_with }
 
 with test_tabs
 
