@@ -42,8 +42,6 @@ These gaps apply to the whole table:
 - Outside the hole, what survives goes by height alone. So a restored flange that's level with a
   sherd is drawn solid, and doesn't take away the capacity.
 
-REVIEWS.md has the reviews of what isn't proved. The bugs that remain are among the known limits.
-
 | Rule | Proved | Only tested |
 |-|-|-|
 | The outline passes through every measured point. | On the left, one unbroken line of strokes passes through all the readings in the table's order, whatever the rim, base and grooves. The outside does so on the right too, and a stretch of it is only left out if the pot is wider both just above and just below its middle (drawing.stet). | The curve between readings, and the way that the dashes beyond a break point. |
@@ -78,15 +76,19 @@ REVIEWS.md has the reviews of what isn't proved. The bugs that remain are among 
 
 ### Known limits
 
-These four bugs are left for now.
+A reading is written here as (height, radius, wall). These four bugs are left for now.
 
-- A pasted third column of numbers that's headed Angle is taken for the walls.
-- While the notice "This isn't valid" is showing, the plates print with a blank page at the end.
-  Dismiss it first.
+- A pasted third column of numbers that's headed Angle is taken for the walls. The three lines
+  `Height,Radius,Angle`, `96,60,30` and `0,40,25` should be refused, but give walls of 30 and 25.
+- While the notice "This isn't valid" is showing, the plates print with a blank page at the end, so
+  dismiss it first. To see this, type 4.25 for a sample's wall, click in another field, and print
+  the plates to PDF. The two plates take three pages.
 - A groove on a hooked flange is rejected if any reading is between its edges' heights, even one
-  that's under the flange or on the wall behind it.
-- A level rim of even thickness may be rejected as standing higher than the rim. Taking 0.1 off the
-  wall under it gets it drawn.
+  that's under the flange or on the wall behind it. On sample No. 7, a groove at -24 or -26 gives
+  "A groove would cut away a reading", while one at -20 is drawn.
+- A level rim of even thickness may be rejected with "The wall stands higher than the rim". That
+  happens to (26, 147, 8), (18, 135, 8), (6, 125, 8), (0, 79, 8), with a Rounded rim and a Flat base
+  with Floor 8. Taking 0.1 off the second wall gets it drawn.
 
 These are meant to stay, but could mislead.
 
@@ -120,6 +122,9 @@ These came from wider runs than the tests make.
 - A rim can be rejected for its neck if its hook all but touches that, or if the sherd is barely
   longer than it's thick. Each was seen once in 48,000 generated rims. It can also be rejected if
   its readings zigzag within the lip's width, with walls that couldn't all be true.
+- A dish that's nearly a solid disc, with its floor almost level with the rim, can be rejected. That
+  was seen in five of 20,000 generated shallow dishes. For example, (16, 90, 10), (10, 82, 5),
+  (0, 67, 5), with a Rounded rim and a Flat base with Floor 15, gives "The base doesn't fit".
 - Narrow, deep grooves that touch on a tight curve, such as a lip, are rejected if their hollows run
   into one another.
 - A sherd's edge is placed to a micrometer, so it can make a wall be rejected whose lines were only
