@@ -1,80 +1,323 @@
 # Half Section
 
-A web page that turns caliper readings into conventional pottery drawings, with the cut wall on the
-left and the outside on the right. It sets them out on numbered plates at one scale, and keeps a
-catalog to match. It has no server, and keeps the work in the browser. It's written in Stet, whose
-pages are experimental, and has been tried only in Chromium.
+Half Section is a web page for a pottery specialist who has caliper readings and a report to write.
+It turns each pot's readings into a conventional drawing, with the cut wall on the left and the
+outside on the right. It sets the drawings out on numbered plates at one scale, and keeps a catalog
+to match. It has no server, and keeps the work in the browser. It's written in Stet, whose pages are
+experimental, and has been tried only in Chromium.
 
-    stet run --watch    # serves the page
-    stet test           # runs the tests, which need Node 22.15 or later and Chromium
-    stet prove          # proves the claims
-    stet release        # writes the site to site/dist
+## From readings to a plate
 
-## Using it
+You need Stet and Node 22.15 or later. Run this in the project's folder, and open the address that
+it prints.
 
-It opens with twelve sample vessels, whose measurements are invented. **New** clears them.
+    stet run --watch
 
-- **Measure.** Type or paste each reading's height, radius and wall, in millimeters. Then give the
-  rim, the base, any grooves and bands of decoration, the heights that survive and how much of the
-  floor is lost. Click a contour or a mark to go to its measurement, and drag a vessel in the list
-  to renumber it. The **?** button says where to take the readings.
-- **Plates.** Choose the scale and the paper, and then print at 100% or save each plate as SVG. To
-  start a phase on a fresh plate, tick **Begins a new plate** in its first vessel's form.
-- **Catalog.** This has each vessel's plate, sizes, capacity and decoration, to filter, print or
-  save as CSV.
+The page opens with twelve sample vessels, whose measurements are invented. To draw your own bowl:
 
-**Save a copy** writes everything to a file that **Open** reads back.
+1. Choose **New** and then **Replace**, which clears the samples.
+2. Choose **New vessel**, and type `Bowl` for its **Form**.
+3. Choose **Paste…**, put in these two lines, and choose **Use these readings**. Each line is a
+   *reading*: a height, the radius there and the wall's thickness, all in millimeters.
 
-## The rules, and what's proved
+       60 95 5
+       0 50 4
 
-The claims are in site/src/rules. Two words in the table need explaining:
+4. Make the **Rim** Flat and the **Base** Flat. Type `8` for **Floor**, and press Enter. Under the
+   drawing, the rim's diameter is 190 mm, the base's is 100 mm, the height is 60 mm and the capacity
+   is about 830 ml.
+5. Choose **Plates**. The bowl is on a plate whose caption is "Plate 1. No. 1. Scale 1:4." Here you
+   can choose the scale and the paper, and then print at 100% or save each plate as SVG.
+6. Choose **Catalog**, which you can filter and print, and then **Save all as CSV**. The bowl's line
+   in that file is:
 
-- A height **survives** if a sherd covers it and it's above any guessed floor.
-- The **hole** is the part of the bottom that's a guess whatever its height. It's the part within
-  "Floor lost within radius", or else a guessed floor that's dished.
+       1,1,Bowl,,,190,,100,60,830 ml,,,
 
-These gaps apply to the whole table:
+A vessel's form also takes its grooves, its bands of decoration and how much of it survives. Click a
+contour to go to its measurement, and drag a vessel in the list to renumber it. The **?** button
+says where to take the readings. **Save a copy** writes everything to a file that **Open** reads
+back.
 
-- What's proved of a drawing is only for a vessel that's accepted. That ordinary pots are accepted,
-  and that odd ones never stop the page, is only tested.
-- Reading pasted text, putting the drawings on paper, writing SVG and CSV, saving, and all that the
-  screens do are only tested.
-- Outside the hole, what survives goes by height alone. So a restored flange that's level with a
-  sherd is drawn solid, and doesn't take away the capacity.
+## What's proved, and what's only tested
 
-| Rule | Proved | Only tested |
-|-|-|-|
-| The outline passes through every measured point. | On the left, one unbroken line of strokes passes through all the readings in the table's order, whatever the rim, base and grooves. The outside does so on the right too, and a stretch of it is only left out if the pot is wider both just above and just below its middle (drawing.stet). | The curve between readings, and the way that the dashes beyond a break point. |
-| A click on the cut wall finds its measurement. | Each point of the cut wall is labeled with a measurement, and keeps that label when it's drawn. In the hole or on its edge, the label is the base (drawing.stet). | That it's the right measurement, and that a click takes the nearest stroke. |
-| The wall is as thick as it was measured. | Nothing. | Each thickness between the lip and the floor, and the floor's own, on the samples and on steep, thick and flanged generated pots. A neck that's read right under the lip, on 1,000 generated rims. Between readings, that a smooth wall never swells, and that an ordinary one loses at most a tenth. |
-| A foot-ring is as wide as it was measured. | Nothing. | Its width at each height, and that a foot which is sound when it's solid is accepted as a ring, on generated feet. |
-| Each groove is drawn as it was measured. | Each groove's hollow is put into the outline, and no other groove takes it away. No groove cuts away a reading (grooves.stet). | Its width and its depth, and that the grooves' order makes no difference, on generated rows of them. That it has a line at each edge that's in sight, and adds no other. |
-| With a rim and a base, the outside half is closed. | Its rim line, its base line and the stretches in sight are all drawn (drawing.stet). No claim rules out an extra line across it. | That they leave no gap where one goes behind another, that each ticked angle in sight has its line, and that nothing hidden is drawn. These are compared with a model of what's seen from the side, on generated pots. That what survives adds no line across it, and that a Rounded lip has none unless it's ticked. |
-| A rim has a rim line. | Whatever its kind, a level stroke runs from the top reading on the left to the top reading on the right. It's solid exactly if its height survives (drawing.stet). | That a Missing rim has none, and that no other line crosses the center line. |
-| A base has a base line. | Whatever its kind, a level stroke runs from the last reading to the center line on the right, unless that reading's radius is 0. It's solid exactly if its height survives (drawing.stet). | That a Missing base has none. |
-| Typing doesn't reorder a profile. | A reading goes first if it's higher than all the others, and otherwise last. Sorting keeps every reading, and puts them from the highest down (vessel.stet). | That sorting keeps ties in their order. |
-| Guessed stretches are never solid. | Every solid stroke and black shape lies within the heights of one surviving part (drawing.stet). Only those are given solid ink, and every other line is dashed. Where level guesses are joined into one line, nothing is lost or added (artwork.stet). Along each line, a planned dash is at most 1 mm, and the next is at least 0.8 mm further on (dashing.stet). | That SVG prints just the planned dashes, that other lines don't fill their gaps, and that no guessed line is lost. These use a model of a printer, on 480 generated pots at each of the ten scales. |
-| A guessed floor is never solid. | If the radius is blank and no sherd reaches the last reading, every solid stroke and corner of the black is above the height of the floor's top at the center line. If a radius is given, no solid stroke of the cut and no corner of the black is within it, at or below that height. Nor is one anywhere else in the hole (drawing.stet). | That the black between its corners stays out too, and ends in an upright edge. That the hole takes in a dished floor or a stem. |
-| What survives is solid. | Apart from the lines beyond a break and those in the hole, a stroke is only dashed if no height between its ends survives. A reading is a corner of the black exactly if its height survives and it isn't in the hole. A whole pot has no dashed stroke (drawing.stet). There's only a hole if the floor is guessed or a radius is given. It's as wide as that radius, and never wider than the last reading (section.stet). Every solid stroke is given solid ink (artwork.stet). | The shape of the black between the readings. How high the hole goes, and so that it spares a neck. |
-| A wall whose inside crosses its outside is rejected. | This is checked on every drawing, in whole micrometers, as is that neither face runs into itself or goes past the axis, and that the inside only meets the axis where it ends. No wall is accepted without those checks (section.stet), and they miss no crossing or touch (geometry.stet). | That a wall is rejected if its faces change places without meeting, and the other reasons for rejecting one. |
-| Walls are only blank for a short way. | Where walls are blank, the next wall or the floor's top is lower by at most ten times the wall before them (section.stet). Only height counts, so a shallow dish may be blank for a long way across. | That a shorter run is accepted, and which reading a rejection points to. |
-| Only a flange may hang below a break. | A reading is called out of order exactly when it breaks the limits below, and no accepted wall has such a reading (section.stet). | That sound hooked rims are accepted. |
-| Each vessel appears once, on the plate that the catalog gives. | Each has one entry, numbered in order, and the catalog's lines have the same numbers. Two vessels have the same plate number exactly if they were packed on the same sheet. A plate adds just the entries with its number, once each (report.stet, catalog.stet, plate.stet). | That its drawing and its number reach the paper, and that the caption has the plate's number. |
-| A ticked vessel begins a plate. | Every vessel before it is on a plate with a lower number, whether or not either is rejected. Each plate that's listed has a vessel (report.stet). | That the rest are packed as usual, with each phase as it would be alone, and that ticking one that was first anyway moves nothing. Saving, undoing, moving and duplicating. |
-| Plates have the numbers that were asked for, and only go up. | The first has its first vessel's number if that's ticked and given one, and otherwise First plate's number. A later plate has its ticked vessel's number if that's higher than the plate before, and otherwise the next. The vessels that are picked out for a warning are just the ticked ones that didn't get the number that was typed (report.stet). | That the page shows the warning, and that the field turns down what isn't a whole number from 1 to 9999. |
-| Ticks change nothing else. | With its tick and number and without them, a vessel has the very same lines, black, bounds, capacity and marks, or the same fault (drawing.stet, decoration.stet). Its number comes from its place in the list, and the scale from the drawings and the settings alone (report.stet). | That with no ticks the drawings are placed as they used to be. |
-| Drawings don't collide. | The places that they're given are in reading order, don't overlap, and are within the room on the plate (packing.stet). | That a drawing sits in its place. |
-| All the plates share one scale. | It's the one that was asked for, or else the largest below that at which every drawing fits. The vessels that are listed as too large are just those that don't fit at the one asked for (report.stet). Each drawing, caption and bar is given that same scale (plate.stet). | That a drawing and the bar measure what the caption says, at every scale, and that the largest vessel fits at the smallest. |
-| Only a complete profile has a capacity. | A vessel only has an estimate if it has a rim and a base, every height between them survives, and none of its floor is guessed or lost. It always has one if it has both, no floor is lost, and every height that's drawn survives (drawing.stet). | That no drawing with dashes has one. The amount. It's worked out by hand for cylinders, cones and round pots, with domed bases, foot-rings and incurved rims, and compared with a model that fills generated pots in slices. Both take the floor's top to be level over a dome, as it's drawn, so a pot that's domed inside holds more than the page says. |
-| The catalog has each vessel's sizes, with the restored ones in [brackets]. | The diameters are twice the top and the last radius, and the height is from one to the other. A diameter is in brackets exactly if its reading doesn't survive, and the height exactly if the vessel has no capacity, unless that's only because of "Floor lost within radius". A size is left out just for a missing part, a round base's diameter or a rejected vessel (summary.stet, catalog.stet). | How the digits are written, and which column each size goes in. |
-| Only a rim that survives counts in the EVEs. | A line of the catalog has the typed percentage if the vessel has a rim whose height survives, and otherwise has none (catalog.stet). | Adding them up, and writing them in the CSV. |
-| Bands lie on the wall, and don't overlap. | A vessel is drawn exactly if its wall is sound and each band that isn't ignored is between the top reading and the lowest, and overlaps no other. A band's fault points to the first that breaks this, counting the later of two that overlap (drawing.stet, bands.stet). | Which of the two reasons is given, and that the page shows it. |
-| Decoration is only on the right, inside the outline, in its band and at heights that survive. | Each straight piece of a mark lies between the center line and one solid stretch of the outline, within the band that it's labeled with, and in no groove. All its heights survive (decoration.stet). Staying inside the outline and the band is checked for every point as it's drawn (strip.stet). | That the check never fails, and that there are any marks at all. Their pattern, their wrapping, the stop at 75° and the break at a flange. These are compared with the worked cases, and with a model on 200 generated pots. |
-| Accepted bands change nothing else. | With them and without them, a vessel has the very same lines, black, bounds and capacity (drawing.stet). Where a click finds a contour, the marks don't change what it finds (finding.stet). | That the samples' plates differ only by the marks, and so in no scale or place. That a click on a mark finds its band. |
-| Fine work is drawn coarser. | The multiple that's chosen is the smallest whole one that makes a repeat at least 1 mm on the paper, at the plate's scale (bands.stet, decoration.stet, plate.stet). | That the pattern is laid out at that multiple, that the preview has the same marks, and the note in the form. |
-| The catalog gives a band's typed sizes, and says if it's drawn coarser. | A line lists just the bands that have a surviving height between their edges, from the top down, and none if it's rejected. Each has its typed sizes, and "(drawn coarser)" exactly if one is under 1 mm at the scale that the plates use (catalog.stet, bands.stet, remains.stet). | How the digits are written, which column it goes in, and that Search covers it. |
+A rule that's proved holds for every input, and one that's only tested has been tried on examples.
+The files that are named below are in site/src/rules. SPEC.md gives four rules.
 
-### Known limits
+**The outline passes through every measured point.** It's proved that one unbroken line on the left
+goes through all the readings in the table's order, whatever the rim, base and grooves. So does the
+outside on the right, except for a stretch whose middle the pot itself hides (drawing.stet). The
+curve between the readings is only tested.
+
+**Guessed stretches are never drawn solid.** It's proved that every solid stroke and black shape
+lies within the heights of one surviving part (drawing.stet). Only those are given solid ink, and
+every other line is dashed (artwork.stet). That the dashes and their gaps reach the paper is only
+tested.
+
+**A wall whose inside crosses its outside is rejected.** This is checked on every drawing, in whole
+micrometers. So is that neither face runs into itself or goes past the axis, and that the inside
+only meets the axis where it ends. It's proved that no wall is accepted without those checks
+(section.stet), and that they miss no crossing or touch (geometry.stet). It's only tested that a
+wall is rejected if its faces change places without meeting.
+
+**Each vessel appears once, with a plate number that matches its catalog entry.** It's proved that
+each has one entry, numbered in order, and that the catalog's lines have the same numbers. Two
+vessels have the same plate number exactly if they were packed on the same sheet, and a plate adds
+just the entries with its number, once each (report.stet, catalog.stet, plate.stet). It's only
+tested that a drawing and its number reach the paper, and that the caption has the plate's number.
+
+More is proved of the plates, the catalog and what survives, and is marked among the rules below.
+
+What's proved of a drawing is only for a vessel that's accepted. That ordinary pots are accepted,
+and that odd ones never stop the page, is only tested. So are the wall's thickness, the shapes of
+lips and feet, and the amount that a pot holds. So are reading pasted text, putting the drawings on
+paper, writing SVG and CSV, saving, and all that the screens do.
+
+## The rules
+
+Here, only the items marked **Proved** are proved. Those marked **Tested** say how far the tests go.
+
+### Readings
+
+- Lengths are to a tenth of a millimeter. A radius can be up to 1000, a height from -2000 to 2000,
+  and a thickness from 0.1 to 200.
+- **Proved.** A typed reading goes last, unless it's higher than all the others, when it goes first.
+  **Sort by height** keeps every reading, and puts them from the highest down (vessel.stet).
+- So an overhang is typed from the rim down, in the order that a finger would meet it. Sorting is
+  for a forgotten reading. It keeps ties in their order, and is one step to undo.
+- **Proved.** A reading is called out of order exactly when it's higher than the first or lower than
+  the last, except that one with a blank wall may be lower if the base is Missing. That's a flange
+  hanging below the break, which is the last reading. No accepted wall has a reading out of order
+  (measurements.stet, section.stet).
+- In pasted cells that tabs or semicolons divide, a point or a comma marks decimals. A height or a
+  radius such as 1,200, which could be two lengths, is refused.
+- A pasted line above the readings that has no digits must say Height, Radius, then perhaps Wall or
+  Thickness, and then perhaps Angle. Capitals don't matter, and each may be followed by "(mm)". Any
+  other such line refuses the paste, and is named.
+- A rejected vessel's measurements are kept so that they can be mended. It keeps its catalog number
+  too, and its place on the plate is marked "not drawn".
+
+### Walls
+
+- The wall is as thick as it was measured. At an angle, the thickness is the diagonal one. The floor
+  takes the place of a thickness that's read within it.
+- **Proved.** Where walls are blank, the next wall or the floor's top is lower by at most ten times
+  the wall just before them (section.stet).
+- A run of blank walls that keeps to that is accepted. A longer one's rejection points to its first
+  reading.
+- A wall that's so thick that it closes the pot is rejected. A solid foot is given as a thick floor.
+- Handles, spouts and grooves on the inside aren't drawn.
+- **Tested.** Each thickness between the lip and the floor, and the floor's own, is measured on the
+  samples and on steep, thick and flanged generated pots. Between readings, a smooth wall never
+  swells, and an ordinary one loses at most a tenth. Sound hooked rims are accepted.
+
+### Lips, necks and feet
+
+- A wall that's read within a Rounded or Beaded lip's width of the crown gives way to that width,
+  until the lip meets the neck. That's at the first reading with a wall where the outline turns
+  outward from the lip's curve by more than 35°, making a nook. From there down, each wall is drawn
+  at its thickness.
+- Walls on a hook before that nook give way too, and a vessel's last wall never does. The outline
+  may turn sharply at the nook even if Angle isn't ticked there. A neck that's too thick to fit
+  under the crown is cut off level with it.
+- All the way up to **Raised by**, a foot-ring is at least **Ring width** across, measured level,
+  less any groove in it. Its hollow never widens as it rises, and ends where the stem is too narrow
+  for a ring.
+- **Tested.** A neck that's read right under the lip is measured on 1,000 generated rims. Generated
+  feet are measured at each height, and one that's sound when it's solid is accepted as a ring.
+
+### Grooves
+
+- A groove's Width is measured straight down, so on a slope it's drawn wider than that across. Its
+  Depth is from a straight line between its edges. The order of the grooves makes no difference.
+- A groove may be anywhere down to the tip of a flange, even one that hangs below the break. One
+  that would cut away a reading is rejected.
+- **Proved.** Each groove's hollow is put into the outline, and no other groove takes it away. No
+  groove cuts away a reading (grooves.stet).
+- However shallow it is, a groove has a line from the center line to each edge that's in sight, even
+  an edge that's at a break, and adds no other.
+- **Tested.** Widths, depths, order and lines are checked on generated rows of grooves.
+
+### Lines on the outside
+
+- On the right, a place is hidden only if the pot is wider both just above it and just below it. So
+  a flange hides the wall behind it, even where it hangs below the break.
+- **Proved.** A rim of any kind has a level line from the top reading on the left to that on the
+  right. A base of any kind has one from the last reading to the center line on the right, unless
+  that reading's radius is 0. Each is solid exactly if its height survives (drawing.stet).
+- A Missing rim or base has no such line, and only the rim's line crosses the center line. The base
+  line is part of the outline, and is as heavy. With a rim and a base, the outside half is closed.
+- Each angle that's ticked and in sight has a line from the center line, but a break has none, even
+  if it's ticked.
+- An unticked bend of more than 35° has a line too, except on a Rounded lip or where that meets the
+  neck, and on a bead whose nook is ticked. The hem of an overhang always has one.
+- A line across the pot is solid if its height survives, and otherwise dashed. What survives never
+  adds or removes one. No claim rules out an extra line.
+- Beyond a break, both faces are carried on by dashes that are square to the broken edge.
+- **Tested.** Generated pots are compared with a model of what's seen from the side. The outline has
+  no gap where one stretch goes behind another, and nothing hidden is drawn.
+
+### What survives
+
+A height *survives* if a sherd covers it and it's above any guessed floor. The *hole* is the part of
+the bottom that's a guess whatever its height. It's the part within **Floor lost within radius**, or
+else a guessed floor that's dished. Outside the hole, what survives goes by height alone.
+
+- A sherd whose two heights are the same covers nothing, and that's how a new one begins.
+- Turning **Part of this profile is reconstructed** off and on gives the upper half as the one
+  sherd, and only Undo brings the others back.
+- **Proved.** Apart from the lines beyond a break and those in the hole, a stroke is only dashed if
+  no height between its ends survives. A reading is a corner of the black exactly if its height
+  survives and it isn't in the hole. A whole pot has no dashed stroke (drawing.stet). Every solid
+  stroke is given solid ink (artwork.stet).
+- No claim gives the shape of the black between the readings.
+
+### Lost floors
+
+- **Floor lost within radius** is there while a vessel with a base is partly reconstructed, and has
+  no effect while it's hidden. On the left, the bottom is a guess from the center line out to that
+  radius, whatever heights survive. Further out, on the right and on the center line itself, heights
+  decide. A radius that's greater than the last reading's rejects the vessel.
+- That bottom includes a solid stem. It ends where the inside reaches the radius, or turns up more
+  steeply than 4 in 1, so it never takes in an upright wall or a neck.
+- A blank radius means 0 if the last reading's height survives. Otherwise the floor is a guess, and
+  nothing at or below the height of its top, taken at the center line, survives.
+- Where a guessed floor is dished, the curve of its top is a guess too, out to the last reading's
+  radius at most. A round base has no such radius, so there the black tapers to the center line just
+  above the floor's top.
+- **Proved.** If the radius is blank and no sherd reaches the last reading, every solid stroke and
+  corner of the black is above the floor's top at the center line. If a radius is given, no solid
+  stroke of the cut and no corner of the black is within it, at or below that height. Nor is one
+  anywhere else in the hole (drawing.stet).
+- **Proved.** There's only a hole if the floor is guessed or a radius is given. It's as wide as that
+  radius, and never wider than the last reading (section.stet).
+- **Tested.** The black between its corners stays out of the hole too, and ends in an upright edge.
+  No claim says how high the hole goes.
+
+### Dashes
+
+- On a plate, a guessed line is 1 mm of ink and then 0.8 mm of clear paper, except where lines meet
+  or cross. Where two run together, one dash or gap is adjusted so that they fall into step. A guess
+  that's too short for a dash and a gap has a shorter dash, and a gap before the next solid line.
+- **Proved.** Where level guesses are joined into one line, nothing is lost or added (artwork.stet).
+  Along each line, a planned dash is at most 1 mm, and the next is at least 0.8 mm further on
+  (dashing.stet).
+- A solid line is never broken to show a guess, so it hides one that lies within its width.
+- **Tested.** SVG prints just the planned dashes, other lines don't fill their gaps, and no guessed
+  line is lost. This uses a model of a printer, on 480 generated pots at each of the ten scales.
+
+### Decoration
+
+- A band has a kind, two heights in either order, and a repeat's Width and Height, each from 1 to
+  200 mm. Width goes round the pot, and Height straight down. A band whose heights are equal is
+  ignored, and a new one begins like that, as a lattice of 10 by 10.
+- **Lattice** is diamonds, with a corner where the band's top meets the center line. **Diagonals**
+  are its lines that fall to the right, or those that fall to the left.
+- **Rouletting** is rows of upright marks, each in its row's upper two thirds. The rows begin half a
+  Width and a whole Width from the center line, by turns.
+- **Wavy line** is one sine curve between the band's top and bottom, with a crest on the center
+  line. It has no Height. One that was typed for another kind is kept, and has no effect. No other
+  kind of decoration is drawn.
+- Marks are solid lines, and are lighter than a groove's. A point that's s round from the center
+  line, where the outermost radius is r, is drawn r × sin(s ÷ r) from it. Marks stop 75° round, and
+  break off where r jumps. Where they're cut off, the rest of the pattern doesn't shift.
+- **Proved.** Each straight piece of a mark is on the right, between the center line and one solid
+  stretch of the outline. It's within the band that it's labeled with and in no groove, and all its
+  heights survive (decoration.stet). Staying inside the outline and the band is checked for every
+  point as it's drawn (strip.stet).
+- **Proved.** A vessel is drawn exactly if its wall is sound and each band that isn't ignored is
+  between the top reading and the lowest, and overlaps no other. Bands may touch. A band's fault
+  points to the first that breaks this, counting the later of two that overlap (drawing.stet,
+  bands.stet).
+- A fault in the wall is reported before one in a band.
+- **Proved.** With accepted bands and without them, a vessel has the very same lines, black, bounds
+  and capacity (drawing.stet).
+- **Proved.** Fine work is given the smallest whole multiple that makes a repeat's Width and Height
+  at least 1 mm on the paper, at the plate's scale (bands.stet, decoration.stet, plate.stet).
+- Both sizes are drawn at that multiple, and the form gives it beside each such band that isn't
+  ignored. The preview has the same marks as the plate. The small pictures in the list of vessels
+  have none, since they'd be blots.
+- **Tested.** The marks are compared with worked cases, and with a model on 200 generated pots. That
+  there are any marks at all, and that the check on each point never fails, is only tested. The
+  samples' plates differ only by their marks.
+
+### Clicking
+
+- **Proved.** Each point of the cut wall is labeled with a measurement, and keeps that label when
+  it's drawn. In the hole or on its edge, the label is the base (drawing.stet). Where a click finds
+  a contour, the marks don't change what it finds (finding.stet).
+- A click finds the measurement of the nearest contour. If none is within reach, a click on a mark
+  finds its band. No claim says that a label is the right one.
+- Where lines across the pot share a height, a click finds the innermost ticked angle.
+- A click on the base line finds the last reading, or on the inner half of a Flat one, the base.
+
+### Plates
+
+- A drawing may be 174 by 233 mm on A4, and 179 by 215 on US Letter.
+- **Proved.** The scale is the one that was asked for, or else the largest below that at which every
+  drawing fits. The vessels that are listed as too large are just those that don't fit at the one
+  asked for (report.stet). Each drawing, caption and bar is given that same scale (plate.stet).
+- **Proved.** The drawings' places are in reading order, don't overlap, and are within the room on
+  the plate (packing.stet).
+- The page names each vessel that's too large.
+- **Tested.** A drawing sits in its place. At every scale, a drawing and the bar measure what the
+  caption says. The largest vessel fits at the smallest scale.
+
+### Beginning a new plate
+
+To start a phase on a fresh plate, turn on **Begins a new plate** in its first vessel's form.
+
+- **Proved.** Every vessel before such a one is on a plate with a lower number, whether or not
+  either is rejected. No plate is left empty (report.stet).
+- Each phase is packed as it would be alone, so turning it on for a vessel that was first anyway
+  moves nothing.
+- The vessel's **Plate number** is a whole number from 1 to 9999, or blank for the next number. It's
+  hidden while the vessel begins no plate, and is then kept but has no effect.
+- **Proved.** The first plate has its first vessel's Plate number if that applies, and otherwise
+  **First plate's number**. A later plate has its vessel's Plate number if that's higher than the
+  plate before, and otherwise the next. The vessels that are picked out for a warning are just those
+  that begin a plate and didn't get the number that was typed (report.stet).
+- So plate numbers may skip, but always go up, and may count on past 9999. A number that can't be
+  had is kept for when it can. The form says so under the field, and the Plates screen names the
+  vessel.
+- **Proved.** Whether or not it begins a plate, and with any number, a vessel has the very same
+  lines, black, bounds, capacity and marks, or the same fault (drawing.stet, decoration.stet). Its
+  own number comes from its place in the list, and the scale from the drawings and the settings
+  alone (report.stet).
+- The setting and its number belong to the vessel, so they're saved, undone and moved with it. A new
+  vessel, a duplicate, the samples and older work have neither.
+
+### The catalog
+
+- **Proved.** A vessel only has a capacity if it has a rim and a base, every height between them
+  survives, and none of its floor is guessed or lost. It always has one if it has both, no floor is
+  lost, and every height that's drawn survives (drawing.stet).
+- Capacity is to the brim, and no drawing with dashes has one.
+- **Proved.** The diameters are twice the top and the last radius, and the height is from one to the
+  other. A diameter is in [brackets] exactly if its reading doesn't survive. The height is exactly
+  if the vessel has no capacity, unless that's only because of Floor lost within radius. A size is
+  left out just for a missing part, a round base's diameter or a rejected vessel (summary.stet,
+  catalog.stet).
+- **Proved.** A line has the rim's typed percentage if the vessel has a rim whose height survives,
+  and otherwise has none (catalog.stet).
+- Only those percentages are in the CSV and the estimated vessel equivalents (EVEs). No rim survives
+  on a reconstructed vessel that has no readings. What was typed is kept, and the form says that it
+  isn't counted.
+- **Proved.** A line lists just the bands that have a surviving height between their edges, from the
+  top down, and none if it's rejected. That's so even if a groove takes all of that stretch. Each
+  has its typed sizes, and "(drawn coarser)" exactly if one is under 1 mm at the scale that the
+  plates use (catalog.stet, bands.stet, remains.stet).
+- **Tested.** Capacity is worked out by hand for cylinders, cones and round pots, with domed bases,
+  foot-rings and incurved rims, and is compared with a model that fills generated pots in slices.
+  Both take the floor's top to be level over a dome, as it's drawn. The EVEs' total, the digits and
+  their columns are only tested, as is that Search covers the decoration.
+
+### Undo and other tabs
+
+- Undo goes back 200 steps. A reload or a change in another tab clears it.
+- If a tab has slept through another's change to the open vessel, its next edit is turned down with
+  a notice, and it shows the newer work.
+
+## Known limits
 
 A reading is written here as (height, radius, wall). These four bugs are left for now.
 
@@ -96,7 +339,8 @@ These are meant to stay, but could mislead.
   beside it are left blank.
 - A Domed base is level inside, so its floor thickens toward the edge and can swallow a wall that's
   read there. A pot that's domed inside holds more than the page says, and may hold much more.
-- A flange can't be shown as restored while the wall that's level with it survives.
+- A flange can't be shown as restored while the wall that's level with it survives. It's drawn
+  solid, and doesn't take away the capacity.
 - The middle of a round base can't be marked as lost, since any "Floor lost within radius" above 0
   rejects it. A sherd that stops just short of the tip has a sliver of black in to the center line.
 - Blank walls are limited by their drop alone. So a platter may have a long stretch that wasn't
@@ -113,9 +357,10 @@ These are meant to stay, but could mislead.
 
 These came from wider runs than the tests make.
 
-- Of 100,000 wholly guessed drawings, six miss the ink test's limits, all where lines meet. Five are
-  at 1:20, where dashes run together round a flange or a row of grooves, or a flange's tip falls in
-  a gap. The sixth has a hairline crack in a dash. artwork.tests keeps all six, with looser limits.
+- Where many guessed lines meet, their dashes may run together. Of 100,000 wholly guessed drawings,
+  six miss the ink test's limits, all where lines meet. Five are at 1:20, where dashes run together
+  round a flange or a row of grooves, or a flange's tip falls in a gap. The sixth has a hairline
+  crack in a dash. artwork.tests keeps all six, with looser limits.
 - Where the readings make a bend that's tighter than the wall is thick, the wall may be drawn much
   thinner between them. Of 2,416 steep, thick sherds, 28 fell below half of their thinnest reading.
   Beside a very sharp ticked angle it's thinner too, since the thickness there is the diagonal one.
@@ -136,141 +381,30 @@ These came from wider runs than the tests make.
 - The finest lattice or wave, all over a pot that's 4 m tall and has 101 readings, takes up to a
   second to redraw.
 
-## Other rules
-
-- A rejected vessel's measurements are kept so that they can be mended. It keeps its catalog number
-  too, and its place on the plate is marked "not drawn".
-- A reconstructed profile isn't complete. It gets no capacity, and its restored sizes are in
-  [brackets].
-- A rim's percentage is only in the catalog, the CSV and the EVEs if the top reading's height
-  survives, which it can't in a reconstructed vessel that has no readings. What was typed is kept,
-  and the form says that it isn't counted.
-- Turning "Part of this profile is reconstructed" off and on gives the upper half as the one sherd,
-  and only Undo brings the others back.
-- If a vessel is too large for the scale, all the plates drop to the next scale at which it fits,
-  and the page names the vessel. A drawing may be 174 by 233 mm on A4, and 179 by 215 on US Letter.
-- A typed reading goes last, unless it's higher than all the others, when it goes first. So an
-  overhang is typed from the rim down, in the order that a finger would meet it. For a forgotten
-  reading, **Sort by height** puts the highest first, keeps ties in their order, and is one step to
-  undo.
-- Where the base is Missing, a reading with a blank wall may be lower than the last reading, which
-  is the break. On the right, such a flange hides the wall behind it. A reading that's lower than the
-  last is out of order if it has a wall, or if the vessel has a base. So is one that's higher than
-  the first.
-- Walls may be blank for a drop of ten times the wall just before them. The drop is from that reading
-  to the next one with a wall, or to the top of the floor if that's higher or there's no such
-  reading. A longer run rejects the vessel, which points to the run's first reading.
-- Beyond a break, both faces are carried on by dashes that are square to the broken edge.
-- On the right, a place is hidden only if the pot is wider both just above it and just below it.
-  Each ticked angle in sight has a line from the center line, but a break has none, even if it's
-  ticked. Where such lines share a height, a click finds the innermost ticked angle.
-- An unticked bend of more than 35° has a line too, except on a Rounded lip or where that meets the
-  neck, and on a bead whose nook is ticked. The hem of an overhang always has one.
-- What survives decides which lines across the pot are dashed, and never adds or removes one.
-- The base line is part of the outline, and is as heavy. A click on it finds the last reading, or on
-  the inner half of a Flat one, the base.
-- Lengths are to a tenth of a millimeter. A radius can be up to 1000, a height from -2000 to 2000,
-  and a thickness from 0.1 to 200.
-- In pasted cells that tabs or semicolons divide, a point or a comma marks decimals. A height or a
-  radius such as 1,200, which could be two lengths, is refused.
-- A pasted line above the readings that has no digits must say Height, Radius, then perhaps Wall or
-  Thickness, and then perhaps Angle. Capitals don't matter, and each may be followed by "(mm)". Any
-  other such line refuses the paste, and is named.
-- The rim's diameter is taken at the top reading, and capacity is to the brim.
-- A wall that's read within a Rounded or Beaded lip's width of the crown gives way to that width,
-  until the lip meets the neck. That's at the first reading with a wall where the outline turns
-  outward from the lip's curve by more than 35°, making a nook. From there down, each wall is drawn
-  at its thickness.
-- Walls on a hook before that nook give way too, and a vessel's last wall never does. The outline
-  may turn sharply at the nook even if it isn't ticked. A neck that's too thick to fit under the
-  crown is cut off level with it.
-- The floor takes the place of a wall thickness that's read within it. At an angle, the thickness is
-  the diagonal one.
-- All the way up to **Raised by**, a foot-ring is at least **Ring width** across, measured level,
-  less any groove in it. Its hollow never widens as it rises, and ends where the stem is too narrow
-  for a ring. A Domed base stays level inside.
-- A groove's Width is measured straight down, so on a slope it's drawn wider than that across. Its
-  Depth is from a straight line between its edges. The order of the grooves makes no difference.
-- However shallow it is, a groove has a line from the center line to each edge that's in sight, even
-  an edge that's at a break. The line is solid if its height survives, and otherwise dashed.
-- A groove may be anywhere down to the tip of a flange, even one that hangs below the break.
-- A groove that would cut away a reading is rejected, as is an outline that runs into itself, or a
-  wall that's so thick that it closes the pot. A solid foot is given as a thick floor.
-- A sherd whose two heights are the same covers nothing, and that's how a new one begins.
-- **Floor lost within radius** is there while a vessel with a base is partly reconstructed, and has
-  no effect while it's hidden. On the left, the bottom is a guess from the center line out to that
-  radius, whatever heights survive, and a click on it finds the base. Further out, on the right and
-  on the center line itself, heights decide. A radius above 0 takes away the capacity, and adds no
-  brackets. One that's greater than the last reading's rejects the vessel.
-- That bottom includes a solid stem. It ends where the inside reaches the radius, or turns up more
-  steeply than 4 in 1, so it never takes in an upright wall or a neck.
-- A blank radius means 0 if the last reading's height survives. Otherwise the floor is a guess, and
-  nothing at or below the height of its top, taken at the center line, survives.
-- Where a guessed floor is dished, the curve of its top is a guess too, out to the last reading's
-  radius at most. A round base has no such radius, so there the black tapers to the center line just
-  above the floor's top.
-- On a plate, a guessed line is 1 mm of ink and then 0.8 mm of clear paper, except where lines meet
-  or cross. Where two run together, one dash or gap is adjusted so that they fall into step. A guess
-  that's too short for a dash and a gap has a shorter dash, and a gap before the next solid line.
-- Where many guessed lines meet, their dashes may run together.
-- A solid line is never broken to show a guess, so it hides one that lies within its width.
-- Handles, spouts, other kinds of decoration and grooves on the inside aren't drawn.
-- If a tab has slept through another's change to the open vessel, its next edit is turned down with
-  a notice, and it shows the newer work.
-- Undo goes back 200 steps. A reload or a change in another tab clears it.
-
-### Beginning a new plate
-
-- A vessel that's ticked **Begins a new plate** goes first on a plate, and those after it are packed
-  as usual. No plate is left empty, so ticking one that was first anyway moves nothing. Ticks change
-  no vessel's number or drawing, and not the scale.
-- Its **Plate number**, from 1 to 9999, is the number that its plate gets, and later plates count on
-  from there. Blank means the next number. On the first vessel, it takes the place of **First
-  plate's number**. It's hidden while the vessel isn't ticked, and is then kept but has no effect.
-- Plate numbers may skip, but always go up, and may count on past 9999. A number that's no higher
-  than the plate before is kept, and the plate takes the next number for as long as that's so. The
-  form says so under the field, and the Plates screen names the vessel.
-- The tick and its number belong to the vessel, and apply even while it's rejected. A new vessel, a
-  duplicate, the samples and older work have neither.
-
-### Decoration
-
-- A band has a kind, two heights in either order, and a repeat's Width and Height, each from 1 to
-  200 mm. Width goes round the pot, and Height straight down. A band whose heights are equal is
-  ignored, and a new one begins like that, as a lattice of 10 by 10.
-- **Lattice** is diamonds, with a corner where the band's top meets the center line. **Diagonals**
-  are its lines that fall to the right, or those that fall to the left.
-- **Rouletting** is rows of upright marks, each in its row's upper two thirds. The rows begin half a
-  Width and a whole Width from the center line, by turns.
-- **Wavy line** is one sine curve between the band's top and bottom, with a crest on the center
-  line. It has no Height. One that was typed for another kind is kept, and has no effect.
-- Marks are solid lines on the right half, and are lighter than a groove's. A point that's s round
-  from the center line, where the outermost radius is r, is drawn r × sin(s ÷ r) from it. Marks stop
-  75° round, and break off where r jumps.
-- They're cut off at the band's edges, between a groove's edges, and at heights that don't survive,
-  which include those of a guessed floor. The rest of the pattern doesn't shift.
-- If a repeat's Width or Height would be under 1 mm at the scale that the plates really use, both
-  are multiplied by the smallest whole number that brings each to 1 mm. The preview has the same
-  marks as the plate, and the form gives the multiple beside each such band that isn't ignored. The
-  small pictures in the list of vessels have none, since they'd be blots.
-- A band that goes above the top reading or below the lowest rejects the vessel, as does one that
-  overlaps an earlier one in the list. Bands may touch. A fault in the wall is reported first.
-- A click finds a mark's band only where no contour is within reach.
-- The catalog lists, from the top down, the bands of which some stretch survives, even if a groove
-  takes all of that. It gives their typed sizes, and adds "(drawn coarser)" where that's so. A
-  rejected vessel has none listed.
-
 ## The code
 
-site/src/rules has plain functions, from vessel.stet (what's typed) through section.stet and
-figure.stet to report.stet and plate.stet. lip.stet says where a lip meets the neck, and neck.stet
-draws the inside there. remains.stet says which heights survive, and hole.stet which part of the
-bottom doesn't. Every drawing gets its ink from artwork.stet, and its dashes from dashing.stet.
-bands.stet checks and describes the bands of decoration. Their marks are a second figure, which
-decoration.stet makes from pattern.stet's unrolled lines and strip.stet's wrapping.
-(In elevation.stet and artwork.stet, a "band" is a level line across the pot.) route.stet is only
-for the proofs, and says what it means to pass through points in order. site/src/workspace.stet has
-the state, and site/src/views has the screens.
+    stet test           # runs the tests, which need Chromium too
+    stet prove          # proves the claims
+    stet release        # writes the site to site/dist
+
+site/src/rules has plain functions and their claims, site/src/workspace.stet has the state, and
+site/src/views has the screens. A vessel goes through the rules in this order, and drawing.stet
+joins the first four steps.
+
+1. vessel.stet holds what's typed, and measurements.stet checks it.
+2. wall.stet proposes the wall's two faces. lip.stet says where a lip meets the neck, and neck.stet
+   draws the inside there.
+3. section.stet cuts the grooves, and accepts the faces if flaws.stet finds nothing wrong with them.
+   remains.stet says which heights survive, and hole.stet which part of the bottom doesn't.
+4. figure.stet draws the strokes of left_half.stet, right_half.stet and breaks.stet.
+5. decoration.stet makes the marks as a second figure, from pattern.stet's unrolled lines and
+   strip.stet's wrapping. bands.stet checks and describes the bands.
+6. report.stet numbers and places the drawings, for plate.stet and catalog.stet. Every drawing gets
+   its ink from artwork.stet, and its dashes from dashing.stet.
+
+conventions.stet and route.stet are only for the proofs, and say what the claims' words mean. The
+tests get their vessels from builders.tests, pots.tests and generators.tests. They measure with
+calipers.tests and printing.tests, and work the page with site/src/visits.tests.
 
 The page uses Stet's look, data_table, sortable, panes, zoomable, undo, uploads, icons, dialog,
 toasts, tabs, menus, tooltips, shortcuts and combobox. It leaves data_table's grid, because that
