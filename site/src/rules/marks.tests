@@ -12,7 +12,7 @@ import ./outline { Vertex }
 import ./pots { broken_mortarium, undercut_jar }
 import ./section { Section }
 import ./vector { Vector }
-import ./vessel { Band, Mm, Motif, Span, Vessel }
+import ./vessel { Band, Mm, Motif, Vessel }
 
 // The model's lengths are micrometers too.
 fn um(length: Mm) -> F64 { F64(length.units) * 100.0 }
