@@ -13,13 +13,14 @@ pub type Lip =
   // neck.stet draws the inside there, and takes what it needs of the lip's `inner_half`.
   | tucked(outside: List<Point>, inner_half: List<Point>, neck: Int)
 
-// How near a reading is to a round lip. Under any other kind of rim, every reading is clear.
+// How near a reading is to a round lip. One that isn't clear of it may be a tucked neck, and a bend
+// there may be only the lip's curve.
 pub type Nearness =
-  // It's within the lip's width of the crown, so its wall gives way unless it's a tucked neck's.
+  // It's within the lip's width of the crown. If there's no tucked neck, just these walls give way.
   | within_width
-  // Its wall is drawn, but is too thick to follow the outside up into the lip. Like a reading
-  // that's nearer, it may be a tucked neck, and a bend there is only the lip's curve.
+  // It's further off, but its wall is too thick to follow the outside up into the lip.
   | crowded
+  // It's further still, or the rim isn't round.
   | clear
 
 const degrees_per_step = 15.0
